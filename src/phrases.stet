@@ -1,0 +1,60 @@
+// Finds all the catalog's phrases in a text, in one pass.
+import extra/multi_search
+import ./catalog { Meaning, Phrase }
+import ./tokens { Token }
+
+// A phrase that covers `tokens[start..end]`.
+pub data Found { start: Size, end: Size, meaning: Meaning }
+
+pub type Finder { phrases: List<Phrase>, searcher: multi_search.Searcher }
+
+pub fn Finder.new() -> Finder {
+  phrases = catalog.phrases()
+
+  // The spaces keep a phrase from matching part of a word.
+  needles = phrases.map(phrase => " {phrase.text} ")
+  searcher = multi_search.compile(needles.map(needle => needle.bytes), :longest, ignore_case: false)
+    else panic("the catalog is small, and has no empty needle")
+  Finder { phrases, searcher }
+}
+
+// Returns the phrases in order, leaving out any that lies inside another. Two may overlap.
+pub fn Finder.find_all(self, tokens: [Token]) -> List<Found> {
+  haystack = Haystack.of(tokens)
+  var found = List<Found>(), from = 0, covered = 0
+  while @searcher.find(haystack.text, from) is some(hit) {
+    from = hit.start + 1
+    if hit.end <= covered { continue }
+
+    covered = hit.end
+    found.push(Found {
+      start: haystack.token_at(hit.start + 1),
+      end: haystack.token_at(hit.end - 1) + 1,
+      meaning: @phrases[hit.index].meaning,
+    })
+  }
+
+  found
+}
+
+// The tokens without their marks, with a space around each. Stops are kept, so that a phrase
+// doesn't run from one sentence into the next.
+type Haystack { text: Text, places: List<Place> }
+type Place { offset: Size, token: Size }
+
+fn Haystack.of(tokens: [Token]) -> Haystack {
+  var text = " ", places = List<Place>()
+  for at, token in tokens {
+    if token.kind is :mark { continue }
+    places.push(Place { offset: text.size, token: at })
+    text.add(token.text)
+    text.push(' ')
+  }
+
+  Haystack { text, places }
+}
+
+// Returns the index of the last token that begins at or before `offset`.
+fn Haystack.token_at(self, offset: Int) -> Size {
+  @places[@places.partition_point(place => place.offset <= offset) - 1].token
+}
