@@ -1,0 +1,67 @@
+// Decides which event a notice announces.
+import ./catalog { Meaning }
+import ./doubts { Doubt }
+import ./events { Event }
+
+// Returns the one event that `meanings`, the phrases found in a notice, agree on.
+pub fn classify(meanings: [Meaning], hints_at_reverse: Bool) -> Event {
+  // A notice that mentions a reverse split is never a plain split.
+  claim if succeeds and result is :split {
+    not meanings.has(:event(:reverse_split)) and not hints_at_reverse
+  }
+
+  // The event is one that the notice mentions.
+  claim if succeeds {
+    meanings.has(:event(result)) or (result is :dividend and meanings.has(:share_dividend))
+  }
+
+  // No second event is hidden behind it.
+  claim if succeeds {
+    every other: Event {
+      if meanings.has(:event(other)) {
+        other == result or (other is :split and result is :reverse_split)
+      }
+    }
+  }
+
+  claim if meanings.has(:called_off) { fails }
+
+  // A notice that speaks only of splits, and of a reverse one, is a reverse split.
+  claim if meanings.has(:event(:reverse_split))
+      and meanings.all(meaning => meaning is :event(:reverse_split) | :event(:split) | :nothing) {
+    succeeds and result is :reverse_split
+  }
+
+  if meanings.has(:called_off) { fail Doubt.called_off }
+
+  var chosen: Event? = none
+  for event in Event.all {
+    if not is_announced(event, meanings) { continue }
+    if chosen is some(earlier) { fail Doubt.several_events(earlier, event) }
+    chosen = event
+  }
+
+  event = chosen else fail Doubt.no_event
+  if event is :split and hints_at_reverse { fail Doubt.may_be_reverse_split }
+  event
+}
+
+fn is_announced(event: Event, meanings: [Meaning]) -> Bool {
+  is_named = meanings.has(:event(event))
+  match event {
+    :split => is_named and not meanings.has(:event(:reverse_split))
+    :dividend => is_named or (meanings.has(:share_dividend) and not distributes_shares(meanings))
+    :reverse_split | :merger | :spinoff | :rights_issue => is_named
+  }
+}
+
+fn distributes_shares(meanings: [Meaning]) -> Bool {
+  meanings.has(:event(:split)) or meanings.has(:event(:spinoff))
+}
+
+// Whether folded text has a word for a reverse split, whatever marks or breaks are inside it. This
+// catches wordings that no phrase can list, such as "reverse (1:10) split".
+pub fn hints_at_reverse(folded: Str) -> Bool {
+  letters = folded.bytes.filter(byte => byte.is_letter())
+  letters.contains("reverse") or letters.contains("consolidation")
+}
