@@ -1,0 +1,109 @@
+// Decodes a mail message into the texts that have to be searched.
+import html
+import extra/mime
+import html/appearance
+import ./doubts { Doubt }
+
+// What an analyst needs to find a message again.
+pub data Envelope { message_id: Text, sender: Text, subject: Text }
+
+pub fn envelope(message: [u8]) -> Envelope {
+  headers = mime.Headers.parse(message)
+  Envelope {
+    message_id: headers.get_text("message-id") else "",
+    sender: headers.get_text("from") else "",
+    subject: headers.get_text("subject") else "",
+  }
+}
+
+// Returns the subject and every text part, including both versions of a message that's sent as
+// plain text and as HTML, and those of attached messages. Fails if any part can't be read, since
+// that part might contradict the others.
+pub fn texts(message: [u8]) -> List<Text> {
+  (root, problems) = mime.parse(message, mime.Limits {})
+  if problems.first() is some(problem) { fail Doubt.damaged_mail("{problem}") }
+
+  var found = List<Text>()
+  add_texts(root, edit found)
+  found
+}
+
+// `mime.Limits` bounds the depth of this recursion.
+fn add_texts(part: mime.Part, edit found: List<Text>) {
+  for subject in part.headers.get_all("subject") { found.push(mime.decode_header_text(subject)) }
+
+  content_type = part.headers.content_type()
+  if part.is_multipart or not part.parts.is_empty() {
+    for inner in part.parts { add_texts(inner, edit found) }
+  } else if content_type == "text/html" {
+    found.push(text_of_html(decoded_text(part)))
+  } else if content_type == "text/plain" {
+    found.push(decoded_text(part))
+  } else if not is_decoration(part) {
+    fail Doubt.unread_attachment(part.headers.file_name() else content_type)
+  }
+}
+
+// Much real mail names the wrong charset or none, which only garbles the letters beyond ASCII. A
+// damaged transfer encoding can lose words, so that fails.
+fn decoded_text(part: mime.Part) -> Text {
+  _ = part.decoded_body_strict() catch problem { fail Doubt.damaged_mail("{problem}") }
+  part.text_lossy()
+}
+
+const signature_types: [Str] = [
+  "application/pgp-signature",
+  "application/pkcs7-signature",
+  "application/x-pkcs7-signature",
+  "text/vcard",
+  "text/x-vcard",
+]
+
+// Whether a part is a signature, or a picture that the HTML shows, such as a logo. Any other
+// picture may be a scan of the notice.
+fn is_decoration(part: mime.Part) -> Bool {
+  content_type = part.headers.content_type()
+  is_embedded = part.headers.get("content-id") is not none
+  signature_types.has(content_type) or (content_type.starts_with("image/") and is_embedded)
+}
+
+fn text_of_html(source: Str) -> Text {
+  var text = "", is_in_code = false, is_preformatted = false
+  for token in html.tokenizer(source) {
+    match token {
+      :start(tag) => {
+        is_in_code = tag.name is "script" | "style"
+        if tag.name == "pre" { is_preformatted = true }
+        text.add(break_before(tag.name))
+      }
+      :end(name) => {
+        is_in_code = false
+        if name == "pre" { is_preformatted = false }
+        text.add(break_after(name))
+      }
+      :text(words) if is_preformatted => text.add(words)
+      :text(words) if not is_in_code => text.add(words.replace("\n", " "))
+      :text(_) | :comment(_) => {}
+    }
+  }
+
+  text
+}
+
+fn break_before(element: Str) -> Str {
+  match element {
+    "br" | "tr" | "li" | "div" | "dt" => "\n"
+    "td" | "th" | "dd" => " | "
+    "sup" | "sub" => " "  // A footnote's number isn't part of the number before it.
+    else => if appearance.separates_words(element) { "\n\n" } else { "" }
+  }
+}
+
+fn break_after(element: Str) -> Str {
+  match element {
+    "tr" | "li" | "dt" | "dd" | "sup" | "sub" => " "
+    "td" | "th" => " | "
+    "div" => "\n"
+    else => if appearance.separates_words(element) { "\n\n" } else { "" }
+  }
+}

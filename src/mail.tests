@@ -1,0 +1,74 @@
+fn lines_of(message: Str) -> List<Text> {
+  texts(message).flat_map(
+    text => text.lines()
+      .filter(line => not line.is_blank())
+      .map(line => line.words().list().join(" "))
+  )
+}
+
+fn multipart(parts: [Str]) -> Text {
+  body = parts.map(part => "--b\n{part}\n").join("")
+  "Content-Type: multipart/mixed; boundary=b\n\n{body}--b--\n"
+}
+
+test "the envelope is decoded, and a missing field is blank" {
+  expect envelope("From: a@b.example\nSubject: =?utf-8?Q?Soci=C3=A9t=C3=A9?=\n\nhi")
+    == Envelope { message_id: "", sender: "a@b.example", subject: "Société" }
+}
+
+test "transfer encodings and charsets are decoded" {
+  expect lines_of("Subject: Hi\nContent-Transfer-Encoding: base64\n\ncmV2ZXJzZSBzcGxpdA==\n")
+    == ["Hi", "reverse split"]
+  expect lines_of("""
+    Content-Type: text/plain; charset=iso-8859-1
+    Content-Transfer-Encoding: quoted-printable
+
+    Soci=E9t=E9 rev=
+    erse split
+    """)
+    == ["Société reverse split"]
+}
+
+test "every text part is read, and so is a forwarded message" {
+  expect lines_of(multipart([
+    "\nplain",
+    "Content-Type: text/html\n\n<p>rich</p>",
+    "Content-Type: message/rfc822\n\nSubject: inner\n\nforwarded",
+  ])) == ["plain", "rich", "inner", "forwarded"]
+}
+
+test "HTML keeps its words, rows and cells" {
+  expect lines_of("""
+    Content-Type: text/html
+
+    <style>p \{ color: red }</style><p>Re<b>verse</b>&nbsp;split,
+    1-for-10<sup>2</sup></p><!-- merger -->
+    <table><tr><td>Record date</td><td>soon</td></tr><tr><td>Ratio</td></tr></table>
+    <pre>a
+    b</pre>
+    """)
+    == ["Reverse\u{a0}split, 1-for-10 2", "| Record date | | soon |", "| Ratio |", "a", "b"]
+}
+
+test "logos and signatures are passed over" {
+  expect lines_of(multipart([
+    "\nplain",
+    "Content-Type: image/png\nContent-ID: <logo>\n\nPNG",
+    "Content-Type: application/pgp-signature\n\nabc",
+  ])) == ["plain"]
+}
+
+test "a part that can't be searched fails" {
+  expect texts(multipart([
+    "\nplain",
+    "Content-Type: application/pdf; name=terms.pdf\n\n%PDF",
+  ])) fails :unread_attachment("terms.pdf")
+  expect texts(multipart(["\nplain", "Content-Type: image/tiff\n\nII"])) fails :unread_attachment(
+    "image/tiff"
+  )
+}
+
+test "a damaged message fails" {
+  expect texts("Content-Transfer-Encoding: base64\n\nc3Bs*XQ\n") fails :damaged_mail(_)
+  expect texts("Content-Type: multipart/mixed; boundary=b\n\n--b\n\ncut o") fails :damaged_mail(_)
+}
