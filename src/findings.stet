@@ -1,0 +1,24 @@
+// Collects all that a notice says, without judging it.
+import ./catalog { Meaning }
+import ./classify
+import ./phrases { Finder }
+import ./tokens
+
+pub data Findings { meanings: List<Meaning> = [], hints_at_reverse: Bool = false }
+
+// Each text is searched on its own, so nothing is pieced together from a subject and a body.
+pub fn Findings.of(texts: [Text], finder: Finder) -> Findings {
+  claim result.hints_at_reverse == texts.any(text => classify.hints_at_reverse(tokens.fold(text)))
+
+  var findings = Findings {}
+  for text in texts {
+    folded = tokens.fold(text)
+    if classify.hints_at_reverse(folded) { findings.hints_at_reverse = true }
+
+    all = tokens.tokenize(folded)
+    found = finder.find_all(all)
+    findings.meanings.append(found.map(phrase => phrase.meaning))
+  }
+
+  findings
+}

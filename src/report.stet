@@ -1,0 +1,75 @@
+// Sorts the notices into rows and the review list, and writes both as CSV.
+import csv
+import printf
+import ./doubts { Doubt }
+import ./findings { Findings }
+import ./mail { Envelope }
+import ./phrases { Finder }
+import ./terms { Terms }
+
+// `number` is a notice's position in the archive, counting from 1.
+pub data Row { number: Int, envelope: Envelope, terms: Terms }
+pub data Review { number: Int, envelope: Envelope, doubt: Doubt }
+
+pub type Report { pub readonly rows: List<Row> = [], pub readonly reviews: List<Review> = [] }
+  // Each notice is listed exactly once, so one that's sent for review has no row.
+  claim every number: Int {
+    @rows.count(row => row.number == number) + @reviews.count(review => review.number == number)
+      == if 1 <= number <= @rows.size + @reviews.size { 1 } else { 0 }
+  }
+
+pub fn Report.new() -> Report { Report {} }
+pub fn Report.notice_count(self) -> Int { @rows.size + @reviews.size }
+
+pub fn Report.add(edit self, message: [u8], finder: Finder) {
+  claim @notice_count() == (old self).notice_count() + 1
+
+  number = @notice_count() + 1
+  envelope = mail.envelope(message)
+  terms = Terms.of(Findings.of(mail.texts(message), finder)) catch doubt {
+    @reviews.push(Review { number, envelope, doubt })
+    return
+  }
+
+  @rows.push(Row { number, envelope, terms })
+}
+
+pub fn Report.rows_csv(self) -> Text {
+  var sheet = new_sheet(["event"])
+  for row in @rows {
+    sheet.write_row(envelope_cells(row.number, row.envelope) + cells(row.terms))
+  }
+
+  sheet.take_text()
+}
+
+pub fn Report.reviews_csv(self) -> Text {
+  var sheet = new_sheet(["reason"])
+  for review in @reviews {
+    reason = printable(review.doubt.explanation())
+    sheet.write_row(envelope_cells(review.number, review.envelope) + [reason])
+  }
+
+  sheet.take_text()
+}
+
+// Senders choose the envelope's text, so a spreadsheet must not run it as a formula.
+fn new_sheet(more_columns: List<Text>) -> csv.Writer {
+  var sheet = csv.Writer.for_people(',', line_ending: :lf)
+  envelope_columns: List<Text> = ["notice", "message_id", "from", "subject"]
+  sheet.write_row(envelope_columns + more_columns)
+  sheet
+}
+
+fn envelope_cells(number: Int, envelope: Envelope) -> List<Text> {
+  [
+    "{number}",
+    printable(envelope.message_id),
+    printable(envelope.sender),
+    printable(envelope.subject),
+  ]
+}
+
+fn cells(terms: Terms) -> List<Text> { [terms.event.title] }
+
+fn printable(text: Str) -> Text { printf.replace_control_chars(text.words().list().join(" ")) }
