@@ -1,0 +1,187 @@
+// Finds the dates that are written in a text.
+import time { Date }
+import ./tokens { Token, has_at, is_joined_at }
+
+// How to read a date such as 03/04/2027.
+pub type DateOrder = month_first | day_first
+
+pub type WrittenDate =
+  | exact(Date)
+  | no_year(month: Int, day: Int)
+  | ambiguous
+  | impossible  // such as February 30
+
+// A date that covers `tokens[start..end]`.
+pub data FoundDate { start: Int, end: Int, date: WrittenDate }
+
+// The Gregorian calendar, stated without std's help.
+pub spec fn is_real_date(year: Int, month: Int, day: Int) -> Bool {
+  is_leap_year = year % 4 == 0 and (year % 100 != 0 or year % 400 == 0)
+  last_day = match month {
+    2 => if is_leap_year { 29 } else { 28 }
+    4 | 6 | 9 | 11 => 30
+    else => 31
+  }
+
+  0 <= year <= 9999 and 1 <= month <= 12 and 1 <= day <= last_day
+}
+
+// A day that doesn't exist is never moved to one that does.
+fn calendar_date(year: Int, month: Int, day: Int) -> WrittenDate {
+  claim if is_real_date(year, month, day) {
+    result is :exact(date) and date.year == year and date.month == month and date.day == day
+  } else {
+    result is :impossible
+  }
+
+  if Date.of(year, month, day) is some(date) { :exact(date) } else { :impossible }
+}
+
+// Returns the dates in order. None of them overlap.
+pub fn find_all(tokens: [Token], order: DateOrder?) -> List<FoundDate> {
+  var found = List<FoundDate>(), at = 0
+  while at < tokens.size {
+    if date_at(tokens, at, order) is some(date) {
+      found.push(date)
+      at = date.end
+    } else {
+      at += 1
+    }
+  }
+
+  found
+}
+
+fn date_at(tokens: [Token], at: Int, order: DateOrder?) -> FoundDate? {
+  match tokens[at].kind {
+    :word => month_then_day(tokens, at)
+    :digits => year_first(tokens, at)
+      else all_digits(tokens, at, order)
+      else day_then_month(tokens, at)
+      else compact(tokens, at)
+    :stop | :mark => none
+  }
+}
+
+const separators: [Str] = ["-", "/", "."]
+const ordinal_endings: [Str] = ["st", "nd", "rd", "th"]
+
+// "March 5, 2027", "Mar. 5th 2027" or "March 5"
+fn month_then_day(tokens: [Token], start: Int) -> FoundDate? {
+  month = try month_at(tokens, start)
+  day_at = skip(tokens, start + 1, separators)
+  day = try number_at(tokens, day_at, 1, 2)
+  with_year(tokens, start, skip(tokens, day_at + 1, ordinal_endings), month, day)
+}
+
+// "5 March 2027", "5th day of March, 2027", "05-MAR-27" or "5 March"
+fn day_then_month(tokens: [Token], start: Int) -> FoundDate? {
+  day = try number_at(tokens, start, 1, 2)
+  var at = skip(tokens, start + 1, ordinal_endings)
+  at = skip(tokens, skip(tokens, at, ["day"]), ["of"])
+  at = skip(tokens, at, separators)
+  month = try month_at(tokens, at)
+
+  // In "0.25 March 5, 2027", the month belongs with the day after it.
+  rival = if is_joined_at(tokens, at) { none } else { month_then_day(tokens, at) }
+  if rival is some(other) and other.date is not :no_year(_, _) { return none }
+  with_year(tokens, start, at + 1, month, day)
+}
+
+// Completes a date whose month and day end at `end`.
+fn with_year(tokens: [Token], start: Int, end: Int, month: Int, day: Int) -> FoundDate {
+  at = skip(tokens, skip(tokens, end, separators), [","])
+  is_one_word = is_joined_at(tokens, end)
+    and is_joined_at(tokens, at)
+    and is_joined_at(tokens, end - 1)
+    and not has_at(tokens, end - 1, ordinal_endings)
+  short_year = if is_one_word { short_year_at(tokens, at) } else { none }
+  year = number_at(tokens, at, 4, 4)
+    else short_year
+    else return FoundDate { start, end, date: :no_year(month, day) }
+
+  FoundDate { start, end: at + 1, date: calendar_date(year, month, day) }
+}
+
+// "2027-03-05", "2027/3/5" or "2027-Mar-05"
+fn year_first(tokens: [Token], start: Int) -> FoundDate? {
+  if not has_three_parts(tokens, start) { return none }
+  year = try number_at(tokens, start, 4, 4)
+  month = try (number_at(tokens, start + 2, 1, 2) else month_at(tokens, start + 2))
+  day = try number_at(tokens, start + 4, 1, 2)
+  FoundDate { start, end: start + 5, date: calendar_date(year, month, day) }
+}
+
+// "03/25/2027", "25.03.2027" or "3/25/27"
+fn all_digits(tokens: [Token], start: Int, order: DateOrder?) -> FoundDate? {
+  if not has_three_parts(tokens, start) { return none }
+  first = try number_at(tokens, start, 1, 2)
+  second = try number_at(tokens, start + 2, 1, 2)
+  full_year = number_at(tokens, start + 4, 4, 4)
+  year = try (full_year else short_year_at(tokens, start + 4))
+
+  month_first = calendar_date(year, first, second)
+  day_first = calendar_date(year, second, first)
+  date: WrittenDate = match order {
+    some(:month_first) => month_first
+    some(:day_first) => day_first
+    none if full_year is none => :ambiguous  // The year could come first, too.
+    none if month_first is :impossible => day_first
+    none if day_first is :impossible or first == second => month_first
+    none => :ambiguous
+  }
+
+  FoundDate { start, end: start + 5, date }
+}
+
+// "20270305". Other numbers of eight digits are more likely to be references.
+fn compact(tokens: [Token], start: Int) -> FoundDate? {
+  digits = try number_at(tokens, start, 8, 8)
+  if not tokens[start].text.starts_with("20") { return none }
+  date = calendar_date(digits / 10_000, digits / 100 % 100, digits % 100)
+  FoundDate { start, end: start + 1, date }
+}
+
+// Whether three parts begin at `start`, with the same separator between them and no spaces.
+fn has_three_parts(tokens: [Token], start: Int) -> Bool {
+  start + 5 <= tokens.size
+    and tokens[start + 1].is_one_of(separators)
+    and tokens[start + 3].text == tokens[start + 1].text
+    and tokens[start + 1..start + 5].all(token => token.gap is :joined)
+}
+
+// Returns the position after `tokens[at]` if it's one of `texts`, and doesn't end a sentence.
+fn skip(tokens: [Token], at: Int, texts: [Str]) -> Int {
+  if has_at(tokens, at, texts) and tokens[at].kind is not :stop { at + 1 } else { at }
+}
+
+fn number_at(tokens: [Token], at: Int, min_digits: Int, max_digits: Int) -> Int? {
+  token = try tokens.get(at)
+  if token.kind is :digits and min_digits <= token.text.size <= max_digits {
+    token.text.to_int()
+  } else {
+    none
+  }
+}
+
+fn short_year_at(tokens: [Token], at: Int) -> Int? {
+  number_at(tokens, at, 2, 2).map(year => 2000 + year)
+}
+
+fn month_at(tokens: [Token], at: Int) -> Int? {
+  match (try tokens.get(at)).text {
+    "january" | "jan" => 1
+    "february" | "feb" => 2
+    "march" | "mar" => 3
+    "april" | "apr" => 4
+    "may" => 5
+    "june" | "jun" => 6
+    "july" | "jul" => 7
+    "august" | "aug" => 8
+    "september" | "sept" | "sep" => 9
+    "october" | "oct" => 10
+    "november" | "nov" => 11
+    "december" | "dec" => 12
+    else => none
+  }
+}
