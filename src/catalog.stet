@@ -3,12 +3,13 @@
 // Write a phrase in lower case, with one space between its words and no punctuation: "spin off"
 // also finds "Spin-Off". A phrase that lies inside a longer one doesn't count there, so a longer
 // phrase can overrule a shorter one.
-import ./events { Event }
+import ./events { Event, Role }
 
 pub type Meaning =
   | event(Event)
   | share_dividend  // a dividend, unless it's how a split or a spinoff is delivered
   | called_off
+  | label(Role?)  // what a nearby date is for, or none if it's for something else
   | nothing
 
 pub data Phrase { text: Text, meaning: Meaning }
@@ -23,6 +24,12 @@ pub fn phrases() -> List<Phrase> {
     + all_meaning(:share_dividend, share_dividend)
     + all_meaning(:called_off, called_off)
     + all_meaning(:nothing, false_friends)
+    + all_meaning(:label(:announcement), announcement_labels)
+    + all_meaning(:label(:record), record_labels)
+    + all_meaning(:label(:ex), ex_labels)
+    + all_meaning(:label(:payment), payment_labels)
+    + all_meaning(:label(none), other_labels)
+    + all_meaning(:nothing, restated_dates)
 }
 
 fn all_meaning(meaning: Meaning, list: Str) -> List<Phrase> {
@@ -161,4 +168,42 @@ const false_friends = """
   dividend reinvestment, dividend yield, dividend policy, dividend history,
   dividend disbursing agent, dividend equivalent, dividend equivalents, anti takeover,
   takeover panel, takeover code
+  """
+
+const announcement_labels = """
+  announcement date, announce date, announced date, date of announcement, date announced,
+  declaration date, declared date, date of declaration, date declared
+  """
+
+const record_labels = """
+  record date, record dates, record day, rec date, date of record, of record, holders on record,
+  shareholders on record, on the register, on the register of members, on the share register
+  """
+
+const ex_labels = """
+  ex date, ex dates, exdate, ex day, ex dividend, ex dividend date, ex dividend dates, ex div,
+  ex div date, ex distribution, ex distribution date, ex rights, ex rights date, ex entitlement,
+  ex entitlement date, ex bonus, ex bonus date, ex split, ex split date,
+  trade on a split adjusted basis, trading on a split adjusted basis, trade on a post split basis,
+  trading on a post split basis
+  """
+
+const payment_labels = """
+  payment date, payment dates, payment day, pay date, paydate, payable date, payout date,
+  date payable, date of payment, distribution date, date of distribution, payable, be paid,
+  is paid, was paid, be distributed, for payment, payment will be made
+  """
+
+// A date with one of these labels isn't mistaken for a second date of a role nearby.
+const other_labels = """
+  date, effective date, effective time, be effective, is effective, become effective,
+  becomes effective, became effective, take effect, expiration date, expiry date, expire, expires,
+  closing date, meeting date, meeting, held on, settlement date, election date, deadline,
+  deadline date, ended, ending, dated, sent
+  """
+
+// These have no role of their own, so their date may be a second one for the role before them.
+const restated_dates = """
+  new date, revised date, amended date, corrected date, correct date, updated date, original date,
+  previous date, old date, later date, earlier date
   """

@@ -9,6 +9,7 @@ pub type WrittenDate =
   | exact(Date)
   | no_year(month: Int, day: Int)
   | ambiguous
+  | unreadable  // digits where a date should be
   | impossible  // such as February 30
 
 // A date that covers `tokens[start..end]`.

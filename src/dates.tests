@@ -7,6 +7,7 @@ fn dates_in(text: Str, order: DateOrder? = none) -> Text {
       :exact(date) => "{date}"
       :no_year(month, day) => "{month}/{day}"
       :ambiguous => "ambiguous"
+      :unreadable => "unreadable"
       :impossible => "impossible"
     })
     .join(" ")

@@ -1,4 +1,4 @@
-// The kinds of corporate action.
+// The kinds of corporate action, and the roles that their dates play.
 
 pub table Event | title: Str {
   dividend      | "dividend"
@@ -8,3 +8,5 @@ pub table Event | title: Str {
   spinoff       | "spinoff"
   rights_issue  | "rights issue"
 }
+
+pub type Role = announcement | record | ex | payment

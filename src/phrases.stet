@@ -43,8 +43,14 @@ type Haystack { text: Text, places: List<Place> }
 type Place { offset: Size, token: Size }
 
 fn Haystack.of(tokens: [Token]) -> Haystack {
-  var text = " ", places = List<Place>()
+  var text = " ", places = List<Place>(), is_in_subject = false
   for at, token in tokens {
+    if token.starts_line() {
+      // In a quoted header, "Subject: Dividend payment" above "Date:" isn't a payment date.
+      if is_in_subject and token.text == "date" { text.add(". ") }
+      is_in_subject = token.text == "subject"
+    }
+
     if token.kind is :mark { continue }
     places.push(Place { offset: text.size, token: at })
     text.add(token.text)

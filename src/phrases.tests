@@ -30,3 +30,8 @@ test "every phrase in the catalog is found whole, with its own meaning" {
     expect finder.find_all(all) == [Found { start: 0, end: all.size, meaning: phrase.meaning }]
   }
 }
+
+test "a quoted subject doesn't run into the Date field below it" {
+  expect found_in("Subject: Notice of payment\nDate: today") == ["date"]
+  expect found_in("Payment\nDate: today") == ["payment date"]
+}

@@ -103,6 +103,7 @@ fn ends_sentence(previous: Token?, mark: Char, after: Str) -> Bool {
   if mark is not '.' | '!' | '?' { return false }
   if after.get(0) is some(next) and not next.is_space() { return false }
   before = previous else return true
+  if before.text == "." { return false }  // a row of dots, which leads to a value
   not (before.kind is :word and (before.text.size == 1 or before.is_one_of(abbreviations)))
 }
 
@@ -114,4 +115,15 @@ fn gap_between(previous: Token?, blank: Str, text: Str) -> Gap {
     1 => :line
     else => if before.is_one_of([":", "|"]) or text == "|" { :line } else { :paragraph }
   }
+}
+
+// Returns the tokens as text for a message, on one line.
+pub fn spell(tokens: [Token]) -> Text {
+  var text = ""
+  for at, token in tokens {
+    if at > 0 and token.gap is not :joined { text.push(' ') }
+    text.add(token.text)
+  }
+
+  text
 }

@@ -26,6 +26,7 @@ test "each token knows what came before it" {
 
 test "only a period that ends a sentence is a stop" {
   expect stop_count("acme inc. pays $0.25 at 5 p.m. on mar. 5") == 0
+  expect stop_count("record date ...... soon") == 0
   expect stop_count("it pays in 2027. really? yes.") == 3
 }
 

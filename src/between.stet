@@ -1,0 +1,97 @@
+// Judges how the text between two things, such as a label and a date, connects them.
+import ./tokens { Token, has_at, is_joined_at }
+
+// The tokens between two things, and the breaks that come before any of them or the second thing.
+pub data Between { tokens: [Token], has_line_break: Bool, has_paragraph_break: Bool }
+
+pub fn Between.of(all: [Token], start: Int, end: Int) -> Between {
+  with_next = all[start..min(end + 1, all.size)]
+  Between {
+    tokens: all[start..end],
+    has_line_break: with_next.any(token => token.starts_line()),
+    has_paragraph_break: with_next.any(token => token.gap is :paragraph),
+  }
+}
+
+pub fn Between.has(self, texts: [Str]) -> Bool { @tokens.any(token => token.is_one_of(texts)) }
+pub fn Between.has_stop(self) -> Bool { @tokens.any(token => token.kind is :stop) }
+pub fn Between.is_only_marks(self) -> Bool { @tokens.all(token => token.kind is :mark) }
+
+// Marks alone never end a sentence, so a value can be a paragraph below its caption.
+pub fn Between.ends_sentence(self) -> Bool {
+  @has_stop() or (@has_paragraph_break and not @is_only_marks())
+}
+
+// Whether the two things are items of one list, or cells of one table.
+pub fn Between.is_list_separator(self) -> Bool {
+  @tokens.all(
+    token => token.is_one_of(["and", "the"]) or (token.kind is :mark and token.text != ":")
+  )
+}
+
+// These may come between any label and its date, as in "payable in cash on or about".
+const lead_ins: [Str] = [
+  "on", "at", "as", "of", "the", "or", "about", "in", "cash", "from", "close", "business", "open",
+  "opens", "opening", "start", "starting", "beginning", "commencing", "when", "market", "markets",
+  "trading", "a", "p", "m", "am", "pm", "time", "eastern", "central", "pacific", "standard",
+  "daylight", "local", "new", "york", "city", "london", "et", "est", "edt", "gmt", "bst", "cet",
+  "utc", "monday", "tuesday", "wednesday", "thursday", "friday", "saturday", "sunday", "mon", "tue",
+  "wed", "thu", "fri",
+]
+
+// These may only follow a label that's a noun, as in "the record date has been set for".
+const copulas: [Str] = [
+  "is", "are", "was", "will", "shall", "be", "has", "been", "set", "fixed", "for", "now",
+  "remains", "currently", "expected", "anticipated", "scheduled",
+]
+
+// Whether the text does nothing but lead from a label to its date.
+pub fn Between.is_lead_in(self, follows_noun: Bool) -> Bool {
+  if @ends_sentence() { return false }
+
+  var is_first_word = true
+  for at, token in @tokens {
+    if token.kind is :mark { continue }
+
+    // In "on the record date, on March 20 you'll get", the comma starts another clause.
+    if is_first_word and has_at(@tokens, at - 1, [",", ";", ")"]) { return false }
+    is_first_word = false
+
+    is_copula = token.is_one_of(copulas) or (token.text == "to" and has_at(@tokens, at + 1, ["be"]))
+    if not (token.is_one_of(lead_ins)
+        or is_clock_part(@tokens, at)
+        or (follows_noun and is_copula)) {
+      return false
+    }
+  }
+
+  true
+}
+
+// Whether the text is one clause that qualifies a label, and then leads to its date. It begins with
+// `first`, and ends with one of `endings`, as in "for the dividend is".
+pub fn Between.is_qualifier(self, first: Str, endings: [Str]) -> Bool {
+  if @ends_sentence() or not has_at(@tokens, 0, [first]) { return false }
+  last = @tokens.find_last_where(token => token.is_one_of(endings)) else return false
+  clause = Between { ..self, tokens: @tokens[..last] }
+  rest = Between { ..self, tokens: @tokens[last + 1..] }
+  not clause.has([",", ";", ":", "and", "but", "not"]) and rest.is_lead_in(follows_noun: true)
+}
+
+// Whether `tokens[at]` is the hour or the minutes of a time of day.
+pub fn is_clock_part(tokens: [Token], at: Int) -> Bool {
+  tokens[at].kind is :digits
+    and tokens[at].text.size <= 2
+    and (has_at(tokens, at + 1, ["a", "p", "am", "pm"])
+      or is_clock_colon(tokens, at + 1)
+      or is_clock_colon(tokens, at - 1))
+}
+
+fn is_clock_colon(tokens: [Token], at: Int) -> Bool {
+  has_at(tokens, at, [":"])
+    and is_joined_at(tokens, at)
+    and is_joined_at(tokens, at + 1)
+    and at > 0
+    and tokens[at - 1].kind is :digits
+    and tokens[at + 1].kind is :digits
+}

@@ -1,0 +1,64 @@
+import ./dates
+import ./phrases
+import ./tokens
+
+// Lists each mention's role and its day of the month, with a ? if it isn't certain.
+fn roles_in(text: Str) -> Text {
+  folded = tokens.fold(text)
+  all = tokens.tokenize(folded)
+  found = mentions(all, phrases.Finder.new().find_all(all), dates.find_all(all, none))
+  found
+    .map(mention => {
+      day = if mention.date is :exact(date) { "{date.day}" } else { "({mention.spelling})" }
+      "{mention.role.name} {day}{if mention.is_certain { "" } else { "?" }}"
+    })
+    .join(", ")
+}
+
+test "a label names the date after it" {
+  text = each(
+    "Record date: March 5, 2027",
+    "Record Date ........ 2027-03-05",
+    "RECORD DATE\n\n5 March 2027",
+    "Record date:\n\nClose of business on March 5, 2027",
+    "The record date has been set for Friday, March 5, 2027.",
+    "The record date for determining the holders entitled to it will be March 5, 2027.",
+    "holders of record at 5:00 p.m., New York City time, on March 5, 2027",
+    "holders of record of Acme common stock as of the close of business on March 5, 2027",
+  )
+  expect roles_in(text) == "record 5"
+}
+
+test "a label names the date before it" {
+  text = each(
+    `on March 5, 2027 (the "Record Date")`,
+    `effective date of March 5, 2027 (Record Date)`,
+    "The Board fixed March 5, 2027 as the record date.",
+    "the March 5, 2027 record date",
+  )
+  expect roles_in(text) == "record 5"
+}
+
+test "each label in a sentence or a list gets its own date" {
+  expect roles_in("payable on March 20, 2027 to holders of record on March 5, 2027")
+    == "payment 20, record 5"
+  expect roles_in("Ex-date: 4 Mar 2027\nRecord date: TBD\nPay date: 20 Mar 2027")
+    == "ex 4, payment 20"
+  expect roles_in("4 Mar 2027  Ex-date\n5 Mar 2027  Record date\n20 Mar 2027  Payment date")
+    == "ex 4, record 5, payment 20"
+}
+
+test "several labels are matched with their dates in order" {
+  expect roles_in("Ex Date  Record Date  Payable Date\n---\n2027-03-04  2027-03-05  2027-03-20")
+    == "ex 4, record 5, payment 20"
+  expect roles_in("The record date and the payment date are 5 March 2027 and 20 March 2027.")
+    == "record 5, payment 20"
+  expect roles_in("The ex-date and record date is March 5, 2027.") == "ex 5, record 5"
+}
+
+test "a date for something else has no role" {
+  expect roles_in("Record date: TBD\nEffective date: March 20, 2027") == ""
+  expect roles_in("Hold on the record date. March 20, 2027 is a Saturday.") == ""
+  expect roles_in("Record Date\n\nOn March 20, 2027 we will write again.") == ""
+  expect roles_in("payable March 20, 2027 for the quarter ended December 31, 2026") == "payment 20"
+}
