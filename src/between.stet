@@ -22,6 +22,11 @@ pub fn Between.ends_sentence(self) -> Bool {
   @has_stop() or (@has_paragraph_break and not @is_only_marks())
 }
 
+pub fn Between.first_sentence(self) -> Between {
+  end = @tokens.find_where(token => token.kind is :stop or token.gap is :paragraph)
+  Between.of(@tokens, 0, end else @tokens.size)
+}
+
 // Whether the two things are items of one list, or cells of one table.
 pub fn Between.is_list_separator(self) -> Bool {
   @tokens.all(
@@ -78,8 +83,17 @@ pub fn Between.is_qualifier(self, first: Str, endings: [Str]) -> Bool {
   not clause.has([",", ";", ":", "and", "but", "not"]) and rest.is_lead_in(follows_noun: true)
 }
 
+// Returns the position of the first digits that aren't part of a time of day.
+pub fn find_number(tokens: [Token]) -> Int? {
+  for at, token in tokens {
+    if token.kind is :digits and not is_clock_part(tokens, at) { return at }
+  }
+
+  none
+}
+
 // Whether `tokens[at]` is the hour or the minutes of a time of day.
-pub fn is_clock_part(tokens: [Token], at: Int) -> Bool {
+fn is_clock_part(tokens: [Token], at: Int) -> Bool {
   tokens[at].kind is :digits
     and tokens[at].text.size <= 2
     and (has_at(tokens, at + 1, ["a", "p", "am", "pm"])

@@ -1,4 +1,7 @@
 // Works out which role each date in a text plays.
+//
+// A date is certain only where the wording plainly ties it to a label. Any other date near a label
+// is still reported, as uncertain, because it may be a second date for that role.
 import ./between { Between }
 import ./dates { FoundDate, WrittenDate }
 import ./events { Role }
@@ -11,6 +14,9 @@ pub data Mention { role: Role, date: WrittenDate, spelling: Text, is_certain: Bo
 pub fn mentions(tokens: [Token], phrases: [Found], dates: [FoundDate]) -> List<Mention> {
   var linker = Linker { tokens, anchors: anchors(phrases, dates) }
   linker.link_labels()
+  linker.mention_dates_after_labels()
+  linker.mention_dates_before_labels()
+  linker.mention_unreadable_dates()
   take linker.mentions
 }
 
@@ -161,4 +167,103 @@ fn Linker.share_one_date(self, first: Int, end: Int) -> Bool {
   }
 
   true
+}
+
+// An unlinked date may belong to the last label before it in its sentence that has a date, or to
+// any that has none.
+fn Linker.mention_dates_after_labels(edit self) {
+  var dated: Role? = none, undated = List<Role>()
+  for at in 0..@anchors.size {
+    text = @before(at)
+    is_next_value = @is_date(at) and text.is_only_marks()
+    if text.ends_sentence() or (text.has_paragraph_break and not is_next_value) {
+      dated = none
+      undated.clear()
+    }
+
+    is_linked = @anchors[at].link is not :unlinked
+    if not @is_date(at) {
+      if is_linked {
+        dated = @role(at)
+      } else if @role(at) is some(role) {
+        undated.push_unique(role)
+      }
+    } else if not is_linked and undated.is_empty() and @is_announcement(at, dated is none) {
+      @anchors[at].link = :forward
+      @mention(:announcement, at, is_certain: true)
+    } else if not is_linked {
+      for role in Role.all {
+        if dated == role or undated.has(role) { @mention(role, at, is_certain: false) }
+      }
+    }
+  }
+}
+
+const announcing_verbs: [Str] = ["announced", "announces", "declared", "declares"]
+
+// These verbs are too common to be labels, so they only take a date that no label wants.
+fn Linker.is_announcement(self, date: Int, may_open_sentence: Bool) -> Bool {
+  // declared on February 1, 2027
+  start = @anchors[date].start
+  verb_at = if has_at(@tokens, start - 1, ["on", ":"]) { start - 2 } else { start - 1 }
+  if has_at(@tokens, verb_at, announcing_verbs) { return true }
+
+  // "On February 1, 2027, the Board declared", or "February 1, 2027 -- Acme today announced"
+  rest = @before(date + 1).first_sentence()
+  opens_sentence = has_at(@tokens, start - 1, ["on"]) and tokens.starts_sentence(@tokens, start - 1)
+  may_open_sentence and rest.has(announcing_verbs) and (opens_sentence or rest.has(["today"]))
+}
+
+// An unlinked date may also belong to the next label in its sentence.
+fn Linker.mention_dates_before_labels(edit self) {
+  var ahead: Role? = none
+  for at in reverse 0..@anchors.size {
+    if not @is_date(at) {
+      ahead = if @may_follow_its_date(at) { @role(at) } else { none }
+    } else if @anchors[at].link is :unlinked and ahead is some(role) {
+      @mention(role, at, is_certain: false)
+    }
+
+    if @before(at).ends_sentence() { ahead = none }
+  }
+}
+
+fn Linker.may_follow_its_date(self, label: Int) -> Bool {
+  if not @is_noun(label) or @is_caption(label) { return false }
+  if @anchors[label].link is not :forward { return true }
+
+  // Where dates and labels alternate down the page, each date may be above its label.
+  below = @before(label + 1)
+  @before(label).is_only_marks() and below.is_only_marks() and below.has_line_break
+}
+
+// Digits where a label's date should be are a date that couldn't be read, such as "3/5".
+fn Linker.mention_unreadable_dates(edit self) {
+  for at in 0..@anchors.size {
+    role = @role(at) else continue
+    if @anchors[at].link is not :unlinked { continue }
+
+    if @unreadable_date(at) is some(spelling) {
+      @mentions.push(Mention { role, date: :unreadable, spelling, is_certain: true })
+    }
+  }
+}
+
+fn Linker.unreadable_date(self, label: Int) -> Text? {
+  text = @before(label + 1).tokens
+  digits_at = try between.find_number(text)
+  lead = Between.of(text, 0, digits_at)
+  is_date_expected = if @is_noun(label) {
+    (@is_caption(label) and not lead.has_line_break)
+      or (lead.is_lead_in(follows_noun: true)
+        and has_at(text, digits_at - 1, [":", "|", "is", "be", "on", "of"]))
+  } else {
+    lead.is_lead_in(follows_noun: false) and has_at(text, digits_at - 1, ["on"])
+  }
+
+  if not is_date_expected { return none }
+  value = text[digits_at..]
+  value_size = value[1..].find_where(token => token.gap is not :joined or token.kind is :stop)
+    else value.size - 1
+  tokens.spell(value[..value_size + 1])
 }

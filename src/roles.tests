@@ -62,3 +62,39 @@ test "a date for something else has no role" {
   expect roles_in("Record Date\n\nOn March 20, 2027 we will write again.") == ""
   expect roles_in("payable March 20, 2027 for the quarter ended December 31, 2026") == "payment 20"
 }
+
+test "a second date near a label is uncertain" {
+  expect roles_in("Record date: March 8, 2027 (previously March 5, 2027)") == "record 8, record 5?"
+  expect roles_in("Record date: March 5, 2027\nRevised date: March 8, 2027")
+    == "record 5, record 8?"
+  expect roles_in("The record date has moved from March 5, 2027 to March 8, 2027.")
+    == "record 5?, record 8?"
+  expect roles_in("March 5, 2027 or March 8, 2027 (the Record Date)") == "record 8, record 5?"
+  expect roles_in("March 8, 2027 will serve as this year's record date.") == "record 8?"
+}
+
+test "a layout that can be read two ways leaves a date uncertain" {
+  expect roles_in("Record Date   Pay Date\n2027-03-05   TBD") == "record 5?, payment 5?"
+  expect roles_in("5 Mar 2027\nRecord date\n20 Mar 2027\nPayment date") == "record 20, record 5?"
+  expect roles_in("If you hold on the record date, on March 20, 2027 you get cash.") == "record 20?"
+}
+
+test "the announcement date can come from a verb" {
+  text = each(
+    "Declared: February 1, 2027",
+    "The split was announced on February 1, 2027.",
+    "On February 1, 2027, the Board declared a dividend and set the record date.",
+    "NEW YORK, Feb. 1, 2027 /Newswire/ -- Acme Inc. today announced the record date.",
+  )
+  expect roles_in(text) == "announcement 1"
+  expect roles_in("Record date announced: March 5, 2027") == "record 5?"
+  expect roles_in("Acme announced that it will move on March 5, 2027.") == ""
+}
+
+test "digits in place of a date are reported" {
+  expect roles_in("Record date: 3/5\nPay date: soon") == "record (3/5)"
+  expect roles_in("Record date: Marhc 5 2027") == "record (5)"
+  expect roles_in("It is payable on 20.3.") == "payment (20.3)"
+  expect roles_in("Amount payable: 0.25. On the record date, 100 shares were held.") == ""
+  expect roles_in("Record date: at 5:00 p.m., to be advised") == ""
+}
