@@ -1,5 +1,6 @@
 // The reasons for which a notice goes to review.
-import ./events { Event }
+import time { Date }
+import ./events { Event, Role }
 
 pub type Doubt =
   | damaged_mail(Text)
@@ -8,6 +9,17 @@ pub type Doubt =
   | several_events(Event, Event)
   | called_off
   | may_be_reverse_split
+  | conflicting_dates(Role, Date, Text)
+  | unclear_date(Role, Text, DateFlaw)
+  | paid_before_record(payment: Date, record: Date)
+
+pub table DateFlaw | complaint: Str {
+  role_unclear     | "may be for something else"
+  no_year          | "has no year"
+  ambiguous        | "can be read in more than one order"
+  unreadable       | "can't be read"
+  impossible       | "isn't a real date"
+}
 
 pub fn Doubt.explanation(self) -> Text {
   match self {
@@ -17,5 +29,9 @@ pub fn Doubt.explanation(self) -> Text {
     :several_events(first, second) => "it mentions both a {first.title} and a {second.title}"
     :called_off => "the event may have been called off or postponed"
     :may_be_reverse_split => "it mentions a split that may be a reverse split"
+    :conflicting_dates(role, first, second) => "two {role.name} dates: {first} and {second}"
+    :unclear_date(role, spelling, flaw) => "the {role.name} date '{spelling}' {flaw.complaint}"
+    :paid_before_record(payment, record) =>
+      "the payment date {payment} is before the record date {record}"
   }
 }

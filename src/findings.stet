@@ -1,13 +1,19 @@
 // Collects all that a notice says, without judging it.
 import ./catalog { Meaning }
 import ./classify
+import ./dates { DateOrder }
 import ./phrases { Finder }
+import ./roles { Mention }
 import ./tokens
 
-pub data Findings { meanings: List<Meaning> = [], hints_at_reverse: Bool = false }
+pub data Findings {
+  meanings: List<Meaning> = [],
+  hints_at_reverse: Bool = false,
+  dates: List<Mention> = [],
+}
 
 // Each text is searched on its own, so nothing is pieced together from a subject and a body.
-pub fn Findings.of(texts: [Text], finder: Finder) -> Findings {
+pub fn Findings.of(texts: [Text], finder: Finder, order: DateOrder?) -> Findings {
   claim result.hints_at_reverse == texts.any(text => classify.hints_at_reverse(tokens.fold(text)))
 
   var findings = Findings {}
@@ -18,6 +24,7 @@ pub fn Findings.of(texts: [Text], finder: Finder) -> Findings {
     all = tokens.tokenize(folded)
     found = finder.find_all(all)
     findings.meanings.append(found.map(phrase => phrase.meaning))
+    findings.dates.append(roles.mentions(all, found, dates.find_all(all, order)))
   }
 
   findings

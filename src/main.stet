@@ -3,21 +3,25 @@ import cli
 import io
 import system
 import extra/mbox
+import ./dates { DateOrder }
 import ./phrases { Finder }
 import ./report { Report }
 
 // Classifies the corporate action notices in a mail archive, and prints a CSV row for each.
 data Options {
-  archive: cli.File,  // the notices, as an mbox file
-  review: cli.File,   // where to save the notices that need a person, as CSV
+  archive: cli.File,       // the notices, as an mbox file
+  review: cli.File,        // where to save the notices that need a person, as CSV
+  date_order: DateOrder?,  // how to read a date such as 03/04/2027
 }
 
-Options is cli.Cli { archive as "ARCHIVE", review as "--review FILE" }
+Options is cli.Cli {
+  archive as "ARCHIVE", review as "--review FILE", date_order as "--date-order"
+}
 
 // The ways that a run can fail. Each one holds the message for the user.
 type Failure = bad_input(Text) | write_failed(Text)
 
-fn read_archive(path: Path) -> Report {
+fn read_archive(path: Path, order: DateOrder?) -> Report {
   finder = Finder.new()
   var file = io.reader(path), messages = mbox.Reader.new(), report = Report.new()
   messages.max_message_bytes = system.no_limit
@@ -25,7 +29,7 @@ fn read_archive(path: Path) -> Report {
   // Only the first message can be a mail program's own record of the folder.
   var is_first = true
   while messages.next(() => file.next()) is some(message) {
-    if not (is_first and message.is_folder_data()) { report.add(message.bytes, finder) }
+    if not (is_first and message.is_folder_data()) { report.add(message.bytes, finder, order) }
     is_first = false
   }
 
@@ -40,7 +44,9 @@ fn run(options: Options) {
     fail Failure.bad_input("the review list would overwrite the archive")
   }
 
-  report = read_archive(archive) catch e { fail Failure.bad_input("can't read the archive: {e}") }
+  report = read_archive(archive, options.date_order) catch e {
+    fail Failure.bad_input("can't read the archive: {e}")
+  }
 
   // The review list comes first, so that nobody has the rows without it.
   io.save_or_print(review, add => add(report.reviews_csv())) catch e {

@@ -2,7 +2,10 @@
 import server/scenarios { CommandResult, check_all_or_nothing, read_file, run_command, write_file }
 
 const separator = "From agent@example.com Mon Feb  1 09:00:00 2027\n"
-const row_header = "notice,message_id,from,subject,event\n"
+
+const row_header =
+  "notice,message_id,from,subject,event," + "announcement_date,record_date,ex_date,payment_date\n"
+
 const review_header = "notice,message_id,from,subject,reason\n"
 const command = "in.mbox --review review.csv"
 
@@ -18,11 +21,31 @@ test "each notice gets a row or goes to review" with scenarios {
     + message("Globex dividend", "See our site.")
   with_archive(archive, () => {
     expect run_command(command) == CommandResult {
-      stdout: "{row_header}1,,,Acme,reverse split\n3,,,Globex dividend,dividend\n",
+      stdout: "{row_header}1,,,Acme,reverse split,,,,\n3,,,Globex dividend,dividend,,,,\n",
       stderr: "3 notices: 2 classified, 1 for review\n",
     }
 
     expect read_file("review.csv") == "{review_header}2,,,Lunch,no event phrase was found\n"
+  })
+}
+
+test "a notice whose dates disagree gets no row" with scenarios {
+  dates = "Declared: 1 Feb 2027\nEx-date: 4 Mar 2027\nRecord date: 5 Mar 2027\nPayable: 20 Mar 2027"
+  archive = message("Dividend", dates) + message("Dividend record date 8 Mar 2027", dates)
+  with_archive(archive, () => {
+    expect run_command(command).stdout
+      == "{row_header}1,,,Dividend,dividend,2027-02-01,2027-03-05,2027-03-04,2027-03-20\n"
+    expect read_file("review.csv")
+      == review_header
+        + "2,,,Dividend record date 8 Mar 2027,two record dates: 2027-03-08 and 2027-03-05\n"
+  })
+}
+
+test "the analyst can say how to read 03/04/2027" with scenarios {
+  with_archive(message("Dividend", "Pay date: 03/04/2027"), () => {
+    expect run_command(command).stdout == row_header
+    expect run_command("{command} --date-order month-first").stdout.ends_with(",2027-03-04\n")
+    expect run_command("{command} --date-order day-first").stdout.ends_with(",2027-04-03\n")
   })
 }
 

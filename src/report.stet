@@ -1,7 +1,9 @@
 // Sorts the notices into rows and the review list, and writes both as CSV.
 import csv
 import printf
+import ./dates { DateOrder }
 import ./doubts { Doubt }
+import ./events { Role }
 import ./findings { Findings }
 import ./mail { Envelope }
 import ./phrases { Finder }
@@ -21,12 +23,12 @@ pub type Report { pub readonly rows: List<Row> = [], pub readonly reviews: List<
 pub fn Report.new() -> Report { Report {} }
 pub fn Report.notice_count(self) -> Int { @rows.size + @reviews.size }
 
-pub fn Report.add(edit self, message: [u8], finder: Finder) {
+pub fn Report.add(edit self, message: [u8], finder: Finder, order: DateOrder?) {
   claim @notice_count() == (old self).notice_count() + 1
 
   number = @notice_count() + 1
   envelope = mail.envelope(message)
-  terms = Terms.of(Findings.of(mail.texts(message), finder)) catch doubt {
+  terms = Terms.of(Findings.of(mail.texts(message), finder, order)) catch doubt {
     @reviews.push(Review { number, envelope, doubt })
     return
   }
@@ -35,7 +37,7 @@ pub fn Report.add(edit self, message: [u8], finder: Finder) {
 }
 
 pub fn Report.rows_csv(self) -> Text {
-  var sheet = new_sheet(["event"])
+  var sheet = new_sheet(terms_columns())
   for row in @rows {
     sheet.write_row(envelope_cells(row.number, row.envelope) + cells(row.terms))
   }
@@ -70,6 +72,19 @@ fn envelope_cells(number: Int, envelope: Envelope) -> List<Text> {
   ]
 }
 
-fn cells(terms: Terms) -> List<Text> { [terms.event.title] }
+fn terms_columns() -> List<Text> {
+  var columns: List<Text> = ["event"]
+  for role in Role.all { columns.push("{role.name}_date") }
+  columns
+}
+
+fn cells(terms: Terms) -> List<Text> {
+  var row: List<Text> = [terms.event.title]
+  for role in Role.all {
+    row.push(terms.schedule.date(role).map(date => "{date}") else "")
+  }
+
+  row
+}
 
 fn printable(text: Str) -> Text { printf.replace_control_chars(text.words().list().join(" ")) }

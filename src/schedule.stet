@@ -1,0 +1,125 @@
+// Settles one date for each role, or fails with the reason to review the notice.
+import time { Date }
+import ./dates { WrittenDate, is_real_date }
+import ./doubts { Doubt }
+import ./events { Role }
+import ./roles { Mention }
+
+pub type Schedule {
+  pub readonly announcement: Date?,
+  pub readonly record: Date?,
+  pub readonly ex: Date?,
+  pub readonly payment: Date?,
+}
+  claim every role: Role {
+    if @date(role) is some(date) { is_real_date(date.year, date.month, date.day) }
+  }
+
+  // Nobody can be paid before it's known who holds the shares.
+  claim if @record is some(record) and @payment is some(payment) { record <= payment }
+
+pub fn Schedule.date(self, role: Role) -> Date? {
+  match role {
+    :announcement => @announcement
+    :record => @record
+    :ex => @ex
+    :payment => @payment
+  }
+}
+
+pub spec fn has_conflict(mentions: [Mention]) -> Bool {
+  any a in mentions {
+    any b in mentions {
+      a.role == b.role and a.date is :exact(one) and b.date is :exact(other) and one != other
+    }
+  }
+}
+
+pub spec fn states(mentions: [Mention], role: Role, date: Date) -> Bool {
+  any mention in mentions {
+    mention.role == role and mention.is_certain and mention.date == :exact(date)
+  }
+}
+
+pub fn Schedule.of(mentions: [Mention]) -> Schedule {
+  // Two different dates for one role always mean a review.
+  claim if has_conflict(mentions) { fails }
+
+  // No date is dropped, and none is made up.
+  claim if succeeds {
+    every mention in mentions {
+      if mention.date is :exact(date) { result.date(mention.role) == date }
+    }
+  }
+
+  claim if succeeds {
+    every role: Role {
+      if result.date(role) is some(date) { states(mentions, role, date) }
+    }
+  }
+
+  announcement = settle(:announcement, mentions)
+  record = settle(:record, mentions)
+  ex = settle(:ex, mentions)
+  payment = settle(:payment, mentions)
+  if record is some(recorded) and payment is some(paid) and paid < recorded {
+    fail Doubt.paid_before_record(paid, recorded)
+  }
+
+  Schedule { announcement, record, ex, payment }
+}
+
+// Returns the role's date, which every one of its mentions has to agree with.
+fn settle(role: Role, mentions: [Mention]) -> Date? {
+  claim if succeeds {
+    every mention in mentions {
+      if mention.role == role { agrees(mention.date, result) }
+    }
+  }
+
+  claim if succeeds and result is some(date) { states(mentions, role, date) }
+
+  // Dates that are certain, complete and the same never cause a review.
+  claim if not has_conflict(mentions)
+      and mentions.all(mention => mention.is_certain and mention.date is :exact(_)) {
+    succeeds
+  }
+
+  stated = first_certain_date(role, mentions)
+  for mention in mentions {
+    if mention.role == role and not agrees(mention.date, stated) { fail doubt(mention, stated) }
+  }
+
+  stated
+}
+
+fn first_certain_date(role: Role, mentions: [Mention]) -> Date? {
+  for mention in mentions {
+    if mention.role == role and mention.is_certain and mention.date is :exact(date) { return date }
+  }
+
+  none
+}
+
+// A subject often leaves out the year that the body gives.
+fn agrees(written: WrittenDate, stated: Date?) -> Bool {
+  date = stated else return false
+  match written {
+    :exact(other) => other == date
+    :no_year(month, day) => month == date.month and day == date.day
+    :ambiguous | :unreadable | :impossible => false
+  }
+}
+
+fn doubt(mention: Mention, stated: Date?) -> Doubt {
+  Mention { role, date, spelling, .. } = mention
+  match date {
+    :exact(other) if stated is some(first) => :conflicting_dates(role, first, "{other}")
+    :no_year(_, _) if stated is some(first) => :conflicting_dates(role, first, spelling)
+    :exact(_) => :unclear_date(role, spelling, :role_unclear)
+    :no_year(_, _) => :unclear_date(role, spelling, :no_year)
+    :ambiguous => :unclear_date(role, spelling, :ambiguous)
+    :unreadable => :unclear_date(role, spelling, :unreadable)
+    :impossible => :unclear_date(role, spelling, :impossible)
+  }
+}
