@@ -1,0 +1,273 @@
+// Finds the ratios that a text states.
+import ./catalog { Meaning }
+import ./numbers { Fraction, Number }
+import ./phrases { Found }
+import ./ratio { Ratio }
+import ./tokens { Token, has_at, is_joined_at, spell, starts_sentence }
+
+pub type Form =
+  | new_for_old  // "3-for-2"
+  | additional   // "one additional share for every two"
+  | bare         // "3:2", which doesn't say which part is which
+
+// A ratio as it's written. It's none if a part is zero or can't be read.
+pub data RatioMention { ratio: Ratio?, form: Form, spelling: Text }
+
+pub fn mentions(tokens: [Token], phrases: [Found], numbers: [Number]) -> List<RatioMention> {
+  text = Wording { tokens, phrases, numbers }
+  var found = List<RatioMention>()
+  for number in numbers {
+    if text.is_money(number) { continue }
+    mention = text.pair(number) else text.percentage(number) else text.single(number) else continue
+    found.push(mention)
+  }
+
+  for at, token in tokens {
+    if token.is_one_of(["every", "each"]) and text.sentence(at) is some(mention) {
+      found.push(mention)
+    }
+  }
+
+  found
+}
+
+// Returns `new` for every `held` in whole shares, or none if that can't be done.
+fn quotient(new: Fraction, held: Fraction) -> Ratio? {
+  claim if result is some(ratio) {
+    ratio.new_shares * (new.denominator * held.numerator)
+      == ratio.old_shares * (new.numerator * held.denominator)
+  }
+
+  Ratio.of(
+    try new.numerator.checked_mul(held.denominator),
+    try new.denominator.checked_mul(held.numerator),
+  )
+}
+
+fn whole(value: Int) -> Fraction { Fraction { numerator: value, denominator: 1 } }
+
+type Wording { tokens: [Token], phrases: [Found], numbers: [Number] }
+
+fn Wording.mention(
+  self,
+  new: Fraction?,
+  held: Fraction?,
+  form: Form,
+  start: Int,
+  end: Int,
+) -> RatioMention {
+  ratio = if new is some(above) and held is some(below) { quotient(above, below) } else { none }
+  RatioMention { ratio, form, spelling: spell(@tokens[start..end]) }
+}
+
+fn Wording.has(self, at: Int, texts: [Str]) -> Bool { has_at(@tokens, at, texts) }
+
+fn Wording.skip(self, at: Int, texts: [Str]) -> Int {
+  if @has(at, texts) { at + 1 } else { at }
+}
+
+fn Wording.number_at(self, at: Int) -> Number? {
+  number = try @numbers.get(@numbers.partition_point(each => each.start < at))
+  if number.start == at { number } else { none }
+}
+
+// Returns the meaning of a phrase that covers `tokens[at]`.
+fn Wording.meaning_at(self, at: Int) -> Meaning? {
+  phrase = try @phrases.get(@phrases.partition_point(each => each.end <= at))
+  if phrase.start <= at { phrase.meaning } else { none }
+}
+
+// A cash dividend has no ratio, so the numbers beside it are something else.
+fn Wording.is_share_event(self, at: Int) -> Bool {
+  match @meaning_at(at) {
+    some(:event(event)) => event is not :dividend
+    some(:share_dividend) => true
+    else => false
+  }
+}
+
+const currencies: [Str] = [
+  "$", "£", "€", "¥", "₹", "usd", "eur", "gbp", "cad", "aud", "chf", "jpy", "sek", "rs",
+]
+
+fn Wording.is_money(self, number: Number) -> Bool {
+  @has(number.start - 1, currencies)
+    or @has(number.end, ["p", "pence", "cent", "cents", "dollar", "dollars", "euro", "euros"])
+}
+
+const openers: [Str] = [":", "(", "|", "-", "=", "of", "is", "at", "will", "be", "a"]
+
+// Returns the position of the word that introduces the number at `start`, as "ratio" does in
+// "a ratio of 3".
+fn Wording.introduction(self, start: Int) -> Int {
+  var at = start - 1
+  while @has(at, openers) { at -= 1 }
+  at
+}
+
+// "3-for-2", "3 for 2", "1 new for 10 old", "3:2" or "3-to-2"
+fn Wording.pair(self, first: Number) -> RatioMention? {
+  link_at = @skip(@skip(first.end, ["new"]), ["-"])
+  if not @has(link_at, ["for", "to", ":"]) { return none }
+  second = try @number_at(@skip(link_at + 1, ["-"]))
+  if not @is_ratio(first, link_at, second) { return none }
+
+  form: Form = if @has(link_at, ["for"]) { :new_for_old } else { :bare }
+  @mention(first.value, second.value, form, first.start, second.end)
+}
+
+const clock_words: [Str] = ["am", "pm", "et", "est", "edt", "gmt", "bst", "cet", "utc"]
+
+// Two numbers can also be a time, a range or "No. 4 for 2027", so most need a word that says
+// they're a ratio.
+fn Wording.is_ratio(self, first: Number, link_at: Int, second: Number) -> Bool {
+  intro = @introduction(first.start)
+  next = @skip(second.end, [")"])
+  is_called_ratio = @has(intro, ["ratio", "basis", "terms"]) or @has(next, ["ratio", "basis"])
+  is_beside_event = @is_share_event(intro) or @is_share_event(next)
+  match @tokens[link_at].text {
+    "for" => is_called_ratio
+      or is_beside_event
+      or @has(link_at - 1, ["-", "new"])
+      or @has(link_at + 1, ["-"])
+      or @is_share_event(next + 1)  // "2 for 7 fully underwritten rights issue"
+    "to" => is_called_ratio or (@is_share_event(next) and not @is_money(second))
+    else => (is_called_ratio or is_beside_event)
+      and is_joined_at(@tokens, link_at) == is_joined_at(@tokens, second.start)  // not a caption
+      and not @is_time(first, second)
+  }
+}
+
+fn Wording.is_time(self, hour: Number, minute: Number) -> Bool {
+  has_seconds = @has(minute.end, [":"]) and is_joined_at(@tokens, minute.end + 1)
+  follows_hour = @has(hour.start - 1, [":"])
+    and is_joined_at(@tokens, hour.start)
+    and hour.start >= 2
+    and @tokens[hour.start - 2].kind is :digits
+  has_seconds or follows_hour or @has(minute.end, clock_words) or @has(minute.end + 2, ["m"])
+}
+
+// "a 5% stock dividend" or "a stock dividend of 5 percent"
+fn Wording.percentage(self, number: Number) -> RatioMention? {
+  if not @has(number.end, ["%", "percent"]) { return none }
+  is_share_dividend = @meaning_at(number.end + 1) == :share_dividend
+    or @meaning_at(@introduction(number.start)) == :share_dividend
+  if not is_share_dividend { return none }
+  @mention(number.value, whole(100), :additional, number.start, number.end + 1)
+}
+
+// "an exchange ratio of 0.75"
+fn Wording.single(self, number: Number) -> RatioMention? {
+  intro = @introduction(number.start)
+  if not (@has(intro, ["ratio"]) and @has(intro - 1, ["exchange", "conversion", "distribution"])) {
+    return none
+  }
+
+  // In "one share for every four", the first number isn't the whole ratio.
+  has_more = @has(number.end, ["%", ":", "-", "to"])
+    or @words_after(number.end).any(token => token.is_one_of(["for"]))
+  if has_more { return none }
+  @mention(number.value, whole(1), :new_for_old, number.start, number.end)
+}
+
+// The parts of a ratio are never further apart than this many tokens.
+const reach = 30
+
+// Returns the rest of the sentence from `start`, as far as it's within reach.
+fn Wording.words_after(self, start: Int) -> [Token] {
+  near = @tokens[start..].first_items(reach)
+  near[..near.find_where(token => token.kind is :stop or token.gap is :paragraph) else near.size]
+}
+
+const share_nouns: [Str] = ["share", "shares", "unit", "units", "ads", "adss", "adr", "adrs"]
+
+// If one of these comes first, a number doesn't count the shares that are named later.
+const other_nouns: [Str] = [
+  "right", "rights", "warrant", "warrants", "holder", "holders", "vote", "votes", "day", "days",
+  "cash", "per", "for", "each", "every", "%",
+]
+
+// A count of shares, such as "three additional common shares", that ends at `end`.
+type Shares { count: Fraction?, end: Int, is_additional: Bool }
+
+// Reads the name of the shares that a number before `start` counts.
+fn Wording.shares(self, count: Fraction?, start: Int) -> Shares? {
+  var is_additional = false
+  for offset, token in @words_after(start).first_items(10) {
+    at = start + offset
+    if token.is_one_of(share_nouns) { return Shares { count, end: at + 1, is_additional } }
+
+    is_rights_share = token.text == "rights" and @has(at + 1, share_nouns)
+    if (token.is_one_of(other_nouns) and not is_rights_share) or @number_at(at) is not none {
+      return none
+    }
+
+    if token.is_one_of(["additional", "extra", "bonus", "more"]) { is_additional = true }
+  }
+
+  none
+}
+
+// A ratio that's spelled out around the "every" or "each" at `every_at`.
+fn Wording.sentence(self, every_at: Int) -> RatioMention? {
+  held = try @held_shares(every_at)
+  if @has(every_at - 1, ["for"]) and @shares_before(every_at - 1) is some((start, new)) {
+    return @exchange(new, held, start, held.end)
+  }
+
+  new = try @shares_received(held.end)
+  @exchange(new, held, every_at, new.end)
+}
+
+fn Wording.exchange(self, new: Shares, held: Shares, start: Int, end: Int) -> RatioMention {
+  form: Form = if new.is_additional { :additional } else { :new_for_old }
+  @mention(new.count, held.count, form, start, end)
+}
+
+// "each share", "every ten shares" or "every 5 held"
+fn Wording.held_shares(self, every_at: Int) -> Shares? {
+  number = @number_at(every_at + 1) else return @shares(whole(1), every_at + 1)
+  if @has(number.end, ["held", "owned"]) or @words_after(number.end).is_empty() {
+    return Shares { count: number.value, end: number.end, is_additional: false }
+  }
+
+  @shares(number.value, number.end)
+}
+
+// "0.5 shares and $10 in cash for", and where that begins
+fn Wording.shares_before(self, for_at: Int) -> (Int, Shares)? {
+  for at in reverse max(for_at - reach, 0)..for_at {
+    // What comes before "will receive $10 for each share" isn't what's received.
+    starts_clause = @has(at, [
+      "receive", "receives", "get", "pay", "paid", "payable", "every", "each",
+    ]) and not @has(at - 1, ["fully", "p"])
+    if starts_clause or starts_sentence(@tokens, at + 1) { return none }
+
+    if @number_at(at) is some(number)
+        and not @is_money(number)
+        and @shares(number.value, number.end) is some(shares) {
+      return (at, shares)
+    }
+  }
+
+  none
+}
+
+// "will be combined into one share", or "holders will receive $10 and 0.5 shares"
+fn Wording.shares_received(self, start: Int) -> Shares? {
+  var has_verb = false
+  for offset, token in @words_after(start) {
+    at = start + offset
+    if token.is_one_of(["into", "receive", "receives", "become", "becomes", "exchanged"]) {
+      has_verb = true
+    } else if has_verb and @number_at(at) is some(number) and not @is_money(number) {
+      if @has(at - 1, ["into"]) and @words_after(number.end).is_empty() {
+        return Shares { count: number.value, end: number.end, is_additional: false }
+      }
+
+      return @shares(number.value, number.end)
+    }
+  }
+
+  none
+}
