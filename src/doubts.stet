@@ -1,6 +1,7 @@
 // The reasons for which a notice goes to review.
 import time { Date }
 import ./events { Event, Role }
+import ./ratio { Ratio }
 
 pub type Doubt =
   | damaged_mail(Text)
@@ -12,6 +13,10 @@ pub type Doubt =
   | conflicting_dates(Role, Date, Text)
   | unclear_date(Role, Text, DateFlaw)
   | paid_before_record(payment: Date, record: Date)
+  | conflicting_ratios(Ratio, Ratio)
+  | unreadable_ratio(Text)
+  | ratio_order_unclear(Text)
+  | ratio_contradicts_event(Ratio, Event)
 
 pub table DateFlaw | complaint: Str {
   role_unclear     | "may be for something else"
@@ -33,5 +38,9 @@ pub fn Doubt.explanation(self) -> Text {
     :unclear_date(role, spelling, flaw) => "the {role.name} date '{spelling}' {flaw.complaint}"
     :paid_before_record(payment, record) =>
       "the payment date {payment} is before the record date {record}"
+    :conflicting_ratios(first, second) => "two ratios: {first} and {second}"
+    :unreadable_ratio(spelling) => "the ratio '{spelling}' can't be read as two positive numbers"
+    :ratio_order_unclear(spelling) => "the ratio '{spelling}' doesn't say which shares are new"
+    :ratio_contradicts_event(ratio, event) => "a {event.title} can't be {ratio}"
   }
 }

@@ -2,7 +2,9 @@
 import ./catalog { Meaning }
 import ./classify
 import ./dates { DateOrder }
+import ./numbers
 import ./phrases { Finder }
+import ./ratio_wording { RatioMention }
 import ./roles { Mention }
 import ./tokens
 
@@ -10,6 +12,7 @@ pub data Findings {
   meanings: List<Meaning> = [],
   hints_at_reverse: Bool = false,
   dates: List<Mention> = [],
+  ratios: List<RatioMention> = [],
 }
 
 // Each text is searched on its own, so nothing is pieced together from a subject and a body.
@@ -24,7 +27,10 @@ pub fn Findings.of(texts: [Text], finder: Finder, order: DateOrder?) -> Findings
     all = tokens.tokenize(folded)
     found = finder.find_all(all)
     findings.meanings.append(found.map(phrase => phrase.meaning))
-    findings.dates.append(roles.mentions(all, found, dates.find_all(all, order)))
+
+    written_dates = dates.find_all(all, order)
+    findings.dates.append(roles.mentions(all, found, written_dates))
+    findings.ratios.append(ratio_wording.mentions(all, found, numbers.find_all(all, written_dates)))
   }
 
   findings

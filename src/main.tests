@@ -3,8 +3,8 @@ import server/scenarios { CommandResult, check_all_or_nothing, read_file, run_co
 
 const separator = "From agent@example.com Mon Feb  1 09:00:00 2027\n"
 
-const row_header =
-  "notice,message_id,from,subject,event," + "announcement_date,record_date,ex_date,payment_date\n"
+const row_header = "notice,message_id,from,subject,event,new_shares,old_shares,"
+  + "announcement_date,record_date,ex_date,payment_date\n"
 
 const review_header = "notice,message_id,from,subject,reason\n"
 const command = "in.mbox --review review.csv"
@@ -16,12 +16,12 @@ fn with_archive(archive: Str, scene: fn()) {
 }
 
 test "each notice gets a row or goes to review" with scenarios {
-  archive = message("Acme", "A reverse stock split.")
+  archive = message("Acme", "A 2-for-20 reverse stock split.")
     + message("Lunch", "Sandwiches.")
     + message("Globex dividend", "See our site.")
   with_archive(archive, () => {
     expect run_command(command) == CommandResult {
-      stdout: "{row_header}1,,,Acme,reverse split,,,,\n3,,,Globex dividend,dividend,,,,\n",
+      stdout: "{row_header}1,,,Acme,reverse split,1,10,,,,\n3,,,Globex dividend,dividend,,,,,,\n",
       stderr: "3 notices: 2 classified, 1 for review\n",
     }
 
@@ -34,7 +34,7 @@ test "a notice whose dates disagree gets no row" with scenarios {
   archive = message("Dividend", dates) + message("Dividend record date 8 Mar 2027", dates)
   with_archive(archive, () => {
     expect run_command(command).stdout
-      == "{row_header}1,,,Dividend,dividend,2027-02-01,2027-03-05,2027-03-04,2027-03-20\n"
+      == "{row_header}1,,,Dividend,dividend,,,2027-02-01,2027-03-05,2027-03-04,2027-03-20\n"
     expect read_file("review.csv")
       == review_header
         + "2,,,Dividend record date 8 Mar 2027,two record dates: 2027-03-08 and 2027-03-05\n"

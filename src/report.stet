@@ -72,14 +72,19 @@ fn envelope_cells(number: Int, envelope: Envelope) -> List<Text> {
   ]
 }
 
+// The ratio has two columns, since a spreadsheet would take 1:10 for a time.
 fn terms_columns() -> List<Text> {
-  var columns: List<Text> = ["event"]
+  var columns: List<Text> = ["event", "new_shares", "old_shares"]
   for role in Role.all { columns.push("{role.name}_date") }
   columns
 }
 
 fn cells(terms: Terms) -> List<Text> {
-  var row: List<Text> = [terms.event.title]
+  var row: List<Text> = [
+    terms.event.title,
+    terms.ratio.map(ratio => "{ratio.new_shares}") else "",
+    terms.ratio.map(ratio => "{ratio.old_shares}") else "",
+  ]
   for role in Role.all {
     row.push(terms.schedule.date(role).map(date => "{date}") else "")
   }

@@ -2,9 +2,17 @@
 import ./classify
 import ./events { Event }
 import ./findings { Findings }
+import ./ratio { Ratio }
 import ./schedule { Schedule, has_conflict }
+import ./share_ratio
 
-pub type Terms { pub readonly event: Event, pub readonly schedule: Schedule }
+pub type Terms {
+  pub readonly event: Event,
+  pub readonly ratio: Ratio?,
+  pub readonly schedule: Schedule,
+}
+  // Whatever its words, a notice whose ratio shrinks a holding is never a plain split.
+  claim if @ratio is some(ratio) { share_ratio.suits(@event, ratio) }
 
 pub fn Terms.of(findings: Findings) -> Terms {
   // A notice that mentions a reverse split is never a plain split.
@@ -15,5 +23,6 @@ pub fn Terms.of(findings: Findings) -> Terms {
   claim if has_conflict(findings.dates) { fails }
 
   event = classify.classify(findings.meanings, findings.hints_at_reverse)
-  Terms { event, schedule: Schedule.of(findings.dates) }
+  schedule = Schedule.of(findings.dates)
+  Terms { event, ratio: share_ratio.settle(event, findings.ratios), schedule }
 }

@@ -1,0 +1,67 @@
+// Settles a notice's one ratio, or fails with the reason to review the notice.
+import ./doubts { Doubt }
+import ./events { Event }
+import ./ratio { Ratio }
+import ./ratio_wording { RatioMention }
+
+// A split leaves a holder with more shares, and a reverse split with fewer.
+pub spec fn suits(event: Event, ratio: Ratio) -> Bool {
+  match event {
+    :split => ratio.new_shares > ratio.old_shares
+    :reverse_split => ratio.new_shares < ratio.old_shares
+    :dividend | :merger | :spinoff | :rights_issue => true
+  }
+}
+
+pub fn settle(event: Event, mentions: [RatioMention]) -> Ratio? {
+  claim if succeeds { (result is none) == mentions.is_empty() }
+  claim if succeeds and result is some(ratio) { suits(event, ratio) }
+
+  // A ratio that says which part is which is reported as it's written.
+  claim if succeeds {
+    every mention in mentions {
+      if mention.form is :new_for_old { mention.ratio == result }
+    }
+  }
+
+  first = interpret(event, mentions.first() else return none)
+  for mention in mentions {
+    other = interpret(event, mention)
+    if other != first { fail Doubt.conflicting_ratios(first, other) }
+  }
+
+  is_backward = (event is :split and first.new_shares <= first.old_shares)
+    or (event is :reverse_split and first.new_shares >= first.old_shares)
+  if is_backward { fail Doubt.ratio_contradicts_event(first, event) }
+  first
+}
+
+// For a split, the ratio is the shares after it to the shares before, so one additional share for
+// each is 2-for-1. For other events, it's the shares received to the shares held.
+fn interpret(event: Event, mention: RatioMention) -> Ratio {
+  written = mention.ratio else fail Doubt.unreadable_ratio(mention.spelling)
+  match mention.form {
+    :additional if event is :split =>
+      with_shares_held(written) else fail Doubt.unreadable_ratio(mention.spelling)
+    :new_for_old | :additional => written
+    :bare => orient(event, written) else fail Doubt.ratio_order_unclear(mention.spelling)
+  }
+}
+
+fn with_shares_held(additional: Ratio) -> Ratio? {
+  Ratio.of(try additional.new_shares.checked_add(additional.old_shares), additional.old_shares)
+}
+
+// Markets write "1:10" in both orders. Returns none where the event doesn't settle which is meant.
+fn orient(event: Event, written: Ratio) -> Ratio? {
+  is_larger_first = written.new_shares > written.old_shares
+  match event {
+    :reverse_split if is_larger_first => Ratio.of(written.old_shares, written.new_shares)
+    :reverse_split => written
+
+    // "A 1:10 split" may be a reverse split, so it's never turned around.
+    :split => if is_larger_first { written } else { none }
+    :dividend | :spinoff | :rights_issue => if is_larger_first { none } else { written }
+    :merger => if written.new_shares == written.old_shares { written } else { none }
+  }
+}
