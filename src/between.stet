@@ -74,13 +74,27 @@ pub fn Between.is_lead_in(self, follows_noun: Bool) -> Bool {
 }
 
 // Whether the text is one clause that qualifies a label, and then leads to its date. It begins with
-// `first`, and ends with one of `endings`, as in "for the dividend is".
+// `first`, and ends as a caption does or with one of `endings`, as in "for the dividend is".
 pub fn Between.is_qualifier(self, first: Str, endings: [Str]) -> Bool {
   if @ends_sentence() or not has_at(@tokens, 0, [first]) { return false }
-  last = @tokens.find_last_where(token => token.is_one_of(endings)) else return false
+  last = caption_end(@tokens)
+    else @tokens.find_last_where(token => token.is_one_of(endings))
+    else return false
   clause = Between { ..self, tokens: @tokens[..last] }
   rest = Between { ..self, tokens: @tokens[last + 1..] }
-  not clause.has([",", ";", ":", "and", "but", "not"]) and rest.is_lead_in(follows_noun: true)
+  not clause.has([",", ";", "and", "but", "not"]) and rest.is_lead_in(follows_noun: true)
+}
+
+// Returns the position of the first colon, table bar or row of dots.
+fn caption_end(tokens: [Token]) -> Int? {
+  for at, token in tokens {
+    is_row_of_dots = token.text == "." and has_at(tokens, at + 1, ["."])
+    if is_row_of_dots or (token.is_one_of([":", "|"]) and not is_clock_mark(tokens, at)) {
+      return at
+    }
+  }
+
+  none
 }
 
 // Returns the position of the first digits that aren't part of a time of day.
@@ -92,20 +106,23 @@ pub fn find_number(tokens: [Token]) -> Int? {
   none
 }
 
+const meridiems: [Str] = ["a", "p", "am", "pm"]
+
 // Whether `tokens[at]` is the hour or the minutes of a time of day.
 fn is_clock_part(tokens: [Token], at: Int) -> Bool {
   tokens[at].kind is :digits
     and tokens[at].text.size <= 2
-    and (has_at(tokens, at + 1, ["a", "p", "am", "pm"])
-      or is_clock_colon(tokens, at + 1)
-      or is_clock_colon(tokens, at - 1))
+    and (has_at(tokens, at + 1, meridiems)
+      or is_clock_mark(tokens, at + 1)
+      or is_clock_mark(tokens, at - 1))
 }
 
-fn is_clock_colon(tokens: [Token], at: Int) -> Bool {
-  has_at(tokens, at, [":"])
+// Whether `tokens[at]` is the mark in "17:00" or "8.00 a.m."
+fn is_clock_mark(tokens: [Token], at: Int) -> Bool {
+  (has_at(tokens, at, [":"]) or (has_at(tokens, at, ["."]) and has_at(tokens, at + 2, meridiems)))
+    and at > 0
     and is_joined_at(tokens, at)
     and is_joined_at(tokens, at + 1)
-    and at > 0
     and tokens[at - 1].kind is :digits
     and tokens[at + 1].kind is :digits
 }

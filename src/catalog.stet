@@ -185,7 +185,8 @@ const ex_labels = """
   ex div date, ex distribution, ex distribution date, ex rights, ex rights date, ex entitlement,
   ex entitlement date, ex bonus, ex bonus date, ex split, ex split date,
   trade on a split adjusted basis, trading on a split adjusted basis, trade on a post split basis,
-  trading on a post split basis
+  trading on a post split basis, begin on a split adjusted basis, begin on a post split basis,
+  commence on a split adjusted basis, commence on a post split basis
   """
 
 const payment_labels = """

@@ -1,4 +1,5 @@
 // These tests run the real main on a simulated machine.
+import csv
 import server/scenarios { CommandResult, check_all_or_nothing, read_file, run_command, write_file }
 
 const separator = "From agent@example.com Mon Feb  1 09:00:00 2027\n"
@@ -13,6 +14,28 @@ fn message(subject: Str, body: Str) -> Text { "{separator}Subject: {subject}\n\n
 
 fn with_archive(archive: Str, scene: fn()) {
   scenarios.run(main, autostart: false, files: [("in.mbox", archive)], scene)
+}
+
+// Returns the rows under the header, without the columns that only identify a message.
+fn results(sheet: Str) -> List<Text> {
+  csv.rows(sheet, ',')[1..].map(row => "{row[0]},{row[4..].join(",")}")
+}
+
+const example: [u8] = embed "../examples/notices.mbox"
+
+test "the example archive" with scenarios {
+  with_archive(example.utf8_lossy(), () => {
+    expect results(run_command(command).stdout) == [
+      "1,dividend,,,2027-02-01,2027-03-05,2027-03-04,2027-03-19",
+      "2,split,4,1,,2027-04-12,2027-04-19,2027-04-16",
+      "3,reverse split,1,15,,2027-05-10,2027-05-11,",
+      "4,merger,5,8,2027-01-28,2027-06-01,,2027-06-03",
+      "5,spinoff,1,4,2027-02-01,2027-06-14,,2027-06-28",
+      "6,rights issue,2,7,,2027-03-15,2027-03-18,",
+    ]
+    expect results(read_file("review.csv") else "")
+      == ["7,two record dates: 2027-03-05 and 2027-03-08", "8,no event phrase was found"]
+  })
 }
 
 test "each notice gets a row or goes to review" with scenarios {

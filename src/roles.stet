@@ -154,7 +154,7 @@ fn Linker.link_list(edit self, first: Int) -> Int {
 fn Linker.leads_to_date(self, label: Int) -> Bool {
   text = @before(label + 1)
   text.is_lead_in(follows_noun: @is_noun(label))
-    or (@is_noun(label) and text.is_qualifier("for", ["is", "be", "was", ":"]))
+    or (@is_noun(label) and text.is_qualifier("for", ["is", "be", "was"]))
     or (@role(label) == :record and text.is_qualifier("of", ["as", "business"]))
 }
 

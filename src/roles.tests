@@ -21,6 +21,8 @@ test "a label names the date after it" {
     "Record Date ........ 2027-03-05",
     "RECORD DATE\n\n5 March 2027",
     "Record date:\n\nClose of business on March 5, 2027",
+    "Record date for entitlements ...... 6.00 p.m. on 5 March 2027",
+    "Record date for the dividend: 17:00 on 5 March 2027",
     "The record date has been set for Friday, March 5, 2027.",
     "The record date for determining the holders entitled to it will be March 5, 2027.",
     "holders of record at 5:00 p.m., New York City time, on March 5, 2027",
