@@ -1,0 +1,136 @@
+// Writes notices whose terms are known, and checks the report against the spec's rules.
+import ./events { Event }
+
+type Part = Int where 1 <= it <= 12
+type Day = Int where 28 <= it <= 30  // February 2028 has no 30th.
+type Layout = captions | sentences | defined_terms | columns | wrapped_reply
+
+data Notice {
+  event: Event,
+  new_shares: Part,
+  old_shares: Part,
+  dates: List<(Role, Day)>,
+  layout: Layout,
+}
+
+table wording(event: Event) -> Str {
+  :dividend      => "stock dividend"
+  :split         => "stock split"
+  :reverse_split => "reverse stock split"
+  :merger        => "merger"
+  :spinoff       => "spin-off"
+  :rights_issue  => "rights offering"
+}
+
+fn written(notice: Notice) -> Text {
+  opening = "We plan a {notice.new_shares}-for-{notice.old_shares} {wording(notice.event)}."
+  dated = notice.dates.map(((role, day)) => ("{role.name} date", "February {day}, 2028"))
+  sentences = dated.map(((label, date)) => "The {label} is {date}.").join(" ")
+  body = match notice.layout {
+    :captions => dated.map(((label, date)) => "{label}: {date}").join("\n")
+    :sentences | :wrapped_reply => sentences
+    :defined_terms => dated.map(((label, date)) => "{date} (the \"{label}\")").join(" and ")
+    :columns => dated.map(cell => cell.0).join("  ") + "\n" + dated.map(cell => cell.1).join("  ")
+  }
+
+  text = "{opening}\n\n{body}"
+  "Subject: Notice\n\n"
+    + if notice.layout is :wrapped_reply { text.replace(" ", "\n> ") } else { text }
+}
+
+// Returns the cells that the notice's row should have, or none if it should go to review.
+fn expected_cells(notice: Notice) -> List<Text>? {
+  var new_shares = Int(notice.new_shares), old_shares = Int(notice.old_shares)
+  for factor in reverse 2..=12 {
+    if new_shares % factor == 0 and old_shares % factor == 0 {
+      new_shares /= factor
+      old_shares /= factor
+    }
+  }
+
+  if notice.event is :split and new_shares <= old_shares { return none }
+  if notice.event is :reverse_split and new_shares >= old_shares { return none }
+  for (role, day) in notice.dates {
+    if day == 30 { return none }
+    for (other_role, other_day) in notice.dates {
+      if role == other_role and day != other_day { return none }
+      if role is :payment and other_role is :record and day < other_day { return none }
+    }
+  }
+
+  var row: List<Text> = [notice.event.name.replace("_", " "), "{new_shares}", "{old_shares}"]
+  for role in [Role.announcement, :record, :ex, :payment] {
+    row.push(
+      if notice.dates.first_where(date => date.0 == role) is some(date) {
+        "2028-02-{date.1}"
+      } else {
+        ""
+      }
+    )
+  }
+
+  row
+}
+
+fn check(notices: [Notice]) {
+  finder = Finder.new()
+  var report = Report.new(), rows = List<List<Text>>(), reviewed = List<Text>()
+  for at, notice in notices {
+    report.add(written(notice), finder, none)
+    envelope: List<Text> = ["{at + 1}", "", "", "Notice"]
+    if expected_cells(notice) is some(row) {
+      rows.push(envelope + row)
+    } else {
+      reviewed.push("{at + 1}")
+    }
+  }
+
+  expect csv.rows(report.rows_csv(), ',')[1..] == rows
+  expect csv.rows(report.reviews_csv(), ',')[1..].map(row => row[0]) == reviewed
+}
+
+test "the report matches a simple model" (notices: List<Notice>) { check(notices) }
+
+test "every pair of dates, in every layout" {
+  var notices = List<Notice>()
+  layout = each(Layout.all)
+  for first in Role.all {
+    for second in Role.all {
+      for day in 28..=30 {
+        dates: List<(Role, Day)> = [(first, 29), (second, day)]
+        notices.push(Notice { event: :split, new_shares: 6, old_shares: 4, dates, layout })
+      }
+    }
+  }
+
+  check(notices)
+}
+
+// Words and marks that the readers treat specially.
+const vocabulary: [Str] = [
+  "split", "stock", "dividend", "record", "date", "ex", "payable", "of", "for", "each", "every",
+  "share", "into", "one", "and", "a", "half", "hundred", "ratio", "exchange", "is", "the", "on",
+  "declared", "March", "2027", "5", "0", "31", "9223372036854775807", ":", "-", "/", ".", ",", "(",
+  ")", "%", "|", "\n", "\n\n",
+]
+
+fn jumble(picks: [(u8, Bool)]) -> Text {
+  picks
+    .map(((pick, has_space)) => {
+      "{vocabulary[Int(pick) % vocabulary.size]}{if has_space { " " } else { "" }}"
+    })
+    .join("")
+}
+
+test "no text around a reverse split makes it a plain split" (
+  before: List<(u8, Bool)>,
+  after: List<(u8, Bool)>,
+) {
+  finder = Finder.new()
+  var report = Report.new()
+  for phrase in ["reverse split", "Reverse-\nSplit", "share consolidation", "share rollback"] {
+    report.add("Subject: Stock split\n\n{jumble(before)} {phrase} {jumble(after)}", finder, none)
+  }
+
+  expect report.rows.all(row => row.terms.event is :reverse_split)
+}
