@@ -62,6 +62,8 @@ fn distributes_shares(meanings: [Meaning]) -> Bool {
 // Whether folded text has a word for a reverse split, whatever marks or breaks are inside it. This
 // catches wordings that no phrase can list, such as "reverse (1:10) split".
 pub fn hints_at_reverse(folded: Str) -> Bool {
+  claim if folded.contains("reverse") { result }
+
   letters = folded.bytes.filter(byte => byte.is_letter())
   letters.contains("reverse") or letters.contains("consolidation")
 }

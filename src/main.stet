@@ -37,6 +37,14 @@ fn read_archive(path: Path, order: DateOrder?) -> Report {
 }
 
 fn run(options: Options) {
+  // The only file that's written is one that was found not to be the archive.
+  claim before io.save_or_print(saved, _) {
+    io.is_same_file(options.archive.path(), options.review.path()) returned false
+      and saved == options.review.path()
+  }
+
+  claim never uses files except [files.read, io.save_or_print]
+
   archive = options.archive.path()
   review = options.review.path()
   would_overwrite = io.is_same_file(archive, review) catch e { fail Failure.bad_input("{e}") }

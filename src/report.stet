@@ -26,6 +26,14 @@ pub fn Report.notice_count(self) -> Int { @rows.size + @reviews.size }
 pub fn Report.add(edit self, message: [u8], finder: Finder, order: DateOrder?) {
   claim @notice_count() == (old self).notice_count() + 1
 
+  // A notice gets a row exactly when its terms can be settled, and the row holds those terms.
+  claim if mail.texts(message) returns texts
+      and Terms.of(Findings.of(texts, finder, order)) returns settled {
+    @rows.last() is some(row) and row.number == @notice_count() and row.terms == settled
+  } else {
+    @rows == old @rows
+  }
+
   number = @notice_count() + 1
   envelope = mail.envelope(message)
   terms = Terms.of(Findings.of(mail.texts(message), finder, order)) catch doubt {
