@@ -9,7 +9,8 @@ pub type Meaning =
   | event(Event)
   | share_dividend  // a dividend, unless it's how a split or a spinoff is delivered
   | called_off
-  | label(Role?)  // what a nearby date is for, or none if it's for something else
+  | label(Role?)    // what a nearby date is for, or none if it's for something else
+  | caption(Role?)  // a label, but only before a colon
   | nothing
 
 pub data Phrase { text: Text, meaning: Meaning }
@@ -30,6 +31,11 @@ pub fn phrases() -> List<Phrase> {
     + all_meaning(:label(:payment), payment_labels)
     + all_meaning(:label(none), other_labels)
     + all_meaning(:nothing, restated_dates)
+    + all_meaning(:caption(:announcement), "announcement, declaration")
+    + all_meaning(:caption(:record), "record")
+    + all_meaning(:caption(:ex), "ex")
+    + all_meaning(:caption(:payment), "payment, paid")
+    + all_meaning(:caption(none), "effective, expiration, expiry")
 }
 
 fn all_meaning(meaning: Meaning, list: Str) -> List<Phrase> {
@@ -192,7 +198,7 @@ const ex_labels = """
 const payment_labels = """
   payment date, payment dates, payment day, pay date, paydate, payable date, payout date,
   date payable, date of payment, distribution date, date of distribution, payable, be paid,
-  is paid, was paid, be distributed, for payment, payment will be made
+  is paid, was paid, will pay, be distributed, distributed on, for payment, payment will be made
   """
 
 // A date with one of these labels isn't mistaken for a second date of a role nearby.

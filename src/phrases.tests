@@ -32,6 +32,6 @@ test "every phrase in the catalog is found whole, with its own meaning" {
 }
 
 test "a quoted subject doesn't run into the Date field below it" {
-  expect found_in("Subject: Notice of payment\nDate: today") == ["date"]
+  expect found_in("Subject: Notice of payment\nDate: today") == ["payment", "date"]
   expect found_in("Payment\nDate: today") == ["payment date"]
 }

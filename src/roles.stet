@@ -12,7 +12,7 @@ import ./tokens { Token, has_at }
 pub data Mention { role: Role, date: WrittenDate, spelling: Text, is_certain: Bool }
 
 pub fn mentions(tokens: [Token], phrases: [Found], dates: [FoundDate]) -> List<Mention> {
-  var linker = Linker { tokens, anchors: anchors(phrases, dates) }
+  var linker = Linker { tokens, anchors: anchors(tokens, phrases, dates) }
   linker.link_labels()
   linker.mention_dates_after_labels()
   linker.mention_dates_before_labels()
@@ -29,13 +29,17 @@ type Link = unlinked | forward | backward
 
 // Returns the labels and dates in order. Of two that overlap, the first is kept, so the headings
 // "Record Date  Payable Date" don't also give "date payable".
-fn anchors(phrases: [Found], dates: [FoundDate]) -> List<Anchor> {
+fn anchors(tokens: [Token], phrases: [Found], dates: [FoundDate]) -> List<Anchor> {
   var all =
     dates.map(found => Anchor { start: found.start, end: found.end, kind: :date(found.date) })
   for found in phrases {
-    if found.meaning is :label(role) {
-      all.push(Anchor { start: found.start, end: found.end, kind: :label(role) })
+    role = match found.meaning {
+      :label(role) => role
+      :caption(role) if has_at(tokens, found.end, [":"]) => role
+      else => continue
     }
+
+    all.push(Anchor { start: found.start, end: found.end, kind: :label(role) })
   }
 
   all.sort_by_int(anchor => anchor.start)

@@ -100,3 +100,15 @@ test "digits in place of a date are reported" {
   expect roles_in("Amount payable: 0.25. On the record date, 100 shares were held.") == ""
   expect roles_in("Record date: at 5:00 p.m., to be advised") == ""
 }
+
+test "one word is a label only as a caption" {
+  expect roles_in(
+    "Ex: 4 Mar 2027\nRecord: 5 Mar 2027\nPayment: 20 Mar 2027\nEffective: 21 Mar 2027"
+  ) == "ex 4, record 5, payment 20"
+  expect roles_in("Sales set a record on March 5, 2027") == ""
+}
+
+test "a payment date can follow a verb" {
+  expect roles_in("a split, distributed on March 20, 2027") == "payment 20"
+  expect roles_in("We will pay the dividend on March 22, 2027.") == "payment 22?"
+}
