@@ -23,9 +23,14 @@ pub fn mentions(tokens: [Token], phrases: [Found], numbers: [Number]) -> List<Ra
   }
 
   for at, token in tokens {
-    if token.is_one_of(["every", "each"]) and text.sentence(at) is some(mention) {
-      found.push(mention)
+    spelled_out = match token.text {
+      "every" | "each" => text.around_every(at)
+      "for" => text.around_for(at)
+      "per" => text.around_per(at)
+      else => none
     }
+
+    if spelled_out is some(mention) { found.push(mention) }
   }
 
   found
@@ -105,15 +110,30 @@ fn Wording.introduction(self, start: Int) -> Int {
   at
 }
 
-// "3-for-2", "3 for 2", "1 new for 10 old", "3:2" or "3-to-2"
+// "3-for-2", "3 for 2", "1 new for 10 old", "10 old for 1 new", "3:2" or "3-to-2"
 fn Wording.pair(self, first: Number) -> RatioMention? {
-  link_at = @skip(@skip(first.end, ["new"]), ["-"])
+  link_at = @skip(@skip(first.end, ["new", "old"]), ["-"])
   if not @has(link_at, ["for", "to", ":"]) { return none }
   second = try @number_at(@skip(link_at + 1, ["-"]))
   if not @is_ratio(first, link_at, second) { return none }
 
+  if @has(first.end, ["old"]) or (@is_new(second.end) and not @is_new(first.end)) {
+    return @mention(second.value, first.value, :new_for_old, first.start, second.end)
+  }
+
   form: Form = if @has(link_at, ["for"]) { :new_for_old } else { :bare }
   @mention(first.value, second.value, form, first.start, second.end)
+}
+
+// Whether the word at `at` is the "new" of "new shares", and not that of a name such as New Gold.
+fn Wording.is_new(self, at: Int) -> Bool {
+  next = @words_after(min(at + 1, @tokens.size)).first()
+  is_name = next is some(word)
+    and word.kind is :word
+    and not word.starts_line()
+    and not word.is_one_of(share_nouns)
+    and not word.is_one_of(["common", "ordinary"])
+  @has(at, ["new"]) and not is_name
 }
 
 const clock_words: [Str] = ["am", "pm", "et", "est", "edt", "gmt", "bst", "cet", "utc"]
@@ -128,7 +148,7 @@ fn Wording.is_ratio(self, first: Number, link_at: Int, second: Number) -> Bool {
   match @tokens[link_at].text {
     "for" => is_called_ratio
       or is_beside_event
-      or @has(link_at - 1, ["-", "new"])
+      or @has(link_at - 1, ["-", "new", "old"])
       or @has(link_at + 1, ["-"])
       or @is_share_event(next + 1)  // "2 for 7 fully underwritten rights issue"
     "to" => is_called_ratio or (@is_share_event(next) and not @is_money(second))
@@ -188,14 +208,16 @@ const other_nouns: [Str] = [
 ]
 
 // A count of shares, such as "three additional common shares", that ends at `end`.
-type Shares { count: Fraction?, end: Int, is_additional: Bool }
+type Shares { count: Fraction?, end: Int, is_additional: Bool = false, is_new: Bool = false }
 
 // Reads the name of the shares that a number before `start` counts.
 fn Wording.shares(self, count: Fraction?, start: Int) -> Shares? {
   var is_additional = false
   for offset, token in @words_after(start).first_items(10) {
     at = start + offset
-    if token.is_one_of(share_nouns) { return Shares { count, end: at + 1, is_additional } }
+    if token.is_one_of(share_nouns) {
+      return Shares { count, end: at + 1, is_additional, is_new: @is_new(start) }
+    }
 
     is_rights_share = token.text == "rights" and @has(at + 1, share_nouns)
     if (token.is_one_of(other_nouns) and not is_rights_share) or @number_at(at) is not none {
@@ -209,7 +231,7 @@ fn Wording.shares(self, count: Fraction?, start: Int) -> Shares? {
 }
 
 // A ratio that's spelled out around the "every" or "each" at `every_at`.
-fn Wording.sentence(self, every_at: Int) -> RatioMention? {
+fn Wording.around_every(self, every_at: Int) -> RatioMention? {
   held = try @held_shares(every_at)
   if @has(every_at - 1, ["for"]) and @shares_before(every_at - 1) is some((start, new)) {
     return @exchange(new, held, start, held.end)
@@ -219,7 +241,33 @@ fn Wording.sentence(self, every_at: Int) -> RatioMention? {
   @exchange(new, held, every_at, new.end)
 }
 
+// "3 new shares for 10 existing shares". Without the "new", either side could be the one that's
+// held.
+fn Wording.around_for(self, for_at: Int) -> RatioMention? {
+  number = try @number_at(for_at + 1)
+  second = try @shares(number.value, number.end)
+  (start, first) = try @shares_before(for_at)
+  if first.is_new == second.is_new { return none }
+  @exchange(first, second, start, second.end)
+}
+
+// "1.25 shares of Globex per Acme share", but not "1 share at 200 pence per share"
+fn Wording.around_per(self, per_at: Int) -> RatioMention? {
+  held = try @shares(whole(1), per_at + 1)
+  (start, new) = try @shares_before(per_at)
+  is_price = @tokens[new.end..per_at].any(
+    token => token.kind is not :word or token.is_one_of(["at", "and", "with"])
+  )
+  if is_price or @has(per_at - 1, other_nouns) { return none }
+  @exchange(new, held, start, held.end)
+}
+
 fn Wording.exchange(self, new: Shares, held: Shares, start: Int, end: Int) -> RatioMention {
+  // "10 old shares for every 1 new share" names them the other way around.
+  if held.is_new and not new.is_new {
+    return @mention(held.count, new.count, :new_for_old, start, end)
+  }
+
   form: Form = if new.is_additional { :additional } else { :new_for_old }
   @mention(new.count, held.count, form, start, end)
 }
@@ -228,7 +276,7 @@ fn Wording.exchange(self, new: Shares, held: Shares, start: Int, end: Int) -> Ra
 fn Wording.held_shares(self, every_at: Int) -> Shares? {
   number = @number_at(every_at + 1) else return @shares(whole(1), every_at + 1)
   if @has(number.end, ["held", "owned"]) or @words_after(number.end).is_empty() {
-    return Shares { count: number.value, end: number.end, is_additional: false }
+    return Shares { count: number.value, end: number.end }
   }
 
   @shares(number.value, number.end)
@@ -262,7 +310,7 @@ fn Wording.shares_received(self, start: Int) -> Shares? {
       has_verb = true
     } else if has_verb and @number_at(at) is some(number) and not @is_money(number) {
       if @has(at - 1, ["into"]) and @words_after(number.end).is_empty() {
-        return Shares { count: number.value, end: number.end, is_additional: false }
+        return Shares { count: number.value, end: number.end }
       }
 
       return @shares(number.value, number.end)

@@ -91,3 +91,23 @@ test "cash and rights aren't shares" {
   )
   expect ratios_in(text) == ""
 }
+
+test "the shares that are called new are the new ones, on whichever side" {
+  text = each(
+    "3 old for 1 new",
+    "Ratio: 3 for 1 new",
+    "1 new share for 3 existing shares",
+    "3 old shares for 1 new ordinary share",
+    "3 existing shares for every 1 new share",
+    "1 share of Acme for every 3 New Gold shares",
+    "Every 3 shares will be exchanged for 1 new share.",
+  )
+  expect Set.of(ratios_in(text).words().list()) == Set.of(["1:3"])
+  expect ratios_in("Exchange 3 shares of Acme for 2 shares of Globex.") == ""
+}
+
+test "shares per share are a ratio, and a price per share isn't" {
+  expect ratios_in("Holders receive 1.25 shares of Globex per Acme share.") == "5:4"
+  expect ratios_in(each("9 shares at ten per share", "9 shares worth $2 per share")) == ""
+  expect ratios_in("9 shares having one vote per share") == ""
+}
