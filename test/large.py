@@ -1,0 +1,53 @@
+#!/usr/bin/env python3
+"""Runs the built program on a large archive, and on long notices that repeat one awkward pattern."""
+import csv
+import datetime
+import io
+import os
+import subprocess
+
+SEPARATOR = "From agent@example.com Mon Feb  1 09:00:00 2027\n"
+BOILERPLATE = "This notice is for information only, and isn't advice of any kind.\n" * 25
+
+
+def run(bodies):
+    """Returns the rows and the review list for an archive of these notices."""
+    with open("in.mbox", "w") as archive:
+        for body in bodies:
+            archive.write(f"{SEPARATOR}Subject: Notice\n\n{body}\n\n")
+    command = [os.environ["PROGRAM"], "in.mbox", "--review", "review.csv"]
+    rows = subprocess.run(command, check=True, capture_output=True, text=True, timeout=120).stdout
+    with open("review.csv") as reviews:
+        return list(csv.DictReader(io.StringIO(rows))), list(csv.DictReader(reviews))
+
+
+def record_date(number):
+    return datetime.date(2027, 1, 1) + datetime.timedelta(days=number)
+
+
+def notice(number):
+    """Every tenth notice gives a second record date."""
+    repeated = record_date(number + (number % 10 == 0))
+    return (
+        f"A 3-for-{6 * number} reverse split for holders of record on {record_date(number):%B %d, %Y}."
+        f"\n\n{BOILERPLATE}\nRecord date: {repeated}"
+    )
+
+
+numbers = range(1, 20_001)
+rows, reviews = run(map(notice, numbers))
+assert [int(review["notice"]) for review in reviews] == [n for n in numbers if n % 10 == 0]
+assert [
+    (row["notice"], row["event"], row["new_shares"], row["old_shares"], row["record_date"])
+    for row in rows
+] == [(str(n), "reverse split", "1", str(2 * n), str(record_date(n))) for n in numbers if n % 10]
+
+# Work that grew with the square of a notice's length would run out of time on these.
+patterns = [
+    "record date ", "record date 2027-03-05 ", "2027-03-05 ", "on ", "- ", "1,", "one ", "(1",
+    "for each share ", "1 share per ", "1-for-2 ", "reverse split ", "9",
+]
+bodies = ["Merger. Record date " + pattern * (1_000_000 // len(pattern)) for pattern in patterns]
+csv.field_size_limit(10_000_000)
+rows, reviews = run(bodies)
+assert sorted(int(entry["notice"]) for entry in rows + reviews) == list(range(1, len(bodies) + 1))
