@@ -25,6 +25,7 @@ pub fn Report.notice_count(self) -> Int { @rows.size + @reviews.size }
 
 pub fn Report.add(edit self, message: [u8], finder: Finder, order: DateOrder?) {
   claim @notice_count() == (old self).notice_count() + 1
+  claim every at, row in old @rows { @rows.get(at) == row }
 
   // A notice gets a row exactly when its terms can be settled, and the row holds those terms.
   claim if mail.texts(message) returns texts

@@ -22,6 +22,15 @@ pub fn Terms.of(findings: Findings) -> Terms {
 
   claim if has_conflict(findings.dates) { fails }
 
+  // Nothing but the event, the dates or the ratio sends a notice to review, and none is altered.
+  claim if classify.classify(findings.meanings, findings.hints_at_reverse) returns event
+      and Schedule.of(findings.dates) returns schedule
+      and share_ratio.settle(event, findings.ratios) returns ratio {
+    succeeds and result.event == event and result.schedule == schedule and result.ratio == ratio
+  } else {
+    fails
+  }
+
   event = classify.classify(findings.meanings, findings.hints_at_reverse)
   schedule = Schedule.of(findings.dates)
   Terms { event, ratio: share_ratio.settle(event, findings.ratios), schedule }
