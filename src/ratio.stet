@@ -43,14 +43,11 @@ proof fn quotients_have_no_common_factor(a: Int, b: Int, divisor: Int) {
     if factor > 1 and (a / divisor) % factor == 0 and (b / divisor) % factor == 0 { false }
   } by {
     product_divides(a, divisor, factor)
-    product_divides(b, divisor, factor)
-    prove divisor % (divisor * factor) == 0
+    product_divides(b, divisor, factor)  // So the product divides both.
   }
 }
 
 proof fn product_divides(n: Int, first: Int, second: Int) {
   require n > 0, first > 0, second > 0, n % first == 0, (n / first) % second == 0
   claim n % (first * second) == 0 and first * second <= n
-
-  prove n == (first * second) * (n / first / second)
 }
