@@ -60,6 +60,7 @@ fn date_at(tokens: [Token], at: Int, order: DateOrder?) -> FoundDate? {
       else all_digits(tokens, at, order)
       else day_then_month(tokens, at)
       else compact(tokens, at)
+      else former_date(tokens, at)
     :stop | :mark => none
   }
 }
@@ -141,6 +142,14 @@ fn compact(tokens: [Token], start: Int) -> FoundDate? {
   if not tokens[start].text.starts_with("20") { return none }
   date = calendar_date(digits / 10_000, digits / 100 % 100, digits % 100)
   FoundDate { start, end: start + 1, date }
+}
+
+// "was 3/1". Elsewhere, such digits are more likely to be a fraction.
+fn former_date(tokens: [Token], start: Int) -> FoundDate? {
+  is_date = has_at(tokens, start - 1, ["was", "previously", "formerly", "originally"])
+    and has_at(tokens, start + 1, ["/"])
+    and number_at(tokens, start + 2, 1, 2) is not none
+  if is_date { FoundDate { start, end: start + 3, date: :unreadable } } else { none }
 }
 
 // Whether three parts begin at `start`, with the same separator between them and no spaces.

@@ -16,6 +16,7 @@ pub fn mentions(tokens: [Token], phrases: [Found], dates: [FoundDate]) -> List<M
   linker.link_labels()
   linker.mention_dates_after_labels()
   linker.mention_dates_before_labels()
+  linker.mention_changed_dates()
   linker.mention_unreadable_dates()
   take linker.mentions
 }
@@ -239,6 +240,23 @@ fn Linker.may_follow_its_date(self, label: Int) -> Bool {
   // Where dates and labels alternate down the page, each date may be above its label.
   below = @before(label + 1)
   @before(label).is_only_marks() and below.is_only_marks() and below.has_line_break
+}
+
+const changing_verbs: [Str] = [
+  "changed", "moved", "revised", "amended", "corrected", "rescheduled", "deferred", "delayed",
+]
+
+// "It has been changed to March 8" may refer to the label in an earlier sentence.
+fn Linker.mention_changed_dates(edit self) {
+  var latest: Role? = none
+  for at in 0..@anchors.size {
+    if not @is_date(at) {
+      latest = @role(at) else latest
+    } else if @anchors[at].link is :unlinked and latest is some(role) {
+      is_change = @before(at).tokens.last_items(4).any(token => token.is_one_of(changing_verbs))
+      if is_change and @before(at).ends_sentence() { @mention(role, at, is_certain: false) }
+    }
+  }
 }
 
 // Digits where a label's date should be are a date that couldn't be read, such as "3/5".

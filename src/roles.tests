@@ -69,6 +69,9 @@ test "a second date near a label is uncertain" {
   expect roles_in("Record date: March 8, 2027 (previously March 5, 2027)") == "record 8, record 5?"
   expect roles_in("Record date: March 5, 2027\nRevised date: March 8, 2027")
     == "record 5, record 8?"
+  expect roles_in("Record date: March 5, 2027 (was 3/1)") == "record 5, record (3/1)?"
+  expect roles_in("The record date was March 5, 2027. This has been changed to March 8, 2027.")
+    == "record 5, record 8?"
   expect roles_in("The record date has moved from March 5, 2027 to March 8, 2027.")
     == "record 5?, record 8?"
   expect roles_in("March 5, 2027 or March 8, 2027 (the Record Date)") == "record 8, record 5?"
