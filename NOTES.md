@@ -2,8 +2,16 @@
 
 ## Open questions about the spec
 - **Is the review list only for notices with no event or with dates that disagree?** We assume not.
-  Whenever the tool would have to guess at an event, a date or a ratio, the notice goes to review,
-  since a wrong row costs more than a second look.
+  Where the tool sees that it would have to guess at an event, a date or a ratio, the notice goes to
+  review, since a wrong row costs more than a second look. The cases are listed below.
+- **Should a notice with a PDF attached get a row from its covering mail?** We assume not, since the
+  attachment might mention a reverse split or another date. If most agents attach one, the review
+  list will be long.
+- **Is the mail's own date the announcement date?** We assume not, since agents forward notices
+  later. A declaration date and a press release's dateline do count.
+- **Should a notice with no dates or no ratio get a row?** We assume so, with blank cells.
+- **Should an amendment replace an earlier notice?** We assume not. Each message is judged alone, so
+  duplicates and amendments get rows of their own.
 
 ## Rules that must always hold
 1. A notice that mentions a reverse split is never classified as a plain split.
@@ -12,3 +20,38 @@
 4. A notice that gives two different dates for the same role goes to review, and neither is picked.
 5. Every notice in the archive gets one row or one entry in the review list, and never both.
 6. The archive is never changed.
+
+## Other rules
+Mail and output:
+- The subject, all plain and HTML parts, quoted replies and attached messages are searched.
+- A damaged message goes to review. So does one with any other attachment, apart from a signature,
+  a contact card or an embedded picture.
+- The review list gives the first reason that was found, and replaces the last run's list. No rows
+  are printed unless it was saved.
+- A cell that a spreadsheet would run as a formula begins with an added `'`.
+
+Events:
+- A notice that mentions two kinds of event goes to review, except that a reverse split outranks a
+  split, and a stock dividend gives way to the split or spinoff that it delivers.
+- A share consolidation is a reverse split, and a bonus issue is a dividend.
+- A split goes to review if "reverse" or "consolidation" appears anywhere in it, even in "see
+  reverse side".
+- A notice that says that its event is called off or postponed goes to review.
+
+Dates:
+- A date that's given for a role sends its notice to review if it doesn't exist or can't be read.
+- So does a date with no year, or one that's only near a role's label, unless the notice also states
+  that date for that role plainly and in full.
+- A payment date before the record date goes to review.
+- A two-digit year is in the 2000s. In a date that's all digits, it needs `--date-order`.
+- Effective dates, deadlines and meeting dates aren't reported. The day that trading begins on a
+  split-adjusted basis is the ex date.
+
+Ratios:
+- A notice goes to review if it gives two different ratios, one with a part that's zero or can't be
+  read, a split that doesn't add shares, or a reverse split that doesn't remove any.
+- A ratio such as 1:10 doesn't say which part is new. For a reverse split, either order will do. A
+  split needs the larger part first, a dividend, spinoff or rights issue the smaller, and a merger
+  1:1. Any other goes to review.
+- A 5% stock dividend is 1 for 20. In a split, "three additional shares for each" is 4 for 1.
+- Cash amounts and counts of rights aren't ratios.
