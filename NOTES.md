@@ -1,17 +1,7 @@
 # Notes
 
 ## Open questions about the spec
-- **Is the review list only for notices with no event or with dates that disagree?** We assume not.
-  Where the tool sees that it would have to guess at an event, a date or a ratio, the notice goes to
-  review, since a wrong row costs more than a second look. The cases are listed below.
-- **Should a notice with a PDF attached get a row from its covering mail?** We assume not, since the
-  attachment might mention a reverse split or another date. If most agents attach one, the review
-  list will be long.
-- **Is the mail's own date the announcement date?** We assume not, since agents forward notices
-  later. A declaration date and a press release's dateline do count.
-- **Should a notice with no dates or no ratio get a row?** We assume so, with blank cells.
-- **Should an amendment replace an earlier notice?** We assume not. Each message is judged alone, so
-  duplicates and amendments get rows of their own.
+None.
 
 ## Rules that must always hold
 1. A notice that mentions a reverse split is never classified as a plain split.
@@ -23,9 +13,13 @@
 
 ## Other rules
 Mail and output:
+- Where the tool sees that it would have to guess at an event, a date or a ratio, the notice goes to
+  review, since a wrong row costs more than a second look. The cases are listed below.
+- A notice with no dates or no ratio gets a row, with blank cells.
+- Each message is judged alone, so duplicates and amendments get rows of their own.
 - The subject, all plain and HTML parts, quoted replies and attached messages are searched.
-- A damaged message goes to review. So does one with any other attachment, apart from a signature,
-  a contact card or an embedded picture.
+- A damaged message goes to review. So does one with any other attachment, such as a PDF, whatever
+  its covering mail says. A signature, a contact card or an embedded picture doesn't count.
 - The review list gives the first reason that was found, and replaces the last run's list. No rows
   are printed unless it was saved.
 - A cell that a spreadsheet would run as a formula begins with an added `'`.
@@ -39,6 +33,8 @@ Events:
 - A notice that says that its event is called off or postponed goes to review.
 
 Dates:
+- The mail's own date isn't the announcement date, since agents forward notices later. A declaration
+  date and a press release's dateline do count.
 - A date that's given for a role sends its notice to review if it doesn't exist or can't be read.
 - So does a date with no year, or one that's only near a role's label, unless the notice also states
   that date for that role plainly and in full.
