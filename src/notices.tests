@@ -51,3 +51,139 @@ test "the small print of a live event keeps its row" {
     "Record date: March 5, 2027\n\nJet may terminate the rights offering at any time.",
   ) == "rights issue,,,,2027-03-05,,"
 }
+
+// The forms of one verb for stopping an event.
+type Verb { base: Str, present: Str, past: Str, participle: Str, gerund: Str, noun: Str }
+
+fn stopping_verbs() -> List<Verb> {
+  [
+    ["cancel", "cancels", "cancelled", "cancelled", "cancelling", "cancellation"],
+    ["cancel", "cancels", "canceled", "canceled", "canceling", "cancelation"],
+    ["withdraw", "withdraws", "withdrew", "withdrawn", "withdrawing", "withdrawal"],
+    ["terminate", "terminates", "terminated", "terminated", "terminating", "termination"],
+    ["suspend", "suspends", "suspended", "suspended", "suspending", "suspension"],
+    ["abandon", "abandons", "abandoned", "abandoned", "abandoning", "abandonment"],
+    ["rescind", "rescinds", "rescinded", "rescinded", "rescinding", "rescission"],
+    ["postpone", "postpones", "postponed", "postponed", "postponing", "postponement"],
+  ].map(([base, present, past, participle, gerund, noun]) => {
+    Verb { base, present, past, participle, gerund, noun }
+  })
+}
+
+const event_names: [Str] = [
+  "quarterly dividend",
+  "$0.25 per share special dividend",
+  "5% stock dividend",
+  "two for one stock split",
+  "previously announced 1-for-10 reverse split",
+  "consolidation of shares",
+  "merger agreement",
+  "planned spin-off of Bolt",
+  "rights offering",
+]
+
+test "every form of every stopping verb calls off the event in a subject" {
+  finder = Finder.new()
+  for verb in stopping_verbs() {
+    for form in [verb.base, verb.present, verb.past, verb.participle, verb.gerund, verb.noun] {
+      subject = "Subject: Acme dividend [{form.upper_ascii()}]"
+      expect outcome_of("{subject}\n\n{both_dates}", finder) == called_off
+      expect outcome_of("Subject: FW\n\n> {subject}\n> {both_dates}", finder) == called_off
+      expect outcome_of("Content-Type: message/rfc822\n\n{subject}\n\nSorry.", finder) == called_off
+    }
+  }
+}
+
+test "no event gets a row once the text says that it's stopped" {
+  finder = Finder.new()
+  verb = each(stopping_verbs())
+  for event in event_names {
+    for body in [
+      "Acme has {verb.participle} its {event}.",
+      "On May 5, 2027 Acme {verb.past} the {event}, and may try again.",
+      "Acme is {verb.gerund} its share buyback and its {event}.",
+      "Acme {verb.present}\n{event}",
+      "The Board has agreed to {verb.base} the {event}.",
+      "Acme exercised its right to {verb.base} the {event}.",
+      "Acme will {verb.base} its {event}, so call us if you need to.",
+      "Acme announces the {verb.noun} of its {event}.",
+      "The {event} on the common shares is being {verb.participle}.",
+      "If you hold shares, note that the {event} was {verb.participle}.",
+      "The {event}, which needed two votes, will be {verb.participle}.",
+      "Acme proposed a {event}. It is now {verb.participle}.",
+      "We wrote about the {event}. The parties have agreed to {verb.base}.",
+      "Event: {event}\nFees: may apply\nStatus: {verb.participle.upper_ascii()}\nRef: 7",
+      "| Event | | {event} |\n| Status | | {verb.participle} |",
+      "*** {verb.participle} ***\nAcme {event}",
+    ] {
+      expect (body, outcome_of("Subject: Update\n\n{body}", finder)) == (body, called_off)
+    }
+  }
+}
+
+test "no kind of dividend gets a row once it's declined" {
+  finder = Finder.new()
+  for kind in [
+    "a dividend",
+    "a final dividend",
+    "an interim dividend",
+    "a special cash dividend",
+    "a second interim dividend",
+    "a fourth-quarter dividend",
+    "any dividend",
+    "a stock dividend",
+    "a scrip dividend",
+    "the preferred stock dividend",
+    "a cash distribution",
+    "dividends",
+  ] {
+    for refusal in [
+      "does not recommend",
+      "doesn't recommend the payment of",
+      "is not recommending",
+      "decided not to pay",
+      "has resolved to not declare",
+      "will not be paying",
+    ] {
+      body = "The Board {refusal} {kind} for 2026."
+      expect (body, outcome_of("Subject: Dividend\n\n{body}", finder)) == (body, called_off)
+    }
+  }
+}
+
+test "small print doesn't change a live event's row" {
+  finder = Finder.new()
+  event = each(event_names)
+  notice = "Subject: Acme Terminals {event}\n\n{both_dates}\n\n"
+  row = outcome_of(notice, finder)
+  expect row.ends_with(",2027-03-05,,2027-03-19")
+  for verb in stopping_verbs() {
+    var small_print: List<Text> = [
+      "Acme may, in its sole discretion, extend or {verb.base} the {event}.",
+      "Acme reserves the right to {verb.base} the {event} at any time.",
+      "Acme does not intend to {verb.base} the {event}.",
+      "Acme will {verb.base} the {event} if it isn't approved.",
+      "To {verb.base} your election for the {event}, write to us.",
+      "Acme is {verb.gerund} its share repurchase plan after the {event}.",
+      "Acme is not {verb.gerund} the {event}.",
+    ]
+
+    // These words of the catalog send a notice to review wherever they are.
+    if not ["rescind", "postpone"].has(verb.base) {
+      small_print.append([
+        "Upon the {event} each share will be {verb.participle} and converted into cash.",
+        "Shares held in treasury before the {event} are {verb.participle}.",
+        "Trading in the {event} will be {verb.participle} for an hour.",
+        "The {event} may be amended or {verb.participle} by the Board.",
+        "If the {event} is {verb.participle}, your money comes back.",
+        "The {event} has not been {verb.participle}.",
+        "Acme has {verb.participle} 1,000 treasury shares ahead of the {event}.",
+        "Old certificates: {verb.participle}\n{verb.noun} rights: none\n{verb.participle}: no",
+      ])
+    }
+
+    for text in small_print {
+      expect (text, outcome_of(notice + text, finder)) == (text, row)
+    }
+  }
+}
