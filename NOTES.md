@@ -10,6 +10,7 @@ None.
 4. A notice that gives two different dates for the same role goes to review, and neither is picked.
 5. Every notice in the archive gets one row or one entry in the review list, and never both.
 6. The archive is never changed.
+7. A notice that's found to call off its event never gets a row.
 
 ## Other rules
 Mail and output:
@@ -30,7 +31,13 @@ Events:
 - A share consolidation is a reverse split, and a bonus issue is a dividend.
 - A split goes to review if "reverse" or "consolidation" appears anywhere in it, even in "see
   reverse side".
-- A notice that says that its event is called off or postponed goes to review.
+- A notice goes to review as called off if a subject has any form of cancel, withdraw, terminate,
+  suspend, abandon, rescind or postpone. A forwarded or quoted subject counts.
+- So does one whose text says, with one of those verbs, that its event has been, is being or will be
+  stopped, or that a dividend of any kind isn't recommended, declared or paid.
+- Small print keeps its row: what may happen, what depends on an "if", and what's done to something
+  else, such as shares or trading. But the catalog's `called_off` phrases, such as "postponed" and
+  "termination of the merger", send a notice to review even there.
 
 Dates:
 - The mail's own date isn't the announcement date, since agents forward notices later. A declaration

@@ -154,12 +154,14 @@ const rights_issue = """
   theoretical ex rights price, rhts, rhdi, exri
   """
 
-// These say that the event isn't going ahead as it was announced.
+// These say that the event isn't going ahead as it was announced, wherever they stand.
+// cancellations.stet reads the wordings that depend on the rest of their sentence.
 const called_off = """
   called off, postponed, postpones, postponement, rescinded, rescinds, has been abandoned,
   has been withdrawn, has been cancelled, has been canceled, has been terminated,
   has been suspended, notice of cancellation, cancellation notice, will not proceed, not to proceed,
-  no longer proceed, not going ahead, no dividend, not pay a dividend, not to pay a dividend,
+  no longer proceed, not going ahead, no dividend, no final dividend, no interim dividend,
+  not pay a dividend, not to pay a dividend,
   not declare a dividend, not to declare a dividend, dividend cancelled, dividend canceled,
   dividend suspended, dividend suspension, dividend omitted, suspends dividend, cancels dividend,
   suspension of the dividend, cancellation of the dividend, split cancelled, split canceled,

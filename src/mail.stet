@@ -16,29 +16,33 @@ pub fn envelope(message: [u8]) -> Envelope {
   }
 }
 
+pub data Passage { text: Text, is_subject: Bool = false }
+
 // Returns the subject and every text part, including both versions of a message that's sent as
 // plain text and as HTML, and those of attached messages. Fails if any part can't be read, since
 // that part might contradict the others.
-pub fn texts(message: [u8]) -> List<Text> {
+pub fn texts(message: [u8]) -> List<Passage> {
   (root, problems) = mime.parse(message, mime.Limits {})
   if problems.first() is some(problem) { fail Doubt.damaged_mail("{problem}") }
 
-  var found = List<Text>()
+  var found = List<Passage>()
   add_texts(root, edit found)
   found
 }
 
 // `mime.Limits` bounds the depth of this recursion.
-fn add_texts(part: mime.Part, edit found: List<Text>) {
-  for subject in part.headers.get_all("subject") { found.push(mime.decode_header_text(subject)) }
+fn add_texts(part: mime.Part, edit found: List<Passage>) {
+  for subject in part.headers.get_all("subject") {
+    found.push(Passage { text: mime.decode_header_text(subject), is_subject: true })
+  }
 
   content_type = part.headers.content_type()
   if part.is_multipart or not part.parts.is_empty() {
     for inner in part.parts { add_texts(inner, edit found) }
   } else if content_type == "text/html" {
-    found.push(text_of_html(decoded_text(part)))
+    found.push(Passage { text: text_of_html(decoded_text(part)) })
   } else if content_type == "text/plain" {
-    found.push(decoded_text(part))
+    found.push(Passage { text: decoded_text(part) })
   } else if not is_decoration(part) {
     fail Doubt.unread_attachment(part.headers.file_name() else content_type)
   }

@@ -1,6 +1,6 @@
 fn lines_of(message: Str) -> List<Text> {
   texts(message).flat_map(
-    text => text.lines()
+    passage => passage.text.lines()
       .filter(line => not line.is_blank())
       .map(line => line.words().list().join(" "))
   )

@@ -15,6 +15,11 @@ fn outcome(subject: Str, body: Str) -> Text {
   outcome_of("Subject: {subject}\n\n{body}\n", Finder.new())
 }
 
+// The message is on both sides, so that a failure shows it.
+fn check(message: Str, expected: Str, finder: Finder) {
+  expect "{message} => {outcome_of(message, finder)}" == "{message} => {expected}"
+}
+
 const called_off = "the event may have been called off or postponed"
 const both_dates = "Record date: March 5, 2027\nPay date: March 19, 2027"
 
@@ -102,6 +107,8 @@ test "no event gets a row once the text says that it's stopped" {
       "Acme has {verb.participle} its {event}.",
       "On May 5, 2027 Acme {verb.past} the {event}, and may try again.",
       "Acme is {verb.gerund} its share buyback and its {event}.",
+      "Acme is {verb.gerund} its {event} and can think again if prices rise.",
+      "Acme has {verb.participle}, with immediate effect, its {event}.",
       "Acme {verb.present}\n{event}",
       "The Board has agreed to {verb.base} the {event}.",
       "Acme exercised its right to {verb.base} the {event}.",
@@ -116,7 +123,7 @@ test "no event gets a row once the text says that it's stopped" {
       "| Event | | {event} |\n| Status | | {verb.participle} |",
       "*** {verb.participle} ***\nAcme {event}",
     ] {
-      expect (body, outcome_of("Subject: Update\n\n{body}", finder)) == (body, called_off)
+      check("Subject: Update\n\n{body}", called_off, finder)
     }
   }
 }
@@ -133,6 +140,7 @@ test "no kind of dividend gets a row once it's declined" {
     "any dividend",
     "a stock dividend",
     "a scrip dividend",
+    "an in-kind dividend",
     "the preferred stock dividend",
     "a cash distribution",
     "dividends",
@@ -146,7 +154,7 @@ test "no kind of dividend gets a row once it's declined" {
       "will not be paying",
     ] {
       body = "The Board {refusal} {kind} for 2026."
-      expect (body, outcome_of("Subject: Dividend\n\n{body}", finder)) == (body, called_off)
+      check("Subject: Dividend\n\n{body}", called_off, finder)
     }
   }
 }
@@ -172,6 +180,9 @@ test "small print doesn't change a live event's row" {
     if not ["rescind", "postpone"].has(verb.base) {
       small_print.append([
         "Upon the {event} each share will be {verb.participle} and converted into cash.",
+        "Acme {verb.present} its forecast and keeps the {event}.",
+        "Following the deal Acme shares will be {verb.participle}.",
+        "The {event} will result in each share being {verb.participle}.",
         "Shares held in treasury before the {event} are {verb.participle}.",
         "Trading in the {event} will be {verb.participle} for an hour.",
         "The {event} may be amended or {verb.participle} by the Board.",
@@ -182,8 +193,6 @@ test "small print doesn't change a live event's row" {
       ])
     }
 
-    for text in small_print {
-      expect (text, outcome_of(notice + text, finder)) == (text, row)
-    }
+    for text in small_print { check(notice + text, row, finder) }
   }
 }

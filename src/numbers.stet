@@ -195,6 +195,10 @@ const parts_from_half: [Str] = [
   "twelfth",
 ]
 
+pub fn is_numeral(token: Token) -> Bool {
+  token.kind is :digits or cardinal(token.text) is not none
+}
+
 fn cardinal(word: Str) -> Int? {
   below_twenty.find(word) else tens_from_twenty.find(word).map(at => 20 + 10 * at)
 }

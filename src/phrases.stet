@@ -6,6 +6,12 @@ import ./tokens { Token }
 // A phrase that covers `tokens[start..end]`.
 pub data Found { start: Size, end: Size, meaning: Meaning }
 
+// Returns the phrase that covers the token at `at`, among those that `find_all` returned.
+pub fn covering(found: [Found], at: Int) -> Found? {
+  phrase = try found.get(found.partition_point(each => each.end <= at))
+  if phrase.start <= at { phrase } else { none }
+}
+
 pub type Finder { phrases: List<Phrase>, searcher: multi_search.Searcher }
 
 pub fn Finder.new() -> Finder {

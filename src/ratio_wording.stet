@@ -1,7 +1,7 @@
 // Finds the ratios that a text states.
 import ./catalog { Meaning }
 import ./numbers { Fraction, Number }
-import ./phrases { Found }
+import ./phrases { Found, covering }
 import ./ratio { Ratio }
 import ./tokens { Token, has_at, is_joined_at, spell, starts_sentence }
 
@@ -76,11 +76,7 @@ fn Wording.number_at(self, at: Int) -> Number? {
   if number.start == at { number } else { none }
 }
 
-// Returns the meaning of a phrase that covers `tokens[at]`.
-fn Wording.meaning_at(self, at: Int) -> Meaning? {
-  phrase = try @phrases.get(@phrases.partition_point(each => each.end <= at))
-  if phrase.start <= at { phrase.meaning } else { none }
-}
+fn Wording.meaning_at(self, at: Int) -> Meaning? { covering(@phrases, at)?.meaning }
 
 // A cash dividend has no ratio, so the numbers beside it are something else.
 fn Wording.is_share_event(self, at: Int) -> Bool {

@@ -1,5 +1,6 @@
 // Settles a notice's terms from what was found in it, or fails with the reason to review it.
 import ./classify
+import ./doubts { Doubt }
 import ./events { Event }
 import ./findings { Findings }
 import ./ratio { Ratio }
@@ -19,6 +20,9 @@ pub fn Terms.of(findings: Findings) -> Terms {
   claim if succeeds and result.event is :split {
     not findings.meanings.has(:event(:reverse_split)) and not findings.hints_at_reverse
   }
+
+  // A notice that's found to call off its event goes to review for that, whatever else it says.
+  claim if findings.meanings.has(:called_off) { fails Doubt.called_off }
 
   claim if has_conflict(findings.dates) { fails }
 

@@ -1,0 +1,261 @@
+// Finds where a text says that its event is stopped, as opposed to small print that says it may be.
+import ./phrases { Found }
+import ./referents
+import ./tokens { Token, has_at, starts_sentence }
+
+type Form = base | present | past | gerund | noun
+
+fn stopping_form(word: Str) -> Form? {
+  match word {
+    "cancel" | "withdraw" | "terminate" | "suspend" | "abandon" | "rescind" | "postpone" => :base
+    "cancels" | "withdraws" | "terminates" | "suspends" | "abandons" => :present
+    "rescinds" | "postpones" => :present
+    "cancelled" | "canceled" | "withdrew" | "withdrawn" | "terminated" | "suspended" => :past
+    "abandoned" | "rescinded" | "postponed" => :past
+    "cancelling" | "canceling" | "withdrawing" | "terminating" | "suspending" => :gerund
+    "abandoning" | "rescinding" | "postponing" => :gerund
+    "cancellation" | "cancellations" | "cancelation" | "cancelations" => :noun
+    "withdrawal" | "withdrawals" | "termination" | "terminations" => :noun
+    "suspension" | "suspensions" | "abandonment" | "abandonments" => :noun
+    "rescission" | "rescissions" | "recission" | "rescindment" => :noun
+    "postponement" | "postponements" => :noun
+    else => none
+  }
+}
+
+// In a subject, or one that's quoted, any stopping word is enough.
+pub fn calls_off(tokens: [Token], phrases: [Found], is_subject: Bool) -> Bool {
+  var is_quoted_subject = false
+  for at, token in tokens {
+    if token.starts_line() {
+      is_quoted_subject = token.text == "subject" and has_at(tokens, at + 1, [":"])
+    }
+
+    if stopping_form(token.text) is some(form) {
+      if is_subject or is_quoted_subject { return true }
+      if Clause.around(tokens, phrases, at).stops_event(form) { return true }
+    } else if token.text is "not" | "t" {
+      if Clause.around(tokens, phrases, at).declines_dividend() { return true }
+    }
+  }
+
+  false
+}
+
+// The sentence `tokens[start..end]`, as it bears on the word at `at`.
+type Clause { tokens: [Token], phrases: [Found], start: Int, at: Int, end: Int }
+
+// A sentence is read this many tokens to each side, so that a long one doesn't take quadratic time.
+const reach = 80
+
+fn Clause.around(tokens: [Token], phrases: [Found], at: Int) -> Clause {
+  var start = at, end = at + 1
+  while at - start < reach and not starts_sentence(tokens, start) { start -= 1 }
+  while end - at < reach and end < tokens.size and not starts_sentence(tokens, end) { end += 1 }
+  Clause { tokens, phrases, start, at, end }
+}
+
+fn Clause.has(self, at: Int, texts: [Str]) -> Bool {
+  @start <= at < @end and @tokens[at].is_one_of(texts)
+}
+
+fn Clause.has_any(self, start: Int, end: Int, texts: [Str]) -> Bool {
+  @tokens[start..end].any(token => token.is_one_of(texts))
+}
+
+fn Clause.find_first(self, start: Int, texts: [Str]) -> Int? {
+  start + try @tokens[start..@end].find_where(token => token.is_one_of(texts))
+}
+
+fn Clause.find_last(self, end: Int, texts: [Str]) -> Int? {
+  @start + try @tokens[@start..end].find_last_where(token => token.is_one_of(texts))
+}
+
+fn Clause.has_event_at(self, at: Int) -> Bool {
+  referents.object(@tokens, @phrases, at, @end) is some(referent) and referent.is_event()
+}
+
+fn Clause.has_event_before(self, end: Int) -> Bool {
+  referents.subject(@tokens, @phrases, @start, end) is some(referent) and referent.is_event()
+}
+
+fn Clause.follows_event(self, at: Int) -> Bool {
+  at > @start and not @has(at - 1, ["it"]) and Clause { ..self, start: at - 1 }.has_event_before(at)
+}
+
+const be_verbs: [Str] = ["is", "are", "was", "were", "be", "been", "being"]
+
+fn Clause.stops_event(self, form: Form) -> Bool {
+  if @is_status(form) { return true }
+
+  verbs_at = @verbs_start()
+  is_of_event = match form {
+    :past if @has(verbs_at, ["being"]) => @follows_event(verbs_at)
+    :past if @has_any(verbs_at, @at, be_verbs) => @has_event_before(verbs_at)
+    :past if @follows_event(@at) => @has_event_before(@at)  // "Rights offering withdrawn"
+    :noun => @has_any(max(@at - 3, @start), @at, announcing_verbs)
+      and @has(@at + 1, ["of"])
+      and @has_event_at(@at + 2)
+    :base if @is_decided() and not @has_word_after() => true  // "agreed to terminate."
+    else => @has_event_at(@object_start())
+  }
+
+  is_of_event and @is_asserted(form)
+}
+
+// The object is further on in "has withdrawn from the merger" and "has cancelled, at once, its
+// bid".
+fn Clause.object_start(self) -> Int {
+  next = @at + 1
+  if @has(next, ["from"]) and @verbs_start() < @at { return next + 1 }
+  if @has(next, [","]) and @find_first(next + 1, [","]) is some(comma) { comma + 1 } else { next }
+}
+
+fn Clause.has_word_after(self) -> Bool {
+  @at + 1 < @end and not @has(@at + 1, [".", ",", ";", "!", "effective"])
+}
+
+const announcing_verbs: [Str] = ["announce", "announces", "announced", "confirms", "approved"]
+
+// "Status: CANCELLED", or a word that stands alone, as in "*** CANCELLED ***"
+fn Clause.is_status(self, form: Form) -> Bool {
+  var marks_at = @at
+  while marks_at > @start and @tokens[marks_at - 1].kind is :mark { marks_at -= 1 }
+  if @has(marks_at - 1, ["status"]) {
+    return @tokens[marks_at - 1].starts_line() or not @has(marks_at - 2, ["trading", "listing"])
+  }
+
+  if form is not :past or not @ends_field() { return false }
+  opens_line = marks_at == @start or @tokens[marks_at..@at + 1].any(token => token.starts_line())
+  if opens_line and not @has_any(marks_at, @at, [":"]) { return @verbs_start() == @at }
+  if not @has_any(marks_at, @at, [":", "|", "-", "(", "["]) { return false }
+
+  // "Old certificates: cancelled" is about something else.
+  line = @start + (@tokens[@start..marks_at].find_last_where(token => token.starts_line()) else 0)
+  referents.subject(@tokens, @phrases, line, marks_at) != :something_else
+}
+
+// Whether no word goes on from the one at `at`, and it isn't the caption in "Cancelled: no".
+fn Clause.ends_field(self) -> Bool {
+  next = @tokens[@at + 1..@end].first() else return true
+  value = @tokens[@at + 1..@end].first_where(token => token.kind is not :mark)
+  is_denied =
+    next.is_one_of([":", "|"]) and value is some(word) and word.is_one_of(["no", "n", "none"])
+  (next.is_punctuation() or next.starts_line()) and not is_denied
+}
+
+const paying_verbs: [Str] = [
+  "pay", "paying", "declare", "declaring", "declared", "recommend", "recommending", "recommended",
+  "propose", "proposing", "proposed",
+]
+
+// Whether the "not" at `at` begins "not recommend a final dividend" or "not to pay any dividend".
+fn Clause.declines_dividend(self) -> Bool {
+  var verb_at = @at + 1
+  while @has(verb_at, ["to", "be", "intend", "plan"]) { verb_at += 1 }
+  if not @has(verb_at, paying_verbs) { return false }
+
+  is_for_some_shares = @find_first(verb_at, ["treasury", "fractional", "and", ","]) is some(at)
+    and @has(at, ["treasury", "fractional"])
+  referents.object(@tokens, @phrases, verb_at + 1, @end) == :dividend
+    and not is_for_some_shares
+    and @is_asserted(:base)
+}
+
+// Each of these begins a group of verbs that states something, as in "has been cancelled".
+const stating_verbs: [Str] = [
+  "is", "are", "was", "were", "has", "had", "will", "shall", "does", "do", "doesn", "don", "won",
+]
+
+const inner_words: [Str] = [
+  "be", "been", "being", "have", "now", "hereby", "also", "just", "since", "today", "therefore",
+  "then", "not", "never", "t", "'", "may", "might", "can", "cannot", "could", "would",
+]
+
+// Returns where the verbs and adverbs before `at` begin, as in "may be amended or terminated".
+fn Clause.verbs_start(self) -> Int {
+  var at = @at
+  while at > @start and not (at < @at and @has(at, stating_verbs)) {
+    word = @tokens[at - 1]
+    if @has(at - 1, ["and", "or", ","])
+        and at - 2 >= @start
+        and @tokens[at - 2].text.ends_with("ed") {
+      at -= 2
+    } else if word.is_one_of(stating_verbs)
+        or word.is_one_of(inner_words)
+        or word.text.ends_with("ly") {
+      at -= 1
+    } else {
+      break
+    }
+  }
+
+  at
+}
+
+const hedges: [Str] = [
+  "not", "no", "never", "t", "without", "may", "might", "can", "cannot", "could", "would", "should",
+  "right", "entitled", "option", "discretion", "ability", "able", "power", "authority",
+  "authorized", "authorised", "permitted", "permits", "allowed", "allows", "free", "considering",
+  "wish", "how",
+]
+
+fn Clause.is_hedge(self, at: Int) -> Bool {
+  is_month = @has(at, ["may"])
+    and (@has(at - 1, ["in", "on", "of", "th"])
+      or @tokens.get(at - 1)?.kind == :digits
+      or @tokens.get(at + 1)?.kind == :digits)
+  @has(at, hedges) and not is_month and not @has(at - 2, ["exercised"])
+}
+
+fn Clause.has_hedge(self, start: Int) -> Bool {
+  for at in start..@at {
+    if @is_hedge(at) { return true }
+  }
+
+  false
+}
+
+const deciding_words: [Str] = [
+  "agreed", "decided", "resolved", "voted", "elected", "determined", "exercised", "decision", "had",
+  "but",
+]
+
+fn Clause.is_decided(self) -> Bool {
+  @find_last(@at, deciding_words) is some(at) and not @has_hedge(at)
+}
+
+// Whether the sentence says that the thing happens, and not that it may, or that it doesn't.
+fn Clause.is_asserted(self, form: Form) -> Bool {
+  verbs_at = @verbs_start()
+  is_finite = @has_any(verbs_at, @at, stating_verbs)
+    or (form is :past | :present and not @has_any(verbs_at, @at, ["be", "being"]))
+
+  // In "may, at its option, cancel" or "the right to cancel", the hedge can be anywhere before.
+  hedged_from = if is_finite { verbs_at } else { @find_last(@at, deciding_words) else @start }
+  is_instruction = @at == @start + 1 and @has(@start, ["to"])
+  if @has_hedge(hedged_from) or is_instruction { return false }
+
+  is_done = if is_finite {
+    form is :gerund or (form is :past and not @has_any(verbs_at, @at, ["is", "are", "be"]))
+  } else {
+    @is_decided()
+  }
+
+  not @is_conditional(is_done)
+}
+
+// What's already done depends only on an "if" in its own clause, as in "if Acme cancelled it".
+fn Clause.is_conditional(self, is_done: Bool) -> Bool {
+  for at in reverse @start..@at {
+    opens_condition = @has(at, ["if", "unless", "whether"])
+      or (@has(at, ["that"]) and @has(at - 1, ["event", "risk", "possibility"]))
+      or (@has(at, ["event", "case"]) and (@has(at - 1, ["in"]) or @has(at - 2, ["in"])))
+    if opens_condition { return true }
+    if @has(at, ["that"]) or (is_done and @has(at, [",", ";", ":"])) { break }
+  }
+
+  not is_done
+    and @find_first(@at, ["if", "unless", ",", ";", "but", "until", "will", "may"]) is some(at)
+    and @has(at, ["if", "unless"])
+}
