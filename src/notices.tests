@@ -196,3 +196,21 @@ test "small print doesn't change a live event's row" {
     for text in small_print { check(notice + text, row, finder) }
   }
 }
+
+test "R/S is a reverse split" {
+  expect outcome("Notice", "Acme R/S. Stock split effective March 8, 2027.")
+    == "reverse split,,,,,,"
+  expect outcome(
+    "Notice",
+    "Gum declared a 2-for-1 stock split. See I.R.S. Form 8937. The face value is Rs. 10.",
+  ) == "split,2,1,,,,"
+}
+
+test "a split whose old shares outnumber the new goes to review" {
+  expect outcome("Notice", "Bolt 10:1 stock split. Ten old shares will become one new share.")
+    == "two ratios: 10-for-1 and 1-for-10"
+  expect outcome("Stock split", each("Old shares: 10\nNew shares: 1", "Ratio (old:new) 10:1"))
+    == "a split can't be 1-for-10"
+  expect outcome("Stock split", each("Old shares: 1\nNew shares: 10", "Ratio (old:new) 1:10"))
+    == "split,10,1,,,,"
+}
