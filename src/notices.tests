@@ -214,3 +214,67 @@ test "a split whose old shares outnumber the new goes to review" {
   expect outcome("Stock split", each("Old shares: 1\nNew shares: 10", "Ratio (old:new) 1:10"))
     == "split,10,1,,,,"
 }
+
+type Count = Int where 1 <= it <= 1000
+
+// Ways to say that `before` shares turn into `after` shares.
+fn exchanges(before: Int, after: Int) -> List<Text> {
+  [
+    "{before} old shares will become {after} new shares.",
+    "{before} existing ordinary shares of Acme will be exchanged for {after} ordinary shares.",
+    "{before} shares are converted into {after}.",
+    "{after} new shares will replace {before} old shares.",
+    "Holders of {before} old shares will receive {after} new shares.",
+    "{before} old shares = {after} new shares",
+    "Terms: {before} old : {after} new",
+    "Old shares: {before}\nNew shares: {after}",
+    "New share(s): {after}, old share(s): {before}",
+    "Old: {before} New: {after}",
+    "| Old shares | | {before} |\n| New shares | | {after} |",
+    "| Old shares | | New shares |\n| {before} | | {after} |",
+    "Ratio (old:new) {before}:{after}",
+    "Ratio (new:old): {after} : {before}",
+    "Split ratio (old shares to new shares): {before} to {after}",
+    "Ratio: {before}:{after} (old:new)",
+    "Ratio old/new {before}/{after}",
+  ]
+}
+
+test "a row's ratio is the shares after to the shares before, however it's worded" (
+  before: Count,
+  after: Count,
+) {
+  finder = Finder.new()
+  new = after / after.gcd(before)
+  held = before / after.gcd(before)
+  for body in exchanges(before, after) {
+    split = if after > before {
+      "split,{new},{held},,,,"
+    } else {
+      "a split can't be {new}-for-{held}"
+    }
+
+    check("Subject: Stock split\n\n{body}", split, finder)
+    if after < before {
+      check("Subject: Stock split (R/S)\n\n{body}", "reverse split,{new},{held},,,,", finder)
+      check(
+        "Subject: {before}:{after} stock split\n\n{body}",
+        "two ratios: {held}-for-{new} and {new}-for-{held}",
+        finder,
+      )
+    }
+  }
+}
+
+test "totals, codes and look-alikes don't change a split's row" {
+  text = each(
+    "The 150,000,007 existing shares will become 225,000,010 new shares.",
+    "Old shares: 037833100\nNew shares: 037833209",
+    "Old shares: 12345A101\nNew shares: 12345A200",
+    "New shares: 5,000",
+    "Holders of 100 old shares will receive 3 new shares for every 2.",
+    "One preferred share is convertible into 4 shares.",
+    "Holder/s should ask R. S. Smith, or the R & S desk, or see example.com/r/s/1.",
+  )
+  expect outcome("3-for-2 stock split", text) == "split,3,2,,,,"
+}

@@ -128,7 +128,13 @@ test "no text around a reverse split makes it a plain split" (
 ) {
   finder = Finder.new()
   var report = Report.new()
-  for phrase in ["reverse split", "Reverse-\nSplit", "share consolidation", "share rollback"] {
+  for phrase in [
+    "reverse split",
+    "Reverse-\nSplit",
+    "share consolidation",
+    "share rollback",
+    "R/S",
+  ] {
     report.add("Subject: Stock split\n\n{jumble(before)} {phrase} {jumble(after)}", finder, none)
   }
 
