@@ -28,7 +28,7 @@ Mail and output:
 Events:
 - A notice that mentions two kinds of event goes to review, except that a reverse split outranks a
   split, and a stock dividend gives way to the split or spinoff that it delivers.
-- A share consolidation is a reverse split, and a bonus issue is a dividend.
+- A share consolidation is a reverse split, and so is "R/S". A bonus issue is a dividend.
 - A split goes to review if "reverse" or "consolidation" appears anywhere in it, even in "see
   reverse side".
 - A notice goes to review as called off if a subject has any form of cancel, withdraw, terminate,
@@ -56,5 +56,8 @@ Ratios:
 - A ratio such as 1:10 doesn't say which part is new. For a reverse split, either order will do. A
   split needs the larger part first, a dividend, spinoff or rights issue the smaller, and a merger
   1:1. Any other goes to review.
+- Counts of old and new shares are a ratio, whether in a sentence, in two captions or beside a legend
+  such as "(old:new)". Two counts that are both over 1,000, even in lowest terms, are taken for
+  totals or codes.
 - A 5% stock dividend is 1 for 20. In a split, "three additional shares for each" is 4 for 1.
 - Cash amounts and counts of rights aren't ratios.

@@ -1,8 +1,8 @@
 // The phrases that the tool looks for, and what each one means.
 //
 // Write a phrase in lower case, with one space between its words and no punctuation: "spin off"
-// also finds "Spin-Off". A phrase that lies inside a longer one doesn't count there, so a longer
-// phrase can overrule a shorter one.
+// also finds "Spin-Off". The slash of R/S is the one exception. A phrase that lies inside a longer
+// one doesn't count there, so a longer phrase can overrule a shorter one.
 import ./events { Event, Role }
 
 pub type Meaning =
@@ -104,7 +104,7 @@ const reverse_split = """
   consolidate its ordinary shares, consolidate the shares, shares will be consolidated,
   shares will be combined, post consolidation, pre consolidation, share combination,
   combination of shares, share rollback, share roll back, stock rollback, share regrouping,
-  regrouping of shares, grouping of shares, splr
+  regrouping of shares, grouping of shares, splr, r / s, r / split
   """
 
 const merger = """

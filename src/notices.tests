@@ -229,7 +229,11 @@ fn exchanges(before: Int, after: Int) -> List<Text> {
     "Terms: {before} old : {after} new",
     "Old shares: {before}\nNew shares: {after}",
     "New share(s): {after}, old share(s): {before}",
+    "Old shares: {before}\nNew shares: {after}\n".repeat(2),
     "Old: {before} New: {after}",
+    "{before} old become {after} new.",
+    "Ratio {before} (old) : {after} (new)",
+    "Ratio {before}:{after} old:new",
     "| Old shares | | {before} |\n| New shares | | {after} |",
     "| Old shares | | New shares |\n| {before} | | {after} |",
     "Ratio (old:new) {before}:{after}",

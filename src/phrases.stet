@@ -1,7 +1,7 @@
 // Finds all the catalog's phrases in a text, in one pass.
 import extra/multi_search
 import ./catalog { Meaning, Phrase }
-import ./tokens { Token }
+import ./tokens { Token, has_at, is_joined_at }
 
 // A phrase that covers `tokens[start..end]`.
 pub data Found { start: Size, end: Size, meaning: Meaning }
@@ -57,13 +57,21 @@ fn Haystack.of(tokens: [Token]) -> Haystack {
       is_in_subject = token.text == "subject"
     }
 
-    if token.kind is :mark { continue }
+    if token.kind is :mark and not is_slash_of_r_s(tokens, at) { continue }
     places.push(Place { offset: text.size, token: at })
     text.add(token.text)
     text.push(' ')
   }
 
   Haystack { text, places }
+}
+
+// This one mark is kept, to tell "R/S" from "I.R.S." and from part of a web address.
+fn is_slash_of_r_s(tokens: [Token], at: Int) -> Bool {
+  tokens[at].text == "/"
+    and has_at(tokens, at - 1, ["r"])
+    and has_at(tokens, at + 1, ["s", "split"])
+    and not (has_at(tokens, at - 2, ["/"]) and is_joined_at(tokens, at - 1))
 }
 
 // Returns the index of the last token that begins at or before `offset`.

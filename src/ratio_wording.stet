@@ -1,6 +1,8 @@
 // Finds the ratios that a text states.
+part old_and_new
+
 import ./catalog { Meaning }
-import ./numbers { Fraction, Number }
+import ./numbers { Fraction, Number, is_numeral }
 import ./phrases { Found, covering }
 import ./ratio { Ratio }
 import ./tokens { Token, has_at, is_joined_at, spell, starts_sentence }
@@ -18,7 +20,12 @@ pub fn mentions(tokens: [Token], phrases: [Found], numbers: [Number]) -> List<Ra
   var found = List<RatioMention>()
   for number in numbers {
     if text.is_money(number) { continue }
-    mention = text.pair(number) else text.percentage(number) else text.single(number) else continue
+    mention = text.with_legend(number)
+      else text.pair(number)
+      else text.percentage(number)
+      else text.single(number)
+      else text.conversion(number)
+      else continue
     found.push(mention)
   }
 
@@ -33,7 +40,7 @@ pub fn mentions(tokens: [Token], phrases: [Found], numbers: [Number]) -> List<Ra
     if spelled_out is some(mention) { found.push(mention) }
   }
 
-  found
+  found + text.captioned()
 }
 
 // Returns `new` for every `held` in whole shares, or none if that can't be done.
