@@ -282,3 +282,44 @@ test "totals, codes and look-alikes don't change a split's row" {
   )
   expect outcome("3-for-2 stock split", text) == "split,3,2,,,,"
 }
+
+test "a second date in a sentence goes to review" {
+  expect outcome(
+    "Cash dividend",
+    "Record date: March 5, 2027\n\n" + each(
+      "Each record holder as of March 8, 2027 is entitled.",
+      "Only holders registered on March 8, 2027 are entitled.",
+    ),
+  ) == "two record dates: 2027-03-05 and 2027-03-08"
+  expect outcome(
+    "Cash dividend",
+    "Ex-date: March 5, 2027\n\nThe shares will go ex on March 8, 2027.",
+  ) == "two ex dates: 2027-03-05 and 2027-03-08"
+  expect outcome("Cash dividend", "{both_dates}\n\nPayment will occur on March 22, 2027.")
+    == "two payment dates: 2027-03-19 and 2027-03-22"
+  expect outcome(
+    "Cash dividend",
+    "Ex/Record Date: March 5, 2027\n\nThe ex-dividend date is March 4, 2027.",
+  ) == "two ex dates: 2027-03-05 and 2027-03-04"
+  expect outcome(
+    "Cash dividend",
+    "{both_dates}\n\nEach record holder as of March 5, 2027 is entitled.",
+  ) == "dividend,,,,2027-03-05,,2027-03-19"
+}
+
+test "a date in a sentence, or one for two roles, reaches the row" {
+  expect outcome(
+    "Cash dividend",
+    "Record holders as of March 5, 2027 are entitled. The shares will trade ex on March 4, 2027. "
+      + "Payment will occur on March 19, 2027.",
+  ) == "dividend,,,,2027-03-05,2027-03-04,2027-03-19"
+  expect outcome("Cash dividend", "Ex/Record Date: March 5, 2027\nPay Date: March 19, 2027")
+    == "dividend,,,,2027-03-05,2027-03-05,2027-03-19"
+  expect outcome("Cash dividend", "The ex-dividend and record date is March 4, 2027.")
+    == "dividend,,,,2027-03-04,2027-03-04,"
+  expect outcome(
+    "Dane spin-off",
+    "Holders registered on March 19, 2027 will receive one share of Elm for every four shares held. "
+      + "The distribution is expected to occur on April 2, 2027.",
+  ) == "spinoff,1,4,,2027-03-19,,2027-04-02"
+}
