@@ -1,5 +1,6 @@
 // Follows whole notices from the mail to their row or their reason for review.
 import csv
+import ./events { Role }
 import ./phrases { Finder }
 import ./report { Report }
 
@@ -322,4 +323,107 @@ test "a date in a sentence, or one for two roles, reaches the row" {
     "Holders registered on March 19, 2027 will receive one share of Elm for every four shares held. "
       + "The distribution is expected to occur on April 2, 2027.",
   ) == "spinoff,1,4,,2027-03-19,,2027-04-02"
+}
+
+// Ways to give a date, where # stands for it, with the roles that each gives it.
+fn date_wordings() -> List<(Text, List<Role>)> {
+  record: List<Text> = [
+    "Record date: #",
+    "It goes to holders of record on #.",
+    "Each record holder as of # is entitled.",
+    "The record holder(s) as of # will get it.",
+    "Record holders as of the close of business on # are entitled.",
+    "We use the list of record holders as of #.",
+    "Only holders registered on # are entitled.",
+    "Shareholders registered at 5:00 p.m. on # are entitled.",
+    "Holders registered on the register on # are entitled.",
+  ]
+  ex: List<Text> = [
+    "Ex-date: #",
+    "The shares will go ex on #.",
+    "The stock goes ex on #.",
+    "The shares will go ex-dividend on #.",
+    "The shares will trade ex on Friday, #.",
+    "The shares begin trading ex on #.",
+  ]
+  payment: List<Text> = [
+    "Pay date: #",
+    "It's distributed on #.",
+    "Payment will occur on #.",
+    "Payment is expected to occur on or about #.",
+    "The distribution is expected to occur on #.",
+    "The distribution will take place on #.",
+  ]
+  ex_and_record: List<Text> = [
+    "Ex/Record Date: #",
+    "Ex-/Rec. date: #",
+    "Record / Ex-Dividend Date: #",
+    "Ex & record date: #",
+    "| Ex/Record Date |\n| # |",
+    "The ex-date and record date is #.",
+    "The ex-dividend and record date is #.",
+    "The ex-dividend and the record date is #.",
+    "The record and ex-dividend date will be #.",
+  ]
+  record.map(text => (text, List.filled(1, Role.record)))
+    + ex.map(text => (text, List.filled(1, Role.ex)))
+    + payment.map(text => (text, List.filled(1, Role.payment)))
+    + ex_and_record.map(text => (text, List.filled(1, Role.ex) + [Role.record]))
+}
+
+test "any two wordings give their roles' dates, or a review if they differ for a role" {
+  finder = Finder.new()
+  second_day = each(5, 8)
+  for (first, first_roles) in date_wordings() {
+    for (second, second_roles) in date_wordings() {
+      body = first.replace("#", "March 5, 2027")
+        + "\n\n"
+        + second.replace("#", "March {second_day}, 2027")
+      cells = Role.all.map(role => {
+        if first_roles.has(role) {
+          "2027-03-05"
+        } else if second_roles.has(role) {
+          "2027-03-0{second_day}"
+        } else {
+          ""
+        }
+      })
+
+      found = outcome_of("Subject: Cash dividend\n\n{body}", finder)
+      if second_day != 5 and first_roles.any(role => second_roles.has(role)) {
+        expect first_roles.any(role => found == "two {role.name} dates: 2027-03-05 and 2027-03-08")
+      } else if second_day != 5 and first_roles.has(:payment) and second_roles.has(:record) {
+        expect found == "the payment date 2027-03-05 is before the record date 2027-03-08"
+      } else {
+        expect "{body} => {found}" == "{body} => dividend,,,{cells.join(",")}"
+      }
+    }
+  }
+}
+
+test "no wording hides a date that can't be read" {
+  finder = Finder.new()
+  for (wording, roles) in date_wordings() {
+    found = outcome_of("Subject: Cash dividend\n\n{wording.replace("#", "03/04/2027")}", finder)
+    expect roles.any(role => found.starts_with("the {role.name} date '03/04/2027' "))
+  }
+
+  wording = each(
+    "Record holders as of",
+    "Holders registered on",
+    "Ex/Record Date:",
+    "Shares go ex on",
+    "Payment will occur on",
+  )
+  expect outcome("Cash dividend", "{wording} 3/8").ends_with(" date '3/8' can't be read")
+}
+
+test "words that only look like a date's label give no date" {
+  text = each(
+    "Record holders must vote by March 8, 2027.",
+    "Holders registered in Canada must file by March 8, 2027.",
+    "Ex:\nRecord date: March 5, 2027",
+    "The shares trade ex-dividend and the record date is March 5, 2027.",
+  )
+  expect outcome("Cash dividend", "{both_dates}\n\n{text}") == "dividend,,,,2027-03-05,,2027-03-19"
 }
