@@ -45,6 +45,7 @@ Dates:
 - A date that's given for a role sends its notice to review if it doesn't exist or can't be read.
 - So does a date with no year, or one that's only near a role's label, unless the notice also states
   that date for that role plainly and in full.
+- A label for two roles, such as "Ex/Record Date", gives its date to both.
 - A payment date before the record date goes to review.
 - A two-digit year is in the 2000s. In a date that's all digits, it needs `--date-order`.
 - Effective dates, deadlines and meeting dates aren't reported. The day that trading begins on a

@@ -11,6 +11,7 @@ pub type Meaning =
   | called_off
   | label(Role?)    // what a nearby date is for, or none if it's for something else
   | caption(Role?)  // a label, but only before a colon
+  | lead(Role)      // a caption, or a label before words such as "on" and "as of"
   | nothing
 
 pub data Phrase { text: Text, meaning: Meaning }
@@ -31,6 +32,9 @@ pub fn phrases() -> List<Phrase> {
     + all_meaning(:label(:payment), payment_labels)
     + all_meaning(:label(none), other_labels)
     + all_meaning(:nothing, restated_dates)
+    + all_meaning(:lead(:record), record_leads)
+    + all_meaning(:lead(:ex), ex_leads)
+    + all_meaning(:lead(:payment), payment_leads)
     + all_meaning(:caption(:announcement), "announcement, declaration")
     + all_meaning(:caption(:record), "record")
     + all_meaning(:caption(:ex), "ex")
@@ -185,7 +189,14 @@ const announcement_labels = """
 
 const record_labels = """
   record date, record dates, record day, rec date, date of record, of record, holders on record,
-  shareholders on record, on the register, on the register of members, on the share register
+  shareholders on record, on the register, on the register of members, on the share register,
+  of record holders
+  """
+
+const record_leads = """
+  record holder, record holders, record holder s, holder registered, holders registered,
+  holder s registered, shareholder registered, shareholders registered, stockholder registered,
+  stockholders registered, unitholders registered
   """
 
 const ex_labels = """
@@ -197,10 +208,18 @@ const ex_labels = """
   commence on a split adjusted basis, commence on a post split basis
   """
 
+const ex_leads = "go ex, goes ex, going ex, went ex, trade ex, trades ex, trading ex, traded ex"
+
 const payment_labels = """
   payment date, payment dates, payment day, pay date, paydate, payable date, payout date,
   date payable, date of payment, distribution date, date of distribution, payable, be paid,
   is paid, was paid, will pay, be distributed, distributed on, for payment, payment will be made
+  """
+
+const payment_leads = """
+  payment will occur, payment is expected to occur, payment will take place,
+  payment is expected to take place, distribution will occur, distribution is expected to occur,
+  distribution will take place, distribution is expected to take place
   """
 
 // A date with one of these labels isn't mistaken for a second date of a role nearby.

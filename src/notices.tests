@@ -333,6 +333,7 @@ fn date_wordings() -> List<(Text, List<Role>)> {
     "Each record holder as of # is entitled.",
     "The record holder(s) as of # will get it.",
     "Record holders as of the close of business on # are entitled.",
+    "Record holders of Acme stock as of # are entitled.",
     "We use the list of record holders as of #.",
     "Only holders registered on # are entitled.",
     "Shareholders registered at 5:00 p.m. on # are entitled.",
@@ -358,6 +359,7 @@ fn date_wordings() -> List<(Text, List<Role>)> {
     "Ex/Record Date: #",
     "Ex-/Rec. date: #",
     "Record / Ex-Dividend Date: #",
+    "Ex/Record: #",
     "Ex & record date: #",
     "| Ex/Record Date |\n| # |",
     "The ex-date and record date is #.",
@@ -422,6 +424,7 @@ test "words that only look like a date's label give no date" {
   text = each(
     "Record holders must vote by March 8, 2027.",
     "Holders registered in Canada must file by March 8, 2027.",
+    "Record holders as of that date will get a statement by March 8, 2027.",
     "Ex:\nRecord date: March 5, 2027",
     "The shares trade ex-dividend and the record date is March 5, 2027.",
   )

@@ -23,7 +23,9 @@ pub fn mentions(tokens: [Token], phrases: [Found], dates: [FoundDate]) -> List<M
 
 // A label or a date, which covers `tokens[start..end]`.
 type Anchor { start: Int, end: Int, kind: AnchorKind, link: Link = :unlinked }
-type AnchorKind = label(Role?) | date(WrittenDate)
+
+// "Ex/Record Date" is one label with two roles, and "effective date" has none.
+type AnchorKind = label(List<Role>) | date(WrittenDate)
 
 // `forward` links a label to a date after it, and `backward` to one before it.
 type Link = unlinked | forward | backward
@@ -33,14 +35,12 @@ type Link = unlinked | forward | backward
 fn anchors(tokens: [Token], phrases: [Found], dates: [FoundDate]) -> List<Anchor> {
   var all =
     dates.map(found => Anchor { start: found.start, end: found.end, kind: :date(found.date) })
-  for found in phrases {
-    role = match found.meaning {
-      :label(role) => role
-      :caption(role) if has_at(tokens, found.end, [":"]) => role
-      else => continue
+  for at, found in phrases {
+    if phrases.get(at + 1) is some(next) and double_label(tokens, found, next) is some(anchor) {
+      all.push(anchor)
+    } else if label(tokens, found) is some(anchor) {
+      all.push(anchor)
     }
-
-    all.push(Anchor { start: found.start, end: found.end, kind: :label(role) })
   }
 
   all.sort_by_int(anchor => anchor.start)
@@ -50,6 +50,60 @@ fn anchors(tokens: [Token], phrases: [Found], dates: [FoundDate]) -> List<Anchor
   }
 
   kept
+}
+
+fn label(tokens: [Token], found: Found) -> Anchor? {
+  is_plural = tokens[found.end - 1].text == "s" and has_at(tokens, found.end, [")"])  // holder(s)
+  end = if is_plural { found.end + 1 } else { found.end }
+  is_caption = has_at(tokens, end, [":"])
+  roles: List<Role> = match found.meaning {
+    :label(some(role)) => [role]
+    :caption(some(role)) if is_caption => [role]
+    :lead(role) if is_caption or may_lead_to_date(tokens[end..]) => [role]
+    :label(none) => []
+    :caption(none) if is_caption => []
+    else => return none
+  }
+
+  Anchor { start: found.start, end, kind: :label(roles) }
+}
+
+// "on March 5" or "of Acme stock as of March 5", but not "as of that date", which has been given.
+fn may_lead_to_date(rest: [Token]) -> Bool {
+  near = rest.first_items(10)
+  lead = near[..near.find_where(token => token.kind is :digits | :stop) else near.size]
+  refers_back = lead.find_where(token => token.is_one_of(["that", "such", "this"])) is some(at)
+    and has_at(lead, at + 1, ["date", "day"])
+  is_qualified = has_at(lead, 0, ["of"]) and lead.any(token => token.text == "as")
+  (has_at(lead, 0, ["on", "at", "as"]) or is_qualified) and not refers_back
+}
+
+// "Ex/Record Date" or "ex-dividend and record date", where one "date" serves two phrases.
+fn double_label(tokens: [Token], first: Found, second: Found) -> Anchor? {
+  :label(some(first_role)) | :caption(some(first_role)) | :lead(first_role) =
+    first.meaning else return none
+  :label(some(second_role)) | :caption(some(second_role)) = second.meaning else return none
+  words = tokens[first.start..first.end]
+  is_short_form = (words.any(word => word.text == "ex") and not names_a_date(words))
+    or first.meaning == :caption(:record)
+  if not is_short_form or second.start < first.end { return none }
+
+  link = tokens[first.end..second.start].filter(token => not token.is_one_of(["-", "."]))
+  is_linked = match link.map(token => token.text) {
+    ["/" | "&" | "and"] => true
+    ["and", "the"] => has_at(tokens, first.start - 1, ["the"])  // not "trade ex-dividend and the"
+    else => false
+  }
+
+  is_complete = names_a_date(tokens[second.start..second.end]) or has_at(tokens, second.end, [":"])
+  if not is_linked or not is_complete { return none }
+  Anchor { start: first.start, end: second.end, kind: :label([first_role, second_role]) }
+}
+
+// Whether a label's words are like "record date", and not like "payable".
+fn names_a_date(words: [Token]) -> Bool {
+  words.any(word => word.is_one_of(["exdate", "paydate"]))
+    or (words.size > 1 and words.any(word => word.is_one_of(["date", "dates", "day"])))
 }
 
 type Linker { tokens: [Token], anchors: List<Anchor>, mentions: List<Mention> = [] }
@@ -63,17 +117,13 @@ fn Linker.before(self, at: Int) -> Between {
 
 fn Linker.is_date(self, at: Int) -> Bool { @anchors.get(at)?.kind is some(:date(_)) }
 
-fn Linker.role(self, at: Int) -> Role? {
-  if @anchors[at].kind is :label(role) { role } else { none }
+fn Linker.roles(self, at: Int) -> List<Role> {
+  if @anchors[at].kind is :label(roles) { roles } else { [] }
 }
 
-// Whether an anchor is a label like "record date", and not one like "payable".
 fn Linker.is_noun(self, at: Int) -> Bool {
   anchor = @anchors.get(at) else return false
-  words = @tokens[anchor.start..anchor.end]
-  anchor.kind is :label(_)
-    and (words.any(word => word.is_one_of(["exdate", "paydate"]))
-      or (words.size > 1 and words.any(word => word.is_one_of(["date", "dates", "day"]))))
+  anchor.kind is :label(_) and names_a_date(@tokens[anchor.start..anchor.end])
 }
 
 fn Linker.is_caption(self, at: Int) -> Bool { has_at(@tokens, @anchors[at].end, [":"]) }
@@ -89,7 +139,7 @@ fn Linker.link(edit self, label: Int, date: Int) {
   link: Link = if label < date { :forward } else { :backward }
   @anchors[label].link = link
   @anchors[date].link = link
-  if @role(label) is some(role) { @mention(role, date, is_certain: true) }
+  for role in @roles(label) { @mention(role, date, is_certain: true) }
 }
 
 // Links each label to the date that it plainly names, if there is one.
@@ -160,13 +210,13 @@ fn Linker.leads_to_date(self, label: Int) -> Bool {
   text = @before(label + 1)
   text.is_lead_in(follows_noun: @is_noun(label))
     or (@is_noun(label) and text.is_qualifier("for", ["is", "be", "was"]))
-    or (@role(label) == :record and text.is_qualifier("of", ["as", "business"]))
+    or (@roles(label).has(:record) and text.is_qualifier("of", ["as", "business"]))
 }
 
 // "The ex-date and record date is", but not two headings above one date and one blank cell.
 fn Linker.share_one_date(self, first: Int, end: Int) -> Bool {
   for label in first + 1..end {
-    if @role(label) != @role(label - 1) and not @before(label).has(["and", "&", "/"]) {
+    if @roles(label) != @roles(label - 1) and not @before(label).has(["and", "&", "/"]) {
       return false
     }
   }
@@ -177,28 +227,28 @@ fn Linker.share_one_date(self, first: Int, end: Int) -> Bool {
 // An unlinked date may belong to the last label before it in its sentence that has a date, or to
 // any that has none.
 fn Linker.mention_dates_after_labels(edit self) {
-  var dated: Role? = none, undated = List<Role>()
+  var dated = List<Role>(), undated = List<Role>()
   for at in 0..@anchors.size {
     text = @before(at)
     is_next_value = @is_date(at) and text.is_only_marks()
     if text.ends_sentence() or (text.has_paragraph_break and not is_next_value) {
-      dated = none
+      dated.clear()
       undated.clear()
     }
 
     is_linked = @anchors[at].link is not :unlinked
     if not @is_date(at) {
       if is_linked {
-        dated = @role(at)
-      } else if @role(at) is some(role) {
-        undated.push_unique(role)
+        dated = @roles(at)
+      } else {
+        for role in @roles(at) { undated.push_unique(role) }
       }
-    } else if not is_linked and undated.is_empty() and @is_announcement(at, dated is none) {
+    } else if not is_linked and undated.is_empty() and @is_announcement(at, dated.is_empty()) {
       @anchors[at].link = :forward
       @mention(:announcement, at, is_certain: true)
     } else if not is_linked {
       for role in Role.all {
-        if dated == role or undated.has(role) { @mention(role, at, is_certain: false) }
+        if dated.has(role) or undated.has(role) { @mention(role, at, is_certain: false) }
       }
     }
   }
@@ -221,15 +271,15 @@ fn Linker.is_announcement(self, date: Int, may_open_sentence: Bool) -> Bool {
 
 // An unlinked date may also belong to the next label in its sentence.
 fn Linker.mention_dates_before_labels(edit self) {
-  var ahead: Role? = none
+  var ahead = List<Role>()
   for at in reverse 0..@anchors.size {
     if not @is_date(at) {
-      ahead = if @may_follow_its_date(at) { @role(at) } else { none }
-    } else if @anchors[at].link is :unlinked and ahead is some(role) {
-      @mention(role, at, is_certain: false)
+      ahead = if @may_follow_its_date(at) { @roles(at) } else { [] }
+    } else if @anchors[at].link is :unlinked {
+      for role in ahead { @mention(role, at, is_certain: false) }
     }
 
-    if @before(at).ends_sentence() { ahead = none }
+    if @before(at).ends_sentence() { ahead.clear() }
   }
 }
 
@@ -248,13 +298,15 @@ const changing_verbs: [Str] = [
 
 // "It has been changed to March 8" may refer to the label in an earlier sentence.
 fn Linker.mention_changed_dates(edit self) {
-  var latest: Role? = none
+  var latest = List<Role>()
   for at in 0..@anchors.size {
     if not @is_date(at) {
-      latest = @role(at) else latest
-    } else if @anchors[at].link is :unlinked and latest is some(role) {
+      if not @roles(at).is_empty() { latest = @roles(at) }
+    } else if @anchors[at].link is :unlinked {
       is_change = @before(at).tokens.last_items(4).any(token => token.is_one_of(changing_verbs))
-      if is_change and @before(at).ends_sentence() { @mention(role, at, is_certain: false) }
+      if is_change and @before(at).ends_sentence() {
+        for role in latest { @mention(role, at, is_certain: false) }
+      }
     }
   }
 }
@@ -262,10 +314,10 @@ fn Linker.mention_changed_dates(edit self) {
 // Digits where a label's date should be are a date that couldn't be read, such as "3/5".
 fn Linker.mention_unreadable_dates(edit self) {
   for at in 0..@anchors.size {
-    role = @role(at) else continue
-    if @anchors[at].link is not :unlinked { continue }
+    if @is_date(at) or @anchors[at].link is not :unlinked { continue }
 
-    if @unreadable_date(at) is some(spelling) {
+    spelling = @unreadable_date(at) else continue
+    for role in @roles(at) {
       @mentions.push(Mention { role, date: :unreadable, spelling, is_certain: true })
     }
   }
@@ -280,7 +332,8 @@ fn Linker.unreadable_date(self, label: Int) -> Text? {
       or (lead.is_lead_in(follows_noun: true)
         and has_at(text, digits_at - 1, [":", "|", "is", "be", "on", "of"]))
   } else {
-    lead.is_lead_in(follows_noun: false) and has_at(text, digits_at - 1, ["on"])
+    lead.is_lead_in(follows_noun: false)
+      and (has_at(text, digits_at - 1, ["on"]) or has_at(text, digits_at - 2, ["as"]))
   }
 
   if not is_date_expected { return none }
