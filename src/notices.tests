@@ -430,3 +430,20 @@ test "words that only look like a date's label give no date" {
   )
   expect outcome("Cash dividend", "{both_dates}\n\n{text}") == "dividend,,,,2027-03-05,,2027-03-19"
 }
+
+test "a cash dividend has no ratio" {
+  terms = each(
+    "Cash dividend of USD 0.50 per ADS (five ordinary shares per ADS).",
+    "Cash dividend of USD 0.50 per ADS. ADR ratio 1:2.",
+    "Cash dividend of EUR 0.50, with a distribution ratio of 60 per cent of profit.",
+  )
+  expect outcome("Notice", "{terms} Record date: March 5, 2027.") == "dividend,,,,2027-03-05,,"
+}
+
+test "a dividend that's paid in shares keeps its ratio" {
+  terms = each(
+    "Dane declared a dividend of one share for every 20 shares held.",
+    "Elm declared a cash dividend of $0.10 and a 5% stock dividend.",
+  )
+  expect outcome("Notice", "{terms} Record date: March 5, 2027.") == "dividend,1,20,,2027-03-05,,"
+}
