@@ -447,3 +447,70 @@ test "a dividend that's paid in shares keeps its ratio" {
   )
   expect outcome("Notice", "{terms} Record date: March 5, 2027.") == "dividend,1,20,,2027-03-05,,"
 }
+
+// Statements of what a depositary share stands for, which no dividend hands out.
+fn depositary_ratios(first: Int, second: Int) -> List<Text> {
+  [
+    "ADR ratio {first}:{second}.",
+    "The ADS ratio is {first}-for-{second}.",
+    "It has a {first}:{second} GDR ratio.",
+    "({first} ordinary shares per ADS)",
+    "There are {first} shares per American Depositary Share.",
+    "Ratio: {first} ADRs for every {second} shares",
+    "Each ADS represents the right to receive {first} ordinary shares.",
+    "{first} ADSs can be exchanged for {second} shares.",
+  ]
+}
+
+test "no other ratio in the notice changes a cash dividend's row" (first: u8, second: u8) {
+  finder = Finder.new()
+  others: List<Text> = [
+    "The payout ratio is {first}:{second}.",
+    "It has a distribution ratio of {first} per cent of profit.",
+    "The notes have a conversion ratio of {first}.",
+    "Each preferred share is convertible into {first} common shares.",
+    "The conversion rate of {first} common shares for each preferred share is unchanged.",
+    "Holders of {first} shares are entitled to $1 for each share.",
+    "There's no scrip alternative. Ratio: {first} for {second}",
+    "You may reinvest it in new shares. Ratio {first}:{second}. Ratio {second}:7.",
+  ]
+  for cash in [
+    "Cash dividend",
+    "Dividend of USD 0.50",
+    "Final dividend of 12p",
+    "Dividend of NOK 2.50 per share",
+  ] {
+    for ratio in depositary_ratios(first, second) + others {
+      check(
+        "Subject: {cash}\n\n{ratio}\n\n{both_dates}",
+        "dividend,,,,2027-03-05,,2027-03-19",
+        finder,
+      )
+    }
+  }
+}
+
+test "a dividend in shares keeps its own ratio, beside cash or a depositary ratio" (held: Count) {
+  finder = Finder.new()
+  for shares in [
+    "Acme declared a dividend of one share for every {held} shares held.",
+    "It declared a dividend of one ADS for every {held} ordinary shares.",
+    "Holders get $0.10 and one share for every {held} held.",
+    "For every {held} shares, holders will receive one share.",
+    "It's a 1-for-{held} dividend.",
+    "Bonus issue\nRatio 1:{held}",
+    "The scrip dividend has a ratio of 1 for {held}.",
+    "It's payable in common stock, at a ratio of 1:{held}.",
+    "Old shares: {held}\nNew shares: 1",
+  ] {
+    for other in depositary_ratios(5, 2) + ["A cash dividend of $0.10 comes with it."] {
+      check("Subject: Dividend\n\n{shares}\n\n{other}", "dividend,1,{held},,,,", finder)
+    }
+  }
+}
+
+test "a percentage is never a count of shares" {
+  percent = each("5%", "5 percent", "5 per cent", "5 per-cent", "5 pct")
+  expect outcome("Spin-off", "A distribution ratio of {percent} of profit.") == "spinoff,,,,,,"
+  expect outcome("Notice", "A {percent} stock dividend.") == "dividend,1,20,,,,"
+}
