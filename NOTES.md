@@ -61,4 +61,7 @@ Ratios:
   such as "(old:new)". Two counts that are both over 1,000, even in lowest terms, are taken for
   totals or codes.
 - A 5% stock dividend is 1 for 20. In a split, "three additional shares for each" is 4 for 1.
-- Cash amounts and counts of rights aren't ratios.
+- Cash amounts, counts of rights and other percentages aren't ratios.
+- A dividend is paid only in cash if its notice mentions cash or an amount, and offers no shares
+  outside a reinvestment plan. It gets its row with both ratio cells blank, whatever ratios it has.
+- The ratio of depositary shares to ordinary ones is never a dividend's ratio.

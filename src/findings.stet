@@ -3,8 +3,10 @@ import ./cancellations
 import ./catalog { Meaning }
 import ./classify
 import ./dates { DateOrder }
+import ./events { Event }
 import ./mail { Passage }
 import ./numbers
+import ./payout
 import ./phrases { Finder }
 import ./ratio_wording { RatioMention }
 import ./roles { Mention }
@@ -13,6 +15,8 @@ import ./tokens
 pub data Findings {
   meanings: List<Meaning> = [],
   hints_at_reverse: Bool = false,
+  mentions_cash: Bool = false,
+  offers_shares: Bool = false,
   dates: List<Mention> = [],
   ratios: List<RatioMention> = [],
 }
@@ -34,10 +38,31 @@ pub fn Findings.of(texts: [Passage], finder: Finder, order: DateOrder?) -> Findi
       findings.meanings.push(:called_off)
     }
 
+    if payout.mentions_cash(all) { findings.mentions_cash = true }
+    if payout.offers_shares(all, found) { findings.offers_shares = true }
+
     written_dates = dates.find_all(all, order)
     findings.dates.append(roles.mentions(all, found, written_dates))
     findings.ratios.append(ratio_wording.mentions(all, found, numbers.find_all(all, written_dates)))
   }
 
   findings
+}
+
+pub fn Findings.is_only_cash(self) -> Bool {
+  @mentions_cash and not @offers_shares and not @ratios.any(ratio => ratio.topic is :shares_paid)
+}
+
+// Returns the ratios that may be the event's own.
+pub fn Findings.ratios_of(self, event: Event) -> List<RatioMention> {
+  claim if event is not :dividend { result == @ratios }
+
+  // Shares that a dividend pays are never left out.
+  claim every ratio in @ratios {
+    if ratio.topic is :shares_paid { result.has(ratio) }
+  }
+
+  if event is not :dividend { return @ratios }
+  if @is_only_cash() { return [] }
+  @ratios.filter(ratio => ratio.topic is not :equivalence)
 }

@@ -458,6 +458,7 @@ fn depositary_ratios(first: Int, second: Int) -> List<Text> {
     "There are {first} shares per American Depositary Share.",
     "Ratio: {first} ADRs for every {second} shares",
     "Each ADS represents the right to receive {first} ordinary shares.",
+    "For each ADS, holders will receive $1 ({first} ordinary shares per ADS).",
     "{first} ADSs can be exchanged for {second} shares.",
   ]
 }
@@ -465,6 +466,8 @@ fn depositary_ratios(first: Int, second: Int) -> List<Text> {
 test "no other ratio in the notice changes a cash dividend's row" (first: u8, second: u8) {
   finder = Finder.new()
   others: List<Text> = [
+    "Ratio: {first}-for-{second}\nDividend: as above",
+    "Dividend: {first} ordinary shares per ADS",
     "The payout ratio is {first}:{second}.",
     "It has a distribution ratio of {first} per cent of profit.",
     "The notes have a conversion ratio of {first}.",
@@ -497,6 +500,8 @@ test "a dividend in shares keeps its own ratio, beside cash or a depositary rati
     "It declared a dividend of one ADS for every {held} ordinary shares.",
     "Holders get $0.10 and one share for every {held} held.",
     "For every {held} shares, holders will receive one share.",
+    "It's paid at the rate of one share for every {held} shares, par value $0.01.",
+    "Holders receive one ADS for every {held} ordinary shares.",
     "It's a 1-for-{held} dividend.",
     "Bonus issue\nRatio 1:{held}",
     "The scrip dividend has a ratio of 1 for {held}.",

@@ -130,7 +130,8 @@ fn Wording.conversion(self, first: Number) -> RatioMention? {
 
     is_new_first = @is_called(first, "new") and not @is_called(second, "new")
     (new, held) = if is_new_first { (before, after) } else { (after, before) }
-    return @counted(new.count, held.count, first.start, after.end)
+    mention = try @counted(new.count, held.count, first.start, after.end)
+    return RatioMention { ..mention, topic: if is_turned { :equivalence } else { :unstated } }
   }
 
   none

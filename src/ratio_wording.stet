@@ -3,6 +3,7 @@ part old_and_new
 
 import ./catalog { Meaning }
 import ./numbers { Fraction, Number, is_numeral }
+import ./payout { currencies, money_units }
 import ./phrases { Found, covering }
 import ./ratio { Ratio }
 import ./tokens { Token, has_at, is_joined_at, spell, starts_sentence }
@@ -12,8 +13,14 @@ pub type Form =
   | additional   // "one additional share for every two"
   | bare         // "3:2", which doesn't say which part is which
 
+// What the wording says that a ratio is of.
+pub type Topic =
+  | shares_paid  // "a dividend of one share for every 20"
+  | equivalence  // "five shares per ADS", which says what a holding stands for or turns into
+  | unstated     // "ratio 1:20"
+
 // A ratio as it's written. It's none if a part is zero or can't be read.
-pub data RatioMention { ratio: Ratio?, form: Form, spelling: Text }
+pub data RatioMention { ratio: Ratio?, form: Form, spelling: Text, topic: Topic = :unstated }
 
 pub fn mentions(tokens: [Token], phrases: [Found], numbers: [Number]) -> List<RatioMention> {
   text = Wording { tokens, phrases, numbers }
@@ -67,9 +74,10 @@ fn Wording.mention(
   form: Form,
   start: Int,
   end: Int,
+  topic: Topic = :unstated,
 ) -> RatioMention {
   ratio = if new is some(above) and held is some(below) { quotient(above, below) } else { none }
-  RatioMention { ratio, form, spelling: spell(@tokens[start..end]) }
+  RatioMention { ratio, form, spelling: spell(@tokens[start..end]), topic }
 }
 
 fn Wording.has(self, at: Int, texts: [Str]) -> Bool { has_at(@tokens, at, texts) }
@@ -94,13 +102,8 @@ fn Wording.is_share_event(self, at: Int) -> Bool {
   }
 }
 
-const currencies: [Str] = [
-  "$", "£", "€", "¥", "₹", "usd", "eur", "gbp", "cad", "aud", "chf", "jpy", "sek", "rs",
-]
-
 fn Wording.is_money(self, number: Number) -> Bool {
-  @has(number.start - 1, currencies)
-    or @has(number.end, ["p", "pence", "cent", "cents", "dollar", "dollars", "euro", "euros"])
+  @has(number.start - 1, currencies) or @has(number.end, money_units)
 }
 
 const openers: [Str] = [":", "(", "|", "-", "=", "of", "is", "at", "will", "be", "a"]
@@ -120,12 +123,32 @@ fn Wording.pair(self, first: Number) -> RatioMention? {
   second = try @number_at(@skip(link_at + 1, ["-"]))
   if not @is_ratio(first, link_at, second) { return none }
 
+  topic = @topic_of_pair(first, link_at, second)
   if @has(first.end, ["old"]) or (@is_new(second.end) and not @is_new(first.end)) {
-    return @mention(second.value, first.value, :new_for_old, first.start, second.end)
+    return @mention(second.value, first.value, :new_for_old, first.start, second.end, topic)
   }
 
   form: Form = if @has(link_at, ["for"]) { :new_for_old } else { :bare }
-  @mention(first.value, second.value, form, first.start, second.end)
+  @mention(first.value, second.value, form, first.start, second.end, topic)
+}
+
+const receipts: [Str] = [
+  "ads", "adss", "adr", "adrs", "gdr", "gdrs", "dr", "depositary", "depository", "unit", "units",
+]
+
+fn Wording.is_receipt_ratio(self, at: Int) -> Bool {
+  @has(at, receipts) and @has(at + 1, ["ratio"])
+}
+
+fn Wording.topic_of_pair(self, first: Number, link_at: Int, second: Number) -> Topic {
+  intro = @introduction(first.start)
+  is_receipt_ratio = (@is_receipt_ratio(intro - 1) and not @tokens[intro].starts_line())
+    or (@is_receipt_ratio(second.end) and not @tokens[second.end].starts_line())
+  if is_receipt_ratio { return :equivalence }
+
+  is_beside_dividend = @has(intro, ["dividend"])
+    or (@has(second.end, ["dividend"]) and not @tokens[second.end].starts_line())
+  if is_beside_dividend and @has(link_at, ["for"]) { :shares_paid } else { :unstated }
 }
 
 // Whether the word at `at` is the "new" of "new shares", and not that of a name such as New Gold.
@@ -172,11 +195,18 @@ fn Wording.is_time(self, hour: Number, minute: Number) -> Bool {
 
 // "a 5% stock dividend" or "a stock dividend of 5 percent"
 fn Wording.percentage(self, number: Number) -> RatioMention? {
-  if not @has(number.end, ["%", "percent"]) { return none }
-  is_share_dividend = @meaning_at(number.end + 1) == :share_dividend
+  end = try @percent_end(number)
+  is_share_dividend = @meaning_at(end) == :share_dividend
     or @meaning_at(@introduction(number.start)) == :share_dividend
   if not is_share_dividend { return none }
-  @mention(number.value, whole(100), :additional, number.start, number.end + 1)
+  @mention(number.value, whole(100), :additional, number.start, end, :shares_paid)
+}
+
+// Returns where the "%" or "per cent" after a number ends.
+fn Wording.percent_end(self, number: Number) -> Int? {
+  if @has(number.end, ["%", "percent", "pct"]) { return number.end + 1 }
+  cent_at = @skip(number.end + 1, ["-"])
+  if @has(number.end, ["per"]) and @has(cent_at, ["cent"]) { cent_at + 1 } else { none }
 }
 
 // "an exchange ratio of 0.75"
@@ -187,7 +217,8 @@ fn Wording.single(self, number: Number) -> RatioMention? {
   }
 
   // In "one share for every four", the first number isn't the whole ratio.
-  has_more = @has(number.end, ["%", ":", "-", "to"])
+  has_more = @has(number.end, [":", "-", "to"])
+    or @percent_end(number) is not none
     or @words_after(number.end).any(token => token.is_one_of(["for"]))
   if has_more { return none }
   @mention(number.value, whole(1), :new_for_old, number.start, number.end)
@@ -211,7 +242,13 @@ const other_nouns: [Str] = [
 ]
 
 // A count of shares, such as "three additional common shares", that ends at `end`.
-type Shares { count: Fraction?, end: Int, is_additional: Bool = false, is_new: Bool = false }
+type Shares {
+  count: Fraction?,
+  end: Int,
+  is_additional: Bool = false,
+  is_new: Bool = false,
+  is_receipt: Bool = false,
+}
 
 // Reads the name of the shares that a number before `start` counts.
 fn Wording.shares(self, count: Fraction?, start: Int) -> Shares? {
@@ -219,7 +256,8 @@ fn Wording.shares(self, count: Fraction?, start: Int) -> Shares? {
   for offset, token in @words_after(start).first_items(10) {
     at = start + offset
     if token.is_one_of(share_nouns) {
-      return Shares { count, end: at + 1, is_additional, is_new: @is_new(start) }
+      is_receipt = @tokens[start..at + 1].any(word => word.is_one_of(receipts))
+      return Shares { count, end: at + 1, is_additional, is_new: @is_new(start), is_receipt }
     }
 
     is_rights_share = token.text == "rights" and @has(at + 1, share_nouns)
@@ -237,11 +275,11 @@ fn Wording.shares(self, count: Fraction?, start: Int) -> Shares? {
 fn Wording.around_every(self, every_at: Int) -> RatioMention? {
   held = try @held_shares(every_at)
   if @has(every_at - 1, ["for"]) and @shares_before(every_at - 1) is some((start, new)) {
-    return @exchange(new, held, start, held.end)
+    return @exchange(new, held, start, start, held.end)
   }
 
-  new = try @shares_received(held.end)
-  @exchange(new, held, every_at, new.end)
+  (new_at, new) = try @shares_received(held.end)
+  @exchange(new, held, every_at, new_at, new.end)
 }
 
 // "3 new shares for 10 existing shares". Without the "new", either side could be the one that's
@@ -251,7 +289,7 @@ fn Wording.around_for(self, for_at: Int) -> RatioMention? {
   second = try @shares(number.value, number.end)
   (start, first) = try @shares_before(for_at)
   if first.is_new == second.is_new { return none }
-  @exchange(first, second, start, second.end)
+  @exchange(first, second, start, start, second.end)
 }
 
 // "1.25 shares of Globex per Acme share", but not "1 share at 200 pence per share"
@@ -262,17 +300,64 @@ fn Wording.around_per(self, per_at: Int) -> RatioMention? {
     token => token.kind is not :word or token.is_one_of(["at", "and", "with"])
   )
   if is_price or @has(per_at - 1, other_nouns) { return none }
-  @exchange(new, held, start, held.end)
+  @exchange(new, held, start, start, held.end)
 }
 
-fn Wording.exchange(self, new: Shares, held: Shares, start: Int, end: Int) -> RatioMention {
+// The ratio covers `tokens[start..end]`, and the count of `new` begins at `new_at`.
+fn Wording.exchange(
+  self,
+  new: Shares,
+  held: Shares,
+  start: Int,
+  new_at: Int,
+  end: Int,
+) -> RatioMention {
+  topic = @topic_of_exchange(new, held, start, new_at, end)
+
   // "10 old shares for every 1 new share" names them the other way around.
   if held.is_new and not new.is_new {
-    return @mention(held.count, new.count, :new_for_old, start, end)
+    return @mention(held.count, new.count, :new_for_old, start, end, topic)
   }
 
   form: Form = if new.is_additional { :additional } else { :new_for_old }
-  @mention(new.count, held.count, form, start, end)
+  @mention(new.count, held.count, form, start, end, topic)
+}
+
+const converting_words: [Str] = [
+  "represent", "represents", "representing", "convertible", "conversion", "into", "exchanged",
+  "surrender",
+]
+
+fn Wording.topic_of_exchange(
+  self,
+  new: Shares,
+  held: Shares,
+  start: Int,
+  new_at: Int,
+  end: Int,
+) -> Topic {
+  word_at = new_at - 1
+  intro = @introduction(new_at)
+  is_dividend_of = (@has(intro, ["dividend", "distribution"]) and @has(word_at, ["of"]))
+    or (@meaning_at(intro) == :share_dividend and @has(word_at, ["of", ":"]))
+  if is_dividend_of { return :shares_paid }
+
+  var from = start
+  while start - from < 8 and not starts_sentence(@tokens, from) { from -= 1 }
+  is_conversion = @tokens[from..end].any(word => word.is_one_of(converting_words))
+  if new.is_receipt != held.is_receipt {
+    is_given = new.is_additional
+      or new.is_new
+      or @has(word_at, ["receive", "receives", "get", "gets"])
+      or @tokens[start..end].any(word => word.is_one_of(["issued", "distributed"]))
+      or (new_at == start and @has(end, ["held"]))
+    return if is_given and not is_conversion { :shares_paid } else { :equivalence }
+  }
+
+  // "Holders of 100 shares are entitled to $1 for each share"
+  is_holding =
+    @has(word_at, ["on", "its", "the", "hold", "own"]) or @has(intro, ["holder", "holders"])
+  if is_conversion or is_holding { :unstated } else { :shares_paid }
 }
 
 // "each share", "every ten shares" or "every 5 held"
@@ -304,8 +389,9 @@ fn Wording.shares_before(self, for_at: Int) -> (Int, Shares)? {
   none
 }
 
-// "will be combined into one share", or "holders will receive $10 and 0.5 shares"
-fn Wording.shares_received(self, start: Int) -> Shares? {
+// "will be combined into one share", or "holders will receive $10 and 0.5 shares", and where the
+// count begins
+fn Wording.shares_received(self, start: Int) -> (Int, Shares)? {
   var has_verb = false
   for offset, token in @words_after(start) {
     at = start + offset
@@ -313,10 +399,10 @@ fn Wording.shares_received(self, start: Int) -> Shares? {
       has_verb = true
     } else if has_verb and @number_at(at) is some(number) and not @is_money(number) {
       if @has(at - 1, ["into"]) and @words_after(number.end).is_empty() {
-        return Shares { count: number.value, end: number.end }
+        return (at, Shares { count: number.value, end: number.end })
       }
 
-      return @shares(number.value, number.end)
+      return (at, try @shares(number.value, number.end))
     }
   }
 

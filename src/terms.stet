@@ -26,10 +26,17 @@ pub fn Terms.of(findings: Findings) -> Terms {
 
   claim if has_conflict(findings.dates) { fails }
 
+  // A dividend that's paid only in cash gets a row with no ratio, whatever ratios stand beside it.
+  claim if findings.is_only_cash()
+      and classify.classify(findings.meanings, findings.hints_at_reverse) returns :dividend
+      and Schedule.of(findings.dates) returns _ {
+    succeeds and result.ratio is none
+  }
+
   // Nothing but the event, the dates or the ratio sends a notice to review, and none is altered.
   claim if classify.classify(findings.meanings, findings.hints_at_reverse) returns event
       and Schedule.of(findings.dates) returns schedule
-      and share_ratio.settle(event, findings.ratios) returns ratio {
+      and share_ratio.settle(event, findings.ratios_of(event)) returns ratio {
     succeeds and result.event == event and result.schedule == schedule and result.ratio == ratio
   } else {
     fails
@@ -37,5 +44,5 @@ pub fn Terms.of(findings: Findings) -> Terms {
 
   event = classify.classify(findings.meanings, findings.hints_at_reverse)
   schedule = Schedule.of(findings.dates)
-  Terms { event, ratio: share_ratio.settle(event, findings.ratios), schedule }
+  Terms { event, ratio: share_ratio.settle(event, findings.ratios_of(event)), schedule }
 }
