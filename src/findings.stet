@@ -38,8 +38,8 @@ pub fn Findings.of(texts: [Passage], finder: Finder, order: DateOrder?) -> Findi
       findings.meanings.push(:called_off)
     }
 
-    if payout.mentions_cash(all) { findings.mentions_cash = true }
-    if payout.offers_shares(all, found) { findings.offers_shares = true }
+    findings.mentions_cash = findings.mentions_cash or payout.mentions_cash(all)
+    findings.offers_shares = findings.offers_shares or payout.offers_shares(all, found)
 
     written_dates = dates.find_all(all, order)
     findings.dates.append(roles.mentions(all, found, written_dates))

@@ -503,6 +503,7 @@ test "a dividend in shares keeps its own ratio, beside cash or a depositary rati
     "It's paid at the rate of one share for every {held} shares, par value $0.01.",
     "Holders receive one ADS for every {held} ordinary shares.",
     "It's a 1-for-{held} dividend.",
+    "Cash: no\nStock dividend: yes\nRatio 1:{held}",
     "Bonus issue\nRatio 1:{held}",
     "The scrip dividend has a ratio of 1 for {held}.",
     "It's payable in common stock, at a ratio of 1:{held}.",

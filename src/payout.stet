@@ -1,5 +1,5 @@
 // Finds the signs of what a dividend is paid in.
-import ./phrases { Found, covering }
+import ./phrases { Found }
 import ./tokens { Token, has_at, starts_sentence }
 
 pub const currencies: [Str] = [
@@ -8,42 +8,49 @@ pub const currencies: [Str] = [
 
 pub const money_units: [Str] = ["p", "pence", "cent", "cents", "dollar", "dollars", "euro", "euros"]
 
-// "cash", "USD", "12p" or "2.50 per share"
+// "cash", "USD 1", "12p" or "2.50 per share"
 pub fn mentions_cash(tokens: [Token]) -> Bool {
   for at, token in tokens {
-    is_amount = token.kind is :digits
-      and ((has_at(tokens, at + 1, money_units) and not has_at(tokens, at + 3, ["m"]))
-        or (has_at(tokens, at + 1, ["per"]) and not has_at(tokens, at + 2, ["cent"])))
-    if is_amount or token.text is "cash" | "dvca" or token.is_one_of(currencies) { return true }
+    if token.text is "cash" | "dvca" { return true }
+    if token.kind is not :digits { continue }
+
+    sign_at = if has_at(tokens, at - 1, ["."]) { at - 2 } else { at - 1 }  // "Rs. 10"
+    is_amount = has_at(tokens, sign_at, currencies)
+      or has_at(tokens, at + 1, currencies)
+      or (has_at(tokens, at + 1, money_units) and not has_at(tokens, at + 3, ["m"]))
+      or (has_at(tokens, at + 1, ["per"]) and not has_at(tokens, at + 2, ["cent"]))
+    if is_amount { return true }
   }
 
   false
 }
 
-// Whether the text offers shares, other than through a plan that reinvests the cash.
 pub fn offers_shares(tokens: [Token], phrases: [Found]) -> Bool {
-  var is_reinvested = false
-  for at, token in tokens {
-    if starts_sentence(tokens, at) { is_reinvested = false }
-    if token.text.starts_with("reinvest") or token.text == "drip" { is_reinvested = true }
-    if is_reinvested or not begins_offer(tokens, phrases, at) { continue }
-
-    is_denied = tokens[..at].last_items(3).any(word => word.is_one_of(["no", "not", "without"]))
-      or (has_at(tokens, at + 1, [":"]) and has_at(tokens, at + 2, ["no", "none", "n"]))
-    if not is_denied { return true }
+  for at in 0..tokens.size {
+    if begins_offer(tokens, at) and is_real_offer(tokens, at) { return true }
   }
 
-  false
+  phrases.any(phrase => phrase.meaning is :share_dividend and is_real_offer(tokens, phrase.start))
 }
 
-fn begins_offer(tokens: [Token], phrases: [Found], at: Int) -> Bool {
+// Shares aren't on offer in "no scrip" or "Scrip: no", or through a plan that reinvests the cash.
+fn is_real_offer(tokens: [Token], at: Int) -> Bool {
+  var start = at
+  while at - start < 30 and not starts_sentence(tokens, start) { start -= 1 }
+  before = tokens[start..at]
+  follows_denial = before.last_items(3).any(word => word.is_one_of(["no", "not", "without"]))
+  is_denied = (follows_denial and not tokens[at].starts_line())
+    or (has_at(tokens, at + 1, [":"]) and has_at(tokens, at + 2, ["no", "none", "n"]))
+  not is_denied and not before.any(word => word.text.starts_with("reinvest") or word.text == "drip")
+}
+
+fn begins_offer(tokens: [Token], at: Int) -> Bool {
   match tokens[at].text {
     "scrip" | "dvop" | "dvsc" | "fractions" => true
     "cash" => has_at(tokens, at + 1, ["or", "and", "plus"]) and names_shares(tokens, at + 2)
     "optional" | "elective" => has_at(tokens, at + 1, ["dividend"])
     "in" | "new" | "additional" | "fractional" => names_shares(tokens, at + 1)
-    else =>
-      covering(phrases, at) is some(Found { start, meaning: :share_dividend, .. }) and start == at
+    else => false
   }
 }
 

@@ -23,9 +23,13 @@ pub fn mentions(tokens: [Token], phrases: [Found], dates: [FoundDate]) -> List<M
 
 // A label or a date, which covers `tokens[start..end]`.
 type Anchor { start: Int, end: Int, kind: AnchorKind, link: Link = :unlinked }
+type AnchorKind = label(Roles) | date(WrittenDate)
 
 // "Ex/Record Date" is one label with two roles, and "effective date" has none.
-type AnchorKind = label(List<Role>) | date(WrittenDate)
+type Roles { first: Role? = none, second: Role? = none }
+
+fn Roles.has(self, role: Role) -> Bool { @first == role or @second == role }
+fn Roles.is_empty(self) -> Bool { @first is none }
 
 // `forward` links a label to a date after it, and `backward` to one before it.
 type Link = unlinked | forward | backward
@@ -56,16 +60,14 @@ fn label(tokens: [Token], found: Found) -> Anchor? {
   is_plural = tokens[found.end - 1].text == "s" and has_at(tokens, found.end, [")"])  // holder(s)
   end = if is_plural { found.end + 1 } else { found.end }
   is_caption = has_at(tokens, end, [":"])
-  roles: List<Role> = match found.meaning {
-    :label(some(role)) => [role]
-    :caption(some(role)) if is_caption => [role]
-    :lead(role) if is_caption or may_lead_to_date(tokens[end..]) => [role]
-    :label(none) => []
-    :caption(none) if is_caption => []
+  first: Role? = match found.meaning {
+    :label(role) => role
+    :caption(role) if is_caption => role
+    :lead(role) if is_caption or may_lead_to_date(tokens[end..]) => role
     else => return none
   }
 
-  Anchor { start: found.start, end, kind: :label(roles) }
+  Anchor { start: found.start, end, kind: :label(Roles { first }) }
 }
 
 // "on March 5" or "of Acme stock as of March 5", but not "as of that date", which has been given.
@@ -97,7 +99,8 @@ fn double_label(tokens: [Token], first: Found, second: Found) -> Anchor? {
 
   is_complete = names_a_date(tokens[second.start..second.end]) or has_at(tokens, second.end, [":"])
   if not is_linked or not is_complete { return none }
-  Anchor { start: first.start, end: second.end, kind: :label([first_role, second_role]) }
+  roles = Roles { first: first_role, second: second_role }
+  Anchor { start: first.start, end: second.end, kind: :label(roles) }
 }
 
 // Whether a label's words are like "record date", and not like "payable".
@@ -117,8 +120,8 @@ fn Linker.before(self, at: Int) -> Between {
 
 fn Linker.is_date(self, at: Int) -> Bool { @anchors.get(at)?.kind is some(:date(_)) }
 
-fn Linker.roles(self, at: Int) -> List<Role> {
-  if @anchors[at].kind is :label(roles) { roles } else { [] }
+fn Linker.roles(self, at: Int) -> Roles {
+  if @anchors[at].kind is :label(roles) { roles } else { Roles {} }
 }
 
 fn Linker.is_noun(self, at: Int) -> Bool {
@@ -135,11 +138,17 @@ fn Linker.mention(edit self, role: Role, at: Int, is_certain: Bool) {
   @mentions.push(Mention { role, date, spelling, is_certain })
 }
 
+fn Linker.mention_each(edit self, roles: Roles, at: Int, is_certain: Bool) {
+  for role in Role.all {
+    if roles.has(role) { @mention(role, at, is_certain) }
+  }
+}
+
 fn Linker.link(edit self, label: Int, date: Int) {
   link: Link = if label < date { :forward } else { :backward }
   @anchors[label].link = link
   @anchors[date].link = link
-  for role in @roles(label) { @mention(role, date, is_certain: true) }
+  @mention_each(@roles(label), date, is_certain: true)
 }
 
 // Links each label to the date that it plainly names, if there is one.
@@ -227,12 +236,12 @@ fn Linker.share_one_date(self, first: Int, end: Int) -> Bool {
 // An unlinked date may belong to the last label before it in its sentence that has a date, or to
 // any that has none.
 fn Linker.mention_dates_after_labels(edit self) {
-  var dated = List<Role>(), undated = List<Role>()
+  var dated = Roles {}, undated = List<Role>()
   for at in 0..@anchors.size {
     text = @before(at)
     is_next_value = @is_date(at) and text.is_only_marks()
     if text.ends_sentence() or (text.has_paragraph_break and not is_next_value) {
-      dated.clear()
+      dated = Roles {}
       undated.clear()
     }
 
@@ -241,7 +250,9 @@ fn Linker.mention_dates_after_labels(edit self) {
       if is_linked {
         dated = @roles(at)
       } else {
-        for role in @roles(at) { undated.push_unique(role) }
+        for role in Role.all {
+          if @roles(at).has(role) { undated.push_unique(role) }
+        }
       }
     } else if not is_linked and undated.is_empty() and @is_announcement(at, dated.is_empty()) {
       @anchors[at].link = :forward
@@ -271,15 +282,15 @@ fn Linker.is_announcement(self, date: Int, may_open_sentence: Bool) -> Bool {
 
 // An unlinked date may also belong to the next label in its sentence.
 fn Linker.mention_dates_before_labels(edit self) {
-  var ahead = List<Role>()
+  var ahead = Roles {}
   for at in reverse 0..@anchors.size {
     if not @is_date(at) {
-      ahead = if @may_follow_its_date(at) { @roles(at) } else { [] }
+      ahead = if @may_follow_its_date(at) { @roles(at) } else { Roles {} }
     } else if @anchors[at].link is :unlinked {
-      for role in ahead { @mention(role, at, is_certain: false) }
+      @mention_each(ahead, at, is_certain: false)
     }
 
-    if @before(at).ends_sentence() { ahead.clear() }
+    if @before(at).ends_sentence() { ahead = Roles {} }
   }
 }
 
@@ -298,15 +309,13 @@ const changing_verbs: [Str] = [
 
 // "It has been changed to March 8" may refer to the label in an earlier sentence.
 fn Linker.mention_changed_dates(edit self) {
-  var latest = List<Role>()
+  var latest = Roles {}
   for at in 0..@anchors.size {
     if not @is_date(at) {
       if not @roles(at).is_empty() { latest = @roles(at) }
     } else if @anchors[at].link is :unlinked {
       is_change = @before(at).tokens.last_items(4).any(token => token.is_one_of(changing_verbs))
-      if is_change and @before(at).ends_sentence() {
-        for role in latest { @mention(role, at, is_certain: false) }
-      }
+      if is_change and @before(at).ends_sentence() { @mention_each(latest, at, is_certain: false) }
     }
   }
 }
@@ -314,10 +323,10 @@ fn Linker.mention_changed_dates(edit self) {
 // Digits where a label's date should be are a date that couldn't be read, such as "3/5".
 fn Linker.mention_unreadable_dates(edit self) {
   for at in 0..@anchors.size {
-    if @is_date(at) or @anchors[at].link is not :unlinked { continue }
+    if @roles(at).is_empty() or @anchors[at].link is not :unlinked { continue }
 
     spelling = @unreadable_date(at) else continue
-    for role in @roles(at) {
+    for role in Role.all.filter(role => @roles(at).has(role)) {
       @mentions.push(Mention { role, date: :unreadable, spelling, is_certain: true })
     }
   }
