@@ -1,7 +1,9 @@
 # Notes
 
 ## Open questions about the spec
-None.
+- **Should "the offering may be postponed" keep its row?** We assume not. The catalog's `called_off`
+  phrases, such as "postponed" and "termination of the merger", send a notice to review even in
+  small print. If that's common, they could be read in their sentence, as the other wordings are.
 
 ## Rules that must always hold
 1. A notice that mentions a reverse split is never classified as a plain split.
@@ -36,8 +38,7 @@ Events:
 - So does one whose text says, with one of those verbs, that its event has been, is being or will be
   stopped, or that a dividend of any kind isn't recommended, declared or paid.
 - Small print keeps its row: what may happen, what depends on an "if", and what's done to something
-  else, such as shares or trading. But the catalog's `called_off` phrases, such as "postponed" and
-  "termination of the merger", send a notice to review even there.
+  else, such as shares or trading. The exception is in the open question above.
 
 Dates:
 - The mail's own date isn't the announcement date, since agents forward notices later. A declaration
@@ -57,9 +58,9 @@ Ratios:
 - A ratio such as 1:10 doesn't say which part is new. For a reverse split, either order will do. A
   split needs the larger part first, a dividend, spinoff or rights issue the smaller, and a merger
   1:1. Any other goes to review.
-- Counts of old and new shares are a ratio, whether in a sentence, in two captions or beside a legend
-  such as "(old:new)". Two counts that are both over 1,000, even in lowest terms, are taken for
-  totals or codes.
+- Counts of old and new shares are a ratio, whether in a sentence, in two captions or beside a
+  legend such as "(old:new)". Two counts that are both over 1,000, even in lowest terms, are taken
+  for totals or codes.
 - A 5% stock dividend is 1 for 20. In a split, "three additional shares for each" is 4 for 1.
 - Cash amounts, counts of rights and other percentages aren't ratios.
 - A dividend is paid only in cash if its notice mentions cash or an amount, and offers no shares
