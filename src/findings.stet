@@ -21,10 +21,45 @@ pub data Findings {
   ratios: List<RatioMention> = [],
 }
 
+// These say what the readers find in one passage. The readers themselves are only tested.
+pub spec fn meanings_in(passage: Passage, finder: Finder) -> [Meaning] {
+  all = tokens.tokenize(tokens.fold(passage.text))
+  found = finder.find_all(all)
+  is_called_off = cancellations.calls_off(all, found, passage.is_subject)
+  found.map(phrase => phrase.meaning) + if is_called_off { [Meaning.called_off] } else { [] }
+}
+
+pub spec fn dates_in(passage: Passage, finder: Finder, order: DateOrder?) -> [Mention] {
+  all = tokens.tokenize(tokens.fold(passage.text))
+  roles.mentions(all, finder.find_all(all), dates.find_all(all, order))
+}
+
+spec fn ratios_in(passage: Passage, finder: Finder, order: DateOrder?) -> [RatioMention] {
+  all = tokens.tokenize(tokens.fold(passage.text))
+  written_numbers = numbers.find_all(all, dates.find_all(all, order))
+  ratio_wording.mentions(all, finder.find_all(all), written_numbers)
+}
+
+spec fn mentions_cash_in(passage: Passage) -> Bool {
+  payout.mentions_cash(tokens.tokenize(tokens.fold(passage.text)))
+}
+
+spec fn offers_shares_in(passage: Passage, finder: Finder) -> Bool {
+  all = tokens.tokenize(tokens.fold(passage.text))
+  payout.offers_shares(all, finder.find_all(all))
+}
+
 // Each text is searched on its own, so nothing is pieced together from a subject and a body.
 pub fn Findings.of(texts: [Passage], finder: Finder, order: DateOrder?) -> Findings {
   claim result.hints_at_reverse
     == texts.any(passage => classify.hints_at_reverse(tokens.fold(passage.text)))
+
+  // All that's found in any passage is kept, in order, and nothing is added.
+  claim result.dates == texts.flat_map(passage => dates_in(passage, finder, order))
+  claim result.ratios == texts.flat_map(passage => ratios_in(passage, finder, order))
+  claim result.meanings == texts.flat_map(passage => meanings_in(passage, finder))
+  claim result.mentions_cash == texts.any(passage => mentions_cash_in(passage))
+  claim result.offers_shares == texts.any(passage => offers_shares_in(passage, finder))
 
   var findings = Findings {}
   for passage in texts {

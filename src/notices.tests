@@ -520,3 +520,21 @@ test "a percentage is never a count of shares" {
   expect outcome("Spin-off", "A distribution ratio of {percent} of profit.") == "spinoff,,,,,,"
   expect outcome("Notice", "A {percent} stock dividend.") == "dividend,1,20,,,,"
 }
+
+test "what one part of a message says counts, whichever part it is" {
+  (subject, text, expected) = each(
+    ("Stock split", "It's a share rollback.", "reverse split,,,,,,"),
+    ("Stock split", "See the reverse.", "it mentions a split that may be a reverse split"),
+    ("Stock split", "Also a merger.", "it mentions both a split and a merger"),
+    ("Stock split", "Acme has cancelled its stock split.", called_off),
+    ("3-for-1 split", "A 4-for-1 split.", "two ratios: 3-for-1 and 4-for-1"),
+    ("Split ex-date 2027-03-05", "Ex-date 2027-03-08", "two ex dates: 2027-03-05 and 2027-03-08"),
+    ("Dividend ratio 1:20", "It's paid in cash.", "dividend,,,,,,"),
+    ("Cash dividend ratio 1:20", "There's a scrip alternative.", "dividend,1,20,,,,"),
+  )
+  var parts: List<Text> = ["Hello.", "Hello.", "Hello."]
+  parts[each(0..3)] = text
+  body = parts.map(part => "--b\n\n{part}\n").join("")
+  message = "Subject: {subject}\nContent-Type: multipart/mixed; boundary=b\n\n{body}--b--\n"
+  check(message, expected, Finder.new())
+}
