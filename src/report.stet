@@ -20,19 +20,43 @@ pub type Report { pub readonly rows: List<Row> = [], pub readonly reviews: List<
       == if 1 <= number <= @rows.size + @reviews.size { 1 } else { 0 }
   }
 
+  // Both lists are in the archive's order.
+  claim every row in @rows { row.number <= @notice_count() }
+  claim every review in @reviews { review.number <= @notice_count() }
+  claim every at in 1..@rows.size { @rows[at - 1].number < @rows[at].number }
+  claim every at in 1..@reviews.size { @reviews[at - 1].number < @reviews[at].number }
+
 pub fn Report.new() -> Report { Report {} }
 pub fn Report.notice_count(self) -> Int { @rows.size + @reviews.size }
+
+spec fn Report.ends_with_review(self, message: [u8], doubt: Doubt) -> Bool {
+  @reviews.last() is some(review)
+    and review.number == @notice_count()
+    and review.envelope == mail.envelope(message)
+    and review.doubt == doubt
+}
 
 pub fn Report.add(edit self, message: [u8], finder: Finder, order: DateOrder?) {
   claim @notice_count() == (old self).notice_count() + 1
   claim every at, row in old @rows { @rows.get(at) == row }
+  claim every at, review in old @reviews { @reviews.get(at) == review }
 
   // A notice gets a row exactly when its terms can be settled, and the row holds those terms.
   claim if mail.texts(message) returns texts
       and Terms.of(Findings.of(texts, finder, order)) returns settled {
-    @rows.last() is some(row) and row.number == @notice_count() and row.terms == settled
+    @rows.last() is some(row)
+      and row.number == @notice_count()
+      and row.envelope == mail.envelope(message)
+      and row.terms == settled
   } else {
     @rows == old @rows
+  }
+
+  // Otherwise it goes to review, with the reason that was found.
+  claim if mail.texts(message) fails doubt { @ends_with_review(message, doubt) }
+  claim if mail.texts(message) returns texts
+      and Terms.of(Findings.of(texts, finder, order)) fails doubt {
+    @ends_with_review(message, doubt)
   }
 
   number = @notice_count() + 1

@@ -42,6 +42,19 @@ pub fn Terms.of(findings: Findings) -> Terms {
     fails
   }
 
+  // The reason for review is the first that's found: in the event, the dates or the ratio.
+  claim if classify.classify(findings.meanings, findings.hints_at_reverse) fails doubt {
+    fails doubt
+  }
+
+  claim if classify.classify(findings.meanings, findings.hints_at_reverse) returns event {
+    if Schedule.of(findings.dates) fails doubt {
+      fails doubt
+    } else if share_ratio.settle(event, findings.ratios_of(event)) fails doubt {
+      fails doubt
+    }
+  }
+
   event = classify.classify(findings.meanings, findings.hints_at_reverse)
   schedule = Schedule.of(findings.dates)
   Terms { event, ratio: share_ratio.settle(event, findings.ratios_of(event)), schedule }
