@@ -1,12 +1,13 @@
 // Sorts the notices into rows and the review list, and writes both as CSV.
-import csv
 import printf
+import time { Date }
 import ./dates { DateOrder }
 import ./doubts { Doubt }
 import ./events { Role }
 import ./findings { Findings }
 import ./mail { Envelope }
 import ./phrases { Finder }
+import ./sheet { Sheet, holds_all }
 import ./terms { Terms }
 
 // `number` is a notice's position in the archive, counting from 1.
@@ -69,31 +70,97 @@ pub fn Report.add(edit self, message: [u8], finder: Finder, order: DateOrder?) {
   @rows.push(Row { number, envelope, terms })
 }
 
+// The ratio has two columns, since a spreadsheet would take 1:10 for a time.
+const row_headings: List<Text> = [
+  "notice", "message_id", "from", "subject", "event", "new_shares", "old_shares",
+  "announcement_date", "record_date", "ex_date", "payment_date",
+]
+
+const review_headings: List<Text> = ["notice", "message_id", "from", "subject", "reason"]
+
+// Whether `text` reads back as the headings, and then one line for each row.
+pub spec fn Report.has_rows_in(self, text: [u8]) -> Bool {
+  lines = sheet.lines_of(text)
+  sheet.is_safe_csv(text)
+    and lines.size == @rows.size + 1
+    and holds_all(lines[0], row_headings)
+    and every at, row in @rows { holds_all(lines[at + 1], row_cells(row)) }
+}
+
+pub spec fn Report.has_reviews_in(self, text: [u8]) -> Bool {
+  lines = sheet.lines_of(text)
+  sheet.is_safe_csv(text)
+    and lines.size == @reviews.size + 1
+    and holds_all(lines[0], review_headings)
+    and every at, review in @reviews { holds_all(lines[at + 1], review_cells(review)) }
+}
+
 pub fn Report.rows_csv(self) -> Text {
-  var sheet = new_sheet(terms_columns())
-  for row in @rows {
-    sheet.write_row(envelope_cells(row.number, row.envelope) + cells(row.terms))
+  claim @has_rows_in(result)
+
+  var out = Sheet.new()
+  out.add(row_headings)
+  for done, row in @rows {
+    invariant out.lines.size == done + 1 and out.lines[0] == row_headings
+    invariant every at in 0..done { out.lines[at + 1] == row_cells(@rows[at]) }
+
+    out.add(row_cells(row))
   }
 
-  sheet.take_text()
+  out.into_text()
 }
 
 pub fn Report.reviews_csv(self) -> Text {
-  var sheet = new_sheet(["reason"])
-  for review in @reviews {
-    reason = printable(review.doubt.explanation())
-    sheet.write_row(envelope_cells(review.number, review.envelope) + [reason])
+  claim @has_reviews_in(result)
+
+  var out = Sheet.new()
+  out.add(review_headings)
+  for done, review in @reviews {
+    invariant out.lines.size == done + 1 and out.lines[0] == review_headings
+    invariant every at in 0..done { out.lines[at + 1] == review_cells(@reviews[at]) }
+
+    out.add(review_cells(review))
   }
 
-  sheet.take_text()
+  out.into_text()
 }
 
-// Senders choose the envelope's text, so a spreadsheet must not run it as a formula.
-fn new_sheet(more_columns: List<Text>) -> csv.Writer {
-  var sheet = csv.Writer.for_people(',', line_ending: :lf)
-  envelope_columns: List<Text> = ["notice", "message_id", "from", "subject"]
-  sheet.write_row(envelope_columns + more_columns)
-  sheet
+fn row_cells(row: Row) -> List<Text> {
+  // Each value is under its own heading in `row_headings`.
+  spec terms = row.terms
+  claim result.size == 11 and begins_with_envelope(result, row.number, row.envelope)
+  claim result[4] == terms.event.title
+  claim if terms.ratio is some(ratio) {
+    result[5] == "{ratio.new_shares}" and result[6] == "{ratio.old_shares}"
+  } else {
+    result[5] == "" and result[6] == ""
+  }
+
+  claim shows_date(result[7], terms.schedule.announcement)
+  claim shows_date(result[8], terms.schedule.record)
+  claim shows_date(result[9], terms.schedule.ex)
+  claim shows_date(result[10], terms.schedule.payment)
+
+  envelope_cells(row.number, row.envelope) + cells(row.terms)
+}
+
+fn review_cells(review: Review) -> List<Text> {
+  claim result.size == 5 and begins_with_envelope(result, review.number, review.envelope)
+  claim result[4] == printable(review.doubt.explanation())
+
+  envelope_cells(review.number, review.envelope) + [printable(review.doubt.explanation())]
+}
+
+spec fn begins_with_envelope(line: [Text], number: Int, envelope: Envelope) -> Bool {
+  line.size >= 4
+    and line[0] == "{number}"
+    and line[1] == printable(envelope.message_id)
+    and line[2] == printable(envelope.sender)
+    and line[3] == printable(envelope.subject)
+}
+
+spec fn shows_date(cell: Str, date: Date?) -> Bool {
+  if date is some(given) { cell == "{given}" } else { cell == "" }
 }
 
 fn envelope_cells(number: Int, envelope: Envelope) -> List<Text> {
@@ -103,13 +170,6 @@ fn envelope_cells(number: Int, envelope: Envelope) -> List<Text> {
     printable(envelope.sender),
     printable(envelope.subject),
   ]
-}
-
-// The ratio has two columns, since a spreadsheet would take 1:10 for a time.
-fn terms_columns() -> List<Text> {
-  var columns: List<Text> = ["event", "new_shares", "old_shares"]
-  for role in Role.all { columns.push("{role.name}_date") }
-  columns
 }
 
 fn cells(terms: Terms) -> List<Text> {
@@ -125,4 +185,9 @@ fn cells(terms: Terms) -> List<Text> {
   row
 }
 
-fn printable(text: Str) -> Text { printf.replace_control_chars(text.words().list().join(" ")) }
+fn printable(text: Str) -> Text {
+  // A cell can't break its line or control a terminal.
+  claim every byte in result.bytes { byte >= ' ' and byte != 127 }
+
+  printf.replace_control_chars(text.words().list().join(" "))
+}

@@ -1,4 +1,5 @@
 // Writes notices whose terms are known, and checks the report against the spec's rules.
+import csv
 import ./events { Event }
 
 type Part = Int where 1 <= it <= 12
@@ -139,4 +140,24 @@ test "no text around a reverse split makes it a plain split" (
   }
 
   expect report.rows.all(row => row.terms.event is :reverse_split)
+}
+
+test "the envelope keeps its columns and its line, whatever it holds" {
+  (subject, shown) = each(
+    ("Acme, \"Bolt\" & Cole", "Acme, \"Bolt\" & Cole"),
+    ("=?utf-8?Q?one=0D=0A9,,,two?=", "one 9,,,two"),
+    ("folded\n \t line", "folded line"),
+    ("=?utf-8?Q?Soci=C3=A9t=C3=A9=E2=80=AE?=", "Société\u{fffd}"),
+    ("-2+3", "'-2+3"),
+  )
+  finder = Finder.new()
+  var report = Report.new()
+  for body in ["A merger", "Lunch"] {
+    report.add("Message-ID: <7@a>\nFrom: Ann <b@c>\nSubject: {subject}\n\n{body}", finder, none)
+  }
+
+  for at, text in [report.rows_csv(), report.reviews_csv()] {
+    expect text.count("\n") == 2
+    expect csv.rows(text, ',')[1][..4] == ["{at + 1}", "<7@a>", "Ann <b@c>", shown]
+  }
 }
