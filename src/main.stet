@@ -21,7 +21,26 @@ Options is cli.Cli {
 // The ways that a run can fail. Each one holds the message for the user.
 type Failure = bad_input(Text) | write_failed(Text)
 
+// The messages that the mbox reader has returned so far.
+spec fn messages_read() -> [mbox.Message] {
+  mbox.Reader.next.calls.filter_map(call => call.result else none)
+}
+
+spec fn notices_among(messages: [mbox.Message]) -> [List<u8>] {
+  has_folder_data = messages.first() is some(first) and first.is_folder_data()
+  messages[if has_folder_data { 1 } else { 0 }..].map(message => message.bytes)
+}
+
 fn read_archive(path: Path, order: DateOrder?) -> Report {
+  // The archive is read to its end, and each notice is added once, in order and unchanged.
+  claim if succeeds {
+    last mbox.Reader.next returned none and mbox.Reader.next never failed
+  }
+
+  claim if succeeds { result.messages == notices_among(messages_read()) }
+  claim before Report.add(_, _, _, given) { given == order }
+  claim before io.reader(opened) { opened == path }
+
   finder = Finder.new()
   var file = io.reader(path), messages = mbox.Reader.new(), report = Report.new()
   messages.max_message_bytes = system.no_limit
@@ -29,6 +48,9 @@ fn read_archive(path: Path, order: DateOrder?) -> Report {
   // Only the first message can be a mail program's own record of the folder.
   var is_first = true
   while messages.next(() => file.next()) is some(message) {
+    invariant is_first == messages_read().is_empty()
+    invariant report.messages == notices_among(messages_read())
+
     if not (is_first and message.is_folder_data()) { report.add(message.bytes, finder, order) }
     is_first = false
   }

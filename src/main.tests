@@ -131,3 +131,30 @@ test "whatever fails, the review list is the old one or the new one" with scenar
     check_all_or_nothing(command)
   })
 }
+
+table Kind       | text: Str                                       | gets_row: Bool {
+  plain          | "From a@b\nSubject: Merger\n\nHi\n\n"           | true
+  no_blank_line  | "From a@b\nSubject: Merger\n\nHi\n"             | true
+  cr_lf          | "From a@b\r\nSubject: Merger\r\n\r\nHi\r\n\r\n" | true
+  quoted_from    | "From a@b\nSubject: Merger\n\n>From c@d\n\n"    | true
+  marked_deleted | "From a@b\nX-Status: D\nSubject: Merger\n\n"    | true
+  no_event       | "From a@b\nSubject: Lunch\n\n"                  | false
+  damaged        | "From a@b\nSubject: Merger\nnot a field\n\n"    | false
+  empty          | "From a@b\n"                                    | false
+}
+
+fn numbers(sheet: Str) -> List<Text> { csv.rows(sheet, ',')[1..].map(row => row[0]) }
+
+test "every message is listed once and in order, whatever its form" (kinds: List<Kind>)
+    with scenarios {
+  var archive = "", rows = List<Text>(), reviews = List<Text>()
+  for at, kind in kinds {
+    archive.add(kind.text)
+    if kind.gets_row { rows.push("{at + 1}") } else { reviews.push("{at + 1}") }
+  }
+
+  with_archive(archive, () => {
+    expect numbers(run_command(command).stdout) == rows
+    expect numbers(read_file("review.csv") else "") == reviews
+  })
+}

@@ -14,7 +14,13 @@ import ./terms { Terms }
 pub data Row { number: Int, envelope: Envelope, terms: Terms }
 pub data Review { number: Int, envelope: Envelope, doubt: Doubt }
 
-pub type Report { pub readonly rows: List<Row> = [], pub readonly reviews: List<Review> = [] }
+pub type Report {
+  pub readonly rows: List<Row> = [],
+  pub readonly reviews: List<Review> = [],
+  pub readonly messages: ProofOnly<List<List<u8>>> = proof_only([]),  // all that were added
+}
+  claim @messages.size == @notice_count()
+
   // Each notice is listed exactly once, so one that's sent for review has no row.
   claim every number: Int {
     @rows.count(row => row.number == number) + @reviews.count(review => review.number == number)
@@ -39,6 +45,7 @@ spec fn Report.ends_with_review(self, message: [u8], doubt: Doubt) -> Bool {
 
 pub fn Report.add(edit self, message: [u8], finder: Finder, order: DateOrder?) {
   claim @notice_count() == (old self).notice_count() + 1
+  claim @messages == old @messages + [message]
   claim every at, row in old @rows { @rows.get(at) == row }
   claim every at, review in old @reviews { @reviews.get(at) == review }
 
@@ -62,6 +69,7 @@ pub fn Report.add(edit self, message: [u8], finder: Finder, order: DateOrder?) {
 
   number = @notice_count() + 1
   envelope = mail.envelope(message)
+  @messages = proof_only(@messages + [message])
   terms = Terms.of(Findings.of(mail.texts(message), finder, order)) catch doubt {
     @reviews.push(Review { number, envelope, doubt })
     return
