@@ -58,6 +58,12 @@ fn read_archive(path: Path, order: DateOrder?) -> Report {
   report
 }
 
+fn save_reviews(path: Path, text: Str) {
+  claim if succeeds { io.save_or_print returned _ }
+
+  io.save_or_print(path, add => add(text))
+}
+
 fn run(options: Options) {
   // The only file that's written is one that was found not to be the archive.
   claim before io.save_or_print(saved, _) {
@@ -65,7 +71,26 @@ fn run(options: Options) {
       and saved == options.review.path()
   }
 
-  claim never uses files except [files.read, io.save_or_print]
+  claim never uses files except [files.read, save_reviews]
+
+  // Both outputs come from one reading of the archive, with the order for dates that was asked for.
+  claim read_archive.calls.size <= 1
+  claim before read_archive(path, order) {
+    path == options.archive.path() and order == options.date_order
+  }
+
+  claim before save_reviews(_, text) {
+    any read_archive returned report { report.has_reviews_in(text) }
+  }
+
+  // The rows are all that's printed, and nobody has them without the review list.
+  claim never uses Stdout except [io.write_stdout, save_reviews]
+  claim io.write_stdout.calls.size <= 1
+  claim before io.write_stdout(text) {
+    save_reviews returned _ and any read_archive returned report { report.has_rows_in(text) }
+  }
+
+  claim if succeeds { io.write_stdout returned _ }
 
   archive = options.archive.path()
   review = options.review.path()
@@ -78,8 +103,7 @@ fn run(options: Options) {
     fail Failure.bad_input("can't read the archive: {e}")
   }
 
-  // The review list comes first, so that nobody has the rows without it.
-  io.save_or_print(review, add => add(report.reviews_csv())) catch e {
+  save_reviews(review, report.reviews_csv()) catch e {
     fail Failure.write_failed("can't save the review list: {e}")
   }
 
@@ -96,6 +120,15 @@ fn report_error(exit_code: u8, message: Str) -> u8 {
 }
 
 fn main() -> u8 {
+  claim never uses files except [files.read, run]
+  claim never uses Stdout except [cli.read, cli.report, run]
+  claim run.calls.size <= 1
+  claim before run(given) {
+    any cli.read<Options> returned options { identical(given, options) }
+  }
+
+  claim if run failed _ { result == 2 or result == 3 }
+
   options = cli.read<Options>("notice-terms") catch e { return cli.report(e) }
   run(options) catch failure {
     return match failure {

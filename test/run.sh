@@ -26,6 +26,15 @@ ln -s in.mbox link.csv
 expect_exit 2 "$PROGRAM" in.mbox --review link.csv
 expect_text err 'would overwrite the archive'
 
+ln in.mbox second_name.csv
+expect_exit 2 "$PROGRAM" in.mbox --review second_name.csv
+expect_text err 'would overwrite the archive'
+
+if [ -w /dev/full ]; then
+  expect_exit 3 sh -c '"$PROGRAM" in.mbox --review review.csv > /dev/full'
+  expect_text err 'the rows are incomplete'
+fi
+
 expect_exit 2 "$PROGRAM" missing --review review.csv
 expect_text err 'no such file or folder'
 
