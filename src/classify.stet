@@ -3,6 +3,15 @@ import ./catalog { Meaning }
 import ./doubts { Doubt }
 import ./events { Event }
 
+spec fn mentions(meanings: [Meaning], event: Event) -> Bool {
+  meanings.has(:event(event)) or (event is :dividend and meanings.has(:share_dividend))
+}
+
+spec fn names_only(meanings: [Meaning], event: Event) -> Bool {
+  not meanings.has(:called_off)
+    and every other: Event { mentions(meanings, other) == (other == event) }
+}
+
 // Returns the one event that `meanings`, the phrases found in a notice, agree on.
 pub fn classify(meanings: [Meaning], hints_at_reverse: Bool) -> Event {
   // A notice that mentions a reverse split is never a plain split.
@@ -30,6 +39,25 @@ pub fn classify(meanings: [Meaning], hints_at_reverse: Bool) -> Event {
   claim if meanings.has(:event(:reverse_split))
       and meanings.all(meaning => meaning is :event(:reverse_split) | :event(:split) | :nothing) {
     succeeds and result is :reverse_split
+  }
+
+  // A notice that names one kind of event is that event, unless it may be a reverse split.
+  claim every event: Event {
+    if names_only(meanings, event) and not (event is :split and hints_at_reverse) {
+      succeeds and result == event
+    }
+  }
+
+  // The reason that's given for a review is true.
+  claim if fails doubt {
+    match doubt {
+      :called_off => meanings.has(:called_off)
+      :no_event => every event: Event { not mentions(meanings, event) }
+      :several_events(first, second) =>
+        first != second and mentions(meanings, first) and mentions(meanings, second)
+      :may_be_reverse_split => meanings.has(:event(:split)) and hints_at_reverse
+      else => false
+    }
   }
 
   if meanings.has(:called_off) { fail Doubt.called_off }
@@ -62,8 +90,25 @@ fn distributes_shares(meanings: [Meaning]) -> Bool {
 // Whether folded text has a word for a reverse split, whatever marks or breaks are inside it. This
 // catches wordings that no phrase can list, such as "reverse (1:10) split".
 pub fn hints_at_reverse(folded: Str) -> Bool {
-  claim if folded.contains("reverse") { result }
+  claim if folded.contains("reverse") or folded.contains("consolidation") { result }
 
   letters = folded.bytes.filter(byte => byte.is_letter())
+  proof letters_keep_word(folded, "reverse")
+  proof letters_keep_word(folded, "consolidation")
   letters.contains("reverse") or letters.contains("consolidation")
+}
+
+proof fn letters_keep_word(text: [u8], word: [u8]) {
+  require every byte in word { byte.is_letter() }
+  claim if text.contains(word) { text.filter(byte => byte.is_letter()).contains(word) }
+
+  if text.find_bytes(word) is some(at) {
+    (before, after) = (text[..at], text[at + word.size..])
+    prove text == before + word + after
+    filter_all(word, byte => byte.is_letter())
+    kept = before.filter(byte => byte.is_letter())
+    prove text.filter(byte => byte.is_letter())
+      == kept + word + after.filter(byte => byte.is_letter())
+    prove appears_at(text.filter(byte => byte.is_letter()), word, kept.size)
+  }
 }

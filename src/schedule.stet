@@ -41,6 +41,40 @@ pub spec fn states(mentions: [Mention], role: Role, date: Date) -> Bool {
   }
 }
 
+spec fn pays_before_record(mentions: [Mention]) -> Bool {
+  any a in mentions {
+    any b in mentions {
+      a.role is :payment
+        and b.role is :record
+        and a.date is :exact(paid)
+        and b.date is :exact(recorded)
+        and paid < recorded
+    }
+  }
+}
+
+spec fn is_true_of(doubt: Doubt, mentions: [Mention]) -> Bool {
+  match doubt {
+    :conflicting_dates(role, first, second) => states(mentions, role, first)
+      and any mention in mentions {
+        mention.role == role and match mention.date {
+          :exact(other) => other != first and second == "{other}"
+          :no_year(month, day) =>
+            (month != first.month or day != first.day) and second == mention.spelling
+          else => false
+        }
+      }
+    :unclear_date(role, spelling, _) => any mention in mentions {
+      mention.role == role
+        and mention.spelling == spelling
+        and not (mention.is_certain and mention.date is :exact(_))
+    }
+    :paid_before_record(paid, recorded) =>
+      paid < recorded and states(mentions, :payment, paid) and states(mentions, :record, recorded)
+    else => false
+  }
+}
+
 pub fn Schedule.of(mentions: [Mention]) -> Schedule {
   // Two different dates for one role always mean a review.
   claim if has_conflict(mentions) { fails }
@@ -57,6 +91,24 @@ pub fn Schedule.of(mentions: [Mention]) -> Schedule {
       if result.date(role) is some(date) { states(mentions, role, date) }
     }
   }
+
+  // A date that can't be read, or has no year, is never passed over.
+  claim if succeeds {
+    every mention in mentions {
+      result.date(mention.role) is some(date)
+        and (mention.date == :exact(date) or mention.date == :no_year(date.month, date.day))
+    }
+  }
+
+  // Dates that are plainly stated, and don't disagree, never cause a review.
+  claim if mentions.all(mention => mention.is_certain and mention.date is :exact(_))
+      and not has_conflict(mentions)
+      and not pays_before_record(mentions) {
+    succeeds
+  }
+
+  // The reason that's given for a review is true.
+  claim if fails doubt { is_true_of(doubt, mentions) }
 
   announcement = settle(:announcement, mentions)
   record = settle(:record, mentions)
@@ -78,6 +130,7 @@ fn settle(role: Role, mentions: [Mention]) -> Date? {
   }
 
   claim if succeeds and result is some(date) { states(mentions, role, date) }
+  claim if fails doubt { is_true_of(doubt, mentions) }
 
   // Dates that are certain, complete and the same never cause a review.
   claim if not has_conflict(mentions)
