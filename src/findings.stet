@@ -97,6 +97,15 @@ pub fn Findings.ratios_of(self, event: Event) -> List<RatioMention> {
     if ratio.topic is :shares_paid { result.has(ratio) }
   }
 
+  // A dividend leaves out what a share stands for, and all else only if it's paid just in cash.
+  claim every ratio in result { @ratios.has(ratio) }
+  claim if event is :dividend { result.all(ratio => ratio.topic is not :equivalence) }
+  claim if @offers_shares or not @mentions_cash {
+    every ratio in @ratios {
+      if ratio.topic is :unstated { result.has(ratio) }
+    }
+  }
+
   if event is not :dividend { return @ratios }
   if @is_only_cash() { return [] }
   @ratios.filter(ratio => ratio.topic is not :equivalence)

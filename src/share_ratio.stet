@@ -13,6 +13,24 @@ pub spec fn suits(event: Event, ratio: Ratio) -> Bool {
   }
 }
 
+// Whether `ratio` is what `mention` means in a notice of this event.
+pub spec fn stands_for(event: Event, mention: RatioMention, ratio: Ratio) -> Bool {
+  written = mention.ratio else return false
+  (first, second) = (written.new_shares, written.old_shares)
+  match (mention.form, event) {
+    (:additional, :split) => has_value(ratio, first + second, second)
+    (:new_for_old | :additional, _) => ratio == written
+    (:bare, :reverse_split) => has_value(ratio, min(first, second), max(first, second))
+    (:bare, :split) => ratio == written and first > second
+    (:bare, :dividend | :spinoff | :rights_issue) => ratio == written and first <= second
+    (:bare, :merger) => ratio == written and first == second
+  }
+}
+
+spec fn has_value(ratio: Ratio, new_shares: Int, old_shares: Int) -> Bool {
+  ratio.new_shares * old_shares == ratio.old_shares * new_shares
+}
+
 pub fn settle(event: Event, mentions: [RatioMention]) -> Ratio? {
   claim if succeeds { (result is none) == mentions.is_empty() }
   claim if succeeds and result is some(ratio) { suits(event, ratio) }
@@ -22,6 +40,18 @@ pub fn settle(event: Event, mentions: [RatioMention]) -> Ratio? {
     every mention in mentions {
       if mention.form is :new_for_old { mention.ratio == result }
     }
+  }
+
+  // Whatever its form, no ratio that was found is passed over or contradicted.
+  claim if succeeds {
+    every mention in mentions { result is some(ratio) and stands_for(event, mention, ratio) }
+  }
+
+  // Ratios that are plainly stated, agree and suit the event never cause a review.
+  claim if mentions.first()?.ratio is some(ratio)
+      and suits(event, ratio)
+      and mentions.all(mention => mention.form is :new_for_old and mention.ratio == ratio) {
+    succeeds
   }
 
   first = interpret(event, mentions.first() else return none)
