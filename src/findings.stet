@@ -34,7 +34,7 @@ pub spec fn dates_in(passage: Passage, finder: Finder, order: DateOrder?) -> [Me
   roles.mentions(all, finder.find_all(all), dates.find_all(all, order))
 }
 
-spec fn ratios_in(passage: Passage, finder: Finder, order: DateOrder?) -> [RatioMention] {
+pub spec fn ratios_in(passage: Passage, finder: Finder, order: DateOrder?) -> [RatioMention] {
   all = tokens.tokenize(tokens.fold(passage.text))
   written_numbers = numbers.find_all(all, dates.find_all(all, order))
   ratio_wording.mentions(all, finder.find_all(all), written_numbers)
@@ -49,6 +49,12 @@ spec fn offers_shares_in(passage: Passage, finder: Finder) -> Bool {
   payout.offers_shares(all, finder.find_all(all))
 }
 
+pub spec fn Findings.includes(self, passage: Passage, finder: Finder, order: DateOrder?) -> Bool {
+  meanings_in(passage, finder).all(meaning => @meanings.has(meaning))
+    and dates_in(passage, finder, order).all(date => @dates.has(date))
+    and ratios_in(passage, finder, order).all(ratio => @ratios.has(ratio))
+}
+
 // Each text is searched on its own, so nothing is pieced together from a subject and a body.
 pub fn Findings.of(texts: [Passage], finder: Finder, order: DateOrder?) -> Findings {
   claim result.hints_at_reverse
@@ -60,6 +66,8 @@ pub fn Findings.of(texts: [Passage], finder: Finder, order: DateOrder?) -> Findi
   claim result.meanings == texts.flat_map(passage => meanings_in(passage, finder))
   claim result.mentions_cash == texts.any(passage => mentions_cash_in(passage))
   claim result.offers_shares == texts.any(passage => offers_shares_in(passage, finder))
+
+  claim every passage in texts { result.includes(passage, finder, order) }
 
   var findings = Findings {}
   for passage in texts {
