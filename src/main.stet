@@ -4,6 +4,7 @@ import io
 import system
 import extra/mbox
 import ./dates { DateOrder }
+import ./mail
 import ./phrases { Finder }
 import ./report { Report }
 
@@ -21,13 +22,24 @@ Options is cli.Cli {
 // The ways that a run can fail. Each one holds the message for the user.
 type Failure = bad_input(Text) | write_failed(Text)
 
+const folder_record_subject = "DON'T DELETE THIS MESSAGE -- FOLDER INTERNAL DATA"
+
+// `is_folder_data` goes by an X-IMAP field alone, which a real notice can have too.
+fn is_folder_record(message: mbox.Message) -> Bool {
+  claim if result {
+    mail.envelope(message.bytes).subject == folder_record_subject
+  }
+
+  message.is_folder_data() and mail.envelope(message.bytes).subject == folder_record_subject
+}
+
 // The messages that the mbox reader has returned so far.
 spec fn messages_read() -> [mbox.Message] {
   mbox.Reader.next.calls.filter_map(call => call.result else none)
 }
 
 spec fn notices_among(messages: [mbox.Message]) -> [List<u8>] {
-  has_folder_data = messages.first() is some(first) and first.is_folder_data()
+  has_folder_data = messages.first() is some(first) and is_folder_record(first)
   messages[if has_folder_data { 1 } else { 0 }..].map(message => message.bytes)
 }
 
@@ -51,7 +63,7 @@ fn read_archive(path: Path, order: DateOrder?) -> Report {
     invariant is_first == messages_read().is_empty()
     invariant report.messages == notices_among(messages_read())
 
-    if not (is_first and message.is_folder_data()) { report.add(message.bytes, finder, order) }
+    if not (is_first and is_folder_record(message)) { report.add(message.bytes, finder, order) }
     is_first = false
   }
 

@@ -80,9 +80,10 @@ test "an empty archive empties an earlier review list" with scenarios {
   })
 }
 
+const folder_data = "{separator}Subject: DON'T DELETE THIS MESSAGE -- FOLDER INTERNAL DATA\n"
+  + "X-IMAP: 1 2\n\nInternal.\n\n"
+
 test "a mail program's record of the folder isn't a notice" with scenarios {
-  folder_data = "{separator}Subject: DON'T DELETE THIS MESSAGE -- FOLDER INTERNAL DATA\n"
-    + "X-IMAP: 1 2\n\nInternal.\n\n"
   with_archive(folder_data + message("Merger", ""), () => {
     expect run_command(command).stderr == "1 notice: 1 classified, 0 for review\n"
   })
@@ -156,5 +157,18 @@ test "every message is listed once and in order, whatever its form" (kinds: List
   with_archive(archive, () => {
     expect numbers(run_command(command).stdout) == rows
     expect numbers(read_file("review.csv") else "") == reviews
+  })
+}
+
+test "a notice isn't taken for the folder's record just because it has an X-IMAP field"
+    with scenarios {
+  with_archive("{separator}X-IMAP: 1 2\nSubject: Merger\n\n" + message("Dividend", ""), () => {
+    expect results(run_command(command).stdout) == ["1,merger,,,,,,", "2,dividend,,,,,,"]
+  })
+}
+
+test "only the first message can be the folder's record" with scenarios {
+  with_archive(message("Merger", "") + folder_data, () => {
+    expect run_command(command).stderr == "2 notices: 1 classified, 1 for review\n"
   })
 }
