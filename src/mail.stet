@@ -1,5 +1,6 @@
 // Decodes a mail message into the texts that have to be searched.
 import html
+import extra/mbox
 import extra/mime
 import html/appearance
 import ./doubts { Doubt }
@@ -24,10 +25,25 @@ pub data Passage { text: Text, is_subject: Bool = false }
 pub fn texts(message: [u8]) -> List<Passage> {
   (root, problems) = mime.parse(message, mime.Limits {})
   if problems.first() is some(problem) { fail Doubt.damaged_mail("{problem}") }
+  if may_hide_next_message(root) {
+    fail Doubt.damaged_mail("its Content-Length may take in the next message")
+  }
 
   var found = List<Passage>()
   add_texts(root, edit found)
   found
+}
+
+// The archive's reader trusts a Content-Length, since some mail programs mark a message's end only
+// by that. But a sender can write one too, and then it may reach to the end of a later notice.
+fn may_hide_next_message(root: mime.Part) -> Bool {
+  if root.headers.get("content-length") is none or not root.body.contains("From ") { return false }
+
+  pieces = mbox.parse(concat(["From -\n\n", root.body])) catch _ { return true }
+  pieces.any(piece => {
+    headers = mime.Headers.parse(piece.bytes)
+    headers.get("subject") is not none or headers.get("from") is not none
+  })
 }
 
 // `mime.Limits` bounds the depth of this recursion.

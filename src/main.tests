@@ -172,3 +172,23 @@ test "only the first message can be the folder's record" with scenarios {
     expect run_command(command).stderr == "2 notices: 1 classified, 1 for review\n"
   })
 }
+
+fn with_length(body: Str) -> Text {
+  "{separator}Subject: Stock split\nContent-Length: {body.size}\n\n{body}\n"
+}
+
+test "a Content-Length can't hide the next notice" with scenarios {
+  hidden = "{separator}Subject: Update\n\nA 1-for-10 reverse split.\n"
+  with_archive(with_length(each("Hi\n\n", "") + hidden) + message("Merger", ""), () => {
+    expect results(run_command(command).stdout) == ["2,merger,,,,,,"]
+    expect results(read_file("review.csv") else "")
+      == ["1,the message is damaged: its Content-Length may take in the next message"]
+  })
+}
+
+test "a Content-Length keeps a notice whole where a line looks like a separator" with scenarios {
+  with_archive(with_length("Hi\n\nFrom 08:00 on 3 March 2027 it is a reverse split.\n"), () => {
+    expect results(run_command(command).stdout) == ["1,reverse split,,,,,,"]
+    expect read_file("review.csv") == review_header
+  })
+}
