@@ -65,10 +65,16 @@ fn add_texts(part: mime.Part, edit found: List<Passage>) {
 }
 
 // Much real mail names the wrong charset or none, which only garbles the letters beyond ASCII. A
-// damaged transfer encoding can lose words, so that fails.
+// damaged transfer encoding can lose words, so that fails. So does a mix-up over UTF-16, which puts
+// NULs between the letters, or leaves none of the spaces.
 fn decoded_text(part: mime.Part) -> Text {
-  _ = part.decoded_body_strict() catch problem { fail Doubt.damaged_mail("{problem}") }
-  part.text_lossy()
+  body = part.decoded_body_strict() catch problem { fail Doubt.damaged_mail("{problem}") }
+  text = part.text_lossy()
+  if text.has('\0') or (body.has(' ') and not text.has(' ')) {
+    fail Doubt.damaged_mail("its text isn't in the charset that it names")
+  }
+
+  text
 }
 
 const signature_types: [Str] = [

@@ -1,3 +1,5 @@
+import codec
+
 fn lines_of(message: Str) -> List<Text> {
   texts(message).flat_map(
     passage => passage.text.lines()
@@ -71,4 +73,24 @@ test "a part that can't be searched fails" {
 test "a damaged message fails" {
   expect texts("Content-Transfer-Encoding: base64\n\nc3Bs*XQ\n") fails :damaged_mail(_)
   expect texts("Content-Type: multipart/mixed; boundary=b\n\n--b\n\ncut o") fails :damaged_mail(_)
+}
+
+fn in_charset(charset: Str, body: [u8]) -> Text {
+  "Content-Type: text/plain; charset={charset}\nContent-Transfer-Encoding: base64\n\n"
+    + codec.base64(body)
+}
+
+fn utf16(ascii: Str) -> List<u8> { ascii.bytes.flat_map(byte => [byte, 0]) }
+
+test "a wrong or unknown charset is harmless if it leaves the English alone" {
+  charset = each("us-ascii", "utf-8", "unknown-8bit", "shift_jis", "koi8-r")
+  expect lines_of(in_charset(charset, "a reverse split")) == ["a reverse split"]
+  expect lines_of(in_charset("utf-16le", utf16("a reverse split"))) == ["a reverse split"]
+}
+
+test "a charset that garbles the English fails" {
+  text = "a reverse split."
+  expect texts(in_charset(each("utf-8", "us-ascii", "utf-32"), utf16(text))) fails :damaged_mail(_)
+  expect texts(in_charset(each("utf-16", "utf-16be"), text)) fails :damaged_mail(_)
+  expect texts(in_charset("utf-16be", utf16(text))) fails :damaged_mail(_)
 }
