@@ -108,7 +108,7 @@ const reverse_split = """
   consolidate its ordinary shares, consolidate the shares, shares will be consolidated,
   shares will be combined, post consolidation, pre consolidation, share combination,
   combination of shares, share rollback, share roll back, stock rollback, share regrouping,
-  regrouping of shares, grouping of shares, splr, r / s, r / split
+  regrouping of shares, grouping of shares, revsplit, splr, r / s, r / split
   """
 
 const merger = """

@@ -1,5 +1,6 @@
 // Follows whole notices from the mail to their row or their reason for review.
 import csv
+import ./catalog
 import ./events { Role }
 import ./phrases { Finder }
 import ./report { Report }
@@ -578,4 +579,19 @@ test "a doubt about the event comes before one about a date, and that before one
   expect outcome("A 0-for-1 split (reverse)", "Ex-date: March 5")
     == "it mentions a split that may be a reverse split"
   expect outcome("A 0-for-1 split", "Ex-date: March 5") == "the ex date 'march 5' has no year"
+}
+
+test "a shortened reverse split isn't a plain split" {
+  wording = each("Rev. Split", "rev. stock split", "RVS. SPLIT", "RevSplit")
+  expect outcome("Stock split", "Event: {wording}") == "reverse split,,,,,,"
+}
+
+test "every phrase for a reverse split outranks a split, however it's laid out" {
+  finder = Finder.new()
+  gap = each(" ", "-", "\n> ", "\u{a0}")
+  for phrase in catalog.phrases() {
+    if phrase.meaning is not :event(:reverse_split) { continue }
+    wording = phrase.text.replace(" / ", "/").replace(" ", gap).upper_ascii()
+    check("Subject: Stock split\n\nThe split: {wording}.\n", "reverse split,,,,,,", finder)
+  }
 }
