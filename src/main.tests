@@ -192,3 +192,11 @@ test "a Content-Length keeps a notice whole where a line looks like a separator"
     expect read_file("review.csv") == review_header
   })
 }
+
+test "a wrong command line writes nothing" with scenarios {
+  with_archive(message("Merger", ""), () => {
+    result = run_command(each("in.mbox", "in.mbox --review review.csv --date-order year-first"))
+    expect result.exit_code == 2 and result.stdout == ""
+    expect read_file("review.csv") is none
+  })
+}

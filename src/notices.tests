@@ -595,3 +595,31 @@ test "every phrase for a reverse split outranks a split, however it's laid out" 
     check("Subject: Stock split\n\nThe split: {wording}.\n", "reverse split,,,,,,", finder)
   }
 }
+
+test "rarer wordings call off the event too" {
+  body = each(
+    "Acme has withdrawn from the merger.",
+    "Acme planned a merger, but has abandoned it.",
+    "Acme has terminated the agreement.",
+    "Acme has withdrawn its rights\noffering.",
+  )
+  expect outcome("Merger", body) == called_off
+}
+
+test "rarer small print keeps its row" {
+  body = each(
+    "Acme has suspended its dividend policy.",
+    "Acme will not pay a cash dividend on treasury shares.",
+    "In the event the dividend is cancelled, we will write again.",
+  )
+  expect outcome("Cash dividend", body) == "dividend,,,,,,"
+}
+
+test "a cash dividend keeps its ratio only if shares are really on offer" {
+  (offer, expected) = each(
+    ("Holders choose cash or shares.", "dividend,1,20,,,,"),
+    ("It's an optional dividend.", "dividend,1,20,,,,"),
+    ("Scrip: no", "dividend,,,,,,"),
+  )
+  expect outcome("Cash dividend", "Ratio: 1:20\n\n{offer}") == expected
+}
