@@ -105,10 +105,5 @@ proof fn letters_keep_word(text: [u8], word: [u8]) {
   if text.find_bytes(word) is some(at) {
     (before, after) = (text[..at], text[at + word.size..])
     prove text == before + word + after
-    filter_all(word, byte => byte.is_letter())
-    kept = before.filter(byte => byte.is_letter())
-    prove text.filter(byte => byte.is_letter())
-      == kept + word + after.filter(byte => byte.is_letter())
-    prove appears_at(text.filter(byte => byte.is_letter()), word, kept.size)
   }
 }

@@ -42,8 +42,8 @@ proof fn quotients_have_no_common_factor(a: Int, b: Int, divisor: Int) {
   prove every factor: Int {
     if factor > 1 and (a / divisor) % factor == 0 and (b / divisor) % factor == 0 { false }
   } by {
-    product_divides(a, divisor, factor)
-    product_divides(b, divisor, factor)  // So the product divides both.
+    product_divides(a, divisor, factor)  // The product divides a,
+    product_divides(b, divisor, factor)  // and b too.
   }
 }
 

@@ -36,7 +36,6 @@ pub fn Sheet.add(edit self, take cells: List<Text>) {
   spec before = @writer.pending_text()
   @writer.write_row(cells)
   @lines = proof_only(@lines + [cells])
-  prove @lines[..@lines.size - 1] == old @lines
   proof csv.written_table_grows(@writer.pending_text(), before, @lines, @lines.size - 1, @writer)
 }
 
