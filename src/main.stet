@@ -83,7 +83,7 @@ fn run(options: Options) {
       and saved == options.review.path()
   }
 
-  claim never uses files except [files.read, save_reviews]
+  claim never uses files except [files.read, io.save_or_print]
 
   // Both outputs come from one reading of the archive, with the order for dates that was asked for.
   claim read_archive.calls.size <= 1
@@ -96,7 +96,7 @@ fn run(options: Options) {
   }
 
   // The rows are all that's printed, and nobody has them without the review list.
-  claim never uses Stdout except [io.write_stdout, save_reviews]
+  claim never uses Stdout except [io.write_stdout, io.save_or_print]
   claim io.write_stdout.calls.size <= 1
   claim before io.write_stdout(text) {
     save_reviews returned _ and any read_archive returned report { report.has_rows_in(text) }
@@ -139,6 +139,7 @@ fn main() -> u8 {
     any cli.read<Options> returned options { identical(given, options) }
   }
 
+  claim run called or cli.read<Options> failed _
   claim if run failed _ { result == 2 or result == 3 }
 
   options = cli.read<Options>("notice-terms") catch e { return cli.report(e) }

@@ -134,20 +134,20 @@ pub fn Report.reviews_csv(self) -> Text {
 }
 
 fn row_cells(row: Row) -> List<Text> {
-  // Each value is under its own heading in `row_headings`.
   spec terms = row.terms
-  claim result.size == 11 and begins_with_envelope(result, row.number, row.envelope)
-  claim result[4] == terms.event.title
+  claim result.size == row_headings.size and begins_with_envelope(result, row.number, row.envelope)
+  claim under("event", result) == terms.event.title
   claim if terms.ratio is some(ratio) {
-    result[5] == "{ratio.new_shares}" and result[6] == "{ratio.old_shares}"
+    under("new_shares", result) == "{ratio.new_shares}"
+      and under("old_shares", result) == "{ratio.old_shares}"
   } else {
-    result[5] == "" and result[6] == ""
+    under("new_shares", result) == "" and under("old_shares", result) == ""
   }
 
-  claim shows_date(result[7], terms.schedule.announcement)
-  claim shows_date(result[8], terms.schedule.record)
-  claim shows_date(result[9], terms.schedule.ex)
-  claim shows_date(result[10], terms.schedule.payment)
+  claim shows_date(under("announcement_date", result), terms.schedule.announcement)
+  claim shows_date(under("record_date", result), terms.schedule.record)
+  claim shows_date(under("ex_date", result), terms.schedule.ex)
+  claim shows_date(under("payment_date", result), terms.schedule.payment)
 
   envelope_cells(row.number, row.envelope) + cells(row.terms)
 }
@@ -167,7 +167,11 @@ spec fn begins_with_envelope(line: [Text], number: Int, envelope: Envelope) -> B
     and line[3] == printable(envelope.subject)
 }
 
-spec fn shows_date(cell: Str, date: Date?) -> Bool {
+spec fn under(heading: Str, line: [Text]) -> Text? {
+  line.get(try row_headings.find_where(each => each == heading))
+}
+
+spec fn shows_date(cell: Text?, date: Date?) -> Bool {
   if date is some(given) { cell == "{given}" } else { cell == "" }
 }
 
