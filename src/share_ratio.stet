@@ -31,6 +31,22 @@ spec fn has_value(ratio: Ratio, new_shares: Int, old_shares: Int) -> Bool {
   ratio.new_shares * old_shares == ratio.old_shares * new_shares
 }
 
+spec fn is_true_of(doubt: Doubt, event: Event, mentions: [RatioMention]) -> Bool {
+  match doubt {
+    :conflicting_ratios(first, second) =>
+      first != second and gives(mentions, event, first) and gives(mentions, event, second)
+    :ratio_contradicts_event(ratio, named) =>
+      named == event and gives(mentions, event, ratio) and not suits(event, ratio)
+    :unreadable_ratio(spelling) | :ratio_order_unclear(spelling) =>
+      mentions.any(mention => mention.spelling == spelling)
+    else => false
+  }
+}
+
+spec fn gives(mentions: [RatioMention], event: Event, ratio: Ratio) -> Bool {
+  mentions.any(mention => stands_for(event, mention, ratio))
+}
+
 pub fn settle(event: Event, mentions: [RatioMention]) -> Ratio? {
   claim if succeeds { (result is none) == mentions.is_empty() }
   claim if succeeds and result is some(ratio) { suits(event, ratio) }
@@ -53,6 +69,9 @@ pub fn settle(event: Event, mentions: [RatioMention]) -> Ratio? {
       and mentions.all(mention => mention.form is :new_for_old and mention.ratio == ratio) {
     succeeds
   }
+
+  // The reason that's given for a review is true.
+  claim if fails doubt { is_true_of(doubt, event, mentions) }
 
   first = interpret(event, mentions.first() else return none)
   for mention in mentions {
