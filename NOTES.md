@@ -4,6 +4,9 @@
 - **Should "the offering may be postponed" keep its row?** We assume not. The catalog's `called_off`
   phrases, such as "postponed" and "termination of the merger", send a notice to review even in
   small print. If that's common, they could be read in their sentence, as the other wordings are.
+- **Can an archive have unquoted "From " lines in a body, with no Content-Length?** We assume not,
+  since mail programs quote them. A line such as "From 08:00 on 3 March 2027" would be taken for the
+  start of a new message. The first half of that notice could then get a row without the rest.
 
 ## Rules that must always hold
 1. A notice that mentions a reverse split is never classified as a plain split.
@@ -23,6 +26,11 @@ Mail and output:
 - The subject, all plain and HTML parts, quoted replies and attached messages are searched.
 - A damaged message goes to review. So does one with any other attachment, such as a PDF, whatever
   its covering mail says. A signature, a contact card or an embedded picture doesn't count.
+- Text that's garbled by a mix-up over UTF-16, or that holds a NUL, counts as damaged.
+- So does a message with a Content-Length whose body holds what looks like the archive's next
+  message. The two are listed as one, in the review list.
+- The first message is skipped if it's a mail program's record of the folder. It must have both an
+  X-IMAP field and the subject "DON'T DELETE THIS MESSAGE -- FOLDER INTERNAL DATA".
 - The review list gives the first reason that was found, and replaces the last run's list. No rows
   are printed unless it was saved.
 - A cell that a spreadsheet would run as a formula begins with an added `'`.
@@ -30,7 +38,8 @@ Mail and output:
 Events:
 - A notice that mentions two kinds of event goes to review, except that a reverse split outranks a
   split, and a stock dividend gives way to the split or spinoff that it delivers.
-- A share consolidation is a reverse split, and so is "R/S". A bonus issue is a dividend.
+- A share consolidation is a reverse split, and so are "R/S" and "Rev. Split". A bonus issue is a
+  dividend.
 - A split goes to review if "reverse" or "consolidation" appears anywhere in it, even in "see
   reverse side".
 - A notice goes to review as called off if a subject has any form of cancel, withdraw, terminate,
