@@ -623,3 +623,8 @@ test "a cash dividend keeps its ratio only if shares are really on offer" {
   )
   expect outcome("Cash dividend", "Ratio: 1:20\n\n{offer}") == expected
 }
+
+test "a reverse split doesn't hide a stock dividend, or take its ratio" {
+  expect outcome("Reverse split and 5% stock dividend", "The split takes effect on Monday.")
+    == "it mentions both a dividend and a reverse split"
+}
