@@ -33,6 +33,9 @@ pub fn classify(meanings: [Meaning], hints_at_reverse: Bool) -> Event {
     }
   }
 
+  // Only a split or a spinoff can be delivered as a dividend in shares.
+  claim if succeeds and meanings.has(:share_dividend) { result is :dividend | :split | :spinoff }
+
   claim if meanings.has(:called_off) { fails }
 
   // A notice that speaks only of splits, and of a reverse one, is a reverse split.
