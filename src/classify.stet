@@ -80,14 +80,18 @@ pub fn classify(meanings: [Meaning], hints_at_reverse: Bool) -> Event {
 fn is_announced(event: Event, meanings: [Meaning]) -> Bool {
   is_named = meanings.has(:event(event))
   match event {
-    :split => is_named and not meanings.has(:event(:reverse_split))
+    :split => names_plain_split(meanings)
     :dividend => is_named or (meanings.has(:share_dividend) and not distributes_shares(meanings))
     :reverse_split | :merger | :spinoff | :rights_issue => is_named
   }
 }
 
+fn names_plain_split(meanings: [Meaning]) -> Bool {
+  meanings.has(:event(:split)) and not meanings.has(:event(:reverse_split))
+}
+
 fn distributes_shares(meanings: [Meaning]) -> Bool {
-  meanings.has(:event(:split)) or meanings.has(:event(:spinoff))
+  names_plain_split(meanings) or meanings.has(:event(:spinoff))
 }
 
 // Whether folded text has a word for a reverse split, whatever marks or breaks are inside it. This
