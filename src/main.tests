@@ -200,3 +200,13 @@ test "a wrong command line writes nothing" with scenarios {
     expect read_file("review.csv") is none
   })
 }
+
+const cut_short = "the message is damaged: a line that begins with 'From ' may have cut it in two"
+
+test "a notice that's cut in two by a line of its own gets no row" with scenarios {
+  body = "Record date: 5 Mar 2027\n\nFrom 08:00 on 3 March 2027 it is a reverse split."
+  with_archive(message("Stock split", body) + message("Merger", ""), () => {
+    expect results(run_command(command).stdout) == ["3,merger,,,,,,"]
+    expect results(read_file("review.csv") else "") == ["1,{cut_short}", "2,{cut_short}"]
+  })
+}
