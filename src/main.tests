@@ -210,3 +210,34 @@ test "a notice that's cut in two by a line of its own gets no row" with scenario
     expect results(read_file("review.csv") else "") == ["1,{cut_short}", "2,{cut_short}"]
   })
 }
+
+// Lines of a body that the archive's reader takes for the start of a message.
+table FalseStart | text: Str {
+  clock          | "From 08:00 on 3 March 2027"
+  sentence       | "From 9:30 a.m. on March 3, 2027 the new terms apply."
+  dash           | "From - to"
+  address        | "From ir@acme.example"
+  bare           | "From "
+}
+
+table Rest  | text: Str {
+  sentence  | "\nit is a reverse split."
+  paragraph | "\n\nA stock split. Record date: 8 Mar 2027"
+  captions  | "\nRecord: 8 Mar 2027\nEvent: stock split\n\nAnother split."
+}
+
+test "whole notices get rows, and no piece of one does" (notices: List<List<(FalseStart, Rest)>>)
+    with scenarios {
+  var archive = "", rows = List<Text>(), pieces = 0
+  for cuts in notices {
+    more = cuts.map(((start, rest)) => "\n\n{start.text}{rest.text}").join("")
+    archive.add(message("Stock split", "Record date: 5 Mar 2027{more}"))
+    pieces += cuts.size + 1
+    if cuts.is_empty() { rows.push("{pieces}") }
+  }
+
+  with_archive(archive, () => {
+    expect numbers(run_command(command).stdout) == rows
+    expect numbers(read_file("review.csv") else "").size == pieces - rows.size
+  })
+}
