@@ -5,6 +5,7 @@ import ./ratio { Ratio }
 
 pub type Doubt =
   | damaged_mail(Text)
+  | cut_in_two
   | unread_attachment(Text)
   | no_event
   | several_events(Event, Event)
@@ -29,6 +30,7 @@ pub table DateFlaw | complaint: Str {
 pub fn Doubt.explanation(self) -> Text {
   match self {
     :damaged_mail(problem) => "the message is damaged: {problem}"
+    :cut_in_two => "the message is damaged: a line that begins with 'From ' may have cut it in two"
     :unread_attachment(name) => "the attachment {name} couldn't be searched"
     :no_event => "no event phrase was found"
     :several_events(first, second) => "it mentions both a {first.title} and a {second.title}"

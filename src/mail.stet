@@ -17,6 +17,19 @@ pub fn envelope(message: [u8]) -> Envelope {
   }
 }
 
+// Whether a message may be the rest of the one before it. In an archive that doesn't quote them,
+// a body's line such as "From 08:00 on 3 March 2027" is taken for a separator.
+pub fn may_be_remainder(message: mbox.Message) -> Bool {
+  if message.received_at is not none { return false }
+  is_empty_mail = message.sender.has('@') and message.bytes.trim().is_empty()
+  not is_empty_mail and not has_mail_header(message.bytes)
+}
+
+fn has_mail_header(message: [u8]) -> Bool {
+  headers = mime.Headers.parse(message)
+  headers.get("subject") is not none or headers.get("from") is not none
+}
+
 pub data Passage { text: Text, is_subject: Bool = false }
 
 // Returns the subject and every text part, including both versions of a message that's sent as
@@ -40,10 +53,7 @@ fn may_hide_next_message(root: mime.Part) -> Bool {
   if root.headers.get("content-length") is none or not root.body.contains("From ") { return false }
 
   pieces = mbox.parse(concat(["From -\n\n", root.body])) catch _ { return true }
-  pieces.any(piece => {
-    headers = mime.Headers.parse(piece.bytes)
-    headers.get("subject") is not none or headers.get("from") is not none
-  })
+  pieces.any(piece => has_mail_header(piece.bytes))
 }
 
 // `mime.Limits` bounds the depth of this recursion.

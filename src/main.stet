@@ -6,7 +6,7 @@ import extra/mbox
 import ./dates { DateOrder }
 import ./mail
 import ./phrases { Finder }
-import ./report { Report }
+import ./report { Added, Report }
 
 // Classifies the corporate action notices in a mail archive, and prints a CSV row for each.
 data Options {
@@ -38,9 +38,18 @@ spec fn messages_read() -> [mbox.Message] {
   mbox.Reader.next.calls.filter_map(call => call.result else none)
 }
 
-spec fn notices_among(messages: [mbox.Message]) -> [List<u8>] {
+spec fn notices_among(messages: [mbox.Message]) -> [mbox.Message] {
   has_folder_data = messages.first() is some(first) and is_folder_record(first)
-  messages[if has_folder_data { 1 } else { 0 }..].map(message => message.bytes)
+  messages[if has_folder_data { 1 } else { 0 }..]
+}
+
+// Whether `added` begins the notices, each unchanged, and whole unless it's beside a doubtful cut.
+spec fn begins(notices: [mbox.Message], added: [Added]) -> Bool {
+  added.size <= notices.size and every at, message in added {
+    is_cut = mail.may_be_remainder(notices[at])
+      or (at + 1 < notices.size and mail.may_be_remainder(notices[at + 1]))
+    message.bytes == notices[at].bytes and message.is_whole != is_cut
+  }
 }
 
 fn read_archive(path: Path, order: DateOrder?) -> Report {
@@ -49,22 +58,38 @@ fn read_archive(path: Path, order: DateOrder?) -> Report {
     last mbox.Reader.next returned none and mbox.Reader.next never failed
   }
 
-  claim if succeeds { result.messages == notices_among(messages_read()) }
-  claim before Report.add(_, _, _, given) { given == order }
+  claim if succeeds {
+    notices = notices_among(messages_read())
+    result.messages.size == notices.size and begins(notices, result.messages)
+  }
+
+  claim before Report.add(_, _, _, given, _) { given == order }
   claim before io.reader(opened) { opened == path }
 
   finder = Finder.new()
   var file = io.reader(path), messages = mbox.Reader.new(), report = Report.new()
   messages.max_message_bytes = system.no_limit
 
-  // Only the first message can be a mail program's own record of the folder.
-  var is_first = true
+  // A notice waits for the next message, which may turn out to be the rest of it.
+  var is_first = true, waiting: mbox.Message? = none
   while messages.next(() => file.next()) is some(message) {
     invariant is_first == messages_read().is_empty()
-    invariant report.messages == notices_among(messages_read())
+    invariant waiting == notices_among(messages_read()).last()
+    invariant report.messages.size == max(notices_among(messages_read()).size - 1, 0)
+    invariant begins(notices_among(messages_read()), report.messages)
 
-    if not (is_first and is_folder_record(message)) { report.add(message.bytes, finder, order) }
+    if waiting is some(notice) {
+      is_cut = mail.may_be_remainder(notice) or mail.may_be_remainder(message)
+      report.add(notice.bytes, finder, order, is_whole: not is_cut)
+    }
+
+    // Only the first message can be a mail program's own record of the folder.
+    if not (is_first and is_folder_record(message)) { waiting = message }
     is_first = false
+  }
+
+  if waiting is some(notice) {
+    report.add(notice.bytes, finder, order, is_whole: not mail.may_be_remainder(notice))
   }
 
   report

@@ -14,10 +14,13 @@ import ./terms { Terms }
 pub data Row { number: Int, envelope: Envelope, terms: Terms }
 pub data Review { number: Int, envelope: Envelope, doubt: Doubt }
 
+// A message that was added. If it isn't whole, it may be only part of a notice.
+pub data Added { bytes: List<u8>, is_whole: Bool }
+
 pub type Report {
   pub readonly rows: List<Row> = [],
   pub readonly reviews: List<Review> = [],
-  pub readonly messages: ProofOnly<List<List<u8>>> = proof_only([]),  // all that were added
+  pub readonly messages: ProofOnly<List<Added>> = proof_only([]),
 }
   claim @messages.size == @notice_count()
 
@@ -43,14 +46,22 @@ spec fn Report.ends_with_review(self, message: [u8], doubt: Doubt) -> Bool {
     and review.doubt == doubt
 }
 
-pub fn Report.add(edit self, message: [u8], finder: Finder, order: DateOrder?) {
+pub fn Report.add(
+  edit self,
+  message: [u8],
+  finder: Finder,
+  order: DateOrder?,
+  is_whole: Bool = true,
+) {
   claim @notice_count() == (old self).notice_count() + 1
-  claim @messages == old @messages + [message]
+  claim @messages == old @messages + [Added { bytes: message, is_whole }]
   claim every at, row in old @rows { @rows.get(at) == row }
   claim every at, review in old @reviews { @reviews.get(at) == review }
 
-  // A notice gets a row exactly when its terms can be settled, and the row holds those terms.
-  claim if mail.texts(message) returns texts
+  // A notice gets a row exactly when it's whole and its terms can be settled, and the row holds
+  // those terms.
+  claim if is_whole
+      and mail.texts(message) returns texts
       and Terms.of(Findings.of(texts, finder, order)) returns settled {
     @rows.last() is some(row)
       and row.number == @notice_count()
@@ -61,15 +72,22 @@ pub fn Report.add(edit self, message: [u8], finder: Finder, order: DateOrder?) {
   }
 
   // Otherwise it goes to review, with the reason that was found.
-  claim if mail.texts(message) fails doubt { @ends_with_review(message, doubt) }
-  claim if mail.texts(message) returns texts
+  claim if not is_whole { @ends_with_review(message, :cut_in_two) }
+  claim if is_whole and mail.texts(message) fails doubt { @ends_with_review(message, doubt) }
+  claim if is_whole
+      and mail.texts(message) returns texts
       and Terms.of(Findings.of(texts, finder, order)) fails doubt {
     @ends_with_review(message, doubt)
   }
 
   number = @notice_count() + 1
   envelope = mail.envelope(message)
-  @messages = proof_only(@messages + [message])
+  @messages = proof_only(@messages + [Added { bytes: message, is_whole }])
+  if not is_whole {
+    @reviews.push(Review { number, envelope, doubt: :cut_in_two })
+    return
+  }
+
   terms = Terms.of(Findings.of(mail.texts(message), finder, order)) catch doubt {
     @reviews.push(Review { number, envelope, doubt })
     return
