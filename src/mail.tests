@@ -94,3 +94,10 @@ test "a charset that garbles the English fails" {
   expect texts(in_charset(each("utf-16", "utf-16be"), text)) fails :damaged_mail(_)
   expect texts(in_charset("utf-16be", utf16(text))) fails :damaged_mail(_)
 }
+
+test "an attached scan isn't taken for a logo because it has a Content-ID" {
+  expect texts(multipart([
+    "\nSee the attached notice.",
+    "Content-Type: image/tiff; name=scan.tif\nContent-ID: <f_1>\n\nII",
+  ])) fails :unread_attachment("scan.tif")
+}
