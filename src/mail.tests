@@ -101,3 +101,25 @@ test "an attached scan isn't taken for a logo because it has a Content-ID" {
     "Content-Type: image/tiff; name=scan.tif\nContent-ID: <f_1>\n\nII",
   ])) fails :unread_attachment("scan.tif")
 }
+
+test "a picture is passed over exactly when the HTML shows it" {
+  id = each("logo", "logo@a.example", "log")
+  shown = each("logo", "logo@a.example", "other")
+  markup = each(
+    "<img src=\"cid:{shown}\">",
+    "<IMG SRC=CID:{shown} width=9>",
+    "<td style='background: url(cid:{shown})'>",
+  )
+  var parts: List<Text> = [
+    "Content-Type: text/html\n\n{markup}Hi",
+    "Content-Type: image/png\nContent-ID: <{id}>\n\nPNG",
+  ]
+  if each(false, true) { parts.reverse() }
+
+  message = multipart(parts.map(part => part[..]))
+  if id == shown {
+    expect texts(message).size == 1
+  } else {
+    expect texts(message) fails :unread_attachment("image/png")
+  }
+}
