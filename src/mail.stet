@@ -43,7 +43,7 @@ pub fn texts(message: [u8]) -> List<Passage> {
   }
 
   var found = List<Passage>()
-  add_texts(root, edit found)
+  add_texts(root, pictures_shown(root), edit found)
   found
 }
 
@@ -57,19 +57,19 @@ fn may_hide_next_message(root: mime.Part) -> Bool {
 }
 
 // `mime.Limits` bounds the depth of this recursion.
-fn add_texts(part: mime.Part, edit found: List<Passage>) {
+fn add_texts(part: mime.Part, shown: Set<Text>, edit found: List<Passage>) {
   for subject in part.headers.get_all("subject") {
     found.push(Passage { text: mime.decode_header_text(subject), is_subject: true })
   }
 
   content_type = part.headers.content_type()
   if part.is_multipart or not part.parts.is_empty() {
-    for inner in part.parts { add_texts(inner, edit found) }
+    for inner in part.parts { add_texts(inner, shown, edit found) }
   } else if content_type == "text/html" {
     found.push(Passage { text: text_of_html(decoded_text(part)) })
   } else if content_type == "text/plain" {
     found.push(Passage { text: decoded_text(part) })
-  } else if not is_decoration(part) {
+  } else if not is_decoration(part, shown) {
     fail Doubt.unread_attachment(part.headers.file_name() else content_type)
   }
 }
@@ -97,10 +97,27 @@ const signature_types: [Str] = [
 
 // Whether a part is a signature, or a picture that the HTML shows, such as a logo. Any other
 // picture may be a scan of the notice.
-fn is_decoration(part: mime.Part) -> Bool {
+fn is_decoration(part: mime.Part, shown: Set<Text>) -> Bool {
   content_type = part.headers.content_type()
-  is_embedded = part.headers.get("content-id") is not none
+  is_embedded = part.headers.get_text("content-id") is some(id)
+    and shown.has(id.trim_chars(id_ends).lower_ascii())
   signature_types.has(content_type) or (content_type.starts_with("image/") and is_embedded)
+}
+
+const id_ends = ascii_set(" \t\r\n\"'<>)")
+
+// Returns the Content-IDs that a message's HTML refers to, in lower case.
+fn pictures_shown(part: mime.Part) -> Set<Text> {
+  var ids = Set<Text>()
+  for inner in part.parts { ids.add_all(pictures_shown(inner)) }
+  if part.headers.content_type() != "text/html" { return ids }
+
+  source = part.text_lossy().lower_ascii()
+  for rest in source.split_text("cid:").list()[1..] {
+    ids.add(rest[..rest.find_in(id_ends) else rest.size])
+  }
+
+  ids
 }
 
 fn text_of_html(source: Str) -> Text {

@@ -54,7 +54,7 @@ test "HTML keeps its words, rows and cells" {
 
 test "logos and signatures are passed over" {
   expect lines_of(multipart([
-    "\nplain",
+    "Content-Type: text/html\n\n<img src=cid:logo>plain",
     "Content-Type: image/png\nContent-ID: <logo>\n\nPNG",
     "Content-Type: application/pgp-signature\n\nabc",
   ])) == ["plain"]
