@@ -123,3 +123,13 @@ test "a picture is passed over exactly when the HTML shows it" {
     expect texts(message) fails :unread_attachment("image/png")
   }
 }
+
+test "UTF-8 that's labeled Latin-1 keeps its spaces" {
+  expect lines_of(in_charset("iso-8859-1", "Record\u{a0}date")) == ["Record\u{a0}date"]
+}
+
+test "EBCDIC fails" {
+  expect texts(in_charset("ibm037", [
+    0x81, 0x40, 0xa2, 0x97, 0x93, 0x89, 0xa3,
+  ])) fails :damaged_mail(_)
+}
