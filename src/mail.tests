@@ -133,3 +133,21 @@ test "EBCDIC fails" {
     0x81, 0x40, 0xa2, 0x97, 0x93, 0x89, 0xa3,
   ])) fails :damaged_mail(_)
 }
+
+// Marks that join or part the words of a notice, with their bytes in Windows-1252.
+table Mark    | text: Str  | byte: u8 {
+  plain_space | " "        | 0x20
+  hard_space  | "\u{a0}"   | 0xa0
+  dash        | "\u{2013}" | 0x96
+  pound       | "£"        | 0xa3
+  half        | "½"        | 0xbd
+}
+
+test "Western text reads the same in either encoding, under any label" (marks: List<Mark>) {
+  text = "a b" + marks.map(mark => "{mark.text}c").join("")
+  single_bytes = concat(["a b", marks.flat_map(mark => [mark.byte, 'c'])])
+  for label in ["utf-8", "us-ascii", "iso-8859-1", "windows-1252", "unknown-8bit"] {
+    expect lines_of(in_charset(label, text)) == [text]
+    expect lines_of(in_charset(label, single_bytes)) == [text]
+  }
+}
