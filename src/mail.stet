@@ -74,18 +74,41 @@ fn add_texts(part: mime.Part, shown: Set<Text>, edit found: List<Passage>) {
   }
 }
 
-// Much real mail names the wrong charset or none, which only garbles the letters beyond ASCII. A
-// damaged transfer encoding can lose words, so that fails. So does a mix-up over UTF-16, which puts
-// NULs between the letters, or leaves none of the spaces.
+// Much real mail names the wrong charset or none, so that's mended where it can be. A damaged
+// transfer encoding can lose words, so that fails. So does a mix-up over UTF-16 or EBCDIC, which
+// puts NULs between the letters, or leaves none of the spaces.
 fn decoded_text(part: mime.Part) -> Text {
   body = part.decoded_body_strict() catch problem { fail Doubt.damaged_mail("{problem}") }
-  text = part.text_lossy()
-  if text.has('\0') or (body.has(' ') and not text.has(' ')) {
+  var text = part.text_lossy()
+  may_be_mislabeled = not body.is_ascii() and (body.utf8() is not none or text.contains("\u{fffd}"))
+  if may_be_mislabeled { text = western_text(body) }
+
+  lost_spaces = not text.has(' ') and (body.has(' ') or may_be_ebcdic(body))
+  if text.has('\0') or lost_spaces {
     fail Doubt.damaged_mail("its text isn't in the charset that it names")
   }
 
   text
 }
+
+// Reads UTF-8, and takes any byte that isn't part of it for Windows-1252.
+fn western_text(body: [u8]) -> Text {
+  var text = "", at = 0
+  while at < body.size {
+    if body.decode_char(at) is some((c, size)) {
+      text.push_char(c)
+      at += size
+    } else {
+      text.add(mime.decode_web_page_lossy(body[at..at + 1], "text/plain; charset=windows-1252"))
+      at += 1
+    }
+  }
+
+  text
+}
+
+// EBCDIC's space is ASCII's @, and its letters aren't UTF-8.
+fn may_be_ebcdic(body: [u8]) -> Bool { body.has('@') and body.utf8() is none }
 
 const signature_types: [Str] = [
   "application/pgp-signature",
