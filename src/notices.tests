@@ -628,3 +628,15 @@ test "a reverse split doesn't hide a stock dividend, or take its ratio" {
   expect outcome("Reverse split and 5% stock dividend", "The split takes effect on Monday.")
     == "it mentions both a dividend and a reverse split"
 }
+
+fn html_notice(subject: Str, page: Str) -> Text {
+  "Subject: {subject}\nContent-Type: text/html\n\n{page}"
+}
+
+test "a picture's alt text can name a reverse split" {
+  check(
+    html_notice("Stock split", `<img alt="Reverse split">`),
+    "reverse split,,,,,,",
+    Finder.new(),
+  )
+}
