@@ -640,3 +640,35 @@ test "a picture's alt text can name a reverse split" {
     Finder.new(),
   )
 }
+
+test "wherever a message has its words, they're searched or it goes to review" {
+  finder = Finder.new()
+  (words, expected) = each(
+    ("A reverse split.", "reverse split,,,,,,"),
+    ("Ex-date: 8 March 2027", "split,,,,,2027-03-08,"),
+  )
+  for page in [
+    `<p>Hi</p><img src="a.png" alt="#">`,
+    "Hi<!--[if mso]><p>#</p><![endif]-->",
+    "Hi<!--[if !mso]><!--><p>#</p><!--<![endif]-->",
+    "Hi<![CDATA[#]]>",
+    "<style>p</style><script>go()</script><!-- merger -->#",
+  ] {
+    check(html_notice("Stock split", page.replace("#", words)), expected, finder)
+  }
+
+  for body in ["#\n--merger\n\nHi\n--merger--\n", "--merger\n\nHi\n--merger--\n#\n"] {
+    header = "Subject: Stock split\nContent-Type: multipart/mixed; boundary=merger"
+    check("{header}\n\n{body.replace("#", words)}", expected, finder)
+  }
+
+  for page in [
+    "<style/>#",
+    "<style>#",
+    "<script src=a />#<script>go()</script>",
+    "<!-- old <p>#</p>",
+  ] {
+    reason = "the message is damaged: its HTML leaves a style, a script or a comment open"
+    check(html_notice("Stock split", page.replace("#", words)), reason, finder)
+  }
+}
