@@ -1,9 +1,8 @@
 // Decodes a mail message into the texts that have to be searched.
-import html
 import extra/mbox
 import extra/mime
-import html/appearance
 import ./doubts { Doubt }
+import ./html_text
 
 // What an analyst needs to find a message again.
 pub data Envelope { message_id: Text, sender: Text, subject: Text }
@@ -65,13 +64,25 @@ fn add_texts(part: mime.Part, shown: Set<Text>, edit found: List<Passage>) {
   content_type = part.headers.content_type()
   if part.is_multipart or not part.parts.is_empty() {
     for inner in part.parts { add_texts(inner, shown, edit found) }
+    for text in texts_outside_parts(part) { found.push(Passage { text }) }
   } else if content_type == "text/html" {
-    found.push(Passage { text: text_of_html(decoded_text(part)) })
+    for text in html_text.texts(decoded_text(part)) { found.push(Passage { text }) }
   } else if content_type == "text/plain" {
     found.push(Passage { text: decoded_text(part) })
   } else if not is_decoration(part, shown) {
     fail Doubt.unread_attachment(part.headers.file_name() else content_type)
   }
+}
+
+// Returns what a multipart has before its first boundary and after its last, such as a footer.
+fn texts_outside_parts(part: mime.Part) -> List<Text> {
+  if not part.is_multipart { return [] }
+  boundary = part.headers.param_lossy("content-type", "boundary") else ""
+  preamble_end = part.parts.first().map(first => first.start - part.body_start) else 0
+  epilogue_start = part.parts.last().map(last => last.end - part.body_start) else 0
+  [part.body[..preamble_end], part.body[epilogue_start..]]
+    .map(bytes => western_text(bytes).replace("--{boundary}", ""))
+    .filter(text => text.bytes.any(byte => byte.is_letter()))
 }
 
 // Much real mail names the wrong charset or none, so that's mended where it can be. A damaged
@@ -141,45 +152,4 @@ fn pictures_shown(part: mime.Part) -> Set<Text> {
   }
 
   ids
-}
-
-fn text_of_html(source: Str) -> Text {
-  var text = "", is_in_code = false, is_preformatted = false
-  for token in html.tokenizer(source) {
-    match token {
-      :start(tag) => {
-        is_in_code = tag.name is "script" | "style"
-        if tag.name == "pre" { is_preformatted = true }
-        text.add(break_before(tag.name))
-      }
-      :end(name) => {
-        is_in_code = false
-        if name == "pre" { is_preformatted = false }
-        text.add(break_after(name))
-      }
-      :text(words) if is_preformatted => text.add(words)
-      :text(words) if not is_in_code => text.add(words.replace("\n", " "))
-      :text(_) | :comment(_) => {}
-    }
-  }
-
-  text
-}
-
-fn break_before(element: Str) -> Str {
-  match element {
-    "br" | "tr" | "li" | "div" | "dt" => "\n"
-    "td" | "th" | "dd" => " | "
-    "sup" | "sub" => " "  // A footnote's number isn't part of the number before it.
-    else => if appearance.separates_words(element) { "\n\n" } else { "" }
-  }
-}
-
-fn break_after(element: Str) -> Str {
-  match element {
-    "tr" | "li" | "dt" | "dd" | "sup" | "sub" => " "
-    "td" | "th" => " | "
-    "div" => "\n"
-    else => if appearance.separates_words(element) { "\n\n" } else { "" }
-  }
 }

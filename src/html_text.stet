@@ -1,0 +1,76 @@
+// Turns the HTML of a mail into the texts that have to be searched.
+import html
+import html/appearance
+import ./doubts { Doubt }
+
+// Returns the page's text, and then any that only some mail programs show. Fails if broken markup
+// may hide part of it.
+pub fn texts(source: Str) -> List<Text> {
+  page = Page.of(source)
+  for_outlook = Page.of(page.outlook_source)
+  [page.text, page.asides, for_outlook.text, for_outlook.asides].filter(text => not text.is_blank())
+}
+
+// `asides` holds alt texts and CDATA, and `outlook_source` the HTML of conditional comments.
+type Page { text: Text = "", asides: Text = "", outlook_source: Text = "" }
+
+fn Page.of(source: Str) -> Page {
+  var page = Page {}, is_in_code = false, is_preformatted = false
+  for token in html.tokenizer(source) {
+    match token {
+      :start(tag) => {
+        is_in_code = tag.name is "script" | "style"
+        if is_in_code and tag.is_self_closing { fail left_open() }
+        if tag.name == "pre" { is_preformatted = true }
+        if tag.get("alt") is some(alt) { page.asides.add("{alt}\n\n") }
+        page.text.add(break_before(tag.name))
+      }
+      :end(name) => {
+        is_in_code = false
+        if name == "pre" { is_preformatted = false }
+        page.text.add(break_after(name))
+      }
+      :text(_) if is_in_code => {}
+      :text(words) if is_preformatted => page.text.add(words)
+      :text(words) => page.text.add(words.replace("\n", " "))
+      :comment(comment) => page.add_comment(comment)
+    }
+  }
+
+  if is_in_code or ends_in_comment(source) { fail left_open() }
+  page
+}
+
+fn Page.add_comment(edit self, comment: Str) {
+  if comment.strip_prefix("[CDATA[") is some(words) {
+    @asides.add("{words}\n\n")
+  } else if comment.starts_with("[if ") and comment.cut('>') is (_, some(source)) {
+    @outlook_source.add("{source}<p>")
+  }
+}
+
+fn ends_in_comment(source: Str) -> Bool {
+  source.split_text("-->").last() is some(end) and end.contains("<!--")
+}
+
+fn left_open() -> Doubt {
+  :damaged_mail("its HTML leaves a style, a script or a comment open")
+}
+
+fn break_before(element: Str) -> Str {
+  match element {
+    "br" | "tr" | "li" | "div" | "dt" => "\n"
+    "td" | "th" | "dd" => " | "
+    "sup" | "sub" => " "  // A footnote's number isn't part of the number before it.
+    else => if appearance.separates_words(element) { "\n\n" } else { "" }
+  }
+}
+
+fn break_after(element: Str) -> Str {
+  match element {
+    "tr" | "li" | "dt" | "dd" | "sup" | "sub" => " "
+    "td" | "th" => " | "
+    "div" => "\n"
+    else => if appearance.separates_words(element) { "\n\n" } else { "" }
+  }
+}
