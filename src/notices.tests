@@ -672,3 +672,9 @@ test "wherever a message has its words, they're searched or it goes to review" {
     check(html_notice("Stock split", page.replace("#", words)), reason, finder)
   }
 }
+
+const struck_out = "some of its text is struck out"
+
+test "a struck-out digit doesn't join its replacement" {
+  check(html_notice("Notice", "A <del>2</del><ins>3</ins>-for-1 split"), struck_out, Finder.new())
+}
