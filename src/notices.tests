@@ -678,3 +678,20 @@ const struck_out = "some of its text is struck out"
 test "a struck-out digit doesn't join its replacement" {
   check(html_notice("Notice", "A <del>2</del><ins>3</ins>-for-1 split"), struck_out, Finder.new())
 }
+
+test "a date reaches the row in any style but a struck-out one" {
+  (markup, is_struck) = each(
+    ("<s>#</s>", true),
+    ("<STRIKE>#</STRIKE>", true),
+    ("<del>#</del>", true),
+    (`<span style="color: red; text-decoration: line-through">#</span>`, true),
+    (`<style>.old { text-decoration: line-through }</style><span class="old">#</span>`, true),
+    (`<style>.old { text-decoration: line-through }</style><span class="new">#</span>`, false),
+    (`<span style="text-decoration: underline">#</span>`, false),
+    ("<ins>#</ins>", false),
+    ("<strong>#</strong>", false),
+  )
+  page = "Record date: " + markup.replace("#", "March 5, 2027")
+  expected = if is_struck { struck_out } else { "dividend,,,,2027-03-05,," }
+  check(html_notice("Dividend", page), expected, Finder.new())
+}
