@@ -7,6 +7,7 @@ pub type Doubt =
   | damaged_mail(Text)
   | cut_in_two
   | unread_attachment(Text)
+  | struck_out
   | no_event
   | several_events(Event, Event)
   | called_off
@@ -32,6 +33,7 @@ pub fn Doubt.explanation(self) -> Text {
     :damaged_mail(problem) => "the message is damaged: {problem}"
     :cut_in_two => "the message is damaged: a line that begins with 'From ' may have cut it in two"
     :unread_attachment(name) => "the attachment {name} couldn't be searched"
+    :struck_out => "some of its text is struck out"
     :no_event => "no event phrase was found"
     :several_events(first, second) => "it mentions both a {first.title} and a {second.title}"
     :called_off => "the event may have been called off or postponed"

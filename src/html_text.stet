@@ -4,7 +4,7 @@ import html/appearance
 import ./doubts { Doubt }
 
 // Returns the page's text, and then any that only some mail programs show. Fails if broken markup
-// may hide part of it.
+// may hide part of it, or if any is struck out.
 pub fn texts(source: Str) -> List<Text> {
   page = Page.of(source)
   for_outlook = Page.of(page.outlook_source)
@@ -15,10 +15,12 @@ pub fn texts(source: Str) -> List<Text> {
 type Page { text: Text = "", asides: Text = "", outlook_source: Text = "" }
 
 fn Page.of(source: Str) -> Page {
-  var page = Page {}, is_in_code = false, is_preformatted = false
+  var page = Page {}, styles = appearance.StyleSheet.new()
+  var is_in_code = false, is_preformatted = false
   for token in html.tokenizer(source) {
     match token {
       :start(tag) => {
+        if is_struck(tag, styles) { fail Doubt.struck_out }
         is_in_code = tag.name is "script" | "style"
         if is_in_code and tag.is_self_closing { fail left_open() }
         if tag.name == "pre" { is_preformatted = true }
@@ -30,7 +32,7 @@ fn Page.of(source: Str) -> Page {
         if name == "pre" { is_preformatted = false }
         page.text.add(break_after(name))
       }
-      :text(_) if is_in_code => {}
+      :text(code) if is_in_code => styles.add(code)
       :text(words) if is_preformatted => page.text.add(words)
       :text(words) => page.text.add(words.replace("\n", " "))
       :comment(comment) => page.add_comment(comment)
@@ -39,6 +41,12 @@ fn Page.of(source: Str) -> Page {
 
   if is_in_code or ends_in_comment(source) { fail left_open() }
   page
+}
+
+fn is_struck(tag: html.Tag, styles: appearance.StyleSheet) -> Bool {
+  from_sheet = styles.style_for(tag.name, tag.get("class") else "")
+  tag.name is "s" | "strike" | "del"
+    or appearance.read_style(tag.get("style") else "", none, from_sheet).is_struck
 }
 
 fn Page.add_comment(edit self, comment: Str) {
