@@ -695,3 +695,9 @@ test "a date reaches the row in any style but a struck-out one" {
   expected = if is_struck { struck_out } else { "dividend,,,,2027-03-05,," }
   check(html_notice("Dividend", page), expected, Finder.new())
 }
+
+const may_be_reverse = "it mentions a split that may be a reverse split"
+
+test "consolidating shares isn't a plain split" {
+  expect outcome("10:1 stock split", "Acme is consolidating its shares.") == may_be_reverse
+}
