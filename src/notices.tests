@@ -701,3 +701,41 @@ const may_be_reverse = "it mentions a split that may be a reverse split"
 test "consolidating shares isn't a plain split" {
   expect outcome("10:1 stock split", "Acme is consolidating its shares.") == may_be_reverse
 }
+
+test "no form of a verb for gathering shares leaves a plain split" {
+  finder = Finder.new()
+  (base, present, past, gerund) = each(
+    ("consolidate", "consolidates", "consolidated", "consolidating"),
+    ("combine", "combines", "combined", "combining"),
+    ("regroup", "regroups", "regrouped", "regrouping"),
+    ("merge", "merges", "merged", "merging"),
+  )
+  for shares in ["shares", "its stock", "the outstanding ordinary shares", "every ten units"] {
+    for body in [
+      "Acme would {base} {shares}.",
+      "Acme {present} {shares}.",
+      "Acme has {past} {shares}.",
+      "Acme is {gerund} {shares}.",
+      "{shares} of Acme are being {past} on Monday.",
+    ] {
+      found = outcome_of("Subject: 10:1 stock split\n\n{body}", finder)
+      expect found == may_be_reverse or found == "reverse split,1,10,,,,"
+    }
+  }
+}
+
+test "no short or broken name for a reverse split leaves a plain split" {
+  name = each("R-S", "R.S. split", "RS split", "rev. 10:1 split", "reversal split", "revers split")
+  expect outcome("10:1 stock split", "Event: {name}") == may_be_reverse
+}
+
+test "look-alikes of those words leave a split its row" {
+  body = each(
+    "Our consolidated earnings per share will be restated.",
+    "The combined value of your shares stays the same.",
+    "Acme is consolidating two offices. Its shares keep their symbol.",
+    "See Rev. Rul. 2004-78, or form I-R-S 8937.",
+    "The face value of Rs 10 is split.",
+  )
+  expect outcome("10:1 stock split", body) == "split,10,1,,,,"
+}
