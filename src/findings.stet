@@ -9,6 +9,7 @@ import ./numbers
 import ./payout
 import ./phrases { Finder }
 import ./ratio_wording { RatioMention }
+import ./reverse_hints
 import ./roles { Mention }
 import ./tokens
 
@@ -40,6 +41,11 @@ pub spec fn ratios_in(passage: Passage, finder: Finder, order: DateOrder?) -> [R
   ratio_wording.mentions(all, finder.find_all(all), written_numbers)
 }
 
+spec fn hints_at_reverse_in(passage: Passage) -> Bool {
+  folded = tokens.fold(passage.text)
+  classify.hints_at_reverse(folded) or reverse_hints.has_any(tokens.tokenize(folded))
+}
+
 spec fn mentions_cash_in(passage: Passage) -> Bool {
   payout.mentions_cash(tokens.tokenize(tokens.fold(passage.text)))
 }
@@ -57,8 +63,7 @@ pub spec fn Findings.includes(self, passage: Passage, finder: Finder, order: Dat
 
 // Each text is searched on its own, so nothing is pieced together from a subject and a body.
 pub fn Findings.of(texts: [Passage], finder: Finder, order: DateOrder?) -> Findings {
-  claim result.hints_at_reverse
-    == texts.any(passage => classify.hints_at_reverse(tokens.fold(passage.text)))
+  claim result.hints_at_reverse == texts.any(passage => hints_at_reverse_in(passage))
 
   // All that's found in any passage is kept, in order, and nothing is added.
   claim result.dates == texts.flat_map(passage => dates_in(passage, finder, order))
@@ -72,9 +77,11 @@ pub fn Findings.of(texts: [Passage], finder: Finder, order: DateOrder?) -> Findi
   var findings = Findings {}
   for passage in texts {
     folded = tokens.fold(passage.text)
-    if classify.hints_at_reverse(folded) { findings.hints_at_reverse = true }
-
     all = tokens.tokenize(folded)
+    if classify.hints_at_reverse(folded) or reverse_hints.has_any(all) {
+      findings.hints_at_reverse = true
+    }
+
     found = finder.find_all(all)
     findings.meanings.append(found.map(phrase => phrase.meaning))
     if cancellations.calls_off(all, found, passage.is_subject) {

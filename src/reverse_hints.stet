@@ -1,0 +1,55 @@
+// Finds wordings that may mean a reverse split, but are too loose for the catalog.
+import ./tokens { Token, has_at, is_joined_at }
+
+pub fn has_any(tokens: [Token]) -> Bool {
+  for at, token in tokens {
+    is_hint = match token.text {
+      "consolidate" | "consolidates" | "consolidating" | "combine" | "combines" | "combining"
+        | "regroup" | "regroups" | "regrouping" | "merge" | "merges" | "merging" =>
+          names_shares(words_after(tokens, at))
+      "consolidated" | "combined" | "regrouped" | "merged" => gathered_shares(tokens, at)
+      "rev" | "rvs" | "revers" | "reversal" | "reversing" =>
+        words_after(tokens, at).any(word => word.text == "split")
+      "rs" => has_at(tokens, at + 1, ["split", "stock"])
+      "r" => is_r_s(tokens, at)
+      else => false
+    }
+
+    if is_hint { return true }
+  }
+
+  false
+}
+
+// A verb and its shares are never further apart than this many tokens.
+const reach = 8
+
+fn words_after(tokens: [Token], at: Int) -> [Token] {
+  near = tokens[at + 1..].first_items(reach)
+  near[..near.find_where(token => token.kind is :stop) else near.size]
+}
+
+fn words_before(tokens: [Token], at: Int) -> [Token] {
+  near = tokens[..at].last_items(reach)
+  near[near.find_last_where(token => token.kind is :stop) else 0..]
+}
+
+fn names_shares(words: [Token]) -> Bool {
+  words.any(word => word.is_one_of(["share", "shares", "stock", "units", "adss", "adrs"]))
+}
+
+// "shares are combined" or "combined its shares", but not "the combined value of your shares"
+fn gathered_shares(tokens: [Token], at: Int) -> Bool {
+  is_verb = has_at(tokens, at - 1, [
+    "is", "are", "was", "were", "be", "been", "being", "has", "have",
+  ]) or has_at(tokens, at + 1, ["its", "the", "their", "our", "all", "every", "into", "shares"])
+  is_verb and (names_shares(words_before(tokens, at)) or names_shares(words_after(tokens, at)))
+}
+
+// "R-S" or "R.S. split", but not the end of "I-R-S"
+fn is_r_s(tokens: [Token], at: Int) -> Bool {
+  is_inside_name = has_at(tokens, at - 1, ["-", "."]) and is_joined_at(tokens, at)
+  is_named = has_at(tokens, at + 1, ["-"])
+    or (has_at(tokens, at + 1, ["."]) and words_after(tokens, at).any(word => word.text == "split"))
+  is_named and has_at(tokens, at + 2, ["s"]) and not is_inside_name
+}
