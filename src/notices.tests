@@ -739,3 +739,15 @@ test "look-alikes of those words leave a split its row" {
   )
   expect outcome("10:1 stock split", body) == "split,10,1,,,,"
 }
+
+fn runs_on(date: Str) -> Text {
+  "the record date '{date}' is followed by digits that may change it"
+}
+
+test "a date with two years goes to review" {
+  expect outcome("Dividend", "Record date: March 5, 2027/2028") == runs_on("march 5, 2027")
+}
+
+test "a time isn't taken for a year" {
+  expect outcome("Dividend", "Record date: 5 March 1700 GMT") == runs_on("5 march")
+}
