@@ -109,7 +109,7 @@ pub fn find_number(tokens: [Token]) -> Int? {
 const meridiems: [Str] = ["a", "p", "am", "pm"]
 
 // Whether `tokens[at]` is the hour or the minutes of a time of day.
-fn is_clock_part(tokens: [Token], at: Int) -> Bool {
+pub fn is_clock_part(tokens: [Token], at: Int) -> Bool {
   tokens[at].kind is :digits
     and tokens[at].text.size <= 2
     and (has_at(tokens, at + 1, meridiems)

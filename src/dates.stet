@@ -1,5 +1,6 @@
 // Finds the dates that are written in a text.
 import time { Date }
+import ./between
 import ./tokens { Token, has_at, is_joined_at }
 
 // How to read a date such as 03/04/2027.
@@ -9,6 +10,7 @@ pub type WrittenDate =
   | exact(Date)
   | no_year(month: Int, day: Int)
   | ambiguous
+  | runs_on     // such as "March 5, 2027/2028"
   | unreadable  // digits where a date should be
   | impossible  // such as February 30
 
@@ -43,7 +45,7 @@ pub fn find_all(tokens: [Token], order: DateOrder?) -> List<FoundDate> {
   var found = List<FoundDate>(), at = 0
   while at < tokens.size {
     if date_at(tokens, at, order) is some(date) {
-      found.push(date)
+      found.push(if runs_on(tokens, date) { FoundDate { ..date, date: :runs_on } } else { date })
       at = date.end
     } else {
       at += 1
@@ -51,6 +53,27 @@ pub fn find_all(tokens: [Token], order: DateOrder?) -> List<FoundDate> {
   }
 
   found
+}
+
+// Whether digits follow a date that may be another day or year for it.
+fn runs_on(tokens: [Token], found: FoundDate) -> Bool {
+  var at = found.end
+  if found.date is :no_year(_, _) {
+    at = skip(tokens, skip(tokens, at, [",", "-", "/", "or", "and", "&", "to"]), ["'"])
+  } else if has_at(tokens, at, ["or"])
+      or (has_at(tokens, at, ["-", "/"]) and is_joined_at(tokens, at + 1)) {
+    at += 1
+  } else {
+    return false
+  }
+
+  next = tokens.get(at) else return false
+  is_amount = has_at(tokens, skip(tokens, at + 1, ["-"]), ["for", "%"])
+  next.kind is :digits
+    and not next.starts_line()
+    and not is_amount
+    and not between.is_clock_part(tokens, at)
+    and date_at(tokens, at, none) is none
 }
 
 fn date_at(tokens: [Token], at: Int, order: DateOrder?) -> FoundDate? {
@@ -92,13 +115,13 @@ fn day_then_month(tokens: [Token], start: Int) -> FoundDate? {
 
 // Completes a date whose month and day end at `end`.
 fn with_year(tokens: [Token], start: Int, end: Int, month: Int, day: Int) -> FoundDate {
-  at = skip(tokens, skip(tokens, end, separators), [","])
+  at = skip(tokens, skip(tokens, end, separators), [",", "of"])
   is_one_word = is_joined_at(tokens, end)
     and is_joined_at(tokens, at)
     and is_joined_at(tokens, end - 1)
     and not has_at(tokens, end - 1, ordinal_endings)
   short_year = if is_one_word { short_year_at(tokens, at) } else { none }
-  year = number_at(tokens, at, 4, 4)
+  year = full_year_at(tokens, at)
     else short_year
     else return FoundDate { start, end, date: :no_year(month, day) }
 
@@ -172,6 +195,16 @@ fn number_at(tokens: [Token], at: Int, min_digits: Int, max_digits: Int) -> Int?
   } else {
     none
   }
+}
+
+// The digits of "1700 GMT", "2000 hrs" and "1000 shares" aren't years.
+fn full_year_at(tokens: [Token], at: Int) -> Int? {
+  year = try number_at(tokens, at, 4, 4)
+  has_unit = tokens.get(at + 1) is some(next) and next.kind is :word and not next.starts_line()
+  is_something_else = tokens[at].gap is :paragraph
+    or has_at(tokens, at + 1, ["hrs", "hours"])
+    or (has_unit and not 2000 <= year <= 2099)
+  if is_something_else { none } else { year }
 }
 
 fn short_year_at(tokens: [Token], at: Int) -> Int? {

@@ -7,6 +7,7 @@ fn dates_in(text: Str, order: DateOrder? = none) -> Text {
       :exact(date) => "{date}"
       :no_year(month, day) => "{month}/{day}"
       :ambiguous => "ambiguous"
+      :runs_on => "runs on"
       :unreadable => "unreadable"
       :impossible => "impossible"
     })
@@ -49,7 +50,7 @@ test "the order of day and month is never guessed" {
 
 test "a year is never guessed" {
   expect dates_in("March 5 and 6 April. 2027 was good") == "3/5 4/6"
-  expect dates_in(each("March 5-26, 2027", "March 5th,26 holders")) == "3/5"
+  expect dates_in(each("March 5-26, 2027", "March 5th,26 holders")) == "runs on"
 }
 
 test "other numbers aren't dates" {

@@ -24,6 +24,7 @@ pub table DateFlaw | complaint: Str {
   role_unclear     | "may be for something else"
   no_year          | "has no year"
   ambiguous        | "can be read in more than one order"
+  runs_on          | "is followed by digits that may change it"
   unreadable       | "can't be read"
   impossible       | "isn't a real date"
 }

@@ -758,10 +758,7 @@ test "what follows a date sends it to review exactly when it may change the date
   full: List<Text> = ["march 5, 2027", "5 march 2027", "2027-03-05", "05-mar-27"]
   short: List<Text> = ["march 5", "5th march"]
   for date in full + short {
-    for tail in ["/2028", "-2028", "/8", " or 8", " or 3/8"] {
-      found = outcome_of(stated + date + tail, finder)
-      expect found == runs_on(date) or found.starts_with("two record dates: ")
-    }
+    for tail in [" or 8", " or 3/8", "/8"] { check(stated + date + tail, runs_on(date), finder) }
 
     for tail in [
       "", ".", " at 17:00", ", 5:00 p.m.", " or March 5", "\n\n1000 shares", " (note 2)",
@@ -770,12 +767,19 @@ test "what follows a date sends it to review exactly when it may change the date
     }
   }
 
+  for date in full {
+    for tail in ["/2028", "-2028"] { check(stated + date + tail, runs_on(date), finder) }
+  }
+
   for date in short {
     for tail in [", 28", " '28", ", 20277", " or 8, 2027", " and 8", " 2000 hrs", ", 1000 shares"] {
       check(stated + date + tail, runs_on(date), finder)
     }
 
-    check("{stated}{date} of 2028", "two record dates: 2027-03-05 and 2028-03-05", finder)
+    for tail in ["/2028", "-2028", " of 2028"] {
+      check(stated + date + tail, "two record dates: 2027-03-05 and 2028-03-05", finder)
+    }
+
     check("{stated}{date}, 5% stock dividend", "dividend,1,20,,2027-03-05,,", finder)
   }
 }

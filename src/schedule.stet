@@ -160,7 +160,7 @@ fn agrees(written: WrittenDate, stated: Date?) -> Bool {
   match written {
     :exact(other) => other == date
     :no_year(month, day) => month == date.month and day == date.day
-    :ambiguous | :unreadable | :impossible => false
+    :ambiguous | :runs_on | :unreadable | :impossible => false
   }
 }
 
@@ -172,6 +172,7 @@ fn doubt(mention: Mention, stated: Date?) -> Doubt {
     :exact(_) => :unclear_date(role, spelling, :role_unclear)
     :no_year(_, _) => :unclear_date(role, spelling, :no_year)
     :ambiguous => :unclear_date(role, spelling, :ambiguous)
+    :runs_on => :unclear_date(role, spelling, :runs_on)
     :unreadable => :unclear_date(role, spelling, :unreadable)
     :impossible => :unclear_date(role, spelling, :impossible)
   }

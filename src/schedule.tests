@@ -29,7 +29,7 @@ test "a date that's uncertain or has no year needs another to confirm it" {
 }
 
 test "a date that can't be read goes to review, even beside one that can" {
-  written = each(WrittenDate.ambiguous, :unreadable, :impossible)
+  written = each(WrittenDate.ambiguous, :runs_on, :unreadable, :impossible)
   expect Schedule.of([on(:ex, 5), certain(:ex, written)]) fails :unclear_date(:ex, _, _)
 }
 
