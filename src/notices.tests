@@ -783,3 +783,10 @@ test "what follows a date sends it to review exactly when it may change the date
     check("{stated}{date}, 5% stock dividend", "dividend,1,20,,2027-03-05,,", finder)
   }
 }
+
+test "a correction in the next sentence goes to review" {
+  expect outcome(
+    "Dividend",
+    "The record date of March 5, 2027 was wrong. It should be March 8, 2027.",
+  ) == "two record dates: 2027-03-05 and 2027-03-08"
+}
