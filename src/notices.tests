@@ -790,3 +790,41 @@ test "a correction in the next sentence goes to review" {
     "The record date of March 5, 2027 was wrong. It should be March 8, 2027.",
   ) == "two record dates: 2027-03-05 and 2027-03-08"
 }
+
+test "no correction is overlooked, for any role and however its date is written" {
+  finder = Finder.new()
+  role = each(Role.all)
+  stated = "Subject: Dividend\n\nThe {role.name} date is March 5, 2027.\n\n"
+  for correction in [
+    "That was wrong. It should be #.",
+    "It should have read #.",
+    "It is now #.",
+    "It will be # instead.",
+    "The new date is #.",
+    "Correct date: #",
+    "This has been changed to #.",
+    "The {role.name} date has been changed to #.",
+    "The {role.name} date is changed to the following date: #",
+    "Revised {role.name} date - #",
+    "The {role.name} date (revised): #",
+  ] {
+    expected = "two {role.name} dates: 2027-03-05 and 2027-03-08"
+    check(stated + correction.replace("#", "March 8, 2027"), expected, finder)
+    for date in ["3/8", "8th"] {
+      written = if date == "8th" { "the 8th" } else { date }
+      expected_reason = "the {role.name} date '{date}' can't be read"
+      check(stated + correction.replace("#", written), expected_reason, finder)
+    }
+  }
+}
+
+test "digits that correct nothing leave the row alone" {
+  text = each(
+    "On the record date, 1/2 of the holders were abroad.",
+    "The record date is the 5th business day of the month.",
+    "Our line is open 24/7.",
+    "Results should be out by March 8, 2027.",
+    "The vote is changed to 2/3 of the shares.",
+  )
+  expect outcome("Cash dividend", "{both_dates}\n\n{text}") == "dividend,,,,2027-03-05,,2027-03-19"
+}
