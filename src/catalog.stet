@@ -233,5 +233,5 @@ const other_labels = """
 // These have no role of their own, so their date may be a second one for the role before them.
 const restated_dates = """
   new date, revised date, amended date, corrected date, correct date, updated date, original date,
-  previous date, old date, later date, earlier date
+  previous date, old date, later date, earlier date, following date
   """

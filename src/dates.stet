@@ -175,6 +175,21 @@ fn former_date(tokens: [Token], start: Int) -> FoundDate? {
   if is_date { FoundDate { start, end: start + 3, date: :unreadable } } else { none }
 }
 
+// Returns the end of "3/8" or "8th". Before a word, those are a fraction or a place in a series.
+pub fn shortened_date_end(tokens: [Token], start: Int) -> Int? {
+  _ = try number_at(tokens, start, 1, 2)
+  end = if has_at(tokens, start + 1, ordinal_endings) {
+    start + 2
+  } else if has_at(tokens, start + 1, ["/"]) and number_at(tokens, start + 2, 1, 2) is not none {
+    start + 3
+  } else {
+    return none
+  }
+
+  next = tokens.get(end) else return end
+  if next.is_punctuation() or next.starts_line() or next.text == "instead" { end } else { none }
+}
+
 // Whether three parts begin at `start`, with the same separator between them and no spaces.
 fn has_three_parts(tokens: [Token], start: Int) -> Bool {
   start + 5 <= tokens.size

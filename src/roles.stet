@@ -307,6 +307,19 @@ const changing_verbs: [Str] = [
   "changed", "moved", "revised", "amended", "corrected", "rescheduled", "deferred", "delayed",
 ]
 
+// Whether a date between these words corrects an earlier one. A "date" that isn't a label is part
+// of a phrase such as "new date".
+fn is_correction(before: [Token], after: [Token]) -> Bool {
+  near = before.last_items(5)
+  clause = near[near.find_last_where(token => token.kind is :stop) else 0..]
+  last = clause.size - if has_at(clause, clause.size - 1, ["the", "on"]) { 2 } else { 1 }
+  near.last_items(4).any(token => token.is_one_of(changing_verbs))
+    or clause.any(token => token.text == "date")
+    or has_at(clause, last, ["now", "read"])
+    or (has_at(clause, last - 1, ["should"]) and has_at(clause, last, ["be"]))
+    or has_at(after, 0, ["instead"])
+}
+
 // "It has been changed to March 8" may refer to the label in an earlier sentence.
 fn Linker.mention_changed_dates(edit self) {
   var latest = Roles {}
@@ -314,8 +327,35 @@ fn Linker.mention_changed_dates(edit self) {
     if not @is_date(at) {
       if not @roles(at).is_empty() { latest = @roles(at) }
     } else if @anchors[at].link is :unlinked {
-      is_change = @before(at).tokens.last_items(4).any(token => token.is_one_of(changing_verbs))
+      is_change = is_correction(@before(at).tokens, @before(at + 1).tokens)
       if is_change and @before(at).ends_sentence() { @mention_each(latest, at, is_certain: false) }
+    }
+
+    if @shortened_date_after(at) is some(spelling) { @mention_unreadable(latest, spelling) }
+  }
+}
+
+// Finds a date such as "3/8" or "the 8th" that's a correction, or ends the clause of a label that
+// has no date.
+fn Linker.shortened_date_after(self, anchor: Int) -> Text? {
+  text = @before(anchor + 1).tokens
+  var is_awaited = @is_noun(anchor)
+    and not @roles(anchor).is_empty()
+    and @anchors[anchor].link is :unlinked
+    and @unreadable_date(anchor) is none
+  for at, token in text {
+    if token.starts_line() or token.kind is :stop or token.text == "," { is_awaited = false }
+    end = dates.shortened_date_end(text, at) else continue
+    if is_awaited or is_correction(text[..at], text[end..]) { return tokens.spell(text[at..end]) }
+  }
+
+  none
+}
+
+fn Linker.mention_unreadable(edit self, roles: Roles, spelling: Str) {
+  for role in Role.all {
+    if roles.has(role) {
+      @mentions.push(Mention { role, date: :unreadable, spelling, is_certain: true })
     }
   }
 }
@@ -325,10 +365,7 @@ fn Linker.mention_unreadable_dates(edit self) {
   for at in 0..@anchors.size {
     if @roles(at).is_empty() or @anchors[at].link is not :unlinked { continue }
 
-    spelling = @unreadable_date(at) else continue
-    for role in Role.all.filter(role => @roles(at).has(role)) {
-      @mentions.push(Mention { role, date: :unreadable, spelling, is_certain: true })
-    }
+    if @unreadable_date(at) is some(spelling) { @mention_unreadable(@roles(at), spelling) }
   }
 }
 
