@@ -828,3 +828,8 @@ test "digits that correct nothing leave the row alone" {
   )
   expect outcome("Cash dividend", "{both_dates}\n\n{text}") == "dividend,,,,2027-03-05,,2027-03-19"
 }
+
+test "a date that the notice denies doesn't reach the row" {
+  expect outcome("Dividend", "It will not be paid on March 19, 2027.")
+    == "the payment date 'march 19, 2027' may be for something else"
+}
