@@ -833,3 +833,44 @@ test "a date that the notice denies doesn't reach the row" {
   expect outcome("Dividend", "It will not be paid on March 19, 2027.")
     == "the payment date 'march 19, 2027' may be for something else"
 }
+
+test "the words before a label can put its date in doubt" {
+  finder = Finder.new()
+  role = each(Role.all)
+  doubt = "the {role.name} date 'march 5, 2027' may be for something else"
+  for wording in [
+    "Previous # date: @",
+    "The original # date was @.",
+    "Last year's # date was @.",
+    "Old # date: @",
+    "Mailing | # date\n@ | TBD",
+    "| Mailing | | # date |\n| @ | | TBD |",
+  ] {
+    body = wording.replace("#", role.name).replace("@", "March 5, 2027")
+    check("Subject: Dividend\n\n{body}", doubt, finder)
+  }
+
+  cells = Role.all.map(column => if column == role { "2027-03-05" } else { "" }).join(",")
+  for wording in [
+    "Ratio: as previous\n# date: @",
+    "It's the same as last year. The # date is @.",
+    "New # date: @",
+    "| Acme | | # date | | @ |",
+    "| Acme |\n| # date |\n| @ |",
+  ] {
+    body = wording.replace("#", role.name).replace("@", "March 5, 2027")
+    check("Subject: Dividend\n\n{body}", "dividend,,,{cells}", finder)
+  }
+}
+
+test "a denied or past payment isn't this one's" {
+  lead = each(
+    "It won't be paid on",
+    "It is not payable on",
+    "It is no longer payable on",
+    "Last year's dividend was paid on",
+    "The previous dividend was paid on",
+  )
+  expect outcome("Dividend", "{lead} March 19, 2027.")
+    == "the payment date 'march 19, 2027' may be for something else"
+}
