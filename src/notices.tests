@@ -855,6 +855,7 @@ test "the words before a label can put its date in doubt" {
     "Ratio: as previous\n# date: @",
     "It's the same as last year. The # date is @.",
     "New # date: @",
+    "AT&T # date: @",
     "| Acme | | # date | | @ |",
     "| Acme |\n| # date |\n| @ |",
   ] {
@@ -866,7 +867,7 @@ test "the words before a label can put its date in doubt" {
 test "a denied or past payment isn't this one's" {
   lead = each(
     "It won't be paid on",
-    "It is not payable on",
+    "It is not\npayable on",
     "It is no longer payable on",
     "Last year's dividend was paid on",
     "The previous dividend was paid on",

@@ -200,6 +200,7 @@ fn Linker.link_list(edit self, first: Int) -> Int {
   var end = first + 1
   while @is_noun(end - 1) and @is_noun(end) and @before(end).is_list_separator() { end += 1 }
   if not @is_date(end) or not @leads_to_date(end - 1) { return end }
+  if @is_disowned(first) or @follows_other_heading(first, end) { return end }
 
   var date_count = 1
   while @is_date(end + date_count) and @before(end + date_count).is_list_separator() {
@@ -213,6 +214,32 @@ fn Linker.link_list(edit self, first: Int) -> Int {
   }
 
   end
+}
+
+const earlier_words: [Str] = ["previous", "prior", "original", "former", "old", "last"]
+
+// "will not be paid on", "previous record date" or "last year's dividend was paid on"
+fn Linker.is_disowned(self, label: Int) -> Bool {
+  start = @anchors[label].start
+  if @is_noun(label) and @tokens[start].starts_line() { return false }
+
+  var at = start - 1
+  is_contraction = has_at(@tokens, at, ["t"]) and has_at(@tokens, at - 1, ["'"])
+  if is_contraction or has_at(@tokens, at, ["not", "longer"]) { return true }
+
+  if has_at(@tokens, at, ["dividend"]) { at -= 1 }
+  if has_at(@tokens, at, ["s"]) and has_at(@tokens, at - 2, ["year", "quarter"]) { at -= 3 }
+  has_at(@tokens, at, earlier_words)
+}
+
+// Under "Mailing | Record date", the first cell isn't the record date.
+fn Linker.follows_other_heading(self, label: Int, date: Int) -> Bool {
+  start = @anchors[label].start
+  if not has_at(@tokens, start - 1, ["|"]) or not @before(date).has_line_break { return false }
+
+  var at = start
+  while not @tokens[at].starts_line() and @tokens[at - 1].kind is :mark { at -= 1 }
+  not @tokens[at].starts_line()
 }
 
 fn Linker.leads_to_date(self, label: Int) -> Bool {
