@@ -875,3 +875,10 @@ test "a denied or past payment isn't this one's" {
   expect outcome("Dividend", "{lead} March 19, 2027.")
     == "the payment date 'march 19, 2027' may be for something else"
 }
+
+test "a split that's paid as a dividend of three shares for each is 4-for-1" {
+  expect outcome(
+    "Stock split",
+    "It takes the form of a stock dividend of three shares for each share.",
+  ) == "split,4,1,,,,"
+}
