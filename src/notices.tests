@@ -882,3 +882,25 @@ test "a split that's paid as a dividend of three shares for each is 4-for-1" {
     "It takes the form of a stock dividend of three shares for each share.",
   ) == "split,4,1,,,,"
 }
+
+test "shares that come on top of a holding add to it in a split, and only there" (
+  added: Count,
+  held: Count,
+) {
+  finder = Finder.new()
+  divisor = added.gcd(held)
+  for body in [
+    "Holders get {added} additional shares for every {held} shares.",
+    "Holders get an additional {added} shares for every {held} shares.",
+    "Holders get {added} further shares for every {held} shares.",
+    "Holders get a further {added} shares for every {held} held.",
+    "For every {held} shares, holders will receive an extra {added} shares.",
+    "Holders get {added} shares for every {held} shares, in addition to those held.",
+    "It's a stock dividend of {added} shares for every {held} shares.",
+    "It takes the form of a dividend of {added} shares for every {held} shares.",
+  ] {
+    split = "split,{(added + held) / divisor},{held / divisor},,,,"
+    check("Subject: Stock split\n\n{body}", split, finder)
+    check("Subject: Spin-off\n\n{body}", "spinoff,{added / divisor},{held / divisor},,,,", finder)
+  }
+}
