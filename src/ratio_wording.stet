@@ -241,6 +241,8 @@ const other_nouns: [Str] = [
   "cash", "per", "for", "each", "every", "%",
 ]
 
+const additional_words: [Str] = ["additional", "extra", "further", "bonus", "more"]
+
 // A count of shares, such as "three additional common shares", that ends at `end`.
 type Shares {
   count: Fraction?,
@@ -265,7 +267,7 @@ fn Wording.shares(self, count: Fraction?, start: Int) -> Shares? {
       return none
     }
 
-    if token.is_one_of(["additional", "extra", "bonus", "more"]) { is_additional = true }
+    if token.is_one_of(additional_words) { is_additional = true }
   }
 
   none
@@ -319,8 +321,25 @@ fn Wording.exchange(
     return @mention(held.count, new.count, :new_for_old, start, end, topic)
   }
 
-  form: Form = if new.is_additional { :additional } else { :new_for_old }
+  is_additional = new.is_additional
+    or @has(new_at - 1, ["additional", "extra", "further"])
+    or @is_dividend_of(new_at)
+    or @is_in_addition(end)
+  form: Form = if is_additional { :additional } else { :new_for_old }
   @mention(new.count, held.count, form, start, end, topic)
+}
+
+// Whether the count at `at` follows "a dividend of".
+fn Wording.is_dividend_of(self, at: Int) -> Bool {
+  intro = @introduction(at)
+  (@has(intro, ["dividend", "distribution"]) and @has(at - 1, ["of"]))
+    or (@meaning_at(intro) == :share_dividend and @has(at - 1, ["of", ":"]))
+}
+
+// "in addition to those held", but not "in addition to cash"
+fn Wording.is_in_addition(self, start: Int) -> Bool {
+  at = @skip(@skip(start, ["held"]), [","])
+  @has(at + 1, ["addition"]) and @has(at + 3, ["those", "their", "your", "existing"])
 }
 
 const converting_words: [Str] = [
@@ -336,12 +355,10 @@ fn Wording.topic_of_exchange(
   new_at: Int,
   end: Int,
 ) -> Topic {
+  if @is_dividend_of(new_at) { return :shares_paid }
+
   word_at = new_at - 1
   intro = @introduction(new_at)
-  is_dividend_of = (@has(intro, ["dividend", "distribution"]) and @has(word_at, ["of"]))
-    or (@meaning_at(intro) == :share_dividend and @has(word_at, ["of", ":"]))
-  if is_dividend_of { return :shares_paid }
-
   var from = start
   while start - from < 8 and not starts_sentence(@tokens, from) { from -= 1 }
   is_conversion = @tokens[from..end].any(word => word.is_one_of(converting_words))
