@@ -904,3 +904,8 @@ test "shares that come on top of a holding add to it in a split, and only there"
     check("Subject: Spin-off\n\n{body}", "spinoff,{added / divisor},{held / divisor},,,,", finder)
   }
 }
+
+test "a company's total of shares isn't a ratio" {
+  expect outcome("Merger", "Acme will buy 5,000,000 shares at $10 for each share.")
+    == "merger,,,,,,"
+}
