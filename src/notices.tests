@@ -909,3 +909,43 @@ test "a company's total of shares isn't a ratio" {
   expect outcome("Merger", "Acme will buy 5,000,000 shares at $10 for each share.")
     == "merger,,,,,,"
 }
+
+test "no price changes a ratio, or makes one" (amount: Count) {
+  finder = Finder.new()
+  for form in ["$#", "#p", "# pence", "NOK #", "# USD", "Rs. #", "HKD #", "# kronor"] {
+    price = form.replace("#", "{amount}")
+    check(
+      "Subject: Rights issue\n\n1 new share at {price} a share for every 4 shares",
+      "rights issue,1,4,,,,",
+      finder,
+    )
+    check("Subject: Merger\n\n0.5 shares and {price} for each share", "merger,1,2,,,,", finder)
+    for body in [
+      "Each share will receive {price} in shares.",
+      "Acme will buy 5,000,000 shares at {price} for each share.",
+      "With 900 shares outstanding, it comes to {price} for each share.",
+      "Holders of 100 shares are entitled to {price} for each share.",
+    ] {
+      check("Subject: Merger\n\n{body}", "merger,,,,,,", finder)
+      check("Subject: Cash dividend\n\n{body}", "dividend,,,,,,", finder)
+    }
+  }
+}
+
+type Hour = Int where 2 <= it <= 23
+type Minute = Int where 0 <= it <= 59
+
+test "no time of day is a ratio" (hour: Hour, minute: Minute) {
+  time = "{hour}:{minute.zero_pad(2)}"
+  for body in ["The reverse split is at {time}.", "Reverse split: {time} New York time"] {
+    expect outcome("Notice", body) == "reverse split,,,,,,"
+  }
+
+  expect outcome("Notice", "The reverse split is at 1:{minute + 10}.")
+    == "reverse split,1,{minute + 10},,,,"
+}
+
+test "a tax rate or a rise isn't a dividend's ratio" {
+  body = each("Stock dividend: 15% withholding tax applies.", "A 10% share dividend increase.")
+  expect outcome("Notice", body) == "dividend,,,,,,"
+}
