@@ -4,9 +4,13 @@ import ./tokens { Token, has_at, starts_sentence }
 
 pub const currencies: [Str] = [
   "$", "£", "€", "¥", "₹", "usd", "eur", "gbp", "cad", "aud", "chf", "jpy", "sek", "rs",
+  "nok", "dkk", "hkd", "sgd", "nzd", "zar", "inr", "cny", "rmb", "krw", "brl", "mxn", "pln", "gbx",
 ]
 
-pub const money_units: [Str] = ["p", "pence", "cent", "cents", "dollar", "dollars", "euro", "euros"]
+pub const money_units: [Str] = [
+  "p", "pence", "cent", "cents", "dollar", "dollars", "euro", "euros", "pounds", "francs", "kronor",
+  "kroner", "rupees", "yen",
+]
 
 // "cash", "USD 1", "12p" or "2.50 per share"
 pub fn mentions_cash(tokens: [Token]) -> Bool {

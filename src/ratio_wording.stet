@@ -103,7 +103,16 @@ fn Wording.is_share_event(self, at: Int) -> Bool {
 }
 
 fn Wording.is_money(self, number: Number) -> Bool {
-  @has(number.start - 1, currencies) or @has(number.end, money_units)
+  is_rupees = @has(number.start - 2, ["rs"]) and @has(number.start - 1, ["."])
+
+  // In "1 for 4 EUR 5 shares", the currency goes with the number after it.
+  has_currency_after = @has(number.end, currencies)
+    and not @tokens[number.end].starts_line()
+    and @number_at(@skip(number.end + 1, ["."])) is none
+  @has(number.start - 1, currencies)
+    or is_rupees
+    or @has(number.end, money_units)
+    or has_currency_after
 }
 
 const openers: [Str] = [":", "(", "|", "-", "=", "of", "is", "at", "will", "be", "a"]
@@ -190,7 +199,28 @@ fn Wording.is_time(self, hour: Number, minute: Number) -> Bool {
     and is_joined_at(@tokens, hour.start)
     and hour.start >= 2
     and @tokens[hour.start - 2].kind is :digits
-  has_seconds or follows_hour or @has(minute.end, clock_words) or @has(minute.end + 2, ["m"])
+  names_zone =
+    @has(minute.end, clock_words) or @has(minute.end + 2, ["m"]) or @names_local_time(minute.end)
+  has_seconds or follows_hour or names_zone or @is_at_time(hour, minute)
+}
+
+// "London time" or "New York time", but not "at that time"
+fn Wording.names_local_time(self, start: Int) -> Bool {
+  words = @words_after(start).first_items(3)
+  place = words[..words.find_where(word => word.text == "time") else 0]
+  not place.is_empty()
+    and place.all(word => word.kind is :word and not word.starts_line())
+    and not place.any(word => word.is_one_of(["at", "the", "this", "that", "effective", "split"]))
+}
+
+// "at 17:30", but not "at 1:10"
+fn Wording.is_at_time(self, hour: Number, minute: Number) -> Bool {
+  @has(hour.start - 1, ["at"])
+    and @tokens[minute.start].text.size == 2
+    and hour.value is some(hours)
+    and 2 <= hours.numerator <= 24
+    and minute.value is some(minutes)
+    and minutes.numerator < 60
 }
 
 // "a 5% stock dividend" or "a stock dividend of 5 percent"
@@ -198,7 +228,10 @@ fn Wording.percentage(self, number: Number) -> RatioMention? {
   end = try @percent_end(number)
   is_share_dividend = @meaning_at(end) == :share_dividend
     or @meaning_at(@introduction(number.start)) == :share_dividend
-  if not is_share_dividend { return none }
+  is_other_rate = @words_after(end)
+    .first_items(3)
+    .any(word => word.is_one_of(["withholding", "increase"]) and not word.starts_line())
+  if not is_share_dividend or is_other_rate { return none }
   @mention(number.value, whole(100), :additional, number.start, end, :shares_paid)
 }
 
@@ -389,6 +422,7 @@ fn Wording.held_shares(self, every_at: Int) -> Shares? {
 
 // "0.5 shares and $10 in cash for", and where that begins
 fn Wording.shares_before(self, for_at: Int) -> (Int, Shares)? {
+  var has_price = false
   for at in reverse max(for_at - reach, 0)..for_at {
     // What comes before "will receive $10 for each share" isn't what's received.
     starts_clause = @has(at, [
@@ -396,14 +430,23 @@ fn Wording.shares_before(self, for_at: Int) -> (Int, Shares)? {
     ]) and not @has(at - 1, ["fully", "p"])
     if starts_clause or starts_sentence(@tokens, at + 1) { return none }
 
-    if @number_at(at) is some(number)
-        and not @is_money(number)
-        and @shares(number.value, number.end) is some(shares) {
-      return (at, shares)
+    number = @number_at(at) else continue
+    if @is_money(number) {
+      has_price = true
+    } else if @shares(number.value, number.end) is some(shares) {
+      return if has_price and @is_total(number, shares) { none } else { (at, shares) }
     }
   }
 
   none
+}
+
+// Whether shares are a holding or a company's total, so that a price after them is all that's
+// given.
+fn Wording.is_total(self, number: Number, shares: Shares) -> Bool {
+  is_large(number.value)
+    or @has(shares.end, ["outstanding"])
+    or @has(@introduction(number.start), ["holder", "holders", "hold", "own"])
 }
 
 // "will be combined into one share", or "holders will receive $10 and 0.5 shares", and where the

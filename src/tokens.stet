@@ -96,7 +96,7 @@ fn cut_token(text: Str, first: Char) -> (Str, Str) {
 const abbreviations: [Str] = [
   "inc", "corp", "co", "ltd", "no", "mr", "ms", "mrs", "st", "approx", "jan", "feb", "mar", "apr",
   "jun", "jul", "aug", "sep", "sept", "oct", "nov", "dec", "mon", "tue", "tues", "wed", "thu",
-  "thurs", "fri", "rec", "div", "ex", "rev", "rvs",
+  "thurs", "fri", "rec", "div", "ex", "rev", "rvs", "rs",
 ]
 
 fn ends_sentence(previous: Token?, mark: Char, after: Str) -> Bool {
