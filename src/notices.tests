@@ -949,3 +949,10 @@ test "a tax rate or a rise isn't a dividend's ratio" {
   body = each("Stock dividend: 15% withholding tax applies.", "A 10% share dividend increase.")
   expect outcome("Notice", body) == "dividend,,,,,,"
 }
+
+fn unreadable(ratio: Str) -> Text { "the ratio '{ratio}' can't be read as two positive numbers" }
+
+test "one end of a range isn't the ratio" {
+  expect outcome("Merger", "Holders get between 0.5 and 0.6 shares for each share.")
+    == unreadable("0.6 shares for each share")
+}
