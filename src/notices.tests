@@ -956,3 +956,63 @@ test "one end of a range isn't the ratio" {
   expect outcome("Merger", "Holders get between 0.5 and 0.6 shares for each share.")
     == unreadable("0.6 shares for each share")
 }
+
+test "a number is a ratio's count only if no other number or limit goes with it" (
+  first: Count,
+  second: Count,
+) {
+  finder = Finder.new()
+  counts: List<Text> = [
+    "between {first} and {second}",
+    "{first} to {second}",
+    "{first}-{second}",
+    "{first} or {second}",
+    "up to {second}",
+    "not more than {second}",
+    "at least {second}",
+    "{first} / {second}",
+  ]
+  for count in counts {
+    for body in [
+      "Holders get {count} shares for each share.",
+      "It's done at a ratio of {count}-for-7.",
+      "It pays a {count}% stock dividend.",
+    ] {
+      expect outcome_of("Subject: Spin-off\n\n{body}", finder).starts_with("the ratio '")
+    }
+  }
+
+  for body in [
+    "It's done at a ratio of between 1-for-{first} and {second}.",
+    "It's done at a ratio of 1-for-{first} to {second}.",
+    "The exchange ratio is {first} or {second}.",
+    "Exchange ratio: {first} Bolt : {second} Acme",
+    "Exchange ratio: {first} new shares per {second} old shares",
+    "Holders get {first} shares of Bolt and {second} shares of Cole for each share.",
+    "Each share will be converted into {first} shares of Bolt and {second} shares of Cole.",
+    "Holders get {first} Century {second} shares for each share.",
+  ] {
+    expect outcome_of("Subject: Merger\n\n{body}", finder).starts_with("the ratio '")
+  }
+
+  for body in [
+    "Holders get ${first} and 0.5 shares for each share.",
+    "Holders get ${first} or 0.5 shares for each share.",
+    "Holders get 0.5 shares for each share or ${first}.",
+    "Notice {first} - 1-for-2",
+    "The ratio is 1-for-2 and {first} holders agreed.",
+    "Exchange ratio: 0.5\nVotes: {first} to {second}",
+    "Exchange ratio: 2 old shares = 1 new share",
+    "Each share will be converted into 0.5 shares and ${first} in cash.",
+    "In {first + 2000} Acme offered 0.5 shares for each share.",
+  ] {
+    check("Subject: Merger\n\n{body}", "merger,1,2,,,,", finder)
+  }
+}
+
+test "a fraction is never read as its lower number" {
+  finder = Finder.new()
+  check(html_notice("Merger", "1&frasl;2 share for each share"), "merger,1,2,,,,", finder)
+  half = html_notice("Merger", "<sup>1</sup>&frasl;<sub>2</sub> share for each share")
+  check(half, unreadable("2 share for each share"), finder)
+}
