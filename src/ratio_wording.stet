@@ -1,5 +1,5 @@
 // Finds the ratios that a text states.
-part old_and_new
+part old_and_new, partial_ratios
 
 import ./catalog { Meaning }
 import ./numbers { Fraction, Number, is_numeral }
@@ -30,8 +30,8 @@ pub fn mentions(tokens: [Token], phrases: [Found], numbers: [Number]) -> List<Ra
     mention = text.with_legend(number)
       else text.pair(number)
       else text.percentage(number)
-      else text.single(number)
       else text.conversion(number)
+      else text.single(number)
       else continue
     found.push(mention)
   }
@@ -76,7 +76,12 @@ fn Wording.mention(
   end: Int,
   topic: Topic = :unstated,
 ) -> RatioMention {
-  ratio = if new is some(above) and held is some(below) { quotient(above, below) } else { none }
+  ratio = if new is some(above) and held is some(below) and not @is_partial(start, end) {
+    quotient(above, below)
+  } else {
+    none
+  }
+
   RatioMention { ratio, form, spelling: spell(@tokens[start..end]), topic }
 }
 
@@ -254,7 +259,8 @@ fn Wording.single(self, number: Number) -> RatioMention? {
     or @percent_end(number) is not none
     or @words_after(number.end).any(token => token.is_one_of(["for"]))
   if has_more { return none }
-  @mention(number.value, whole(1), :new_for_old, number.start, number.end)
+  value = if @has_second_count(number) { none } else { number.value }
+  @mention(value, whole(1), :new_for_old, number.start, number.end)
 }
 
 // The parts of a ratio are never further apart than this many tokens.
@@ -348,6 +354,9 @@ fn Wording.exchange(
   end: Int,
 ) -> RatioMention {
   topic = @topic_of_exchange(new, held, start, new_at, end)
+  if @is_one_of_several(new_at, new) {
+    return @mention(none, held.count, :new_for_old, start, end, topic)
+  }
 
   // "10 old shares for every 1 new share" names them the other way around.
   if held.is_new and not new.is_new {

@@ -51,6 +51,7 @@ fn plain_form(c: Char) -> Char {
     '\u{85}' | '\u{2028}' | '\u{2029}' => '\n'
     '\u{a0}' | '\u{2000}'..='\u{200a}' | '\u{202f}' | '\u{205f}' | '\u{3000}' => ' '
     '\u{2010}'..='\u{2015}' | '\u{2212}' => '-'
+    '\u{2044}' | '\u{2215}' => '/'
     '\u{2018}' | '\u{2019}' => '\''
     '\u{201c}' | '\u{201d}' => '"'
     '\u{ff01}'..='\u{ff5e}' => Char(u8(Int(c) - 0xfee0))  // full-width ASCII
