@@ -1016,3 +1016,7 @@ test "a fraction is never read as its lower number" {
   half = html_notice("Merger", "<sup>1</sup>&frasl;<sub>2</sub> share for each share")
   check(half, unreadable("2 share for each share"), finder)
 }
+
+test "a month beside a ratio doesn't hide it" {
+  expect outcome("Notice", "The May 1-for-10 split") == "a split can't be 1-for-10"
+}
