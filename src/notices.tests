@@ -1,5 +1,6 @@
 // Follows whole notices from the mail to their row or their reason for review.
 import csv
+import time
 import ./catalog
 import ./events { Role }
 import ./phrases { Finder }
@@ -936,8 +937,8 @@ type Hour = Int where 2 <= it <= 23
 type Minute = Int where 0 <= it <= 59
 
 test "no time of day is a ratio" (hour: Hour, minute: Minute) {
-  time = "{hour}:{minute.zero_pad(2)}"
-  for body in ["The reverse split is at {time}.", "Reverse split: {time} New York time"] {
+  clock = "{hour}:{minute.zero_pad(2)}"
+  for body in ["The reverse split is at {clock}.", "Reverse split: {clock} New York time"] {
     expect outcome("Notice", body) == "reverse split,,,,,,"
   }
 
@@ -1019,4 +1020,17 @@ test "a fraction is never read as its lower number" {
 
 test "a month beside a ratio doesn't hide it" {
   expect outcome("Notice", "The May 1-for-10 split") == "a split can't be 1-for-10"
+}
+
+test "no month on either side changes a ratio" {
+  finder = Finder.new()
+  held = each(2..=32)
+  for month in time.month_names {
+    for body in [
+      "The {month} 1-for-{held} reverse split",
+      "Reverse split 1-for-{held} {month} 2027",
+    ] {
+      check("Subject: Notice\n\n{body}", "reverse split,1,{held},,,,", finder)
+    }
+  }
 }
