@@ -95,13 +95,13 @@ const ordinal_endings: [Str] = ["st", "nd", "rd", "th"]
 fn month_then_day(tokens: [Token], start: Int) -> FoundDate? {
   month = try month_at(tokens, start)
   day_at = skip(tokens, start + 1, separators)
-  day = try number_at(tokens, day_at, 1, 2)
+  day = try day_number_at(tokens, day_at)
   with_year(tokens, start, skip(tokens, day_at + 1, ordinal_endings), month, day)
 }
 
 // "5 March 2027", "5th day of March, 2027", "05-MAR-27" or "5 March"
 fn day_then_month(tokens: [Token], start: Int) -> FoundDate? {
-  day = try number_at(tokens, start, 1, 2)
+  day = try day_number_at(tokens, start)
   var at = skip(tokens, start + 1, ordinal_endings)
   at = skip(tokens, skip(tokens, at, ["day"]), ["of"])
   at = skip(tokens, at, separators)
@@ -210,6 +210,16 @@ fn number_at(tokens: [Token], at: Int, min_digits: Int, max_digits: Int) -> Int?
   } else {
     none
   }
+}
+
+// Neither number of "1-for-10" is a day.
+fn day_number_at(tokens: [Token], at: Int) -> Int? {
+  is_first_part = has_at(tokens, at + 1, ["-"])
+    and has_at(tokens, at + 2, ["for"])
+    and is_joined_at(tokens, at + 2)
+  is_second_part =
+    has_at(tokens, at - 2, ["for"]) and has_at(tokens, at - 1, ["-"]) and is_joined_at(tokens, at)
+  if is_first_part or is_second_part { none } else { number_at(tokens, at, 1, 2) }
 }
 
 // The digits of "1700 GMT", "2000 hrs" and "1000 shares" aren't years.
