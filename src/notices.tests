@@ -1034,3 +1034,7 @@ test "no month on either side changes a ratio" {
     }
   }
 }
+
+test "a dividend that will not be paid gets no row" {
+  expect outcome("Dividend", "{both_dates}\n\nThe dividend will not be paid.") == called_off
+}
