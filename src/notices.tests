@@ -1038,3 +1038,43 @@ test "no month on either side changes a ratio" {
 test "a dividend that will not be paid gets no row" {
   expect outcome("Dividend", "{both_dates}\n\nThe dividend will not be paid.") == called_off
 }
+
+test "no kind of dividend gets a row once it's declined, in either voice" {
+  finder = Finder.new()
+  kind = each(
+    "dividend",
+    "final dividend",
+    "special cash dividend",
+    "stock dividend",
+    "cash distribution",
+  )
+  notice = "Subject: {kind}\n\n{both_dates}\n\n"
+  for verb in ["paid", "declared", "recommended", "proposed"] {
+    for text in [
+      "The {kind} will not be {verb}.",
+      "The {kind} for 2026 won't be {verb} this year.",
+      "A {kind} has not been {verb} for 2026.",
+      "The {kind} is not being {verb}, as profits fell.",
+      "The {kind} will no longer be {verb}.",
+      "No {kind} will be {verb}.",
+      "No {kind} has been {verb} for the quarter.",
+      "Acme cannot pay a {kind}.",
+      "Acme will no longer pay a {kind}.",
+    ] {
+      check(notice + text, called_off, finder)
+    }
+  }
+
+  for small_print in [
+    "The {kind} will not be paid on treasury shares.",
+    "The {kind} will not be paid to holders abroad.",
+    "The {kind} will not be paid if the vote fails.",
+    "If the {kind} is not paid, we will write again.",
+    "The {kind} may not be paid.",
+    "Interest on the {kind} will not be paid.",
+    "No fee on the {kind} will be paid.",
+    "No interest will be paid.",
+  ] {
+    check(notice + small_print, "dividend,,,,2027-03-05,,2027-03-19", finder)
+  }
+}
