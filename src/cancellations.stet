@@ -34,12 +34,21 @@ pub fn calls_off(tokens: [Token], phrases: [Found], is_subject: Bool) -> Bool {
     if stopping_form(token.text) is some(form) {
       if is_subject or is_quoted_subject { return true }
       if Clause.around(tokens, phrases, at).stops_event(form) { return true }
-    } else if token.text is "not" | "t" {
-      if Clause.around(tokens, phrases, at).declines_dividend() { return true }
+    } else if is_denial(tokens, at) {
+      clause = Clause.around(tokens, phrases, at)
+      if clause.declines_dividend() or clause.withholds_dividend() { return true }
+    } else if token.text == "no" {
+      if Clause.around(tokens, phrases, at).pays_no_dividend() { return true }
     }
   }
 
   false
+}
+
+// The last word of "not", "won't", "cannot" or "no longer"
+fn is_denial(tokens: [Token], at: Int) -> Bool {
+  tokens[at].text is "not" | "t" | "cannot"
+    or (tokens[at].text == "longer" and has_at(tokens, at - 1, ["no"]))
 }
 
 // The sentence `tokens[start..end]`, as it bears on the word at `at`.
@@ -159,7 +168,38 @@ fn Clause.declines_dividend(self) -> Bool {
     and @has(at, ["treasury", "fractional"])
   referents.object(@tokens, @phrases, verb_at + 1, @end) == :dividend
     and not is_for_some_shares
+    and @at_denial().is_asserted(:base)
+}
+
+// Moves to the "no" of "no longer", which would otherwise be taken for a hedge before the denial.
+fn Clause.at_denial(self) -> Clause {
+  if @at > @start and @has(@at, ["longer"]) { Clause { ..self, at: @at - 1 } } else { self }
+}
+
+// Whether `at` is the denial in "the dividend will not be paid".
+fn Clause.withholds_dividend(self) -> Bool {
+  denial = @at_denial()
+  @ends_in_payment(@at + 1)
+    and referents.subject(@tokens, @phrases, @start, denial.verbs_start()) == :dividend
+    and denial.is_asserted(:base)
+}
+
+// Whether `at` begins "no special dividend will be paid".
+fn Clause.pays_no_dividend(self) -> Bool {
+  verbs_at = @find_first(@at, stating_verbs) else return false
+  is_one_name = not @has_any(@at + 1, verbs_at, ["on", "of", "to", "from", ",", ":", "."])
+  is_one_name
+    and @ends_in_payment(verbs_at + 1)
+    and referents.object(@tokens, @phrases, @at + 1, verbs_at) == :dividend
     and @is_asserted(:base)
+}
+
+// Whether the words from `start` are "be paid" or the like, for all holders and in any case.
+fn Clause.ends_in_payment(self, start: Int) -> Bool {
+  var at = start
+  while @has(at, be_verbs) { at += 1 }
+  @has(at, ["paid", "declared", "recommended", "proposed"])
+    and (at + 1 == @end or @has(at + 1, [".", ",", ";", "for", "this", "because"]))
 }
 
 // Each of these begins a group of verbs that states something, as in "has been cancelled".
