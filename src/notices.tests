@@ -1078,3 +1078,7 @@ test "no kind of dividend gets a row once it's declined, in either voice" {
     check(notice + small_print, "dividend,,,,2027-03-05,,2027-03-19", finder)
   }
 }
+
+test "a company that splits in two isn't a stock split" {
+  expect outcome("Notice", "Bolt will be split into two separate companies.") == "spinoff,,,,,,"
+}
