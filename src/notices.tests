@@ -1082,3 +1082,20 @@ test "no kind of dividend gets a row once it's declined, in either voice" {
 test "a company that splits in two isn't a stock split" {
   expect outcome("Notice", "Bolt will be split into two separate companies.") == "spinoff,,,,,,"
 }
+
+test "what a thing is split into decides the event" {
+  finder = Finder.new()
+  for count in ["two", "three", "four", "2"] {
+    for kind in ["", "separate ", "independent ", "public ", "listed ", "publicly traded "] {
+      for noun in ["companies", "businesses", "entities"] {
+        check(
+          "Subject: Notice\n\nBolt will split into {count} {kind}{noun}.",
+          "spinoff,,,,,,",
+          finder,
+        )
+      }
+    }
+  }
+
+  check("Subject: Notice\n\nEach share is split into two separate shares.", "split,2,1,,,,", finder)
+}
