@@ -22,6 +22,7 @@ pub fn phrases() -> List<Phrase> {
     + all_meaning(:event(:reverse_split), reverse_split)
     + all_meaning(:event(:merger), merger)
     + all_meaning(:event(:spinoff), spinoff)
+    + break_ups()
     + all_meaning(:event(:rights_issue), rights_issue)
     + all_meaning(:share_dividend, share_dividend)
     + all_meaning(:called_off, called_off)
@@ -44,6 +45,20 @@ pub fn phrases() -> List<Phrase> {
 
 fn all_meaning(meaning: Meaning, list: Str) -> List<Phrase> {
   list.split(',').map(text => Phrase { text: text.trim(), meaning })
+}
+
+// "split into two separate companies" and the like, which would otherwise be a split of shares
+fn break_ups() -> List<Phrase> {
+  var found = List<Phrase>()
+  for count in ["two", "three", "four", "2", "3", "4"] {
+    for kind in ["", "separate ", "independent ", "public ", "listed ", "publicly traded "] {
+      for noun in ["companies", "businesses", "entities"] {
+        found.push(Phrase { text: "split into {count} {kind}{noun}", meaning: :event(:spinoff) })
+      }
+    }
+  }
+
+  found
 }
 
 const dividend = """
@@ -136,7 +151,7 @@ const spinoff = """
   demerger dividend, hive off, hived off, unbundling, unbundled shares, planned separation,
   proposed separation, tax free separation, business separation, separation and distribution,
   separation and distribution agreement, separate into two, separation into two,
-  separation into three, split into two companies, split into two independent,
+  separation into three, split into two independent,
   distribution of subsidiary shares, distribution of subsidiary stock, section 355 distribution,
   soff
   """
