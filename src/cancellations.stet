@@ -176,10 +176,14 @@ fn Clause.at_denial(self) -> Clause {
   if @at > @start and @has(@at, ["longer"]) { Clause { ..self, at: @at - 1 } } else { self }
 }
 
+// With one of these, a sentence is about only some dividends, or later ones.
+const limiting_words: [Str] = ["under", "below", "less", "unclaimed", "further", "other"]
+
 // Whether `at` is the denial in "the dividend will not be paid".
 fn Clause.withholds_dividend(self) -> Bool {
   denial = @at_denial()
   @ends_in_payment(@at + 1)
+    and not @has_any(@start, @at, limiting_words)
     and referents.subject(@tokens, @phrases, @start, denial.verbs_start()) == :dividend
     and denial.is_asserted(:base)
 }
@@ -189,6 +193,7 @@ fn Clause.pays_no_dividend(self) -> Bool {
   verbs_at = @find_first(@at, stating_verbs) else return false
   is_one_name = not @has_any(@at + 1, verbs_at, ["on", "of", "to", "from", ",", ":", "."])
   is_one_name
+    and not @has_any(@at, verbs_at, limiting_words)
     and @ends_in_payment(verbs_at + 1)
     and referents.object(@tokens, @phrases, @at + 1, verbs_at) == :dividend
     and @is_asserted(:base)

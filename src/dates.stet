@@ -177,7 +177,9 @@ fn former_date(tokens: [Token], start: Int) -> FoundDate? {
 
 // Returns the end of "3/8" or "8th". Before a word, those are a fraction or a place in a series.
 pub fn shortened_date_end(tokens: [Token], start: Int) -> Int? {
-  _ = try number_at(tokens, start, 1, 2)
+  first = try number_at(tokens, start, 1, 2)
+  if first == 24 and has_at(tokens, start + 2, ["7"]) { return none }  // "open 24/7"
+
   end = if has_at(tokens, start + 1, ordinal_endings) {
     start + 2
   } else if has_at(tokens, start + 1, ["/"]) and number_at(tokens, start + 2, 1, 2) is not none {

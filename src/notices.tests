@@ -824,6 +824,7 @@ test "digits that correct nothing leave the row alone" {
     "On the record date, 1/2 of the holders were abroad.",
     "The record date is the 5th business day of the month.",
     "Our line is open 24/7.",
+    "Call us, now 24/7.",
     "Results should be out by March 8, 2027.",
     "The vote is changed to 2/3 of the shares.",
   )
@@ -1001,6 +1002,7 @@ test "a number is a ratio's count only if no other number or limit goes with it"
     "Holders get ${first} or 0.5 shares for each share.",
     "Holders get 0.5 shares for each share or ${first}.",
     "Notice {first} - 1-for-2",
+    "It's 1-for-2 meaning 1 share for every 2 shares.",
     "The ratio is 1-for-2 and {first} holders agreed.",
     "Exchange ratio: 0.5\nVotes: {first} to {second}",
     "Exchange ratio: 2 old shares = 1 new share",
@@ -1074,6 +1076,9 @@ test "no kind of dividend gets a row once it's declined, in either voice" {
     "Interest on the {kind} will not be paid.",
     "No fee on the {kind} will be paid.",
     "No interest will be paid.",
+    "No further {kind} will be paid this year.",
+    "A {kind} of less than $1 will not be paid, but carried forward.",
+    "An unclaimed {kind} will not be paid.",
   ] {
     check(notice + small_print, "dividend,,,,2027-03-05,,2027-03-19", finder)
   }

@@ -45,6 +45,7 @@ fn Wording.is_one_of_several(self, at: Int, shares: Shares) -> Bool {
   follows_shares = @has(at - 1, adding_words) and @shares_before(at - 1) is not none
   is_in_name = @count_before(at - 1) is some(other)
     and not is_large(other.value)
+    and not is_joined_at(@tokens, other.start)
     and @tokens[at - 1].kind is :word
     and not @tokens[at - 1].starts_line()
     and not @tokens[at].starts_line()
