@@ -17,6 +17,7 @@ pub type Doubt =
   | paid_before_record(payment: Date, record: Date)
   | conflicting_ratios(Ratio, Ratio)
   | unreadable_ratio(Text)
+  | partial_ratio(Text)
   | ratio_order_unclear(Text)
   | ratio_contradicts_event(Ratio, Event)
 
@@ -45,6 +46,7 @@ pub fn Doubt.explanation(self) -> Text {
       "the payment date {payment} is before the record date {record}"
     :conflicting_ratios(first, second) => "two ratios: {first} and {second}"
     :unreadable_ratio(spelling) => "the ratio '{spelling}' can't be read as two positive numbers"
+    :partial_ratio(spelling) => "the ratio '{spelling}' may be a limit, or only part of the terms"
     :ratio_order_unclear(spelling) => "the ratio '{spelling}' doesn't say which shares are new"
     :ratio_contradicts_event(ratio, event) => "a {event.title} can't be {ratio}"
   }

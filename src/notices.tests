@@ -952,11 +952,13 @@ test "a tax rate or a rise isn't a dividend's ratio" {
   expect outcome("Notice", body) == "dividend,,,,,,"
 }
 
-fn unreadable(ratio: Str) -> Text { "the ratio '{ratio}' can't be read as two positive numbers" }
+const is_partial = "may be a limit, or only part of the terms"
+
+fn partial(ratio: Str) -> Text { "the ratio '{ratio}' {is_partial}" }
 
 test "one end of a range isn't the ratio" {
   expect outcome("Merger", "Holders get between 0.5 and 0.6 shares for each share.")
-    == unreadable("0.6 shares for each share")
+    == partial("0.6 shares for each share")
 }
 
 test "a number is a ratio's count only if no other number or limit goes with it" (
@@ -980,7 +982,7 @@ test "a number is a ratio's count only if no other number or limit goes with it"
       "It's done at a ratio of {count}-for-7.",
       "It pays a {count}% stock dividend.",
     ] {
-      expect outcome_of("Subject: Spin-off\n\n{body}", finder).starts_with("the ratio '")
+      expect outcome_of("Subject: Spin-off\n\n{body}", finder).ends_with(is_partial)
     }
   }
 
@@ -994,7 +996,7 @@ test "a number is a ratio's count only if no other number or limit goes with it"
     "Each share will be converted into {first} shares of Bolt and {second} shares of Cole.",
     "Holders get {first} Century {second} shares for each share.",
   ] {
-    expect outcome_of("Subject: Merger\n\n{body}", finder).starts_with("the ratio '")
+    expect outcome_of("Subject: Merger\n\n{body}", finder).ends_with(is_partial)
   }
 
   for body in [
@@ -1017,7 +1019,7 @@ test "a fraction is never read as its lower number" {
   finder = Finder.new()
   check(html_notice("Merger", "1&frasl;2 share for each share"), "merger,1,2,,,,", finder)
   half = html_notice("Merger", "<sup>1</sup>&frasl;<sub>2</sub> share for each share")
-  check(half, unreadable("2 share for each share"), finder)
+  check(half, partial("2 share for each share"), finder)
 }
 
 test "a month beside a ratio doesn't hide it" {

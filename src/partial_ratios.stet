@@ -1,6 +1,11 @@
 // Tells where the numbers that were read are only part of what the notice gives, as one end of a
-// range is. Such a ratio can't be read.
+// range is.
 part of ratio_wording
+
+fn Wording.partial_mention(self, start: Int, end: Int, topic: Topic) -> RatioMention {
+  spelling = spell(@tokens[start..end])
+  RatioMention { ratio: none, form: :new_for_old, spelling, topic, is_partial: true }
+}
 
 // Whether another count or a limit goes with `tokens[start..end]`.
 fn Wording.is_partial(self, start: Int, end: Int) -> Bool {
@@ -34,7 +39,9 @@ fn Wording.follows_other_count(self, start: Int) -> Bool {
 
 fn Wording.precedes_other_count(self, start: Int, end: Int) -> Bool {
   ends_with_count = @count_before(end) is not none or @has(end - 1, ["%"])
-  ends_with_count and @joins_counts(end, start) and @count_at(end + 1) is not none
+  begins_pair = @has(end, ["-"]) and @has(end + 1, ["for"])  // "2 to 5-for-1"
+  ends_with_count
+    and (begins_pair or (@joins_counts(end, start) and @count_at(end + 1) is not none))
 }
 
 const adding_words: [Str] = ["and", "or", "plus"]

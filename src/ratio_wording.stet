@@ -19,8 +19,15 @@ pub type Topic =
   | equivalence  // "five shares per ADS", which says what a holding stands for or turns into
   | unstated     // "ratio 1:20"
 
-// A ratio as it's written. It's none if a part is zero or can't be read.
-pub data RatioMention { ratio: Ratio?, form: Form, spelling: Text, topic: Topic = :unstated }
+// A ratio as it's written. It's none if a part is zero or can't be read, or if it's partial, as one
+// end of a range is.
+pub data RatioMention {
+  ratio: Ratio?,
+  form: Form,
+  spelling: Text,
+  topic: Topic = :unstated,
+  is_partial: Bool = false,
+}
 
 pub fn mentions(tokens: [Token], phrases: [Found], numbers: [Number]) -> List<RatioMention> {
   text = Wording { tokens, phrases, numbers }
@@ -76,12 +83,9 @@ fn Wording.mention(
   end: Int,
   topic: Topic = :unstated,
 ) -> RatioMention {
-  ratio = if new is some(above) and held is some(below) and not @is_partial(start, end) {
-    quotient(above, below)
-  } else {
-    none
-  }
+  if @is_partial(start, end) { return @partial_mention(start, end, topic) }
 
+  ratio = if new is some(above) and held is some(below) { quotient(above, below) } else { none }
   RatioMention { ratio, form, spelling: spell(@tokens[start..end]), topic }
 }
 
@@ -259,8 +263,8 @@ fn Wording.single(self, number: Number) -> RatioMention? {
     or @percent_end(number) is not none
     or @words_after(number.end).any(token => token.is_one_of(["for"]))
   if has_more { return none }
-  value = if @has_second_count(number) { none } else { number.value }
-  @mention(value, whole(1), :new_for_old, number.start, number.end)
+  if @has_second_count(number) { return @partial_mention(number.start, number.end, :unstated) }
+  @mention(number.value, whole(1), :new_for_old, number.start, number.end)
 }
 
 // The parts of a ratio are never further apart than this many tokens.
@@ -354,9 +358,7 @@ fn Wording.exchange(
   end: Int,
 ) -> RatioMention {
   topic = @topic_of_exchange(new, held, start, new_at, end)
-  if @is_one_of_several(new_at, new) {
-    return @mention(none, held.count, :new_for_old, start, end, topic)
-  }
+  if @is_one_of_several(new_at, new) { return @partial_mention(start, end, topic) }
 
   // "10 old shares for every 1 new share" names them the other way around.
   if held.is_new and not new.is_new {

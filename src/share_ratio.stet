@@ -39,6 +39,8 @@ spec fn is_true_of(doubt: Doubt, event: Event, mentions: [RatioMention]) -> Bool
       named == event and gives(mentions, event, ratio) and not suits(event, ratio)
     :unreadable_ratio(spelling) | :ratio_order_unclear(spelling) =>
       mentions.any(mention => mention.spelling == spelling)
+    :partial_ratio(spelling) =>
+      mentions.any(mention => mention.is_partial and mention.spelling == spelling)
     else => false
   }
 }
@@ -88,7 +90,11 @@ pub fn settle(event: Event, mentions: [RatioMention]) -> Ratio? {
 // For a split, the ratio is the shares after it to the shares before, so one additional share for
 // each is 2-for-1. For other events, it's the shares received to the shares held.
 fn interpret(event: Event, mention: RatioMention) -> Ratio {
-  written = mention.ratio else fail Doubt.unreadable_ratio(mention.spelling)
+  written = mention.ratio else {
+    if mention.is_partial { fail Doubt.partial_ratio(mention.spelling) }
+    fail Doubt.unreadable_ratio(mention.spelling)
+  }
+
   match mention.form {
     :additional if event is :split =>
       with_shares_held(written) else fail Doubt.unreadable_ratio(mention.spelling)
