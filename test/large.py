@@ -47,7 +47,8 @@ patterns = [
     "record date ", "record date 2027-03-05 ", "2027-03-05 ", "on ", "- ", "1,", "one ", "(1",
     "for each share ", "1 share per ", "1-for-2 ", "reverse split ", "9",
     "may cancel the split ", "shares are cancelled ", "not ", "old shares: 1 new shares: 2 ",
-    "1 share ", "ex/record date ", "go ex on ",
+    "1 share ", "ex/record date ", "go ex on ", "combined shares ", "now 3/8. ", "| record date\n",
+    "no dividend will not be ", "1 or ", "1 share and ", "exchange ratio 1 ", "march 5, 28 ",
 ]
 bodies = ["Merger. Record date " + pattern * (1_000_000 // len(pattern)) for pattern in patterns]
 csv.field_size_limit(10_000_000)
