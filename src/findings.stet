@@ -24,6 +24,7 @@ pub data Findings {
 
 // These say what the readers find in one passage. The readers themselves are only tested.
 pub spec fn meanings_in(passage: Passage, finder: Finder) -> [Meaning] {
+  opaque
   all = tokens.tokenize(tokens.fold(passage.text))
   found = finder.find_all(all)
   is_called_off = cancellations.calls_off(all, found, passage.is_subject)
@@ -31,11 +32,13 @@ pub spec fn meanings_in(passage: Passage, finder: Finder) -> [Meaning] {
 }
 
 pub spec fn dates_in(passage: Passage, finder: Finder, order: DateOrder?) -> [Mention] {
+  opaque
   all = tokens.tokenize(tokens.fold(passage.text))
   roles.mentions(all, finder.find_all(all), dates.find_all(all, order))
 }
 
 pub spec fn ratios_in(passage: Passage, finder: Finder, order: DateOrder?) -> [RatioMention] {
+  opaque
   all = tokens.tokenize(tokens.fold(passage.text))
   written_numbers = numbers.find_all(all, dates.find_all(all, order))
   ratio_wording.mentions(all, finder.find_all(all), written_numbers)
@@ -96,7 +99,20 @@ pub fn Findings.of(texts: [Passage], finder: Finder, order: DateOrder?) -> Findi
     findings.ratios.append(ratio_wording.mentions(all, found, numbers.find_all(all, written_dates)))
   }
 
+  proof includes_every_passage(findings, texts, finder, order)
   findings
+}
+
+proof fn includes_every_passage(
+  findings: Findings,
+  texts: [Passage],
+  finder: Finder,
+  order: DateOrder?,
+) {
+  require findings.dates == texts.flat_map(passage => dates_in(passage, finder, order))
+  require findings.ratios == texts.flat_map(passage => ratios_in(passage, finder, order))
+  require findings.meanings == texts.flat_map(passage => meanings_in(passage, finder))
+  claim every passage in texts { findings.includes(passage, finder, order) }
 }
 
 pub fn Findings.is_only_cash(self) -> Bool {
