@@ -4,9 +4,19 @@
 - **Should "the offering may be postponed" keep its row?** We assume not. The catalog's `called_off`
   phrases, such as "postponed" and "termination of the merger", send a notice to review even in
   small print. If that's common, they could be read in their sentence, as the other wordings are.
-- **Can an archive have unquoted "From " lines in a body, with no Content-Length?** We assume not,
-  since mail programs quote them. A line such as "From 08:00 on 3 March 2027" would be taken for the
-  start of a new message. The first half of that notice could then get a row without the rest.
+- **Should "rejected", "lapsed", "scrapped", "revoked" or "will not go ahead" call off an event?**
+  We assume not, and such a notice gets a row. They could join the verbs under Events, at the price
+  of more reviews, since offers often say in small print that they may lapse.
+- **Is "a stock split, not a reverse split" a reverse split?** We assume so, as the spec prefers
+  that phrase. It gets a reverse split's row unless its ratio disagrees. It could go to review.
+- **Does "two new shares for each share" in a split replace the old share?** We assume so, and
+  report 2 for 1. If the old share is kept, it's 3 for 1. Such notices could go to review.
+- **Should an unlikely date go to review?** We assume not, so the year 0027, or an ex date a year
+  after the record date, gets a row. A limit would have to come from the owner.
+- **Can a notice be only in a picture that the HTML shows, or in an ordinary HTML comment?** We
+  assume not. Reviewing those would catch every mail with a logo.
+- **Are archives ever joined by hand?** We assume not. If a separator is in the middle of a line,
+  follows a byte-order mark, or is just "From root", two notices are read as one.
 
 ## Rules that must always hold
 1. A notice that mentions a reverse split is never classified as a plain split.
@@ -23,10 +33,17 @@ Mail and output:
   review, since a wrong row costs more than a second look. The cases are listed below.
 - A notice with no dates or no ratio gets a row, with blank cells.
 - Each message is judged alone, so duplicates and amendments get rows of their own.
-- The subject, all plain and HTML parts, quoted replies and attached messages are searched.
+- The subject, all plain and HTML parts, quoted replies and attached messages are searched. So are
+  alt text, CDATA, comments that Outlook shows, and the text before and after a multipart's parts.
 - A damaged message goes to review. So does one with any other attachment, such as a PDF, whatever
-  its covering mail says. A signature, a contact card or an embedded picture doesn't count.
-- Text that's garbled by a mix-up over UTF-16, or that holds a NUL, counts as damaged.
+  its covering mail says. A signature, a contact card or a picture that the HTML shows doesn't
+  count.
+- A notice with struck-out text goes to review.
+- A message with no From or Subject field, and no date on its separator, may be the rest of the one
+  before it, cut off by a line such as "From 08:00 on 3 March 2027". Both go to review.
+- Text that's valid UTF-8 is read as that, whatever its label. Stray bytes are read as Windows-1252.
+- Text that's garbled by a mix-up over UTF-16 or EBCDIC, or that holds a NUL, counts as damaged. So
+  does HTML that leaves a style, a script or a comment open.
 - So does a message with a Content-Length whose body holds what looks like the archive's next
   message. The two are listed as one, in the review list.
 - The first message is skipped if it's a mail program's record of the folder. It must have both an
@@ -41,7 +58,9 @@ Events:
 - A share consolidation is a reverse split, and so are "R/S" and "Rev. Split". A bonus issue is a
   dividend.
 - A split goes to review if "reverse" or "consolidation" appears anywhere in it, even in "see
-  reverse side".
+  reverse side". So does one that speaks of consolidating, combining, regrouping or merging shares,
+  or that has a short form such as "R-S".
+- A split into companies or businesses is a spinoff.
 - A notice goes to review as called off if a subject has any form of cancel, withdraw, terminate,
   suspend, abandon, rescind or postpone. A forwarded or quoted subject counts.
 - So does one whose text says, with one of those verbs, that its event has been, is being or will be
@@ -55,6 +74,10 @@ Dates:
 - A date that's given for a role sends its notice to review if it doesn't exist or can't be read.
 - So does a date with no year, or one that's only near a role's label, unless the notice also states
   that date for that role plainly and in full.
+- So does a "previous" or "last year's" date, or one on which a dividend "will not be paid".
+- A date goes to review if the digits after it may change it, as in "March 5, 2027/2028".
+- A correction in a later sentence, such as "it should be March 8", is a second date for the last
+  role that was named.
 - A label for two roles, such as "Ex/Record Date", gives its date to both.
 - A payment date before the record date goes to review.
 - A two-digit year is in the 2000s. In a date that's all digits, it needs `--date-order`.
@@ -70,8 +93,11 @@ Ratios:
 - Counts of old and new shares are a ratio, whether in a sentence, in two captions or beside a
   legend such as "(old:new)". Two counts that are both over 1,000, even in lowest terms, are taken
   for totals or codes.
-- A 5% stock dividend is 1 for 20. In a split, "three additional shares for each" is 4 for 1.
-- Cash amounts, counts of rights and other percentages aren't ratios.
+- A range, a limit such as "up to 1-for-50", or shares of two kinds for each one held, goes to
+  review.
+- A 5% stock dividend is 1 for 20. In a split, "three additional shares for each" is 4 for 1, and so
+  is "a stock dividend of three shares for each".
+- Cash amounts, counts of rights, times of day and other percentages aren't ratios.
 - A dividend is paid only in cash if its notice mentions cash or an amount, and offers no shares
   outside a reinvestment plan. It gets its row with both ratio cells blank, whatever ratios it has.
 - The ratio of depositary shares to ordinary ones is never a dividend's ratio.
