@@ -1106,3 +1106,8 @@ test "what a thing is split into decides the event" {
 
   check("Subject: Notice\n\nEach share is split into two separate shares.", "split,2,1,,,,", finder)
 }
+
+test "a count of eight digits isn't lost as a date" {
+  expect outcome("Stock split", "Old shares: 20000000\nNew shares: 2000000")
+    == "a split can't be 1-for-10"
+}
