@@ -13,12 +13,23 @@ pub data Number { start: Int, end: Int, value: Fraction? }
 pub fn find_all(tokens: [Token], dates: [FoundDate]) -> List<Number> {
   var found = List<Number>(), at = 0
   for date in dates {
+    if may_be_count(tokens, date) { continue }
+
     add_numbers(tokens[..date.start], at, edit found)
     at = date.end
   }
 
   add_numbers(tokens, at, edit found)
   found
+}
+
+const date_leads: [Str] = ["on", "of", "from", "by", "date", "effective", "payable"]
+
+// Eight digits may be a count, unless they're a real date where one is expected.
+fn may_be_count(tokens: [Token], found: FoundDate) -> Bool {
+  lead_at = found.start - if has_at(tokens, found.start - 1, [":"]) { 2 } else { 1 }
+  is_expected = found.date is :exact(_) and has_at(tokens, lead_at, date_leads)
+  found.end - found.start == 1 and not is_expected
 }
 
 fn add_numbers(tokens: [Token], from: Int, edit found: List<Number>) {

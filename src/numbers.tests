@@ -49,6 +49,7 @@ test "a number that isn't understood isn't read in part" {
 
 test "the parts of a date aren't numbers" {
   expect numbers_in("2 on march 5, 2027 and 2027-03-08 3") == "2/1 3/1"
+  expect numbers_in("on 20270305, date: 20270308, shares: 20270305") == "20270305/1"
 }
 
 test "any whole number reads back, with or without commas" (number: Size) {
