@@ -1,22 +1,11 @@
 # Notes
 
 ## Open questions about the spec
-- **Should "the offering may be postponed" keep its row?** We assume not. The catalog's `called_off`
-  phrases, such as "postponed" and "termination of the merger", send a notice to review even in
-  small print. If that's common, they could be read in their sentence, as the other wordings are.
 - **Should "rejected", "lapsed", "scrapped", "revoked" or "will not go ahead" call off an event?**
   We assume not, and such a notice gets a row. They could join the verbs under Events, at the price
   of more reviews, since offers often say in small print that they may lapse.
 - **Is "a stock split, not a reverse split" a reverse split?** We assume so, as the spec prefers
   that phrase. It gets a reverse split's row unless its ratio disagrees. It could go to review.
-- **Does "two new shares for each share" in a split replace the old share?** We assume so, and
-  report 2 for 1. If the old share is kept, it's 3 for 1. Such notices could go to review.
-- **Should an unlikely date go to review?** We assume not, so the year 0027, or an ex date a year
-  after the record date, gets a row. A limit would have to come from the owner.
-- **Can a notice be only in a picture that the HTML shows, or in an ordinary HTML comment?** We
-  assume not. Reviewing those would catch every mail with a logo.
-- **Are archives ever joined by hand?** We assume not. If a separator is in the middle of a line,
-  follows a byte-order mark, or is just "From root", two notices are read as one.
 
 ## Rules that must always hold
 1. A notice that mentions a reverse split is never classified as a plain split.
@@ -26,6 +15,7 @@
 5. Every notice in the archive gets one row or one entry in the review list, and never both.
 6. The archive is never changed.
 7. A notice that's found to call off its event never gets a row.
+8. No row has a date outside 2000 to 2099, or ex and record dates more than 180 days apart.
 
 ## Other rules
 Mail and output:
@@ -66,7 +56,7 @@ Events:
 - So does one whose text says, with one of those verbs, that its event has been, is being or will be
   stopped, or that a dividend of any kind isn't recommended, declared or paid.
 - Small print keeps its row: what may happen, what depends on an "if", and what's done to something
-  else, such as shares or trading. The exception is in the open question above.
+  else, such as shares or trading. In a body, that goes for every called-off phrase.
 
 Dates:
 - The mail's own date isn't the announcement date, since agents forward notices later. A declaration
@@ -79,7 +69,8 @@ Dates:
 - A correction in a later sentence, such as "it should be March 8", is a second date for the last
   role that was named.
 - A label for two roles, such as "Ex/Record Date", gives its date to both.
-- A payment date before the record date goes to review.
+- A payment date before the record date goes to review. So does a role's date outside the years 2000
+  to 2099, or an ex date more than 180 days from the record date. The reason names the dates.
 - A two-digit year is in the 2000s. In a date that's all digits, it needs `--date-order`.
 - Effective dates, deadlines and meeting dates aren't reported. The day that trading begins on a
   split-adjusted basis is the ex date.
