@@ -3,6 +3,11 @@ import time { Date }
 import ./events { Event, Role }
 import ./ratio { Ratio }
 
+// The owner's limits on a row's dates
+pub const first_year = 2000
+pub const last_year = 2099
+pub const max_days_from_record = 180
+
 pub type Doubt =
   | damaged_mail(Text)
   | cut_in_two
@@ -15,6 +20,8 @@ pub type Doubt =
   | conflicting_dates(Role, Date, Text)
   | unclear_date(Role, Text, DateFlaw)
   | paid_before_record(payment: Date, record: Date)
+  | unlikely_year(Role, Date)
+  | ex_far_from_record(ex: Date, record: Date)
   | conflicting_ratios(Ratio, Ratio)
   | unreadable_ratio(Text)
   | partial_ratio(Text)
@@ -44,6 +51,10 @@ pub fn Doubt.explanation(self) -> Text {
     :unclear_date(role, spelling, flaw) => "the {role.name} date '{spelling}' {flaw.complaint}"
     :paid_before_record(payment, record) =>
       "the payment date {payment} is before the record date {record}"
+    :unlikely_year(role, date) =>
+      "the {role.name} date {date} is outside the years {first_year} to {last_year}"
+    :ex_far_from_record(ex, record) =>
+      "the ex date {ex} is more than {max_days_from_record} days from the record date {record}"
     :conflicting_ratios(first, second) => "two ratios: {first} and {second}"
     :unreadable_ratio(spelling) => "the ratio '{spelling}' can't be read as two positive numbers"
     :partial_ratio(spelling) => "the ratio '{spelling}' may be a limit, or only part of the terms"

@@ -1111,3 +1111,36 @@ test "a count of eight digits isn't lost as a date" {
   expect outcome("Stock split", "Old shares: 20000000\nNew shares: 2000000")
     == "a split can't be 1-for-10"
 }
+
+test "a role's date has to be in the years 2000 to 2099" {
+  finder = Finder.new()
+  role = each(Role.all)
+  for (written, date) in [
+    ("March 5, 0027", "0027-03-05"),
+    ("1999-12-31", "1999-12-31"),
+    ("2100-01-01", "2100-01-01"),
+    ("31 December 9999", "9999-12-31"),
+  ] {
+    reason = "the {role.name} date {date} is outside the years 2000 to 2099"
+    check("Subject: Dividend\n\n{role.name} date: {written}", reason, finder)
+  }
+}
+
+test "the first and last years keep their row, and so does an old date with no role" {
+  expect outcome("Dividend", "Record date: 2000-01-01\nPay date: 2099-12-31")
+    == "dividend,,,,2000-01-01,,2099-12-31"
+  expect outcome("Dividend", "Ivy was founded on March 5, 1952.\n\nRecord date: March 5, 2027")
+    == "dividend,,,,2027-03-05,,"
+}
+
+test "the ex date can be 180 days before or after the record date, and no more" {
+  (ex, is_near) =
+    each(("2026-09-05", false), ("2026-09-06", true), ("2027-09-01", true), ("2027-09-02", false))
+  expected = if is_near {
+    "dividend,,,,2027-03-05,{ex},"
+  } else {
+    "the ex date {ex} is more than 180 days from the record date 2027-03-05"
+  }
+
+  expect outcome("Dividend", "Record date: March 5, 2027\nEx-date: {ex}") == expected
+}

@@ -1,7 +1,7 @@
 // Settles one date for each role, or fails with the reason to review the notice.
 import time { Date }
 import ./dates { WrittenDate, is_real_date }
-import ./doubts { Doubt }
+import ./doubts { Doubt, first_year, last_year, max_days_from_record }
 import ./events { Role }
 import ./roles { Mention }
 
@@ -17,6 +17,15 @@ pub type Schedule {
 
   // Nobody can be paid before it's known who holds the shares.
   claim if @record is some(record) and @payment is some(payment) { record <= payment }
+
+  // A date this far off is more likely to be a slip, or to have been misread.
+  claim every role: Role {
+    if @date(role) is some(date) { 2000 <= date.year <= 2099 }
+  }
+
+  claim if @record is some(record) and @ex is some(ex) {
+    -180 <= ex.day_number() - record.day_number() <= 180
+  }
 
 pub fn Schedule.date(self, role: Role) -> Date? {
   match role {
@@ -53,6 +62,26 @@ spec fn pays_before_record(mentions: [Mention]) -> Bool {
   }
 }
 
+spec fn has_unlikely_year(mentions: [Mention]) -> Bool {
+  mentions.any(mention => mention.date is :exact(date) and (date.year < 2000 or date.year > 2099))
+}
+
+spec fn has_ex_far_from_record(mentions: [Mention]) -> Bool {
+  any a in mentions {
+    any b in mentions {
+      a.role is :ex
+        and b.role is :record
+        and a.date is :exact(ex)
+        and b.date is :exact(recorded)
+        and are_far_apart(ex, recorded)
+    }
+  }
+}
+
+spec fn are_far_apart(one: Date, other: Date) -> Bool {
+  one.day_number() > other.day_number() + 180 or other.day_number() > one.day_number() + 180
+}
+
 spec fn is_true_of(doubt: Doubt, mentions: [Mention]) -> Bool {
   match doubt {
     :conflicting_dates(role, first, second) => states(mentions, role, first)
@@ -71,6 +100,11 @@ spec fn is_true_of(doubt: Doubt, mentions: [Mention]) -> Bool {
     }
     :paid_before_record(paid, recorded) =>
       paid < recorded and states(mentions, :payment, paid) and states(mentions, :record, recorded)
+    :unlikely_year(role, date) =>
+      (date.year < 2000 or date.year > 2099) and states(mentions, role, date)
+    :ex_far_from_record(ex, recorded) => are_far_apart(ex, recorded)
+      and states(mentions, :ex, ex)
+      and states(mentions, :record, recorded)
     else => false
   }
 }
@@ -100,10 +134,12 @@ pub fn Schedule.of(mentions: [Mention]) -> Schedule {
     }
   }
 
-  // Dates that are plainly stated, and don't disagree, never cause a review.
+  // Dates that are plainly stated, don't disagree and are within the limits never cause a review.
   claim if mentions.all(mention => mention.is_certain and mention.date is :exact(_))
       and not has_conflict(mentions)
-      and not pays_before_record(mentions) {
+      and not pays_before_record(mentions)
+      and not has_unlikely_year(mentions)
+      and not has_ex_far_from_record(mentions) {
     succeeds
   }
 
@@ -118,6 +154,12 @@ pub fn Schedule.of(mentions: [Mention]) -> Schedule {
     fail Doubt.paid_before_record(paid, recorded)
   }
 
+  if record is some(recorded)
+      and ex is some(ex_date)
+      and (ex_date.day_number() - recorded.day_number()).abs() > max_days_from_record {
+    fail Doubt.ex_far_from_record(ex_date, recorded)
+  }
+
   Schedule { announcement, record, ex, payment }
 }
 
@@ -129,11 +171,15 @@ fn settle(role: Role, mentions: [Mention]) -> Date? {
     }
   }
 
-  claim if succeeds and result is some(date) { states(mentions, role, date) }
+  claim if succeeds and result is some(date) {
+    states(mentions, role, date) and first_year <= date.year <= last_year
+  }
+
   claim if fails doubt { is_true_of(doubt, mentions) }
 
-  // Dates that are certain, complete and the same never cause a review.
+  // Dates that are certain, complete, likely and the same never cause a review.
   claim if not has_conflict(mentions)
+      and not has_unlikely_year(mentions)
       and mentions.all(mention => mention.is_certain and mention.date is :exact(_)) {
     succeeds
   }
@@ -141,6 +187,10 @@ fn settle(role: Role, mentions: [Mention]) -> Date? {
   stated = first_certain_date(role, mentions)
   for mention in mentions {
     if mention.role == role and not agrees(mention.date, stated) { fail doubt(mention, stated) }
+  }
+
+  if stated is some(date) and not first_year <= date.year <= last_year {
+    fail Doubt.unlikely_year(role, date)
   }
 
   stated
