@@ -57,6 +57,8 @@ Events:
   stopped, or that a dividend of any kind isn't recommended, declared or paid.
 - Small print keeps its row: what may happen, what depends on an "if", and what's done to something
   else, such as shares or trading. In a body, that goes for every called-off phrase.
+- The catalog's called-off phrases, such as "postponed" and "has been withdrawn", count unless their
+  sentence is plainly small print. So a postponed meeting or record date goes to review.
 
 Dates:
 - The mail's own date isn't the announcement date, since agents forward notices later. A declaration

@@ -1,7 +1,9 @@
 // Finds where a text says that its event is stopped, as opposed to small print that says it may be.
+part small_print
+
 import ./phrases { Found }
-import ./referents
-import ./tokens { Token, has_at, starts_sentence }
+import ./referents { determiners }
+import ./tokens { Token, has_at, is_joined_at, starts_sentence }
 
 type Form = base | present | past | gerund | noun
 
@@ -23,12 +25,20 @@ fn stopping_form(word: Str) -> Form? {
   }
 }
 
-// In a subject, or one that's quoted, any stopping word is enough.
+// In a subject, or one that's quoted, any stopping word or phrase is enough.
 pub fn calls_off(tokens: [Token], phrases: [Found], is_subject: Bool) -> Bool {
-  var is_quoted_subject = false
+  var is_quoted_subject = false, unread = phrases
   for at, token in tokens {
     if token.starts_line() {
       is_quoted_subject = token.text == "subject" and has_at(tokens, at + 1, [":"])
+    }
+
+    if unread.first() is some(phrase) and phrase.start == at {
+      unread = unread[1..]
+      if phrase.meaning is :stop_phrase
+          and (is_subject or is_quoted_subject or not is_small_print(tokens, phrases, phrase)) {
+        return true
+      }
     }
 
     if stopping_form(token.text) is some(form) {
@@ -247,7 +257,7 @@ const hedges: [Str] = [
 
 fn Clause.is_hedge(self, at: Int) -> Bool {
   is_month = @has(at, ["may"])
-    and (@has(at - 1, ["in", "on", "of", "th"])
+    and (@has(at - 1, ["in", "on", "of", "th", "the", "its"])
       or @tokens.get(at - 1)?.kind == :digits
       or @tokens.get(at + 1)?.kind == :digits)
   @has(at, hedges) and not is_month and not @has(at - 2, ["exercised"])
@@ -272,35 +282,50 @@ fn Clause.is_decided(self) -> Bool {
 
 // Whether the sentence says that the thing happens, and not that it may, or that it doesn't.
 fn Clause.is_asserted(self, form: Form) -> Bool {
-  verbs_at = @verbs_start()
-  is_finite = @has_any(verbs_at, @at, stating_verbs)
-    or (form is :past | :present and not @has_any(verbs_at, @at, ["be", "being"]))
-
   // In "may, at its option, cancel" or "the right to cancel", the hedge can be anywhere before.
-  hedged_from = if is_finite { verbs_at } else { @find_last(@at, deciding_words) else @start }
-  is_instruction = @at == @start + 1 and @has(@start, ["to"])
-  if @has_hedge(hedged_from) or is_instruction { return false }
-
-  is_done = if is_finite {
-    form is :gerund or (form is :past and not @has_any(verbs_at, @at, ["is", "are", "be"]))
+  hedged_from = if @is_finite(form) {
+    @verbs_start()
   } else {
-    @is_decided()
+    @find_last(@at, deciding_words) else @start
   }
 
-  not @is_conditional(is_done)
+  is_instruction = @at == @start + 1 and @has(@start, ["to"])
+  not @has_hedge(hedged_from) and not is_instruction and not @is_conditional(@is_done(form))
+}
+
+fn Clause.is_finite(self, form: Form) -> Bool {
+  verbs_at = @verbs_start()
+  @has_any(verbs_at, @at, stating_verbs)
+    or (form is :past | :present and not @has_any(verbs_at, @at, ["be", "being"]))
+}
+
+fn Clause.is_done(self, form: Form) -> Bool {
+  if not @is_finite(form) { return @is_decided() }
+  form is :gerund or (form is :past and not @has_any(@verbs_start(), @at, ["is", "are", "be"]))
 }
 
 // What's already done depends only on an "if" in its own clause, as in "if Acme cancelled it".
 fn Clause.is_conditional(self, is_done: Bool) -> Bool {
   for at in reverse @start..@at {
     opens_condition = @has(at, ["if", "unless", "whether"])
-      or (@has(at, ["that"]) and @has(at - 1, ["event", "risk", "possibility"]))
-      or (@has(at, ["event", "case"]) and (@has(at - 1, ["in"]) or @has(at - 2, ["in"])))
+      or (@has(at, ["that"]) and @has(at - 1, ["event", "risk", "possibility", "possible"]))
+      or (@has(at, ["event", "case"])
+        and (@has(at - 1, ["in"]) or @has(at - 2, ["in"]))
+        and not (@has(at - 1, ["any"]) and @has(at + 1, [","])))
     if opens_condition { return true }
-    if @has(at, ["that"]) or (is_done and @has(at, [",", ";", ":"])) { break }
+    if (@has(at, ["that"]) and not @is_inside_opening(at))
+        or (is_done and @has(at, [",", ";", ":"])) {
+      break
+    }
   }
 
   not is_done
     and @find_first(@at, ["if", "unless", ",", ";", "but", "until", "will", "may"]) is some(at)
     and @has(at, ["if", "unless"])
+}
+
+// Whether `tokens[at]` is in an opening clause that ends before the verb, as the "that" is in "if
+// it finds that costs rose, it will cancel".
+fn Clause.is_inside_opening(self, at: Int) -> Bool {
+  @find_first(@start, [","]) is some(comma) and at + 1 < comma < @at and @has(@start, ["if"])
 }

@@ -8,7 +8,8 @@ import ./events { Event, Role }
 pub type Meaning =
   | event(Event)
   | share_dividend  // a dividend, unless it's how a split or a spinoff is delivered
-  | called_off
+  | stop_phrase     // says that the event is called off, unless it's in small print
+  | called_off      // what cancellations.stet concludes, and no phrase's own meaning
   | label(Role?)    // what a nearby date is for, or none if it's for something else
   | caption(Role?)  // a label, but only before a colon
   | lead(Role)      // a caption, or a label before words such as "on" and "as of"
@@ -25,7 +26,7 @@ pub fn phrases() -> List<Phrase> {
     + break_ups()
     + all_meaning(:event(:rights_issue), rights_issue)
     + all_meaning(:share_dividend, share_dividend)
-    + all_meaning(:called_off, called_off)
+    + all_meaning(:stop_phrase, stop_phrases)
     + all_meaning(:nothing, false_friends)
     + all_meaning(:label(:announcement), announcement_labels)
     + all_meaning(:label(:record), record_labels)
@@ -173,9 +174,9 @@ const rights_issue = """
   theoretical ex rights price, rhts, rhdi, exri
   """
 
-// These say that the event isn't going ahead as it was announced, wherever they stand.
-// cancellations.stet reads the wordings that depend on the rest of their sentence.
-const called_off = """
+// These say that the event isn't going ahead as it was announced, even where it isn't named.
+// cancellations.stet also reads the wordings that need the event in their sentence.
+const stop_phrases = """
   called off, postponed, postpones, postponement, rescinded, rescinds, has been abandoned,
   has been withdrawn, has been cancelled, has been canceled, has been terminated,
   has been suspended, notice of cancellation, cancellation notice, will not proceed, not to proceed,

@@ -1,10 +1,14 @@
+import ./cancellations
 import ./phrases
 import ./tokens
 
 fn event_of(text: Str) -> Event {
   folded = tokens.fold(text)
-  found = phrases.Finder.new().find_all(tokens.tokenize(folded))
-  classify(found.map(phrase => phrase.meaning), hints_at_reverse(folded))
+  all = tokens.tokenize(folded)
+  found = phrases.Finder.new().find_all(all)
+  var meanings = found.map(phrase => phrase.meaning)
+  if cancellations.calls_off(all, found, is_subject: false) { meanings.push(:called_off) }
+  classify(meanings, hints_at_reverse(folded))
 }
 
 test "each kind of event is recognized" {

@@ -169,7 +169,7 @@ test "small print doesn't change a live event's row" {
   row = outcome_of(notice, finder)
   expect row.ends_with(",2027-03-05,,2027-03-19")
   for verb in stopping_verbs() {
-    var small_print: List<Text> = [
+    small_print: List<Text> = [
       "Acme may, in its sole discretion, extend or {verb.base} the {event}.",
       "Acme reserves the right to {verb.base} the {event} at any time.",
       "Acme does not intend to {verb.base} the {event}.",
@@ -177,24 +177,18 @@ test "small print doesn't change a live event's row" {
       "To {verb.base} your election for the {event}, write to us.",
       "Acme is {verb.gerund} its share repurchase plan after the {event}.",
       "Acme is not {verb.gerund} the {event}.",
+      "Upon the {event} each share will be {verb.participle} and converted into cash.",
+      "Acme {verb.present} its forecast and keeps the {event}.",
+      "Following the deal Acme shares will be {verb.participle}.",
+      "The {event} will result in each share being {verb.participle}.",
+      "Shares held in treasury before the {event} are {verb.participle}.",
+      "Trading in the {event} will be {verb.participle} for an hour.",
+      "The {event} may be amended or {verb.participle} by the Board.",
+      "If the {event} is {verb.participle}, your money comes back.",
+      "The {event} has not been {verb.participle}.",
+      "Acme has {verb.participle} 1,000 treasury shares ahead of the {event}.",
+      "Old certificates: {verb.participle}\n{verb.noun} rights: none\n{verb.participle}: no",
     ]
-
-    // These words of the catalog send a notice to review wherever they are.
-    if not ["rescind", "postpone"].has(verb.base) {
-      small_print.append([
-        "Upon the {event} each share will be {verb.participle} and converted into cash.",
-        "Acme {verb.present} its forecast and keeps the {event}.",
-        "Following the deal Acme shares will be {verb.participle}.",
-        "The {event} will result in each share being {verb.participle}.",
-        "Shares held in treasury before the {event} are {verb.participle}.",
-        "Trading in the {event} will be {verb.participle} for an hour.",
-        "The {event} may be amended or {verb.participle} by the Board.",
-        "If the {event} is {verb.participle}, your money comes back.",
-        "The {event} has not been {verb.participle}.",
-        "Acme has {verb.participle} 1,000 treasury shares ahead of the {event}.",
-        "Old certificates: {verb.participle}\n{verb.noun} rights: none\n{verb.participle}: no",
-      ])
-    }
 
     for text in small_print { check(notice + text, row, finder) }
   }
@@ -1143,4 +1137,102 @@ test "the ex date can be 180 days before or after the record date, and no more" 
   }
 
   expect outcome("Dividend", "Record date: March 5, 2027\nEx-date: {ex}") == expected
+}
+
+const live_dividend = "dividend,,,,2027-03-05,,2027-03-19"
+
+fn dividend_with(text: Str) -> Text { "Subject: Cash dividend\n\n{both_dates}\n\n{text}" }
+
+test "a called-off phrase keeps its row in small print" {
+  finder = Finder.new()
+  for text in [
+    "The offering may be postponed.",
+    "If the underwriting agreement is terminated, the offering will not proceed.",
+    "If the underwriting\nagreement is terminated,\nthe offering\nwill not proceed.",
+    "Risks include any event that could give rise to the termination of the merger.",
+    "No dividend will be paid on treasury shares.",
+    "No dividend is payable on shares held in treasury.",
+    "No dividend will be paid to holders who sell early.",
+    "No dividend will be paid if the vote fails.",
+    "Treasury shares carry no dividend.",
+    "The offering may be called off.",
+    "If the Board finds that costs rose, it will not proceed.",
+    "It is possible that the offering will not proceed.",
+    "Upon termination of the merger, a fee is payable.",
+    "There is no dividend withholding tax.",
+    "The Board may, in its discretion, decide not to proceed.",
+    "Acme reserves the right not to proceed.",
+    "It will not proceed unless holders approve.",
+    "It will not proceed without their approval.",
+    "Acme will not proceed with the share buyback.",
+    "Should the offer be postponed, we will write again.",
+    "It may be withdrawn or postponed.",
+    "It has not been postponed.",
+    "Proxies hold for any adjournment or postponement of the meeting.",
+    "In the event of a postponement, we will write again.",
+    "Acme announces the postponement of trading.",
+    "Trading in the\nshares has been suspended.",
+    "The conference call has been postponed.",
+  ] {
+    check(dividend_with(text), live_dividend, finder)
+  }
+}
+
+test "every called-off phrase counts in a subject or by itself, and not after an if" {
+  finder = Finder.new()
+  for phrase in catalog.phrases() {
+    if phrase.meaning is not :stop_phrase { continue }
+
+    check("Subject: Dividend: if {phrase.text}\n\n{both_dates}", called_off, finder)
+    check(dividend_with("> Subject: If {phrase.text}"), called_off, finder)
+    check(dividend_with("{phrase.text}."), called_off, finder)
+    check(dividend_with("We will write if {phrase.text}."), live_dividend, finder)
+  }
+}
+
+test "a called-off phrase isn't excused by the small print around it" {
+  finder = Finder.new()
+  for statement in [
+    "the offering has been postponed",
+    "the record date for the shares has been postponed",
+    "the share exchange has been postponed",
+    "the bonus shares will be postponed",
+    "the vote and trading have been postponed",
+    "payment has been withdrawn",
+    "the offering will not proceed",
+    "Acme can no longer proceed",
+    "Acme chose not to proceed",
+    "no dividend will be paid",
+    "no dividend will be paid on the common shares",
+    "no dividend will be paid on the new shares or the old shares",
+    "there is no dividend for 2026",
+    "Acme will pay no dividend in order to buy its own plant",
+    "Acme may face losses and pays no dividend",
+    "at its May meeting the Board recommended no dividend",
+    "Acme may borrow following termination of the merger",
+    "we announce the termination of the merger agreement",
+    "we regret the postponement of the record date for the shares",
+  ] {
+    for setting in [
+      "#.",
+      "As you may know, #.",
+      "Acme made no profit, so #.",
+      "We would like to say that #.",
+      "Whether or not you voted, #.",
+      "In any case, #.",
+      "If you sent a form please ignore it because #.",
+      "Tax: 15% if you live abroad\n#",
+      "Ratio: 2 new shares\n#",
+      "Shares rose but #.",
+      "#, so call us if you need to.",
+      "# and we will write if that changes.",
+      "#\nIf you have questions, call us.",
+      "#\nTreasury shares: 100",
+    ] {
+      check(dividend_with(setting.replace("#", statement)), called_off, finder)
+    }
+  }
+
+  check(dividend_with("Call us if you have questions about the postponement."), called_off, finder)
+  check(dividend_with("Postponed: no new date is set."), called_off, finder)
 }

@@ -2,7 +2,7 @@
 // something else, as in "each share will be cancelled".
 import ./numbers
 import ./phrases { Found, covering }
-import ./tokens { Token, has_at }
+import ./tokens { Token, has_at, is_joined_at }
 
 pub type Referent = dividend | other_event | something_else
 
@@ -27,7 +27,7 @@ const other_nouns: [Str] = [
   "cheques", "order", "orders", "election", "elections", "instruction", "instructions", "mandate",
   "subscriptions", "trading", "dealings", "listing", "registration", "buyback", "repurchase",
   "reinvestment", "incentive", "credit", "loan", "deposit", "employment", "existence", "tax",
-  "interest", "guidance", "cusip", "isin",
+  "interest", "guidance", "forecast", "call", "webcast", "presentation", "cusip", "isin",
 ]
 
 const prepositions: [Str] = [
@@ -36,7 +36,7 @@ const prepositions: [Str] = [
   "because", "if", "which",
 ]
 
-const determiners: [Str] = [
+pub const determiners: [Str] = [
   "the", "a", "an", "its", "their", "our", "your", "this", "each", "every", "all", "any",
 ]
 
@@ -110,13 +110,20 @@ fn ends_object(tokens: [Token], at: Int) -> Bool {
 // Returns what the words of `start..end`, which come before a verb, are about. A name that follows
 // a preposition gives way to one that doesn't, so "each share in the merger" is a share.
 pub fn subject(tokens: [Token], phrases: [Found], start: Int, end: Int) -> Referent? {
+  (main, lesser) = subject_names(tokens, phrases, start, end)
+  main?.referent
+    else lesser
+    else if has_at(tokens, end - 1, ["it", "this"]) { :other_event } else { none }
+}
+
+fn subject_names(tokens: [Token], phrases: [Found], start: Int, end: Int) -> (Name?, Referent?) {
   ends_with_aside = has_at(tokens, end - 1, [",", ")"])  // "the split, which doubles the shares,"
-  var main: Referent? = none, lesser: Referent? = none
+  var main: Name? = none, lesser: Referent? = none
   var follows_preposition = false, has_verb = false, at = start
   while at < end {
     if tokens[at].is_one_of(auxiliaries) { has_verb = true }
     if name_at(tokens, phrases, at, end) is some(name) {
-      if follows_preposition { lesser = lesser else name.referent } else { main = name.referent }
+      if follows_preposition { lesser = lesser else name.referent } else { main = name }
       if not ends_with_aside and not has_at(tokens, name.end, ["and", "or"]) {
         follows_preposition = false
       }
@@ -135,7 +142,7 @@ pub fn subject(tokens: [Token], phrases: [Found], start: Int, end: Int) -> Refer
     at += 1
   }
 
-  main else lesser else if has_at(tokens, end - 1, ["it", "this"]) { :other_event } else { none }
+  (main, lesser)
 }
 
 fn may_start_subject(tokens: [Token], at: Int) -> Bool {
@@ -154,4 +161,71 @@ fn is_in_ratio(tokens: [Token], at: Int) -> Bool {
     or (0 < at < tokens.size - 1
       and numbers.is_numeral(tokens[at - 1])
       and numbers.is_numeral(tokens[at + 1]))
+}
+
+// Whether the verb at `end` is plainly about something else. It isn't in "the record date for the
+// shares", "the share exchange" or "shares rose, and the vote".
+pub fn is_other_subject(tokens: [Token], phrases: [Found], start: Int, end: Int) -> Bool {
+  name = subject_names(tokens, phrases, start, end).0 else return false
+  if not is_other_name(phrases, name) { return false }
+  if name.end + 1 == end and tokens[name.end].text == ":" { return true }
+
+  has_verb = has_at(tokens, end, auxiliaries) or has_at(tokens, end, ["being"])
+  may_be_list = has_at(tokens, end, ["have", "are", "were"])
+    and tokens[start..name.end].any(token => token.text == "and")
+  if may_be_list or (not has_verb and name.end < end) { return false }
+
+  for at in name.end..end {
+    is_new_subject = may_start_subject(tokens, at) or tokens[at].text is "and" | "but"
+    if is_new_subject or starts_new_line(tokens, at) { return false }
+  }
+
+  not starts_new_line(tokens, end) and (name.end == end or is_qualifier(tokens, name.end))
+}
+
+// Whether the words of `start..end`, which follow a verb, plainly name something else.
+pub fn is_other_object(tokens: [Token], phrases: [Found], start: Int, end: Int) -> Bool {
+  for at in start..end {
+    is_in_number = tokens[at].text == "," and is_joined_at(tokens, at + 1)
+    is_break = (tokens[at].is_punctuation() and not is_in_number) or is_link(tokens, at)
+    if is_break or starts_new_line(tokens, at) { return false }
+
+    name = name_at(tokens, phrases, at, end) else continue
+    is_complete = name.end == end
+      or tokens[name.end].kind is :stop
+      or is_qualifier(tokens, name.end)
+      or (tokens[name.end].text == "and" and ends_object(tokens, name.end))
+    return is_complete and is_other_name(phrases, name)
+  }
+
+  false
+}
+
+// "Bonus shares" are the event.
+fn is_other_name(phrases: [Found], name: Name) -> Bool {
+  name.referent is :something_else and covering(phrases, name.end - 1)?.meaning != :share_dividend
+}
+
+// Whether the word at `at` says more about the name before it, and isn't part of a longer name.
+fn is_qualifier(tokens: [Token], at: Int) -> Bool {
+  has_at(tokens, at, prepositions) or has_at(tokens, at, ["not", "held", "received", "tendered"])
+}
+
+// Whether a line begins at `at`, and the one above doesn't break off at a word such as "the".
+pub fn follows_whole_line(tokens: [Token], at: Int) -> Bool {
+  tokens[at].starts_line()
+    and not has_at(tokens, at - 1, determiners)
+    and not has_at(tokens, at - 1, [",", "that", "unless", "whether", "be", "been"])
+    and not is_link(tokens, at - 1)
+}
+
+// Whether a line begins at `at`, and nothing shows that it only goes on from the one above.
+pub fn starts_new_line(tokens: [Token], at: Int) -> Bool {
+  follows_whole_line(tokens, at) and not is_link(tokens, at)
+}
+
+fn is_link(tokens: [Token], at: Int) -> Bool {
+  has_at(tokens, at, prepositions)
+    or has_at(tokens, at, auxiliaries)
+    or has_at(tokens, at, ["and", "or"])
 }
