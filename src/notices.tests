@@ -1236,3 +1236,27 @@ test "a called-off phrase isn't excused by the small print around it" {
   check(dividend_with("Call us if you have questions about the postponement."), called_off, finder)
   check(dividend_with("Postponed: no new date is set."), called_off, finder)
 }
+
+test "a dead event gets no row" {
+  (subject, body) = each(
+    ("Acme merger", "Shareholders rejected the merger."),
+    ("Bolt rights issue", "The rights issue has lapsed.\nRecord date: March 5, 2027"),
+    ("Cole update", "The Board has scrapped the final dividend."),
+    ("Dane cash dividend", "The dividend has been revoked."),
+    ("Elm stock split", "The 2-for-1 stock split will not go ahead."),
+    ("Fir stock split", "Fir has decided against the 2-for-1 stock split."),
+    ("Gum update", "Gum has suspended until further notice its dividend."),
+    ("MT564", ":23G:CANC\n:22F::CAEV//DVCA\n:98A::RDTE//20270305"),
+    ("REVOKED: Hay cash dividend", "Record date: March 5, 2027"),
+  )
+  expect outcome(subject, body) == called_off
+}
+
+test "a lapse or a rejection in small print keeps its row" {
+  expect outcome("Ivy notice", "This is a 1 for 4 rights issue. Rights not taken up will lapse.")
+    == "rights issue,1,4,,,,"
+  expect outcome(
+    "Jet merger",
+    "Holders get 2 shares for each share. If shareholders reject the merger, it will not go ahead.",
+  ) == "merger,2,1,,,,"
+}
