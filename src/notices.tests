@@ -73,6 +73,11 @@ fn stopping_verbs() -> List<Verb> {
     ["abandon", "abandons", "abandoned", "abandoned", "abandoning", "abandonment"],
     ["rescind", "rescinds", "rescinded", "rescinded", "rescinding", "rescission"],
     ["postpone", "postpones", "postponed", "postponed", "postponing", "postponement"],
+    ["reject", "rejects", "rejected", "rejected", "rejecting", "rejection"],
+    ["lapse", "lapses", "lapsed", "lapsed", "lapsing", "lapse"],
+    ["scrap", "scraps", "scrapped", "scrapped", "scrapping", "scrapping"],
+    ["revoke", "revokes", "revoked", "revoked", "revoking", "revocation"],
+    ["call off", "calls off", "called off", "called off", "calling off", "calling off"],
   ].map(([base, present, past, participle, gerund, noun]) => {
     Verb { base, present, past, participle, gerund, noun }
   })
@@ -112,6 +117,10 @@ test "no event gets a row once the text says that it's stopped" {
       "Acme is {verb.gerund} its share buyback and its {event}.",
       "Acme is {verb.gerund} its {event} and can think again if prices rise.",
       "Acme has {verb.participle}, with immediate effect, its {event}.",
+      "Acme has {verb.participle} until further notice its {event}.",
+      "Acme {verb.past} with immediate effect the {event}.",
+      "Acme will {verb.base} until March 5, 2028 its {event}.",
+      "We wrote about the {event}. The above has been {verb.participle}.",
       "Acme {verb.present}\n{event}",
       "The Board has agreed to {verb.base} the {event}.",
       "Acme exercised its right to {verb.base} the {event}.",
@@ -1259,4 +1268,68 @@ test "a lapse or a rejection in small print keeps its row" {
     "Jet merger",
     "Holders get 2 shares for each share. If shareholders reject the merger, it will not go ahead.",
   ) == "merger,2,1,,,,"
+}
+
+test "no event gets a row once it lapses, won't go ahead or is decided against" {
+  finder = Finder.new()
+  event = each(event_names)
+  for text in [
+    "The {event} has lapsed.",
+    "The {event} has now lapsed and the money will be returned.",
+    "The {event} lapsed on Monday.",
+    "As the conditions were not met, the {event} will lapse.",
+    "The {event} lapses today.",
+    "The {event} will not go ahead.",
+    "The {event} won't go ahead.",
+    "The {event} did not go ahead.",
+    "The {event} isn't going ahead.",
+    "The {event} will not be going ahead.",
+    "The {event} will no longer go ahead.",
+    "The {event} cannot go ahead.",
+    "Acme has decided not to go ahead with the {event}.",
+    "Acme has decided against the {event}.",
+    "Acme decides against a {event}.",
+    "Acme decided against proceeding with its {event}.",
+    "The {event} was decided against.",
+  ] {
+    check("Subject: Update\n\n{text}", called_off, finder)
+    check("Subject: {text}\n\n{both_dates}", called_off, finder)
+  }
+
+  notice = "Subject: {event}\n\n{both_dates}\n\n"
+  for small_print in [
+    "Rights not taken up will lapse.",
+    "Rights not taken up will lapse and the {event} will close.",
+    "Rights not taken up in the {event} will lapse.",
+    "Rights can be sold, but will otherwise lapse.",
+    "Unclaimed dividends will lapse after 12 years.",
+    "Any offer not accepted will lapse.",
+    "Lapsed rights will be sold after the {event}.",
+    "The {event} may lapse.",
+    "The {event} will lapse unless holders approve.",
+    "If the {event} lapses, we will write again.",
+    "The {event} may not go ahead.",
+    "The {event} will not go ahead without approval.",
+    "If holders reject the {event}, it will not go ahead.",
+    "Acme may decide against the {event}.",
+    "Acme has not decided against the {event}.",
+    "Acme has decided against a buyback.",
+    "Late applications for the {event} will be rejected.",
+    "A later proxy will revoke any earlier proxy for the {event}.",
+  ] {
+    check(notice + small_print, outcome_of(notice, finder), finder)
+  }
+}
+
+test "a SWIFT message's function says whether its event is live" {
+  (function, is_live) = each(
+    ("NEWM", true),
+    ("REPL", true),
+    ("RMDR", true),
+    ("CANC", false),
+    ("CANC/COPY", false),
+    ("WITH", false),
+  )
+  expected = if is_live { "dividend,,,,,," } else { called_off }
+  expect outcome("MT564", ":20C::SEME//7\n:23G:{function}\n:22F::CAEV//DVCA") == expected
 }
