@@ -1,9 +1,6 @@
 # Notes
 
 ## Open questions about the spec
-- **Should "rejected", "lapsed", "scrapped", "revoked" or "will not go ahead" call off an event?**
-  We assume not, and such a notice gets a row. They could join the verbs under Events, at the price
-  of more reviews, since offers often say in small print that they may lapse.
 - **Is "a stock split, not a reverse split" a reverse split?** We assume so, as the spec prefers
   that phrase. It gets a reverse split's row unless its ratio disagrees. It could go to review.
 
@@ -52,9 +49,11 @@ Events:
   or that has a short form such as "R-S".
 - A split into companies or businesses is a spinoff.
 - A notice goes to review as called off if a subject has any form of cancel, withdraw, terminate,
-  suspend, abandon, rescind or postpone. A forwarded or quoted subject counts.
+  suspend, abandon, rescind, postpone, reject, lapse, scrap, revoke, call off or decide against, or
+  says that something won't go ahead. A forwarded or quoted subject counts.
 - So does one whose text says, with one of those verbs, that its event has been, is being or will be
   stopped, or that a dividend of any kind isn't recommended, declared or paid.
+- So does a SWIFT message whose `:23G:` is CANC, or WITH for an event that's withdrawn.
 - Small print keeps its row: what may happen, what depends on an "if", and what's done to something
   else, such as shares or trading. In a body, that goes for every called-off phrase.
 - The catalog's called-off phrases, such as "postponed" and "has been withdrawn", count unless their

@@ -2,25 +2,55 @@
 part small_print
 
 import ./phrases { Found }
-import ./referents { determiners }
+import ./referents { Referent, determiners, prepositions }
 import ./tokens { Token, has_at, is_joined_at, starts_sentence }
 
 type Form = base | present | past | gerund | noun
 
-fn stopping_form(word: Str) -> Form? {
+// Returns the form of the stopping word that begins at `at`. Some are two words, as "call off" is.
+fn stopping_form(tokens: [Token], at: Int) -> Form? {
+  is_pair = is_two_words(tokens, at)
+  form = try if is_pair { form_of_pair(tokens[at].text) } else { form_of_word(tokens[at].text) }
+  is_noun = form is :base | :gerund and has_at(tokens, at + if is_pair { 2 } else { 1 }, ["of"])
+  if is_noun { :noun } else { form }  // "the lapse of"
+}
+
+fn is_two_words(tokens: [Token], at: Int) -> Bool {
+  match tokens.get(at + 1)?.text {
+    some("off") => tokens[at].text.starts_with("call")
+    some("against") => tokens[at].text.starts_with("decid")
+    else => false
+  }
+}
+
+fn form_of_pair(verb: Str) -> Form? {
+  match verb {
+    "call" | "decide" => :base
+    "calls" | "decides" => :present
+    "called" | "decided" => :past
+    "calling" | "deciding" => :gerund
+    else => none
+  }
+}
+
+fn form_of_word(word: Str) -> Form? {
   match word {
     "cancel" | "withdraw" | "terminate" | "suspend" | "abandon" | "rescind" | "postpone" => :base
+    "reject" | "lapse" | "scrap" | "revoke" => :base
     "cancels" | "withdraws" | "terminates" | "suspends" | "abandons" => :present
-    "rescinds" | "postpones" => :present
+    "rescinds" | "postpones" | "rejects" | "lapses" | "scraps" | "revokes" => :present
     "cancelled" | "canceled" | "withdrew" | "withdrawn" | "terminated" | "suspended" => :past
-    "abandoned" | "rescinded" | "postponed" => :past
+    "abandoned" | "rescinded" | "postponed" | "rejected" | "lapsed" | "scrapped" => :past
+    "revoked" => :past
     "cancelling" | "canceling" | "withdrawing" | "terminating" | "suspending" => :gerund
     "abandoning" | "rescinding" | "postponing" => :gerund
+    "rejecting" | "lapsing" | "scrapping" | "revoking" => :gerund
     "cancellation" | "cancellations" | "cancelation" | "cancelations" => :noun
     "withdrawal" | "withdrawals" | "termination" | "terminations" => :noun
     "suspension" | "suspensions" | "abandonment" | "abandonments" => :noun
     "rescission" | "rescissions" | "recission" | "rescindment" => :noun
     "postponement" | "postponements" => :noun
+    "rejection" | "rejections" | "revocation" | "revocations" => :noun
     else => none
   }
 }
@@ -41,7 +71,7 @@ pub fn calls_off(tokens: [Token], phrases: [Found], is_subject: Bool) -> Bool {
       }
     }
 
-    if stopping_form(token.text) is some(form) {
+    if stopping_form(tokens, at) is some(form) {
       if is_subject or is_quoted_subject { return true }
       if Clause.around(tokens, phrases, at).stops_event(form) { return true }
     } else if is_denial(tokens, at) {
@@ -49,10 +79,20 @@ pub fn calls_off(tokens: [Token], phrases: [Found], is_subject: Bool) -> Bool {
       if clause.declines_dividend() or clause.withholds_dividend() { return true }
     } else if token.text == "no" {
       if Clause.around(tokens, phrases, at).pays_no_dividend() { return true }
+    } else if is_swift_cancellation(tokens, at) {
+      return true
     }
   }
 
   false
+}
+
+// The last word of ":23G:CANC", or of ":23G:WITH", which is for an event that's withdrawn
+fn is_swift_cancellation(tokens: [Token], at: Int) -> Bool {
+  tokens[at].text is "canc" | "with"
+    and has_at(tokens, at - 3, ["23"])
+    and has_at(tokens, at - 2, ["g"])
+    and has_at(tokens, at - 1, [":"])
 }
 
 // The last word of "not", "won't", "cannot" or "no longer"
@@ -90,6 +130,11 @@ fn Clause.find_last(self, end: Int, texts: [Str]) -> Int? {
   @start + try @tokens[@start..end].find_last_where(token => token.is_one_of(texts))
 }
 
+// Returns where the stopping word at `at` ends.
+fn Clause.word_end(self) -> Int {
+  if @at + 1 < @end and is_two_words(@tokens, @at) { @at + 2 } else { @at + 1 }
+}
+
 fn Clause.has_event_at(self, at: Int) -> Bool {
   referents.object(@tokens, @phrases, at, @end) is some(referent) and referent.is_event()
 }
@@ -109,12 +154,13 @@ fn Clause.stops_event(self, form: Form) -> Bool {
 
   verbs_at = @verbs_start()
   is_of_event = match form {
+    _ if @lapsing_subject(form) is some(referent) => referent.is_event()
     :past if @has(verbs_at, ["being"]) => @follows_event(verbs_at)
     :past if @has_any(verbs_at, @at, be_verbs) => @has_event_before(verbs_at)
     :past if @follows_event(@at) => @has_event_before(@at)  // "Rights offering withdrawn"
     :noun => @has_any(max(@at - 3, @start), @at, announcing_verbs)
-      and @has(@at + 1, ["of"])
-      and @has_event_at(@at + 2)
+      and @has(@word_end(), ["of"])
+      and @has_event_at(@word_end() + 1)
     :base if @is_decided() and not @has_word_after() => true  // "agreed to terminate."
     else => @has_event_at(@object_start())
   }
@@ -122,16 +168,54 @@ fn Clause.stops_event(self, form: Form) -> Bool {
   is_of_event and @is_asserted(form)
 }
 
-// The object is further on in "has withdrawn from the merger" and "has cancelled, at once, its
-// bid".
+// Unlike the other verbs, "lapse" is mostly said of its subject. Returns none where it isn't.
+fn Clause.lapsing_subject(self, form: Form) -> Referent? {
+  if not @tokens[@at].text.starts_with("laps") or form is :noun { return none }
+
+  verbs_at = @verbs_start()
+  is_passive = form is :past and @has_any(verbs_at, @at, be_verbs)
+  is_adjective = verbs_at == @at and @has(@at + 1, ["rights", "entitlements", "shares"])
+  has_object = @has(@at + 1, determiners) and not @tokens[@at + 1].starts_line()
+  if is_passive or is_adjective or has_object { return none }
+
+  // "Unclaimed dividends" and "any offer not accepted" are only part of an event.
+  start = @find_last(verbs_at, [",", ";", ":", "that", "and", "so"]) else @start
+  is_part = @has_any(start, verbs_at, ["unclaimed", "unexercised", "not"])
+    and (@has(start + 1, be_verbs) or not @has_any(start, verbs_at, stating_verbs))
+  if is_part { :something_else } else { referents.subject(@tokens, @phrases, @start, verbs_at) }
+}
+
+// The object is further on in "has withdrawn from the merger", "has cancelled, at once, its bid"
+// and "decided against proceeding with the split".
 fn Clause.object_start(self) -> Int {
-  next = @at + 1
+  next = @word_end()
   if @has(next, ["from"]) and @verbs_start() < @at { return next + 1 }
-  if @has(next, [","]) and @find_first(next + 1, [","]) is some(comma) { comma + 1 } else { next }
+  if @has(next, ["proceeding", "going"]) and @find_first(next, ["with"]) is some(at) {
+    return at + 1
+  }
+
+  if @has(next, [","]) and @find_first(next + 1, [","]) is some(comma) { return comma + 1 }
+  @adverbial_end(next) else next
+}
+
+// Returns where "until further notice" or "for now" ends, if the verb's object comes after it.
+fn Clause.adverbial_end(self, start: Int) -> Int? {
+  if not @has(start, ["until", "with", "for", "in", "on", "as", "without"]) { return none }
+
+  for at in start + 2..min(start + 8, @end) {
+    if @has(at, ["and", "or", "but", ";"]) or @has(at, stating_verbs) { break }
+    follows_ending = @has(at - 1, ["notice", "effect", "being", "now", "future", "full"])
+    is_object = (@has(at, ["its", "their", "our"]) and not @has(at - 1, prepositions))
+      or (@has(at, ["the"]) and @tokens[at - 1].kind is :digits and not @tokens[at].starts_line())
+      or (follows_ending and @tokens[at].kind is :word | :digits)
+    if is_object { return at }
+  }
+
+  none
 }
 
 fn Clause.has_word_after(self) -> Bool {
-  @at + 1 < @end and not @has(@at + 1, [".", ",", ";", "!", "effective"])
+  @word_end() < @end and not @has(@word_end(), [".", ",", ";", "!", "effective"])
 }
 
 const announcing_verbs: [Str] = ["announce", "announces", "announced", "confirms", "approved"]
@@ -156,8 +240,8 @@ fn Clause.is_status(self, form: Form) -> Bool {
 
 // Whether no word goes on from the one at `at`, and it isn't the caption in "Cancelled: no".
 fn Clause.ends_field(self) -> Bool {
-  next = @tokens[@at + 1..@end].first() else return true
-  value = @tokens[@at + 1..@end].first_where(token => token.kind is not :mark)
+  next = @tokens[@word_end()..@end].first() else return true
+  value = @tokens[@word_end()..@end].first_where(token => token.kind is not :mark)
   is_denied =
     next.is_one_of([":", "|"]) and value is some(word) and word.is_one_of(["no", "n", "none"])
   (next.is_punctuation() or next.starts_line()) and not is_denied
@@ -260,7 +344,8 @@ fn Clause.is_hedge(self, at: Int) -> Bool {
     and (@has(at - 1, ["in", "on", "of", "th", "the", "its"])
       or @tokens.get(at - 1)?.kind == :digits
       or @tokens.get(at + 1)?.kind == :digits)
-  @has(at, hedges) and not is_month and not @has(at - 2, ["exercised"])
+  is_choice = @has(at, ["accept", "approve"]) and @has(at + 1, ["or"])
+  is_choice or (@has(at, hedges) and not is_month and not @has(at - 2, ["exercised"]))
 }
 
 fn Clause.has_hedge(self, start: Int) -> Bool {
@@ -319,9 +404,17 @@ fn Clause.is_conditional(self, is_done: Bool) -> Bool {
     }
   }
 
-  not is_done
-    and @find_first(@at, ["if", "unless", ",", ";", "but", "until", "will", "may"]) is some(at)
-    and @has(at, ["if", "unless"])
+  not is_done and @has_condition_after()
+}
+
+fn Clause.has_condition_after(self) -> Bool {
+  for at in @at..@end {
+    is_in_date = @tokens.get(at - 1)?.kind == :digits and @tokens.get(at + 1)?.kind == :digits
+    if @has(at, ["if", "unless"]) { return true }
+    if @has(at, [",", ";", "but", "until", "will", "may"]) and not is_in_date { break }
+  }
+
+  false
 }
 
 // Whether `tokens[at]` is in an opening clause that ends before the verb, as the "that" is in "if

@@ -179,15 +179,20 @@ const rights_issue = """
 const stop_phrases = """
   called off, postponed, postpones, postponement, rescinded, rescinds, has been abandoned,
   has been withdrawn, has been cancelled, has been canceled, has been terminated,
-  has been suspended, notice of cancellation, cancellation notice, will not proceed, not to proceed,
-  no longer proceed, not going ahead, no dividend, no final dividend, no interim dividend,
-  not pay a dividend, not to pay a dividend,
+  has been suspended, has been rejected, has been lapsed, has been scrapped, has been revoked,
+  notice of cancellation, notice of revocation, notice of lapse, cancellation notice,
+  will not proceed, not to proceed, no longer proceed, not go ahead, not to go ahead,
+  not going ahead, not be going ahead, not now go ahead, won t go ahead, won t be going ahead,
+  didn t go ahead, doesn t go ahead, can t go ahead, isn t going ahead, aren t going ahead,
+  cannot go ahead, no longer go ahead, no longer going ahead, no dividend,
+  no final dividend, no interim dividend, not pay a dividend, not to pay a dividend,
   not declare a dividend, not to declare a dividend, dividend cancelled, dividend canceled,
   dividend suspended, dividend suspension, dividend omitted, suspends dividend, cancels dividend,
   suspension of the dividend, cancellation of the dividend, split cancelled, split canceled,
   merger terminated, merger cancelled, merger canceled, termination of the merger,
   termination of merger, spinoff cancelled, spin off cancelled, issue cancelled, offering cancelled,
-  offering canceled, offer withdrawn, offering withdrawn
+  offering canceled, offer withdrawn, offering withdrawn, revocation of the dividend,
+  scrapping of the dividend, rejection of the merger, lapse of the offer, lapse of the rights issue
   """
 
 // These contain an event's word, but don't announce that event.

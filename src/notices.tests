@@ -1290,6 +1290,7 @@ test "no event gets a row once it lapses, won't go ahead or is decided against" 
     "Acme has decided against the {event}.",
     "Acme decides against a {event}.",
     "Acme decided against proceeding with its {event}.",
+    "Acme decided against going ahead with the {event}.",
     "The {event} was decided against.",
   ] {
     check("Subject: Update\n\n{text}", called_off, finder)
@@ -1305,6 +1306,9 @@ test "no event gets a row once it lapses, won't go ahead or is decided against" 
     "Unclaimed dividends will lapse after 12 years.",
     "Any offer not accepted will lapse.",
     "Lapsed rights will be sold after the {event}.",
+    "Dividends that are not claimed will lapse.",
+    "Holders will vote to approve or reject the {event}.",
+    "The {event} will lapse on April 5, 2027 if the vote fails.",
     "The {event} may lapse.",
     "The {event} will lapse unless holders approve.",
     "If the {event} lapses, we will write again.",

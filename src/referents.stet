@@ -28,9 +28,10 @@ const other_nouns: [Str] = [
   "subscriptions", "trading", "dealings", "listing", "registration", "buyback", "repurchase",
   "reinvestment", "incentive", "credit", "loan", "deposit", "employment", "existence", "tax",
   "interest", "guidance", "forecast", "call", "webcast", "presentation", "cusip", "isin",
+  "application", "applications", "acceptances", "proxy", "proxies",
 ]
 
-const prepositions: [Str] = [
+pub const prepositions: [Str] = [
   "of", "for", "to", "on", "per", "in", "at", "by", "with", "from", "under", "upon", "as", "after",
   "before", "following", "during", "until", "ahead", "prior", "between", "than", "when", "while",
   "because", "if", "which",

@@ -8,25 +8,22 @@ fn is_small_print(tokens: [Token], phrases: [Found], phrase: Found) -> Bool {
   statement = sentence.narrowed(phrase)
   if statement.is_supposed() or sentence.is_answered_no(phrase.end) { return true }
 
-  match stopping_form(tokens[at].text) {
+  match stopping_form(tokens, at) {
     some(:noun) => statement.noun_may_happen()
       or (sentence.has(at + 1, ["of"]) and sentence.has_other_object(at + 2))
-    none if is_denial(tokens, at) or tokens[at].text == "no" => statement.denial_may_happen(
-      phrase.end
-    )
-      or statement.is_for_some_shares()
-      or sentence.denies_other(phrase.end)
+    none if is_denial(tokens, at) or tokens[at].text == "no" => {
+      is_limited = statement.is_for_some_shares() or sentence.denies_other(phrase.end)
+      is_limited or statement.denial_may_happen(phrase.end)
+    }
     form => statement.verb_may_happen(form else :past) or sentence.stops_other()
   }
 }
 
-// Returns the position of the phrase's verb or denial, or of its noun if it has neither.
+// Returns the position of the phrase's stopping word or denial, or else of its last word.
 fn key_word(tokens: [Token], phrase: Found) -> Int {
   for at in phrase.start..phrase.end {
-    is_key = stopping_form(tokens[at].text) is not none
-      or is_denial(tokens, at)
-      or tokens[at].is_one_of(["no", "called"])
-    if is_key { return at }
+    is_key = stopping_form(tokens, at) is not none or is_denial(tokens, at)
+    if is_key or tokens[at].text == "no" { return at }
   }
 
   phrase.end - 1
@@ -93,7 +90,7 @@ fn Clause.follows_modal(self) -> Bool {
   for at in max(decided_at, @find_last(@at, ["that"]) else @start)..@at {
     is_modal = @has(at, ["may", "might"])
       or (@has(at, ["can", "could", "would"])
-        and not @has(at + 1, ["not", "no", "'", "like", "now", "confirm"]))
+        and not @has(at + 1, ["not", "no", "'", "t", "like", "now", "confirm"]))
     is_in_reach =
       @has(at + 1, [","]) or @has(@at - 1, ["or"]) or not @has_any(at, @at, [",", "and"])
     if is_modal and is_in_reach and @is_hedge(at) { return true }
@@ -152,7 +149,7 @@ fn Clause.has_other_subject(self) -> Bool {
 fn Clause.stops_other(self) -> Bool {
   verbs_at = @verbs_start()
   if @has_any(verbs_at, @at, be_verbs) { return @has_other_subject() }
-  @has_other_object(@at + 1) or (verbs_at == @at and @has_other_subject())
+  @has_other_object(@word_end()) or (verbs_at == @at and @has_other_subject())
 }
 
 // "Trading will not proceed", "will not proceed with the buyback" or "no dividend withholding tax"
