@@ -1337,3 +1337,37 @@ test "a SWIFT message's function says whether its event is live" {
   expected = if is_live { "dividend,,,,,," } else { called_off }
   expect outcome("MT564", ":20C::SEME//7\n:23G:{function}\n:22F::CAEV//DVCA") == expected
 }
+
+test "a second record date in other words goes to review" {
+  two_dates = "two record dates: 2027-03-05 and 2027-03-08"
+  (second, expected) = each(
+    ("\nRecord dt: March 8, 2027", two_dates),
+    (". Holders on the books on March 8, 2027 will be paid.", two_dates),
+    ("\n:98A::RDTE//20270308", two_dates),
+    ("\nRecord date 8 3 2027", "the record date '8 3 2027' can't be read"),
+    (". That is wrong. It is March 8.", "two record dates: 2027-03-05 and march 8"),
+  )
+  expect outcome("Cash dividend", "Record date: March 5, 2027{second}") == expected
+}
+
+test "short labels, the books and SWIFT's fields give a row its dates" {
+  expect outcome(
+    "Dividend",
+    "Ex dt: March 4, 2027\nRecord dt: March 5, 2027\nPay dt: March 19, 2027",
+  ) == "dividend,,,,2027-03-05,2027-03-04,2027-03-19"
+  expect outcome("Dividend", "It goes to holders on the books on March 5, 2027.")
+    == "dividend,,,,2027-03-05,,"
+  expect outcome(
+    "MT564",
+    """
+      :23G:NEWM
+      :22F::CAEV//DVCA
+      :98A::ANOU//20270201
+      :98A::XDTE//20270304
+      :98A::RDTE//20270305
+      :98A::PAYD//20270319
+      :98A::VALU//20270322
+      :92F::GRSS//USD0,25
+      """,
+  ) == "dividend,,,2027-02-01,2027-03-05,2027-03-04,2027-03-19"
+}
