@@ -343,9 +343,15 @@ fn date_wordings() -> List<(Text, List<Role>)> {
     "Only holders registered on # are entitled.",
     "Shareholders registered at 5:00 p.m. on # are entitled.",
     "Holders registered on the register on # are entitled.",
+    "Holders on the books on # are entitled.",
+    "Holders of record on the books at the close of business on # are entitled.",
+    "Rec. Dt. #",
+    ":98A::RDTE//#",
   ]
   ex: List<Text> = [
     "Ex-date: #",
+    "Ex-div dt: #",
+    ":98A::XDTE//#",
     "The shares will go ex on #.",
     "The stock goes ex on #.",
     "The shares will go ex-dividend on #.",
@@ -354,6 +360,8 @@ fn date_wordings() -> List<(Text, List<Role>)> {
   ]
   payment: List<Text> = [
     "Pay date: #",
+    "PayDt #",
+    ":98A::PAYD//#",
     "It's distributed on #.",
     "Payment will occur on #.",
     "Payment is expected to occur on or about #.",
@@ -364,6 +372,7 @@ fn date_wordings() -> List<(Text, List<Role>)> {
     "Ex/Record Date: #",
     "Ex-/Rec. date: #",
     "Record / Ex-Dividend Date: #",
+    "Ex/Record Dt: #",
     "Ex/Record: #",
     "Ex & record date: #",
     "| Ex/Record Date |\n| # |",
@@ -803,6 +812,10 @@ test "no correction is overlooked, for any role and however its date is written"
     "That was wrong. It should be #.",
     "It should have read #.",
     "It is now #.",
+    "That is wrong. It is #.",
+    "It is #",
+    "It's #!",
+    "New dt: #",
     "It will be # instead.",
     "The new date is #.",
     "Correct date: #",
@@ -1370,4 +1383,90 @@ test "short labels, the books and SWIFT's fields give a row its dates" {
       :92F::GRSS//USD0,25
       """,
   ) == "dividend,,,2027-02-01,2027-03-05,2027-03-04,2027-03-19"
+}
+
+test "dt reads as date does, in every label and layout" {
+  finder = Finder.new()
+  layout = each(
+    "#: March 8, 2027",
+    "The # is March 8, 2027.",
+    "March 8, 2027 (the #)",
+    "#: 3/8",
+    "Record date: March 5, 2027\n# March 8, 2027",
+    "# | Pay date\nMarch 8, 2027 | March 19, 2027",
+  )
+  for phrase in catalog.phrases() {
+    if not " {phrase.text} ".contains(" date ") { continue }
+
+    notice = "Subject: Dividend\n\n{layout}"
+    expected = outcome_of(notice.replace("#", phrase.text), finder)
+    check(notice.replace("#", " {phrase.text} ".replace(" date ", " dt ").trim()), expected, finder)
+  }
+}
+
+test "a date in digits is never passed over, whatever parts them" (day: u8, month: u8) {
+  finder = Finder.new()
+  (d, m) = (Int(day) % 28 + 1, Int(month) % 12 + 1)
+  for (wording, roles) in date_wordings() {
+    for gap in [" ", " / ", " - ", ". "] {
+      for date in ["{d}{gap}{m}{gap}2027", "2027{gap}{m}{gap}{d}"] {
+        found = outcome_of("Subject: Dividend\n\n{wording.replace("#", date)}", finder)
+        expect roles.any(role => found == "the {role.name} date '{date}' can't be read")
+      }
+    }
+  }
+
+  for date in ["{d} {m} 27", "{d}.{m}", "19991231", "{d.zero_pad(2)}{m.zero_pad(2)}27"] {
+    for label in ["Record date ", ":98A::RDTE//"] {
+      check("Subject: Dividend\n\n{label}{date}", "the record date '{date}' can't be read", finder)
+    }
+  }
+}
+
+test "no other field of a SWIFT message changes its dates" {
+  finder = Finder.new()
+  fields: List<Text> = [
+    ":98A::ANOU//20270201",
+    ":98C::XDTE//20270304080000",
+    ":98A::RDTE//20270305",
+    ":98E::PAYD//20270319170000,5/0100",
+  ]
+  at = each(0..=4)
+  for other in [
+    ":98A::VALU//20270322",
+    ":98C::PREP//20270202093000",
+    ":98B::EFFD//UKWN",
+    ":69A::PWAL//20270301/20270315",
+    ":20C::CORP//20270301",
+    ":70E::ADTX//FOR THE YEAR TO 31 DECEMBER 2026",
+  ] {
+    for gap in ["\n", " ", "\n> "] {
+      body = (fields[..at] + [other] + fields[at..]).join(gap)
+      expected = "dividend,,,2027-02-01,2027-03-05,2027-03-04,2027-03-19"
+      check("Subject: Dividend\n\n{body}", expected, finder)
+    }
+  }
+
+  check("Subject: Dividend\n\n:98B::RDTE//UKWN\n:98A::VALU//20270322", "dividend,,,,,,", finder)
+}
+
+test "look-alikes of those wordings give no date" {
+  finder = Finder.new()
+  for text in [
+    "The debt stays on the books until March 8, 2027.",
+    "It is March 8, 2027 when we next report.",
+    "We meet soon. It is on March 8, 2027.",
+    "It is March 19.",
+    "On the record date 100 shares were held.",
+    "Record date for DT: March 5, 2027",
+  ] {
+    check(dividend_with(text), live_dividend, finder)
+  }
+
+  check(
+    dividend_with("Holders on the books of Acme on March 8, 2027 are entitled."),
+    "two record dates: 2027-03-05 and 2027-03-08",
+    finder,
+  )
+  check("Subject: Dividend\n\nRecord date for DT: 5 March 2027", "dividend,,,,2027-03-05,,", finder)
 }
