@@ -68,7 +68,10 @@ Dates:
 - So does a "previous" or "last year's" date, or one on which a dividend "will not be paid".
 - A date goes to review if the digits after it may change it, as in "March 5, 2027/2028".
 - A correction in a later sentence, such as "it should be March 8", is a second date for the last
-  role that was named.
+  role that was named. So is a sentence that's only "It is" and a date.
+- "Dt" means "date" in any label, and "on the books on" gives a record date.
+- SWIFT's ANOU, RDTE, XDTE and PAYD give the four dates. Its other dates are passed over.
+- A date in digits with spaces, such as "8 3 2027", can't be read, even with `--date-order`.
 - A label for two roles, such as "Ex/Record Date", gives its date to both.
 - A payment date before the record date goes to review. So does a role's date outside the years 2000
   to 2099, or an ex date more than 180 days from the record date. The reason names the dates.

@@ -40,8 +40,12 @@ const lead_ins: [Str] = [
   "opens", "opening", "start", "starting", "beginning", "commencing", "when", "market", "markets",
   "trading", "a", "p", "m", "am", "pm", "time", "eastern", "central", "pacific", "standard",
   "daylight", "local", "new", "york", "city", "london", "et", "est", "edt", "gmt", "bst", "cet",
-  "utc", "monday", "tuesday", "wednesday", "thursday", "friday", "saturday", "sunday", "mon", "tue",
-  "wed", "thu", "fri",
+  "utc",
+]
+
+pub const weekdays: [Str] = [
+  "monday", "tuesday", "wednesday", "thursday", "friday", "saturday", "sunday", "mon", "tue", "wed",
+  "thu", "fri",
 ]
 
 // These may only follow a label that's a noun, as in "the record date has been set for".
@@ -64,6 +68,7 @@ pub fn Between.is_lead_in(self, follows_noun: Bool) -> Bool {
 
     is_copula = token.is_one_of(copulas) or (token.text == "to" and has_at(@tokens, at + 1, ["be"]))
     if not (token.is_one_of(lead_ins)
+        or token.is_one_of(weekdays)
         or is_clock_part(@tokens, at)
         or (follows_noun and is_copula)) {
       return false

@@ -45,7 +45,22 @@ pub fn phrases() -> List<Phrase> {
 }
 
 fn all_meaning(meaning: Meaning, list: Str) -> List<Phrase> {
-  list.split(',').map(text => Phrase { text: text.trim(), meaning })
+  texts = list.split(',').map(text => text.trim())
+  texts.flat_map(spellings).map(text => Phrase { text, meaning })
+}
+
+// "Dt" means "date" in any label.
+fn spellings(text: Str) -> List<Text> {
+  words = text.words().map(word => match word {
+    "date" => "dt"
+    "dates" => "dts"
+    "exdate" => "exdt"
+    "paydate" => "paydt"
+    else => word
+  })
+
+  short = words.join(" ")
+  if short == text { [text] } else { [text, short] }
 }
 
 // "split into two separate companies" and the like, which would otherwise be a split of shares
@@ -203,21 +218,23 @@ const false_friends = """
   takeover panel, takeover code
   """
 
+// ANOU, RDTE, XDTE and PAYD are SWIFT's names for the four dates.
 const announcement_labels = """
   announcement date, announce date, announced date, date of announcement, date announced,
-  declaration date, declared date, date of declaration, date declared
+  declaration date, declared date, date of declaration, date declared, anou
   """
 
 const record_labels = """
   record date, record dates, record day, rec date, date of record, of record, holders on record,
   shareholders on record, on the register, on the register of members, on the share register,
-  of record holders
+  of record holders, rdte
   """
 
 const record_leads = """
   record holder, record holders, record holder s, holder registered, holders registered,
   holder s registered, shareholder registered, shareholders registered, stockholder registered,
-  stockholders registered, unitholders registered
+  stockholders registered, unitholders registered, on the books, on our books, on its books,
+  on the company s books
   """
 
 const ex_labels = """
@@ -226,7 +243,7 @@ const ex_labels = """
   ex entitlement date, ex bonus, ex bonus date, ex split, ex split date,
   trade on a split adjusted basis, trading on a split adjusted basis, trade on a post split basis,
   trading on a post split basis, begin on a split adjusted basis, begin on a post split basis,
-  commence on a split adjusted basis, commence on a post split basis
+  commence on a split adjusted basis, commence on a post split basis, xdte
   """
 
 const ex_leads = "go ex, goes ex, going ex, went ex, trade ex, trades ex, trading ex, traded ex"
@@ -234,7 +251,8 @@ const ex_leads = "go ex, goes ex, going ex, went ex, trade ex, trades ex, tradin
 const payment_labels = """
   payment date, payment dates, payment day, pay date, paydate, payable date, payout date,
   date payable, date of payment, distribution date, date of distribution, payable, be paid,
-  is paid, was paid, will pay, be distributed, distributed on, for payment, payment will be made
+  is paid, was paid, will pay, be distributed, distributed on, for payment, payment will be made,
+  payd
   """
 
 const payment_leads = """

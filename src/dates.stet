@@ -84,6 +84,7 @@ fn date_at(tokens: [Token], at: Int, order: DateOrder?) -> FoundDate? {
       else day_then_month(tokens, at)
       else compact(tokens, at)
       else former_date(tokens, at)
+      else spaced_digits(tokens, at)
     :stop | :mark => none
   }
 }
@@ -159,13 +160,43 @@ fn all_digits(tokens: [Token], start: Int, order: DateOrder?) -> FoundDate? {
   FoundDate { start, end: start + 5, date }
 }
 
-// "20270305". Other numbers of eight digits are more likely to be references.
+// "20270305", or SWIFT's "//20270305170000" with any zone after it. Other numbers of eight digits
+// are more likely to be references.
 fn compact(tokens: [Token], start: Int) -> FoundDate? {
-  digits = try number_at(tokens, start, 8, 8)
+  has_time = has_at(tokens, start - 1, ["/"]) and tokens[start].text.size == 14
+  digits = try if has_time {
+    tokens[start].text[..8].to_int()
+  } else {
+    number_at(tokens, start, 8, 8)
+  }
+
   if not tokens[start].text.starts_with("20") { return none }
-  date = calendar_date(digits / 10_000, digits / 100 % 100, digits % 100)
-  FoundDate { start, end: start + 1, date }
+
+  var end = start + 1
+  while has_time and is_joined_at(tokens, end) and is_part_of_zone(tokens[end]) { end += 1 }
+  FoundDate { start, end, date: calendar_date(digits / 10_000, digits / 100 % 100, digits % 100) }
 }
+
+fn is_part_of_zone(token: Token) -> Bool { token.kind is not :stop and token.text.size <= 4 }
+
+// "8 3 2027", "8 / 3 / 2027" or "2027 3 8". These may be three numbers, so they aren't read.
+fn spaced_digits(tokens: [Token], start: Int) -> FoundDate? {
+  step = if has_at(tokens, start + 1, separators) { 2 } else { 1 }
+  last = start + 2 * step
+  is_year_last = is_year_at(tokens, last) and day_number_at(tokens, start) is not none
+  is_year_first = is_year_at(tokens, start) and day_number_at(tokens, last) is not none
+  if not (is_year_last or is_year_first) or number_at(tokens, start + step, 1, 2) is none {
+    return none
+  }
+
+  is_even = step == 1 or tokens[start + 1].text == tokens[start + 3].text
+  is_one_line = not tokens[start + 1..last + 1].any(token => token.starts_line())
+  begins_date = has_three_parts(tokens, last) or day_then_month(tokens, last) is not none
+  if not is_even or not is_one_line or begins_date { return none }
+  FoundDate { start, end: last + 1, date: :unreadable }
+}
+
+fn is_year_at(tokens: [Token], at: Int) -> Bool { number_at(tokens, at, 4, 4) is some(1900..=2199) }
 
 // "was 3/1". Elsewhere, such digits are more likely to be a fraction.
 fn former_date(tokens: [Token], start: Int) -> FoundDate? {

@@ -23,7 +23,7 @@ pub fn find_all(tokens: [Token], dates: [FoundDate]) -> List<Number> {
   found
 }
 
-const date_leads: [Str] = ["on", "of", "from", "by", "date", "effective", "payable"]
+const date_leads: [Str] = ["on", "of", "from", "by", "date", "dt", "effective", "payable"]
 
 // Eight digits may be a count, unless they're a real date where one is expected.
 fn may_be_count(tokens: [Token], found: FoundDate) -> Bool {

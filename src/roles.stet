@@ -61,22 +61,32 @@ fn label(tokens: [Token], found: Found) -> Anchor? {
   end = if is_plural { found.end + 1 } else { found.end }
   is_caption = has_at(tokens, end, [":"])
   first: Role? = match found.meaning {
+    :label(_) if is_ticker(tokens, found) => return none
     :label(role) => role
     :caption(role) if is_caption => role
-    :lead(role) if is_caption or may_lead_to_date(tokens[end..]) => role
+    :lead(role) if is_caption or may_lead_to_date(tokens, end) => role
     else => return none
   }
 
   Anchor { start: found.start, end, kind: :label(Roles { first }) }
 }
 
+// The "DT" of "record date for DT" isn't short for "date".
+fn is_ticker(tokens: [Token], found: Found) -> Bool {
+  found.end - found.start == 1
+    and tokens[found.start].text is "dt" | "dts"
+    and has_at(tokens, found.start - 1, ["for", "of", "by", "to", "("])
+}
+
 // "on March 5" or "of Acme stock as of March 5", but not "as of that date", which has been given.
-fn may_lead_to_date(rest: [Token]) -> Bool {
-  near = rest.first_items(10)
+fn may_lead_to_date(tokens: [Token], start: Int) -> Bool {
+  near = tokens[start..].first_items(10)
   lead = near[..near.find_where(token => token.kind is :digits | :stop) else near.size]
   refers_back = lead.find_where(token => token.is_one_of(["that", "such", "this"])) is some(at)
-    and has_at(lead, at + 1, ["date", "day"])
-  is_qualified = has_at(lead, 0, ["of"]) and lead.any(token => token.text == "as")
+    and has_at(lead, at + 1, ["date", "dt", "day"])
+  is_books = has_at(tokens, start - 1, ["books"])  // "on the books of Acme on"
+  is_qualified = has_at(lead, 0, ["of"])
+    and lead.any(token => token.text == "as" or (is_books and token.is_one_of(["on", "at"])))
   (has_at(lead, 0, ["on", "at", "as"]) or is_qualified) and not refers_back
 }
 
@@ -105,8 +115,9 @@ fn double_label(tokens: [Token], first: Found, second: Found) -> Anchor? {
 
 // Whether a label's words are like "record date", and not like "payable".
 fn names_a_date(words: [Token]) -> Bool {
-  words.any(word => word.is_one_of(["exdate", "paydate"]))
-    or (words.size > 1 and words.any(word => word.is_one_of(["date", "dates", "day"])))
+  words.any(word => word.is_one_of(["exdate", "exdt", "paydate", "paydt"]))
+    or words.any(word => word.is_one_of(["anou", "rdte", "xdte", "payd"]))
+    or (words.size > 1 and words.any(word => word.is_one_of(["date", "dates", "dt", "dts", "day"])))
 }
 
 type Linker { tokens: [Token], anchors: List<Anchor>, mentions: List<Mention> = [] }
@@ -341,10 +352,26 @@ fn is_correction(before: [Token], after: [Token]) -> Bool {
   clause = near[near.find_last_where(token => token.kind is :stop) else 0..]
   last = clause.size - if has_at(clause, clause.size - 1, ["the", "on"]) { 2 } else { 1 }
   near.last_items(4).any(token => token.is_one_of(changing_verbs))
-    or clause.any(token => token.text == "date")
+    or clause.any(token => token.is_one_of(["date", "dt"]))
     or has_at(clause, last, ["now", "read"])
     or (has_at(clause, last - 1, ["should"]) and has_at(clause, last, ["be"]))
     or has_at(after, 0, ["instead"])
+    or is_only_it_is(before, after)
+}
+
+// Whether the date between these words is in a sentence that's only "It is" and the date.
+fn is_only_it_is(before: [Token], after: [Token]) -> Bool {
+  var end = before.size
+  while before.size - end < 3
+      and (has_at(before, end - 1, ["the", ","]) or has_at(before, end - 1, between.weekdays)) {
+    end -= 1
+  }
+
+  it_at = if has_at(before, end - 2, ["'"]) { end - 3 } else { end - 2 }
+  has_at(before, it_at, ["it"])
+    and has_at(before, end - 1, ["is", "s"])
+    and (before[it_at].starts_line() or has_at(before, it_at - 1, [".", "!", "?", "\""]))
+    and (after.is_empty() or after[0].starts_line() or after[0].is_one_of([".", "!"]))
 }
 
 // "It has been changed to March 8" may refer to the label in an earlier sentence.
@@ -400,6 +427,10 @@ fn Linker.unreadable_date(self, label: Int) -> Text? {
   text = @before(label + 1).tokens
   digits_at = try between.find_number(text)
   lead = Between.of(text, 0, digits_at)
+  value = text[digits_at..]
+  is_beside_noun = @is_noun(label) and lead.is_only_marks() and not lead.has_line_break
+  if is_beside_noun and bare_digits(value) is some(digits) { return tokens.spell(digits) }
+
   is_date_expected = if @is_noun(label) {
     (@is_caption(label) and not lead.has_line_break)
       or (lead.is_lead_in(follows_noun: true)
@@ -410,8 +441,19 @@ fn Linker.unreadable_date(self, label: Int) -> Text? {
   }
 
   if not is_date_expected { return none }
-  value = text[digits_at..]
   value_size = value[1..].find_where(token => token.gap is not :joined or token.kind is :stop)
     else value.size - 1
   tokens.spell(value[..value_size + 1])
+}
+
+// Returns "8 3 27" or "080327" if it ends its line or clause, but not a footnote's "1".
+fn bare_digits(value: [Token]) -> [Token]? {
+  var end = 1
+  for at in 1..value.size {
+    if value[at].starts_line() or value[at].kind is :word | :stop { break }
+    if value[at].kind is :digits { end = at + 1 }
+  }
+
+  is_count = value.get(end) is some(next) and next.kind is :word and not next.starts_line()
+  if is_count or (end == 1 and value[0].text.size < 6) { none } else { value[..end] }
 }

@@ -76,9 +76,16 @@ pub fn tokenize(folded: Str) -> List<Token> {
       :mark
     }
 
-    tokens.push(Token { text, kind, gap: gap_between(tokens.last(), blank, text) })
+    is_field = first == ':' and is_swift_tag(unread)
+    gap: Gap = if is_field { :paragraph } else { gap_between(tokens.last(), blank, text) }
+    tokens.push(Token { text, kind, gap })
     rest = after
   }
+}
+
+// Each field of a SWIFT message begins with a tag such as ":98a:", and stands alone as a paragraph.
+fn is_swift_tag(text: Str) -> Bool {
+  text.bytes is [':', '0'..='9', '0'..='9', 'a'..='z', ':', ..]
 }
 
 fn is_letter(c: Char) -> Bool { c is 'a'..='z' or (Int(c) > 127 and unicode.is_letter(c)) }
@@ -97,7 +104,7 @@ fn cut_token(text: Str, first: Char) -> (Str, Str) {
 const abbreviations: [Str] = [
   "inc", "corp", "co", "ltd", "no", "mr", "ms", "mrs", "st", "approx", "jan", "feb", "mar", "apr",
   "jun", "jul", "aug", "sep", "sept", "oct", "nov", "dec", "mon", "tue", "tues", "wed", "thu",
-  "thurs", "fri", "rec", "div", "ex", "rev", "rvs", "rs",
+  "thurs", "fri", "rec", "div", "ex", "rev", "rvs", "rs", "dt",
 ]
 
 fn ends_sentence(previous: Token?, mark: Char, after: Str) -> Bool {
