@@ -1470,3 +1470,16 @@ test "look-alikes of those wordings give no date" {
   )
   check("Subject: Dividend\n\nRecord date for DT: 5 March 2027", "dividend,,,,2027-03-05,,", finder)
 }
+
+const unread_factor = "a number follows 'factor' or 'ratio', but can't be read as the split's ratio"
+const denies_reverse = "it names a reverse split, but also says that it isn't one"
+
+test "a split isn't booked the wrong way round" {
+  (body, expected) = each(
+    ("Split factor: 0.1", unread_factor),
+    ("Ratio: 1/10", unread_factor),
+    ("This is a stock split, not a reverse split. Ratio: 2:1.", denies_reverse),
+    ("This is not a share consolidation.", denies_reverse),
+  )
+  expect outcome("Stock split", "{body}\nRecord date: March 5, 2027") == expected
+}
