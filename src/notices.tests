@@ -1483,3 +1483,74 @@ test "a split isn't booked the wrong way round" {
   )
   expect outcome("Stock split", "{body}\nRecord date: March 5, 2027") == expected
 }
+
+test "a number after factor or ratio keeps only a plain split with no ratio from its row" (
+  first: Count,
+  second: Count,
+) {
+  finder = Finder.new()
+  numbers: List<Text> = ["{first}", "0.{first}", ".{first}", "{first}/{second}", "one tenth"]
+  for number in numbers {
+    for wording in [
+      "Split factor: #",
+      "Ratio #",
+      "Adjustment factor = #x",
+      "It has a ratio of #.",
+      "The factor for the split will be about #.",
+      "The ratio has been set at #.",
+      "Factor (per share):\n#",
+      "| Ratio | | # |",
+      "| Factor | | Symbol |\n| # | | ACME |",
+    ] {
+      body = wording.replace("#", number)
+      check("Subject: Stock split\n\n{body}", unread_factor, finder)
+      check("Subject: 4-for-1 stock split\n\n{body}", "split,4,1,,,,", finder)
+      check("Subject: Reverse split\n\n{body}", "reverse split,,,,,,", finder)
+      check("Subject: Spin-off\n\n{body}", "spinoff,,,,,,", finder)
+    }
+  }
+}
+
+test "a split whose ratio is still to come keeps its row" {
+  body = each(
+    "Ratio: TBD\nShares: 100",
+    "The ratio will be announced in 2 weeks.",
+    "The ratio will be set on March 1, 2027.",
+    "The factor will be published at 5:00 p.m.",
+    "Price is one factor. 100 holders agreed.",
+  )
+  expect outcome("Stock split", body) == "split,,,,,,"
+}
+
+test "no name for a reverse split gets a row once it's denied" {
+  finder = Finder.new()
+  denial = each(
+    "It's not a #.",
+    "It isn't an #.",
+    "It's NOT\n> a \"#\".",
+    "It's not a 1-for-2 #.",
+    "It's neither a tax nor a #.",
+    "It's a split rather than a #.",
+    "There is no #.",
+  )
+  for phrase in catalog.phrases() {
+    if phrase.meaning is not :event(:reverse_split) { continue }
+
+    body = denial.replace("#", phrase.text.replace(" / ", "/"))
+    check("Subject: 2:1 stock split\n\n{body}", denies_reverse, finder)
+  }
+
+  for name in ["consolidation", "R-S", "reverse 2:1 split"] {
+    check("Subject: Reverse split\n\n{denial.replace("#", name)}", denies_reverse, finder)
+  }
+}
+
+test "a reverse split that denies something else keeps its row" {
+  body = each(
+    "It's a reverse split, not a forward split.",
+    "It's not a split but a reverse split.",
+    "This is not a vote on the reverse split.",
+    "No post-consolidation fractions will be issued.",
+  )
+  expect outcome("2:1 stock split", body) == "reverse split,1,2,,,,"
+}
