@@ -1,8 +1,7 @@
 # Notes
 
 ## Open questions about the spec
-- **Is "a stock split, not a reverse split" a reverse split?** We assume so, as the spec prefers
-  that phrase. It gets a reverse split's row unless its ratio disagrees. It could go to review.
+None.
 
 ## Rules that must always hold
 1. A notice that mentions a reverse split is never classified as a plain split.
@@ -47,6 +46,8 @@ Events:
 - A split goes to review if "reverse" or "consolidation" appears anywhere in it, even in "see
   reverse side". So does one that speaks of consolidating, combining, regrouping or merging shares,
   or that has a short form such as "R-S".
+- "Not a" before any name for a reverse split means review. So do "nor a", "rather than a" and
+  "there is no reverse split".
 - A split into companies or businesses is a spinoff.
 - A notice goes to review as called off if a subject has any form of cancel, withdraw, terminate,
   suspend, abandon, rescind, postpone, reject, lapse, scrap, revoke, call off or decide against, or
@@ -82,6 +83,7 @@ Dates:
 Ratios:
 - A notice goes to review if it gives two different ratios, one with a part that's zero or can't be
   read, a split that doesn't add shares, or a reverse split that doesn't remove any.
+- A plain split goes to review if no ratio was read, but a number follows "factor" or "ratio".
 - A ratio such as 1:10 doesn't say which part is new. For a reverse split, either order will do. A
   split needs the larger part first, a dividend, spinoff or rights issue the smaller, and a merger
   1:1. Any other goes to review.

@@ -17,6 +17,8 @@ pub type Doubt =
   | several_events(Event, Event)
   | called_off
   | may_be_reverse_split
+  | denies_reverse_split
+  | unread_factor
   | conflicting_dates(Role, Date, Text)
   | unclear_date(Role, Text, DateFlaw)
   | paid_before_record(payment: Date, record: Date)
@@ -47,6 +49,8 @@ pub fn Doubt.explanation(self) -> Text {
     :several_events(first, second) => "it mentions both a {first.title} and a {second.title}"
     :called_off => "the event may have been called off or postponed"
     :may_be_reverse_split => "it mentions a split that may be a reverse split"
+    :denies_reverse_split => "it names a reverse split, but also says that it isn't one"
+    :unread_factor => "a number follows 'factor' or 'ratio', but can't be read as the split's ratio"
     :conflicting_dates(role, first, second) => "two {role.name} dates: {first} and {second}"
     :unclear_date(role, spelling, flaw) => "the {role.name} date '{spelling}' {flaw.complaint}"
     :paid_before_record(payment, record) =>

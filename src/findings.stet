@@ -16,6 +16,8 @@ import ./tokens
 pub data Findings {
   meanings: List<Meaning> = [],
   hints_at_reverse: Bool = false,
+  denies_reverse: Bool = false,
+  has_factor: Bool = false,  // A number follows "factor" or "ratio".
   mentions_cash: Bool = false,
   offers_shares: Bool = false,
   dates: List<Mention> = [],
@@ -49,6 +51,17 @@ spec fn hints_at_reverse_in(passage: Passage) -> Bool {
   classify.hints_at_reverse(folded) or reverse_hints.has_any(tokens.tokenize(folded))
 }
 
+spec fn denies_reverse_in(passage: Passage, finder: Finder) -> Bool {
+  all = tokens.tokenize(tokens.fold(passage.text))
+  reverse_hints.has_denial(all, finder.find_all(all))
+}
+
+spec fn has_factor_in(passage: Passage, finder: Finder, order: DateOrder?) -> Bool {
+  all = tokens.tokenize(tokens.fold(passage.text))
+  written_numbers = numbers.find_all(all, dates.find_all(all, order))
+  ratio_wording.has_factor(all, finder.find_all(all), written_numbers)
+}
+
 spec fn mentions_cash_in(passage: Passage) -> Bool {
   payout.mentions_cash(tokens.tokenize(tokens.fold(passage.text)))
 }
@@ -72,6 +85,8 @@ pub fn Findings.of(texts: [Passage], finder: Finder, order: DateOrder?) -> Findi
   claim result.dates == texts.flat_map(passage => dates_in(passage, finder, order))
   claim result.ratios == texts.flat_map(passage => ratios_in(passage, finder, order))
   claim result.meanings == texts.flat_map(passage => meanings_in(passage, finder))
+  claim result.denies_reverse == texts.any(passage => denies_reverse_in(passage, finder))
+  claim result.has_factor == texts.any(passage => has_factor_in(passage, finder, order))
   claim result.mentions_cash == texts.any(passage => mentions_cash_in(passage))
   claim result.offers_shares == texts.any(passage => offers_shares_in(passage, finder))
 
@@ -91,12 +106,16 @@ pub fn Findings.of(texts: [Passage], finder: Finder, order: DateOrder?) -> Findi
       findings.meanings.push(:called_off)
     }
 
+    findings.denies_reverse = findings.denies_reverse or reverse_hints.has_denial(all, found)
     findings.mentions_cash = findings.mentions_cash or payout.mentions_cash(all)
     findings.offers_shares = findings.offers_shares or payout.offers_shares(all, found)
 
     written_dates = dates.find_all(all, order)
     findings.dates.append(roles.mentions(all, found, written_dates))
-    findings.ratios.append(ratio_wording.mentions(all, found, numbers.find_all(all, written_dates)))
+
+    written_numbers = numbers.find_all(all, written_dates)
+    findings.ratios.append(ratio_wording.mentions(all, found, written_numbers))
+    if ratio_wording.has_factor(all, found, written_numbers) { findings.has_factor = true }
   }
 
   proof includes_every_passage(findings, texts, finder, order)

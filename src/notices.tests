@@ -1492,11 +1492,11 @@ test "a number after factor or ratio keeps only a plain split with no ratio from
   numbers: List<Text> = ["{first}", "0.{first}", ".{first}", "{first}/{second}", "one tenth"]
   for number in numbers {
     for wording in [
-      "Split factor: #",
+      "Factor: #",
       "Ratio #",
       "Adjustment factor = #x",
       "It has a ratio of #.",
-      "The factor for the split will be about #.",
+      "The factor for the event will be about #.",
       "The ratio has been set at #.",
       "Factor (per share):\n#",
       "| Ratio | | # |",

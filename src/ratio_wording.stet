@@ -1,6 +1,7 @@
 // Finds the ratios that a text states.
 part old_and_new, partial_ratios
 
+import ./between { is_clock_part }
 import ./catalog { Meaning }
 import ./numbers { Fraction, Number, is_numeral }
 import ./payout { currencies, money_units }
@@ -55,6 +56,16 @@ pub fn mentions(tokens: [Token], phrases: [Found], numbers: [Number]) -> List<Ra
   }
 
   found + text.captioned()
+}
+
+// Whether a number follows "factor" or "ratio", whether or not it can be read as a ratio.
+pub fn has_factor(tokens: [Token], phrases: [Found], numbers: [Number]) -> Bool {
+  text = Wording { tokens, phrases, numbers }
+  for at, token in tokens {
+    if token.text is "factor" | "ratio" and text.leads_to_number(at + 1) { return true }
+  }
+
+  false
 }
 
 // Returns `new` for every `held` in whole shares, or none if that can't be done.
@@ -132,6 +143,27 @@ fn Wording.introduction(self, start: Int) -> Int {
   var at = start - 1
   while @has(at, openers) { at -= 1 }
   at
+}
+
+const value_leads: [Str] = [
+  "was", "to", "equals", "about", "approximately", "x", "factor", "ratio", ".", ")", "\"", "~",
+]
+
+// "of 0.1", "for the split will be 0.1" or a table's next row, but not "will be set in 2 weeks"
+fn Wording.leads_to_number(self, start: Int) -> Bool {
+  near = @tokens[start..].first_items(reach)
+  for offset, token in near {
+    at = start + offset
+    follows_lead = @has(at - 1, openers) or @has(at - 1, value_leads)
+    if @number_at(at) is not none and follows_lead and not is_clock_part(@tokens, at) {
+      return true
+    }
+
+    is_next_caption = token.starts_line() and token.kind is :word and not follows_lead
+    if token.kind is :stop or token.is_one_of([",", ";"]) or is_next_caption { break }
+  }
+
+  false
 }
 
 // "3-for-2", "3 for 2", "1 new for 10 old", "10 old for 1 new", "3:2" or "3-to-2"

@@ -1,4 +1,7 @@
-// Finds wordings that may mean a reverse split, but are too loose for the catalog.
+// Finds wordings that may mean a reverse split, but are too loose for the catalog, and those that
+// deny one.
+import ./numbers { is_numeral }
+import ./phrases { Found, covering }
 import ./tokens { Token, has_at, is_joined_at }
 
 pub fn has_any(tokens: [Token]) -> Bool {
@@ -52,4 +55,43 @@ fn is_r_s(tokens: [Token], at: Int) -> Bool {
   is_named = has_at(tokens, at + 1, ["-"])
     or (has_at(tokens, at + 1, ["."]) and words_after(tokens, at).any(word => word.text == "split"))
   is_named and has_at(tokens, at + 2, ["s"]) and not is_inside_name
+}
+
+// Whether the text has "not a", or the like, before any name for a reverse split.
+pub fn has_denial(tokens: [Token], phrases: [Found]) -> Bool {
+  for at, token in tokens {
+    is_denial = match token.text {
+      "a" | "an" => has_at(tokens, at - 1, ["not", "t", "nor", "never"])
+        or (has_at(tokens, at - 1, ["than"]) and has_at(tokens, at - 2, ["rather"]))
+      "no" => true
+      else => false
+    }
+
+    if not is_denial { continue }
+    end = name_end(tokens, phrases, at + 1) else continue
+
+    // "No post-consolidation fractions" doesn't deny the consolidation.
+    next = tokens.get(end) else return true
+    if token.text != "no" or next.is_punctuation() or next.starts_line() { return true }
+  }
+
+  false
+}
+
+// Returns where a name for a reverse split ends, if one begins at `start`, or after a ratio there.
+fn name_end(tokens: [Token], phrases: [Found], start: Int) -> Int? {
+  at = start + try words_after(tokens, start - 1).find_where(
+    word => word.kind is :word and not is_numeral(word) and not word.is_one_of(["for", "to"])
+  )
+  if covering(phrases, at) is some(phrase) and phrase.meaning is :event(event) {
+    return if event is :reverse_split { phrase.end } else { none }
+  }
+
+  is_name = tokens[at].is_one_of(["reverse", "consolidation", "rev", "rvs", "rs"])
+    or (tokens[at].text == "r" and is_r_s(tokens, at))
+  if not is_name { return none }
+
+  // The name goes on in "reverse 2:1 split" and "R-S".
+  offset = words_after(tokens, at).find_where(word => word.is_one_of(["split", "s"]))
+  if offset is some(more) { at + 2 + more } else { at + 1 }
 }

@@ -21,6 +21,10 @@ pub fn Terms.of(findings: Findings) -> Terms {
     not findings.meanings.has(:event(:reverse_split)) and not findings.hints_at_reverse
   }
 
+  // A split isn't booked against what its notice denies, or with its direction unread.
+  claim if succeeds and result.event is :reverse_split { not findings.denies_reverse }
+  claim if succeeds and result.event is :split and findings.has_factor { result.ratio is not none }
+
   // A notice that's found to call off its event goes to review for that, whatever else it says.
   claim if findings.meanings.has(:called_off) { fails Doubt.called_off }
 
@@ -33,16 +37,19 @@ pub fn Terms.of(findings: Findings) -> Terms {
     succeeds and result.ratio is none
   }
 
-  // Nothing but the event, the dates or the ratio sends a notice to review, and none is altered.
+  // Nothing but the event, the dates, the ratio or a doubt about a split sends a notice to review,
+  // and none is altered.
   claim if classify.classify(findings.meanings, findings.hints_at_reverse) returns event
       and Schedule.of(findings.dates) returns schedule
-      and share_ratio.settle(event, findings.ratios_of(event)) returns ratio {
+      and share_ratio.settle(event, findings.ratios_of(event)) returns ratio
+      and doubt_about_split(findings, event) is none {
     succeeds and result.event == event and result.schedule == schedule and result.ratio == ratio
   } else {
     fails
   }
 
-  // The reason for review is the first that's found: in the event, the dates or the ratio.
+  // The reason for review is the first that's found: in the event, the dates, the ratio or the
+  // split.
   claim if classify.classify(findings.meanings, findings.hints_at_reverse) fails doubt {
     fails doubt
   }
@@ -52,10 +59,22 @@ pub fn Terms.of(findings: Findings) -> Terms {
       fails doubt
     } else if share_ratio.settle(event, findings.ratios_of(event)) fails doubt {
       fails doubt
+    } else if doubt_about_split(findings, event) is some(doubt) {
+      fails doubt
     }
   }
 
   event = classify.classify(findings.meanings, findings.hints_at_reverse)
   schedule = Schedule.of(findings.dates)
-  Terms { event, ratio: share_ratio.settle(event, findings.ratios_of(event)), schedule }
+  ratio = share_ratio.settle(event, findings.ratios_of(event))
+  if doubt_about_split(findings, event) is some(doubt) { fail doubt }
+  Terms { event, ratio, schedule }
+}
+
+fn doubt_about_split(findings: Findings, event: Event) -> Doubt? {
+  match event {
+    :reverse_split if findings.denies_reverse => :denies_reverse_split
+    :split if findings.has_factor and findings.ratios.is_empty() => :unread_factor
+    else => none
+  }
 }
