@@ -1554,3 +1554,13 @@ test "a reverse split that denies something else keeps its row" {
   )
   expect outcome("2:1 stock split", body) == "reverse split,1,2,,,,"
 }
+
+const bare_split = "its only event phrase is 'split', with no date or ratio to show a share split"
+
+test "a split of revenue or of roles gets no row" {
+  body = each(
+    "Revenue is split 60:40 between Europe and Asia.",
+    "The roles of chairman and chief executive will be split.",
+  )
+  expect outcome("Elm update", body) == bare_split
+}
