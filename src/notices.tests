@@ -1564,3 +1564,41 @@ test "a split of revenue or of roles gets no row" {
   )
   expect outcome("Elm update", body) == bare_split
 }
+
+// What a notice may say beside a bare "split", and whether that shows a split of shares.
+table Sign     | text: Str                        | is_enough: Bool {
+  record       | "Record date: March 5, 2027"     | true
+  ex           | "Ex-date: March 4, 2027"         | true
+  payment      | "Pay date: March 19, 2027"       | true
+  hyphens      | "It's 3-for-2."                  | true
+  counts       | "Old shares: 2\nNew shares: 3"   | true
+  sentence     | "Get 3 shares for every 2 held." | true
+  phrase       | "It's a stock split."            | true
+  delivery     | "It's paid as a stock dividend." | true
+  announcement | "Declared: February 1, 2027"     | false
+  effective    | "Effective date: March 9, 2027"  | false
+  colon        | "Sales are split 60:40."         | false
+  ratio        | "Ratio: 3 : 2"                   | false
+  look_alike   | "Prices are split-adjusted."     | false
+}
+
+test "a bare split gets a row exactly when something shows that it's of shares" (
+  signs: List<Sign>,
+) {
+  found = outcome("Acme split", signs.map(sign => sign.text).join("\n\n"))
+  if signs.any(sign => sign.is_enough) {
+    expect found.starts_with("split,")
+  } else {
+    expect found == bare_split
+  }
+}
+
+test "any one sign settles a bare split, in the subject or the body" {
+  sign = each(Sign.all)
+  for found in [
+    outcome("Acme split", sign.text),
+    outcome(sign.text.replace("\n", " "), "A split."),
+  ] {
+    expect if sign.is_enough { found.starts_with("split,") } else { found == bare_split }
+  }
+}
