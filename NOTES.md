@@ -48,6 +48,8 @@ Events:
   or that has a short form such as "R-S".
 - "Not a" before any name for a reverse split means review. So do "nor a", "rather than a" and
   "there is no reverse split".
+- Where a bare "split" is the only event phrase, a row needs a record, ex or payment date, or a
+  ratio that's written without a colon.
 - A split into companies or businesses is a spinoff.
 - A notice goes to review as called off if a subject has any form of cancel, withdraw, terminate,
   suspend, abandon, rescind, postpone, reject, lapse, scrap, revoke, call off or decide against, or

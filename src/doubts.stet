@@ -19,6 +19,7 @@ pub type Doubt =
   | may_be_reverse_split
   | denies_reverse_split
   | unread_factor
+  | bare_split
   | conflicting_dates(Role, Date, Text)
   | unclear_date(Role, Text, DateFlaw)
   | paid_before_record(payment: Date, record: Date)
@@ -51,6 +52,7 @@ pub fn Doubt.explanation(self) -> Text {
     :may_be_reverse_split => "it mentions a split that may be a reverse split"
     :denies_reverse_split => "it names a reverse split, but also says that it isn't one"
     :unread_factor => "a number follows 'factor' or 'ratio', but can't be read as the split's ratio"
+    :bare_split => "its only event phrase is 'split', with no date or ratio to show a share split"
     :conflicting_dates(role, first, second) => "two {role.name} dates: {first} and {second}"
     :unclear_date(role, spelling, flaw) => "the {role.name} date '{spelling}' {flaw.complaint}"
     :paid_before_record(payment, record) =>

@@ -15,6 +15,7 @@ import ./tokens
 
 pub data Findings {
   meanings: List<Meaning> = [],
+  names_event_in_full: Bool = false,
   hints_at_reverse: Bool = false,
   denies_reverse: Bool = false,
   has_factor: Bool = false,  // A number follows "factor" or "ratio".
@@ -44,6 +45,11 @@ pub spec fn ratios_in(passage: Passage, finder: Finder, order: DateOrder?) -> [R
   all = tokens.tokenize(tokens.fold(passage.text))
   written_numbers = numbers.find_all(all, dates.find_all(all, order))
   ratio_wording.mentions(all, finder.find_all(all), written_numbers)
+}
+
+spec fn names_event_in_full_in(passage: Passage, finder: Finder) -> Bool {
+  all = tokens.tokenize(tokens.fold(passage.text))
+  phrases.names_event_in_full(all, finder.find_all(all))
 }
 
 spec fn hints_at_reverse_in(passage: Passage) -> Bool {
@@ -85,6 +91,7 @@ pub fn Findings.of(texts: [Passage], finder: Finder, order: DateOrder?) -> Findi
   claim result.dates == texts.flat_map(passage => dates_in(passage, finder, order))
   claim result.ratios == texts.flat_map(passage => ratios_in(passage, finder, order))
   claim result.meanings == texts.flat_map(passage => meanings_in(passage, finder))
+  claim result.names_event_in_full == texts.any(passage => names_event_in_full_in(passage, finder))
   claim result.denies_reverse == texts.any(passage => denies_reverse_in(passage, finder))
   claim result.has_factor == texts.any(passage => has_factor_in(passage, finder, order))
   claim result.mentions_cash == texts.any(passage => mentions_cash_in(passage))
@@ -106,7 +113,8 @@ pub fn Findings.of(texts: [Passage], finder: Finder, order: DateOrder?) -> Findi
       findings.meanings.push(:called_off)
     }
 
-    findings.denies_reverse = findings.denies_reverse or reverse_hints.has_denial(all, found)
+    if phrases.names_event_in_full(all, found) { findings.names_event_in_full = true }
+    if reverse_hints.has_denial(all, found) { findings.denies_reverse = true }
     findings.mentions_cash = findings.mentions_cash or payout.mentions_cash(all)
     findings.offers_shares = findings.offers_shares or payout.offers_shares(all, found)
 

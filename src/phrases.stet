@@ -12,6 +12,14 @@ pub fn covering(found: [Found], at: Int) -> Found? {
   if phrase.start <= at { phrase } else { none }
 }
 
+// Whether there's an event phrase other than a bare "split", which has many everyday senses.
+pub fn names_event_in_full(tokens: [Token], found: [Found]) -> Bool {
+  found.any(phrase => {
+    is_bare_split = phrase.end == phrase.start + 1 and tokens[phrase.start].text == "split"
+    phrase.meaning is :event(_) | :share_dividend and not is_bare_split
+  })
+}
+
 pub type Finder { phrases: List<Phrase>, searcher: multi_search.Searcher }
 
 pub fn Finder.new() -> Finder {

@@ -25,6 +25,14 @@ pub fn Terms.of(findings: Findings) -> Terms {
   claim if succeeds and result.event is :reverse_split { not findings.denies_reverse }
   claim if succeeds and result.event is :split and findings.has_factor { result.ratio is not none }
 
+  // A bare "split" isn't booked on the strength of "60:40", or of nothing at all.
+  claim if succeeds and result.event is :split and not findings.names_event_in_full {
+    result.schedule.record is not none
+      or result.schedule.ex is not none
+      or result.schedule.payment is not none
+      or findings.ratios.any(mention => not mention.spelling.has(':'))
+  }
+
   // A notice that's found to call off its event goes to review for that, whatever else it says.
   claim if findings.meanings.has(:called_off) { fails Doubt.called_off }
 
@@ -75,6 +83,13 @@ fn doubt_about_split(findings: Findings, event: Event) -> Doubt? {
   match event {
     :reverse_split if findings.denies_reverse => :denies_reverse_split
     :split if findings.has_factor and findings.ratios.is_empty() => :unread_factor
+    :split if not shows_share_split(findings) => :bare_split
     else => none
   }
+}
+
+fn shows_share_split(findings: Findings) -> Bool {
+  findings.names_event_in_full
+    or findings.dates.any(mention => mention.role is not :announcement)
+    or findings.ratios.any(mention => not mention.spelling.has(':'))
 }
