@@ -1602,3 +1602,8 @@ test "any one sign settles a bare split, in the subject or the body" {
     expect if sign.is_enough { found.starts_with("split,") } else { found == bare_split }
   }
 }
+
+test "a caption below a ratio doesn't turn it around" {
+  expect outcome("Rights issue", "Ratio: 1-for-4\nNew shares: 5,000") == "rights issue,1,4,,,,"
+  expect outcome("Stock split", "Ratio: 3 : 2\n\nOld shares: 2\nNew shares: 3") == "split,3,2,,,,"
+}
