@@ -1607,3 +1607,20 @@ test "a caption below a ratio doesn't turn it around" {
   expect outcome("Rights issue", "Ratio: 1-for-4\nNew shares: 5,000") == "rights issue,1,4,,,,"
   expect outcome("Stock split", "Ratio: 3 : 2\n\nOld shares: 2\nNew shares: 3") == "split,3,2,,,,"
 }
+
+test "captions that agree with a ratio never change its row" (new: Count, held: Count) {
+  finder = Finder.new()
+  for ratio in ["{new}-for-{held}", "Ratio: {new} for {held}", "Exchange ratio: {new}/{held}"] {
+    expected = outcome_of("Subject: Merger\n\n{ratio}", finder)
+    for captions in [
+      "New shares: 5,000",
+      "New ordinary shares: {new}\nOld shares: {held}",
+      "Old shares: {held}\nNew shares: {new}",
+      "New: {new}\nOld: {held}",
+    ] {
+      for gap in ["\n", "\n\n"] {
+        check("Subject: Merger\n\n{ratio}{gap}{captions}", expected, finder)
+      }
+    }
+  }
+}
