@@ -209,7 +209,12 @@ fn Wording.is_new(self, at: Int) -> Bool {
     and not word.starts_line()
     and not word.is_one_of(share_nouns)
     and not word.is_one_of(["common", "ordinary"])
-  @has(at, ["new"]) and not is_name
+  @has(at, ["new"]) and not is_name and not @begins_caption(at)
+}
+
+// Whether a line such as "New shares: 10" begins at `at`.
+fn Wording.begins_caption(self, at: Int) -> Bool {
+  @tokens[at].starts_line() and @tokens[at + 1..].first_items(3).any(token => token.text == ":")
 }
 
 const clock_words: [Str] = ["am", "pm", "et", "est", "edt", "gmt", "bst", "cet", "utc"]
