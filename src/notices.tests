@@ -1624,3 +1624,14 @@ test "captions that agree with a ratio never change its row" (new: Count, held: 
     }
   }
 }
+
+fn may_be_year(ratio: Str) -> Text { "the ratio '{ratio}' may be a number and a year" }
+
+test "a number in a name, or a year, isn't part of a ratio" {
+  expect outcome("Merger", "Holders receive 2 shares of 3M common shares for each share held.")
+    == partial("3m common shares for each share")
+  expect outcome("Merger", "Holders receive 2 new Phillips 66 shares for each share held.")
+    == partial("66 shares for each share")
+  expect outcome("Cole stock dividend 2 for 2027", both_dates) == may_be_year("2 for 2027")
+  expect outcome("Dane cash dividend 2 for 2027", both_dates) == live_dividend
+}
