@@ -1635,3 +1635,61 @@ test "a number in a name, or a year, isn't part of a ratio" {
   expect outcome("Cole stock dividend 2 for 2027", both_dates) == may_be_year("2 for 2027")
   expect outcome("Dane cash dividend 2 for 2027", both_dates) == live_dividend
 }
+
+test "a number in a company's name never reaches a row's ratio" (count: Count) {
+  finder = Finder.new()
+  right = "merger,{count},1,,,,"
+  for name in ["3M", "Phillips 66", "Alpha Century 21", "Capital One", "7-Eleven", "Phillips\n66"] {
+    for wording in [
+      "Holders receive {count} shares of # common shares for each share.",
+      "Holders receive {count} new # shares for each share.",
+      "Holders receive {count} newly issued, fully paid # shares per share.",
+      "Holders receive {count} new ordinary shares in # Inc. shares for every 1 held.",
+      "Holders receive {count} shares for each # share.",
+      "Each # share will be converted into {count} shares.",
+      "Each share will be converted into {count} new # shares.",
+    ] {
+      body = wording.replace("#", name)
+      found = outcome_of("Subject: Merger\n\n{body}", finder)
+      is_right = found == right or found == "merger,,,,,," or found.ends_with(is_partial)
+      expect "{body} => {if is_right { right } else { found }}" == "{body} => {right}"
+    }
+
+    plain = "Holders receive {count} shares of {name} common stock for each share."
+    check("Subject: Merger\n\n{plain}", right, finder)
+  }
+
+  for body in ["Holders get 3M shares for each share.", "3M shares will become {count} shares."] {
+    expect outcome_of("Subject: Merger\n\n{body}", finder).ends_with(is_partial)
+  }
+}
+
+test "a number that counts something else leaves the ratio alone" {
+  lead = each(
+    "Within 10 days Acme issues",
+    "In step 2 Acme distributes",
+    "Holders of 100 shares get",
+    "Class 1 holders obtain",
+    "Ref: 7 Acme\n",
+    "Holding: 100 shares\n",
+    "Option 1 is",
+    "On day 3, Acme allots",
+  )
+  expect outcome("Merger", "{lead} 2 shares for each share.") == "merger,2,1,,,,"
+}
+
+test "a bare N for Y goes to review exactly when Y may be a year" {
+  finder = Finder.new()
+  for held in 1999..=2101 {
+    row = "reverse split,1,{held},,,,"
+    bare = if 2001 <= held <= 2099 { may_be_year("1 for {held}") } else { row }
+    check("Subject: Reverse split 1 for {held}\n\n", bare, finder)
+    check("Subject: Reverse split\n\nRatio: 1 for {held}", bare, finder)
+    check("Subject: Reverse split 1-for-{held}\n\n", row, finder)
+    check("Subject: Reverse split\n\n1 new for {held} old", row, finder)
+    check("Subject: Reverse split\n\n1 share for every {held} shares", row, finder)
+    check("Subject: Cash dividend\n\nRatio: 1 for {held}", "dividend,,,,,,", finder)
+  }
+
+  expect outcome("Cash dividend 2 for 2027 basis", "") == "dividend,,,,,,"
+}
