@@ -94,6 +94,9 @@ Ratios:
   for totals or codes.
 - A range, a limit such as "up to 1-for-50", or shares of two kinds for each one held, goes to
   review.
+- So does a count that may be part of a company's name, as in "3M shares" or "2 new Phillips 66
+  shares".
+- So does a bare "N for Y", without hyphens, with Y from 2001 to 2099. A cash dividend ignores it.
 - A 5% stock dividend is 1 for 20. In a split, "three additional shares for each" is 4 for 1, and so
   is "a stock dividend of three shares for each".
 - Cash amounts, counts of rights, times of day and other percentages aren't ratios.

@@ -28,6 +28,7 @@ pub type Doubt =
   | conflicting_ratios(Ratio, Ratio)
   | unreadable_ratio(Text)
   | partial_ratio(Text)
+  | ratio_may_be_year(Text)
   | ratio_order_unclear(Text)
   | ratio_contradicts_event(Ratio, Event)
 
@@ -64,6 +65,7 @@ pub fn Doubt.explanation(self) -> Text {
     :conflicting_ratios(first, second) => "two ratios: {first} and {second}"
     :unreadable_ratio(spelling) => "the ratio '{spelling}' can't be read as two positive numbers"
     :partial_ratio(spelling) => "the ratio '{spelling}' may be a limit, or only part of the terms"
+    :ratio_may_be_year(spelling) => "the ratio '{spelling}' may be a number and a year"
     :ratio_order_unclear(spelling) => "the ratio '{spelling}' doesn't say which shares are new"
     :ratio_contradicts_event(ratio, event) => "a {event.title} can't be {ratio}"
   }

@@ -1645,6 +1645,7 @@ test "a number in a company's name never reaches a row's ratio" (count: Count) {
       "Holders receive {count} new # shares for each share.",
       "Holders receive {count} newly issued, fully paid # shares per share.",
       "Holders receive {count} new ordinary shares in # Inc. shares for every 1 held.",
+      "The terms are set ({count} new # shares for each share).",
       "Holders receive {count} shares for each # share.",
       "Each # share will be converted into {count} shares.",
       "Each share will be converted into {count} new # shares.",
@@ -1672,7 +1673,8 @@ test "a number that counts something else leaves the ratio alone" {
     "Class 1 holders obtain",
     "Ref: 7 Acme\n",
     "Holding: 100 shares\n",
-    "Option 1 is",
+    "Option 1 will be",
+    "Acme issues 500 new shares, being",
     "On day 3, Acme allots",
   )
   expect outcome("Merger", "{lead} 2 shares for each share.") == "merger,2,1,,,,"

@@ -130,11 +130,22 @@ fn Wording.conversion(self, first: Number) -> RatioMention? {
 
     is_new_first = @is_called(first, "new") and not @is_called(second, "new")
     (new, held) = if is_new_first { (before, after) } else { (after, before) }
+    topic: Topic = if is_turned { :equivalence } else { :unstated }
+    is_name = new.is_name or held.is_name or @names_one_share(first, before)
+    if is_name { return @partial_mention(first.start, after.end, topic) }
+
     mention = try @counted(new.count, held.count, first.start, after.end)
-    return RatioMention { ..mention, topic: if is_turned { :equivalence } else { :unstated } }
+    return RatioMention { ..mention, topic }
   }
 
   none
+}
+
+// "Each Phillips 66 share" is one share, and not 66.
+fn Wording.names_one_share(self, number: Number, shares: Shares) -> Bool {
+  @has(shares.end - 1, ["share", "unit"])
+    and number.value != whole(1)
+    and @tokens[..number.start].last_items(4).any(word => word.is_one_of(["each", "every"]))
 }
 
 // A number that isn't money, or "a single"

@@ -4,7 +4,7 @@ part of ratio_wording
 
 fn Wording.partial_mention(self, start: Int, end: Int, topic: Topic) -> RatioMention {
   spelling = spell(@tokens[start..end])
-  RatioMention { ratio: none, form: :new_for_old, spelling, topic, is_partial: true }
+  RatioMention { ratio: none, form: :new_for_old, spelling, topic, flaw: :partial }
 }
 
 // Whether another count or a limit goes with `tokens[start..end]`.
@@ -46,18 +46,52 @@ fn Wording.precedes_other_count(self, start: Int, end: Int) -> Bool {
 
 const adding_words: [Str] = ["and", "or", "plus"]
 
-// "0.5 shares of Bolt and 0.25 shares of Cole", where the count at `at` is either one, or the name
-// in "2 Century 21 shares"
+// "0.5 shares of Bolt and 0.25 shares of Cole", where the count at `at` is either one, or the
+// number in a name
 fn Wording.is_one_of_several(self, at: Int, shares: Shares) -> Bool {
   follows_shares = @has(at - 1, adding_words) and @shares_before(at - 1) is not none
-  is_in_name = @count_before(at - 1) is some(other)
-    and not is_large(other.value)
-    and not is_joined_at(@tokens, other.start)
-    and @tokens[at - 1].kind is :word
-    and not @tokens[at - 1].starts_line()
-    and not @tokens[at].starts_line()
-    and not @has(at - 1, adding_words)
-  follows_shares or is_in_name or @precedes_more_shares(shares.end)
+  follows_shares or @may_be_in_name(at) or @precedes_more_shares(shares.end)
+}
+
+// None of these comes between a count and the name of its shares.
+const clause_words: [Str] = [
+  "is", "are", "will", "be", "for", "to", "at", "into", "each", "every", "per", "day", "days",
+  "holder", "holders", "shareholders", "receive", "receives", "get", "gets", "issue", "issues",
+  "distribute", "distributes", "offer", "offers", "give", "gives", "ratio", "basis", "rate",
+  "being", "representing", "means", "which", "that", "approved", "declared", "announced",
+]
+
+// Whether the number at `at` may be in the name of shares that an earlier one counts, as in "2 new
+// Phillips 66 shares".
+fn Wording.may_be_in_name(self, at: Int) -> Bool {
+  for end in reverse max(at - 10, 0)..at {
+    is_only_word = end == at - 1 and @count_before(end) is not none
+    is_break = (@has(end, clause_words) and not is_only_word)
+      or @has(end, adding_words)
+      or @has(end, [":", ";", "|", "=", "%"])
+      or @meaning_at(end) is some(:event(_) | :share_dividend)
+      or starts_sentence(@tokens, end + 1)
+    if is_break { return false }
+
+    other = @count_before(end) else continue
+    ends_word = is_joined_at(@tokens, other.start) and not @has(other.start - 1, ["(", "[", "\""])
+    is_count = not is_large(other.value) and not ends_word
+    return is_count and @is_start_of_name(end, at)
+  }
+
+  false
+}
+
+// Whether `tokens[start..end]` may begin a name that goes on at `end`. Only one that's plainly of
+// shares can take two lines, or a comma.
+fn Wording.is_start_of_name(self, start: Int, end: Int) -> Bool {
+  is_plain = @has(start, share_nouns) or @has(start, ["new", "newly", "ordinary", "common"])
+  is_broken = @tokens[start..end + 1].any(token => token.starts_line() or token.text == ",")
+  is_open = @tokens[end - 1].kind is :word or @has(end - 1, ["-"])
+  @tokens[start].kind is :word
+    and is_open
+    and not @has(end - 1, share_nouns)
+    and (is_plain or not is_broken)
 }
 
 fn Wording.precedes_more_shares(self, start: Int) -> Bool {

@@ -20,14 +20,19 @@ pub type Topic =
   | equivalence  // "five shares per ADS", which says what a holding stands for or turns into
   | unstated     // "ratio 1:20"
 
-// A ratio as it's written. It's none if a part is zero or can't be read, or if it's partial, as one
-// end of a range is.
+// Why a mention has no ratio.
+pub type Flaw =
+  | unreadable   // A part is zero, or can't be read.
+  | partial      // one end of a range, or a number in a name
+  | may_be_year  // "2 for 2027"
+
+// A ratio as it's written. If it's none, `flaw` says why.
 pub data RatioMention {
   ratio: Ratio?,
   form: Form,
   spelling: Text,
   topic: Topic = :unstated,
-  is_partial: Bool = false,
+  flaw: Flaw = :unreadable,
 }
 
 pub fn mentions(tokens: [Token], phrases: [Found], numbers: [Number]) -> List<RatioMention> {
@@ -173,6 +178,11 @@ fn Wording.pair(self, first: Number) -> RatioMention? {
   second = try @number_at(@skip(link_at + 1, ["-"]))
   if not @is_ratio(first, link_at, second) { return none }
 
+  if @may_be_year(first, second) {
+    spelling = spell(@tokens[first.start..second.end])
+    return RatioMention { ratio: none, form: :new_for_old, spelling, flaw: :may_be_year }
+  }
+
   topic = @topic_of_pair(first, link_at, second)
   if @has(first.end, ["old"]) or (@is_new(second.end) and not @is_new(first.end)) {
     return @mention(second.value, first.value, :new_for_old, first.start, second.end, topic)
@@ -180,6 +190,14 @@ fn Wording.pair(self, first: Number) -> RatioMention? {
 
   form: Form = if @has(link_at, ["for"]) { :new_for_old } else { :bare }
   @mention(first.value, second.value, form, first.start, second.end, topic)
+}
+
+// "Dividend 2 for 2027" is the second one of that year.
+fn Wording.may_be_year(self, first: Number, second: Number) -> Bool {
+  @has(first.end, ["for"])
+    and second.start == first.end + 1
+    and second.end == second.start + 1
+    and @tokens[second.start].text.to_int() is some(2001..=2099)
 }
 
 const receipts: [Str] = [
@@ -330,6 +348,7 @@ type Shares {
   is_additional: Bool = false,
   is_new: Bool = false,
   is_receipt: Bool = false,
+  is_name: Bool = false,  // The count has letters joined to it, as in "3M shares".
 }
 
 // Reads the name of the shares that a number before `start` counts.
@@ -339,7 +358,9 @@ fn Wording.shares(self, count: Fraction?, start: Int) -> Shares? {
     at = start + offset
     if token.is_one_of(share_nouns) {
       is_receipt = @tokens[start..at + 1].any(word => word.is_one_of(receipts))
-      return Shares { count, end: at + 1, is_additional, is_new: @is_new(start), is_receipt }
+      is_new = @is_new(start)
+      is_name = at > start and @is_suffix(start)
+      return Shares { count, end: at + 1, is_additional, is_new, is_receipt, is_name }
     }
 
     is_rights_share = token.text == "rights" and @has(at + 1, share_nouns)
@@ -351,6 +372,11 @@ fn Wording.shares(self, count: Fraction?, start: Int) -> Shares? {
   }
 
   none
+}
+
+// Whether `tokens[at]` is letters that are joined to digits.
+fn Wording.is_suffix(self, at: Int) -> Bool {
+  @tokens[at].kind is :word and is_joined_at(@tokens, at) and @tokens[at - 1].kind is :digits
 }
 
 // A ratio that's spelled out around the "every" or "each" at `every_at`.
@@ -395,7 +421,9 @@ fn Wording.exchange(
   end: Int,
 ) -> RatioMention {
   topic = @topic_of_exchange(new, held, start, new_at, end)
-  if @is_one_of_several(new_at, new) { return @partial_mention(start, end, topic) }
+  if new.is_name or held.is_name or @is_one_of_several(new_at, new) {
+    return @partial_mention(start, end, topic)
+  }
 
   // "10 old shares for every 1 new share" names them the other way around.
   if held.is_new and not new.is_new {

@@ -40,7 +40,9 @@ spec fn is_true_of(doubt: Doubt, event: Event, mentions: [RatioMention]) -> Bool
     :unreadable_ratio(spelling) | :ratio_order_unclear(spelling) =>
       mentions.any(mention => mention.spelling == spelling)
     :partial_ratio(spelling) =>
-      mentions.any(mention => mention.is_partial and mention.spelling == spelling)
+      mentions.any(mention => mention.flaw is :partial and mention.spelling == spelling)
+    :ratio_may_be_year(spelling) =>
+      mentions.any(mention => mention.flaw is :may_be_year and mention.spelling == spelling)
     else => false
   }
 }
@@ -90,9 +92,10 @@ pub fn settle(event: Event, mentions: [RatioMention]) -> Ratio? {
 // For a split, the ratio is the shares after it to the shares before, so one additional share for
 // each is 2-for-1. For other events, it's the shares received to the shares held.
 fn interpret(event: Event, mention: RatioMention) -> Ratio {
-  written = mention.ratio else {
-    if mention.is_partial { fail Doubt.partial_ratio(mention.spelling) }
-    fail Doubt.unreadable_ratio(mention.spelling)
+  written = mention.ratio else fail match mention.flaw {
+    :unreadable => Doubt.unreadable_ratio(mention.spelling)
+    :partial => Doubt.partial_ratio(mention.spelling)
+    :may_be_year => Doubt.ratio_may_be_year(mention.spelling)
   }
 
   match mention.form {
