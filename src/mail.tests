@@ -151,3 +151,20 @@ test "Western text reads the same in either encoding, under any label" (marks: L
     expect lines_of(in_charset(label, single_bytes)) == [text]
   }
 }
+
+const uuencoded = "begin 644 notice.txt\n85&AI<R!I<R!A(')E=F5R<V4@<W!L:70N\n`\nend\n"
+const two_encodings = "it has two different Content-Transfer-Encoding fields"
+const flowed = "Content-Type: text/plain; format=flowed; delsp=yes"
+
+test "a uuencoded attachment fails" {
+  expect texts("Subject: Split\n\nHi\n\n{uuencoded}") fails :unread_attachment("notice.txt")
+}
+
+test "two different transfer encodings fail" {
+  header = "Content-Transfer-Encoding: 7bit\nContent-Transfer-Encoding: base64"
+  expect texts("{header}\n\n{codec.base64("a reverse split")}\n") fails :damaged_mail(two_encodings)
+}
+
+test "a word that's broken across flowed lines is joined" {
+  expect lines_of("{flowed}\n\nA 1 \n2-for-1 split.\n") == ["A 12-for-1 split."]
+}
