@@ -168,3 +168,85 @@ test "two different transfer encodings fail" {
 test "a word that's broken across flowed lines is joined" {
   expect lines_of("{flowed}\n\nA 1 \n2-for-1 split.\n") == ["A 12-for-1 split."]
 }
+
+fn uuencode(bytes: [u8]) -> Text {
+  var text = ""
+  for line in bytes.chunks(45) {
+    text.push_char(Char(u8(32 + line.size)))
+    for group in line.chunks(3) {
+      bits = [0, 1, 2].sum(at => Int(group.get(at) else 0) << (16 - 8 * at))
+      for shift in [18, 12, 6, 0] { text.push_char(Char(u8(32 + (bits >> shift) % 64))) }
+    }
+
+    text.push('\n')
+  }
+
+  text
+}
+
+test "no uuencoded file is passed over, wherever it is" (first: u8, rest: List<u8>) {
+  bytes = concat([[first], rest])
+  for block in [
+    "begin 644 a b.txt\n{uuencode(bytes)}`\nend\n",
+    "begin 0600 a b.txt\n{uuencode(bytes)}",
+    "begin-base64 644 a b.txt\n{codec.base64(bytes)}\n====\n",
+  ] {
+    for message in [
+      "\n{block}",
+      "\nHi\r\n{block.replace("\n", "\r\n")}",
+      "\nHi\n> {block.replace("\n", "\n> ")}",
+      "{flowed}\n\nHi \n{block}",
+      "Content-Type: text/html\n\n<p>{block.replace("<", "&lt;").replace("\n", "<br>")}",
+      "Content-Type: message/rfc822\n\nSubject: Hi\n\n{block}",
+      "Content-Transfer-Encoding: base64\n\n{codec.base64(block)}",
+      multipart(["\nHi", "\n{block}"]),
+      multipart(["\nHi"]) + block,
+    ] {
+      expect texts(message) fails :unread_attachment("a b.txt")
+    }
+  }
+}
+
+test "a line of prose that begins with begin is read" {
+  text = each("begin 100 days after\nthe record date.", "begin 100 days later", "begin 900 X\nM")
+  expect lines_of("\nTrading will\n{text}").join("\n") == "Trading will\n{text}"
+}
+
+test "a part fails exactly when it says in two ways how to decode it" {
+  (field, first, second, is_same) = each(
+    ("Content-Transfer-Encoding", "7bit", "base64", false),
+    ("Content-Transfer-Encoding", "base64", "quoted-printable", false),
+    ("Content-Transfer-Encoding", "8bit", "7bit", false),
+    ("Content-Transfer-Encoding", "base64", "BASE64 ", true),
+    ("Content-Type", "text/plain", "multipart/mixed; boundary=c", false),
+    ("Content-Type", "text/plain", "Text/Plain; charset=utf-8", true),
+  )
+  part = "{field}: {first}\n{field}: {first}\n{field.lower_ascii()}: {second}\n\nYSBi"
+  message = each(part, multipart(["\nHi", part]), "Content-Type: message/rfc822\n\n{part}")
+  if is_same {
+    expect not texts(message).is_empty()
+  } else {
+    expect texts(message) fails :damaged_mail("it has two different {field} fields")
+  }
+}
+
+test "flowed text reads the same wherever its lines are broken" (breaks: List<Bool>) {
+  text = "A 12-for-1 split. Record date: March 15, 2027"
+  for (quote, ending) in [("", "\n"), ("", "\r\n"), (">", "\n"), (">>", "\r\n")] {
+    var body = "{quote} "
+    for at, c in text.char_list() {
+      if at > 0 and breaks.get(at) == true { body.add(" {ending}{quote} ") }
+      body.push_char(c)
+    }
+
+    for header in [flowed, "Content-Type: text/plain; DelSp=\"Yes\"; Format=Flowed"] {
+      expect lines_of("{header}\n\n{body}{ending}Next") == ["{quote} {text}".trim(), "Next"]
+    }
+  }
+}
+
+test "no other lines are joined" {
+  expect lines_of("{flowed}\n\n> 1 \n2 \n\n3\n-- \n4 ") == ["> 1", "2", "3", "--", "4"]
+  expect lines_of("Content-Type: text/plain; {each("format=flowed", "delsp=yes")}\n\n1 \n2")
+    == ["1", "2"]
+}
