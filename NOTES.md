@@ -24,6 +24,9 @@ Mail and output:
 - A damaged message goes to review. So does one with any other attachment, such as a PDF, whatever
   its covering mail says. A signature, a contact card or a picture that the HTML shows doesn't
   count.
+- So does one with a uuencoded file in its text, or a part with two different
+  Content-Transfer-Encoding fields or two different content types.
+- With `format=flowed; delsp=yes`, a line that ends in a space is joined to the next.
 - A notice with struck-out text goes to review.
 - A message with no From or Subject field, and no date on its separator, may be the rest of the one
   before it, cut off by a line such as "From 08:00 on 3 March 2027". Both go to review.

@@ -3,6 +3,7 @@ import extra/mbox
 import extra/mime
 import ./doubts { Doubt }
 import ./html_text
+import ./plain_text
 
 // What an analyst needs to find a message again.
 pub data Envelope { message_id: Text, sender: Text, subject: Text }
@@ -43,7 +44,12 @@ pub fn texts(message: [u8]) -> List<Passage> {
 
   var found = List<Passage>()
   add_texts(root, pictures_shown(root), edit found)
+  for passage in found { refuse_uuencoded(passage.text) }
   found
+}
+
+fn refuse_uuencoded(text: Str) {
+  if plain_text.uuencoded_name(text) is some(name) { fail Doubt.unread_attachment(name) }
 }
 
 // The archive's reader trusts a Content-Length, since some mail programs mark a message's end only
@@ -57,6 +63,12 @@ fn may_hide_next_message(root: mime.Part) -> Bool {
 
 // `mime.Limits` bounds the depth of this recursion.
 fn add_texts(part: mime.Part, shown: Set<Text>, edit found: List<Passage>) {
+  for field in ["Content-Transfer-Encoding", "Content-Type"] {
+    if has_two_values(part.headers, field) {
+      fail Doubt.damaged_mail("it has two different {field} fields")
+    }
+  }
+
   for subject in part.headers.get_all("subject") {
     found.push(Passage { text: mime.decode_header_text(subject), is_subject: true })
   }
@@ -68,10 +80,30 @@ fn add_texts(part: mime.Part, shown: Set<Text>, edit found: List<Passage>) {
   } else if content_type == "text/html" {
     for text in html_text.texts(decoded_text(part)) { found.push(Passage { text }) }
   } else if content_type == "text/plain" {
-    found.push(Passage { text: decoded_text(part) })
+    found.push(Passage { text: unflowed_text(part) })
   } else if not is_decoration(part, shown) {
     fail Doubt.unread_attachment(part.headers.file_name() else content_type)
   }
+}
+
+// Mail programs differ over which of two such fields they follow. Parameters aren't compared.
+fn has_two_values(headers: mime.Headers, field: Str) -> Bool {
+  values = headers.get_all(field).map(value => value.cut(';').0.trim().lower_ascii())
+  values.any(value => value != values[0])
+}
+
+fn unflowed_text(part: mime.Part) -> Text {
+  text = decoded_text(part)
+  breaks_words = has_param(part, "format", "flowed") and has_param(part, "delsp", "yes")
+  if not breaks_words { return text }
+
+  refuse_uuencoded(text)  // Joining could hide its first line.
+  plain_text.unflow(text)
+}
+
+fn has_param(part: mime.Part, name: Str, value: Str) -> Bool {
+  part.headers.param_lossy("content-type", name) is some(given)
+    and given.equals_no_case_ascii(value)
 }
 
 // Returns what a multipart has before its first boundary and after its last, such as a footer.
@@ -90,6 +122,10 @@ fn texts_outside_parts(part: mime.Part) -> List<Text> {
 // puts NULs between the letters, or leaves none of the spaces.
 fn decoded_text(part: mime.Part) -> Text {
   body = part.decoded_body_strict() catch problem { fail Doubt.damaged_mail("{problem}") }
+  if part.headers.transfer_encoding() is :uuencode and not plain_text.is_one_block(part.body) {
+    fail Doubt.damaged_mail("it has text outside its uuencoded body")
+  }
+
   var text = part.text_lossy()
   may_be_mislabeled = not body.is_ascii() and (body.utf8() is not none or text.contains("\u{fffd}"))
   if may_be_mislabeled { text = western_text(body) }

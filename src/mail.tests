@@ -250,3 +250,9 @@ test "no other lines are joined" {
   expect lines_of("Content-Type: text/plain; {each("format=flowed", "delsp=yes")}\n\n1 \n2")
     == ["1", "2"]
 }
+
+test "a body that's labeled as uuencoded is read only if that's all that it holds" {
+  header = "Content-Transfer-Encoding: x-uuencode\n\n"
+  expect lines_of(header + uuencoded) == ["This is a reverse split."]
+  expect texts(header + each("Hi\n{uuencoded}", "{uuencoded}Hi\n")) fails :damaged_mail(_)
+}
