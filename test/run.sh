@@ -30,6 +30,10 @@ ln in.mbox second_name.csv
 expect_exit 2 "$PROGRAM" in.mbox --review second_name.csv
 expect_text err 'would overwrite the archive'
 
+expect_exit 2 sh -c '"$PROGRAM" in.mbox --review out.csv > out.csv'
+expect_text err 'the review list would overwrite the rows'
+[ ! -s out.csv ] || { echo "out.csv was written"; exit 1; }
+
 if [ -w /dev/full ]; then
   expect_exit 3 sh -c '"$PROGRAM" in.mbox --review review.csv > /dev/full'
   expect_text err 'the rows are incomplete'
