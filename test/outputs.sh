@@ -1,0 +1,44 @@
+#!/bin/sh
+# Sends the rows to a file, and names that file in each way. Nothing may be lost: either both outputs
+# arrive, or the run exits with 2 and writes nothing.
+set -eu
+
+fail() { echo "$1"; exit 1; }
+
+printf 'From a@b\nSubject: Merger\n\nFrom a@b\nSubject: Lunch\n\n' > in.mbox
+echo earlier > out.csv
+ln out.csv second_name.csv
+ln -s out.csv link.csv
+ln -s /dev/stdout stdout_link
+ln -s . here
+
+# Appends the rows to $1, with the review list at $2.
+expect_refusal() {
+  cp "$1" before
+  code=0
+  "$PROGRAM" in.mbox --review "$2" >> "$1" 2> err || code=$?
+  [ "$code" = 2 ] || fail "$2 >> $1: expected exit code 2, but got $code"
+  grep -q "$3" err || fail "$2 >> $1: expected '$3', but got: $(cat err)"
+  cmp -s before "$1" || fail "$2 >> $1: the file was changed"
+}
+
+for review in out.csv ./out.csv "$PWD/out.csv" here/out.csv second_name.csv; do
+  expect_refusal out.csv "$review" 'the review list would overwrite the rows'
+done
+
+expect_refusal in.mbox review.csv 'the rows would be written into the archive'
+[ ! -e review.csv ] || fail "review.csv was written"
+
+expect_both() {
+  grep -q Lunch out.csv && grep -q Merger,merger out.csv || fail "$1 lost output: $(cat out.csv)"
+}
+
+for review in /dev/stdout /dev/fd/1 stdout_link link.csv; do
+  "$PROGRAM" in.mbox --review "$review" > out.csv 2> err
+  expect_both "$review"
+done
+
+"$PROGRAM" in.mbox --review /dev/stdout 2> err | cat > out.csv
+expect_both "a pipe"
+
+"$PROGRAM" in.mbox --review /dev/null > /dev/null 2> err
