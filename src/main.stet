@@ -101,11 +101,28 @@ fn save_reviews(path: Path, text: Str) {
   io.save_or_print(path, add => add(text))
 }
 
+// Whether saving to `path` would replace the file that the rows are printed to. A link to that
+// file, such as /dev/stdout, is written in order and not replaced.
+fn would_replace_rows(path: Path) -> Bool {
+  io.stat_no_follow(path)?.kind == :file and io.is_same_file(path, "/dev/stdout")
+}
+
+// An archive that's read from a terminal isn't changed by printing there.
+fn would_print_into(archive: Path) -> Bool {
+  io.stat(archive)?.kind == :file and io.is_same_file(archive, "/dev/stdout")
+}
+
 fn run(options: Options) {
   // The only file that's written is one that was found not to be the archive.
   claim before io.save_or_print(saved, _) {
     io.is_same_file(options.archive.path(), options.review.path()) returned false
       and saved == options.review.path()
+  }
+
+  // Nothing is written if the rows would be lost, or would end up in the archive.
+  claim before save_reviews(saved, _) {
+    would_replace_rows(saved) returned false
+      and would_print_into(options.archive.path()) returned false
   }
 
   claim never uses files except [files.read, io.save_or_print]
@@ -134,6 +151,16 @@ fn run(options: Options) {
   would_overwrite = io.is_same_file(archive, review) catch e { fail Failure.bad_input("{e}") }
   if would_overwrite {
     fail Failure.bad_input("the review list would overwrite the archive")
+  }
+
+  would_lose_rows = would_replace_rows(review) catch e { fail Failure.bad_input("{e}") }
+  if would_lose_rows {
+    fail Failure.bad_input("the review list would overwrite the rows")
+  }
+
+  would_change = would_print_into(archive) catch e { fail Failure.bad_input("{e}") }
+  if would_change {
+    fail Failure.bad_input("the rows would be written into the archive")
   }
 
   report = read_archive(archive, options.date_order) catch e {
