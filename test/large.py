@@ -49,6 +49,9 @@ patterns = [
     "may cancel the split ", "shares are cancelled ", "not ", "old shares: 1 new shares: 2 ",
     "1 share ", "ex/record date ", "go ex on ", "combined shares ", "now 3/8. ", "| record date\n",
     "no dividend will not be ", "1 or ", "1 share and ", "exchange ratio 1 ", "march 5, 28 ",
+    "if not going ahead ", "may be postponed\n", "no dividend on treasury shares ", "rights lapse ",
+    "decided against ", ":98a::rdte//", ":98c::valu//20270305080000", "8 3 2027 ", "record dt 1 2 ",
+    ". it is march 8", "ratio ", "not a ", "2 new phillips 66 shares for each share ", "begin 644 a\n",
 ]
 bodies = ["Merger. Record date " + pattern * (1_000_000 // len(pattern)) for pattern in patterns]
 csv.field_size_limit(10_000_000)
