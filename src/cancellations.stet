@@ -9,42 +9,39 @@ type Form = base | present | past | gerund | noun
 
 // Returns the form of the stopping word that begins at `at`. Some are two words, as "call off" is.
 fn stopping_form(tokens: [Token], at: Int) -> Form? {
-  is_pair = is_two_words(tokens, at)
-  form = try if is_pair { form_of_pair(tokens[at].text) } else { form_of_word(tokens[at].text) }
-  is_noun = form is :base | :gerund and has_at(tokens, at + if is_pair { 2 } else { 1 }, ["of"])
-  if is_noun { :noun } else { form }  // "the lapse of"
-}
-
-fn is_two_words(tokens: [Token], at: Int) -> Bool {
-  match tokens.get(at + 1)?.text {
-    some("off") => tokens[at].text.starts_with("call")
-    some("against") => tokens[at].text.starts_with("decid")
-    else => false
+  form = try form_of_word(tokens[at].text)
+  var end = at + 1
+  if second_word(tokens[at].text) is some(second) {
+    if not has_at(tokens, end, [second]) { return none }
+    end += 1
   }
+
+  if form is :base | :gerund and has_at(tokens, end, ["of"]) { :noun } else { form }  // "lapse of"
 }
 
-fn form_of_pair(verb: Str) -> Form? {
-  match verb {
-    "call" | "decide" => :base
-    "calls" | "decides" => :present
-    "called" | "decided" => :past
-    "calling" | "deciding" => :gerund
-    else => none
+fn second_word(verb: Str) -> Str? {
+  if verb.starts_with("call") {
+    "off"
+  } else if verb.starts_with("decid") {
+    "against"
+  } else {
+    none
   }
 }
 
 fn form_of_word(word: Str) -> Form? {
   match word {
     "cancel" | "withdraw" | "terminate" | "suspend" | "abandon" | "rescind" | "postpone" => :base
-    "reject" | "lapse" | "scrap" | "revoke" => :base
+    "reject" | "lapse" | "scrap" | "revoke" | "call" | "decide" => :base
     "cancels" | "withdraws" | "terminates" | "suspends" | "abandons" => :present
     "rescinds" | "postpones" | "rejects" | "lapses" | "scraps" | "revokes" => :present
+    "calls" | "decides" => :present
     "cancelled" | "canceled" | "withdrew" | "withdrawn" | "terminated" | "suspended" => :past
     "abandoned" | "rescinded" | "postponed" | "rejected" | "lapsed" | "scrapped" => :past
-    "revoked" => :past
+    "revoked" | "called" | "decided" => :past
     "cancelling" | "canceling" | "withdrawing" | "terminating" | "suspending" => :gerund
     "abandoning" | "rescinding" | "postponing" => :gerund
-    "rejecting" | "lapsing" | "scrapping" | "revoking" => :gerund
+    "rejecting" | "lapsing" | "scrapping" | "revoking" | "calling" | "deciding" => :gerund
     "cancellation" | "cancellations" | "cancelation" | "cancelations" => :noun
     "withdrawal" | "withdrawals" | "termination" | "terminations" => :noun
     "suspension" | "suspensions" | "abandonment" | "abandonments" => :noun
@@ -132,7 +129,7 @@ fn Clause.find_last(self, end: Int, texts: [Str]) -> Int? {
 
 // Returns where the stopping word at `at` ends.
 fn Clause.word_end(self) -> Int {
-  if @at + 1 < @end and is_two_words(@tokens, @at) { @at + 2 } else { @at + 1 }
+  min(@at + if second_word(@tokens[@at].text) is none { 1 } else { 2 }, @end)
 }
 
 fn Clause.has_event_at(self, at: Int) -> Bool {

@@ -192,15 +192,6 @@ fn below_hundred(words: [Str]) -> Int? {
   }
 }
 
-const below_twenty: [Str] = [
-  "zero", "one", "two", "three", "four", "five", "six", "seven", "eight", "nine", "ten", "eleven",
-  "twelve", "thirteen", "fourteen", "fifteen", "sixteen", "seventeen", "eighteen", "nineteen",
-]
-
-const tens_from_twenty: [Str] = [
-  "twenty", "thirty", "forty", "fifty", "sixty", "seventy", "eighty", "ninety",
-]
-
 const parts_from_half: [Str] = [
   "half", "third", "fourth", "fifth", "sixth", "seventh", "eighth", "ninth", "tenth", "eleventh",
   "twelfth",
@@ -210,8 +201,37 @@ pub fn is_numeral(token: Token) -> Bool {
   token.kind is :digits or cardinal(token.text) is not none
 }
 
-fn cardinal(word: Str) -> Int? {
-  below_twenty.find(word) else tens_from_twenty.find(word).map(at => 20 + 10 * at)
+// Every word of a notice is looked up here, and a table is quicker than searching a list.
+table cardinal(word: Str) -> Int? {
+  "zero"      => 0
+  "one"       => 1
+  "two"       => 2
+  "three"     => 3
+  "four"      => 4
+  "five"      => 5
+  "six"       => 6
+  "seven"     => 7
+  "eight"     => 8
+  "nine"      => 9
+  "ten"       => 10
+  "eleven"    => 11
+  "twelve"    => 12
+  "thirteen"  => 13
+  "fourteen"  => 14
+  "fifteen"   => 15
+  "sixteen"   => 16
+  "seventeen" => 17
+  "eighteen"  => 18
+  "nineteen"  => 19
+  "twenty"    => 20
+  "thirty"    => 30
+  "forty"     => 40
+  "fifty"     => 50
+  "sixty"     => 60
+  "seventy"   => 70
+  "eighty"    => 80
+  "ninety"    => 90
+  else        => none
 }
 
 fn denominator(word: Str) -> Int? {
