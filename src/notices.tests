@@ -1175,6 +1175,7 @@ test "a called-off phrase keeps its row in small print" {
     "No dividend will be paid on treasury shares.",
     "No dividend is payable on shares held in treasury.",
     "No dividend will be paid to holders who sell early.",
+    "No dividend will be paid on the company's own shares.",
     "No dividend will be paid if the vote fails.",
     "Treasury shares carry no dividend.",
     "The offering may be called off.",
@@ -1229,6 +1230,7 @@ test "a called-off phrase isn't excused by the small print around it" {
     "no dividend will be paid on the new shares or the old shares",
     "there is no dividend for 2026",
     "Acme will pay no dividend in order to buy its own plant",
+    "Acme will pay no dividend in order to buy its own shares",
     "Acme may face losses and pays no dividend",
     "at its May meeting the Board recommended no dividend",
     "Acme may borrow following termination of the merger",
