@@ -1193,6 +1193,7 @@ test "a called-off phrase keeps its row in small print" {
     "It has not been postponed.",
     "Proxies hold for any adjournment or postponement of the meeting.",
     "In the event of a postponement, we will write again.",
+    "The dates are subject to postponement.",
     "Acme announces the postponement of trading.",
     "Trading in the\nshares has been suspended.",
     "The conference call has been postponed.",
@@ -1258,6 +1259,7 @@ test "a called-off phrase isn't excused by the small print around it" {
   }
 
   check(dividend_with("Call us if you have questions about the postponement."), called_off, finder)
+  check(dividend_with("Subject - postponement"), called_off, finder)
   check(dividend_with("Postponed: no new date is set."), called_off, finder)
 }
 

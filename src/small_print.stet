@@ -107,7 +107,6 @@ fn Clause.verb_may_happen(self, form: Form) -> Bool {
 }
 
 fn Clause.denial_may_happen(self, end: Int) -> Bool {
-  // "no dividend is"
   has_verb_after = @has(end, stating_verbs)  // "no dividend will be paid"
   verb = if has_verb_after { Clause { ..self, at: end + 1 } } else { self }
   is_stated = has_verb_after or @is_finite(:base)
@@ -122,7 +121,7 @@ fn Clause.denial_may_happen(self, end: Int) -> Bool {
 fn Clause.noun_may_happen(self) -> Bool {
   start = if @has(@at - 2, ["notice"]) { @at - 2 } else { @at }
   lead = if @has(start - 1, determiners) { start - 2 } else { start - 1 }
-  if @has(start - 1, ["no"]) or @has(lead - 1, ["subject"]) { return true }
+  if @has(start - 1, ["no"]) or (@has(lead, ["to"]) and @has(lead - 1, ["subject"])) { return true }
   if @has(lead, ["following", "after"]) { return false }
   if @has(lead, ["of"]) and @has(lead - 1, ["event", "case", "risk", "possibility"]) { return true }
 
