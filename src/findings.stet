@@ -100,7 +100,11 @@ pub fn Findings.of(texts: [Passage], finder: Finder, order: DateOrder?) -> Findi
   claim every passage in texts { result.includes(passage, finder, order) }
 
   var findings = Findings {}
-  for passage in texts {
+  for done, passage in texts {
+    invariant findings.dates == texts[..done].flat_map(each => dates_in(each, finder, order))
+    invariant findings.ratios == texts[..done].flat_map(each => ratios_in(each, finder, order))
+    invariant findings.meanings == texts[..done].flat_map(each => meanings_in(each, finder))
+
     folded = tokens.fold(passage.text)
     all = tokens.tokenize(folded)
     if classify.hints_at_reverse(folded) or reverse_hints.has_any(all) {
