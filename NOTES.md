@@ -1,7 +1,11 @@
 # Notes
 
 ## Open questions about the spec
-None.
+- **Is a postponed meeting small print?** We assume not, since the event may depend on it. A
+  called-off phrase keeps its row only where it's plainly about something else, such as shares,
+  trading or a buyback. A noun that the tool doesn't know means review.
+- **Should a SWIFT message's ratio be read?** We assume not, so `:92D::NEWO//1,/10,` is passed over.
+  A message that's wrongly coded SPLF, and not SPLR, gets a plain split's row with no ratio.
 
 ## Rules that must always hold
 1. A notice that mentions a reverse split is never classified as a plain split.
