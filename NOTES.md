@@ -1,28 +1,34 @@
 # Notes
 
 ## Open questions about the spec
-- **Is a postponed meeting small print?** We assume not, since the event may depend on it. A
-  called-off phrase keeps its row only where it's plainly about something else, such as shares,
-  trading or a buyback. A noun that the tool doesn't know means review.
-- **Should a SWIFT message's ratio be read?** We assume not, so `:92D::NEWO//1,/10,` is passed over.
-  A message that's wrongly coded SPLF, and not SPLR, gets a plain split's row with no ratio.
+- **Should a cash dividend and a stock dividend with close dates be two actions?** We assume not,
+  as the rule for dividends stands. They share a line, which can be `ready` with the stock ratio.
+- **Should a dividend's ex date be compared with another's record date?** We assume not. So two
+  notices of one dividend that have no kind of date in common get two lines, and both can be `ready`.
 
 ## Rules that must always hold
 1. A notice that mentions a reverse split is never classified as a plain split.
 2. Every ratio in a row is in lowest terms, with two positive parts.
 3. Every date in a row is a real calendar date.
 4. A notice that gives two different dates for the same role goes to review, and neither is picked.
-5. Every notice in the archive gets one row or one entry in the review list, and never both.
+5. Every notice in the archive gets one row or one entry in the review list, and never both. With
+   `--holdings`, the worklist is printed in place of the rows.
 6. The archive is never changed.
 7. A notice that's found to call off its event never gets a row.
 8. No row has a date outside 2000 to 2099, or ex and record dates more than 180 days apart.
+9. No line of the worklist is `ready` if its notices disagree, or a notice in the review list names
+   its holding.
+10. Every classified notice is on the worklist, and every notice is on exactly one line for each
+    holding that it names.
+11. The holdings file is never changed. A run that would write to it exits with 2.
 
 ## Other rules
 Mail and output:
 - Where the tool sees that it would have to guess at an event, a date or a ratio, the notice goes to
   review, since a wrong row costs more than a second look. The cases are listed below.
 - A notice with no dates or no ratio gets a row, with blank cells.
-- Each message is judged alone, so duplicates and amendments get rows of their own.
+- Each message is judged alone, so duplicates and amendments get rows of their own. Only the
+  worklist puts them together.
 - The subject, all plain and HTML parts, quoted replies and attached messages are searched. So are
   alt text, CDATA, comments that Outlook shows, and the text before and after a multipart's parts.
 - A damaged message goes to review. So does one with any other attachment, such as a PDF, whatever
@@ -67,7 +73,8 @@ Events:
 - Small print keeps its row: what may happen, what depends on an "if", and what's done to something
   else, such as shares or trading. In a body, that goes for every called-off phrase.
 - The catalog's called-off phrases, such as "postponed" and "has been withdrawn", count unless their
-  sentence is plainly small print. So a postponed meeting or record date goes to review.
+  sentence is plainly small print, about something such as shares, trading or a buyback. So a
+  postponed meeting or record date goes to review, and so does a noun that the tool doesn't know.
 
 Dates:
 - The mail's own date isn't the announcement date, since agents forward notices later. A declaration
@@ -86,8 +93,8 @@ Dates:
 - A payment date before the record date goes to review. So does a role's date outside the years 2000
   to 2099, or an ex date more than 180 days from the record date. The reason names the dates.
 - A two-digit year is in the 2000s. In a date that's all digits, it needs `--date-order`.
-- Effective dates, deadlines and meeting dates aren't reported. The day that trading begins on a
-  split-adjusted basis is the ex date.
+- Deadlines and meeting dates aren't reported, and an effective date only counts toward the
+  worklist's `due`. The day that trading begins on a split-adjusted basis is the ex date.
 
 Ratios:
 - A notice goes to review if it gives two different ratios, one with a part that's zero or can't be
@@ -110,3 +117,28 @@ Ratios:
 - A dividend is paid only in cash if its notice mentions cash or an amount, and offers no shares
   outside a reinvestment plan. It gets its row with both ratio cells blank, whatever ratios it has.
 - The ratio of depositary shares to ordinary ones is never a dividend's ratio.
+- SWIFT's `:92D:` ratios aren't read. A message that's wrongly coded SPLF, and not SPLR, gets a plain
+  split's row with no ratio.
+
+The holdings file:
+- A byte-order mark, quotes, any line ending, empty rows and spaces around a cell are accepted.
+  Shares are digits alone, so `1,000` and `1E+12` are refused.
+- An ISIN or a ticker may be in either case. A ticker's exchange may be several words, as in
+  `NYSE American:ACM`, but its symbol is one. A dot at its end, as in `LSE:BP.`, is ignored.
+- If standard error goes to the holdings file, the run exits with 2 and prints no message.
+
+Naming a holding:
+- A symbol goes on through `.`, `-`, `/`, `&` or `_` if a letter or digit is next. So "NYSE: ACM-B"
+  and "NYSE:ACM-listed" aren't `NYSE:ACM`, but "NYSE: ACM/TSX: ACM" has both tickers.
+- A line break or the edge of a table's cell beside the colon counts as a space.
+- An ISIN or a CUSIP with spaces in it isn't found, and nor is a symbol without its own exchange.
+- What can be read of a damaged message, or one with an attachment, includes struck-out text, a
+  broken header, attachments' names, and attachments that are text, such as CSV or XML. It doesn't
+  include a PDF, a picture, a uuencoded file, or a line that was taken for the archive's separator.
+
+The worklist:
+- Every cell below the headings is in quotes, as in a row that has a mail address.
+- Notices don't differ where one gives a ratio or a date and the other gives none. Announcement and
+  effective dates aren't compared.
+- An effective date may follow whatever can lead to a role's date, such as "is expected to be" after
+  "effective date", or a time such as "after the market closes on". SWIFT's EFFD isn't read.
