@@ -1,13 +1,20 @@
-// Reads the file of the fund's holdings.
+// Reads the file of the fund's holdings, and finds the ones that a notice names.
 import csv
 import ./identifiers { Ticker }
+import ./mail { Passage }
 
 pub type Shares = Int where 1 <= it <= 999_999_999_999
 
 // `isin` is in capitals.
 pub data Holding { isin: Text, shares: Shares }
 
-pub type Holdings { by_isin: Map<Text, Holding> = Map(), by_ticker: Map<Ticker, Holding> = Map() }
+// A code is an ISIN or a CUSIP. A US and a CA ISIN can share a CUSIP, and two exchanges a symbol.
+pub type Holdings {
+  by_code: Map<Text, List<Holding>> = Map(),
+  by_symbol: Map<Text, List<Listing>> = Map(),
+}
+
+type Listing { ticker: Ticker, holding: Holding }
 
 pub data BadLine { number: Int, flaw: Flaw }
 
@@ -54,15 +61,36 @@ fn Holdings.add(edit self, cells: [Text]) {
   isin = isin_cell.upper_ascii()
   if not identifiers.has_isin_form(isin) { fail Flaw.isin }
   if not identifiers.has_right_check_digit(isin) { fail Flaw.check_digit }
-  if @by_isin.has(isin) { fail Flaw.repeated_isin }
+  if @by_code.has(isin.lower_ascii()) { fail Flaw.repeated_isin }
 
   number = shares_cell.parse_digits(10) else fail Flaw.shares
   holding = Holding { isin, shares: Shares.of(number) else fail Flaw.shares }
   if not ticker_cell.is_empty() {
     ticker = Ticker.parse(ticker_cell) else fail Flaw.ticker
-    if @by_ticker.has(ticker) { fail Flaw.repeated_ticker }
-    @by_ticker[ticker] = holding
+    edit listings = @by_symbol.get_or_insert(ticker.symbol, [])
+    if listings.any(listing => listing.ticker == ticker) { fail Flaw.repeated_ticker }
+    listings.push(Listing { ticker, holding })
   }
 
-  @by_isin[isin] = holding
+  for code in identifiers.codes_of(isin) { @by_code.get_or_insert(code, []).push(holding) }
+}
+
+// Returns the holdings whose ISIN, CUSIP or ticker is in any of the passages.
+pub fn Holdings.named_in(self, passages: [Passage]) -> Set<Holding> {
+  var named = Set<Holding>()
+  for passage in passages {
+    folded = identifiers.fold(passage.text)
+    for code in identifiers.codes_in(folded) {
+      if @by_code.get(code) is some(holdings) { named.extend(holdings) }
+    }
+
+    for quoted in identifiers.symbols_in(folded) {
+      listings = @by_symbol.get(quoted.symbol) else continue
+      for listing in listings {
+        if listing.ticker.has_exchange_in(quoted.before) { named.add(listing.holding) }
+      }
+    }
+  }
+
+  named
 }
