@@ -6,23 +6,50 @@ import ./doubts { Doubt }
 // Returns the page's text, and then any that only some mail programs show. Fails if broken markup
 // may hide part of it, or if any is struck out.
 pub fn texts(source: Str) -> List<Text> {
+  (found, doubts) = texts_and_doubts(source)
+  if doubts.first() is some(doubt) { fail doubt }
+  found
+}
+
+// Returns the same texts without failing, and any that broken markup may hide.
+pub fn readable_texts(source: Str) -> List<Text> {
+  (found, doubts) = texts_and_doubts(source)
+  if not doubts.has(left_open()) { return found }
+
+  var exposed = source.lower_ascii()
+  for opening in ["<!--", "<style", "<script"] { exposed = exposed.replace(opening, "<p>") }
+  found + texts_and_doubts(exposed).0
+}
+
+fn texts_and_doubts(source: Str) -> (List<Text>, List<Doubt>) {
   page = Page.of(source)
   for_outlook = Page.of(page.outlook_source)
-  [page.text, page.asides, for_outlook.text, for_outlook.asides].filter(text => not text.is_blank())
+  found = [page.text, page.asides, for_outlook.text, for_outlook.asides]
+  (found.filter(text => not text.is_blank()), page.doubts + for_outlook.doubts)
 }
 
 // `asides` holds alt texts and CDATA, and `outlook_source` the HTML of conditional comments.
-type Page { text: Text = "", asides: Text = "", outlook_source: Text = "" }
+type Page {
+  text: Text = "",
+  asides: Text = "",
+  outlook_source: Text = "",
+  doubts: List<Doubt> = [],
+}
 
 fn Page.of(source: Str) -> Page {
   var page = Page {}, styles = appearance.StyleSheet.new()
-  var is_in_code = false, is_preformatted = false
+  var is_in_code = false, is_preformatted = false, struck_element = ""
   for token in html.tokenizer(source) {
     match token {
       :start(tag) => {
-        if is_struck(tag, styles) { fail Doubt.struck_out }
+        if is_struck(tag, styles) {
+          page.doubts.push_unique(:struck_out)
+          page.text.push(' ')  // Struck-out text isn't part of what replaces it.
+          struck_element = tag.name
+        }
+
         is_in_code = tag.name is "script" | "style"
-        if is_in_code and tag.is_self_closing { fail left_open() }
+        if is_in_code and tag.is_self_closing { page.doubts.push_unique(left_open()) }
         if tag.name == "pre" { is_preformatted = true }
         if tag.get("alt") is some(alt) { page.asides.add("{alt}\n\n") }
         page.text.add(break_before(tag.name))
@@ -30,6 +57,7 @@ fn Page.of(source: Str) -> Page {
       :end(name) => {
         is_in_code = false
         if name == "pre" { is_preformatted = false }
+        if name == struck_element { page.text.push(' ') }
         page.text.add(break_after(name))
       }
       :text(code) if is_in_code => styles.add(code)
@@ -39,7 +67,7 @@ fn Page.of(source: Str) -> Page {
     }
   }
 
-  if is_in_code or ends_in_comment(source) { fail left_open() }
+  if is_in_code or ends_in_comment(source) { page.doubts.push_unique(left_open()) }
   page
 }
 

@@ -129,7 +129,10 @@ pub fn Ticker.has_exchange_in(self, before: Str) -> Bool {
 }
 
 fn starts_in_word(text: Str) -> Bool { text.chars.first() is some(c) and is_word_part(c) }
-fn ends_in_word(text: Str) -> Bool { text.last_bytes(4).chars.last() is some(c) and is_word_part(c) }
+
+fn ends_in_word(text: Str) -> Bool {
+  text.last_bytes(4).chars.last() is some(c) and is_word_part(c)
+}
 
 // A script without capitals, such as Chinese, may put no spaces around a code.
 fn is_word_part(c: Char) -> Bool { c is '0'..='9' or unicode.upper_char(c) != c }

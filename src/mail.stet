@@ -1,4 +1,6 @@
 // Decodes a mail message into the texts that have to be searched.
+part salvage
+
 import extra/mbox
 import extra/mime
 import ./doubts { Doubt }
@@ -55,15 +57,20 @@ fn refuse_uuencoded(text: Str) {
 // The archive's reader trusts a Content-Length, since some mail programs mark a message's end only
 // by that. But a sender can write one too, and then it may reach to the end of a later notice.
 fn may_hide_next_message(root: mime.Part) -> Bool {
-  if root.headers.get("content-length") is none or not root.body.contains("From ") { return false }
-
-  pieces = mbox.parse(concat(["From -\n\n", root.body])) catch _ { return true }
+  pieces = pieces_within_length(root) catch _ { return true }
   pieces.any(piece => has_mail_header(piece.bytes))
 }
 
+fn pieces_within_length(root: mime.Part) -> List<mbox.Message> {
+  if root.headers.get("content-length") is none or not root.body.contains("From ") { return [] }
+  mbox.parse(concat(["From -\n\n", root.body]))
+}
+
+const decoding_fields: [Str] = ["Content-Transfer-Encoding", "Content-Type"]
+
 // `mime.Limits` bounds the depth of this recursion.
 fn add_texts(part: mime.Part, shown: Set<Text>, edit found: List<Passage>) {
-  for field in ["Content-Transfer-Encoding", "Content-Type"] {
+  for field in decoding_fields {
     if has_two_values(part.headers, field) {
       fail Doubt.damaged_mail("it has two different {field} fields")
     }
@@ -94,11 +101,14 @@ fn has_two_values(headers: mime.Headers, field: Str) -> Bool {
 
 fn unflowed_text(part: mime.Part) -> Text {
   text = decoded_text(part)
-  breaks_words = has_param(part, "format", "flowed") and has_param(part, "delsp", "yes")
-  if not breaks_words { return text }
+  if not breaks_words(part) { return text }
 
   refuse_uuencoded(text)  // Joining could hide its first line.
   plain_text.unflow(text)
+}
+
+fn breaks_words(part: mime.Part) -> Bool {
+  has_param(part, "format", "flowed") and has_param(part, "delsp", "yes")
 }
 
 fn has_param(part: mime.Part, name: Str, value: Str) -> Bool {

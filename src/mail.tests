@@ -1,4 +1,5 @@
 import codec
+import ./identifiers
 
 fn lines_of(message: Str) -> List<Text> {
   texts(message).flat_map(
@@ -255,4 +256,80 @@ test "a body that's labeled as uuencoded is read only if that's all that it hold
   header = "Content-Transfer-Encoding: x-uuencode\n\n"
   expect lines_of(header + uuencoded) == ["This is a reverse split."]
   expect texts(header + each("Hi\n{uuencoded}", "{uuencoded}Hi\n")) fails :damaged_mail(_)
+}
+
+const isin = "US00462K1060"
+const pdf = "Content-Type: application/pdf\nContent-Transfer-Encoding: base64\n\nJVBERi0xLjQK"
+const html_type = "Content-Type: text/html\n\n"
+const in_base64 = "Content-Transfer-Encoding: base64\n\n{codec.base64("On {isin} today")}\n"
+
+fn is_salvaged(message: Str) -> Bool {
+  readable_texts(message)
+    .any(passage => identifiers.codes_in(identifiers.fold(passage.text)).has(isin.lower_ascii()))
+}
+
+test "whatever can be read of a damaged message is salvaged" {
+  hidden = "Hi\n\nFrom a@b\nSubject: Next\n{in_base64}"
+  message = "Subject: Hi\n" + each(
+    "Subject: =?utf-8?B?{codec.base64(isin)}?=\n{pdf}",
+    multipart([pdf, in_base64]),
+    multipart([in_base64, pdf]),
+    multipart([pdf]) + isin,
+    multipart([pdf, "{html_type}US0046<b>2K1060</b>"]),
+    multipart([pdf, "{flowed}\n\nUS0046 \n2K1060"]),
+    multipart([pdf, "Content-Type: message/rfc822\n\nSubject: {isin}\n\nHi"]),
+    multipart(["Content-Type: application/pdf; name={isin}.pdf\n\n%PDF"]),
+    multipart(["Content-Type: text/csv\n{in_base64}"]),
+    multipart(["Content-Type: application/xml\n\n<ISIN>{isin}</ISIN>"]),
+    multipart(["Content-Type: application/octet-stream; name=TERMS.TXT\n{in_base64}"]),
+    "Content-Type: message/rfc822\nContent-Transfer-Encoding: base64\n\n"
+      + codec.base64("Subject: Inner\n{in_base64}"),
+    "Content-Type: multipart/mixed; boundary=b\n\n--b\n{in_base64}",
+    "Content-Type: multipart/mixed; boundary=b\n\n{isin}",
+    "Content-Type: multipart/mixed\n\n{isin}",
+    "On {isin} today\nNote: no blank line came first\n\nHi",
+    "{in_base64}*",
+    "Content-Transfer-Encoding: base64\n\nSGk=\n-- \n{isin}.",
+    "Content-Transfer-Encoding: unheard-of\n\n{isin}",
+    "Content-Transfer-Encoding: 7bit\n{in_base64}",
+    "Content-Type: image/png\nContent-Type: text/plain\n\n{isin}",
+    "Content-Length: {hidden.size}\n\n{hidden}",
+    in_charset("utf-8", utf16("On {isin} today")),
+    in_charset("utf-16", "On {isin} today"),
+    "\n{isin}\n{uuencoded}",
+    "{html_type}<s>March 5</s> {isin}",
+    "{html_type}<del>{isin}</del><ins>US09771M2089</ins>",
+    "{html_type}<span style='text-decoration: line-through'>US09771M2089</span>{isin}",
+    "{html_type}Hi<style>p \{}<p>{isin}",
+    "{html_type}Hi<SCRIPT/><p>{isin}",
+    "{html_type}Hi<!-- <p>{isin}",
+  )
+  expect texts(message) fails _
+  expect is_salvaged(message)
+}
+
+test "the rest of a notice that was cut in two is salvaged, though it looks like a header" {
+  expect is_salvaged("ISIN: {isin}\nEvent: stock split\n\nMore.")
+}
+
+test "a sound header's other fields, markup and a PDF's bytes aren't salvaged" {
+  message = "Subject: Hi\n" + each(
+    "Message-ID: <{isin}@a.example>\n{pdf}",
+    multipart([pdf, "{html_type}<a href='/{isin}'>Hi</a>"]),
+    multipart(["Content-Type: application/pdf\n\n%PDF {isin}"]),
+  )
+  expect not is_salvaged(message)
+}
+
+test "nested doubts don't multiply the work" {
+  layer = "Content-Type: message/rfc822\nContent-Type: message/global\n\n"
+  expect is_salvaged("Subject: Hi\n{layer.repeat(60)}\n{isin}")
+}
+
+test "salvaging keeps each text of a sound message" (body: Text) {
+  header = each("\n", html_type, "{flowed}\n\n")
+  message = "Subject: Hi\n" + each(header + body, multipart(["\nHi", header + body]))
+  sound = texts(message) catch _ { List<Passage>() }
+  salvaged = readable_texts(message)
+  expect sound.all(passage => salvaged.has(passage))
 }
