@@ -1,8 +1,10 @@
 // Collects all that a notice says, without judging it.
+import time { Date }
 import ./cancellations
 import ./catalog { Meaning }
 import ./classify
 import ./dates { DateOrder }
+import ./effective
 import ./events { Event }
 import ./mail { Passage }
 import ./numbers
@@ -22,6 +24,7 @@ pub data Findings {
   mentions_cash: Bool = false,
   offers_shares: Bool = false,
   dates: List<Mention> = [],
+  effective_dates: List<Date> = [],
   ratios: List<RatioMention> = [],
 }
 
@@ -38,6 +41,12 @@ pub spec fn dates_in(passage: Passage, finder: Finder, order: DateOrder?) -> [Me
   opaque
   all = tokens.tokenize(tokens.fold(passage.text))
   roles.mentions(all, finder.find_all(all), dates.find_all(all, order))
+}
+
+spec fn effective_dates_in(passage: Passage, order: DateOrder?) -> [Date] {
+  opaque
+  all = tokens.tokenize(tokens.fold(passage.text))
+  effective.find_all(all, dates.find_all(all, order))
 }
 
 pub spec fn ratios_in(passage: Passage, finder: Finder, order: DateOrder?) -> [RatioMention] {
@@ -89,6 +98,7 @@ pub fn Findings.of(texts: [Passage], finder: Finder, order: DateOrder?) -> Findi
 
   // All that's found in any passage is kept, in order, and nothing is added.
   claim result.dates == texts.flat_map(passage => dates_in(passage, finder, order))
+  claim result.effective_dates == texts.flat_map(passage => effective_dates_in(passage, order))
   claim result.ratios == texts.flat_map(passage => ratios_in(passage, finder, order))
   claim result.meanings == texts.flat_map(passage => meanings_in(passage, finder))
   claim result.names_event_in_full == texts.any(passage => names_event_in_full_in(passage, finder))
@@ -102,6 +112,8 @@ pub fn Findings.of(texts: [Passage], finder: Finder, order: DateOrder?) -> Findi
   var findings = Findings {}
   for done, passage in texts {
     invariant findings.dates == texts[..done].flat_map(each => dates_in(each, finder, order))
+    invariant findings.effective_dates
+      == texts[..done].flat_map(each => effective_dates_in(each, order))
     invariant findings.ratios == texts[..done].flat_map(each => ratios_in(each, finder, order))
     invariant findings.meanings == texts[..done].flat_map(each => meanings_in(each, finder))
 
@@ -124,6 +136,7 @@ pub fn Findings.of(texts: [Passage], finder: Finder, order: DateOrder?) -> Findi
 
     written_dates = dates.find_all(all, order)
     findings.dates.append(roles.mentions(all, found, written_dates))
+    findings.effective_dates.append(effective.find_all(all, written_dates))
 
     written_numbers = numbers.find_all(all, written_dates)
     findings.ratios.append(ratio_wording.mentions(all, found, written_numbers))
