@@ -5,14 +5,23 @@ import ./dates { DateOrder }
 import ./doubts { Doubt }
 import ./events { Role }
 import ./findings { Findings }
-import ./mail { Envelope }
+import ./holdings { Holding, Holdings }
+import ./mail { Envelope, Passage }
 import ./phrases { Finder }
 import ./sheet { Sheet, holds_all }
 import ./terms { Terms }
 
-// `number` is a notice's position in the archive, counting from 1.
-pub data Row { number: Int, envelope: Envelope, terms: Terms }
-pub data Review { number: Int, envelope: Envelope, doubt: Doubt }
+// `number` is a notice's position in the archive, counting from 1. `named` has the holdings that it
+// names, and `effective` is its earliest effective date.
+pub data Row {
+  number: Int,
+  envelope: Envelope,
+  terms: Terms,
+  effective: Date?,
+  named: Set<Holding>,
+}
+
+pub data Review { number: Int, envelope: Envelope, doubt: Doubt, named: Set<Holding> }
 
 // A message that was added. If it isn't whole, it may be only part of a notice.
 pub data Added { bytes: List<u8>, is_whole: Bool }
@@ -52,6 +61,7 @@ pub fn Report.add(
   finder: Finder,
   order: DateOrder?,
   is_whole: Bool = true,
+  held: Holdings? = none,
 ) {
   claim @notice_count() == (old self).notice_count() + 1
   claim @messages == old @messages + [Added { bytes: message, is_whole }]
@@ -67,6 +77,8 @@ pub fn Report.add(
       and row.number == @notice_count()
       and row.envelope == mail.envelope(message)
       and row.terms == settled
+      and row.effective == Findings.of(texts, finder, order).effective_dates.min()
+      and row.named == named_in(texts, held)
   } else {
     @rows == old @rows
   }
@@ -80,20 +92,51 @@ pub fn Report.add(
     @ends_with_review(message, doubt)
   }
 
+  // A review keeps the holdings that are named in all that can be read of it.
+  claim if @rows.size == (old @rows).size {
+    @reviews.last() is some(review)
+      and if is_whole and mail.texts(message) returns texts {
+        review.named == named_in(texts, held)
+      } else {
+        review.named == named_in_damaged(message, held)
+      }
+  }
+
   number = @notice_count() + 1
   envelope = mail.envelope(message)
   @messages = proof_only(@messages + [Added { bytes: message, is_whole }])
   if not is_whole {
-    @reviews.push(Review { number, envelope, doubt: :cut_in_two })
+    @reviews.push(Review {
+      number,
+      envelope,
+      doubt: :cut_in_two,
+      named: named_in_damaged(message, held),
+    })
+
     return
   }
 
-  terms = Terms.of(Findings.of(mail.texts(message), finder, order)) catch doubt {
-    @reviews.push(Review { number, envelope, doubt })
+  texts = mail.texts(message) catch doubt {
+    @reviews.push(Review { number, envelope, doubt, named: named_in_damaged(message, held) })
     return
   }
 
-  @rows.push(Row { number, envelope, terms })
+  named = named_in(texts, held)
+  findings = Findings.of(texts, finder, order)
+  terms = Terms.of(findings) catch doubt {
+    @reviews.push(Review { number, envelope, doubt, named })
+    return
+  }
+
+  @rows.push(Row { number, envelope, terms, effective: findings.effective_dates.min(), named })
+}
+
+fn named_in(texts: [Passage], held: Holdings?) -> Set<Holding> {
+  if held is some(holdings) { holdings.named_in(texts) } else { Set() }
+}
+
+fn named_in_damaged(message: [u8], held: Holdings?) -> Set<Holding> {
+  if held is some(holdings) { holdings.named_in(mail.readable_texts(message)) } else { Set() }
 }
 
 // The ratio has two columns, since a spreadsheet would take 1:10 for a time.

@@ -161,3 +161,21 @@ test "the envelope keeps its columns and its line, whatever it holds" {
     expect csv.rows(text, ',')[1][..4] == ["{at + 1}", "<7@a>", "Ann <b@c>", shown]
   }
 }
+
+test "a row or a review keeps the holdings that its notice names, and a row its effective date" {
+  held = Holdings.parse("isin,ticker,shares\nUS00462K1060,NYSE:ACM,7\nGB00B4X7QT25,,9\n")
+  finder = Finder.new()
+  var report = Report.new()
+  for (message, is_whole) in [
+    ("Subject: Merger effective 9 Mar 2027\n\nNYSE: ACM, effective 8 Mar 2027", true),
+    ("Subject: Lunch with NYSE: ACM\n\n", true),
+    ("Subject: Merger\nContent-Type: text/html\n\n<s>NYSE: ACM</s>", true),
+    ("NYSE: ACM\n\nA merger.", false),
+  ] {
+    report.add(message, finder, none, is_whole, held)
+  }
+
+  acme = Set.of([Holding { isin: "US00462K1060", shares: 7 }])
+  expect report.rows.map(row => (row.named, row.effective)) == [(acme, Date.of(2027, 3, 8))]
+  expect report.reviews.map(review => review.named) == [acme, acme, acme]
+}
