@@ -258,7 +258,7 @@ fn cells(terms: Terms) -> List<Text> {
   row
 }
 
-fn printable(text: Str) -> Text {
+pub fn printable(text: Str) -> Text {
   // A cell can't break its line or control a terminal.
   claim every byte in result.bytes { byte >= ' ' and byte != 127 }
 
