@@ -1,22 +1,28 @@
-// The command: reads the archive, saves the review list and prints the rows.
+// The command: reads the archive, saves the review list and prints the rows or the worklist.
 import cli
 import io
 import system
 import extra/mbox
 import ./dates { DateOrder }
+import ./holdings { Holdings }
 import ./mail
 import ./phrases { Finder }
 import ./report { Added, Report }
+import ./worklist
 
 // Classifies the corporate action notices in a mail archive, and prints a CSV row for each.
 data Options {
   archive: cli.File,       // the notices, as an mbox file
   review: cli.File,        // where to save the notices that need a person, as CSV
+  holdings: cli.File?,     // print a worklist for these holdings, in place of the rows
   date_order: DateOrder?,  // how to read a date such as 03/04/2027
 }
 
 Options is cli.Cli {
-  archive as "ARCHIVE", review as "--review FILE", date_order as "--date-order"
+  archive as "ARCHIVE",
+  review as "--review FILE",
+  holdings as "--holdings FILE",
+  date_order as "--date-order"
 }
 
 // The ways that a run can fail. Each one holds the message for the user.
@@ -52,7 +58,14 @@ spec fn begins(notices: [mbox.Message], added: [Added]) -> Bool {
   }
 }
 
-fn read_archive(path: Path, order: DateOrder?) -> Report {
+fn read_holdings(path: Path) -> Holdings {
+  file = io.read(path) catch e { fail Failure.bad_input("can't read the holdings: {e}") }
+  Holdings.parse(file) catch bad {
+    fail Failure.bad_input("line {bad.number} of the holdings: {bad.flaw.complaint}")
+  }
+}
+
+fn read_archive(path: Path, order: DateOrder?, held: Holdings?) -> Report {
   // The archive is read to its end, and each notice is added once, in order and unchanged.
   claim if succeeds {
     last mbox.Reader.next returned none and mbox.Reader.next never failed
@@ -63,7 +76,10 @@ fn read_archive(path: Path, order: DateOrder?) -> Report {
     result.messages.size == notices.size and begins(notices, result.messages)
   }
 
-  claim before Report.add(_, _, _, given, _) { given == order }
+  claim before Report.add(_, _, _, given, _, searched) {
+    given == order and identical(searched, held)
+  }
+
   claim before io.reader(opened) { opened == path }
 
   finder = Finder.new()
@@ -80,7 +96,7 @@ fn read_archive(path: Path, order: DateOrder?) -> Report {
 
     if waiting is some(notice) {
       is_cut = mail.may_be_remainder(notice) or mail.may_be_remainder(message)
-      report.add(notice.bytes, finder, order, is_whole: not is_cut)
+      report.add(notice.bytes, finder, order, is_whole: not is_cut, held)
     }
 
     // Only the first message can be a mail program's own record of the folder.
@@ -89,7 +105,7 @@ fn read_archive(path: Path, order: DateOrder?) -> Report {
   }
 
   if waiting is some(notice) {
-    report.add(notice.bytes, finder, order, is_whole: not mail.may_be_remainder(notice))
+    report.add(notice.bytes, finder, order, is_whole: not mail.may_be_remainder(notice), held)
   }
 
   report
@@ -129,19 +145,36 @@ fn run(options: Options) {
 
   // Both outputs come from one reading of the archive, with the order for dates that was asked for.
   claim read_archive.calls.size <= 1
-  claim before read_archive(path, order) {
+  claim before read_archive(path, order, _) {
     path == options.archive.path() and order == options.date_order
+  }
+
+  // The notices are searched for the holdings that were asked for.
+  claim before read_archive(_, _, searched) {
+    if options.holdings is some(file) {
+      any read_holdings(path) returned held {
+        path == file.path() and identical(searched, some(held))
+      }
+    } else {
+      searched is none
+    }
   }
 
   claim before save_reviews(_, text) {
     any read_archive returned report { report.has_reviews_in(text) }
   }
 
-  // The rows are all that's printed, and nobody has them without the review list.
+  // The rows or the worklist are all that's printed, and nobody has them without the review list.
   claim never uses Stdout except [io.write_stdout, io.save_or_print]
   claim io.write_stdout.calls.size <= 1
   claim before io.write_stdout(text) {
-    save_reviews returned _ and any read_archive returned report { report.has_rows_in(text) }
+    save_reviews returned _ and any read_archive returned report {
+      if options.holdings is none {
+        report.has_rows_in(text)
+      } else {
+        text == worklist.csv(report).bytes
+      }
+    }
   }
 
   claim if succeeds { io.write_stdout returned _ }
@@ -163,7 +196,8 @@ fn run(options: Options) {
     fail Failure.bad_input("the rows would be written into the archive")
   }
 
-  report = read_archive(archive, options.date_order) catch e {
+  held = options.holdings.map(file => read_holdings(file.path()))
+  report = read_archive(archive, options.date_order, held) catch e {
     fail Failure.bad_input("can't read the archive: {e}")
   }
 
@@ -171,9 +205,8 @@ fn run(options: Options) {
     fail Failure.write_failed("can't save the review list: {e}")
   }
 
-  io.write_stdout(report.rows_csv()) catch e {
-    fail Failure.write_failed("the rows are incomplete: {e}")
-  }
+  rows = if held is none { report.rows_csv() } else { worklist.csv(report) }
+  io.write_stdout(rows) catch e { fail Failure.write_failed("the rows are incomplete: {e}") }
 
   notices = report.notice_count().with_noun("notice", "notices")
   io.print_error("{notices}: {report.rows.size} classified, {report.reviews.size} for review")

@@ -241,3 +241,238 @@ test "whole notices get rows, and no piece of one does" (notices: List<List<(Fal
     expect numbers(read_file("review.csv") else "").size == pieces - rows.size
   })
 }
+
+const with_holdings = "{command} --holdings holdings.csv"
+
+const worklist_header = "isin,due,status,event,new_shares,old_shares,record_date,ex_date,"
+  + "payment_date,entitlement,notices,subject\n"
+
+const fund = "isin,ticker,shares\nUS00462K1060,NYSE:ACM,1001\nUS09771M2089,NASDAQ:BLT,25000\n"
+  + "CA19325R1082,TSX:COL,700\nGB00B4X7QT25,,12345\n"
+
+// The lines are given without the quotes that go around each cell. Whatever the worklist says, the
+// review list and the summary are those of a run without holdings.
+fn check_worklist(held: Str, messages: [Text], lines: [Str]) {
+  with_archive(messages.join(""), () => {
+    summary = run_command(command).stderr
+    reviews = read_file("review.csv")
+    write_file("review.csv", "stale")
+    write_file("holdings.csv", held)
+    quoted = lines.map(line => "\"{line.replace(",", "\",\"")}\"\n").join("")
+    expect run_command(with_holdings)
+      == CommandResult { stdout: worklist_header + quoted, stderr: summary }
+    expect read_file("review.csv") == reviews and read_file("holdings.csv") == held
+  })
+}
+
+test "agents' notices are put together, with an entitlement" with scenarios {
+  messages = [
+    message(
+      "Acme announces stock split",
+      "Acme Corp. (NYSE: ACM) declared a three-for-two stock split, payable on March 19, "
+        + "2027 to holders of record on March 5, 2027.",
+    ),
+    message(
+      "Dane cash dividend",
+      "Dane (NYSE: DAN) declared a cash dividend.\nRecord date: February 10, 2027",
+    ),
+    message(
+      "Custody notice",
+      "Stock split\nISIN: US00462K1060\nAnnouncement date: February 1, 2027\nRecord date: "
+        + "March 5, 2027\nEx-date: March 22, 2027",
+    ),
+    message(
+      "Gale rights issue",
+      "2 for 7 rights issue\nISIN GB00B4X7QT25\nRecord date: 1 March 2027",
+    ),
+    message(
+      "Agent notice",
+      "CUSIP 00462K106\n6-for-4 stock split\nAnnouncement date: February 2, 2027",
+    ),
+    message(
+      "Acme cash dividend",
+      "Acme (NYSE: ACM) declared a cash dividend of $0.10.\nRecord date: April 1, 2027\n"
+        + "Pay date: April 15, 2027",
+    ),
+  ]
+  check_worklist("\u{feff}" + fund.replace("\n", "\r\n"), messages, [
+    "GB00B4X7QT25,2027-03-01,ready,rights issue,2,7,2027-03-01,,,3527,4,Gale rights issue",
+    "US00462K1060,2027-03-05,ready,split,3,2,2027-03-05,2027-03-22,2027-03-19,1501,1 3 "
+      + "5,Acme announces stock split",
+    "US00462K1060,2027-04-01,ready,dividend,,,2027-04-01,,2027-04-15,,6,Acme cash dividend",
+    ",2027-02-10,unmatched,dividend,,,2027-02-10,,,,2,Dane cash dividend",
+  ])
+}
+
+test "notices that differ are a conflict" with scenarios {
+  messages = [
+    message(
+      "Acme cash dividend",
+      "ISIN: US00462K1060\nRecord date: March 8, 2027\nPay date: March 19, 2027",
+    ),
+    message(
+      "AMENDED: Acme cash dividend",
+      "ISIN: US00462K1060\nRecord date: March 5, 2027\nPay date: March 19, 2027",
+    ),
+    message("Bolt stock split", "ISIN: US09771M2089\nRecord date: March 10, 2027"),
+    message(
+      "Bolt reverse split",
+      "ISIN: US09771M2089\n1-for-10 reverse split\nRecord date: March 10, 2027",
+    ),
+    message("Cole spin-off", "ISIN: CA19325R1082\nRecord date: April 20, 2027"),
+    message("Cole spin-off update", "ISIN: CA19325R1082\nPay date: April 2, 2027"),
+    message("Gale 2 for 7 rights issue", "ISIN: GB00B4X7QT25"),
+    message("Gale 2 for 9 rights issue", "ISIN: GB00B4X7QT25"),
+  ]
+  check_worklist(fund, messages, [
+    "GB00B4X7QT25,,conflict,rights issue,,,,,,,7 8,Gale 2 for 7 rights issue",
+    "US00462K1060,2027-03-05,conflict,dividend,,,,,,,1 2,Acme cash dividend",
+    "US09771M2089,2027-03-10,conflict,reverse split,,,,,,,3 4,Bolt stock split",
+    "CA19325R1082,2027-04-02,conflict,spinoff,,,,,,,5 6,Cole spin-off",
+  ])
+}
+
+test "a notice in the review list holds up its holding" with scenarios {
+  messages = [
+    message("CANCELLED: Acme stock split", "ISIN: US00462K1060"),
+    message("Acme 2-for-1 stock split", "ISIN: US00462K1060\nRecord date: March 5, 2027"),
+    message("Bolt 5% stock dividend", "ISIN: US09771M2089\nRecord date: March 1, 2027"),
+    separator
+      + "Subject: Bolt letter\nContent-Type: multipart/mixed; boundary=\"b\"\n\n--b\n"
+      + "Content-Type: text/plain\n\nPlease see the attached letter on CUSIP 09771M208.\n--b\n"
+      + "Content-Type: application/pdf\nContent-Transfer-Encoding: base64\n\nJVBERi0xLjQK\n"
+      + "--b--\n\n",
+    message("Cole 5% stock dividend", "ISIN: CA19325R1082\nRecord date: March 5, 2027"),
+    message("Gale annual report GB00B4X7QT25", "Our annual report is now available."),
+    message("Office hours", "We are closed on Friday."),
+    message(
+      "Acme reminder",
+      "Acme (NYSE: ACM) stock split\nRecord date: March 5, 2027\nRecord date: March 8, 2027",
+    ),
+  ]
+  check_worklist(fund, messages, [
+    "GB00B4X7QT25,,review,,,,,,,,6,Gale annual report GB00B4X7QT25",
+    "US00462K1060,,review,,,,,,,,1 8,CANCELLED: Acme stock split",
+    "US09771M2089,,review,,,,,,,,4,Bolt letter",
+    "US09771M2089,2027-03-01,check,dividend,1,20,2027-03-01,,,,3,Bolt 5% stock dividend",
+    "CA19325R1082,2027-03-05,ready,dividend,1,20,2027-03-05,,,35,5,Cole 5% stock dividend",
+    "US00462K1060,2027-03-05,check,split,2,1,2027-03-05,,,,2,Acme 2-for-1 stock split",
+  ])
+}
+
+test "dividends go together only by close dates" with scenarios {
+  messages = [
+    message(
+      "Acme March dividend",
+      "ISIN: US00462K1060\nRecord date: March 5, 2027\nPay date: April 9, 2027",
+    ),
+    message(
+      "Acme later dividend",
+      "ISIN: US00462K1060\nRecord date: March 26, 2027\nPay date: April 30, 2027",
+    ),
+    message("Acme dividend reminder", "ISIN: US00462K1060"),
+    message("Bolt dividend", "ISIN: US09771M2089\nRecord date: March 5, 2027"),
+    message("Bolt dividend update", "ISIN: US09771M2089\nRecord date: March 25, 2027"),
+    message("Cole dividend record", "ISIN: CA19325R1082\nRecord date: May 3, 2027"),
+    message("Cole dividend payment", "ISIN: CA19325R1082\nPay date: June 30, 2027"),
+    message(
+      "Cole dividend",
+      "ISIN: CA19325R1082\nRecord date: May 3, 2027\nPay date: June 30, 2027",
+    ),
+  ]
+  check_worklist(fund, messages, [
+    "US00462K1060,,check,dividend,,,,,,,3,Acme dividend reminder",
+    "US00462K1060,2027-03-05,ready,dividend,,,2027-03-05,,2027-04-09,,1,Acme March dividend",
+    "US09771M2089,2027-03-05,conflict,dividend,,,,,,,4 5,Bolt dividend",
+    "US00462K1060,2027-03-26,ready,dividend,,,2027-03-26,,2027-04-30,,2,Acme later dividend",
+    "CA19325R1082,2027-05-03,ready,dividend,,,2027-05-03,,2027-06-30,,6 7 8,Cole dividend "
+      + "record",
+  ])
+}
+
+test "only whole names count, and a merger has no entitlement" with scenarios {
+  messages = [
+    message("Acmeline 2-for-1 stock split", "Acmeline (NYSE: ACME)\nRecord date: March 5, 2027"),
+    message("Class B 2-for-1 stock split", "Class B (NYSE: ACM.B)"),
+    message(
+      "Acme 3-for-1 stock split",
+      "The shares are listed as nyse : acm.\n\nRecord date: March 12, 2027",
+    ),
+    message("Hay cash dividend", "Reference 00B4X7QT2, order XUS00462K1060"),
+    message(
+      "Bolt and Cole merger",
+      "Bolt (Nasdaq: BLT) will buy Cole (TSX:COL). Holders will receive 0.75 shares of "
+        + "Bolt for each share.\nRecord date: May 3, 2027",
+    ),
+    message(
+      "Gale merger",
+      "ISIN: GB00B4X7QT25\nEach share will be converted into 1.25 shares of Ivy.\nRecord "
+        + "date: April 1, 2027",
+    ),
+  ]
+  check_worklist(fund, messages, [
+    "US00462K1060,2027-03-12,ready,split,3,1,2027-03-12,,,3003,3,Acme 3-for-1 stock split",
+    "GB00B4X7QT25,2027-04-01,ready,merger,5,4,2027-04-01,,,,6,Gale merger",
+    "CA19325R1082,2027-05-03,check,merger,3,4,2027-05-03,,,,5,Bolt and Cole merger",
+    "US09771M2089,2027-05-03,check,merger,3,4,2027-05-03,,,,5,Bolt and Cole merger",
+    ",2027-03-05,unmatched,split,2,1,2027-03-05,,,,1,Acmeline 2-for-1 stock split",
+    ",,unmatched,split,2,1,,,,,2,Class B 2-for-1 stock split",
+    ",,unmatched,dividend,,,,,,,4,Hay cash dividend",
+  ])
+}
+
+test "an effective date can be the due date" with scenarios {
+  held = "isin,ticker,shares\nUS00462K1060,NYSE:ACM,19\nUS09771M2089,NASDAQ:BLT,999999999999\n"
+    + "CA19325R1082,TSX:COL,700\nGB00B4X7QT25,,12345\nUS28617P1003,NYSE:ELM,50\n"
+  messages = [
+    message(
+      "Acme reverse split",
+      "Acme (NYSE: ACM) will effect a 1-for-20 reverse split. It will become effective at "
+        + "12:01 a.m. on March 8, 2027.",
+    ),
+    message(
+      "Bolt 7-for-3 stock split",
+      "ISIN: US09771M2089\nEffective date: March 22, 2027\nRecord date: March 5, 2027",
+    ),
+    message("Cole merger", "ISIN: CA19325R1082\nThe merger is effective as of April 6, 2027."),
+    message("Cole merger update", "ISIN: CA19325R1082\nEffective date: 2 April 2027"),
+    message("Gale merger", "ISIN: GB00B4X7QT25\nEffective date: February 30, 2027"),
+    message(
+      "Elm reverse split",
+      "ISIN: US28617P1003\n1-for-4 reverse split, effective March 1, 2027.\n\nEx-date: "
+        + "March 2, 2027",
+    ),
+  ]
+  check_worklist(held, messages, [
+    "GB00B4X7QT25,,check,merger,,,,,,,5,Gale merger",
+    "US28617P1003,2027-03-01,ready,reverse split,1,4,,2027-03-02,,12,6,Elm reverse split",
+    "US09771M2089,2027-03-05,ready,split,7,3,2027-03-05,,,2333333333331,2,Bolt 7-for-3 "
+      + "stock split",
+    "US00462K1060,2027-03-08,ready,reverse split,1,20,,,,0,1,Acme reverse split",
+    "CA19325R1082,2027-04-02,ready,merger,,,,,,,3 4,Cole merger",
+  ])
+}
+
+test "a worklist's subject can't break its cell or run as a formula" with scenarios {
+  with_archive(message("=?utf-8?Q?=3Dcmd(\"a\",=0A=1B?=", "merger"), () => {
+    write_file("holdings.csv", fund)
+    [_, line] = csv.rows(run_command(with_holdings).stdout, ',') else panic("one notice")
+    expect line[10..] == ["1", "'=cmd(\"a\", \u{fffd}"]
+  })
+}
+
+test "a bad holdings file gives its line's number, and nothing is written" with scenarios {
+  with_archive(message("Merger", ""), () => {
+    missing = run_command(with_holdings)
+    expect missing.exit_code == 2 and missing.stdout == ""
+    expect missing.stderr.starts_with("notice-terms: can't read the holdings: ")
+
+    write_file("holdings.csv", fund.replace("US09771M2089", "US09771M2080"))
+    expect run_command(with_holdings) == CommandResult {
+      exit_code: 2,
+      stderr: "notice-terms: line 3 of the holdings: the ISIN's check digit is wrong\n",
+    }
+
+    expect read_file("review.csv") is none
+  })
+}

@@ -48,3 +48,20 @@ pub fn Sheet.into_text(take self) -> Text {
   var writer = take @writer
   writer.take_text()
 }
+
+// Returns a sheet's text with quotes around every cell below the headings. The writer only does
+// that for a line with a sign such as an address's @, and can't be asked to.
+pub fn with_quoted_cells(text: Str) -> Text {
+  (headings, rest) = text.cut('\n')
+  var quoted = "{headings}\n", reader = csv.reader(rest else "", ',')
+  while reader.next() catch _ { panic("a sheet's text is valid CSV") } {
+    for at, cell in reader.row {
+      quoted.add(if at == 0 { "\"" } else { "\",\"" })
+      quoted.add(cell.replace("\"", "\"\""))
+    }
+
+    quoted.add("\"\n")
+  }
+
+  quoted
+}

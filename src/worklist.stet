@@ -1,4 +1,4 @@
-// Turns the rows and the review list into the lines of a worklist for the holdings.
+// Turns the rows and the review list into a worklist for the holdings, and writes it as CSV.
 import time { Date }
 import ./actions { Notice }
 import ./events { Event }
@@ -6,6 +6,7 @@ import ./holdings { Holding, Shares }
 import ./ratio { Ratio }
 import ./report { Report, Row }
 import ./schedule { Schedule }
+import ./sheet { Sheet }
 
 pub type Status = conflict | check | ready | review | unmatched
 
@@ -127,6 +128,20 @@ fn unmatched_line(row: Row) -> Line {
     ratio: row.terms.ratio,
     schedule: row.terms.schedule,
   }
+}
+
+const headings: List<Text> = [
+  "isin", "due", "status", "event", "new_shares", "old_shares", "record_date", "ex_date",
+  "payment_date", "entitlement", "notices", "subject",
+]
+
+pub fn csv(report: Report) -> Text { sheet.with_quoted_cells(sheet_text(lines(report))) }
+
+fn sheet_text(all: [Line]) -> Text {
+  var out = Sheet.new()
+  out.add(headings)
+  for line in all { out.add(cells(line)) }
+  out.into_text()
 }
 
 fn cells(line: Line) -> List<Text> {
