@@ -25,8 +25,8 @@ Options is cli.Cli {
   date_order as "--date-order"
 }
 
-// The ways that a run can fail. Each one holds the message for the user.
-type Failure = bad_input(Text) | write_failed(Text)
+// The ways that a run can fail, with the message for the user if there's anywhere to print it.
+type Failure = bad_input(Text) | write_failed(Text) | errors_go_to_holdings
 
 const folder_record_subject = "DON'T DELETE THIS MESSAGE -- FOLDER INTERNAL DATA"
 
@@ -123,9 +123,36 @@ fn would_replace_rows(path: Path) -> Bool {
   io.stat_no_follow(path)?.kind == :file and io.is_same_file(path, "/dev/stdout")
 }
 
-// An archive that's read from a terminal isn't changed by printing there.
-fn would_print_into(archive: Path) -> Bool {
-  io.stat(archive)?.kind == :file and io.is_same_file(archive, "/dev/stdout")
+// An input that's read from a terminal isn't changed by printing there.
+fn would_print_into(input: Path) -> Bool {
+  io.stat(input)?.kind == :file and io.is_same_file(input, "/dev/stdout")
+}
+
+fn would_log_into(input: Path) -> Bool {
+  io.stat(input)?.kind == :file and io.is_same_file(input, "/dev/stderr")
+}
+
+// Fails if any output would go to the holdings file.
+fn protect_holdings(path: Path, review: Path) {
+  claim if succeeds {
+    io.is_same_file(path, review) returned false
+      and would_print_into(path) returned false
+      and would_log_into(path) returned false
+  }
+
+  // This comes first, since any other failure's message would change the file.
+  would_log = would_log_into(path) catch e { fail Failure.bad_input("{e}") }
+  if would_log { fail Failure.errors_go_to_holdings }
+
+  would_overwrite = io.is_same_file(path, review) catch e { fail Failure.bad_input("{e}") }
+  if would_overwrite {
+    fail Failure.bad_input("the review list would overwrite the holdings")
+  }
+
+  would_change = would_print_into(path) catch e { fail Failure.bad_input("{e}") }
+  if would_change {
+    fail Failure.bad_input("the worklist would be written into the holdings")
+  }
 }
 
 fn run(options: Options) {
@@ -139,6 +166,13 @@ fn run(options: Options) {
   claim before save_reviews(saved, _) {
     would_replace_rows(saved) returned false
       and would_print_into(options.archive.path()) returned false
+  }
+
+  // Nor is anything written if it could change the holdings file.
+  claim before io.save_or_print(_, _) {
+    if options.holdings is some(file) {
+      protect_holdings(file.path(), options.review.path()) returned _
+    }
   }
 
   claim never uses files except [files.read, io.save_or_print]
@@ -181,6 +215,8 @@ fn run(options: Options) {
 
   archive = options.archive.path()
   review = options.review.path()
+  if options.holdings is some(file) { protect_holdings(file.path(), review) }
+
   would_overwrite = io.is_same_file(archive, review) catch e { fail Failure.bad_input("{e}") }
   if would_overwrite {
     fail Failure.bad_input("the review list would overwrite the archive")
@@ -196,7 +232,7 @@ fn run(options: Options) {
     fail Failure.bad_input("the rows would be written into the archive")
   }
 
-  held = options.holdings.map(file => read_holdings(file.path()))
+  held = if options.holdings is some(file) { read_holdings(file.path()) } else { none }
   report = read_archive(archive, options.date_order, held) catch e {
     fail Failure.bad_input("can't read the archive: {e}")
   }
@@ -232,6 +268,7 @@ fn main() -> u8 {
     return match failure {
       :bad_input(message) => report_error(2, message)
       :write_failed(message) => report_error(3, message)
+      :errors_go_to_holdings => 2
     }
   }
 

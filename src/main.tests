@@ -476,3 +476,15 @@ test "a bad holdings file gives its line's number, and nothing is written" with 
     expect read_file("review.csv") is none
   })
 }
+
+test "the holdings are never overwritten" with scenarios {
+  with_archive(message("Merger", ""), () => {
+    write_file("holdings.csv", fund)
+    expect run_command("in.mbox --review ./holdings.csv --holdings holdings.csv") == CommandResult {
+      exit_code: 2,
+      stderr: "notice-terms: the review list would overwrite the holdings\n",
+    }
+
+    expect read_file("holdings.csv") == fund
+  })
+}

@@ -42,3 +42,29 @@ done
 expect_both "a pipe"
 
 "$PROGRAM" in.mbox --review /dev/null > /dev/null 2> err
+
+# No output may reach the holdings file, by any name or stream.
+printf 'isin,ticker,shares\nUS00462K1060,NYSE:ACM,5\n' > held.csv
+cp held.csv before
+ln held.csv held_second_name.csv
+ln -s held.csv held_link.csv
+rm -f review.csv
+
+for outputs in \
+  '--review held.csv' '--review here/held.csv' '--review held_second_name.csv' \
+  '--review held_link.csv' '--review /dev/stdout >> held.csv' '--review /dev/stderr 2>> held.csv' \
+  '--review /dev/fd/3 3>> held.csv' '--review review.csv >> held_link.csv' \
+  '--review review.csv 2>> held.csv' '--review review.csv >> held.csv 2>&1' \
+  '--review in.mbox 2>> held.csv'
+do
+  for held in held.csv held_link.csv; do
+    code=0
+    sh -c "\"\$PROGRAM\" in.mbox --holdings $held $outputs" > out.csv 2> err || code=$?
+    [ "$code" = 2 ] || fail "$outputs: expected exit code 2, but got $code"
+    cmp -s before held.csv || fail "$outputs: the holdings were changed"
+    [ ! -s out.csv ] && [ ! -e review.csv ] || fail "$outputs: something was written"
+  done
+done
+
+"$PROGRAM" in.mbox --holdings held.csv --review /dev/stdout 2>&1 | cat > out.csv
+grep -q Lunch out.csv && grep -q unmatched out.csv || fail "a pipe lost output: $(cat out.csv)"
