@@ -68,8 +68,7 @@ pub fn fold(text: Str) -> Text {
 // Returns each whole word that could be an ISIN or a CUSIP.
 pub fn codes_in(folded: Str) -> List<Str> {
   var codes = List<Str>(), end = 0
-  while folded[end..].find_in(letters_and_digits) is some(distance) {
-    start = end + distance
+  while next_long_word(folded, end) is some(start) {
     end = folded.skip(start, letters_and_digits)
     size = end - start
     if (size == isin_size or size == cusip_size)
@@ -80,6 +79,19 @@ pub fn codes_in(folded: Str) -> List<Str> {
   }
 
   codes
+}
+
+// Returns where the next run of letters and digits begins that's as long as a CUSIP, or longer.
+// Reading each stretch from its end skips most of the bytes of ordinary words.
+fn next_long_word(text: [u8], from: Int) -> Int? {
+  var start = from
+  while start + cusip_size <= text.size {
+    gap = text[start..start + cusip_size].find_last_where(byte => not letters_and_digits.has(byte))
+      else return start
+    start += gap + 1
+  }
+
+  none
 }
 
 // A whole symbol that follows a colon, and all the text before that colon.

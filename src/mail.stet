@@ -27,8 +27,9 @@ pub fn may_be_remainder(message: mbox.Message) -> Bool {
   not is_empty_mail and not has_mail_header(message.bytes)
 }
 
-fn has_mail_header(message: [u8]) -> Bool {
-  headers = mime.Headers.parse(message)
+fn has_mail_header(message: [u8]) -> Bool { is_mail_header(mime.Headers.parse(message)) }
+
+fn is_mail_header(headers: mime.Headers) -> Bool {
   headers.get("subject") is not none or headers.get("from") is not none
 }
 

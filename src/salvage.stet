@@ -16,7 +16,7 @@ fn salvage_message(message: [u8], may_parse_again: Bool, edit found: List<Passag
 
   // A notice's text may have been taken for a header, or left out of the parts.
   has_lost_text = problems.any(problem => problem is not :missing_final_boundary)
-  if has_lost_text or not has_mail_header(message) {
+  if has_lost_text or not is_mail_header(root.headers) {
     found.push(Passage { text: western_text(message) })
   }
 
