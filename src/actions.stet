@@ -53,6 +53,8 @@ fn dividend_chains(notices: [Notice]) -> Map<Int, Size> {
 
 pub fn event_of(notices: [Notice]) -> Event {
   require not notices.is_empty()
+  claim notices.any(notice => notice.terms.event == result)
+  claim if notices.any(notice => notice.terms.event is :reverse_split) { result is :reverse_split }
 
   is_reverse = notices.any(notice => notice.terms.event is :reverse_split)
   if is_reverse { :reverse_split } else { notices[0].terms.event }
@@ -61,8 +63,50 @@ pub fn event_of(notices: [Notice]) -> Event {
 // What all of an action's notices say between them.
 pub data Agreed { ratio: Ratio?, schedule: Schedule }
 
+// Whether two notices differ, or together give dates that no row may have.
+pub spec fn clash(one: Terms, other: Terms) -> Bool {
+  (a, b) = (one.schedule, other.schedule)
+  one.event != other.event
+    or (one.ratio is not none and other.ratio is not none and one.ratio != other.ratio)
+    or differ(a.record, b.record)
+    or differ(a.ex, b.ex)
+    or differ(a.payment, b.payment)
+    or (a.record is some(record) and b.payment is some(payment) and payment < record)
+    or (a.record is some(record)
+      and b.ex is some(ex)
+      and (ex.day_number() - record.day_number()).abs() > 180)
+}
+
+spec fn differ(one: Date?, other: Date?) -> Bool {
+  one is not none and other is not none and one != other
+}
+
+pub spec fn disagree(notices: [Notice]) -> Bool {
+  any one in notices {
+    any other in notices { clash(one.terms, other.terms) }
+  }
+}
+
+// Whether no ratio or date of the notices is left out, and none is made up.
+pub spec fn are_terms_of(notices: [Notice], ratio: Ratio?, schedule: Schedule) -> Bool {
+  notices.all(notice => notice.terms.ratio is none or notice.terms.ratio == ratio)
+    and (ratio is none or notices.any(notice => notice.terms.ratio == ratio))
+    and is_date_of(notices, :record, schedule.record)
+    and is_date_of(notices, :ex, schedule.ex)
+    and is_date_of(notices, :payment, schedule.payment)
+}
+
+spec fn is_date_of(notices: [Notice], role: Role, date: Date?) -> Bool {
+  notices.all(
+    notice => notice.terms.schedule.date(role) is none or notice.terms.schedule.date(role) == date
+  ) and (date is none or notices.any(notice => notice.terms.schedule.date(role) == date))
+}
+
 // Returns none if the notices conflict.
 pub fn agreed_terms(notices: [Notice]) -> Agreed? {
+  claim (result is none) == disagree(notices)
+  claim if result is some(agreed) { are_terms_of(notices, agreed.ratio, agreed.schedule) }
+
   if notices.any(notice => notice.terms.event != notices[0].terms.event) { return none }
 
   ratios = notices.filter_map(notice => notice.terms.ratio)
@@ -74,6 +118,21 @@ pub fn agreed_terms(notices: [Notice]) -> Agreed? {
 }
 
 fn stated_dates(notices: [Notice]) -> List<Mention> {
+  claim every mention in result {
+    mention.is_certain
+      and mention.role is not :announcement
+      and mention.date is :exact(date)
+      and notices.any(notice => notice.terms.schedule.date(mention.role) == date)
+  }
+
+  claim every notice in notices {
+    every role: Role {
+      if role is not :announcement and notice.terms.schedule.date(role) is some(date) {
+        schedule.states(result, role, date)
+      }
+    }
+  }
+
   var mentions = List<Mention>()
   for notice in notices {
     for role in compared_roles {
@@ -86,7 +145,23 @@ fn stated_dates(notices: [Notice]) -> List<Mention> {
   mentions
 }
 
+spec fn deadlines(notice: Notice) -> [Date?] {
+  given = notice.terms.schedule
+  [given.record, given.ex, given.payment, notice.effective]
+}
+
+// Whether `due` is the earliest of the notices' dates, or none because they have none.
+pub spec fn is_due_date(notices: [Notice], due: Date?) -> Bool {
+  (due is none or notices.any(notice => deadlines(notice).has(due))) and every notice in notices {
+    every deadline in deadlines(notice) {
+      if deadline is some(date) { due is some(first) and first <= date }
+    }
+  }
+}
+
 pub fn due_date(notices: [Notice]) -> Date? {
+  claim is_due_date(notices, result)
+
   var due: Date? = none
   for notice in notices {
     schedule = notice.terms.schedule
