@@ -14,10 +14,39 @@ pub data Notice { number: Int, subject: Text, terms: Terms, effective: Date?, na
 const compared_roles: [Role] = [:record, :ex, :payment]
 const max_days_in_one_dividend = 20
 
+pub spec fn times_in(notices: [Notice], number: Int) -> Int {
+  notices.sum(notice => Int(notice.number == number))
+}
+
 // Returns the notices of each action, in the order that they were given.
 pub fn group(notices: [Notice]) -> List<List<Notice>> {
+  claim every action in result {
+    not action.is_empty() and action.all(notice => notices.has(notice))
+  }
+
+  // Each notice is in exactly one action.
+  claim every number: Int {
+    result.sum(action => times_in(action, number)) == times_in(notices, number)
+  }
+
   chains = dividend_chains(notices)
-  notices.group_by(notice => (family(notice.terms.event), chains.get(notice.number))).values()
+  groups = notices.group_by(notice => action_key(notice, chains))
+  prove every number: Int {
+    groups.values().sum(action => times_in(action, number)) == times_in(notices, number)
+  } by {
+    sum_by_groups(
+      notices,
+      notice => action_key(notice, chains),
+      groups,
+      notice => Int(notice.number == number),
+    )
+  }
+
+  groups.values()
+}
+
+fn action_key(notice: Notice, chains: Map<Int, Size>) -> (Event, Size?) {
+  (family(notice.terms.event), chains.get(notice.number))
 }
 
 fn family(event: Event) -> Event {
