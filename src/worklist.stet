@@ -146,8 +146,6 @@ proof fn is_named_once(report: Report, holding: Holding, number: Int) {
   claim rows_naming(report, holding, number) + reviews_naming(report, holding, number) == 1
 
   prove rows_naming(report, holding, number) <= report.rows.count(row => row.number == number)
-  prove reviews_naming(report, holding, number)
-    <= report.reviews.count(review => review.number == number)
 }
 
 spec fn lists_each_notice_once(all: [Line], report: Report) -> Bool {
