@@ -4,7 +4,8 @@
 - **Should a cash dividend and a stock dividend with close dates be two actions?** We assume not,
   as the rule for dividends stands. They share a line, which can be `ready` with the stock ratio.
 - **Should a dividend's ex date be compared with another's record date?** We assume not. So two
-  notices of one dividend that have no kind of date in common get two lines, and both can be `ready`.
+  notices of one dividend that have no kind of date in common get two lines, and both can be
+  `ready`.
 
 ## Rules that must always hold
 1. A notice that mentions a reverse split is never classified as a plain split.
@@ -117,8 +118,8 @@ Ratios:
 - A dividend is paid only in cash if its notice mentions cash or an amount, and offers no shares
   outside a reinvestment plan. It gets its row with both ratio cells blank, whatever ratios it has.
 - The ratio of depositary shares to ordinary ones is never a dividend's ratio.
-- SWIFT's `:92D:` ratios aren't read. A message that's wrongly coded SPLF, and not SPLR, gets a plain
-  split's row with no ratio.
+- SWIFT's `:92D:` ratios aren't read. A message that's wrongly coded SPLF, and not SPLR, gets a
+  plain split's row with no ratio.
 
 The holdings file:
 - A byte-order mark, quotes, any line ending, empty rows and spaces around a cell are accepted.
