@@ -1,11 +1,11 @@
 # Notes
 
 ## Open questions about the spec
-- **Should a cash dividend and a stock dividend with close dates be two actions?** We assume not,
-  as the rule for dividends stands. They share a line, which can be `ready` with the stock ratio.
-- **Should a dividend's ex date be compared with another's record date?** We assume not. So two
-  notices of one dividend that have no kind of date in common get two lines, and both can be
-  `ready`.
+- **May boilerplate still send a notice to review?** We assume so, where passing over it would break
+  rule 1, 4 or 7 below. So a split whose "About" paragraph recalls an old reverse split goes to
+  review, and so does a notice whose boilerplate has a second announcement date. See "Boilerplate".
+- **Should an HTML `<div>` or table cell be a paragraph?** We assume not, since the ticket names only
+  paragraph and heading elements. Boilerplate that's laid out with those alone is still read.
 
 ## Rules that must always hold
 1. A notice that mentions a reverse split is never classified as a plain split.
@@ -22,6 +22,8 @@
 10. Every classified notice is on the worklist, and every notice is on exactly one line for each
     holding that it names.
 11. The holdings file is never changed. A run that would write to it exits with 2.
+12. No row takes its event, its ratio or a date from boilerplate alone.
+13. Passing over boilerplate changes no row or review entry of a notice that has none.
 
 ## Other rules
 Mail and output:
@@ -51,6 +53,24 @@ Mail and output:
 - The review list gives the first reason that was found, and replaces the last run's list. No rows
   are printed unless it was saved.
 - A cell that a spreadsheet would run as a formula begins with an added `'`.
+
+Boilerplate:
+- The rules for events, dates and ratios below are about the rest of a notice. If that would get a
+  row, its boilerplate can send it to review in just these three ways:
+  - It's a plain split, and the boilerplate mentions a reverse split. There, "reverse" and
+    "consolidation" count only near a word for a split or shares, or a ratio, in their sentence. So
+    "reverse osmosis" and "industry consolidation" don't.
+  - The boilerplate gives a role a date that differs, or may differ, from another that the notice
+    gives it. The role has to be named in that paragraph.
+  - The boilerplate calls off the event. Calling off what's plainly another kind of event doesn't
+    count, as in a dividend's "Acme terminated its merger in 2020".
+- Damage, struck-out text and a uuencoded file count in boilerplate as they do anywhere.
+- A heading ends at its line's first colon, so "Note: Forward-Looking Statements" isn't one. Spaces
+  part its words, so "Forward-Looking" is one word and "&" is another.
+- Indentation and a reply's `>` are ignored, and a line with nothing else is blank. A header that's
+  quoted in a body is text like any other, even its subject.
+- In HTML, only `<p>` and `<h1>` to `<h6>` are paragraphs, and empty ones are skipped. A heading by
+  itself doesn't take the next paragraph if other text comes first. Alt text is never boilerplate.
 
 Events:
 - A notice that mentions two kinds of event goes to review, except that a reverse split outranks a
@@ -138,6 +158,7 @@ Naming a holding:
   include a PDF, a picture, a uuencoded file, or a line that was taken for the archive's separator.
 
 The worklist:
+- Two dividends also go together if one's ex date is at most 20 days from the other's record date.
 - Every cell below the headings is in quotes, as in a row that has a mail address.
 - Notices don't differ where one gives a ratio or a date and the other gives none. Announcement and
   effective dates aren't compared.
