@@ -158,7 +158,6 @@ Naming a holding:
   include a PDF, a picture, a uuencoded file, or a line that was taken for the archive's separator.
 
 The worklist:
-- Two dividends also go together if one's ex date is at most 20 days from the other's record date.
 - Every cell below the headings is in quotes, as in a row that has a mail address.
 - Notices don't differ where one gives a ratio or a date and the other gives none. Announcement and
   effective dates aren't compared.

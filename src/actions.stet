@@ -12,6 +12,9 @@ pub data Notice { number: Int, subject: Text, terms: Terms, effective: Date?, na
 
 // Agents announce one action on different days, so announcement dates aren't compared.
 const compared_roles: [Role] = [:record, :ex, :payment]
+
+// Two dividends go together if they have close dates whose roles are in the same list.
+const joining_roles: List<List<Role>> = [[:record, :ex], [:payment]]
 const max_days_in_one_dividend = 20
 
 pub spec fn times_in(notices: [Notice], number: Int) -> Int {
@@ -56,11 +59,12 @@ fn family(event: Event) -> Event {
 // Gives each dividend's number a label, which is the same for those that close dates join.
 fn dividend_chains(notices: [Notice]) -> Map<Int, Size> {
   var chains = graph.UnionFind.new()
-  for role in compared_roles {
+  for roles in joining_roles {
     var dated = List<(Int, Size)>()
     for at, notice in notices {
-      if notice.terms.event is :dividend and notice.terms.schedule.date(role) is some(date) {
-        dated.push((date.day_number(), at))
+      if notice.terms.event is not :dividend { continue }
+      for role in roles {
+        if notice.terms.schedule.date(role) is some(date) { dated.push((date.day_number(), at)) }
       }
     }
 

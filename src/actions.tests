@@ -34,11 +34,21 @@ test "notices of one event are one action whatever their dates, and both kinds o
   ]) == [[1, 5], [2, 4], [3], [6]]
 }
 
-test "two dividends go together if a date of one role is at most 20 days from the other's" {
+test "two dividends go together by ex or record dates, or payment dates, within 20 days" {
   (first, second) = (each("Record", "Ex", "Payment"), each("Record", "Ex", "Payment"))
   (date, is_close) = each(("10 Feb", true), ("9 Feb", false), ("22 Mar", true), ("23 Mar", false))
   actions = grouped(["Dividend. {first} date: 2 Mar 2027", "Dividend. {second} date: {date} 2027"])
-  expect actions.size == if first == second and is_close { 1 } else { 2 }
+  are_compared = (first == "Payment") == (second == "Payment")
+  expect actions.size == if are_compared and is_close { 1 } else { 2 }
+}
+
+test "a chain can go through ex and record dates in turn" {
+  expect grouped([
+    "Dividend. Ex date: 1 Mar 2027",
+    "Dividend. Ex date: 10 Apr 2027",
+    "Dividend. Record date: 21 Mar 2027",
+    "Dividend. Record date: 1 May 2027",
+  ]) == [[1, 2, 3], [4]]
 }
 
 test "a chain joins dividends, but no other event or date does" {

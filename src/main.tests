@@ -360,6 +360,27 @@ test "a notice in the review list holds up its holding" with scenarios {
   ])
 }
 
+test "one dividend's ex date and another's record date make them one action" with scenarios {
+  messages = [
+    message("Acme 5% stock dividend", "ISIN: US00462K1060\nRecord date: March 5, 2027"),
+    message(
+      "Acme 5% stock dividend, exchange notice",
+      "ISIN: US00462K1060\nEx-date: March 4, 2027",
+    ),
+    message("Bolt cash dividend", "ISIN: US09771M2089\nEx-date: April 21, 2027"),
+    message("Bolt cash dividend", "ISIN: US09771M2089\nRecord date: April 1, 2027"),
+    message("Cole cash dividend", "ISIN: CA19325R1082\nRecord date: May 3, 2027"),
+    message("Cole cash dividend", "ISIN: CA19325R1082\nEx-date: May 24, 2027"),
+  ]
+  check_worklist(fund, messages, [
+    "US00462K1060,2027-03-04,ready,dividend,1,20,2027-03-05,2027-03-04,,50,1 2,Acme 5% stock "
+      + "dividend",
+    "US09771M2089,2027-04-01,ready,dividend,,,2027-04-01,2027-04-21,,,3 4,Bolt cash dividend",
+    "CA19325R1082,2027-05-03,ready,dividend,,,2027-05-03,,,,5,Cole cash dividend",
+    "CA19325R1082,2027-05-24,ready,dividend,,,,2027-05-24,,,6,Cole cash dividend",
+  ])
+}
+
 test "dividends go together only by close dates" with scenarios {
   messages = [
     message(

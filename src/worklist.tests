@@ -83,8 +83,8 @@ fn Mail.is_classified(self) -> Bool {
 
 fn go_together(a: Mail, b: Mail) -> Bool {
   if a.wording.event.ends_with("split") { return b.wording.event.ends_with("split") }
-  is_close = [0, 1, 2].any(role => {
-    a.days()[role] is some(one) and b.days()[role] is some(other) and (one - other).abs() <= 20
+  is_close = [(0, 0), (1, 1), (2, 2), (0, 1), (1, 0)].any(((of_a, of_b)) => {
+    a.days()[of_a] is some(one) and b.days()[of_b] is some(other) and (one - other).abs() <= 20
   })
 
   a.wording.event == b.wording.event and (a.wording.event != "dividend" or is_close)
