@@ -35,6 +35,11 @@ fn is_mail_header(headers: mime.Headers) -> Bool {
 
 pub data Passage { text: Text, is_subject: Bool = false }
 
+// The bytes `start..end` of a passage's text.
+pub data Span { start: Int, end: Int }
+
+pub fn Span.of(self, text: Str) -> Str { text[@start..@end] }
+
 // Returns the subject and every text part, including both versions of a message that's sent as
 // plain text and as HTML, and those of attached messages. Fails if any part can't be read, since
 // that part might contradict the others.
