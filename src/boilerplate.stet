@@ -39,15 +39,23 @@ fn without(spans: [Span], text: Str) -> Text {
 fn find_all(passage: Passage, finder: Finder) -> List<Span> {
   if passage.is_subject { return [] }
 
-  var found = List<Span>(), follows_lone_heading = false
-  for span in plain_paragraphs(passage.text) {
-    opening = opening_of(span.of(passage.text), finder)
+  var found = List<Span>(), heading_end: Int? = none
+  for span in passage.elements else plain_paragraphs(passage.text) {
+    paragraph = span.of(passage.text)
+    if is_blank(paragraph) { continue }
+
+    // In HTML, a heading's own text may be outside any paragraph, and then the next isn't its own.
+    follows_lone_heading = heading_end is some(end) and has_no_words(passage.text[end..span.start])
+    opening = opening_of(paragraph, finder)
     if follows_lone_heading or opening is not :no_heading { found.push(span) }
-    follows_lone_heading = opening is :lone_heading
+    heading_end = if opening is :lone_heading { span.end } else { none }
   }
 
   found
 }
+
+// A | is the edge of a table's cell.
+fn has_no_words(text: Str) -> Bool { text.split('|').all(is_blank) }
 
 fn plain_paragraphs(text: Str) -> List<Span> {
   var spans = List<Span>(), start = 0, at = 0

@@ -103,3 +103,52 @@ test "any text can be parted" (before: Text, name: Text, after: Text) {
   parts = separate([Passage { text: "{before}\n\nAbout {name}\n\n{after}" }], Finder.new())
   expect parts.rest.size == 1
 }
+
+const html_type = "Content-Type: text/html\n\n"
+
+test "HTML is parted as the same model says" (paragraphs: List<Paragraph>) {
+  for (opening, closing) in [
+    ("<p>", "</p>"),
+    ("<P class=a><b>", "</b>"),
+    ("<h1>", "</h1>"),
+    ("<div><h6>\n", "<br></h6></div>"),
+    ("<p><br>", "</p><p> </p>"),
+  ] {
+    // A blank line inside an element doesn't end it.
+    texts = paragraphs.map(paragraph => paragraph.lines.replace("\n", "<br><br>"))
+    check_parts(paragraphs, html_type + texts.map(text => opening + text + closing).join(""))
+  }
+}
+
+test "only a paragraph or heading element can be boilerplate" {
+  source = each(
+    "About Acme<br>Valves.",
+    "<div>About Acme</div><div>Valves.</div>",
+    "<pre>About Acme\n\nValves.</pre>",
+    "<p>News.</p>About Acme: valves.",
+    "<p>About\nAcme\nis all that we have to say.</p>",
+    "<p><img alt='About Acme: valves'>News.</p>",
+    "<!--[if mso]>News.<![endif]--><!--[if mso]>About Acme: valves.<![endif]-->",
+  )
+  expect found_in(html_type + source).is_empty()
+}
+
+test "a paragraph with no end tag ends with its block, or at the next" {
+  rest = each("", "</div>More.", "<div>More.", "</td><td>More.", "<ul><li>More.", "<hr>More.")
+  expect found_in("{html_type}<p>About Acme: <i>valves</i>.{rest}") == ["About Acme: valves."]
+}
+
+test "a heading takes the next element only if no text comes between them" {
+  (between, is_taken) = each(
+    ("<p>&nbsp;</p>", true),
+    ("</td></tr><tr><td>", true),
+    ("<div>Valves.</div>", false),
+    ("Valves.", false),
+  )
+  expect found_in("{html_type}<h3>About Acme</h3>{between}<p>Next.</p>").has("Next.") == is_taken
+}
+
+test "a comment that Outlook shows can have boilerplate" {
+  expect found_in("{html_type}<!--[if mso]><p>About Acme: valves.<![endif]-->")
+    == ["About Acme: valves."]
+}

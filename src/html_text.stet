@@ -2,17 +2,18 @@
 import html
 import html/appearance
 import ./doubts { Doubt }
+import ./mail { Passage, Span }
 
 // Returns the page's text, and then any that only some mail programs show. Fails if broken markup
 // may hide part of it, or if any is struck out.
-pub fn texts(source: Str) -> List<Text> {
+pub fn texts(source: Str) -> List<Passage> {
   (found, doubts) = texts_and_doubts(source)
   if doubts.first() is some(doubt) { fail doubt }
   found
 }
 
 // Returns the same texts without failing, and any that broken markup may hide.
-pub fn readable_texts(source: Str) -> List<Text> {
+pub fn readable_texts(source: Str) -> List<Passage> {
   (found, doubts) = texts_and_doubts(source)
   if not doubts.has(left_open()) { return found }
 
@@ -21,16 +22,19 @@ pub fn readable_texts(source: Str) -> List<Text> {
   found + texts_and_doubts(exposed).0
 }
 
-fn texts_and_doubts(source: Str) -> (List<Text>, List<Doubt>) {
+fn texts_and_doubts(source: Str) -> (List<Passage>, List<Doubt>) {
   page = Page.of(source)
   for_outlook = Page.of(page.outlook_source)
-  found = [page.text, page.asides, for_outlook.text, for_outlook.asides]
-  (found.filter(text => not text.is_blank()), page.doubts + for_outlook.doubts)
+  found = page.passages() + for_outlook.passages()
+  (found.filter(passage => not passage.text.is_blank()), page.doubts + for_outlook.doubts)
 }
 
 // `asides` holds alt texts and CDATA, and `outlook_source` the HTML of conditional comments.
+// `elements` has the paragraphs and headings in `text`, and `open_at` the start of one that's open.
 type Page {
   text: Text = "",
+  elements: List<Span> = [],
+  open_at: Int? = none,
   asides: Text = "",
   outlook_source: Text = "",
   doubts: List<Doubt> = [],
@@ -52,12 +56,15 @@ fn Page.of(source: Str) -> Page {
         if is_in_code and tag.is_self_closing { page.doubts.push_unique(left_open()) }
         if tag.name == "pre" { is_preformatted = true }
         if tag.get("alt") is some(alt) { page.asides.add("{alt}\n\n") }
+        if ends_paragraph(tag.name) { page.end_paragraph() }
         page.text.add(break_before(tag.name))
+        if is_paragraph(tag.name) { page.open_at = page.text.size }
       }
       :end(name) => {
         is_in_code = false
         if name == "pre" { is_preformatted = false }
         if name == struck_element { page.text.push(' ') }
+        if ends_paragraph(name) { page.end_paragraph() }
         page.text.add(break_after(name))
       }
       :text(code) if is_in_code => styles.add(code)
@@ -67,8 +74,22 @@ fn Page.of(source: Str) -> Page {
     }
   }
 
+  page.end_paragraph()
   if is_in_code or ends_in_comment(source) { page.doubts.push_unique(left_open()) }
   page
+}
+
+fn Page.passages(self) -> List<Passage> {
+  [Passage { text: @text, elements: @elements }, Passage { text: @asides, elements: [] }]
+}
+
+fn is_paragraph(element: Str) -> Bool { element is "p" | "h1" | "h2" | "h3" | "h4" | "h5" | "h6" }
+
+// A paragraph needs no end tag, since it also ends where any other block begins or ends.
+fn ends_paragraph(element: Str) -> Bool { element != "br" and appearance.separates_words(element) }
+
+fn Page.end_paragraph(edit self) {
+  if @open_at.take() is some(start) { @elements.push(Span { start, end: @text.size }) }
 }
 
 fn is_struck(tag: html.Tag, styles: appearance.StyleSheet) -> Bool {
@@ -81,7 +102,7 @@ fn Page.add_comment(edit self, comment: Str) {
   if comment.strip_prefix("[CDATA[") is some(words) {
     @asides.add("{words}\n\n")
   } else if comment.starts_with("[if ") and comment.cut('>') is (_, some(source)) {
-    @outlook_source.add("{source}<p>")
+    @outlook_source.add("{source}<p></p>")
   }
 }
 

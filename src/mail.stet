@@ -33,7 +33,8 @@ fn is_mail_header(headers: mime.Headers) -> Bool {
   headers.get("subject") is not none or headers.get("from") is not none
 }
 
-pub data Passage { text: Text, is_subject: Bool = false }
+// If the text is from HTML, `elements` says where its paragraph and heading elements are.
+pub data Passage { text: Text, is_subject: Bool = false, elements: List<Span>? = none }
 
 // The bytes `start..end` of a passage's text.
 pub data Span { start: Int, end: Int }
@@ -91,7 +92,7 @@ fn add_texts(part: mime.Part, shown: Set<Text>, edit found: List<Passage>) {
     for inner in part.parts { add_texts(inner, shown, edit found) }
     for text in texts_outside_parts(part) { found.push(Passage { text }) }
   } else if content_type == "text/html" {
-    for text in html_text.texts(decoded_text(part)) { found.push(Passage { text }) }
+    found.append(html_text.texts(decoded_text(part)))
   } else if content_type == "text/plain" {
     found.push(Passage { text: unflowed_text(part) })
   } else if not is_decoration(part, shown) {

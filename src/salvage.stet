@@ -51,7 +51,7 @@ fn salvage_part(part: mime.Part, may_parse_again: Bool, edit found: List<Passage
   } else if is_text_file(content_type, file_name) {
     for decoded in decodings(part) {
       if content_type == "text/html" {
-        for text in html_text.readable_texts(decoded) { found.push(Passage { text }) }
+        found.append(html_text.readable_texts(decoded))
       } else {
         found.push(Passage {
           text: if breaks_words(part) { plain_text.unflow(decoded) } else { decoded },
