@@ -163,6 +163,21 @@ pub fn Schedule.of(mentions: [Mention]) -> Schedule {
   Schedule { announcement, record, ex, payment }
 }
 
+// Fails as `Schedule.of` would for a role that's given more than one date, but lets a role's only
+// date pass, whatever is wrong with it.
+pub fn refuse_second_dates(mentions: [Mention]) {
+  for role in Role.all {
+    first = mentions.first_where(mention => mention.role == role) else continue
+    if mentions.any(other => other.role == role and may_differ(first, other)) {
+      _ = settle(role, mentions)
+    }
+  }
+}
+
+fn may_differ(one: Mention, other: Mention) -> Bool {
+  one.date != other.date or (one.date is not :exact(_) and one.spelling != other.spelling)
+}
+
 // Returns the role's date, which every one of its mentions has to agree with.
 fn settle(role: Role, mentions: [Mention]) -> Date? {
   claim if succeeds {

@@ -1,0 +1,126 @@
+import ./events { Role }
+
+// Returns the event, the ratio and each date, or else the reason for review.
+fn outcome(body: Str) -> Text {
+  verdict = Verdict.of([Passage { text: body }], Finder.new(), none) catch doubt {
+    return doubt.explanation()
+  }
+
+  var cells: List<Text> = [verdict.terms.event.title]
+  if verdict.terms.ratio is some(ratio) { cells.push("{ratio.new_shares}/{ratio.old_shares}") }
+  for role in Role.all {
+    if verdict.terms.schedule.date(role) is some(date) { cells.push("{role.name} {date}") }
+  }
+
+  if verdict.effective is some(date) { cells.push("effective {date}") }
+  cells.join(", ")
+}
+
+fn with_about(body: Str, about: Str) -> Text { outcome("{body}\n\nAbout Acme\n{about}") }
+
+const dividend = "A cash dividend. Record date: March 5, 2027"
+const split = "A 3-for-2 stock split."
+const called_off = "the event may have been called off or postponed"
+const maybe_reverse = "it mentions a split that may be a reverse split"
+
+test "boilerplate gives no event, ratio or date, and raises no doubt of its own" {
+  about = each(
+    "Acme was formed by a 1-for-3 merger, effective January 4, 2021.",
+    "Acme pays a quarterly dividend of $1, and had a 5% stock dividend and a 2-for-1 split.",
+    "Its plan was announced on May 3, 1996.",
+    "Ex-date: March 4, 2027. The ex-date is 4 March 2027. Pay date: February 30, 2027",
+    "Acme moved to Ohio on May 3, 2026. Its debt ratio is 2.",
+  )
+  expect with_about(dividend, about) == "dividend, record 2027-03-05"
+  expect with_about("A stock split.", about) == "split"
+  expect with_about("Revenue rose.", about) == "no event phrase was found"
+}
+
+test "a notice whose only event phrase is in boilerplate is unclassified, whatever that says" {
+  about = each("The dividend has been cancelled.", "A reverse split.", "{dividend}, or 8 Mar 2027")
+  expect with_about("Revenue rose.", about) == "no event phrase was found"
+}
+
+test "the text on both sides of boilerplate is one text, but isn't joined" {
+  expect with_about(dividend, "Dividends are to be paid.\n\nIt should be March 8, 2027.")
+    == "two record dates: 2027-03-05 and 2027-03-08"
+  expect with_about("A dividend. Record date:", "Valves.\n\nMarch 8, 2027") == "dividend"
+}
+
+test "a reverse split in boilerplate stops a plain split, and no other event" {
+  about = each(
+    "Acme had a reverse split in 2020.",
+    "Acme had a share rollback.",
+    "Acme had an R/S.",
+    "Acme had a reverse (1:10) split.",
+    "Acme had a re-verse stock-split.",
+    "Acme had a ReverseStockSplit.",
+    "Acme had a one-for-ten consolidation.",
+    "Acme had a consolidation of its Class A shares.",
+    "Acme consolidated its shares.",
+  )
+  expect with_about(each(split, "A stock split."), about) == maybe_reverse
+  expect with_about(dividend, about) == "dividend, record 2027-03-05"
+  expect with_about("A 1-for-5 reverse split.", about) == "reverse split, 1/5"
+}
+
+test "so does one that runs on into the next paragraph" {
+  expect with_about(split, "Acme once had a reverse\n\nsplit.") == maybe_reverse
+}
+
+test "other senses of reverse and consolidation count only outside boilerplate" {
+  sentence = each(
+    "Acme has made reverse osmosis filters for 40 years. Its stock is listed.",
+    "Risks include consolidation in our industry.",
+  )
+  expect with_about(split, sentence) == "split, 3/2"
+  expect with_about("{split} {sentence}", "Valves.") == maybe_reverse
+}
+
+test "a second date for a role stops the row, wherever the two are" {
+  (second, reason) = each(
+    ("March 8, 2027", "two record dates: 2027-03-05 and 2027-03-08"),
+    ("March 8", "two record dates: 2027-03-05 and march 8"),
+    ("03/08/2027", "the record date '03/08/2027' can be read in more than one order"),
+  )
+  expect with_about(dividend, "Record date: {second}") == reason
+  expect outcome("About Acme\nRecord date: {second}\n\n{dividend}") == reason
+  expect with_about("A dividend.", "{dividend}\nRecord date: {second}") == reason
+}
+
+test "two dates in boilerplate can differ though neither can be read" {
+  expect with_about("A dividend.", "Ex-date: 03/04/2027\nEx-date: 05/06/2027")
+    == "the ex date '03/04/2027' can be read in more than one order"
+}
+
+test "boilerplate may repeat a date, but can't complete one" {
+  expect with_about(dividend, "Record date: {each("5 Mar 2027", "March 5")}")
+    == "dividend, record 2027-03-05"
+  expect with_about("A dividend. Record date: March 5", "Record date: March 5, 2027")
+    == "the record date 'march 5' has no year"
+}
+
+test "boilerplate can call off the notice's event" {
+  (body, about) = each(
+    (dividend, "Acme has cancelled the dividend."),
+    (dividend, "Because of the merger, the payment has been postponed."),
+    (dividend, "Acme has cancelled its merger and its dividend."),
+    (dividend, "Status: CANCELLED"),
+    (split, "The stock split has been withdrawn."),
+    ("A reverse split.", "Acme has abandoned the split."),
+    ("A 5% stock dividend.", "Acme has abandoned the spin-off."),
+    ("A merger.", "Acme has terminated the transaction."),
+    ("A merger.", "Acme terminated the merger agreement."),
+  )
+  expect with_about(body, about) == called_off
+}
+
+test "another kind of event that it calls off, or its small print, doesn't count" {
+  about = each(
+    "Acme terminated its merger with Bolt in 2020.",
+    "Acme suspended its dividend in 2020.",
+    "Its rights offering has been withdrawn.",
+    "The board may cancel the split.",
+  )
+  expect with_about(split, about) == "split, 3/2"
+}
