@@ -509,3 +509,136 @@ test "the holdings are never overwritten" with scenarios {
     expect read_file("holdings.csv") == fund
   })
 }
+
+const declared = "Acme declared a cash dividend of $0.24 per share, payable on March 19, 2027\n"
+  + "to shareholders of record on March 5, 2027."
+
+const formed = "Acme was formed by a merger."
+const two_events = "it mentions both a dividend and a merger"
+
+fn check_results(messages: [Text], rows: List<Text>, reviews: List<Text>) {
+  with_archive(messages.join(""), () => {
+    expect results(run_command(command).stdout) == rows
+    expect results(read_file("review.csv") else "") == reviews
+  })
+}
+
+test "a press release's boilerplate is passed over" with scenarios {
+  messages = [
+    message(
+      "Acme dividend",
+      "{declared}\n\nAbout Acme\nAcme was formed by a merger of two makers of valves.\n\n"
+        + "Forward-Looking Statements\nRisks include our ability to complete any spin-off\n"
+        + "or rights offering.",
+    ),
+    message(
+      "Bolt stock split",
+      "Bolt declared a 3-for-2 stock split.\nRecord date: April 12, 2027\n\n"
+        + "About Bolt Industries, Inc.\n\nBolt has paid a quarterly cash dividend for forty years.",
+    ),
+    message(
+      "Cole merger",
+      "Cole holders will receive 0.25 shares of Dane for each Cole share in the merger.\n\n"
+        + "Cautionary Note Regarding Forward-Looking Statements\n\n"
+        + "Risks include our ability to pay a cash dividend.",
+    ),
+  ]
+  check_results(
+    messages,
+    [
+      "1,dividend,,,,2027-03-05,,2027-03-19",
+      "2,split,3,2,,2027-04-12,,",
+      "3,merger,1,4,,,,",
+    ],
+    [],
+  )
+}
+
+test "each kind of heading begins boilerplate, in plain text and in HTML" with scenarios {
+  messages = [
+    message("Colon", "{declared}\n\nForward-looking statements: risks include any merger."),
+    message("Capitals", "{declared}\n\nABOUT ACME\n{formed}"),
+    message("Five words", "{declared}\n\nAbout Acme Valve and Pump Company:\n\n{formed}"),
+    message("Safe harbor", "{declared}\n\nSafe Harbor Statement\nRisks include any merger."),
+    message(
+      "Web page\nContent-Type: text/html; charset=utf-8",
+      "<p>{declared}</p><h3>About Acme</h3><p>{formed}</p><p>Ex-date: March 4, 2027</p>",
+    ),
+  ]
+  check_results(
+    messages,
+    [
+      "1,dividend,,,,2027-03-05,,2027-03-19",
+      "2,dividend,,,,2027-03-05,,2027-03-19",
+      "3,dividend,,,,2027-03-05,,2027-03-19",
+      "4,dividend,,,,2027-03-05,,2027-03-19",
+      "5,dividend,,,,2027-03-05,2027-03-04,2027-03-19",
+    ],
+    [],
+  )
+}
+
+test "what only looks like a heading is read" with scenarios {
+  messages = [
+    message("The", "{declared}\n\nAbout The Plan\n{formed}"),
+    message("Small letter", "{declared}\n\nAbout our history\n{formed}"),
+    message("Six words", "{declared}\n\nAbout Acme Valve and Pump Company Limited\n{formed}"),
+    message("Inside a paragraph", "{declared}\nAbout Acme\n{formed}"),
+    message(
+      "Event in the heading",
+      "Acme has news.\n\nAbout Acme Stock Split\nThe terms are 3-for-2. Record date: April 12, 2027",
+    ),
+    message("About Acme: cash dividend", "Record date: March 5, 2027"),
+  ]
+  check_results(
+    messages,
+    ["5,split,3,2,,2027-04-12,,", "6,dividend,,,,2027-03-05,,"],
+    ["1,{two_events}", "2,{two_events}", "3,{two_events}", "4,{two_events}"],
+  )
+}
+
+test "a row comes from the paragraphs before and after boilerplate" with scenarios {
+  messages = [
+    message(
+      "Later date",
+      "Acme declared a cash dividend.\n\nAbout Acme\n{formed}\n\nRecord date: March 5, 2027",
+    ),
+    message(
+      "Later event",
+      "{declared}\n\nAbout Acme\nAcme makes valves.\n\nAcme also announced a rights offering.",
+    ),
+    message("Acme results", "Revenue rose 8%.\n\nAbout Acme\nAcme pays a quarterly dividend."),
+    message(
+      "Cole merger",
+      "Cole agreed to a merger with Dane.\n\n"
+        + "About Cole\nCole had a 2-for-1 stock split some years ago.",
+    ),
+    message(
+      "Acme dividend",
+      "{declared}\n\nAbout Acme\nAcme is moving to Ohio, as announced on May 3, 2026.",
+    ),
+  ]
+  check_results(
+    messages,
+    ["1,dividend,,,,2027-03-05,,", "4,merger,,,,,,", "5,dividend,,,,2027-03-05,,2027-03-19"],
+    ["2,it mentions both a dividend and a rights issue", "3,no event phrase was found"],
+  )
+}
+
+test "boilerplate names a holding, but gives no due date" with scenarios {
+  messages = [
+    message(
+      "Acme 5% stock dividend",
+      "Record date: March 5, 2027\n\n"
+        + "About Acme\nAcme (NYSE: ACM) was formed by a merger, effective January 4, 2021.",
+    ),
+    message(
+      "Bolt results",
+      "Revenue rose 8%.\n\nAbout Bolt\nBolt (Nasdaq: BOLT) pays a quarterly dividend.",
+    ),
+  ]
+  check_worklist(fund.replace("BLT", "BOLT"), messages, [
+    "US09771M2089,,review,,,,,,,,2,Bolt results",
+    "US00462K1060,2027-03-05,ready,dividend,1,20,2027-03-05,,,50,1,Acme 5% stock dividend",
+  ])
+}

@@ -4,12 +4,12 @@ import time { Date }
 import ./dates { DateOrder }
 import ./doubts { Doubt }
 import ./events { Role }
-import ./findings { Findings }
 import ./holdings { Holding, Holdings }
 import ./mail { Envelope, Passage }
 import ./phrases { Finder }
 import ./sheet { Sheet, holds_all }
 import ./terms { Terms }
+import ./verdict { Verdict }
 
 // `number` is a notice's position in the archive, counting from 1. `named` has the holdings that it
 // names, and `effective` is its earliest effective date.
@@ -72,12 +72,12 @@ pub fn Report.add(
   // those terms.
   claim if is_whole
       and mail.texts(message) returns texts
-      and Terms.of(Findings.of(texts, finder, order)) returns settled {
+      and Verdict.of(texts, finder, order) returns settled {
     @rows.last() is some(row)
       and row.number == @notice_count()
       and row.envelope == mail.envelope(message)
-      and row.terms == settled
-      and row.effective == Findings.of(texts, finder, order).effective_dates.min()
+      and row.terms == settled.terms
+      and row.effective == settled.effective
       and row.named == named_in(texts, held)
   } else {
     @rows == old @rows
@@ -88,7 +88,7 @@ pub fn Report.add(
   claim if is_whole and mail.texts(message) fails doubt { @ends_with_review(message, doubt) }
   claim if is_whole
       and mail.texts(message) returns texts
-      and Terms.of(Findings.of(texts, finder, order)) fails doubt {
+      and Verdict.of(texts, finder, order) fails doubt {
     @ends_with_review(message, doubt)
   }
 
@@ -121,14 +121,13 @@ pub fn Report.add(
     return
   }
 
-  named = named_in(texts, held)
-  findings = Findings.of(texts, finder, order)
-  terms = Terms.of(findings) catch doubt {
+  named = named_in(texts, held)  // Boilerplate counts here, as it's often where the ticker is.
+  verdict = Verdict.of(texts, finder, order) catch doubt {
     @reviews.push(Review { number, envelope, doubt, named })
     return
   }
 
-  @rows.push(Row { number, envelope, terms, effective: findings.effective_dates.min(), named })
+  @rows.push(Row { number, envelope, terms: verdict.terms, effective: verdict.effective, named })
 }
 
 fn named_in(texts: [Passage], held: Holdings?) -> Set<Holding> {

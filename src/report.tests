@@ -142,6 +142,25 @@ test "no text around a reverse split makes it a plain split" (
   expect report.rows.all(row => row.terms.event is :reverse_split)
 }
 
+test "boilerplate never makes or alters a row, and a reverse split in it stops a plain split" (
+  notice: Notice,
+  before: List<(u8, Bool)>,
+  after: List<(u8, Bool)>,
+) {
+  finder = Finder.new()
+  var report = Report.new()
+  report.add(written(notice), finder, none)
+  for middle in ["valves", "reverse split"] {
+    about = "{jumble(before)} {middle} {jumble(after)}".replace("\n", " ")
+    report.add("{written(notice)}\n\nAbout Acme\n{about}", finder, none)
+  }
+
+  for row in report.rows {
+    expect report.rows[0].number == 1 and row.terms == report.rows[0].terms
+    expect row.number != 3 or row.terms.event is not :split
+  }
+}
+
 test "the envelope keeps its columns and its line, whatever it holds" {
   (subject, shown) = each(
     ("Acme, \"Bolt\" & Cole", "Acme, \"Bolt\" & Cole"),
