@@ -102,7 +102,7 @@ fn Page.add_comment(edit self, comment: Str) {
   if comment.strip_prefix("[CDATA[") is some(words) {
     @asides.add("{words}\n\n")
   } else if comment.starts_with("[if ") and comment.cut('>') is (_, some(source)) {
-    @outlook_source.add("{source}<p></p>")
+    @outlook_source.add("{source}<p>")
   }
 }
 

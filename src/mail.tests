@@ -333,3 +333,8 @@ test "salvaging keeps each text of a sound message" (body: Text) {
   salvaged = readable_texts(message)
   expect sound.all(passage => salvaged.has(passage))
 }
+
+test "a sentence can run through two comments that Outlook shows" {
+  source = "<!--[if mso]><h3>cancelled <![endif]--><!--[if mso]>Acme<![endif]-->"
+  expect lines_of(html_type + source) == ["cancelled Acme"]
+}
