@@ -11,8 +11,19 @@ pub data Parts { rest: List<Passage> = [], boilerplate: List<Passage> = [] }
 const stand_in = "Boilerplate.\n"
 
 pub fn separate(texts: [Passage], finder: Finder) -> Parts {
+  // Without boilerplate nothing changes, and a subject never does.
+  claim if result.boilerplate.is_empty() { result.rest == texts }
+  claim every passage in texts {
+    if passage.is_subject { result.rest.has(passage) }
+  }
+
   var parts = Parts {}
-  for passage in texts {
+  for done, passage in texts {
+    invariant if parts.boilerplate.is_empty() { parts.rest == texts[..done] }
+    invariant every earlier in texts[..done] {
+      if earlier.is_subject { parts.rest.has(earlier) }
+    }
+
     found = find_all(passage, finder)
     if found.is_empty() {
       parts.rest.push(passage)

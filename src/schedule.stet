@@ -166,6 +166,12 @@ pub fn Schedule.of(mentions: [Mention]) -> Schedule {
 // Fails as `Schedule.of` would for a role that's given more than one date, but lets a role's only
 // date pass, whatever is wrong with it.
 pub fn refuse_second_dates(mentions: [Mention]) {
+  claim if has_conflict(mentions) { fails }
+  claim if fails doubt { is_true_of(doubt, mentions) }
+  claim if mentions.all(mention => mention.date is :exact(_)) and not has_conflict(mentions) {
+    succeeds
+  }
+
   for role in Role.all {
     first = mentions.first_where(mention => mention.role == role) else continue
     if mentions.any(other => other.role == role and may_differ(first, other)) {

@@ -6,8 +6,8 @@ import ./cancellations
 import ./catalog { Meaning }
 import ./dates { DateOrder }
 import ./doubts { Doubt }
-import ./events { Event }
-import ./findings { Findings }
+import ./events { Event, Role }
+import ./findings { Findings, meanings_in }
 import ./mail { Passage }
 import ./phrases { Finder, Found }
 import ./reverse_hints
@@ -19,11 +19,56 @@ import ./tokens
 pub data Verdict { terms: Terms, effective: Date? }
 
 pub fn Verdict.of(texts: [Passage], finder: Finder, order: DateOrder?) -> Verdict {
+  spec parted = boilerplate.separate(texts, finder)
+  spec in_rest = Findings.of(parted.rest, finder, order)
+  spec all_dates = in_rest.dates + Findings.of(parted.boilerplate, finder, order).dates
+
+  // The terms and the effective date are those of the rest alone, and so is its reason for review.
+  claim if succeeds {
+    Terms.of(in_rest) returns settled
+      and result.terms == settled
+      and result.effective == in_rest.effective_dates.min()
+  }
+
+  claim if Terms.of(in_rest) fails doubt { fails doubt }
+
+  // Boilerplate stops a row when it clashes with one of three rules, and for no other reason.
+  claim if Terms.of(in_rest) returns settled {
+    if parted.boilerplate.is_empty() {
+      succeeds
+    } else if is_called_off_in(parted.boilerplate, in_rest.meanings, finder, order) {
+      fails Doubt.called_off
+    } else if settled.event is :split
+        and texts.any(passage => mentions_reverse_split(passage, finder)) {
+      fails Doubt.may_be_reverse_split
+    } else if schedule.refuse_second_dates(all_dates) fails doubt {
+      fails doubt
+    } else {
+      succeeds
+    }
+  }
+
+  // A row has no date that's only in boilerplate, and boilerplate hides no second date.
+  claim if succeeds {
+    every role: Role {
+      if result.terms.schedule.date(role) is some(date) {
+        schedule.states(in_rest.dates, role, date)
+      }
+    }
+  }
+
+  claim if schedule.has_conflict(all_dates) { fails }
+
+  // No reverse split is hidden from a plain split's row, wherever it's mentioned.
+  claim if succeeds and result.terms.event is :split {
+    every passage in texts { not meanings_in(passage, finder).has(:event(:reverse_split)) }
+  }
+
   parts = boilerplate.separate(texts, finder)
   stated = Findings.of(parts.rest, finder, order)
   terms = Terms.of(stated)
+  passed_over = Findings.of(parts.boilerplate, finder, order)
   if not parts.boilerplate.is_empty() {
-    passed_over = Findings.of(parts.boilerplate, finder, order)
     if passed_over.meanings.has(:called_off)
         and parts.boilerplate.any(
           passage => calls_off_own_event(passage, stated.meanings, finder)
@@ -37,12 +82,29 @@ pub fn Verdict.of(texts: [Passage], finder: Finder, order: DateOrder?) -> Verdic
     }
 
     schedule.refuse_second_dates(stated.dates + passed_over.dates)
+    prove not schedule.has_conflict(all_dates)
+  } else {
+    prove all_dates == stated.dates
+    prove not schedule.has_conflict(all_dates)
+    prove every passage in texts { stated.includes(passage, finder, order) }
   }
 
   Verdict { terms, effective: stated.effective_dates.min() }
 }
 
+spec fn is_called_off_in(
+  paragraphs: [Passage],
+  stated: [Meaning],
+  finder: Finder,
+  order: DateOrder?,
+) -> Bool {
+  Findings.of(paragraphs, finder, order).meanings.has(:called_off)
+    and paragraphs.any(passage => calls_off_own_event(passage, stated, finder))
+}
+
 fn mentions_reverse_split(passage: Passage, finder: Finder) -> Bool {
+  claim if meanings_in(passage, finder).has(:event(:reverse_split)) { result }
+
   all = tokens.tokenize(tokens.fold(passage.text))
   finder.find_all(all).any(phrase => phrase.meaning is :event(:reverse_split))
     or reverse_hints.has_any(all)
