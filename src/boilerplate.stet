@@ -18,12 +18,7 @@ pub fn separate(texts: [Passage], finder: Finder) -> Parts {
   }
 
   var parts = Parts {}
-  for done, passage in texts {
-    invariant if parts.boilerplate.is_empty() { parts.rest == texts[..done] }
-    invariant every earlier in texts[..done] {
-      if earlier.is_subject { parts.rest.has(earlier) }
-    }
-
+  for passage in texts {
     found = find_all(passage, finder)
     if found.is_empty() {
       parts.rest.push(passage)

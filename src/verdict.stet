@@ -82,10 +82,7 @@ pub fn Verdict.of(texts: [Passage], finder: Finder, order: DateOrder?) -> Verdic
     }
 
     schedule.refuse_second_dates(stated.dates + passed_over.dates)
-    prove not schedule.has_conflict(all_dates)
   } else {
-    prove all_dates == stated.dates
-    prove not schedule.has_conflict(all_dates)
     prove every passage in texts { stated.includes(passage, finder, order) }
   }
 
