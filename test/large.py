@@ -10,11 +10,11 @@ SEPARATOR = "From agent@example.com Mon Feb  1 09:00:00 2027\n"
 BOILERPLATE = "This notice is for information only, and isn't advice of any kind.\n" * 25
 
 
-def run(bodies):
+def run(bodies, header=""):
     """Returns the rows and the review list for an archive of these notices."""
     with open("in.mbox", "w") as archive:
         for body in bodies:
-            archive.write(f"{SEPARATOR}Subject: Notice\n\n{body}\n\n")
+            archive.write(f"{SEPARATOR}{header}Subject: Notice\n\n{body}\n\n")
     command = [os.environ["PROGRAM"], "in.mbox", "--review", "review.csv"]
     rows = subprocess.run(command, check=True, capture_output=True, text=True, timeout=120).stdout
     with open("review.csv") as reviews:
@@ -57,3 +57,19 @@ bodies = ["Merger. Record date " + pattern * (1_000_000 // len(pattern)) for pat
 csv.field_size_limit(10_000_000)
 rows, reviews = run(bodies)
 assert sorted(int(entry["notice"]) for entry in rows + reviews) == list(range(1, len(bodies) + 1))
+
+# The same goes for one long paragraph of boilerplate, or many short ones.
+SPLIT = "A 2-for-1 stock split. Record date: 2027-03-05\n\n"
+plain = [
+    "About Acme\n\n", "About Acme: a merger\n\n", "Safe Harbor Statement\n>\n", "About ", "shares ",
+    "1-for-2 ", "record date 2027-03-05 ", "ex date 3/4/2027 ", "it terminated its merger. ",
+]
+marked_up = ["<h3>About Acme</h3><p>merger", "<h3>About Acme</h3><td>", "<p>"]
+for header, opening, patterns in [
+    ("", "About Acme\n", plain),
+    ("Content-Type: text/html\n", "<p>About Acme<br>", marked_up),
+]:
+    rows, reviews = run([SPLIT + opening + p * (1_000_000 // len(p)) for p in patterns], header)
+    assert [(row["event"], row["new_shares"], row["record_date"], row["ex_date"]) for row in rows] == [
+        ("split", "2", "2027-03-05", "")
+    ] * len(patterns)
