@@ -4,8 +4,8 @@
 - **May boilerplate still send a notice to review?** We assume so, where passing over it would break
   rule 1, 4 or 7 below. So a split whose "About" paragraph recalls an old reverse split goes to
   review, and so does a notice whose boilerplate has a second announcement date. See "Boilerplate".
-- **Should an HTML `<div>` or table cell be a paragraph?** We assume not, since the ticket names only
-  paragraph and heading elements. Boilerplate that's laid out with those alone is still read.
+- **Should an HTML `<div>` or table cell be a paragraph?** We assume not, since the ticket names
+  only paragraph and heading elements. Boilerplate that's laid out with those alone is still read.
 
 ## Rules that must always hold
 1. A notice that mentions a reverse split is never classified as a plain split.
