@@ -134,3 +134,146 @@ These follow the tickets, or are limits that the documents give. I saw each, and
   `ready` line that shows only the shares. An optional scrip alternative gets an entitlement too.
 - **Should an archive that ends in mid-line be doubted?** One whose last plain-text notice is cut
   off inside "1-for-100" gets a row with 1 for 10.
+
+## 2027-01-07, a second review, of 7f21912
+
+The code is the same as above, so bugs 1 to 8 stand, and the numbers here go on from them. I ran the
+built program on about 550 more inputs, mostly where that review didn't look: ways to write a
+number, footnotes, ratios' captions and limits, effective times, dates that a notice disowns, HTML
+tables and styles, forwarded headers, SWIFT messages, charsets, tickers and holdings files. I found
+no fault in decoding charsets, in refusing bad holdings or in the largest entitlement, and no panic.
+Fifteen large inputs of up to 20 MB, such as long tables and style sheets, each took under 3
+seconds.
+
+The subject, the holding and "+ record" are as above. A body with tags is sent as `text/html`. Each
+wrong row below also gets a `ready` line.
+
+### Bugs, worst first
+
+**9. A cancelled event gets a live row, in two more ways.** NOTES.md says that a forwarded or quoted
+subject counts, so this should go to review as called off. It does if the header isn't in a table.
+
+    <table><tr><th>Subject:</th><td>Cancellation of Acme's cash dividend</td></tr></table>
+    <p>Cash dividend of $0.24.</p>                                         + record
+
+It gets a row. So does plain text with `*Subject:* Cancellation of Acme's cash dividend`, or with a
+quoted subject that's wrapped before its last word, "withdrawal". Second, these should go to review
+as bug 1's should, and get rows. The first does go there without its comma.
+
+    The 1-for-10 reverse split of Acme, Inc. common stock has been cancelled.       + record
+    Acme has cancelled its bonus shares.                                            + record
+
+**10. Only part of a number is read.** Each of these, + record, should get the right ratio or go to
+review. Entitlements are in brackets.
+
+| Input | Right | The program |
+|-|-|-|
+| `A one-for-two-hundred reverse split.` | 1 for 200 (5) | 1 for 2 (500) |
+| `Stock dividend of one share for every one-hundred shares.` | 1 for 100 (10) | 1 for 1 (1000) |
+| `Spin-off (.25 shares of Bolt for each share).` | 1 for 4 (250) | 25 for 1 (25000) |
+| `A one-for-two-and-a-half reverse split.` | 2 for 5 (400) | 1 for 2 (500) |
+| `Spin-off: holders receive half of one share of Bolt for each share.` | 1 for 2 (500) | 1 for 1 (1000) |
+| `A 1/2 of 1% stock dividend.` | 1 for 200 (5) | 1 for 100 (10) |
+
+"Two hundred", "one hundred" and "(0.25" are read rightly.
+
+**11. A footnote's mark, a CUSIP or a total becomes the ratio.** Each of these, + record, says 1 for
+4, or 250 shares.
+
+    <p>Spin-off of 0.25<sup>2</sup> shares for each share.</p>
+
+    <p>Spin-off</p><table><tr><td>Distribution ratio<sup>1</sup></td><td>0.25</td></tr></table>
+
+    Spin-off
+    CUSIP        Distribution ratio
+    00462K106    0.25
+
+    Spin-off. Acme will distribute 25,000,000 Bolt shares, or 0.25 for each share.
+
+The program gives 2, 1, 462 and 25000000 for 1, with entitlements to match. The third does the same
+as an HTML table. This one has no ratio, and gets none with "45 cents", but it gets 25000000 for 1:
+
+    Rights issue of 25,000,000 new shares at 45c for each share.           + record
+
+**12. A ratio's second count is dropped.** Each says 1 for 4, or 250 shares. The program gives 1 for
+1, 1 for 1 and 4 for 1, with entitlements of 1000, 1000 and 4000.
+
+    Spin-off. Distribution ratio: 1 Bolt share to every 4 Acme shares.     + record
+    Spin-off. Distribution ratio: 1 in 4.                                  + record
+    Spin-off. Distribution ratio: 4 Acme shares give 1 Bolt share.         + record
+
+**13. An effective date is lost after a time of day, so `due` is weeks late.**
+
+    A 1-for-10 reverse split, effective at 17:00 CET on March 5, 2027.
+    Payment date: April 20, 2027
+
+The worklist's ticket and NOTES.md allow a time there, so `due` should be 2027-03-05. It's
+2027-04-20. The same happens with "17.00 CET", "5:00 p.m. E.T.", "8 a.m. Hong Kong time" and "9:00
+a.m. IST", but not with "5 p.m. (EST)".
+
+**14. An HTML table's dates shift if its cells hold paragraphs,** as they do in mail from Word.
+
+    <p>Cash dividend</p><table>
+    <tr><td><p>Declared</p></td><td><p>Record date</p></td><td><p>Payment date</p></td></tr>
+    <tr><td><p>Feb 4, 2027</p></td><td><p>March 5, 2027</p></td><td><p>TBC</p></td></tr>
+    </table>
+
+It should have record 2027-03-05 and no payment date, or go to review, as it does without the inner
+`<p>`s. It gets record 2027-02-04 and payment 2027-03-05. Bug 2 saw this only in plain text.
+
+**15. A date that the notice disowns is booked.** NOTES.md sends a notice to review for a "previous"
+or "last year's" date, or one on which a dividend will not be paid. Each of these gets that date as
+its payment date:
+
+    Cash dividend. It will not now be paid on March 19, 2027.              + record
+    Cash dividend. It cannot be paid on March 19, 2027.                    + record
+    Cash dividend. Last year's final dividend was paid on March 20, 2026.
+    Cash dividend. The previous quarterly dividend was paid on December 5, 2026.
+
+The first goes to review without "now", and the third without "final". This one gives no ex date,
+but its row has ex 2027-03-03:
+
+    Cash dividend. The last day to buy before the ex-date is March 3, 2027.         + record
+
+**16. A limit is booked as the ratio.** NOTES.md sends a limit to review, and "a ratio of up to
+1-for-50" goes there. These get 1 for 50, and an entitlement of 20:
+
+    A reverse split at a ratio not to exceed 1-for-50.                     + record
+    A reverse split at a maximum ratio of 1-for-50.                        + record
+    A reverse split of up to a 1-for-50 ratio.                             + record
+
+**17. A struck-out date is booked.** NOTES.md sends struck-out text to review. This gets a row with
+record 2027-03-05:
+
+    <style>p .old { text-decoration: line-through }</style>
+    <p>Cash dividend. Record date: <span class="old">March 5, 2027</span></p>
+
+It does go to review if the selector is just `.old`. It's also missed if it's struck out by its id,
+or by a style sheet that comes after it.
+
+### For the owner to decide
+
+These follow the tickets, or are limits that the documents give. I saw each, and each could hurt.
+
+- **Should a correction that moves a dividend by over 20 days be a conflict?** "5% stock dividend"
+  + record, and then "Correction: the record date for the 5% stock dividend is now April 5, 2027",
+  make two `ready` lines of 50 shares each.
+- **Should more forms of a ticker name a holding?** A cancellation that has `(NYSE: "ACM")`,
+  `(NYSE/TSX: ACM)` or `(NYSE: ACM.B, ACM)` names none, so the earlier notice's line stays `ready`.
+  On the other hand, the preferred share `NYSE: ACM PR A` is taken for `NYSE:ACM`.
+- **May the company that's spun off get an entitlement?** If we hold Bolt and not Acme, Acme's
+  spinoff of "Bolt (NYSE: BLT)" gives our Bolt shares a `ready` line with 250 more. A merger has no
+  entitlement for a like reason.
+- **Should two spinoffs of one holding be one action?** One notice with Bolt's ratio and another
+  with Cole's record date make one `ready` line.
+- **Are these missed cancellations acceptable?** A body that's headed "Cancellation of rights issue"
+  or "CANCELLATION" gets a live row. So do "Shareholders did not approve the reverse split", "has
+  been deferred indefinitely", "was sent in error" and "has no plans for a stock split".
+- **Should a date that's taken back without a new one be booked?** "The record date of March 5, 2027
+  was incorrect. A new one will follow" gets that record date.
+- **Should more wordings give an effective date?** "Effective date of the reverse split: March 5,
+  2027" and "will take effect on March 5, 2027" don't, so a line can be `ready` and due weeks late.
+- **Should numbers in the European style be doubted?** "3 new shares for every 1.000 shares" is
+  `ready` as 3 for 1, and "1,125 shares for each share" as 1125 for 1, even in a SWIFT message,
+  where a comma marks the decimals.
+- **Should an estimate be `ready`?** "Approximately 0.25 shares for each share" gets an entitlement.
