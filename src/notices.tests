@@ -1699,3 +1699,23 @@ test "a bare N for Y goes to review exactly when Y may be a year" {
 
   expect outcome("Cash dividend 2 for 2027 basis", "") == "dividend,,,,,,"
 }
+
+fn with_record(body: Str) -> Text { outcome("Acme notice", "{body}\nRecord date: March 5, 2027") }
+
+test "a class of shares, an amount or a company's name doesn't hide a cancellation" {
+  body = each(
+    "The 1-for-10 reverse split of the Class A shares has been cancelled.",
+    "The dividend of $0.24 a share has been cancelled.",
+    "The dividend on Series A Preferred Stock has been suspended.",
+    "The reverse split of Acme, Inc. common stock has been cancelled.",
+  )
+  expect with_record(body) == called_off
+}
+
+test "Class A shares can be cancelled in small print" {
+  expect with_record("In the merger, the Class A shares will be cancelled.")
+    == "merger,,,,2027-03-05,,"
+  expect with_record(
+    "A 1-for-10 reverse split of the Class A shares. Fractional shares will be cancelled."
+  ) == "reverse split,1,10,,2027-03-05,,"
+}
