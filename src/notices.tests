@@ -1719,3 +1719,109 @@ test "Class A shares can be cancelled in small print" {
     "A 1-for-10 reverse split of the Class A shares. Fractional shares will be cancelled."
   ) == "reverse split,1,10,,2027-03-05,,"
 }
+
+const share_names: [Str] = [
+  "the Class B shares",
+  "the Class A shares",
+  "Class A common stock",
+  "the Class A-1 units",
+  "its Series A Preferred Stock",
+  "the A shares",
+  "Acme's \"A\" ordinary shares",
+  "Acme A shares",
+  "the Class B and Class A shares",
+  "the Class A, Class B and Class C shares",
+  "the Class A common stock and the Class B common stock",
+  "the common stock, Series B Preferred Stock and Series C Preferred Stock",
+  "Acme, Inc. common stock",
+  "Acme, Inc.'s shares",
+  "Acme Co., Ltd. ordinary shares",
+  "Acme Partners, L.P. units",
+  "Acme, LLC units",
+  "Acme S.A. shares",
+  "Acme A/S shares",
+  "Acme (NYSE: ACM) common stock",
+  "its 1,000,000 shares",
+]
+
+test "a statement stops an event, or is small print, whatever the shares are called" {
+  finder = Finder.new()
+  name = each(share_names)
+  for shares in [name, name.replace(" ", "\n> ")] {
+    for event in ["dividend on", "reverse split of", "rights offering for"] {
+      for stopped in [
+        "The {event} {shares} has been cancelled.",
+        "The {event} {shares} will be withdrawn.",
+        "On Monday, the {event} {shares} was suspended.",
+        "The record date for the {event} {shares} has been postponed.",
+        "Acme has abandoned the {event} {shares}.",
+      ] {
+        check("Subject: Update\n\n{stopped}\n{both_dates}", called_off, finder)
+      }
+    }
+
+    check(dividend_with("The dividend on {shares} will not be paid."), called_off, finder)
+  }
+
+  for small_print in [
+    "Upon the merger, {name} will be cancelled.",
+    "In the merger of {name}, each share will be cancelled.",
+    "Trading in {name} will be suspended for the merger.",
+    "The merger of {name} closes on Monday, and each share will be cancelled.",
+    "The merger of {name} may be cancelled.",
+    "A merger of {name}. Fractional shares will be cancelled.",
+    "Merger of {name}\nFractional shares will be cancelled.",
+    "Acme approved a merger of {name}, and the old certificates will be cancelled.",
+    "A merger with Bolt, Inc. Treasury shares will be cancelled.",
+  ] {
+    check(
+      "Subject: Update\n\n{small_print}\n{both_dates}",
+      "merger,,,,2027-03-05,,2027-03-19",
+      finder,
+    )
+  }
+}
+
+test "a comma in a name neither hides a cancellation nor ends its condition" {
+  name = each(
+    "Acme, Inc., common stock",
+    "Smith, Jones & Co. stock",
+    "Acme Credit Corp. stock",
+    "the cumulative, redeemable preferred stock",
+    "both the common stock and the preferred stock",
+  )
+  expect with_record("The dividend on {name} has been suspended.") == called_off
+  expect with_record("If the dividend on Acme, Inc. stock has been suspended, we will write.")
+    == "dividend,,,,2027-03-05,,"
+}
+
+test "a name that ends a headline doesn't hide the cancellation below it" {
+  name = each("Acme, Inc.", "Acme (NYSE: ACM)", "Class A")
+  expect with_record("To holders of shares of {name}\nDividend has been cancelled.") == called_off
+}
+
+test "a dividend can be stopped however its amount is worded" {
+  finder = Finder.new()
+  amount = each("$0.24", "24 cents", "24p", "0.24 USD", "0.24", "$1", "$1,000")
+  for rate in [
+    "per share", "a share", "a common share", "an ADS", "each share", "a Class A share",
+  ] {
+    for stopped in [
+      "The dividend of {amount} {rate} has been cancelled.",
+      "The dividend of {amount} {rate} will not be paid.",
+      "The dividend of {amount}\na share has been cancelled.",
+      "The {amount} {rate} dividend was withdrawn.",
+      "Acme has cancelled its dividend of {amount} {rate}.",
+    ] {
+      check(dividend_with(stopped), called_off, finder)
+    }
+
+    small_print = "A dividend of {amount} {rate}\nUnclaimed cheques will be cancelled."
+    check(dividend_with(small_print), live_dividend, finder)
+  }
+
+  for rate in ["per share", "a share"] {
+    check(dividend_with("The dividend, {amount} {rate}, has been cancelled."), called_off, finder)
+    check(dividend_with("Acme cancelled its {amount} {rate} one-off dividend."), called_off, finder)
+  }
+}
