@@ -93,6 +93,8 @@ Events:
 - So does a SWIFT message whose `:23G:` is CANC, or WITH for an event that's withdrawn.
 - Small print keeps its row: what may happen, what depends on an "if", and what's done to something
   else, such as shares or trading. In a body, that goes for every called-off phrase.
+- What's stopped doesn't depend on how the shares are named. "Class A", "$0.24 a share", "Acme,
+  Inc.", "(NYSE: ACM)" and a list of classes are read as part of the event that they follow.
 - The catalog's called-off phrases, such as "postponed" and "has been withdrawn", count unless their
   sentence is plainly small print, about something such as shares, trading or a buyback. So a
   postponed meeting or record date goes to review, and so does a noun that the tool doesn't know.

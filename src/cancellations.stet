@@ -2,7 +2,7 @@
 part small_print
 
 import ./phrases { Found }
-import ./referents { Referent, determiners, prepositions }
+import ./referents { Referent, prepositions }
 import ./tokens { Token, has_at, is_joined_at, starts_sentence }
 
 type Form = base | present | past | gerund | noun
@@ -115,6 +115,10 @@ fn Clause.has(self, at: Int, texts: [Str]) -> Bool {
   @start <= at < @end and @tokens[at].is_one_of(texts)
 }
 
+fn Clause.has_determiner(self, at: Int) -> Bool {
+  @start <= at < @end and referents.is_determiner(@tokens, at)
+}
+
 fn Clause.has_any(self, start: Int, end: Int, texts: [Str]) -> Bool {
   @tokens[start..end].any(token => token.is_one_of(texts))
 }
@@ -172,7 +176,7 @@ fn Clause.lapsing_subject(self, form: Form) -> Referent? {
   verbs_at = @verbs_start()
   is_passive = form is :past and @has_any(verbs_at, @at, be_verbs)
   is_adjective = verbs_at == @at and @has(@at + 1, ["rights", "entitlements", "shares"])
-  has_object = @has(@at + 1, determiners) and not @tokens[@at + 1].starts_line()
+  has_object = @has_determiner(@at + 1) and not @tokens[@at + 1].starts_line()
   if is_passive or is_adjective or has_object { return none }
 
   // "Unclaimed dividends" and "any offer not accepted" are only part of an event.
@@ -396,7 +400,7 @@ fn Clause.is_conditional(self, is_done: Bool) -> Bool {
         and not (@has(at - 1, ["any"]) and @has(at + 1, [","])))
     if opens_condition { return true }
     if (@has(at, ["that"]) and not @is_inside_opening(at))
-        or (is_done and @has(at, [",", ";", ":"])) {
+        or (is_done and (@has(at, [";"]) or referents.parts_clauses(@tokens, at))) {
       break
     }
   }

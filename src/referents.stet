@@ -1,6 +1,7 @@
 // Works out whether a verb acts on the notice's event, as in "cancelled its stock split", or on
 // something else, as in "each share will be cancelled".
 import ./numbers
+import ./payout { currencies, money_units }
 import ./phrases { Found, covering }
 import ./tokens { Token, has_at, is_joined_at }
 
@@ -37,9 +38,39 @@ pub const prepositions: [Str] = [
   "because", "if", "which",
 ]
 
-pub const determiners: [Str] = [
+const determiners: [Str] = [
   "the", "a", "an", "its", "their", "our", "your", "this", "each", "every", "all", "any",
 ]
+
+// Whether `tokens[at]` is a word such as "the", which begins a name.
+pub fn is_determiner(tokens: [Token], at: Int) -> Bool {
+  has_at(tokens, at, determiners) and not is_letter_a(tokens, at) and not means_per(tokens, at)
+}
+
+// "Class A stock", "its A shares" or "Acme S.A."
+fn is_letter_a(tokens: [Token], at: Int) -> Bool {
+  noun_at = if has_at(tokens, at + 1, share_kinds) { at + 2 } else { at + 1 }
+  tokens[at].text == "a"
+    and (has_at(tokens, at - 1, ["class", "series", "tranche", "the", "its"])
+      or is_joined_at(tokens, at + 1)
+      or has_at(tokens, noun_at, ["shares", "units"]))
+}
+
+const share_kinds: [Str] = ["class", "series", "common", "ordinary", "preferred", "preference"]
+
+// "per", or the "a" of "$0.24 a share"
+fn means_per(tokens: [Token], at: Int) -> Bool {
+  if not has_at(tokens, at, ["a", "an", "each"]) { return has_at(tokens, at, ["per"]) }
+
+  ends_sum = has_at(tokens, at - 2, currencies)
+    or (has_at(tokens, at - 2, [".", ","]) and is_joined_at(tokens, at - 1))
+  follows_amount = has_at(tokens, at - 1, money_units)
+    or has_at(tokens, at - 1, currencies)
+    or (tokens.get(at - 1)?.kind == :digits and ends_sum)
+  follows_amount
+    and not (tokens[at].text == "each" and tokens[at].starts_line())
+    and tokens[at + 1..].first_items(3).any(word => word.is_one_of(["share", "unit", "ads", "adr"]))
+}
 
 const auxiliaries: [Str] = ["is", "are", "was", "were", "will", "shall", "has", "have"]
 
@@ -47,7 +78,7 @@ const auxiliaries: [Str] = ["is", "are", "was", "were", "will", "shall", "has", 
 type Name { referent: Referent, end: Int }
 
 fn name_at(tokens: [Token], phrases: [Found], start: Int, limit: Int) -> Name? {
-  if has_at(tokens, start - 1, ["per"]) { return none }
+  if means_per(tokens, start - 1) { return none }
 
   var name: Name? = none
   for at in start..limit {
@@ -101,7 +132,7 @@ pub fn object(tokens: [Token], phrases: [Found], start: Int, end: Int) -> Refere
 fn ends_object(tokens: [Token], at: Int) -> Bool {
   token = tokens[at]
   starts_clause = token.text == "and"
-    and (has_at(tokens, at - 1, [","]) or has_at(tokens, at + 2, determiners))  // "and raised its"
+    and (has_at(tokens, at - 1, [","]) or is_determiner(tokens, at + 2))  // "and raised its"
   starts_clause
     or token.is_one_of([";", "but"])
     or token.is_one_of(auxiliaries)
@@ -119,25 +150,33 @@ pub fn subject(tokens: [Token], phrases: [Found], start: Int, end: Int) -> Refer
 
 fn subject_names(tokens: [Token], phrases: [Found], start: Int, end: Int) -> (Name?, Referent?) {
   ends_with_aside = has_at(tokens, end - 1, [",", ")"])  // "the split, which doubles the shares,"
+  is_singular = has_at(tokens, end, ["has", "is", "was"])
   var main: Name? = none, lesser: Referent? = none
-  var follows_preposition = false, has_verb = false, at = start
+  var follows_preposition = false, follows_name = false, has_verb = false, at = start
   while at < end {
     if tokens[at].is_one_of(auxiliaries) { has_verb = true }
+    if not is_singular and begins_small_print(tokens, at) { follows_preposition = false }
     if name_at(tokens, phrases, at, end) is some(name) {
-      if follows_preposition { lesser = lesser else name.referent } else { main = name }
-      if not ends_with_aside and not has_at(tokens, name.end, ["and", "or"]) {
-        follows_preposition = false
-      }
+      // In "to holders of shares of Acme, Inc. Dividend", a sentence may have ended unseen.
+      gives_way = follows_preposition and not (follows_name and name.referent.is_event())
+      if gives_way { lesser = lesser else name.referent } else { main = name }
+      has_more = has_at(tokens, name.end, ["and", "or", ","])
+        or has_at(tokens, name.end, company_endings)  // "Acme Credit Corp. stock"
+      if not ends_with_aside and not has_more { follows_preposition = false }
 
       at = name.end
       continue
     }
 
-    if may_start_subject(tokens, at) or (has_verb and tokens[at].text == "and") {
+    goes_on = not has_verb and continues_subject(tokens, start, main, at)
+    if (may_start_subject(tokens, at) and not goes_on) or (has_verb and tokens[at].text == "and") {
       follows_preposition = false
       lesser = none
     } else if tokens[at].is_one_of(prepositions) and not is_in_ratio(tokens, at) {
       follows_preposition = true
+      follows_name = false
+    } else if tokens[at].text is "," | ":" or is_letter_a(tokens, at) {
+      follows_name = true
     }
 
     at += 1
@@ -147,12 +186,64 @@ fn subject_names(tokens: [Token], phrases: [Found], start: Int, end: Int) -> (Na
 }
 
 fn may_start_subject(tokens: [Token], at: Int) -> Bool {
-  is_article = has_at(tokens, at, determiners)
+  is_article = is_determiner(tokens, at)
     and not has_at(tokens, at - 1, prepositions)
-    and not has_at(tokens, at - 1, ["all"])
+    and not has_at(tokens, at - 1, ["all", "both"])
   is_article
-    or has_at(tokens, at, [",", ";", ":", "|", "that", "because", "time"])
+    or parts_clauses(tokens, at)
+    or has_at(tokens, at, [";", "|", "that", "because", "time"])
     or (has_at(tokens, at, ["as", "when"]) and has_at(tokens, at - 1, [","]))
+}
+
+const company_endings: [Str] = [
+  "inc", "incorporated", "corp", "co", "ltd", "llc", "llp", "lp", "plc", "ag", "nv", "sa", "se",
+]
+
+// Whether `tokens[at]` is a comma or a colon, other than one in a name, as in "Acme, Inc.",
+// "Acme, L.P.", "1,000 shares" or "Acme (NYSE: ACM)".
+pub fn parts_clauses(tokens: [Token], at: Int) -> Bool {
+  if has_at(tokens, at, [":"]) {
+    return tokens[..at].last_items(5).last_where(token => token.is_one_of(["(", ")"]))?.text != "("
+  }
+
+  if not has_at(tokens, at, [","]) { return false }
+  next = tokens.get(at + 1) else return true
+  is_initial = next.kind is :word and next.text.size == 1 and has_at(tokens, at + 2, ["."])
+  is_thousands = next.kind is :digits and next.gap is :joined and next.text.size == 3
+  not (next.is_one_of(company_endings) or is_initial or is_thousands)
+}
+
+// Whether the subject that begins at `start` goes on through `tokens[at]`, as "the dividend on the
+// cumulative, redeemable stock" does through its comma.
+fn continues_subject(tokens: [Token], start: Int, main: Name?, at: Int) -> Bool {
+  opens_sentence = is_determiner(tokens, start)
+  if is_in_list_of_shares(tokens, at) { return opens_sentence or main is not none }
+
+  is_qualified_event =
+    main is some(name) and name.referent.is_event() and has_at(tokens, name.end, ["of", "on"])
+  is_bare_comma = tokens[at].text == ","
+    and tokens.get(at + 1)?.kind == :word
+    and not has_at(tokens, at + 1, ["and", "but", "so", "whereupon", "then"])
+  opens_sentence and is_qualified_event and is_bare_comma
+}
+
+// Whether `tokens[at]` leads from one class of shares to the next, as in "Class A, Class B" or "the
+// common stock and the preferred stock".
+fn is_in_list_of_shares(tokens: [Token], at: Int) -> Bool {
+  link = if tokens[at].text == "," { at } else { at - 1 }
+  follows_class = has_at(tokens, link - 1, ["shares", "stock", "units"])
+    or has_at(tokens, link - 2, ["class", "series"])
+  follows_class
+    and has_at(tokens, link, [",", "and", "or"])
+    and has_at(tokens, if is_determiner(tokens, at + 1) { at + 2 } else { at + 1 }, share_kinds)
+}
+
+// No stop need come before "Fractional shares", if it's below a headline or follows "Acme, Inc."
+fn begins_small_print(tokens: [Token], at: Int) -> Bool {
+  has_at(tokens, at, [
+    "fractional", "fractions", "treasury", "old", "unclaimed", "unexercised", "unvested",
+    "certificates",
+  ]) and (follows_whole_line(tokens, at) or has_at(tokens, at - 1, ["."]))
 }
 
 // The "for" of "1-for-10 split" and the "per" of "$1 per share dividend" are part of a name.
@@ -215,7 +306,7 @@ fn is_qualifier(tokens: [Token], at: Int) -> Bool {
 // Whether a line begins at `at`, and the one above doesn't break off at a word such as "the".
 pub fn follows_whole_line(tokens: [Token], at: Int) -> Bool {
   tokens[at].starts_line()
-    and not has_at(tokens, at - 1, determiners)
+    and not is_determiner(tokens, at - 1)
     and not has_at(tokens, at - 1, [",", "that", "unless", "whether", "be", "been"])
     and not is_link(tokens, at - 1)
 }

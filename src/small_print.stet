@@ -40,7 +40,7 @@ fn Clause.narrowed(self, phrase: Found) -> Clause {
 fn Clause.opens_statement(self, at: Int) -> Bool {
   follows_comma = @has(at - 1, [","])
   @has(at, [";", "because", "but", "please"])
-    or (@has(at, ["as", "since"]) and @has(at + 1, determiners))
+    or (@has(at, ["as", "since"]) and @has_determiner(at + 1))
     or (follows_comma and (@has(at, ["so"]) or @has(@start, ["even", "whether"])))
     or @is_dash(at)
     or (referents.follows_whole_line(@tokens, at) and @line_opens_statement(at))
@@ -53,7 +53,7 @@ fn Clause.line_opens_statement(self, at: Int) -> Bool {
   above = @tokens[@start..at]
   line = above[above.find_last_where(token => token.starts_line()) else 0..]
   line.any(token => token.is_one_of([":", "|"]))
-    or (@has(at, determiners) and not @has_any(at, @at, [","]))
+    or (@has_determiner(at) and not @has_any(at, @at, [","]))
     or (@at - at <= 1 and @verbs_start() == @at and not is_denial(@tokens, @at))
 }
 
@@ -120,7 +120,7 @@ fn Clause.denial_may_happen(self, end: Int) -> Bool {
 // named as what something leads to.
 fn Clause.noun_may_happen(self) -> Bool {
   start = if @has(@at - 2, ["notice"]) { @at - 2 } else { @at }
-  lead = if @has(start - 1, determiners) { start - 2 } else { start - 1 }
+  lead = if @has_determiner(start - 1) { start - 2 } else { start - 1 }
   if @has(start - 1, ["no"]) or (@has(lead, ["to"]) and @has(lead - 1, ["subject"])) { return true }
   if @has(lead, ["following", "after"]) { return false }
   if @has(lead, ["of"]) and @has(lead - 1, ["event", "case", "risk", "possibility"]) { return true }
