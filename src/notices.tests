@@ -1825,3 +1825,18 @@ test "a dividend can be stopped however its amount is worded" {
     check(dividend_with("Acme cancelled its {amount} {rate} one-off dividend."), called_off, finder)
   }
 }
+
+test "a ratio is made from the whole of each number" {
+  (body, terms) = each(
+    ("Bonus issue of one new share for every hundred shares held.", "dividend,1,100"),
+    ("Stock dividend of 50 shares per thousand shares held.", "dividend,1,20"),
+    ("A one-for-two-hundred reverse split.", "reverse split,1,200"),
+    ("Spin-off (.25 shares of Bolt for each share).", "spinoff,1,4"),
+    ("Stock dividend of one share for every one-hundred shares.", "dividend,1,100"),
+    ("A 1/2 of 1% stock dividend.", "dividend,1,200"),
+    ("Merger. The exchange ratio of 1.25 may be adjusted.", "merger,5,4"),
+  )
+  expect with_record(body) == "{terms},,2027-03-05,,"
+  expect with_record("A one-for-two-and-a-half reverse split.")
+    == "the ratio 'one-for-two-and-a-half' can't be read as two positive numbers"
+}
