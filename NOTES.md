@@ -24,6 +24,7 @@
 11. The holdings file is never changed. A run that would write to it exits with 2.
 12. No row takes its event, its ratio or a date from boilerplate alone.
 13. Passing over boilerplate changes no row or review entry of a notice that has none.
+14. No ratio is made from part of a number.
 
 ## Other rules
 Mail and output:
@@ -134,6 +135,10 @@ Ratios:
 - So does a count that may be part of a company's name, as in "3M shares" or "2 new Phillips 66
   shares".
 - So does a bare "N for Y", without hyphens, with Y from 2001 to 2099. A cash dividend ignores it.
+- A number is read whole, or its ratio goes to review. "Every hundred", "a thousand", "two-hundred",
+  "(.25" and "1/2 of 1%" are read. "Two-and-a-half", "½", "half a share", "a dozen", "5k" and a
+  point that touches the word before it aren't.
+- "50 shares per thousand shares" and "50 shares per 1,000 held" are 1 for 20.
 - A 5% stock dividend is 1 for 20. In a split, "three additional shares for each" is 4 for 1, and so
   is "a stock dividend of three shares for each".
 - Cash amounts, counts of rights, times of day and other percentages aren't ratios.

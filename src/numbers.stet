@@ -1,5 +1,6 @@
 // Finds the numbers in a text, in digits or in words, as exact fractions.
 import ./dates { FoundDate }
+import ./payout { currencies }
 import ./tokens { Token, has_at, is_joined_at, spell }
 
 pub data Fraction { numerator: Int, denominator: Int }
@@ -13,7 +14,7 @@ pub data Number { start: Int, end: Int, value: Fraction? }
 pub fn find_all(tokens: [Token], dates: [FoundDate]) -> List<Number> {
   var found = List<Number>(), at = 0
   for date in dates {
-    if may_be_count(tokens, date) { continue }
+    if may_be_count(tokens, date) or cuts_number(tokens, date) { continue }
 
     add_numbers(tokens[..date.start], at, edit found)
     at = date.end
@@ -32,6 +33,19 @@ fn may_be_count(tokens: [Token], found: FoundDate) -> Bool {
   found.end - found.start == 1 and not is_expected
 }
 
+// The "25 may" of "1.25 may change" has only part of a number, and so does "in March 1.25 shares".
+fn cuts_number(tokens: [Token], found: FoundDate) -> Bool {
+  is_between_digits(tokens, found.start - 1, [".", "/"])
+    or (found.date is not :exact(_) and is_between_digits(tokens, found.end, [".", "/", ","]))
+}
+
+fn is_between_digits(tokens: [Token], at: Int, marks: [Str]) -> Bool {
+  has_at(tokens, at, marks)
+    and is_joined_at(tokens, at)
+    and tokens[at - 1].kind is :digits
+    and has_joined_digits(tokens, at + 1)
+}
+
 fn add_numbers(tokens: [Token], from: Int, edit found: List<Number>) {
   var at = from
   while at < tokens.size {
@@ -45,9 +59,23 @@ fn add_numbers(tokens: [Token], from: Int, edit found: List<Number>) {
 }
 
 fn number_at(tokens: [Token], start: Int) -> Number? {
-  var number = try bare_number_at(tokens, start)
+  var number = try repeated_number_at(tokens, start)
 
-  // "ten (10)"
+  // "0.5 of one share" or "1/2 of 1%"
+  of_at = past_hyphen(tokens, number.end)
+  if number.value?.denominator != 1
+      and has_at(tokens, of_at, ["of"])
+      and repeated_number_at(tokens, past_hyphen(tokens, of_at + 1)) is some(whole) {
+    if whole.value != Fraction { numerator: 1, denominator: 1 } { number.value = none }
+    number.end = whole.end
+  }
+
+  number
+}
+
+// "ten", or "ten (10)"
+fn repeated_number_at(tokens: [Token], start: Int) -> Number? {
+  var number = try bare_number_at(tokens, start)
   if has_at(tokens, number.end, ["("])
       and bare_number_at(tokens, number.end + 1) is some(repeat)
       and has_at(tokens, repeat.end, [")"]) {
@@ -55,73 +83,151 @@ fn number_at(tokens: [Token], start: Int) -> Number? {
     number.end = repeat.end + 1
   }
 
-  // "0.5 of one share"
-  if has_at(tokens, number.end, ["of"]) and has_at(tokens, number.end + 1, ["one"]) {
-    number.end += 2
-  }
-
   number
 }
 
 fn bare_number_at(tokens: [Token], start: Int) -> Number? {
-  first = try tokens.get(start)
-  is_leading_point =
-    first.text == "." and first.gap is not :joined and has_joined_digits(tokens, start + 1)
-  if not (first.kind is :digits or is_leading_point or cardinal(first.text) is not none) {
-    return none
+  var end = try opening_end(tokens, start)
+  is_money = has_at(tokens, start - 1, currencies)
+  while continuation(tokens, end, is_money) is some(next) { end = next }
+
+  parts = tokens[start..end]
+  value = if has_unclear_start(tokens, start) {
+    none
+  } else if parts[0].kind is :word {
+    value_of_words(parts)
+  } else {
+    value_of_digits(spell(parts))
   }
 
-  var end = start + 1
-  while continuation(tokens, end) is some(size) { end += size }
-  parts = tokens[start..end]
-  value = if first.kind is :word { value_of_words(parts) } else { value_of_digits(spell(parts)) }
   Number { start, end, value }
+}
+
+// Returns where the first piece of a number ends, if one begins at `start`.
+fn opening_end(tokens: [Token], start: Int) -> Int? {
+  first = try tokens.get(start)
+  is_opening = match first.text {
+    "." => has_joined_digits(tokens, start + 1)
+      and not (first.gap is :joined and has_at(tokens, start - 1, ["."]))  // a row of dots
+    "," => first.gap is not :joined and has_joined_digits(tokens, start + 1)
+    "a" => is_magnitude_at(tokens, past_hyphen(tokens, start + 1))
+    "point" => is_numeral_at(tokens, start + 1)
+      and not has_at(tokens, start - 1, ["that", "this", "which", "the"])
+    "second" => has_at(tokens, start - 1, ["every"])
+    _ if is_fraction_word_at(tokens, start) => return lone_fraction_end(tokens, start)
+    _ if first.kind is :mark => return vulgar_fraction_end(tokens, start)
+    else => is_numeral(first) or is_magnitude_at(tokens, start)
+  }
+
+  if is_opening { start + 1 } else { none }
+}
+
+// "several hundred", or a point that may end the sentence before it, as in "receive.25 shares"
+fn has_unclear_start(tokens: [Token], start: Int) -> Bool {
+  if tokens[start].text != "." { return has_at(tokens, start - 1, ["several", "few", "many"]) }
+  is_joined_at(tokens, start)
+    and (tokens[start - 1].kind is not :mark or has_at(tokens, start - 1, [")", "%"]))
+}
+
+const period_leads: [Str] = [
+  "first", "second", "third", "fourth", "last", "next", "this", "that", "the", "fiscal",
+]
+
+// "half a share", "a third of one" or "every tenth share", but not "the fourth quarter of 2026"
+fn lone_fraction_end(tokens: [Token], start: Int) -> Int? {
+  lead_at = if has_at(tokens, start - 1, ["-"]) { start - 2 } else { start - 1 }
+  if has_at(tokens, lead_at, period_leads) { return none }
+
+  next = past_hyphen(tokens, start + 1)
+  has_of = has_at(tokens, next, ["of"])
+  whole_at = if has_of { past_hyphen(tokens, next + 1) } else { next }
+  if (has_of or tokens[start].text == "half") and has_at(tokens, whole_at, ["a", "an"]) {
+    return whole_at + 1
+  }
+
+  is_of_count = is_numeral_at(tokens, whole_at)
+    and (has_of or tokens[whole_at].text == "one")
+    and tokens[whole_at].text.to_int() is not some(1900..=2199)
+  is_count = is_of_count
+    or has_at(tokens, next, ["share", "unit", "percent"])
+    or has_at(tokens, start - 1, ["every"])
+  if is_count { start + 1 } else { none }
 }
 
 fn has_joined_digits(tokens: [Token], at: Int) -> Bool {
   is_joined_at(tokens, at) and tokens[at].kind is :digits
 }
 
-const vulgar_fractions: [Str] = ["¼", "½", "¾", "⅓", "⅔", "⅕", "⅛"]
+fn past_hyphen(tokens: [Token], at: Int) -> Int {
+  if has_at(tokens, at, ["-"]) and is_joined_at(tokens, at) { at + 1 } else { at }
+}
 
-// Returns how many tokens from `at` carry on the number before them, or none if it has ended.
-fn continuation(tokens: [Token], at: Int) -> Int? {
+// Returns where the next piece of the number before `at` ends, or none if the number has ended.
+fn continuation(tokens: [Token], at: Int, is_money: Bool) -> Int? {
   token = try tokens.get(at)
-  follows_word = tokens[at - 1].kind is :word
   if token.gap is :paragraph { return none }
-  if token.is_one_of(vulgar_fractions) or token.is_one_of(["hundred", "thousand", "million"]) {
-    return 1
+
+  next = past_hyphen(tokens, at)
+  after_link = past_hyphen(tokens, next + 1)
+  if vulgar_fraction_end(tokens, next) is some(end) { return end }
+  magnitude_at = if token.text == "-" { at + 1 } else { at }
+  if is_magnitude_at(tokens, magnitude_at) { return magnitude_at + 1 }
+  if has_at(tokens, next, ["point"]) and is_numeral_at(tokens, after_link) { return after_link + 1 }
+
+  // "two-and-a-half", but not "$10 and 1/2 share"
+  has_and = has_at(tokens, next, ["and", "&"])
+  if has_and and not is_money and fraction_end(tokens, after_link) is some(end) { return end }
+
+  // "1 1/2" and "1-1/2"
+  if digit_fraction_end(tokens, next) is some(end) { return end }
+
+  if tokens[at - 1].kind is :word {
+    ends_in_hundreds = has_at(tokens, at - 1, ["hundred", "thousand"]) and not token.starts_line()
+    has_link = token.text == "-" or (token.text == "," and ends_in_hundreds)
+    word_at = if has_and { after_link } else if has_link { at + 1 } else { at }
+    is_more = tokens.get(word_at) is some(word)
+      and (cardinal(word.text) is not none or (word.kind is :digits and ends_in_hundreds))
+    return if is_more or is_fraction_word_at(tokens, word_at) { word_at + 1 } else { none }
   }
 
-  if token.text == "and" and has_at(tokens, at + 1, ["a"]) and is_fraction_word_at(tokens, at + 2) {
-    return 3
-  }
+  // "1 000", "5k", and the digits after a leading point
+  is_group = token.text.size == 3 and (not token.starts_line() or token.text == "000")
+  if token.kind is :digits and (token.gap is :joined or is_group) { return at + 1 }
+  if token.gap is :joined and token.text is "k" | "mn" | "bn" { return at + 1 }
 
-  if follows_word {
-    word_at = if token.is_one_of(["-", "and"]) { at + 1 } else { at }
-    is_number_word = tokens.get(word_at) is some(word) and cardinal(word.text) is not none
-    return if is_number_word or is_fraction_word_at(tokens, word_at) {
-      word_at - at + 1
-    } else {
-      none
-    }
-  }
+  // "1,000", "1.5" and "1/2"
+  if is_between_digits(tokens, at, [",", ".", "/", "'", "·"]) { at + 2 } else { none }
+}
 
-  // "1 000", "1 1/2", and the digits after a leading point
-  is_numerator = has_at(tokens, at + 1, ["/"]) and has_joined_digits(tokens, at + 2)
-  if token.kind is :digits
-      and (token.gap is :joined
-        or (token.gap is :space and (token.text.size == 3 or is_numerator))) {
-    return 1
-  }
+// Returns where "a half", "three-quarters", "1/2" or "½" ends.
+fn fraction_end(tokens: [Token], start: Int) -> Int? {
+  word_at = past_hyphen(tokens, start + 1)
+  has_count = has_at(tokens, start, ["a"]) or is_numeral_at(tokens, start)
+  if has_count and is_fraction_word_at(tokens, word_at) { return word_at + 1 }
+  digit_fraction_end(tokens, start) else vulgar_fraction_end(tokens, start)
+}
 
-  // "1,000", "1.5", "1/2" and "1-1/2"
-  is_inner_mark =
-    token.is_one_of([",", ".", "/", "'"]) or (token.text == "-" and has_at(tokens, at + 2, ["/"]))
-  if is_inner_mark and token.gap is :joined and has_joined_digits(tokens, at + 1) {
-    2
-  } else {
-    none
+fn digit_fraction_end(tokens: [Token], start: Int) -> Int? {
+  is_fraction = has_at(tokens, start + 1, ["/"])
+    and tokens[start].kind is :digits
+    and tokens.get(start + 2)?.kind == :digits
+  if is_fraction { start + 3 } else { none }
+}
+
+// "½" or "¹/₂"
+fn vulgar_fraction_end(tokens: [Token], start: Int) -> Int? {
+  match try (try tokens.get(start)).text.chars.first() {
+    '¼'..='¾' | '⅐'..='⅟' => start + 1
+    '¹' | '²' | '³' | '⁴'..='⁹' if has_at(tokens, start + 1, ["/"]) => min(start + 3, tokens.size)
+    else => none
+  }
+}
+
+fn is_magnitude_at(tokens: [Token], at: Int) -> Bool {
+  match (tokens.get(at) else return false).text {
+    "hundred" | "thousand" | "million" | "billion" | "trillion" => true
+    "pair" | "couple" | "dozen" | "lakh" | "crore" => true
+    else => false
   }
 }
 
@@ -160,10 +266,14 @@ fn whole_number(text: Str) -> Int? {
 
 fn plain_digits(text: Str) -> Int? { Int.of(try text.to_u64()) }
 
-// "twenty-five", "two hundred and fifty" or "two-thirds"
+// "twenty-five", "two hundred and fifty", "a hundred" or "two-thirds"
 fn value_of_words(tokens: [Token]) -> Fraction? {
-  words = tokens.map(token => token.text).filter(word => word != "-")
+  var words = tokens.map(token => token.text).filter(word => word != "-")
+  if words[0] == "a" { words[0] = "one" }
+  if words[0] is "hundred" | "thousand" { words.insert(0, "one") }
+
   if words is [above, below] and denominator(below.trim_suffix("s")) is some(parts) {
+    if above.ends_with("ty") and not below.ends_with("s") { return none }  // "twenty-fifth"
     return Fraction { numerator: try cardinal(above), denominator: parts }
   }
 
@@ -192,13 +302,12 @@ fn below_hundred(words: [Str]) -> Int? {
   }
 }
 
-const parts_from_half: [Str] = [
-  "half", "third", "fourth", "fifth", "sixth", "seventh", "eighth", "ninth", "tenth", "eleventh",
-  "twelfth",
-]
-
 pub fn is_numeral(token: Token) -> Bool {
   token.kind is :digits or cardinal(token.text) is not none
+}
+
+fn is_numeral_at(tokens: [Token], at: Int) -> Bool {
+  tokens.get(at) is some(token) and is_numeral(token)
 }
 
 // Every word of a notice is looked up here, and a table is quicker than searching a list.
@@ -234,6 +343,17 @@ table cardinal(word: Str) -> Int? {
   else        => none
 }
 
-fn denominator(word: Str) -> Int? {
-  if word == "quarter" { 4 } else { parts_from_half.find(word).map(at => at + 2) }
+table denominator(word: Str) -> Int? {
+  "half" or "halve"     => 2
+  "third"               => 3
+  "fourth" or "quarter" => 4
+  "fifth"               => 5
+  "sixth"               => 6
+  "seventh"             => 7
+  "eighth"              => 8
+  "ninth"               => 9
+  "tenth"               => 10
+  "eleventh"            => 11
+  "twelfth"             => 12
+  else                  => none
 }

@@ -18,7 +18,7 @@ test "digits are read exactly" {
 
 test "words are read" {
   expect numbers_in("one-for-twenty-five") == "1/1 25/1"
-  expect numbers_in("two thousand, one hundred and fifty, two-thirds") == "2000/1 150/1 2/3"
+  expect numbers_in("two thousand; one hundred and fifty, two-thirds") == "2000/1 150/1 2/3"
   expect numbers_in("one-half of one share") == "1/2"
 }
 
@@ -41,6 +41,7 @@ test "a number that isn't understood isn't read in part" {
     "one and one-half",
     "one-twentieth",
     "five twenty",
+    "two thousand, one hundred and fifty",
     "9223372036854775808",
     "0.1234567890123456789",
   )

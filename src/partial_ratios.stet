@@ -9,7 +9,20 @@ fn Wording.partial_mention(self, start: Int, end: Int, topic: Topic) -> RatioMen
 
 // Whether another count or a limit goes with `tokens[start..end]`.
 fn Wording.is_partial(self, start: Int, end: Int) -> Bool {
-  @follows_limit(start) or @follows_other_count(start) or @precedes_other_count(start, end)
+  @follows_limit(start)
+    or @follows_other_count(start)
+    or @precedes_other_count(start, end)
+    or @is_scaled(start, end)
+}
+
+// "50% of one share", "50% of 1%" or "1-for-5m"
+fn Wording.is_scaled(self, start: Int, end: Int) -> Bool {
+  follows_percent = @has(start - 2, ["%", "percent", "cent"]) and @has(start - 1, ["of"])
+  precedes_percent =
+    @has(end, ["of"]) and @number_at(end + 1) is some(next) and @percent_end(next) is not none
+  (follows_percent and @number_at(start) is not none)
+    or precedes_percent
+    or (@has(end, ["m"]) and @is_suffix(end))
 }
 
 fn Wording.follows_limit(self, start: Int) -> Bool {

@@ -360,7 +360,15 @@ fn Wording.shares(self, count: Fraction?, start: Int) -> Shares? {
       is_receipt = @tokens[start..at + 1].any(word => word.is_one_of(receipts))
       is_new = @is_new(start)
       is_name = at > start and @is_suffix(start)
-      return Shares { count, end: at + 1, is_additional, is_new, is_receipt, is_name }
+      has_half = @has(at + 1, ["and"]) and @has(at + 2, ["a"]) and @has(at + 3, ["half"])
+      return Shares {
+        count: if has_half { none } else { count },
+        end: at + 1,
+        is_additional,
+        is_new,
+        is_receipt,
+        is_name,
+      }
     }
 
     is_rights_share = token.text == "rights" and @has(at + 1, share_nouns)
@@ -400,9 +408,10 @@ fn Wording.around_for(self, for_at: Int) -> RatioMention? {
   @exchange(first, second, start, start, second.end)
 }
 
-// "1.25 shares of Globex per Acme share", but not "1 share at 200 pence per share"
+// "1.25 shares of Globex per Acme share" or "50 shares per thousand held", but not "1 share at 200
+// pence per share"
 fn Wording.around_per(self, per_at: Int) -> RatioMention? {
-  held = try @shares(whole(1), per_at + 1)
+  held = try @held_shares(per_at)
   (start, new) = try @shares_before(per_at)
   is_price = @tokens[new.end..per_at].any(
     token => token.kind is not :word or token.is_one_of(["at", "and", "with"])
@@ -493,7 +502,11 @@ fn Wording.held_shares(self, every_at: Int) -> Shares? {
     return Shares { count: number.value, end: number.end }
   }
 
-  @shares(number.value, number.end)
+  // "Each Thousand Oaks share" is one share.
+  shares = try @shares(number.value, number.end)
+  is_one_share = @has(shares.end - 1, ["share"]) and not @has(every_at, ["every"])
+  is_in_name = is_one_share and number.value != whole(1) and shares.end > number.end + 1
+  Shares { ..shares, is_name: shares.is_name or is_in_name }
 }
 
 // "0.5 shares and $10 in cash for", and where that begins
@@ -521,6 +534,7 @@ fn Wording.shares_before(self, for_at: Int) -> (Int, Shares)? {
 // given.
 fn Wording.is_total(self, number: Number, shares: Shares) -> Bool {
   is_large(number.value)
+    or @has(number.end - 1, ["million", "billion"])
     or @has(shares.end, ["outstanding"])
     or @has(@introduction(number.start), ["holder", "holders", "hold", "own"])
 }
