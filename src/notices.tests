@@ -2027,3 +2027,14 @@ test "words that only look like part of a number leave the ratio alone" {
   )
   expect outcome("Stock dividend", body) == "dividend,1,2,,,,"
 }
+
+test "a dividend has a ratio only if it pays shares" {
+  (body, ratio) = each(
+    ("Cash dividend on the Series 3 Preferred Shares of $0.31 for each share.", ","),
+    ("Dividend No. 145 on common shares of $0.24 for each share.", ","),
+    ("Acme raises its Class A stock dividend 5% to $0.21 per share, payable in cash.", ","),
+    ("A cash dividend of $0.10 and a 1-for-20 share distribution.", "1,20"),
+    ("A cash dividend of $0.10 and a 5% stock dividend.", "1,20"),
+  )
+  expect with_record(body) == "dividend,{ratio},,2027-03-05,,"
+}
