@@ -2038,3 +2038,91 @@ test "a dividend has a ratio only if it pays shares" {
   )
   expect with_record(body) == "dividend,{ratio},,2027-03-05,,"
 }
+
+// Notices of a dividend that's paid only in cash, each with a number that counts no shares.
+fn cash_dividends(number: Int) -> List<Text> {
+  var found = List<Text>()
+  for shares in [
+    "on the Series # Preferred Shares",
+    "on Class # shares",
+    "on the Series\n# Preferred Shares",
+    "for # Flags shares",
+    "on the Series A-# Preferred Shares",
+    "on the Series 2 and Series # Preferred Shares",
+    "No. # on common shares",
+    "No.# on the Series 3 shares",
+    "number # on the units",
+    "# on ordinary shares",
+    "for # months on ordinary shares",
+    "for Q# on common shares",
+    "on Phillips # shares",
+  ] {
+    for wording in [
+      "Cash dividend @ of $0.31 for each share.",
+      "Dividend @: 31 cents for every share held.",
+      "Cash dividend @ of thirty cents per share.",
+    ] {
+      found.push(wording.replace("@", shares))
+    }
+  }
+
+  found.append([
+    "Cash dividend of $0.31 on the Series # Preferred Shares for each share.",
+    "Dividend. For each share, holders will receive $0.31 on the Series # Preferred Shares.",
+    "Acme raises its Class A stock dividend #% to $0.21 per share.",
+    "Acme cuts its Class B share dividend # percent, to 21 cents.",
+    "Acme increased its Class A stock dividend #%. It's paid in cash.",
+    "Class A stock dividend #% from $0.20 per share",
+    "The Class A stock dividend will be #% higher, at $0.21 per share.",
+    "A #% stock dividend hike, to $0.21 per share.",
+    "A Class A stock dividend of #%, payable in cash.",
+    "Acme raises its Class A stock dividend (#%) to $0.21.",
+    "A Class A stock dividend of $0.21 per share. The payout ratio is 1:#.",
+  ])
+  found.map(text => text.replace("#", "{number}"))
+}
+
+test "no number in a cash dividend's notice becomes its ratio" (number: Count) {
+  finder = Finder.new()
+  for body in cash_dividends(number) { check("\n{body}", "dividend,,,,,,", finder) }
+}
+
+test "shares that come with cash keep their ratio" (held: Count) {
+  finder = Finder.new()
+  for shares in [
+    "a 1-for-# share distribution",
+    "a 1 for # stock distribution",
+    "a 1:# common share distribution",
+    "a 1-for-#\ndistribution of new shares",
+    "a 1-for-# bonus",
+    "a 1-for-# distribution of Acme shares",
+    "a 1-for-# Class A share distribution",
+    "a share distribution of 1 for #",
+    "a share distribution at a ratio of 1:#",
+    "a distribution of shares on a 1-for-# basis",
+    "one share of 10p for every # shares",
+    "a stock dividend of one share for every # shares, with fractions payable in cash",
+  ] {
+    for cash in [
+      "A cash dividend of $0.10",
+      "A cash dividend on the Series 3 Preferred Shares of $0.31 for each share,",
+      "Acme raises its Class A stock dividend 5% to $0.21 per share,",
+    ] {
+      check("\n{cash} and {shares.replace("#", "{held}")}.", "dividend,1,{held},,,,", finder)
+    }
+  }
+}
+
+test "a rise, a price or a label beside shares that are paid doesn't take their ratio" {
+  (body, expected) = each(
+    ("Acme raises its cash dividend and declares a 5% stock dividend.", "dividend,1,20,,,,"),
+    ("Acme raises its stock dividend 5% to 6%.", partial("5%")),
+    ("A 5% stock dividend, payable in cash or shares.", "dividend,1,20,,,,"),
+    ("A stock dividend of 5% to holders of $1 shares.", "dividend,1,20,,,,"),
+    ("Dividend. Holders get 2 shares of 10p for each share.", "dividend,2,1,,,,"),
+    ("Dividend. Acme allots 2 shares and $1 for each share.", "dividend,2,1,,,,"),
+    ("Dividend No. 145 of one share for every 20 shares.", "dividend,1,20,,,,"),
+    ("Cash dividend and one Series 3 share for each share.", partial("3 share for each share")),
+  )
+  expect outcome("Notice", body) == expected
+}
