@@ -144,6 +144,10 @@ Ratios:
 - Cash amounts, counts of rights, times of day and other percentages aren't ratios.
 - A dividend is paid only in cash if its notice mentions cash or an amount, and offers no shares
   outside a reinvestment plan. It gets its row with both ratio cells blank, whatever ratios it has.
+- A number that labels something, as in "Series 3", "No. 145" or "Q3", counts no shares. Nor is a
+  stock dividend's percentage a ratio if it's a rise or a cut, or is "payable in cash".
+- A ratio beside "share distribution", "issue of shares", "bonus" or the like is of shares that are
+  paid, even if the notice also pays cash.
 - The ratio of depositary shares to ordinary ones is never a dividend's ratio.
 - SWIFT's `:92D:` ratios aren't read. A message that's wrongly coded SPLF, and not SPLR, gets a
   plain split's row with no ratio.

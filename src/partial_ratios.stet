@@ -88,7 +88,7 @@ fn Wording.may_be_in_name(self, at: Int) -> Bool {
 
     other = @count_before(end) else continue
     ends_word = is_joined_at(@tokens, other.start) and not @has(other.start - 1, ["(", "[", "\""])
-    is_count = not is_large(other.value) and not ends_word
+    is_count = not is_large(other.value) and not ends_word and not @is_label(other)
     return is_count and @is_start_of_name(end, at)
   }
 

@@ -34,7 +34,20 @@ pub fn offers_shares(tokens: [Token], phrases: [Found]) -> Bool {
     if begins_offer(tokens, at) and is_real_offer(tokens, at) { return true }
   }
 
-  phrases.any(phrase => phrase.meaning is :share_dividend and is_real_offer(tokens, phrase.start))
+  phrases.any(phrase => {
+    phrase.meaning is :share_dividend
+      and is_real_offer(tokens, phrase.start)
+      and not is_cash_on_a_class(tokens, phrase)
+  })
+}
+
+// "Class A stock dividend of $0.21"
+fn is_cash_on_a_class(tokens: [Token], phrase: Found) -> Bool {
+  amount = tokens[phrase.end..].first_items(5)
+  has_at(tokens, phrase.start - 2, ["class", "series"])
+    and amount.first_where(word => word.is_one_of(currencies) or word.text is "and" | "plus" | ".")
+      is some(first)
+    and first.is_one_of(currencies)
 }
 
 // Shares aren't on offer in "no scrip" or "Scrip: no", or through a plan that reinvests the cash.

@@ -1,5 +1,5 @@
 // Finds the ratios that a text states.
-part old_and_new, partial_ratios
+part old_and_new, partial_ratios, cash_or_shares
 
 import ./between { is_clock_part }
 import ./catalog { Meaning }
@@ -215,8 +215,9 @@ fn Wording.topic_of_pair(self, first: Number, link_at: Int, second: Number) -> T
   if is_receipt_ratio { return :equivalence }
 
   is_beside_dividend = @has(intro, ["dividend"])
-    or (@has(second.end, ["dividend"]) and not @tokens[second.end].starts_line())
-  if is_beside_dividend and @has(link_at, ["for"]) { :shares_paid } else { :unstated }
+    or (@has(second.end, ["dividend", "distribution"]) and not @tokens[second.end].starts_line())
+  is_paid = (is_beside_dividend and @has(link_at, ["for"])) or @is_beside_share_issue(first, second)
+  if is_paid { :shares_paid } else { :unstated }
 }
 
 // Whether the word at `at` is the "new" of "new shares", and not that of a name such as New Gold.
@@ -243,7 +244,8 @@ fn Wording.is_ratio(self, first: Number, link_at: Int, second: Number) -> Bool {
   intro = @introduction(first.start)
   next = @skip(second.end, [")"])
   is_called_ratio = @has(intro, ["ratio", "basis", "terms"]) or @has(next, ["ratio", "basis"])
-  is_beside_event = @is_share_event(intro) or @is_share_event(next)
+  is_beside_event =
+    @is_share_event(intro) or @is_share_event(next) or @is_beside_share_issue(first, second)
   match @tokens[link_at].text {
     "for" => is_called_ratio
       or is_beside_event
@@ -295,7 +297,7 @@ fn Wording.percentage(self, number: Number) -> RatioMention? {
   is_other_rate = @words_after(end)
     .first_items(3)
     .any(word => word.is_one_of(["withholding", "increase"]) and not word.starts_line())
-  if not is_share_dividend or is_other_rate { return none }
+  if not is_share_dividend or is_other_rate or @is_rate_of_cash(number, end) { return none }
   @mention(number.value, whole(100), :additional, number.start, end, :shares_paid)
 }
 
@@ -492,7 +494,8 @@ fn Wording.topic_of_exchange(
   // "Holders of 100 shares are entitled to $1 for each share"
   is_holding =
     @has(word_at, ["on", "its", "the", "hold", "own"]) or @has(intro, ["holder", "holders"])
-  if is_conversion or is_holding { :unstated } else { :shares_paid }
+  is_unpaid = is_conversion or is_holding or @earns_cash(new_at, new, held)
+  if is_unpaid { :unstated } else { :shares_paid }
 }
 
 // "each share", "every ten shares" or "every 5 held"
@@ -523,7 +526,8 @@ fn Wording.shares_before(self, for_at: Int) -> (Int, Shares)? {
     if @is_money(number) {
       has_price = true
     } else if @shares(number.value, number.end) is some(shares) {
-      return if has_price and @is_total(number, shares) { none } else { (at, shares) }
+      is_label = @is_label(number) and not @may_be_in_name(at)
+      return if is_label or (has_price and @is_total(number, shares)) { none } else { (at, shares) }
     }
   }
 
@@ -548,6 +552,7 @@ fn Wording.shares_received(self, start: Int) -> (Int, Shares)? {
     if token.is_one_of(["into", "receive", "receives", "become", "becomes", "exchanged"]) {
       has_verb = true
     } else if has_verb and @number_at(at) is some(number) and not @is_money(number) {
+      if @is_label(number) { return none }
       if @has(at - 1, ["into"]) and @words_after(number.end).is_empty() {
         return (at, Shares { count: number.value, end: number.end })
       }
