@@ -2126,3 +2126,27 @@ test "a rise, a price or a label beside shares that are paid doesn't take their 
   )
   expect outcome("Notice", body) == expected
 }
+
+const other_role = "may be for something else"
+
+test "a timetable's dates don't shift to other roles" {
+  expect outcome(
+    "Dividend timetable",
+    "4 March 2027 - Ex-dividend\n5 March 2027 - Record date\n19 March 2027 - Payment date",
+  ) == "dividend,,,,2027-03-05,2027-03-04,2027-03-19"
+
+  doubt = "the record date 'feb 15, 2027' {other_role}"
+  expect outcome(
+    "Dividend timetable",
+    "Announced      Record Date    Payment Date\nFeb 15, 2027   Mar 5, 2027    To be confirmed",
+  ) == doubt
+
+  page = "<table>\n"
+    + "<tr><td><p>Announced</p></td><td><p>Record Date</p></td><td><p>Payment Date</p></td></tr>\n"
+    + "<tr><td><p>Feb 15, 2027</p></td><td><p>Mar 5, 2027</p></td><td><p>To be confirmed</p></td>"
+    + "</tr>\n</table>"
+  check(html_notice("Cash dividend", page), doubt, Finder.new())
+
+  expect outcome("Cash dividend", "Record date: March 5, 2027\nPayment date: To be confirmed")
+    == "dividend,,,,2027-03-05,,"
+}
