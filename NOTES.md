@@ -114,6 +114,9 @@ Dates:
 - SWIFT's ANOU, RDTE, XDTE and PAYD give the four dates. Its other dates are passed over.
 - A date in digits with spaces, such as "8 3 2027", can't be read, even with `--date-order`.
 - A label for two roles, such as "Ex/Record Date", gives its date to both.
+- In a timetable whose lines begin with dates, each date has its own line's role, and one word such
+  as "Record" or "Paid" can give it. A line that says more, as in "Last day before ex-dividend", goes
+  to review. So do dates under column headings if an unknown one, such as "Announced", comes first.
 - A payment date before the record date goes to review. So does a role's date outside the years 2000
   to 2099, or an ex date more than 180 days from the record date. The reason names the dates.
 - A two-digit year is in the 2000s. In a date that's all digits, it needs `--date-order`.

@@ -17,6 +17,14 @@ pub fn Between.has(self, texts: [Str]) -> Bool { @tokens.any(token => token.is_o
 pub fn Between.has_stop(self) -> Bool { @tokens.any(token => token.kind is :stop) }
 pub fn Between.is_only_marks(self) -> Bool { @tokens.all(token => token.kind is :mark) }
 
+// Whether a new line begins, and not just a paragraph in a table's cell. HTML gives each cell a bar
+// on both sides, so a new row begins at the second bar of a pair.
+pub fn Between.has_row_break(self) -> Bool {
+  bars = @tokens.filter(token => token.text == "|")
+  if bars.is_empty() or bars.size % 2 == 1 { return @has_line_break }
+  bars.chunks(2).any(pair => pair[1].starts_line())
+}
+
 // Marks alone never end a sentence, so a value can be a paragraph below its caption.
 pub fn Between.ends_sentence(self) -> Bool {
   @has_stop() or (@has_paragraph_break and not @is_only_marks())
@@ -67,15 +75,14 @@ pub fn Between.is_lead_in(self, follows_noun: Bool) -> Bool {
     is_first_word = false
 
     is_copula = token.is_one_of(copulas) or (token.text == "to" and has_at(@tokens, at + 1, ["be"]))
-    if not (token.is_one_of(lead_ins)
-        or token.is_one_of(weekdays)
-        or is_clock_part(@tokens, at)
-        or (follows_noun and is_copula)) {
-      return false
-    }
+    if not (is_lead_word(@tokens, at) or (follows_noun and is_copula)) { return false }
   }
 
   true
+}
+
+pub fn is_lead_word(tokens: [Token], at: Int) -> Bool {
+  tokens[at].is_one_of(lead_ins) or tokens[at].is_one_of(weekdays) or is_clock_part(tokens, at)
 }
 
 // Whether the text is one clause that qualifies a label, and then leads to its date. It begins with

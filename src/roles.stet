@@ -2,6 +2,8 @@
 //
 // A date is certain only where the wording plainly ties it to a label. Any other date near a label
 // is still reported, as uncertain, because it may be a second date for that role.
+part timetables
+
 import ./between { Between }
 import ./dates { FoundDate, WrittenDate }
 import ./events { Role }
@@ -47,6 +49,7 @@ fn anchors(tokens: [Token], phrases: [Found], dates: [FoundDate]) -> List<Anchor
     }
   }
 
+  all.append(dates.filter_map(found => bare_label_after(tokens, found)))
   all.sort_by_int(anchor => anchor.start)
   var kept = List<Anchor>()
   for anchor in all {
@@ -131,6 +134,8 @@ fn Linker.before(self, at: Int) -> Between {
 
 fn Linker.is_date(self, at: Int) -> Bool { @anchors.get(at)?.kind is some(:date(_)) }
 
+fn Linker.is_unlinked(self, at: Int) -> Bool { @anchors[at].link is :unlinked }
+
 fn Linker.roles(self, at: Int) -> Roles {
   if @anchors[at].kind is :label(roles) { roles } else { Roles {} }
 }
@@ -168,7 +173,7 @@ fn Linker.link_labels(edit self) {
   while at < @anchors.size {
     if @is_date(at) {
       at += 1
-    } else if @names_date_before(at) {
+    } else if @names_date_before(at) or (@has_own_label(at - 1) and @is_unlinked(at - 1)) {
       @link(at, at - 1)
       at += 1
     } else {
@@ -211,13 +216,14 @@ fn Linker.link_list(edit self, first: Int) -> Int {
   var end = first + 1
   while @is_noun(end - 1) and @is_noun(end) and @before(end).is_list_separator() { end += 1 }
   if not @is_date(end) or not @leads_to_date(end - 1) { return end }
-  if @is_disowned(first) or @follows_other_heading(first, end) { return end }
+  if @is_disowned(first) or @is_next_entry(end - 1) { return end }
 
   var date_count = 1
   while @is_date(end + date_count) and @before(end + date_count).is_list_separator() {
     date_count += 1
   }
 
+  if @follows_other_heading(first, end, end + date_count) { return end }
   if date_count == end - first {
     for label in first..end { @link(label, end + label - first) }
   } else if end - first == 1 or (date_count == 1 and @share_one_date(first, end)) {
@@ -241,16 +247,6 @@ fn Linker.is_disowned(self, label: Int) -> Bool {
   if has_at(@tokens, at, ["dividend"]) { at -= 1 }
   if has_at(@tokens, at, ["s"]) and has_at(@tokens, at - 2, ["year", "quarter"]) { at -= 3 }
   has_at(@tokens, at, earlier_words)
-}
-
-// Under "Mailing | Record date", the first cell isn't the record date.
-fn Linker.follows_other_heading(self, label: Int, date: Int) -> Bool {
-  start = @anchors[label].start
-  if not has_at(@tokens, start - 1, ["|"]) or not @before(date).has_line_break { return false }
-
-  var at = start
-  while not @tokens[at].starts_line() and @tokens[at - 1].kind is :mark { at -= 1 }
-  not @tokens[at].starts_line()
 }
 
 fn Linker.leads_to_date(self, label: Int) -> Bool {
@@ -333,8 +329,10 @@ fn Linker.mention_dates_before_labels(edit self) {
 }
 
 fn Linker.may_follow_its_date(self, label: Int) -> Bool {
-  if not @is_noun(label) or @is_caption(label) { return false }
-  if @anchors[label].link is not :forward { return true }
+  if @is_unlinked(label) and @is_in_timetable(label) { return true }
+  if @is_caption(label) { return false }
+  if @anchors[label].link is not :forward { return @is_noun(label) }
+  if not @is_noun(label) and not @before(label).has_line_break { return false }
 
   // Where dates and labels alternate down the page, each date may be above its label.
   below = @before(label + 1)

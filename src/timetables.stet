@@ -1,0 +1,157 @@
+// Keeps a timetable's dates with their own lines, and a table's with their own columns.
+part of roles
+
+// These don't change what a label after them means, as in "Shares go ex-dividend".
+const plain_words: [Str] = [
+  "the", "dividend", "distribution", "cash", "final", "interim", "expected", "share", "shares",
+  "stock", "go", "goes", "trade", "trades", "holders", "shareholders", "is", "will",
+]
+
+const entry_marks: [Str] = ["-", ":", "|", ".", "("]
+
+fn is_filler(tokens: [Token], at: Int) -> Bool {
+  tokens[at].kind is :mark or between.is_lead_word(tokens, at)
+}
+
+// Whether the date at `start` begins a line, a cell or an item of a list.
+fn opens_entry(tokens: [Token], start: Int) -> Bool {
+  for at in reverse max(start - 10, 0)..=start {
+    if tokens[at].starts_line()
+        or tokens[at - 1].kind is :stop
+        or has_at(tokens, at - 1, [";", ",", ":", "|"]) {
+      return true
+    }
+
+    if not is_filler(tokens, at - 1) { break }
+  }
+
+  false
+}
+
+// One word can be a label at the end of an entry, as in "19 March 2027 - Paid".
+fn bare_label_after(tokens: [Token], date: FoundDate) -> Anchor? {
+  var start = date.end
+  while start < tokens.size and (is_filler(tokens, start) or has_at(tokens, start, plain_words)) {
+    start += 1
+  }
+
+  role: Role = match (try tokens.get(start)).text {
+    "announced" | "announcement" | "declared" | "declaration" => :announcement
+    "ex" => :ex
+    "record" => :record
+    "payment" | "paid" => :payment
+    else => return none
+  }
+
+  ends_entry =
+    tokens.get(start + 1) is not some(next) or next.starts_line() or next.text is "|" | "."
+  is_same_row = not Between.of(tokens, date.end, start).has_row_break()
+  if not (ends_entry and is_same_row and opens_entry(tokens, date.start)) { return none }
+  Anchor { start, end: start + 1, kind: :label(Roles { first: role }) }
+}
+
+// Whether an anchor is on the line of the date before it, or in the next cell of its row.
+fn Linker.shares_row(self, at: Int) -> Bool {
+  text = @before(at)
+  not text.has_line_break or (@before(at - 1).has(["|"]) and not text.has_row_break())
+}
+
+// Whether a mark sets the date apart from words that follow it, as in "4 March 2027 - Meeting".
+fn Linker.is_set_apart(self, date: Int) -> Bool {
+  start = @anchors[date].end
+  limit = start + @before(date + 1).tokens.size
+  var end = start
+  while end < limit and is_filler(@tokens, end) and not @tokens[end].starts_line() { end += 1 }
+  goes_on = @tokens[end..].first_where(token => token.kind is not :mark)?.kind == :word
+  goes_on and Between.of(@tokens, start, end).has(entry_marks)
+}
+
+// Whether the anchor is a date that's followed by what it's for.
+fn Linker.is_entry(self, date: Int) -> Bool {
+  @is_date(date)
+    and opens_entry(@tokens, @anchors[date].start)
+    and (@is_set_apart(date) or @is_plain_label(date + 1))
+}
+
+// Whether the anchor is a label, and is all that its entry says of the date before it.
+fn Linker.is_plain_label(self, at: Int) -> Bool {
+  if at == @anchors.size or @is_date(at) or @is_caption(at) or not @shares_row(at) { return false }
+
+  for word in @anchors[at - 1].end..@anchors[at].start {
+    if not (is_filler(@tokens, word) or has_at(@tokens, word, plain_words)) { return false }
+  }
+
+  // A sentence may be wrapped as "February 1, 2027, payable" and "to holders of record".
+  end = @anchors[at].end
+  next = @tokens.get(end) else return true
+  if @is_set_apart(at - 1) { return next.is_punctuation() or next.starts_line() }
+  next.starts_line()
+    and (not next.is_one_of(["to", "in", "on"]) or has_at(@tokens, end + 1, ["be"]))
+}
+
+// Whether the anchor is a date, and the label after it is its own and not the next date's.
+fn Linker.has_own_label(self, date: Int) -> Bool {
+  label = date + 1
+  if not @is_entry(date) or not @is_plain_label(label) { return false }
+  if not @is_date(label + 1) or not @leads_to_date(label) { return true }
+
+  text = @before(label + 1)
+  (text.has_row_break() or text.has([",", ";"])) and @is_entry(label + 1)
+}
+
+// Whether a label is in an entry, and another entry is above or below it.
+fn Linker.is_in_timetable(self, label: Int) -> Bool {
+  follows_entry = label >= 2 and @anchors[label - 2].link is :backward
+  precedes_entry = @is_entry(label + 1) and @before(label + 1).has_row_break()
+  @is_entry(label - 1) and @shares_row(label) and (follows_entry or precedes_entry)
+}
+
+fn has_words(text: Between) -> Bool {
+  text.tokens.any(token => token.kind is :word and not token.is_one_of(between.weekdays))
+}
+
+// Whether the date after a label begins the next entry, as it does below "TBC - Record date".
+fn Linker.is_next_entry(self, label: Int) -> Bool {
+  text = @before(label + 1)
+  has_own_date = @is_entry(label + 1) and @is_in_timetable(label) and @is_unlinked(label - 1)
+  text.has_row_break() and (has_own_date or (not has_words(text) and @has_own_label(label + 1)))
+}
+
+// Whether the labels `first..end` may be the headings of other columns than the dates
+// `end..dates_end`. Under "Mailing | Record date", the first cell isn't the record date.
+fn Linker.follows_other_heading(self, first: Int, end: Int, dates_end: Int) -> Bool {
+  below = @before(end)
+  start = @anchors[first].start
+  word_at = @tokens[..start].find_last_where(token => token.kind is not :mark) else return false
+  if not below.has_line_break { return false }
+
+  edge = Between.of(@tokens, word_at + 1, start)
+  if has_at(@tokens, start - 1, ["|"]) {
+    is_above_cells = below.has(["|"]) and below.has_row_break()
+    if not edge.has_line_break or (is_above_cells and not edge.has_row_break()) { return true }
+  }
+
+  if has_words(below) or @is_caption(end - 1) or edge.has([":"]) { return false }
+  word = @tokens[word_at]
+  is_known = word.is_one_of(["announced", "declared"])
+    or (first > 0 and not @is_date(first - 1) and @anchors[first - 1].end == word_at + 1)
+  if edge.has_line_break {
+    has_line_per_cell = end - first > 1 and @before(first + 1).has_line_break
+    return has_line_per_cell and ((is_known and word.starts_line()) or @has_open_cell(dates_end))
+  }
+
+  is_unknown = word.kind is :word and not word.is_one_of(plain_words)
+  (end - first > 1 and is_unknown) or (is_known and word.starts_line()) or @has_open_cell(dates_end)
+}
+
+// Whether the dates that end at the anchor `at` go on with "TBC" or the like.
+fn Linker.has_open_cell(self, at: Int) -> Bool {
+  text = @before(at).tokens
+  start = text.find_where(token => token.kind is not :mark or token.text == "(") else return false
+  is_next_row = Between.of(text, 0, start).has_row_break() and not @before(at - 1).has_row_break()
+  is_open = has_at(text, start, ["tbc", "tba", "tbd"])
+    or (has_at(text, start, ["n"]) and has_at(text, start + 1, ["/"]))
+    or (has_at(text, start + 1, ["be"])
+      and has_at(text, start + 2, ["confirmed", "announced", "determined", "advised", "decided"]))
+  is_open and not is_next_row
+}
