@@ -2285,3 +2285,24 @@ test "a table or a wrapped sentence that's plain keeps its dates" {
     "<td><p>Record date</p><p>5 March 2027</p></td><td><p>Payable</p><p>19 March 2027</p></td>"
   check(html_notice("Dividend", "<tr>{cards}<td>In cash</td></tr>"), live_dividend, finder)
 }
+
+fn unplaced(date: Str) -> Text {
+  "a correction gives the date '{date}', but doesn't say what it's for"
+}
+
+const quoted_notice = "> Acme declared a cash dividend.\n> Record date: March 5, 2027."
+
+test "a correction that names no role isn't lost" {
+  notice = quoted_notice.replace("> ", "")
+  body = each(
+    "Correction: it should be March 8, 2027.\n\n{quoted_notice}",
+    "{notice}\n\nAbout Acme\nCorrection: it should be March 8, 2027.",
+    "{notice}\n\nCorrection: March 8, 2027.",
+  )
+  expect outcome("Acme notice", body) == unplaced("march 8, 2027")
+}
+
+test "a correction that names its role gives that date" {
+  expect outcome("Notice", "Correction: the payment date is March 22, 2027.\n\n{quoted_notice}")
+    == "dividend,,,,2027-03-05,,2027-03-22"
+}
