@@ -2306,3 +2306,94 @@ test "a correction that names its role gives that date" {
   expect outcome("Notice", "Correction: the payment date is March 22, 2027.\n\n{quoted_notice}")
     == "dividend,,,,2027-03-05,,2027-03-22"
 }
+
+const corrections: [Str] = [
+  "Correction: #",
+  "CORRECTION - #.",
+  "Correction\n\n#",
+  "Erratum: #",
+  "Important correction - #",
+  "Correction:\nDate: #",
+  "Correction: a date of # applies.",
+  "Please read #.",
+  "Correction: it should be #.",
+  "Correction: the date is #.",
+  "Correction: not March 5, 2027 but #.",
+  "Correction to our notice of February 1, 2027: #",
+  "Correction: our notice was wrong. Please use #.",
+  "Please note a correction: #",
+  "That was wrong. It should be #.",
+  "The date should have read #.",
+  "It is now #.",
+  "That is wrong. It is #.",
+  "It will be # instead.",
+  "It's on #, not March 5.",
+  "The new date is #.",
+  "Correct dt: #",
+  "This has been changed to #.",
+  "We have moved it from March 5, 2027 to #.",
+]
+
+// Messages that have `text` in each place, beside a dividend with a record date of March 5.
+fn placings(text: Str) -> List<Text> {
+  notice = quoted_notice.replace("> ", "")
+  parts = "Content-Type: multipart/mixed; boundary=b\n\n--b\n\n"
+  [
+    "\n{text}\n\n{quoted_notice}",
+    "\n{text}\n{notice}",
+    "\n{notice}\n\n{text}",
+    "\n{notice}\n\nAbout Acme\n{text.replace("\n\n", "\n")}",
+    "\nAbout Acme\nDividends are payable quarterly. {text.replace("\n\n", ": ")}\n\n{notice}",
+    "Subject: {text.replace("\n\n", ": ").replace("\n", " ")}\n\n{notice}",
+    "{parts}{text}\n--b\nContent-Type: message/rfc822\n\nSubject: Acme\n\n{notice}\n--b--",
+    html_notice("Acme", "<p>{text}</p><blockquote>{notice}</blockquote>"),
+  ]
+}
+
+test "wherever a correction stands, it stops the row exactly when its date is new" {
+  finder = Finder.new()
+  correction = each(corrections)
+  for date in ["March 8, 2027", "Monday, 8 March", "2027-03-08", "03/08/2027", "March 5, 2028"] {
+    for message in placings(correction.replace("#", date)) {
+      has_row = outcome_of(message, finder).starts_with("dividend,")
+      expect "{message} => {has_row}" == "{message} => false"
+    }
+  }
+
+  for date in ["March 5, 2027", "5 March"] {
+    for message in placings(correction.replace("#", date)) {
+      check(message, "dividend,,,,2027-03-05,,", finder)
+    }
+  }
+}
+
+test "a correction's date needn't be readable, or have another to correct" {
+  (text, date) = each(
+    ("Correction: 3/8", "3/8"),
+    ("It should be the 8th.", "8th"),
+    ("Correction: February 30, 2027", "february 30, 2027"),
+  )
+  expect outcome("Cash dividend", text) == unplaced(date)
+}
+
+test "a date that corrects nothing, or something else, leaves the row alone" {
+  finder = Finder.new()
+  notice = quoted_notice.replace("> ", "")
+  text = each(
+    "Correction: the amount is $0.25.",
+    "Correction to our notice of February 1, 2027: the amount is $0.25.",
+    "Correction: the meeting is on March 8, 2027.",
+    "Correction: it's effective March 8, 2027.",
+    "Correction: the amount is $0.25.\nOn Mon, Feb 1, 2027, Bob wrote:",
+    "Subject: Correction\nDate: Mon, 1 Feb 2027",
+    "The meeting has been moved from March 1, 2027 to March 8, 2027.",
+    "Acme moved to Ohio on May 3, 2026.",
+    "See our report, as amended on May 3, 2026.",
+    "Prices fell in the market correction on March 9, 2020.",
+    "Last revised: January 1, 2026",
+    "The payout ratio should be 1/2.",
+  )
+  for body in ["{text}\n\n{quoted_notice}", "{notice}\n\nAbout Acme\n{text}"] {
+    check("\n{body}", "dividend,,,,2027-03-05,,", finder)
+  }
+}
