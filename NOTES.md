@@ -57,7 +57,7 @@ Mail and output:
 
 Boilerplate:
 - The rules for events, dates and ratios below are about the rest of a notice. If that would get a
-  row, its boilerplate can send it to review in just these three ways:
+  row, its boilerplate can send it to review in just these four ways:
   - It's a plain split, and the boilerplate mentions a reverse split. There, "reverse" and
     "consolidation" count only near a word for a split or shares, or a ratio, in their sentence. So
     "reverse osmosis" and "industry consolidation" don't.
@@ -65,6 +65,7 @@ Boilerplate:
     gives it. The role has to be named in that paragraph.
   - The boilerplate calls off the event. Calling off what's plainly another kind of event doesn't
     count, as in a dividend's "Acme terminated its merger in 2020".
+  - The boilerplate has a correction that names no role. See "Dates".
 - Damage, struck-out text and a uuencoded file count in boilerplate as they do anywhere.
 - A heading ends at its line's first colon, so "Note: Forward-Looking Statements" isn't one. Spaces
   part its words, so "Forward-Looking" is one word and "&" is another.
@@ -110,6 +111,10 @@ Dates:
 - A date goes to review if the digits after it may change it, as in "March 5, 2027/2028".
 - A correction in a later sentence, such as "it should be March 8", is a second date for the last
   role that was named. So is a sentence that's only "It is" and a date.
+- Wherever else it stands, even in a subject or in boilerplate, a correction that names no role goes
+  to review unless its date is one of the row's. That's a date in a paragraph marked "Correction", or
+  one after "should be", "is now", "changed to", "the new date is" or the like. A date that's plainly
+  for something else, such as a meeting or the notice that's corrected, doesn't count.
 - "Dt" means "date" in any label, and "on the books on" gives a record date.
 - SWIFT's ANOU, RDTE, XDTE and PAYD give the four dates. Its other dates are passed over.
 - A date in digits with spaces, such as "8 3 2027", can't be read, even with `--date-order`.

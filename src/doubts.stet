@@ -22,6 +22,7 @@ pub type Doubt =
   | bare_split
   | conflicting_dates(Role, Date, Text)
   | unclear_date(Role, Text, DateFlaw)
+  | unplaced_correction(Text)
   | paid_before_record(payment: Date, record: Date)
   | unlikely_year(Role, Date)
   | ex_far_from_record(ex: Date, record: Date)
@@ -56,6 +57,8 @@ pub fn Doubt.explanation(self) -> Text {
     :bare_split => "its only event phrase is 'split', with no date or ratio to show a share split"
     :conflicting_dates(role, first, second) => "two {role.name} dates: {first} and {second}"
     :unclear_date(role, spelling, flaw) => "the {role.name} date '{spelling}' {flaw.complaint}"
+    :unplaced_correction(spelling) =>
+      "a correction gives the date '{spelling}', but doesn't say what it's for"
     :paid_before_record(payment, record) =>
       "the payment date {payment} is before the record date {record}"
     :unlikely_year(role, date) =>

@@ -3,6 +3,7 @@ import time { Date }
 import ./cancellations
 import ./catalog { Meaning }
 import ./classify
+import ./corrections { Correction }
 import ./dates { DateOrder }
 import ./effective
 import ./events { Event }
@@ -24,6 +25,7 @@ pub data Findings {
   mentions_cash: Bool = false,
   offers_shares: Bool = false,
   dates: List<Mention> = [],
+  corrections: List<Correction> = [],
   effective_dates: List<Date> = [],
   ratios: List<RatioMention> = [],
 }
@@ -41,6 +43,12 @@ pub spec fn dates_in(passage: Passage, finder: Finder, order: DateOrder?) -> [Me
   opaque
   all = tokens.tokenize(tokens.fold(passage.text))
   roles.mentions(all, finder.find_all(all), dates.find_all(all, order))
+}
+
+spec fn corrections_in(passage: Passage, finder: Finder, order: DateOrder?) -> [Correction] {
+  opaque
+  all = tokens.tokenize(tokens.fold(passage.text))
+  corrections.find_all(all, finder.find_all(all), dates.find_all(all, order))
 }
 
 spec fn effective_dates_in(passage: Passage, order: DateOrder?) -> [Date] {
@@ -98,6 +106,7 @@ pub fn Findings.of(texts: [Passage], finder: Finder, order: DateOrder?) -> Findi
 
   // All that's found in any passage is kept, in order, and nothing is added.
   claim result.dates == texts.flat_map(passage => dates_in(passage, finder, order))
+  claim result.corrections == texts.flat_map(passage => corrections_in(passage, finder, order))
   claim result.effective_dates == texts.flat_map(passage => effective_dates_in(passage, order))
   claim result.ratios == texts.flat_map(passage => ratios_in(passage, finder, order))
   claim result.meanings == texts.flat_map(passage => meanings_in(passage, finder))
@@ -112,6 +121,8 @@ pub fn Findings.of(texts: [Passage], finder: Finder, order: DateOrder?) -> Findi
   var findings = Findings {}
   for done, passage in texts {
     invariant findings.dates == texts[..done].flat_map(each => dates_in(each, finder, order))
+    invariant findings.corrections
+      == texts[..done].flat_map(each => corrections_in(each, finder, order))
     invariant findings.effective_dates
       == texts[..done].flat_map(each => effective_dates_in(each, order))
     invariant findings.ratios == texts[..done].flat_map(each => ratios_in(each, finder, order))
@@ -136,6 +147,7 @@ pub fn Findings.of(texts: [Passage], finder: Finder, order: DateOrder?) -> Findi
 
     written_dates = dates.find_all(all, order)
     findings.dates.append(roles.mentions(all, found, written_dates))
+    findings.corrections.append(corrections.find_all(all, found, written_dates))
     findings.effective_dates.append(effective.find_all(all, written_dates))
 
     written_numbers = numbers.find_all(all, written_dates)

@@ -339,7 +339,7 @@ fn Linker.may_follow_its_date(self, label: Int) -> Bool {
   @before(label).is_only_marks() and below.is_only_marks() and below.has_line_break
 }
 
-const changing_verbs: [Str] = [
+pub const changing_verbs: [Str] = [
   "changed", "moved", "revised", "amended", "corrected", "rescheduled", "deferred", "delayed",
 ]
 
@@ -358,7 +358,7 @@ fn is_correction(before: [Token], after: [Token]) -> Bool {
 }
 
 // Whether the date between these words is in a sentence that's only "It is" and the date.
-fn is_only_it_is(before: [Token], after: [Token]) -> Bool {
+pub fn is_only_it_is(before: [Token], after: [Token]) -> Bool {
   var end = before.size
   while before.size - end < 3
       and (has_at(before, end - 1, ["the", ","]) or has_at(before, end - 1, between.weekdays)) {

@@ -1,5 +1,6 @@
 // Settles one date for each role, or fails with the reason to review the notice.
 import time { Date }
+import ./corrections { Correction }
 import ./dates { WrittenDate, is_real_date }
 import ./doubts { Doubt, first_year, last_year, max_days_from_record }
 import ./events { Role }
@@ -177,6 +178,29 @@ pub fn refuse_second_dates(mentions: [Mention]) {
     if mentions.any(other => other.role == role and may_differ(first, other)) {
       _ = settle(role, mentions)
     }
+  }
+}
+
+// Fails if a correction gives a date that's new to the schedule, since it may replace any of them.
+pub fn Schedule.refuse_new_dates(self, corrections: [Correction]) {
+  claim succeeds == corrections.all(correction => has_date(self, correction.date))
+  claim if fails doubt {
+    doubt is :unplaced_correction(spelling) and any correction in corrections {
+      correction.spelling == spelling and not has_date(self, correction.date)
+    }
+  }
+
+  for correction in corrections {
+    if not Role.all.any(role => agrees(correction.date, @date(role))) {
+      fail Doubt.unplaced_correction(correction.spelling)
+    }
+  }
+}
+
+pub spec fn has_date(schedule: Schedule, written: WrittenDate) -> Bool {
+  any role: Role {
+    schedule.date(role) is some(date)
+      and (written == :exact(date) or written == :no_year(date.month, date.day))
   }
 }
 

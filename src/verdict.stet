@@ -20,8 +20,11 @@ pub data Verdict { terms: Terms, effective: Date? }
 
 pub fn Verdict.of(texts: [Passage], finder: Finder, order: DateOrder?) -> Verdict {
   spec parted = boilerplate.separate(texts, finder)
+  spec has_boilerplate = not parted.boilerplate.is_empty()
   spec in_rest = Findings.of(parted.rest, finder, order)
-  spec all_dates = in_rest.dates + Findings.of(parted.boilerplate, finder, order).dates
+  spec in_boilerplate = Findings.of(parted.boilerplate, finder, order)
+  spec all_dates = in_rest.dates + in_boilerplate.dates
+  spec all_corrections = in_rest.corrections + in_boilerplate.corrections
 
   // The terms and the effective date are those of the rest alone, and so is its reason for review.
   claim if succeeds {
@@ -32,16 +35,17 @@ pub fn Verdict.of(texts: [Passage], finder: Finder, order: DateOrder?) -> Verdic
 
   claim if Terms.of(in_rest) fails doubt { fails doubt }
 
-  // Boilerplate stops a row when it clashes with one of three rules, and for no other reason.
+  // Only boilerplate that clashes with one of three rules, or a correction, then stops a row.
   claim if Terms.of(in_rest) returns settled {
-    if parted.boilerplate.is_empty() {
-      succeeds
-    } else if is_called_off_in(parted.boilerplate, in_rest.meanings, finder, order) {
+    if has_boilerplate and is_called_off_in(parted.boilerplate, in_rest.meanings, finder, order) {
       fails Doubt.called_off
-    } else if settled.event is :split
+    } else if has_boilerplate
+        and settled.event is :split
         and texts.any(passage => mentions_reverse_split(passage, finder)) {
       fails Doubt.may_be_reverse_split
-    } else if schedule.refuse_second_dates(all_dates) fails doubt {
+    } else if has_boilerplate and schedule.refuse_second_dates(all_dates) fails doubt {
+      fails doubt
+    } else if settled.schedule.refuse_new_dates(all_corrections) fails doubt {
       fails doubt
     } else {
       succeeds
@@ -58,6 +62,11 @@ pub fn Verdict.of(texts: [Passage], finder: Finder, order: DateOrder?) -> Verdic
   }
 
   claim if schedule.has_conflict(all_dates) { fails }
+
+  // Wherever a correction stands, no row is booked without its date.
+  claim if succeeds {
+    all_corrections.all(correction => schedule.has_date(result.terms.schedule, correction.date))
+  }
 
   // No reverse split is hidden from a plain split's row, wherever it's mentioned.
   claim if succeeds and result.terms.event is :split {
@@ -86,6 +95,7 @@ pub fn Verdict.of(texts: [Passage], finder: Finder, order: DateOrder?) -> Verdic
     prove every passage in texts { stated.includes(passage, finder, order) }
   }
 
+  terms.schedule.refuse_new_dates(stated.corrections + passed_over.corrections)
   Verdict { terms, effective: stated.effective_dates.min() }
 }
 
