@@ -2397,3 +2397,8 @@ test "a date that corrects nothing, or something else, leaves the row alone" {
     check("\n{body}", "dividend,,,,2027-03-05,,", finder)
   }
 }
+
+test "a fraction after factor or ratio isn't missed" {
+  expect with_record(each("Stock split. Factor: ½", "Stock split; the ratio was 1/10."))
+    == unread_factor
+}

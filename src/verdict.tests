@@ -124,3 +124,15 @@ test "another kind of event that it calls off, or its small print, doesn't count
   )
   expect with_about(split, about) == "split, 3/2"
 }
+
+test "a reverse split in a split's forward-looking statements isn't passed over" {
+  (body, statement) = each(
+    ("The board approved a stock split.", "Risks include the effect of the 1-for-10 split."),
+    ("The board approved a stock split.", "Risks include the effect of the consolidation."),
+    ("The board approved a stock split.", "Every ten shares will become one share."),
+    ("Acme declared a 2-for-1 stock split.", "Risks include industry consolidation."),
+  )
+  heading = "Record date: March 5, 2027\n\nForward-Looking Statements"
+  expect outcome("{body}\n{heading}\n{statement}") == maybe_reverse
+  expect outcome("A cash dividend.\n{heading}\n{statement}") == "dividend, record 2027-03-05"
+}
