@@ -1515,6 +1515,16 @@ test "a number after factor or ratio keeps only a plain split with no ratio from
   }
 }
 
+test "no fraction after factor or ratio leaves a plain split, whatever leads to it" {
+  finder = Finder.new()
+  fraction = each("½", "⅒", "1/10", "0.1", ".1", "one-tenth", "a tenth", "half")
+  for lead in ["Factor:", "The ratio was", "The factor was originally", "The ratio is now just"] {
+    for ending in ["", "."] {
+      check("Subject: Stock split\n\n{lead} {fraction}{ending}", unread_factor, finder)
+    }
+  }
+}
+
 test "a split whose ratio is still to come keeps its row" {
   body = each(
     "Ratio: TBD\nShares: 100",

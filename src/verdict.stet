@@ -7,7 +7,7 @@ import ./catalog { Meaning }
 import ./dates { DateOrder }
 import ./doubts { Doubt }
 import ./events { Event, Role }
-import ./findings { Findings, meanings_in }
+import ./findings { Findings, meanings_in, ratios_in }
 import ./mail { Passage }
 import ./phrases { Finder, Found }
 import ./reverse_hints
@@ -70,7 +70,7 @@ pub fn Verdict.of(texts: [Passage], finder: Finder, order: DateOrder?) -> Verdic
 
   // No reverse split is hidden from a plain split's row, wherever it's mentioned.
   claim if succeeds and result.terms.event is :split {
-    every passage in texts { not meanings_in(passage, finder).has(:event(:reverse_split)) }
+    every passage in texts { not shows_reverse_split(passage, finder, order) }
   }
 
   parts = boilerplate.separate(texts, finder)
@@ -97,6 +97,19 @@ pub fn Verdict.of(texts: [Passage], finder: Finder, order: DateOrder?) -> Verdic
 
   terms.schedule.refuse_new_dates(stated.corrections + passed_over.corrections)
   Verdict { terms, effective: stated.effective_dates.min() }
+}
+
+// A phrase for one, either of its two words, or a ratio that leaves a holder with fewer shares
+spec fn shows_reverse_split(passage: Passage, finder: Finder, order: DateOrder?) -> Bool {
+  folded = tokens.fold(passage.text)
+  meanings_in(passage, finder).has(:event(:reverse_split))
+    or folded.contains("reverse")
+    or folded.contains("consolidation")
+    or any mention in ratios_in(passage, finder, order) {
+      mention.form is not :additional
+        and mention.ratio is some(ratio)
+        and ratio.new_shares < ratio.old_shares
+    }
 }
 
 spec fn is_called_off_in(

@@ -136,3 +136,41 @@ test "a reverse split in a split's forward-looking statements isn't passed over"
   expect outcome("{body}\n{heading}\n{statement}") == maybe_reverse
   expect outcome("A cash dividend.\n{heading}\n{statement}") == "dividend, record 2027-03-05"
 }
+
+// What a notice of a stock split may go on to say, and whether that may mean a reverse split.
+table Remark    | text: Str                                      | may_be_reverse: Bool {
+  phrase        | "Acme had a share rollback."                   | true
+  word          | "Acme makes reverse osmosis filters."          | true
+  industry      | "Risks include consolidation in our industry." | true
+  verb          | "Acme is combining its shares."                | true
+  short_form    | "See the R-S notice."                          | true
+  ratio         | "It's 1-for-10."                               | true
+  colon         | "It's a 1:10 split."                           | true
+  sentence      | "Every ten shares will become one share."      | true
+  captions      | "Old shares: 10\nNew shares: 1"                | true
+  limit         | "It's up to 1-for-50."                         | true
+  unreadable    | "It's one-for-two-and-a-half."                 | true
+  year          | "Ratio: 1 for 2027"                            | true
+  factor        | "Factor: 0.1"                                  | true
+  fraction      | "The ratio was 1/10."                          | true
+  nothing       | "Acme makes valves."                           | false
+  look_alike    | "Its consolidated earnings rose."              | false
+  other_factors | "Risk factors are in note 3."                  | false
+}
+
+test "what stops a plain split as a possible reverse split does so in boilerplate too" (
+  remarks: List<Remark>,
+) {
+  for remark in Remark.all {
+    text = (remarks.filter(other => not other.may_be_reverse) + [remark])
+      .map(each => copy each.text)
+      .join("\n")
+    expect (outcome("A stock split. {text}") != "split") == remark.may_be_reverse
+    expect with_about("A stock split.", text)
+      == if remark.may_be_reverse { maybe_reverse } else { "split" }
+  }
+
+  text = remarks.map(remark => copy remark.text).join("\n")
+  expect (with_about("A stock split.", text) == "split")
+    == (outcome("A stock split. {text}") == "split")
+}
