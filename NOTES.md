@@ -8,7 +8,7 @@
   only paragraph and heading elements. Boilerplate that's laid out with those alone is still read.
 
 ## Rules that must always hold
-1. A notice that mentions a reverse split is never classified as a plain split.
+1. A notice that mentions a reverse split, even in boilerplate, is never classified as a plain split.
 2. Every ratio in a row is in lowest terms, with two positive parts.
 3. Every date in a row is a real calendar date.
 4. A notice that gives two different dates for the same role goes to review, and neither is picked.
@@ -58,9 +58,10 @@ Mail and output:
 Boilerplate:
 - The rules for events, dates and ratios below are about the rest of a notice. If that would get a
   row, its boilerplate can send it to review in just these four ways:
-  - It's a plain split, and the boilerplate mentions a reverse split. There, "reverse" and
-    "consolidation" count only near a word for a split or shares, or a ratio, in their sentence. So
-    "reverse osmosis" and "industry consolidation" don't.
+  - It's a plain split, and the boilerplate has anything that would stop one elsewhere as a possible
+    reverse split. That's a phrase or a word for one, even in "industry consolidation", or a ratio
+    that removes shares or can't be read, even another event's. It's also a number after "factor" or
+    "ratio", if the notice has no ratio that adds shares.
   - The boilerplate gives a role a date that differs, or may differ, from another that the notice
     gives it. The role has to be named in that paragraph.
   - The boilerplate calls off the event. Calling off what's plainly another kind of event doesn't

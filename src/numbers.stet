@@ -26,8 +26,13 @@ pub fn find_all(tokens: [Token], dates: [FoundDate]) -> List<Number> {
 
 const date_leads: [Str] = ["on", "of", "from", "by", "date", "dt", "effective", "payable"]
 
-// Eight digits may be a count, unless they're a real date where one is expected.
+// The "1/10" of "was 1/10" may be a count. So may eight digits, unless they're a real date where
+// one is expected.
 fn may_be_count(tokens: [Token], found: FoundDate) -> Bool {
+  if found.date is :unreadable and digit_fraction_end(tokens, found.start) == found.end {
+    return true
+  }
+
   lead_at = found.start - if has_at(tokens, found.start - 1, [":"]) { 2 } else { 1 }
   is_expected = found.date is :exact(_) and has_at(tokens, lead_at, date_leads)
   found.end - found.start == 1 and not is_expected
@@ -148,7 +153,10 @@ fn lone_fraction_end(tokens: [Token], start: Int) -> Int? {
   is_of_count = is_numeral_at(tokens, whole_at)
     and (has_of or tokens[whole_at].text == "one")
     and tokens[whole_at].text.to_int() is not some(1900..=2199)
+  stands_alone =
+    tokens.get(start + 1) is not some(after) or after.kind is :stop or after.starts_line()
   is_count = is_of_count
+    or (stands_alone and (tokens[start].text == "half" or has_at(tokens, start - 1, ["a"])))
     or has_at(tokens, next, ["share", "unit", "percent"])
     or has_at(tokens, start - 1, ["every"])
   if is_count { start + 1 } else { none }

@@ -154,17 +154,20 @@ const value_leads: [Str] = [
   "was", "to", "equals", "about", "approximately", "x", "factor", "ratio", ".", ")", "\"", "~",
 ]
 
-// "of 0.1", "for the split will be 0.1" or a table's next row, but not "will be set in 2 weeks"
+// "of 2", "for the split will be 2", a table's next row or any fraction, but not "will be set in 2
+// weeks"
 fn Wording.leads_to_number(self, start: Int) -> Bool {
   near = @tokens[start..].first_items(reach)
   for offset, token in near {
     at = start + offset
     follows_lead = @has(at - 1, openers) or @has(at - 1, value_leads)
-    if @number_at(at) is not none and follows_lead and not is_clock_part(@tokens, at) {
-      return true
+    is_next_caption = token.starts_line() and token.kind is :word and not follows_lead
+    if @number_at(at) is some(number) and not is_clock_part(@tokens, at) {
+      is_fraction =
+        number.value?.denominator != 1 and not @is_money(number) and @percent_end(number) is none
+      if follows_lead or (is_fraction and not is_next_caption) { return true }
     }
 
-    is_next_caption = token.starts_line() and token.kind is :word and not follows_lead
     if token.kind is :stop or token.is_one_of([",", ";"]) or is_next_caption { break }
   }
 

@@ -1,9 +1,8 @@
 // Finds wordings that may mean a reverse split, but are too loose for the catalog, and those that
 // deny one.
-import ./classify
 import ./numbers { is_numeral }
 import ./phrases { Found, covering }
-import ./tokens { Token, has_at, is_joined_at, spell }
+import ./tokens { Token, has_at, is_joined_at }
 
 pub fn has_any(tokens: [Token]) -> Bool {
   for at, token in tokens {
@@ -23,28 +22,6 @@ pub fn has_any(tokens: [Token]) -> Bool {
   }
 
   false
-}
-
-// Whether "reverse" or "consolidation" is near a word for a split or shares, or a ratio. In
-// boilerplate, they're otherwise about such things as "reverse osmosis" or an industry.
-pub fn has_word_near_shares(tokens: [Token]) -> Bool {
-  for at, token in tokens {
-    is_about_shares =
-      token.text.contains("split") or names_shares(tokens[at..=at]) or is_ratio_link(tokens, at)
-    if not is_about_shares { continue }
-
-    near = tokens[at - words_before(tokens, at).size..=at + words_after(tokens, at).size]
-    if classify.hints_at_reverse(spell(near)) { return true }
-  }
-
-  false
-}
-
-// The middle of "1:10" or "one-for-ten"
-fn is_ratio_link(tokens: [Token], at: Int) -> Bool {
-  tokens[at].is_one_of(["for", "to", "into", ":", "/"])
-    and tokens[..at].last_items(2).any(is_numeral)
-    and tokens[at + 1..].first_items(2).any(is_numeral)
 }
 
 // A verb and its shares are never further apart than this many tokens.

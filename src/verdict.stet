@@ -10,7 +10,7 @@ import ./events { Event, Role }
 import ./findings { Findings, meanings_in, ratios_in }
 import ./mail { Passage }
 import ./phrases { Finder, Found }
-import ./reverse_hints
+import ./ratio_wording { RatioMention }
 import ./schedule
 import ./terms { Terms }
 import ./tokens
@@ -41,7 +41,7 @@ pub fn Verdict.of(texts: [Passage], finder: Finder, order: DateOrder?) -> Verdic
       fails Doubt.called_off
     } else if has_boilerplate
         and settled.event is :split
-        and texts.any(passage => mentions_reverse_split(passage, finder)) {
+        and may_be_reverse_split(Findings.of(texts, finder, order)) {
       fails Doubt.may_be_reverse_split
     } else if has_boilerplate and schedule.refuse_second_dates(all_dates) fails doubt {
       fails doubt
@@ -86,13 +86,16 @@ pub fn Verdict.of(texts: [Passage], finder: Finder, order: DateOrder?) -> Verdic
     }
 
     // The texts are searched whole, since a phrase can run from one paragraph into the next.
-    if terms.event is :split and texts.any(passage => mentions_reverse_split(passage, finder)) {
-      fail Doubt.may_be_reverse_split
+    if terms.event is :split {
+      whole = Findings.of(texts, finder, order)
+      if may_be_reverse_split(whole) { fail Doubt.may_be_reverse_split }
+      proof no_passage_is_missed(texts, finder, order, whole)
     }
 
     schedule.refuse_second_dates(stated.dates + passed_over.dates)
   } else {
-    prove every passage in texts { stated.includes(passage, finder, order) }
+    proof plain_split_is_clear(stated, terms)
+    proof no_passage_is_missed(texts, finder, order, stated)
   }
 
   terms.schedule.refuse_new_dates(stated.corrections + passed_over.corrections)
@@ -112,6 +115,25 @@ spec fn shows_reverse_split(passage: Passage, finder: Finder, order: DateOrder?)
     }
 }
 
+proof fn plain_split_is_clear(found: Findings, terms: Terms) {
+  require Terms.of(found) returns terms
+  claim if terms.event is :split { not may_be_reverse_split(found) }
+}
+
+proof fn no_passage_is_missed(
+  texts: [Passage],
+  finder: Finder,
+  order: DateOrder?,
+  found: Findings,
+) {
+  require Findings.of(texts, finder, order) returns _, found == Findings.of(texts, finder, order)
+  claim if not may_be_reverse_split(found) {
+    every passage in texts { not shows_reverse_split(passage, finder, order) }
+  }
+
+  prove every passage in texts { found.includes(passage, finder, order) }
+}
+
 spec fn is_called_off_in(
   paragraphs: [Passage],
   stated: [Meaning],
@@ -122,13 +144,22 @@ spec fn is_called_off_in(
     and paragraphs.any(passage => calls_off_own_event(passage, stated, finder))
 }
 
-fn mentions_reverse_split(passage: Passage, finder: Finder) -> Bool {
-  claim if meanings_in(passage, finder).has(:event(:reverse_split)) { result }
+// Whether anything that was found would stop a plain split, as one that may be a reverse split.
+fn may_be_reverse_split(found: Findings) -> Bool {
+  found.meanings.has(:event(:reverse_split))
+    or found.hints_at_reverse
+    or found.ratios.any(mention => not keeps_shares(mention))
+    or (found.has_factor and not found.ratios.any(adds_shares))
+}
 
-  all = tokens.tokenize(tokens.fold(passage.text))
-  finder.find_all(all).any(phrase => phrase.meaning is :event(:reverse_split))
-    or reverse_hints.has_any(all)
-    or reverse_hints.has_word_near_shares(all)
+fn keeps_shares(mention: RatioMention) -> Bool {
+  mention.ratio is some(ratio)
+    and (mention.form is :additional or ratio.new_shares >= ratio.old_shares)
+}
+
+fn adds_shares(mention: RatioMention) -> Bool {
+  mention.ratio is some(ratio)
+    and (mention.form is :additional or ratio.new_shares > ratio.old_shares)
 }
 
 // `stated` has the phrases in the rest of the notice. A phrase for any other kind of event is read

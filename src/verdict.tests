@@ -25,11 +25,12 @@ const maybe_reverse = "it mentions a split that may be a reverse split"
 
 test "boilerplate gives no event, ratio or date, and raises no doubt of its own" {
   about = each(
-    "Acme was formed by a 1-for-3 merger, effective January 4, 2021.",
+    "Acme was formed by a 3-for-1 merger, effective January 4, 2021.",
     "Acme pays a quarterly dividend of $1, and had a 5% stock dividend and a 2-for-1 split.",
     "Its plan was announced on May 3, 1996.",
     "Ex-date: March 4, 2027. The ex-date is 4 March 2027. Pay date: February 30, 2027",
-    "Acme moved to Ohio on May 3, 2026. Its debt ratio is 2.",
+    "Acme moved to Ohio on May 3, 2026.",
+    "Each Class B share can be converted into one Class A share.",
   )
   expect with_about(dividend, about) == "dividend, record 2027-03-05"
   expect with_about("A stock split.", about) == "split"
@@ -58,6 +59,7 @@ test "a reverse split in boilerplate stops a plain split, and no other event" {
     "Acme had a one-for-ten consolidation.",
     "Acme had a consolidation of its Class A shares.",
     "Acme consolidated its shares.",
+    "Acme was formed by a 1-for-3 merger, effective January 4, 2021.",
   )
   expect with_about(each(split, "A stock split."), about) == maybe_reverse
   expect with_about(dividend, about) == "dividend, record 2027-03-05"
@@ -68,12 +70,19 @@ test "so does one that runs on into the next paragraph" {
   expect with_about(split, "Acme once had a reverse\n\nsplit.") == maybe_reverse
 }
 
-test "other senses of reverse and consolidation count only outside boilerplate" {
+test "a factor in boilerplate stops only a plain split with no ratio" {
+  about = "Its debt ratio is 2."
+  expect with_about("A stock split.", about) == maybe_reverse
+  expect with_about(split, about) == "split, 3/2"
+  expect with_about(dividend, about) == "dividend, record 2027-03-05"
+}
+
+test "other senses of reverse and consolidation count in boilerplate too" {
   sentence = each(
     "Acme has made reverse osmosis filters for 40 years. Its stock is listed.",
     "Risks include consolidation in our industry.",
   )
-  expect with_about(split, sentence) == "split, 3/2"
+  expect with_about(split, sentence) == maybe_reverse
   expect with_about("{split} {sentence}", "Valves.") == maybe_reverse
 }
 

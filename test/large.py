@@ -62,7 +62,7 @@ assert sorted(int(entry["notice"]) for entry in rows + reviews) == list(range(1,
 SPLIT = "A 2-for-1 stock split. Record date: 2027-03-05\n\n"
 plain = [
     "About Acme\n\n", "About Acme: a merger\n\n", "Safe Harbor Statement\n>\n", "About ", "shares ",
-    "1-for-2 ", "record date 2027-03-05 ", "ex date 3/4/2027 ", "it terminated its merger. ",
+    "3-for-2 ", "record date 2027-03-05 ", "ex date 3/4/2027 ", "it terminated its merger. ",
 ]
 marked_up = ["<h3>About Acme</h3><p>merger", "<h3>About Acme</h3><td>", "<p>"]
 for header, opening, patterns in [
@@ -73,3 +73,6 @@ for header, opening, patterns in [
     assert [(row["event"], row["new_shares"], row["record_date"], row["ex_date"]) for row in rows] == [
         ("split", "2", "2027-03-05", "")
     ] * len(patterns)
+
+rows, reviews = run([SPLIT + "About Acme\n" + "1-for-2 " * 125_000])
+assert [review["reason"] for review in reviews] == ["it mentions a split that may be a reverse split"]
