@@ -34,6 +34,15 @@ expect_exit 2 sh -c '"$PROGRAM" in.mbox --review out.csv > out.csv'
 expect_text err 'the review list would overwrite the rows'
 [ ! -s out.csv ] || { echo "out.csv was written"; exit 1; }
 
+cp in.mbox before
+expect_exit 2 sh -c '"$PROGRAM" in.mbox --review review.csv 2>> in.mbox'
+cmp before in.mbox
+
+echo isin,ticker,shares > held.csv
+cp held.csv before
+expect_exit 2 sh -c '"$PROGRAM" in.mbox --holdings held.csv 2>> held.csv'
+cmp before held.csv
+
 if [ -w /dev/full ]; then
   expect_exit 3 sh -c '"$PROGRAM" in.mbox --review review.csv > /dev/full'
   expect_text err 'the rows are incomplete'
