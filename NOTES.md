@@ -14,7 +14,7 @@
 4. A notice that gives two different dates for the same role goes to review, and neither is picked.
 5. Every notice in the archive gets one row or one entry in the review list, and never both. With
    `--holdings`, the worklist is printed in place of the rows.
-6. The archive is never changed.
+6. The archive is never changed. A run that would write to it exits with 2.
 7. A notice that's found to call off its event never gets a row.
 8. No row has a date outside 2000 to 2099, or ex and record dates more than 180 days apart.
 9. No line of the worklist is `ready` if its notices disagree, or a notice in the review list names
@@ -53,6 +53,8 @@ Mail and output:
   X-IMAP field and the subject "DON'T DELETE THIS MESSAGE -- FOLDER INTERNAL DATA".
 - The review list gives the first reason that was found, and replaces the last run's list. No rows
   are printed unless it was saved.
+- If standard error goes to the archive or the holdings file, the run exits with 2 and prints no
+  message. So does a wrong command line, or `--help`, whose text would go into any file that it names.
 - A cell that a spreadsheet would run as a formula begins with an added `'`.
 
 Boilerplate:
@@ -166,7 +168,6 @@ The holdings file:
   Shares are digits alone, so `1,000` and `1E+12` are refused.
 - An ISIN or a ticker may be in either case. A ticker's exchange may be several words, as in
   `NYSE American:ACM`, but its symbol is one. A dot at its end, as in `LSE:BP.`, is ignored.
-- If standard error goes to the holdings file, the run exits with 2 and prints no message.
 
 Naming a holding:
 - A symbol goes on through `.`, `-`, `/`, `&` or `_` if a letter or digit is next. So "NYSE: ACM-B"

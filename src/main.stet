@@ -25,8 +25,8 @@ Options is cli.Cli {
   date_order as "--date-order"
 }
 
-// The ways that a run can fail, with the message for the user if there's anywhere to print it.
-type Failure = bad_input(Text) | write_failed(Text) | errors_go_to_holdings
+// The ways that a run can fail, with the message for the user.
+type Failure = bad_input(Text) | write_failed(Text)
 
 const folder_record_subject = "DON'T DELETE THIS MESSAGE -- FOLDER INTERNAL DATA"
 
@@ -132,17 +132,53 @@ fn would_log_into(input: Path) -> Bool {
   io.stat(input)?.kind == :file and io.is_same_file(input, "/dev/stderr")
 }
 
-// Fails if any output would go to the holdings file.
-fn protect_holdings(path: Path, review: Path) {
-  claim if succeeds {
-    io.is_same_file(path, review) returned false
-      and would_print_into(path) returned false
-      and would_log_into(path) returned false
+// Whether standard error goes to any of these. One that can't be looked at is left for its reader
+// to report, since that message mustn't be printed until the others have been checked.
+fn would_log_into_any(inputs: [Path]) -> Bool {
+  claim if not result {
+    would_log_into never returned true and every input in inputs { would_log_into(input) called }
   }
 
-  // This comes first, since any other failure's message would change the file.
-  would_log = would_log_into(path) catch e { fail Failure.bad_input("{e}") }
-  if would_log { fail Failure.errors_go_to_holdings }
+  for input in inputs {
+    would_log = would_log_into(input) catch _ { continue }
+    if would_log { return true }
+  }
+
+  false
+}
+
+fn Options.inputs(self) -> List<Path> {
+  claim any path in result { path == @archive.path() }
+  claim if @holdings is some(file) {
+    any path in result { path == file.path() }
+  }
+
+  if @holdings is some(file) { [@archive.path(), file.path()] } else { [@archive.path()] }
+}
+
+// A command line that wasn't read doesn't say which files are inputs, so any that it names may be.
+fn named_files() -> List<Path> {
+  var paths = List<Path>()
+  for argument in Env.args() {
+    paths.push("{argument}")
+    if argument.after_prefix("--holdings=") is some(value) { paths.push("{value}") }
+    if argument.split_settings("=") is [_, value] { paths.push("{value}") }
+  }
+
+  paths
+}
+
+// Whether the help, or the complaint about the command line, would go into a file that it names.
+fn would_report_into_input(stop: cli.Error) -> Bool {
+  if stop.reason is not :help { return would_log_into_any(named_files()) }
+  named_files().any(path => would_print_into(path) catch _ { false })
+}
+
+// Fails if the review list or the worklist would go to the holdings file.
+fn protect_holdings(path: Path, review: Path) {
+  claim if succeeds {
+    io.is_same_file(path, review) returned false and would_print_into(path) returned false
+  }
 
   would_overwrite = io.is_same_file(path, review) catch e { fail Failure.bad_input("{e}") }
   if would_overwrite {
@@ -260,15 +296,28 @@ fn main() -> u8 {
     any cli.read<Options> returned options { identical(given, options) }
   }
 
-  claim run called or cli.read<Options> failed _
+  // Nothing is run or reported until it's known that the messages won't go into an input.
+  claim before run(given) {
+    any would_log_into_any(inputs) returned false { inputs == given.inputs() }
+  }
+
+  claim before report_error(_, _) { run called }
+  claim before cli.report(_) { would_report_into_input returned false }
+
+  claim run called
+    or cli.read<Options> failed _
+    or (would_log_into_any returned true and result == 2)
   claim if run failed _ { result == 2 or result == 3 }
 
-  options = cli.read<Options>("notice-terms") catch e { return cli.report(e) }
+  options = cli.read<Options>("notice-terms", prints_help: false) catch stop {
+    return if would_report_into_input(stop) { 2 } else { cli.report(stop) }
+  }
+
+  if would_log_into_any(options.inputs()) { return 2 }
   run(options) catch failure {
     return match failure {
       :bad_input(message) => report_error(2, message)
       :write_failed(message) => report_error(3, message)
-      :errors_go_to_holdings => 2
     }
   }
 
