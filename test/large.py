@@ -52,6 +52,10 @@ patterns = [
     "if not going ahead ", "may be postponed\n", "no dividend on treasury shares ", "rights lapse ",
     "decided against ", ":98a::rdte//", ":98c::valu//20270305080000", "8 3 2027 ", "record dt 1 2 ",
     ". it is march 8", "ratio ", "not a ", "2 new phillips 66 shares for each share ", "begin 644 a\n",
+    "the class a, inc. split was cancelled ", "half of a ", "two-and-a-half-", "hundred ", ".1",
+    "1.2 may ", "series 3 shares of $1 for each share ", "raises stock dividend 5% ", "1:2 ratio on ",
+    "2027-03-05 - ex-dividend\n", "2027-03-05 the ", "| | ", "announced ex date pay date\n2027-03-05 ",
+    "correction: ", "correction 2027-03-05 ", "it should be 3/8 ",
 ]
 bodies = ["Merger. Record date " + pattern * (1_000_000 // len(pattern)) for pattern in patterns]
 csv.field_size_limit(10_000_000)
