@@ -42,15 +42,6 @@ pub fn Between.is_list_separator(self) -> Bool {
   )
 }
 
-// These may come between any label and its date, as in "payable in cash on or about".
-const lead_ins: [Str] = [
-  "on", "at", "as", "of", "the", "or", "about", "in", "cash", "from", "close", "business", "open",
-  "opens", "opening", "start", "starting", "beginning", "commencing", "when", "market", "markets",
-  "trading", "a", "p", "m", "am", "pm", "time", "eastern", "central", "pacific", "standard",
-  "daylight", "local", "new", "york", "city", "london", "et", "est", "edt", "gmt", "bst", "cet",
-  "utc",
-]
-
 pub const weekdays: [Str] = [
   "monday", "tuesday", "wednesday", "thursday", "friday", "saturday", "sunday", "mon", "tue", "wed",
   "thu", "fri",
@@ -81,8 +72,17 @@ pub fn Between.is_lead_in(self, follows_noun: Bool) -> Bool {
   true
 }
 
+// Whether `tokens[at]` may come between any label and its date, as in "payable in cash on or
+// about".
 pub fn is_lead_word(tokens: [Token], at: Int) -> Bool {
-  tokens[at].is_one_of(lead_ins) or tokens[at].is_one_of(weekdays) or is_clock_part(tokens, at)
+  match tokens[at].text {
+    "on" | "at" | "as" | "of" | "the" | "or" | "about" | "in" | "cash" | "from" | "close" => true
+    "business" | "open" | "opens" | "opening" | "start" | "starting" | "beginning" => true
+    "commencing" | "when" | "market" | "markets" | "trading" | "a" | "p" | "m" | "am" | "pm" => true
+    "time" | "eastern" | "central" | "pacific" | "standard" | "daylight" | "local" | "new" => true
+    "york" | "city" | "london" | "et" | "est" | "edt" | "gmt" | "bst" | "cet" | "utc" => true
+    else => tokens[at].is_one_of(weekdays) or is_clock_part(tokens, at)
+  }
 }
 
 // Whether the text is one clause that qualifies a label, and then leads to its date. It begins with

@@ -10,11 +10,13 @@ import ./tokens { Token, has_at, spell, starts_sentence }
 pub data Correction { date: WrittenDate, spelling: Text }
 
 pub fn find_all(tokens: [Token], phrases: [Found], written: [FoundDate]) -> List<Correction> {
+  has_marker = tokens.any(token => token.text.starts_with("corr") or token.text.starts_with("erra"))
   var found = List<Correction>(), last_end = 0
   for date in written {
     add_shortened(tokens, phrases, last_end, date.start, edit found)
     place = Place { tokens, phrases, last_end, start: date.start, end: date.end }
-    if (place.is_change() or place.is_under_marker()) and not place.is_labeled() {
+    is_marked = has_marker and place.is_under_marker() and not place.is_date_of_notice()
+    if (is_marked or place.is_change()) and not place.is_labeled() {
       found.push(Correction { date: date.date, spelling: spell(tokens[date.start..date.end]) })
     }
 
@@ -34,6 +36,7 @@ fn add_shortened(
   edit found: List<Correction>,
 ) {
   for start in last_end..limit {
+    if tokens[start].kind is not :digits { continue }
     end = dates.shortened_date_end(tokens, start) else continue
     place = Place { tokens, phrases, last_end, start, end }
     if (place.is_change() or follows_marker(tokens, place.lead() + 1)) and not place.is_labeled() {
@@ -103,16 +106,8 @@ fn Place.replaces_next(self) -> Bool {
     or (@has(next, ["not"]) and dates.find_all(@tokens[next + 1..].first_items(4), none).size > 0)
 }
 
-// Whether the date is in a paragraph that's marked as a correction, and isn't that of the notice
-// that's being corrected.
+// Whether the date is in a paragraph that's marked as a correction.
 fn Place.is_under_marker(self) -> Bool {
-  lead = @lead()
-  is_of_notice = (@has(lead, ["of"]) and not @has(lead - 1, ["date", "dt"]))
-    or @has(lead, ["from", "since", "issued", "published", "released", "stated"])
-    or (@has(lead + 1, ["on"])
-      and @tokens[@end..].first_items(25).any(word => word.text == "wrote"))
-  if is_of_notice { return false }
-
   for at in reverse max(@start - reach, 0)..=@start {
     if is_marker(@tokens, at) { return true }
     if @tokens[at].gap is :paragraph { return follows_marker(@tokens, at) }
@@ -121,16 +116,23 @@ fn Place.is_under_marker(self) -> Bool {
   false
 }
 
+// "our notice of February 1" or "On February 1, Bob wrote:"
+fn Place.is_date_of_notice(self) -> Bool {
+  lead = @lead()
+  is_quoted = @tokens[@end..].first_items(25).any(word => word.text == "wrote")
+  (@has(lead, ["of"]) and not @has(lead - 1, ["date", "dt"]))
+    or @has(lead, ["from", "since", "issued", "published", "released", "stated"])
+    or (@has(lead + 1, ["on"]) and is_quoted)
+}
+
 // "Correction:" or "a correction to", but not "a market correction"
 fn is_marker(tokens: [Token], at: Int) -> Bool {
-  is_caption = has_at(tokens, at + 1, [":"])
   match tokens[at].text {
-    "correction" | "erratum" | "corrigendum" => is_caption
-      or has_at(tokens, at + 1, ["-"])
+    "correction" | "erratum" | "corrigendum" => has_at(tokens, at + 1, [":", "-"])
       or tokens[at].starts_line()
       or tokens[at - 1].is_punctuation()
       or (has_at(tokens, at - 1, ["a", "this"]) and not has_at(tokens, at + 1, ["in"]))
-    "corrections" | "corrected" | "errata" => is_caption
+    "corrections" | "corrected" | "errata" => has_at(tokens, at + 1, [":"])
     else => false
   }
 }

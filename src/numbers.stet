@@ -240,11 +240,10 @@ fn is_magnitude_at(tokens: [Token], at: Int) -> Bool {
 }
 
 fn is_fraction_word_at(tokens: [Token], at: Int) -> Bool {
-  word = (tokens.get(at) else return false).text.trim_suffix("s")
+  var word = (tokens.get(at) else return false).text
+  if word.bytes is [.., 's'] { word = word[..word.size - 1] }
   denominator(word) is not none
-    or word.ends_with("eenth")
-    or word.ends_with("ieth")
-    or word.ends_with("dth")
+    or word.bytes is [.., 'e', 'e', 'n', 't', 'h'] | [.., 'i', 'e', 't', 'h'] | [.., 'd', 't', 'h']
 }
 
 fn value_of_digits(text: Str) -> Fraction? {

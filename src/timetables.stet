@@ -30,6 +30,8 @@ fn opens_entry(tokens: [Token], start: Int) -> Bool {
 
 // One word can be a label at the end of an entry, as in "19 March 2027 - Paid".
 fn bare_label_after(tokens: [Token], date: FoundDate) -> Anchor? {
+  if not opens_entry(tokens, date.start) { return none }
+
   var start = date.end
   while start < tokens.size and (is_filler(tokens, start) or has_at(tokens, start, plain_words)) {
     start += 1
@@ -45,8 +47,7 @@ fn bare_label_after(tokens: [Token], date: FoundDate) -> Anchor? {
 
   ends_entry =
     tokens.get(start + 1) is not some(next) or next.starts_line() or next.text is "|" | "."
-  is_same_row = not Between.of(tokens, date.end, start).has_row_break()
-  if not (ends_entry and is_same_row and opens_entry(tokens, date.start)) { return none }
+  if not ends_entry or Between.of(tokens, date.end, start).has_row_break() { return none }
   Anchor { start, end: start + 1, kind: :label(Roles { first: role }) }
 }
 
@@ -92,7 +93,7 @@ fn Linker.is_plain_label(self, at: Int) -> Bool {
 // Whether the anchor is a date, and the label after it is its own and not the next date's.
 fn Linker.has_own_label(self, date: Int) -> Bool {
   label = date + 1
-  if not @is_entry(date) or not @is_plain_label(label) { return false }
+  if not (@is_date(date) and @is_plain_label(label) and @is_entry(date)) { return false }
   if not @is_date(label + 1) or not @leads_to_date(label) { return true }
 
   text = @before(label + 1)
@@ -101,9 +102,10 @@ fn Linker.has_own_label(self, date: Int) -> Bool {
 
 // Whether a label is in an entry, and another entry is above or below it.
 fn Linker.is_in_timetable(self, label: Int) -> Bool {
+  if not (@is_date(label - 1) and @shares_row(label) and @is_entry(label - 1)) { return false }
+
   follows_entry = label >= 2 and @anchors[label - 2].link is :backward
-  precedes_entry = @is_entry(label + 1) and @before(label + 1).has_row_break()
-  @is_entry(label - 1) and @shares_row(label) and (follows_entry or precedes_entry)
+  follows_entry or (@is_entry(label + 1) and @before(label + 1).has_row_break())
 }
 
 fn has_words(text: Between) -> Bool {
@@ -113,8 +115,10 @@ fn has_words(text: Between) -> Bool {
 // Whether the date after a label begins the next entry, as it does below "TBC - Record date".
 fn Linker.is_next_entry(self, label: Int) -> Bool {
   text = @before(label + 1)
+  if not text.has_row_break() { return false }
+
   has_own_date = @is_entry(label + 1) and @is_in_timetable(label) and @is_unlinked(label - 1)
-  text.has_row_break() and (has_own_date or (not has_words(text) and @has_own_label(label + 1)))
+  has_own_date or (not has_words(text) and @has_own_label(label + 1))
 }
 
 // Whether the labels `first..end` may be the headings of other columns than the dates
