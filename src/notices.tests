@@ -1525,12 +1525,19 @@ test "no fraction after factor or ratio leaves a plain split, whatever leads to 
   }
 }
 
+test "a ratio with a colon isn't passed over as a time of day" {
+  body = each("The ratio was 1:10.", "The ratio was originally 1:10.", "Factor: 2:25")
+  expect outcome("Stock split", body) == unread_factor
+}
+
 test "a split whose ratio is still to come keeps its row" {
   body = each(
     "Ratio: TBD\nShares: 100",
     "The ratio will be announced in 2 weeks.",
     "The ratio will be set on March 1, 2027.",
     "The factor will be published at 5:00 p.m.",
+    "The factor will be published at 17:00, or by 1:30 pm.",
+    "The ratio will be set by 17:00.",
     "Price is one factor. 100 holders agreed.",
   )
   expect outcome("Stock split", body) == "split,,,,,,"
