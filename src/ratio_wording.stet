@@ -162,9 +162,10 @@ fn Wording.leads_to_number(self, start: Int) -> Bool {
     at = start + offset
     follows_lead = @has(at - 1, openers) or @has(at - 1, value_leads)
     is_next_caption = token.starts_line() and token.kind is :word and not follows_lead
-    if @number_at(at) is some(number) and not is_clock_part(@tokens, at) {
-      is_fraction =
-        number.value?.denominator != 1 and not @is_money(number) and @percent_end(number) is none
+    if @number_at(at) is some(number) and not @is_in_time_of_day(number, follows_lead) {
+      is_fraction = (number.value?.denominator != 1 or is_clock_part(@tokens, at))
+        and not @is_money(number)
+        and @percent_end(number) is none
       if follows_lead or (is_fraction and not is_next_caption) { return true }
     }
 
@@ -172,6 +173,15 @@ fn Wording.leads_to_number(self, start: Int) -> Bool {
   }
 
   false
+}
+
+// "by 17:00" or "5 p.m.", but not "was 2:25" or "originally 1:10"
+fn Wording.is_in_time_of_day(self, number: Number, follows_lead: Bool) -> Bool {
+  may_be_ratio = (follows_lead or number.value == whole(1))
+    and @has(number.end, [":"])
+    and @number_at(number.end + 1) is some(second)
+    and not @is_time(number, second)
+  is_clock_part(@tokens, number.start) and not may_be_ratio
 }
 
 // "3-for-2", "3 for 2", "1 new for 10 old", "10 old for 1 new", "3:2" or "3-to-2"
