@@ -1,14 +1,13 @@
 # Notes
 
 ## Open questions about the spec
-- **May boilerplate still send a notice to review?** We assume so, where passing over it would break
-  rule 1, 4 or 7 below. So a split whose "About" paragraph recalls an old reverse split goes to
-  review, and so does a notice whose boilerplate has a second announcement date. See "Boilerplate".
-- **Should an HTML `<div>` or table cell be a paragraph?** We assume not, since the ticket names
-  only paragraph and heading elements. Boilerplate that's laid out with those alone is still read.
+- **Is a correction's date new if the notice gives it for another role?** We assume not. So
+  "Correction: March 4" above a notice whose ex date is March 4 leaves it its row, though the record
+  date may have been meant.
 
 ## Rules that must always hold
-1. A notice that mentions a reverse split, even in boilerplate, is never classified as a plain split.
+1. A notice that mentions a reverse split, even in boilerplate, is never classified as a plain
+   split.
 2. Every ratio in a row is in lowest terms, with two positive parts.
 3. Every date in a row is a real calendar date.
 4. A notice that gives two different dates for the same role goes to review, and neither is picked.
@@ -54,7 +53,8 @@ Mail and output:
 - The review list gives the first reason that was found, and replaces the last run's list. No rows
   are printed unless it was saved.
 - If standard error goes to the archive or the holdings file, the run exits with 2 and prints no
-  message. So does a wrong command line, or `--help`, whose text would go into any file that it names.
+  message. So does a wrong command line, or `--help`, whose text would go into any file that it
+  names.
 - A cell that a spreadsheet would run as a formula begins with an added `'`.
 
 Boilerplate:
@@ -115,16 +115,17 @@ Dates:
 - A correction in a later sentence, such as "it should be March 8", is a second date for the last
   role that was named. So is a sentence that's only "It is" and a date.
 - Wherever else it stands, even in a subject or in boilerplate, a correction that names no role goes
-  to review unless its date is one of the row's. That's a date in a paragraph marked "Correction", or
-  one after "should be", "is now", "changed to", "the new date is" or the like. A date that's plainly
-  for something else, such as a meeting or the notice that's corrected, doesn't count.
+  to review unless its date is one of the row's. That's a date in a paragraph marked "Correction",
+  or one after "should be", "is now", "changed to", "the new date is" or the like. A date that's
+  plainly for something else, such as a meeting or the notice that's corrected, doesn't count.
 - "Dt" means "date" in any label, and "on the books on" gives a record date.
 - SWIFT's ANOU, RDTE, XDTE and PAYD give the four dates. Its other dates are passed over.
 - A date in digits with spaces, such as "8 3 2027", can't be read, even with `--date-order`.
 - A label for two roles, such as "Ex/Record Date", gives its date to both.
 - In a timetable whose lines begin with dates, each date has its own line's role, and one word such
-  as "Record" or "Paid" can give it. A line that says more, as in "Last day before ex-dividend", goes
-  to review. So do dates under column headings if an unknown one, such as "Announced", comes first.
+  as "Record" or "Paid" can give it. A line that says more, as in "Last day before ex-dividend",
+  goes to review. So do dates under column headings if an unknown one, such as "Announced", comes
+  first.
 - A payment date before the record date goes to review. So does a role's date outside the years 2000
   to 2099, or an ex date more than 180 days from the record date. The reason names the dates.
 - A two-digit year is in the 2000s. In a date that's all digits, it needs `--date-order`.
@@ -134,7 +135,8 @@ Dates:
 Ratios:
 - A notice goes to review if it gives two different ratios, one with a part that's zero or can't be
   read, a split that doesn't add shares, or a reverse split that doesn't remove any.
-- A plain split goes to review if no ratio was read, but a number follows "factor" or "ratio".
+- A plain split goes to review if no ratio was read, but a number follows "factor" or "ratio", as in
+  "Factor: ½" or "the ratio was 1:10". A fraction counts anywhere in the rest of that clause.
 - A ratio such as 1:10 doesn't say which part is new. For a reverse split, either order will do. A
   split needs the larger part first, a dividend, spinoff or rights issue the smaller, and a merger
   1:1. Any other goes to review.
