@@ -2349,6 +2349,7 @@ const corrections: [Str] = [
   "Correct dt: #",
   "This has been changed to #.",
   "We have moved it from March 5, 2027 to #.",
+  "Correction: the ratio stands, but the date should be #.",
 ]
 
 // Messages that have `text` in each place, beside a dividend with a record date of March 5.
