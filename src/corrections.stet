@@ -146,10 +146,11 @@ fn follows_marker(tokens: [Token], at: Int) -> Bool {
 // Whether the date's own statement says what it's for, as in "the meeting has been moved to".
 fn Place.is_labeled(self) -> Bool {
   from = if @lead() == @last_end { 0 } else { @last_end }  // "from March 5 to March 8"
+  may_be_fraction = @end == @start + 3 and @has(@start + 1, ["/"])
   for at in reverse max(@start - reach, from)..@start {
     if starts_sentence(@tokens, at + 1) or is_marker(@tokens, at) { break }
     if at + 1 < @start and referents.starts_new_line(@tokens, at + 1) { break }
-    if @has(at, ["ratio", "factor"]) { return true }
+    if may_be_fraction and @has(at, ["ratio", "factor"]) { return true }
 
     phrase = covering(@phrases, at) else continue
 
