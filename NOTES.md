@@ -1,53 +1,42 @@
 # Notes
 
-## Open questions about the spec
-- **Is a correction's date new if the notice gives it for another role?** We assume not. So
-  "Correction: March 4" above a notice whose ex date is March 4 leaves it its row, though the record
-  date may have been meant.
-
 ## Rules that must always hold
 1. A notice that mentions a reverse split, even in boilerplate, is never classified as a plain
    split.
-2. Every ratio in a row is in lowest terms, with two positive parts.
-3. Every date in a row is a real calendar date.
+2. Every ratio in a row is in lowest terms, with two positive parts. None is made from part of a
+   number.
+3. Every date in a row is a real calendar date in the years 2000 to 2099, and its ex and record
+   dates are at most 180 days apart.
 4. A notice that gives two different dates for the same role goes to review, and neither is picked.
 5. Every notice in the archive gets one row or one entry in the review list, and never both. With
    `--holdings`, the worklist is printed in place of the rows.
-6. The archive is never changed. A run that would write to it exits with 2.
+6. Neither the archive nor the holdings file is ever changed. A run that would write to either exits
+   with 2.
 7. A notice that's found to call off its event never gets a row.
-8. No row has a date outside 2000 to 2099, or ex and record dates more than 180 days apart.
+8. No row takes its event, its ratio or a date from boilerplate alone.
 9. No line of the worklist is `ready` if its notices disagree, or a notice in the review list names
    its holding.
 10. Every classified notice is on the worklist, and every notice is on exactly one line for each
     holding that it names.
-11. The holdings file is never changed. A run that would write to it exits with 2.
-12. No row takes its event, its ratio or a date from boilerplate alone.
-13. Passing over boilerplate changes no row or review entry of a notice that has none.
-14. No ratio is made from part of a number.
 
 ## Other rules
 Mail and output:
-- Where the tool sees that it would have to guess at an event, a date or a ratio, the notice goes to
-  review, since a wrong row costs more than a second look. The cases are listed below.
-- A notice with no dates or no ratio gets a row, with blank cells.
 - Each message is judged alone, so duplicates and amendments get rows of their own. Only the
   worklist puts them together.
 - The subject, all plain and HTML parts, quoted replies and attached messages are searched. So are
   alt text, CDATA, comments that Outlook shows, and the text before and after a multipart's parts.
-- A damaged message goes to review. So does one with any other attachment, such as a PDF, whatever
-  its covering mail says. A signature, a contact card or a picture that the HTML shows doesn't
-  count.
-- So does one with a uuencoded file in its text, or a part with two different
-  Content-Transfer-Encoding fields or two different content types.
+- A message goes to review if it's damaged, or has struck-out text or a uuencoded file, even in
+  boilerplate. So does one with any other attachment, such as a PDF, whatever its covering mail
+  says. A signature, a contact card or a picture that the HTML shows doesn't count.
+- A message counts as damaged if a part has two different Content-Transfer-Encoding fields or
+  content types, if its text holds a NUL or is garbled by a mix-up over UTF-16 or EBCDIC, or if its
+  HTML leaves a style, a script or a comment open.
+- So does a message with a Content-Length whose body holds what looks like the archive's next
+  message. The two are listed as one, in the review list.
 - With `format=flowed; delsp=yes`, a line that ends in a space is joined to the next.
-- A notice with struck-out text goes to review.
 - A message with no From or Subject field, and no date on its separator, may be the rest of the one
   before it, cut off by a line such as "From 08:00 on 3 March 2027". Both go to review.
 - Text that's valid UTF-8 is read as that, whatever its label. Stray bytes are read as Windows-1252.
-- Text that's garbled by a mix-up over UTF-16 or EBCDIC, or that holds a NUL, counts as damaged. So
-  does HTML that leaves a style, a script or a comment open.
-- So does a message with a Content-Length whose body holds what looks like the archive's next
-  message. The two are listed as one, in the review list.
 - The first message is skipped if it's a mail program's record of the folder. It must have both an
   X-IMAP field and the subject "DON'T DELETE THIS MESSAGE -- FOLDER INTERNAL DATA".
 - The review list gives the first reason that was found, and replaces the last run's list. No rows
@@ -68,8 +57,7 @@ Boilerplate:
     gives it. The role has to be named in that paragraph.
   - The boilerplate calls off the event. Calling off what's plainly another kind of event doesn't
     count, as in a dividend's "Acme terminated its merger in 2020".
-  - The boilerplate has a correction that names no role. See "Dates".
-- Damage, struck-out text and a uuencoded file count in boilerplate as they do anywhere.
+  - The boilerplate has a correction that names no role, as under "Dates".
 - A heading ends at its line's first colon, so "Note: Forward-Looking Statements" isn't one. Spaces
   part its words, so "Forward-Looking" is one word and "&" is another.
 - Indentation and a reply's `>` are ignored, and a line with nothing else is blank. A header that's
@@ -81,7 +69,7 @@ Events:
 - A notice that mentions two kinds of event goes to review, except that a reverse split outranks a
   split, and a stock dividend gives way to the split or spinoff that it delivers.
 - A share consolidation is a reverse split, and so are "R/S" and "Rev. Split". A bonus issue is a
-  dividend.
+  dividend, and a split into companies or businesses is a spinoff.
 - A split goes to review if "reverse" or "consolidation" appears anywhere in it, even in "see
   reverse side". So does one that speaks of consolidating, combining, regrouping or merging shares,
   or that has a short form such as "R-S".
@@ -89,45 +77,43 @@ Events:
   "there is no reverse split".
 - Where a bare "split" is the only event phrase, a row needs a record, ex or payment date, or a
   ratio that's written without a colon.
-- A split into companies or businesses is a spinoff.
 - A notice goes to review as called off if a subject has any form of cancel, withdraw, terminate,
   suspend, abandon, rescind, postpone, reject, lapse, scrap, revoke, call off or decide against, or
   says that something won't go ahead. A forwarded or quoted subject counts.
 - So does one whose text says, with one of those verbs, that its event has been, is being or will be
   stopped, or that a dividend of any kind isn't recommended, declared or paid.
 - So does a SWIFT message whose `:23G:` is CANC, or WITH for an event that's withdrawn.
-- Small print keeps its row: what may happen, what depends on an "if", and what's done to something
-  else, such as shares or trading. In a body, that goes for every called-off phrase.
+- Small print in a body keeps its row: what may happen, what depends on an "if", and what's done to
+  something else, such as shares, trading or a buyback. But the catalog's called-off phrases, such
+  as "postponed" and "has been withdrawn", count unless their sentence is plainly small print. So a
+  postponed meeting or record date goes to review, and so does a noun that the tool doesn't know.
 - What's stopped doesn't depend on how the shares are named. "Class A", "$0.24 a share", "Acme,
   Inc.", "(NYSE: ACM)" and a list of classes are read as part of the event that they follow.
-- The catalog's called-off phrases, such as "postponed" and "has been withdrawn", count unless their
-  sentence is plainly small print, about something such as shares, trading or a buyback. So a
-  postponed meeting or record date goes to review, and so does a noun that the tool doesn't know.
 
 Dates:
 - The mail's own date isn't the announcement date, since agents forward notices later. A declaration
   date and a press release's dateline do count.
-- A date that's given for a role sends its notice to review if it doesn't exist or can't be read.
+- A role's date sends its notice to review if it doesn't exist, can't be read, or is followed by
+  digits that may change it, as in "March 5, 2027/2028". Digits with spaces, such as "8 3 2027",
+  can't be read, even with `--date-order`.
 - So does a date with no year, or one that's only near a role's label, unless the notice also states
   that date for that role plainly and in full.
 - So does a "previous" or "last year's" date, or one on which a dividend "will not be paid".
-- A date goes to review if the digits after it may change it, as in "March 5, 2027/2028".
-- A correction in a later sentence, such as "it should be March 8", is a second date for the last
-  role that was named. So is a sentence that's only "It is" and a date.
-- Wherever else it stands, even in a subject or in boilerplate, a correction that names no role goes
-  to review unless its date is one of the row's. That's a date in a paragraph marked "Correction",
-  or one after "should be", "is now", "changed to", "the new date is" or the like. A date that's
-  plainly for something else, such as a meeting or the notice that's corrected, doesn't count.
+- A correction that names no role goes to review unless its date is one of the row's, wherever it
+  stands, even in a subject. That's a date in a paragraph marked "Correction", one after "should
+  be", "is now", "changed to", "the new date is" or the like, or a sentence that's only "It is" and
+  a date. A date that's plainly for something else, such as a meeting or the notice that's
+  corrected, doesn't count. But if an earlier sentence named a role, a date after such words is a
+  second date for the last role that was named, even where the row has it for another.
 - "Dt" means "date" in any label, and "on the books on" gives a record date.
 - SWIFT's ANOU, RDTE, XDTE and PAYD give the four dates. Its other dates are passed over.
-- A date in digits with spaces, such as "8 3 2027", can't be read, even with `--date-order`.
 - A label for two roles, such as "Ex/Record Date", gives its date to both.
 - In a timetable whose lines begin with dates, each date has its own line's role, and one word such
   as "Record" or "Paid" can give it. A line that says more, as in "Last day before ex-dividend",
   goes to review. So do dates under column headings if an unknown one, such as "Announced", comes
   first.
-- A payment date before the record date goes to review. So does a role's date outside the years 2000
-  to 2099, or an ex date more than 180 days from the record date. The reason names the dates.
+- A payment date before the record date goes to review, and so do dates that would break rule 3.
+  The reason names the dates.
 - A two-digit year is in the 2000s. In a date that's all digits, it needs `--date-order`.
 - Deadlines and meeting dates aren't reported, and an effective date only counts toward the
   worklist's `due`. The day that trading begins on a split-adjusted basis is the ex date.
@@ -144,22 +130,19 @@ Ratios:
   legend such as "(old:new)". Two counts that are both over 1,000, even in lowest terms, are taken
   for totals or codes.
 - A range, a limit such as "up to 1-for-50", or shares of two kinds for each one held, goes to
-  review.
-- So does a count that may be part of a company's name, as in "3M shares" or "2 new Phillips 66
-  shares".
-- So does a bare "N for Y", without hyphens, with Y from 2001 to 2099. A cash dividend ignores it.
-- A number is read whole, or its ratio goes to review. "Every hundred", "a thousand", "two-hundred",
-  "(.25" and "1/2 of 1%" are read. "Two-and-a-half", "½", "half a share", "a dozen", "5k" and a
-  point that touches the word before it aren't.
-- "50 shares per thousand shares" and "50 shares per 1,000 held" are 1 for 20.
+  review. So does a count that may be part of a company's name, as in "3M shares" or "2 new Phillips
+  66 shares", and a bare "N for Y", without hyphens, with Y from 2001 to 2099.
+- A number is read whole, or its ratio goes to review. "Every hundred", "per thousand", "per 1,000
+  held", "a thousand", "two-hundred", "(.25" and "1/2 of 1%" are read. "Two-and-a-half", "½", "half
+  a share", "a dozen", "5k" and a point that touches the word before it aren't.
 - A 5% stock dividend is 1 for 20. In a split, "three additional shares for each" is 4 for 1, and so
   is "a stock dividend of three shares for each".
-- Cash amounts, counts of rights, times of day and other percentages aren't ratios.
+- Cash amounts, counts of rights, times of day and other percentages aren't ratios, and nor is a
+  number that labels something, as in "Series 3", "No. 145" or "Q3". A stock dividend's percentage
+  isn't one if it's a rise or a cut, or is "payable in cash".
 - A dividend is paid only in cash if its notice mentions cash or an amount, and offers no shares
-  outside a reinvestment plan. It gets its row with both ratio cells blank, whatever ratios it has.
-- A number that labels something, as in "Series 3", "No. 145" or "Q3", counts no shares. Nor is a
-  stock dividend's percentage a ratio if it's a rise or a cut, or is "payable in cash".
-- A ratio beside "share distribution", "issue of shares", "bonus" or the like is of shares that are
+  outside a reinvestment plan. Then its other ratios are ignored, even those that can't be read. A
+  ratio beside "share distribution", "issue of shares", "bonus" or the like is of shares that are
   paid, even if the notice also pays cash.
 - The ratio of depositary shares to ordinary ones is never a dividend's ratio.
 - SWIFT's `:92D:` ratios aren't read. A message that's wrongly coded SPLF, and not SPLR, gets a
