@@ -72,6 +72,70 @@ test "the analyst can say how to read 03/04/2027" with scenarios {
   })
 }
 
+test "the order for dates holds for every date in digits but the year-first ones" with scenarios {
+  archive = message("Acme cash dividend", "Record date: 03/04/2027\nPayment date: 05/06/2027")
+    + message("Bolt cash dividend", "Record date: 25/03/2027")
+    + message("Cole cash dividend", "Record date: 2027-03-04\nEx-date: 3/4/27")
+  with_archive(archive, () => {
+    expect results(run_command("{command} --date-order day-first").stdout) == [
+      "1,dividend,,,,2027-04-03,,2027-06-05",
+      "2,dividend,,,,2027-03-25,,",
+      "3,dividend,,,,2027-03-04,2027-04-03,",
+    ]
+    expect results(run_command("{command} --date-order month-first").stdout)
+      == ["1,dividend,,,,2027-03-04,,2027-05-06", "3,dividend,,,,2027-03-04,2027-03-04,"]
+  })
+}
+
+test "both outputs can share a stream, with the review list first" with scenarios {
+  archive = message("Dividend", "Record date: March 5, 2027\nThe record date is March 8, 2027.")
+    + message("2-for-1 stock split", "See reverse side.")
+    + message("Dividend", "Record date: February 30, 2027")
+    + message("6-for-4 stock split", "Record date: March 5, 2027")
+    + message("Dividend", "Record date: 03/04/2027")
+    + message("Annual report", "Please find it on our site.")
+  with_archive(archive, () => {
+    result = run_command("in.mbox --review /dev/stdout")
+    (reviews, some(rows)) = result.stdout.cut_text(row_header) else panic("the rows are missing")
+    expect result.exit_code == 0 and reviews.starts_with(review_header)
+    expect results(reviews) == [
+      "1,two record dates: 2027-03-05 and 2027-03-08",
+      "2,it mentions a split that may be a reverse split",
+      "3,the record date 'february 30, 2027' isn't a real date",
+      "5,the record date '03/04/2027' can be read in more than one order",
+      "6,no event phrase was found",
+    ]
+    expect rows == "4,,,6-for-4 stock split,split,3,2,,2027-03-05,,\n"
+  })
+}
+
+fn plain_and_html(plain: Str, page: Str) -> Text {
+  message(
+    "Cash dividend\nContent-Type: multipart/alternative; boundary=\"b\"",
+    "--b\nContent-Type: text/plain\n\n{plain}\n--b\nContent-Type: text/html\n\n{page}\n--b--",
+  )
+}
+
+test "encoded mail is decoded, and its plain and HTML versions have to agree" with scenarios {
+  archive = message(
+    "=?utf-8?Q?Soci=C3=A9t=C3=A9_Acme?=\nContent-Transfer-Encoding: quoted-printable",
+    "A 2-for-30 reverse stock sp=\nlit.\nRecord date: March 5, 20=\n27",
+  )
+    + message(
+      "=1+1 Bolt\nContent-Transfer-Encoding: base64",
+      "QSA0JSBzdG9jayBkaXZpZGVuZC4KUmVjb3JkIGRhdGU6IE1hcmNoIDUsIDIwMjcK",
+    )
+    + plain_and_html("Record date: March 5, 2027", "<p>Record date: March 5, 2027</p>")
+    + plain_and_html("Record date: March 5, 2027", "<p>Record date: March 8, 2027</p>")
+  with_archive(archive, () => {
+    expect csv.rows(run_command(command).stdout, ',')[1..].map(row => row.join(",")) == [
+      "1,,,Société Acme,reverse split,1,15,,2027-03-05,,",
+      "2,,,'=1+1 Bolt,dividend,1,25,,2027-03-05,,",
+      "3,,,Cash dividend,dividend,,,,2027-03-05,,",
+    ]
+  })
+}
+
 test "an empty archive empties an earlier review list" with scenarios {
   with_archive("", () => {
     write_file("review.csv", "stale")
@@ -123,6 +187,7 @@ test "no rows are printed unless the review list was saved" with scenarios {
   with_archive(message("Merger", ""), () => {
     result = run_command("in.mbox --review missing/review.csv")
     expect result.exit_code == 3 and result.stdout == ""
+    expect result.stderr.contains("notice-terms: can't save the review list: ")
   })
 }
 
@@ -471,6 +536,27 @@ test "an effective date can be the due date" with scenarios {
       + "stock split",
     "US00462K1060,2027-03-08,ready,reverse split,1,20,,,,0,1,Acme reverse split",
     "CA19325R1082,2027-04-02,ready,merger,,,,,,,3 4,Cole merger",
+  ])
+}
+
+test "a time of day hides no date, and makes no ratio" with scenarios {
+  messages = [
+    message(
+      "Acme (NYSE: ACM)",
+      "A 1-for-10 reverse split, effective at noon on March 8, 2027.\nPayment date: March 19, 2027",
+    ),
+    message(
+      "Bolt (Nasdaq: BOLT)",
+      "A 5% stock dividend to holders of record at 5:00 p.m. EST on March 5, 2027.",
+    ),
+    message("Cole (TSX: COL)", "A stock split at 17:30 CET.\nRecord date: March 12, 2027"),
+  ]
+  held = "isin,ticker,shares\nUS00462K1060,NYSE:ACM,1009\nUS09771M2089,NASDAQ:BOLT,250\n"
+    + "CA19325R1082,TSX:COL,700\n"
+  check_worklist(held, messages, [
+    "US09771M2089,2027-03-05,ready,dividend,1,20,2027-03-05,,,12,2,Bolt (Nasdaq: BOLT)",
+    "US00462K1060,2027-03-08,ready,reverse split,1,10,,,2027-03-19,100,1,Acme (NYSE: ACM)",
+    "CA19325R1082,2027-03-12,ready,split,,,2027-03-12,,,,3,Cole (TSX: COL)",
   ])
 }
 

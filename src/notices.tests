@@ -2130,6 +2130,11 @@ test "shares that come with cash keep their ratio" (held: Count) {
   }
 }
 
+test "a percentage beside 'share distribution' isn't read, as README.md warns" {
+  expect outcome("Notice", "A cash dividend of $0.10 and a 5% share distribution.")
+    == "dividend,,,,,,"
+}
+
 test "a rise, a price or a label beside shares that are paid doesn't take their ratio" {
   (body, expected) = each(
     ("Acme raises its cash dividend and declares a 5% stock dividend.", "dividend,1,20,,,,"),
@@ -2383,6 +2388,18 @@ test "wherever a correction stands, it stops the row exactly when its date is ne
       check(message, "dividend,,,,2027-03-05,,", finder)
     }
   }
+}
+
+test "a correction may give a date that the row has for another role, unless it follows a label" {
+  stated = "Ex-date: March 4, 2027\nRecord date: March 5, 2027"
+  row = "dividend,,,,2027-03-05,2027-03-04,"
+  (body, expected) = each(
+    ("Correction: March 4, 2027\n\n{stated}", copy row),
+    ("Correction: March 3, 2027\n\n{stated}", unplaced("march 3, 2027")),
+    ("{stated}. It should be March 4, 2027.", "two record dates: 2027-03-05 and 2027-03-04"),
+    ("{stated}\n\nThe annual meeting has been moved to May 12, 2027.", copy row),
+  )
+  expect outcome("Cash dividend", body) == expected
 }
 
 test "a correction's date needn't be readable, or have another to correct" {
