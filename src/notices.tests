@@ -1,30 +1,12 @@
 // Follows whole notices from the mail to their row or their reason for review.
-import csv
 import time
 import ./catalog
 import ./events { Role }
 import ./phrases { Finder }
-import ./report { Report }
-
-// Returns the row's cells from the event on, or else the reason for review.
-fn outcome_of(message: Str, finder: Finder) -> Text {
-  var report = Report.new()
-  report.add(message, finder, none)
-  sheet = if report.rows.is_empty() { report.reviews_csv() } else { report.rows_csv() }
-  csv.rows(sheet, ',')[1][4..].join(",")
+import ./notices/helpers {
+  Count, both_dates, called_off, check, dividend_with, html_notice, is_partial, live_dividend,
+  may_be_reverse, outcome, outcome_of, partial, with_record,
 }
-
-fn outcome(subject: Str, body: Str) -> Text {
-  outcome_of("Subject: {subject}\n\n{body}\n", Finder.new())
-}
-
-// The message is on both sides, so that a failure shows it.
-fn check(message: Str, expected: Str, finder: Finder) {
-  expect "{message} => {outcome_of(message, finder)}" == "{message} => {expected}"
-}
-
-const called_off = "the event may have been called off or postponed"
-const both_dates = "Record date: March 5, 2027\nPay date: March 19, 2027"
 
 test "a subject can call off the event" {
   subject = each(
@@ -220,8 +202,6 @@ test "a split whose old shares outnumber the new goes to review" {
   expect outcome("Stock split", each("Old shares: 1\nNew shares: 10", "Ratio (old:new) 1:10"))
     == "split,10,1,,,,"
 }
-
-type Count = Int where 1 <= it <= 1000
 
 // Ways to say that `before` shares turn into `after` shares.
 fn exchanges(before: Int, after: Int) -> List<Text> {
@@ -642,10 +622,6 @@ test "a reverse split doesn't hide a stock dividend, or take its ratio" {
     == "it mentions both a dividend and a reverse split"
 }
 
-fn html_notice(subject: Str, page: Str) -> Text {
-  "Subject: {subject}\nContent-Type: text/html\n\n{page}"
-}
-
 test "a picture's alt text can name a reverse split" {
   check(
     html_notice("Stock split", `<img alt="Reverse split">`),
@@ -708,8 +684,6 @@ test "a date reaches the row in any style but a struck-out one" {
   expected = if is_struck { struck_out } else { "dividend,,,,2027-03-05,," }
   check(html_notice("Dividend", page), expected, Finder.new())
 }
-
-const may_be_reverse = "it mentions a split that may be a reverse split"
 
 test "consolidating shares isn't a plain split" {
   expect outcome("10:1 stock split", "Acme is consolidating its shares.") == may_be_reverse
@@ -968,10 +942,6 @@ test "a tax rate or a rise isn't a dividend's ratio" {
   expect outcome("Notice", body) == "dividend,,,,,,"
 }
 
-const is_partial = "may be a limit, or only part of the terms"
-
-fn partial(ratio: Str) -> Text { "the ratio '{ratio}' {is_partial}" }
-
 test "one end of a range isn't the ratio" {
   expect outcome("Merger", "Holders get between 0.5 and 0.6 shares for each share.")
     == partial("0.6 shares for each share")
@@ -1160,10 +1130,6 @@ test "the ex date can be 180 days before or after the record date, and no more" 
 
   expect outcome("Dividend", "Record date: March 5, 2027\nEx-date: {ex}") == expected
 }
-
-const live_dividend = "dividend,,,,2027-03-05,,2027-03-19"
-
-fn dividend_with(text: Str) -> Text { "Subject: Cash dividend\n\n{both_dates}\n\n{text}" }
 
 test "a called-off phrase keeps its row in small print" {
   finder = Finder.new()
@@ -1717,8 +1683,6 @@ test "a bare N for Y goes to review exactly when Y may be a year" {
   expect outcome("Cash dividend 2 for 2027 basis", "") == "dividend,,,,,,"
 }
 
-fn with_record(body: Str) -> Text { outcome("Acme notice", "{body}\nRecord date: March 5, 2027") }
-
 test "a class of shares, an amount or a company's name doesn't hide a cancellation" {
   body = each(
     "The 1-for-10 reverse split of the Class A shares has been cancelled.",
@@ -1913,10 +1877,6 @@ const received_wordings: [Str] = [
   "Spin-off. Each share will receive # shares.",
 ]
 
-fn spinoff_outcome(wording: Str, number: Str, finder: Finder) -> Text {
-  outcome_of("Subject: Notice\n\n{wording.replace("#", number)}", finder)
-}
-
 test "a number in words reaches the ratio whole, however it's spelled" (
   thousands: BelowHundred,
   hundreds: Digit,
@@ -1999,7 +1959,7 @@ test "a number in any other form gives its exact ratio, or goes to review" {
     ("5k", 5000, 1),
   )
   for wording in held_wordings + received_wordings {
-    found = spinoff_outcome(wording, number, finder)
+    found = outcome_of("Subject: Notice\n\n{wording.replace("#", number)}", finder)
     (new, held) = if held_wordings.has(wording) { (below, above) } else { (above, below) }
     is_right = found == "spinoff,{new},{held},,,," or found.starts_with("the ratio '")
     expect "{wording} => {if is_right { "right" } else { found }}" == "{wording} => right"
