@@ -187,7 +187,7 @@ test "small print doesn't change a live event's row" {
 
 test "R/S is a reverse split" {
   expect outcome("Notice", "Acme R/S. Stock split effective March 8, 2027.")
-    == "reverse split,,,,,,"
+    == "reverse split,,,,,, effective 2027-03-08"
   expect outcome(
     "Notice",
     "Gum declared a 2-for-1 stock split. See I.R.S. Form 8937. The face value is Rs. 10.",
@@ -2378,7 +2378,6 @@ test "a date that corrects nothing, or something else, leaves the row alone" {
     "Correction: the amount is $0.25.",
     "Correction to our notice of February 1, 2027: the amount is $0.25.",
     "Correction: the meeting is on March 8, 2027.",
-    "Correction: it's effective March 8, 2027.",
     "Correction: the amount is $0.25.\nOn Mon, Feb 1, 2027, Bob wrote:",
     "Subject: Correction\nDate: Mon, 1 Feb 2027",
     "The meeting has been moved from March 1, 2027 to March 8, 2027.",
@@ -2391,6 +2390,14 @@ test "a date that corrects nothing, or something else, leaves the row alone" {
   for body in ["{text}\n\n{quoted_notice}", "{notice}\n\nAbout Acme\n{text}"] {
     check("\n{body}", "dividend,,,,2027-03-05,,", finder)
   }
+}
+
+test "a corrected effective date leaves the row alone" {
+  finder = Finder.new()
+  text = "Correction: it's effective March 8, 2027."
+  check("\n{text}\n\n{quoted_notice}", "dividend,,,,2027-03-05,, effective 2027-03-08", finder)
+  notice = quoted_notice.replace("> ", "")
+  check("\n{notice}\n\nAbout Acme\n{text}", "dividend,,,,2027-03-05,,", finder)
 }
 
 test "a fraction after factor or ratio isn't missed" {

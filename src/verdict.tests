@@ -1,27 +1,7 @@
-import ./events { Role }
-
-// Returns the event, the ratio and each date, or else the reason for review.
-fn outcome(body: Str) -> Text {
-  verdict = Verdict.of([Passage { text: body }], Finder.new(), none) catch doubt {
-    return doubt.explanation()
-  }
-
-  var cells: List<Text> = [verdict.terms.event.title]
-  if verdict.terms.ratio is some(ratio) { cells.push("{ratio.new_shares}/{ratio.old_shares}") }
-  for role in Role.all {
-    if verdict.terms.schedule.date(role) is some(date) { cells.push("{role.name} {date}") }
-  }
-
-  if verdict.effective is some(date) { cells.push("effective {date}") }
-  cells.join(", ")
+import ./notices/helpers {
+  called_off, dividend_row, may_be_reverse, outcome, plain_dividend, plain_split, split_row,
+  with_about,
 }
-
-fn with_about(body: Str, about: Str) -> Text { outcome("{body}\n\nAbout Acme\n{about}") }
-
-const dividend = "A cash dividend. Record date: March 5, 2027"
-const split = "A 3-for-2 stock split."
-const called_off = "the event may have been called off or postponed"
-const maybe_reverse = "it mentions a split that may be a reverse split"
 
 test "boilerplate gives no event, ratio or date, and raises no doubt of its own" {
   about = each(
@@ -32,20 +12,21 @@ test "boilerplate gives no event, ratio or date, and raises no doubt of its own"
     "Acme moved to Ohio on May 3, 2026.",
     "Each Class B share can be converted into one Class A share.",
   )
-  expect with_about(dividend, about) == "dividend, record 2027-03-05"
-  expect with_about("A stock split.", about) == "split"
+  expect with_about(plain_dividend, about) == dividend_row
+  expect with_about("A stock split.", about) == "split,,,,,,"
   expect with_about("Revenue rose.", about) == "no event phrase was found"
 }
 
 test "a notice whose only event phrase is in boilerplate is unclassified, whatever that says" {
-  about = each("The dividend has been cancelled.", "A reverse split.", "{dividend}, or 8 Mar 2027")
+  about =
+    each("The dividend has been cancelled.", "A reverse split.", "{plain_dividend}, or 8 Mar 2027")
   expect with_about("Revenue rose.", about) == "no event phrase was found"
 }
 
 test "the text on both sides of boilerplate is one text, but isn't joined" {
-  expect with_about(dividend, "Dividends are to be paid.\n\nIt should be March 8, 2027.")
+  expect with_about(plain_dividend, "Dividends are to be paid.\n\nIt should be March 8, 2027.")
     == "two record dates: 2027-03-05 and 2027-03-08"
-  expect with_about("A dividend. Record date:", "Valves.\n\nMarch 8, 2027") == "dividend"
+  expect with_about("A dividend. Record date:", "Valves.\n\nMarch 8, 2027") == "dividend,,,,,,"
 }
 
 test "a reverse split in boilerplate stops a plain split, and no other event" {
@@ -61,20 +42,20 @@ test "a reverse split in boilerplate stops a plain split, and no other event" {
     "Acme consolidated its shares.",
     "Acme was formed by a 1-for-3 merger, effective January 4, 2021.",
   )
-  expect with_about(each(split, "A stock split."), about) == maybe_reverse
-  expect with_about(dividend, about) == "dividend, record 2027-03-05"
-  expect with_about("A 1-for-5 reverse split.", about) == "reverse split, 1/5"
+  expect with_about(each(plain_split, "A stock split."), about) == may_be_reverse
+  expect with_about(plain_dividend, about) == dividend_row
+  expect with_about("A 1-for-5 reverse split.", about) == "reverse split,1,5,,,,"
 }
 
 test "so does one that runs on into the next paragraph" {
-  expect with_about(split, "Acme once had a reverse\n\nsplit.") == maybe_reverse
+  expect with_about(plain_split, "Acme once had a reverse\n\nsplit.") == may_be_reverse
 }
 
 test "a factor in boilerplate stops only a plain split with no ratio" {
   about = "Its debt ratio is 2."
-  expect with_about("A stock split.", about) == maybe_reverse
-  expect with_about(split, about) == "split, 3/2"
-  expect with_about(dividend, about) == "dividend, record 2027-03-05"
+  expect with_about("A stock split.", about) == may_be_reverse
+  expect with_about(plain_split, about) == split_row
+  expect with_about(plain_dividend, about) == dividend_row
 }
 
 test "other senses of reverse and consolidation count in boilerplate too" {
@@ -82,8 +63,8 @@ test "other senses of reverse and consolidation count in boilerplate too" {
     "Acme has made reverse osmosis filters for 40 years. Its stock is listed.",
     "Risks include consolidation in our industry.",
   )
-  expect with_about(split, sentence) == maybe_reverse
-  expect with_about("{split} {sentence}", "Valves.") == maybe_reverse
+  expect with_about(plain_split, sentence) == may_be_reverse
+  expect with_about("{plain_split} {sentence}", "Valves.") == may_be_reverse
 }
 
 test "a second date for a role stops the row, wherever the two are" {
@@ -92,9 +73,9 @@ test "a second date for a role stops the row, wherever the two are" {
     ("March 8", "two record dates: 2027-03-05 and march 8"),
     ("03/08/2027", "the record date '03/08/2027' can be read in more than one order"),
   )
-  expect with_about(dividend, "Record date: {second}") == reason
-  expect outcome("About Acme\nRecord date: {second}\n\n{dividend}") == reason
-  expect with_about("A dividend.", "{dividend}\nRecord date: {second}") == reason
+  expect with_about(plain_dividend, "Record date: {second}") == reason
+  expect outcome("Notice", "About Acme\nRecord date: {second}\n\n{plain_dividend}") == reason
+  expect with_about("A dividend.", "{plain_dividend}\nRecord date: {second}") == reason
 }
 
 test "two dates in boilerplate can differ though neither can be read" {
@@ -103,19 +84,18 @@ test "two dates in boilerplate can differ though neither can be read" {
 }
 
 test "boilerplate may repeat a date, but can't complete one" {
-  expect with_about(dividend, "Record date: {each("5 Mar 2027", "March 5")}")
-    == "dividend, record 2027-03-05"
+  expect with_about(plain_dividend, "Record date: {each("5 Mar 2027", "March 5")}") == dividend_row
   expect with_about("A dividend. Record date: March 5", "Record date: March 5, 2027")
     == "the record date 'march 5' has no year"
 }
 
 test "boilerplate can call off the notice's event" {
   (body, about) = each(
-    (dividend, "Acme has cancelled the dividend."),
-    (dividend, "Because of the merger, the payment has been postponed."),
-    (dividend, "Acme has cancelled its merger and its dividend."),
-    (dividend, "Status: CANCELLED"),
-    (split, "The stock split has been withdrawn."),
+    (plain_dividend, "Acme has cancelled the dividend."),
+    (plain_dividend, "Because of the merger, the payment has been postponed."),
+    (plain_dividend, "Acme has cancelled its merger and its dividend."),
+    (plain_dividend, "Status: CANCELLED"),
+    (plain_split, "The stock split has been withdrawn."),
     ("A reverse split.", "Acme has abandoned the split."),
     ("A 5% stock dividend.", "Acme has abandoned the spin-off."),
     ("A merger.", "Acme has terminated the transaction."),
@@ -131,7 +111,7 @@ test "another kind of event that it calls off, or its small print, doesn't count
     "Its rights offering has been withdrawn.",
     "The board may cancel the split.",
   )
-  expect with_about(split, about) == "split, 3/2"
+  expect with_about(plain_split, about) == split_row
 }
 
 test "a reverse split in a split's forward-looking statements isn't passed over" {
@@ -142,12 +122,12 @@ test "a reverse split in a split's forward-looking statements isn't passed over"
     ("Acme declared a 2-for-1 stock split.", "Risks include industry consolidation."),
   )
   heading = "Record date: March 5, 2027\n\nForward-Looking Statements"
-  expect outcome("{body}\n{heading}\n{statement}") == maybe_reverse
-  expect outcome("A cash dividend.\n{heading}\n{statement}") == "dividend, record 2027-03-05"
+  expect outcome("Notice", "{body}\n{heading}\n{statement}") == may_be_reverse
+  expect outcome("Notice", "A cash dividend.\n{heading}\n{statement}") == dividend_row
 }
 
 // What a notice of a stock split may go on to say, and whether that may mean a reverse split.
-table Remark    | text: Str                                      | may_be_reverse: Bool {
+table Remark    | text: Str                                      | is_sign: Bool {
   phrase        | "Acme had a share rollback."                   | true
   word          | "Acme makes reverse osmosis filters."          | true
   industry      | "Risks include consolidation in our industry." | true
@@ -171,15 +151,14 @@ test "what stops a plain split as a possible reverse split does so in boilerplat
   remarks: List<Remark>,
 ) {
   for remark in Remark.all {
-    text = (remarks.filter(other => not other.may_be_reverse) + [remark])
-      .map(each => copy each.text)
-      .join("\n")
-    expect (outcome("A stock split. {text}") != "split") == remark.may_be_reverse
+    text =
+      (remarks.filter(other => not other.is_sign) + [remark]).map(each => copy each.text).join("\n")
+    expect (outcome("Notice", "A stock split. {text}") != "split,,,,,,") == remark.is_sign
     expect with_about("A stock split.", text)
-      == if remark.may_be_reverse { maybe_reverse } else { "split" }
+      == if remark.is_sign { may_be_reverse } else { "split,,,,,," }
   }
 
   text = remarks.map(remark => copy remark.text).join("\n")
-  expect (with_about("A stock split.", text) == "split")
-    == (outcome("A stock split. {text}") == "split")
+  expect (with_about("A stock split.", text) == "split,,,,,,")
+    == (outcome("Notice", "A stock split. {text}") == "split,,,,,,")
 }

@@ -5,12 +5,14 @@ import ../phrases { Finder }
 import ../report { Report }
 
 // Returns the row's cells from the event on, or else the reason for review. The cells are the
-// event, the new and old shares, and the announcement, record, ex and payment dates.
+// event, the new and old shares, and the announcement, record, ex and payment dates. An
+// effective date, which only the worklist shows, comes after them if there is one.
 pub fn outcome_of(message: Str, finder: Finder) -> Text {
   var report = Report.new()
   report.add(message, finder, none)
   sheet = if report.rows.is_empty() { report.reviews_csv() } else { report.rows_csv() }
-  csv.rows(sheet, ',')[1][4..].join(",")
+  cells = csv.rows(sheet, ',')[1][4..].join(",")
+  if report.rows.first()?.effective is some(date) { "{cells} effective {date}" } else { cells }
 }
 
 pub fn outcome(subject: Str, body: Str) -> Text {
@@ -41,6 +43,17 @@ pub fn html_notice(subject: Str, page: Str) -> Text {
 pub fn with_record(body: Str) -> Text {
   outcome("Acme notice", "{body}\nRecord date: March 5, 2027")
 }
+
+// The outcome of `body` with a paragraph of boilerplate below it.
+pub fn with_about(body: Str, about: Str) -> Text {
+  outcome("Notice", "{body}\n\nAbout Acme\n{about}")
+}
+
+// Two plain bodies, and their rows
+pub const plain_dividend = "A cash dividend. Record date: March 5, 2027"
+pub const dividend_row = "dividend,,,,2027-03-05,,"
+pub const plain_split = "A 3-for-2 stock split."
+pub const split_row = "split,3,2,,,,"
 
 // Reasons for review
 
