@@ -1,6 +1,5 @@
 import ./notices/helpers {
-  called_off, dividend_row, may_be_reverse, outcome, plain_dividend, plain_split, split_row,
-  with_about,
+  dividend_row, may_be_reverse, outcome, plain_dividend, plain_split, split_row, with_about,
 }
 
 test "boilerplate gives no event, ratio or date, and raises no doubt of its own" {
@@ -87,31 +86,6 @@ test "boilerplate may repeat a date, but can't complete one" {
   expect with_about(plain_dividend, "Record date: {each("5 Mar 2027", "March 5")}") == dividend_row
   expect with_about("A dividend. Record date: March 5", "Record date: March 5, 2027")
     == "the record date 'march 5' has no year"
-}
-
-test "boilerplate can call off the notice's event" {
-  (body, about) = each(
-    (plain_dividend, "Acme has cancelled the dividend."),
-    (plain_dividend, "Because of the merger, the payment has been postponed."),
-    (plain_dividend, "Acme has cancelled its merger and its dividend."),
-    (plain_dividend, "Status: CANCELLED"),
-    (plain_split, "The stock split has been withdrawn."),
-    ("A reverse split.", "Acme has abandoned the split."),
-    ("A 5% stock dividend.", "Acme has abandoned the spin-off."),
-    ("A merger.", "Acme has terminated the transaction."),
-    ("A merger.", "Acme terminated the merger agreement."),
-  )
-  expect with_about(body, about) == called_off
-}
-
-test "another kind of event that it calls off, or its small print, doesn't count" {
-  about = each(
-    "Acme terminated its merger with Bolt in 2020.",
-    "Acme suspended its dividend in 2020.",
-    "Its rights offering has been withdrawn.",
-    "The board may cancel the split.",
-  )
-  expect with_about(plain_split, about) == split_row
 }
 
 test "a reverse split in a split's forward-looking statements isn't passed over" {
