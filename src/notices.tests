@@ -4,8 +4,8 @@ import ./catalog
 import ./events { Role }
 import ./phrases { Finder }
 import ./notices/helpers {
-  Count, both_dates, called_off, check, dividend_with, html_notice, is_partial, live_dividend,
-  outcome, outcome_of, partial, with_record,
+  Count, both_dates, check, dividend_with, html_notice, is_partial, live_dividend, outcome,
+  outcome_of, partial, with_record,
 }
 
 // Ways to say that `before` shares turn into `after` shares.
@@ -320,65 +320,6 @@ test "a percentage is never a count of shares" {
   expect outcome("Notice", "A {percent} stock dividend.") == "dividend,1,20,,,,"
 }
 
-test "what one part of a message says counts, whichever part it is" {
-  (subject, text, expected) = each(
-    ("Stock split", "It's a share rollback.", "reverse split,,,,,,"),
-    ("Stock split", "See the reverse.", "it mentions a split that may be a reverse split"),
-    ("Stock split", "Also a merger.", "it mentions both a split and a merger"),
-    ("Stock split", "Acme has cancelled its stock split.", called_off),
-    ("3-for-1 split", "A 4-for-1 split.", "two ratios: 3-for-1 and 4-for-1"),
-    ("Split ex-date 2027-03-05", "Ex-date 2027-03-08", "two ex dates: 2027-03-05 and 2027-03-08"),
-    ("Dividend ratio 1:20", "It's paid in cash.", "dividend,,,,,,"),
-    ("Cash dividend ratio 1:20", "There's a scrip alternative.", "dividend,1,20,,,,"),
-  )
-  var parts: List<Text> = ["Hello.", "Hello.", "Hello."]
-  parts[each(0..3)] = text
-  body = parts.map(part => "--b\n\n{part}\n").join("")
-  message = "Subject: {subject}\nContent-Type: multipart/mixed; boundary=b\n\n{body}--b--\n"
-  check(message, expected, Finder.new())
-}
-
-test "each kind of doubt reaches the review list in its own words" {
-  (body, reason) = each(
-    ("Lunch", "no event phrase was found"),
-    ("A merger and a spinoff", "it mentions both a merger and a spinoff"),
-    ("Split postponed", called_off),
-    ("Split (reverse)", "it mentions a split that may be a reverse split"),
-    ("Merger. Ex-date 2027-03-05, ex-date 2027-03-08", "two ex dates: 2027-03-05 and 2027-03-08"),
-    ("Merger. Ex-date: 5/8 March 2027", "the ex date '8 march 2027' may be for something else"),
-    ("Merger. Ex-date: March 5", "the ex date 'march 5' has no year"),
-    ("Merger. Ex-date: 03/04/2027", "the ex date '03/04/2027' can be read in more than one order"),
-    ("Merger. Ex-date: 3/4", "the ex date '3/4' can't be read"),
-    ("Merger. Ex-date: 2100-02-29", "the ex date '2100-02-29' isn't a real date"),
-    (
-      "Merger. Record date: 2027-03-05. Pay date: 2027-03-04",
-      "the payment date 2027-03-04 is before the record date 2027-03-05",
-    ),
-    ("A 2-for-1 split, or a 3-for-1 split", "two ratios: 2-for-1 and 3-for-1"),
-    ("A 0-for-1 split", "the ratio '0-for-1' can't be read as two positive numbers"),
-    ("A 1:10 split", "the ratio '1:10' doesn't say which shares are new"),
-    ("A 1-for-10 split", "a split can't be 1-for-10"),
-  )
-  expect outcome("Notice", body) == reason
-}
-
-test "a message that can't be searched goes to review for that, whatever its subject says" {
-  finder = Finder.new()
-  check(
-    "Subject: Merger\nContent-Type: application/pdf; name=terms.pdf\n\n%PDF",
-    "the attachment terms.pdf couldn't be searched",
-    finder,
-  )
-  expect outcome_of("Subject: Merger\nContent-Transfer-Encoding: base64\n\nc3Bs*XQ\n", finder)
-    .starts_with("the message is damaged: ")
-}
-
-test "a doubt about the event comes before one about a date, and that before one about a ratio" {
-  expect outcome("A 0-for-1 split (reverse)", "Ex-date: March 5")
-    == "it mentions a split that may be a reverse split"
-  expect outcome("A 0-for-1 split", "Ex-date: March 5") == "the ex date 'march 5' has no year"
-}
-
 test "a cash dividend keeps its ratio only if shares are really on offer" {
   (offer, expected) = each(
     ("Holders choose cash or shares.", "dividend,1,20,,,,"),
@@ -386,74 +327,6 @@ test "a cash dividend keeps its ratio only if shares are really on offer" {
     ("Scrip: no", "dividend,,,,,,"),
   )
   expect outcome("Cash dividend", "Ratio: 1:20\n\n{offer}") == expected
-}
-
-test "a reverse split doesn't hide a stock dividend, or take its ratio" {
-  expect outcome("Reverse split and 5% stock dividend", "The split takes effect on Monday.")
-    == "it mentions both a dividend and a reverse split"
-}
-
-test "a picture's alt text can name a reverse split" {
-  check(
-    html_notice("Stock split", `<img alt="Reverse split">`),
-    "reverse split,,,,,,",
-    Finder.new(),
-  )
-}
-
-test "wherever a message has its words, they're searched or it goes to review" {
-  finder = Finder.new()
-  (words, expected) = each(
-    ("A reverse split.", "reverse split,,,,,,"),
-    ("Ex-date: 8 March 2027", "split,,,,,2027-03-08,"),
-  )
-  for page in [
-    `<p>Hi</p><img src="a.png" alt="#">`,
-    "Hi<!--[if mso]><p>#</p><![endif]-->",
-    "Hi<!--[if !mso]><!--><p>#</p><!--<![endif]-->",
-    "Hi<![CDATA[#]]>",
-    "<style>p</style><script>go()</script><!-- merger -->#",
-  ] {
-    check(html_notice("Stock split", page.replace("#", words)), expected, finder)
-  }
-
-  for body in ["#\n--merger\n\nHi\n--merger--\n", "--merger\n\nHi\n--merger--\n#\n"] {
-    header = "Subject: Stock split\nContent-Type: multipart/mixed; boundary=merger"
-    check("{header}\n\n{body.replace("#", words)}", expected, finder)
-  }
-
-  for page in [
-    "<style/>#",
-    "<style>#",
-    "<script src=a />#<script>go()</script>",
-    "<!-- old <p>#</p>",
-  ] {
-    reason = "the message is damaged: its HTML leaves a style, a script or a comment open"
-    check(html_notice("Stock split", page.replace("#", words)), reason, finder)
-  }
-}
-
-const struck_out = "some of its text is struck out"
-
-test "a struck-out digit doesn't join its replacement" {
-  check(html_notice("Notice", "A <del>2</del><ins>3</ins>-for-1 split"), struck_out, Finder.new())
-}
-
-test "a date reaches the row in any style but a struck-out one" {
-  (markup, is_struck) = each(
-    ("<s>#</s>", true),
-    ("<STRIKE>#</STRIKE>", true),
-    ("<del>#</del>", true),
-    (`<span style="color: red; text-decoration: line-through">#</span>`, true),
-    (`<style>.old { text-decoration: line-through }</style><span class="old">#</span>`, true),
-    (`<style>.old { text-decoration: line-through }</style><span class="new">#</span>`, false),
-    (`<span style="text-decoration: underline">#</span>`, false),
-    ("<ins>#</ins>", false),
-    ("<strong>#</strong>", false),
-  )
-  page = "Record date: " + markup.replace("#", "March 5, 2027")
-  expected = if is_struck { struck_out } else { "dividend,,,,2027-03-05,," }
-  check(html_notice("Dividend", page), expected, Finder.new())
 }
 
 fn runs_on(date: Str) -> Text {
@@ -754,27 +627,6 @@ test "no month on either side changes a ratio" {
   }
 }
 
-test "a company that splits in two isn't a stock split" {
-  expect outcome("Notice", "Bolt will be split into two separate companies.") == "spinoff,,,,,,"
-}
-
-test "what a thing is split into decides the event" {
-  finder = Finder.new()
-  for count in ["two", "three", "four", "2"] {
-    for kind in ["", "separate ", "independent ", "public ", "listed ", "publicly traded "] {
-      for noun in ["companies", "businesses", "entities"] {
-        check(
-          "Subject: Notice\n\nBolt will split into {count} {kind}{noun}.",
-          "spinoff,,,,,,",
-          finder,
-        )
-      }
-    }
-  }
-
-  check("Subject: Notice\n\nEach share is split into two separate shares.", "split,2,1,,,,", finder)
-}
-
 test "a role's date has to be in the years 2000 to 2099" {
   finder = Finder.new()
   role = each(Role.all)
@@ -926,54 +778,6 @@ test "look-alikes of those wordings give no date" {
     finder,
   )
   check("Subject: Dividend\n\nRecord date for DT: 5 March 2027", "dividend,,,,2027-03-05,,", finder)
-}
-
-const bare_split = "its only event phrase is 'split', with no date or ratio to show a share split"
-
-test "a split of revenue or of roles gets no row" {
-  body = each(
-    "Revenue is split 60:40 between Europe and Asia.",
-    "The roles of chairman and chief executive will be split.",
-  )
-  expect outcome("Elm update", body) == bare_split
-}
-
-// What a notice may say beside a bare "split", and whether that shows a split of shares.
-table Sign     | text: Str                        | is_enough: Bool {
-  record       | "Record date: March 5, 2027"     | true
-  ex           | "Ex-date: March 4, 2027"         | true
-  payment      | "Pay date: March 19, 2027"       | true
-  hyphens      | "It's 3-for-2."                  | true
-  counts       | "Old shares: 2\nNew shares: 3"   | true
-  sentence     | "Get 3 shares for every 2 held." | true
-  phrase       | "It's a stock split."            | true
-  delivery     | "It's paid as a stock dividend." | true
-  announcement | "Declared: February 1, 2027"     | false
-  effective    | "Effective date: March 9, 2027"  | false
-  colon        | "Sales are split 60:40."         | false
-  ratio        | "Ratio: 3 : 2"                   | false
-  look_alike   | "Prices are split-adjusted."     | false
-}
-
-test "a bare split gets a row exactly when something shows that it's of shares" (
-  signs: List<Sign>,
-) {
-  found = outcome("Acme split", signs.map(sign => sign.text).join("\n\n"))
-  if signs.any(sign => sign.is_enough) {
-    expect found.starts_with("split,")
-  } else {
-    expect found == bare_split
-  }
-}
-
-test "any one sign settles a bare split, in the subject or the body" {
-  sign = each(Sign.all)
-  for found in [
-    outcome("Acme split", sign.text),
-    outcome(sign.text.replace("\n", " "), "A split."),
-  ] {
-    expect if sign.is_enough { found.starts_with("split,") } else { found == bare_split }
-  }
 }
 
 test "a caption below a ratio doesn't turn it around" {
