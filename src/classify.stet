@@ -93,24 +93,3 @@ fn names_plain_split(meanings: [Meaning]) -> Bool {
 fn distributes_shares(meanings: [Meaning]) -> Bool {
   names_plain_split(meanings) or meanings.has(:event(:spinoff))
 }
-
-// Whether folded text has a word for a reverse split, whatever marks or breaks are inside it. This
-// catches wordings that no phrase can list, such as "reverse (1:10) split".
-pub fn hints_at_reverse(folded: Str) -> Bool {
-  claim if folded.contains("reverse") or folded.contains("consolidation") { result }
-
-  letters = folded.bytes.filter(byte => byte.is_letter())
-  proof letters_keep_word(folded, "reverse")
-  proof letters_keep_word(folded, "consolidation")
-  letters.contains("reverse") or letters.contains("consolidation")
-}
-
-proof fn letters_keep_word(text: [u8], word: [u8]) {
-  require every byte in word { byte.is_letter() }
-  claim if text.contains(word) { text.filter(byte => byte.is_letter()).contains(word) }
-
-  if text.find_bytes(word) is some(at) {
-    (before, after) = (text[..at], text[at + word.size..])
-    prove text == before + word + after
-  }
-}

@@ -1,5 +1,6 @@
 import ./cancellations
 import ./phrases
+import ./reverse_hints
 import ./tokens
 
 fn event_of(text: Str) -> Event {
@@ -8,7 +9,7 @@ fn event_of(text: Str) -> Event {
   found = phrases.Finder.new().find_all(all)
   var meanings = found.map(phrase => phrase.meaning)
   if cancellations.calls_off(all, found, is_subject: false) { meanings.push(:called_off) }
-  classify(meanings, hints_at_reverse(folded))
+  classify(meanings, reverse_hints.has_any(folded, all))
 }
 
 test "each kind of event is recognized" {

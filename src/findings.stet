@@ -2,7 +2,6 @@
 import time { Date }
 import ./cancellations
 import ./catalog { Meaning }
-import ./classify
 import ./corrections { Correction }
 import ./dates { DateOrder }
 import ./effective
@@ -71,7 +70,7 @@ spec fn names_event_in_full_in(passage: Passage, finder: Finder) -> Bool {
 
 spec fn hints_at_reverse_in(passage: Passage) -> Bool {
   folded = tokens.fold(passage.text)
-  classify.hints_at_reverse(folded) or reverse_hints.has_any(tokens.tokenize(folded))
+  reverse_hints.has_any(folded, tokens.tokenize(folded))
 }
 
 spec fn denies_reverse_in(passage: Passage, finder: Finder) -> Bool {
@@ -130,9 +129,7 @@ pub fn Findings.of(texts: [Passage], finder: Finder, order: DateOrder?) -> Findi
 
     folded = tokens.fold(passage.text)
     all = tokens.tokenize(folded)
-    if classify.hints_at_reverse(folded) or reverse_hints.has_any(all) {
-      findings.hints_at_reverse = true
-    }
+    if reverse_hints.has_any(folded, all) { findings.hints_at_reverse = true }
 
     found = finder.find_all(all)
     findings.meanings.append(found.map(phrase => phrase.meaning))

@@ -1,10 +1,39 @@
 // Finds wordings that may mean a reverse split, but are too loose for the catalog, and those that
-// deny one.
+// deny one. reverse_splits.stet says what they lead to.
 import ./numbers { is_numeral }
 import ./phrases { Found, covering }
 import ./tokens { Token, has_at, is_joined_at }
 
-pub fn has_any(tokens: [Token]) -> Bool {
+// `tokens` are those of `folded`.
+pub fn has_any(folded: Str, tokens: [Token]) -> Bool {
+  claim if folded.contains("reverse") or folded.contains("consolidation") { result }
+
+  has_word(folded) or has_wording(tokens)
+}
+
+// Whether folded text has a word for a reverse split, whatever marks or breaks are inside it. This
+// catches wordings that no phrase can list, such as "reverse (1:10) split".
+fn has_word(folded: Str) -> Bool {
+  claim if folded.contains("reverse") or folded.contains("consolidation") { result }
+
+  letters = folded.bytes.filter(byte => byte.is_letter())
+  proof letters_keep_word(folded, "reverse")
+  proof letters_keep_word(folded, "consolidation")
+  letters.contains("reverse") or letters.contains("consolidation")
+}
+
+proof fn letters_keep_word(text: [u8], word: [u8]) {
+  require every byte in word { byte.is_letter() }
+  claim if text.contains(word) { text.filter(byte => byte.is_letter()).contains(word) }
+
+  if text.find_bytes(word) is some(at) {
+    (before, after) = (text[..at], text[at + word.size..])
+    prove text == before + word + after
+  }
+}
+
+// A verb for gathering shares, as in "is combining its shares", or a short form such as "R-S"
+fn has_wording(tokens: [Token]) -> Bool {
   for at, token in tokens {
     is_hint = match token.text {
       "consolidate" | "consolidates" | "consolidating" | "combine" | "combines" | "combining"

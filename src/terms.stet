@@ -4,6 +4,7 @@ import ./doubts { Doubt }
 import ./events { Event }
 import ./findings { Findings }
 import ./ratio { Ratio }
+import ./reverse_splits
 import ./schedule { Schedule, has_conflict }
 import ./share_ratio
 
@@ -20,6 +21,9 @@ pub fn Terms.of(findings: Findings) -> Terms {
   claim if succeeds and result.event is :split {
     not findings.meanings.has(:event(:reverse_split)) and not findings.hints_at_reverse
   }
+
+  // Nor is one with any other sign of a reverse split.
+  claim if succeeds and result.event is :split { not reverse_splits.has_sign(findings) }
 
   // A split isn't booked against what its notice denies, or with its direction unread.
   claim if succeeds and result.event is :reverse_split { not findings.denies_reverse }
@@ -80,14 +84,11 @@ pub fn Terms.of(findings: Findings) -> Terms {
 }
 
 fn doubt_about_split(findings: Findings, event: Event) -> Doubt? {
-  match event {
-    :reverse_split if findings.denies_reverse => :denies_reverse_split
-    :split if findings.has_factor and findings.ratios.is_empty() => :unread_factor
-    :split if not shows_share_split(findings) => :bare_split
-    else => none
-  }
+  if reverse_splits.doubt(findings, event) is some(doubt) { return doubt }
+  if event is :split and not shows_share_split(findings) { :bare_split } else { none }
 }
 
+// A bare "split" may be of revenue or of roles, unless something shows that it's of shares.
 fn shows_share_split(findings: Findings) -> Bool {
   findings.names_event_in_full
     or findings.dates.any(mention => mention.role is not :announcement)

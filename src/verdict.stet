@@ -1,5 +1,5 @@
 // Settles a notice's terms from all but its boilerplate. Boilerplate adds nothing to a row, but it
-// can still stop one that would break a rule that must always hold.
+// can still stop one.
 import time { Date }
 import ./boilerplate
 import ./cancellations
@@ -7,10 +7,10 @@ import ./catalog { Meaning }
 import ./dates { DateOrder }
 import ./doubts { Doubt }
 import ./events { Event, Role }
-import ./findings { Findings, meanings_in, ratios_in }
+import ./findings { Findings }
 import ./mail { Passage }
 import ./phrases { Finder, Found }
-import ./ratio_wording { RatioMention }
+import ./reverse_splits
 import ./schedule
 import ./terms { Terms }
 import ./tokens
@@ -35,13 +35,14 @@ pub fn Verdict.of(texts: [Passage], finder: Finder, order: DateOrder?) -> Verdic
 
   claim if Terms.of(in_rest) fails doubt { fails doubt }
 
-  // Only boilerplate that clashes with one of three rules, or a correction, then stops a row.
+  // Only four things then stop a row: boilerplate that calls off the event, has a sign of a reverse
+  // split or gives a role a second date, and a correction whose date isn't in the row.
   claim if Terms.of(in_rest) returns settled {
     if has_boilerplate and is_called_off_in(parted.boilerplate, in_rest.meanings, finder, order) {
       fails Doubt.called_off
     } else if has_boilerplate
         and settled.event is :split
-        and may_be_reverse_split(Findings.of(texts, finder, order)) {
+        and reverse_splits.has_sign(Findings.of(texts, finder, order)) {
       fails Doubt.may_be_reverse_split
     } else if has_boilerplate and schedule.refuse_second_dates(all_dates) fails doubt {
       fails doubt
@@ -70,7 +71,7 @@ pub fn Verdict.of(texts: [Passage], finder: Finder, order: DateOrder?) -> Verdic
 
   // No reverse split is hidden from a plain split's row, wherever it's mentioned.
   claim if succeeds and result.terms.event is :split {
-    every passage in texts { not shows_reverse_split(passage, finder, order) }
+    every passage in texts { not reverse_splits.is_shown_in(passage, finder, order) }
   }
 
   parts = boilerplate.separate(texts, finder)
@@ -78,60 +79,46 @@ pub fn Verdict.of(texts: [Passage], finder: Finder, order: DateOrder?) -> Verdic
   terms = Terms.of(stated)
   passed_over = Findings.of(parts.boilerplate, finder, order)
   if not parts.boilerplate.is_empty() {
-    if passed_over.meanings.has(:called_off)
-        and parts.boilerplate.any(
-          passage => calls_off_own_event(passage, stated.meanings, finder)
-        ) {
-      fail Doubt.called_off
-    }
-
-    // The texts are searched whole, since a phrase can run from one paragraph into the next.
-    if terms.event is :split {
-      whole = Findings.of(texts, finder, order)
-      if may_be_reverse_split(whole) { fail Doubt.may_be_reverse_split }
-      proof no_passage_is_missed(texts, finder, order, whole)
-    }
-
+    refuse_cancellation(parts.boilerplate, passed_over, stated, finder)
+    refuse_reverse_split(texts, terms.event, finder, order)
     schedule.refuse_second_dates(stated.dates + passed_over.dates)
   } else {
-    proof plain_split_is_clear(stated, terms)
-    proof no_passage_is_missed(texts, finder, order, stated)
+    proof reverse_splits.no_passage_is_missed(texts, finder, order, stated)
   }
 
   terms.schedule.refuse_new_dates(stated.corrections + passed_over.corrections)
   Verdict { terms, effective: stated.effective_dates.min() }
 }
 
-// A phrase for one, either of its two words, or a ratio that leaves a holder with fewer shares
-spec fn shows_reverse_split(passage: Passage, finder: Finder, order: DateOrder?) -> Bool {
-  folded = tokens.fold(passage.text)
-  meanings_in(passage, finder).has(:event(:reverse_split))
-    or folded.contains("reverse")
-    or folded.contains("consolidation")
-    or any mention in ratios_in(passage, finder, order) {
-      mention.form is not :additional
-        and mention.ratio is some(ratio)
-        and ratio.new_shares < ratio.old_shares
-    }
-}
-
-proof fn plain_split_is_clear(found: Findings, terms: Terms) {
-  require Terms.of(found) returns terms
-  claim if terms.event is :split { not may_be_reverse_split(found) }
-}
-
-proof fn no_passage_is_missed(
-  texts: [Passage],
-  finder: Finder,
-  order: DateOrder?,
-  found: Findings,
-) {
-  require Findings.of(texts, finder, order) returns _, found == Findings.of(texts, finder, order)
-  claim if not may_be_reverse_split(found) {
-    every passage in texts { not shows_reverse_split(passage, finder, order) }
+// The texts are searched whole, since a phrase can run from one paragraph into the next.
+fn refuse_reverse_split(texts: [Passage], event: Event, finder: Finder, order: DateOrder?) {
+  claim if event is :split and reverse_splits.has_sign(Findings.of(texts, finder, order)) {
+    fails Doubt.may_be_reverse_split
+  } else {
+    succeeds
   }
 
-  prove every passage in texts { found.includes(passage, finder, order) }
+  claim if succeeds and event is :split {
+    every passage in texts { not reverse_splits.is_shown_in(passage, finder, order) }
+  }
+
+  if event is not :split { return }
+  whole = Findings.of(texts, finder, order)
+  if reverse_splits.has_sign(whole) { fail Doubt.may_be_reverse_split }
+  proof reverse_splits.no_passage_is_missed(texts, finder, order, whole)
+}
+
+// `passed_over` is what was found in these paragraphs of boilerplate, and `stated` in the rest.
+fn refuse_cancellation(
+  paragraphs: [Passage],
+  passed_over: Findings,
+  stated: Findings,
+  finder: Finder,
+) {
+  if passed_over.meanings.has(:called_off)
+      and paragraphs.any(passage => calls_off_own_event(passage, stated.meanings, finder)) {
+    fail Doubt.called_off
+  }
 }
 
 spec fn is_called_off_in(
@@ -142,24 +129,6 @@ spec fn is_called_off_in(
 ) -> Bool {
   Findings.of(paragraphs, finder, order).meanings.has(:called_off)
     and paragraphs.any(passage => calls_off_own_event(passage, stated, finder))
-}
-
-// Whether anything that was found would stop a plain split, as one that may be a reverse split.
-fn may_be_reverse_split(found: Findings) -> Bool {
-  found.meanings.has(:event(:reverse_split))
-    or found.hints_at_reverse
-    or found.ratios.any(mention => not keeps_shares(mention))
-    or (found.has_factor and not found.ratios.any(adds_shares))
-}
-
-fn keeps_shares(mention: RatioMention) -> Bool {
-  mention.ratio is some(ratio)
-    and (mention.form is :additional or ratio.new_shares >= ratio.old_shares)
-}
-
-fn adds_shares(mention: RatioMention) -> Bool {
-  mention.ratio is some(ratio)
-    and (mention.form is :additional or ratio.new_shares > ratio.old_shares)
 }
 
 // `stated` has the phrases in the rest of the notice. A phrase for any other kind of event is read
