@@ -28,7 +28,8 @@ pub fn Verdict.of(texts: [Passage], finder: Finder, order: DateOrder?) -> Verdic
 
   // The terms and the effective date are those of the rest alone, and so is its reason for review.
   claim if succeeds {
-    Terms.of(in_rest) returns settled
+    Findings.of(parted.rest, finder, order) returns _
+      and Terms.of(in_rest) returns settled
       and result.terms == settled
       and result.effective == in_rest.effective_dates.min()
   }
