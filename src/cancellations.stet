@@ -1,8 +1,9 @@
 // Finds where a text says that its event is stopped, as opposed to small print that says it may be.
 part small_print
 
+import ./grammar { prepositions }
 import ./phrases { Found }
-import ./referents { Referent, prepositions }
+import ./referents { Referent }
 import ./tokens { Token, has_at, is_joined_at, starts_sentence }
 
 type Form = base | present | past | gerund | noun
@@ -116,7 +117,7 @@ fn Clause.has(self, at: Int, texts: [Str]) -> Bool {
 }
 
 fn Clause.has_determiner(self, at: Int) -> Bool {
-  @start <= at < @end and referents.is_determiner(@tokens, at)
+  @start <= at < @end and grammar.is_determiner(@tokens, at)
 }
 
 fn Clause.has_any(self, start: Int, end: Int, texts: [Str]) -> Bool {

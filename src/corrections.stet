@@ -2,8 +2,8 @@
 // one replaces may be anywhere in the notice, so no role is guessed for it.
 import ./between { weekdays }
 import ./dates { FoundDate, WrittenDate }
+import ./grammar
 import ./phrases { Found, covering }
-import ./referents
 import ./roles
 import ./tokens { Token, has_at, spell, starts_sentence }
 
@@ -149,7 +149,7 @@ fn Place.is_labeled(self) -> Bool {
   may_be_fraction = @end == @start + 3 and @has(@start + 1, ["/"])
   for at in reverse max(@start - reach, from)..@start {
     if starts_sentence(@tokens, at + 1) or is_marker(@tokens, at) { break }
-    if at + 1 < @start and referents.starts_new_line(@tokens, at + 1) { break }
+    if at + 1 < @start and grammar.starts_new_line(@tokens, at + 1) { break }
     if may_be_fraction and @has(at, ["ratio", "factor"]) { return true }
 
     phrase = covering(@phrases, at) else continue

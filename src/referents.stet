@@ -1,7 +1,10 @@
 // Works out whether a verb acts on the notice's event, as in "cancelled its stock split", or on
 // something else, as in "each share will be cancelled".
+import ./grammar {
+  auxiliaries, follows_whole_line, is_determiner, is_letter_a, is_link, means_per, prepositions,
+  share_kinds, starts_new_line,
+}
 import ./numbers
-import ./payout { currencies, money_units }
 import ./phrases { Found, covering }
 import ./tokens { Token, has_at, is_joined_at }
 
@@ -31,48 +34,6 @@ const other_nouns: [Str] = [
   "interest", "guidance", "forecast", "call", "webcast", "presentation", "cusip", "isin",
   "application", "applications", "acceptances", "proxy", "proxies",
 ]
-
-pub const prepositions: [Str] = [
-  "of", "for", "to", "on", "per", "in", "at", "by", "with", "from", "under", "upon", "as", "after",
-  "before", "following", "during", "until", "ahead", "prior", "between", "than", "when", "while",
-  "because", "if", "which",
-]
-
-const determiners: [Str] = [
-  "the", "a", "an", "its", "their", "our", "your", "this", "each", "every", "all", "any",
-]
-
-// Whether `tokens[at]` is a word such as "the", which begins a name.
-pub fn is_determiner(tokens: [Token], at: Int) -> Bool {
-  has_at(tokens, at, determiners) and not is_letter_a(tokens, at) and not means_per(tokens, at)
-}
-
-// "Class A stock", "its A shares" or "Acme S.A."
-fn is_letter_a(tokens: [Token], at: Int) -> Bool {
-  noun_at = if has_at(tokens, at + 1, share_kinds) { at + 2 } else { at + 1 }
-  tokens[at].text == "a"
-    and (has_at(tokens, at - 1, ["class", "series", "tranche", "the", "its"])
-      or is_joined_at(tokens, at + 1)
-      or has_at(tokens, noun_at, ["shares", "units"]))
-}
-
-const share_kinds: [Str] = ["class", "series", "common", "ordinary", "preferred", "preference"]
-
-// "per", or the "a" of "$0.24 a share"
-fn means_per(tokens: [Token], at: Int) -> Bool {
-  if not has_at(tokens, at, ["a", "an", "each"]) { return has_at(tokens, at, ["per"]) }
-
-  ends_sum = has_at(tokens, at - 2, currencies)
-    or (has_at(tokens, at - 2, [".", ","]) and is_joined_at(tokens, at - 1))
-  follows_amount = has_at(tokens, at - 1, money_units)
-    or has_at(tokens, at - 1, currencies)
-    or (tokens.get(at - 1)?.kind == :digits and ends_sum)
-  follows_amount
-    and not (tokens[at].text == "each" and tokens[at].starts_line())
-    and tokens[at + 1..].first_items(3).any(word => word.is_one_of(["share", "unit", "ads", "adr"]))
-}
-
-const auxiliaries: [Str] = ["is", "are", "was", "were", "will", "shall", "has", "have"]
 
 // A run of nouns such as "rights offering", which ends at `end`. Its last noun says what it is.
 type Name { referent: Referent, end: Int }
@@ -301,23 +262,4 @@ fn is_other_name(phrases: [Found], name: Name) -> Bool {
 // Whether the word at `at` says more about the name before it, and isn't part of a longer name.
 fn is_qualifier(tokens: [Token], at: Int) -> Bool {
   has_at(tokens, at, prepositions) or has_at(tokens, at, ["not", "held", "received", "tendered"])
-}
-
-// Whether a line begins at `at`, and the one above doesn't break off at a word such as "the".
-pub fn follows_whole_line(tokens: [Token], at: Int) -> Bool {
-  tokens[at].starts_line()
-    and not is_determiner(tokens, at - 1)
-    and not has_at(tokens, at - 1, [",", "that", "unless", "whether", "be", "been"])
-    and not is_link(tokens, at - 1)
-}
-
-// Whether a line begins at `at`, and nothing shows that it only goes on from the one above.
-pub fn starts_new_line(tokens: [Token], at: Int) -> Bool {
-  follows_whole_line(tokens, at) and not is_link(tokens, at)
-}
-
-fn is_link(tokens: [Token], at: Int) -> Bool {
-  has_at(tokens, at, prepositions)
-    or has_at(tokens, at, auxiliaries)
-    or has_at(tokens, at, ["and", "or"])
 }

@@ -43,7 +43,7 @@ fn Clause.opens_statement(self, at: Int) -> Bool {
     or (@has(at, ["as", "since"]) and @has_determiner(at + 1))
     or (follows_comma and (@has(at, ["so"]) or @has(@start, ["even", "whether"])))
     or @is_dash(at)
-    or (referents.follows_whole_line(@tokens, at) and @line_opens_statement(at))
+    or (grammar.follows_whole_line(@tokens, at) and @line_opens_statement(at))
 }
 
 // Captions and headlines have no stops between them.
@@ -62,9 +62,7 @@ fn Clause.closes_statement(self, at: Int) -> Bool {
     return @has_any(at, @end, [","])  // "If you have questions, call us."
   }
 
-  @has(at, ["and", "so", "even", "because"])
-    or @is_dash(at)
-    or referents.starts_new_line(@tokens, at)
+  @has(at, ["and", "so", "even", "because"]) or @is_dash(at) or grammar.starts_new_line(@tokens, at)
 }
 
 fn Clause.is_dash(self, at: Int) -> Bool { @has(at, ["-"]) and not is_joined_at(@tokens, at) }
