@@ -1,10 +1,11 @@
 // Finds the dates that a text gives as corrections without saying what they're for. The date that
 // one replaces may be anywhere in the notice, so no role is guessed for it.
+part correction_wording
+
 import ./between { weekdays }
 import ./dates { FoundDate, WrittenDate }
 import ./grammar
 import ./phrases { Found, covering }
-import ./roles
 import ./tokens { Token, has_at, spell, starts_sentence }
 
 pub data Correction { date: WrittenDate, spelling: Text }
@@ -16,7 +17,7 @@ pub fn find_all(tokens: [Token], phrases: [Found], written: [FoundDate]) -> List
     add_shortened(tokens, phrases, last_end, date.start, edit found)
     place = Place { tokens, phrases, last_end, start: date.start, end: date.end }
     is_marked = has_marker and place.is_under_marker() and not place.is_date_of_notice()
-    if (is_marked or place.is_change()) and not place.is_labeled() {
+    if (is_marked or place.plainly_corrects()) and not place.is_labeled() {
       found.push(Correction { date: date.date, spelling: spell(tokens[date.start..date.end]) })
     }
 
@@ -39,7 +40,8 @@ fn add_shortened(
     if tokens[start].kind is not :digits { continue }
     end = dates.shortened_date_end(tokens, start) else continue
     place = Place { tokens, phrases, last_end, start, end }
-    if (place.is_change() or follows_marker(tokens, place.lead() + 1)) and not place.is_labeled() {
+    if (place.plainly_corrects() or follows_marker(tokens, place.lead() + 1))
+        and not place.is_labeled() {
       found.push(Correction { date: :unreadable, spelling: spell(tokens[start..end]) })
     }
   }
@@ -67,43 +69,6 @@ fn Place.before(self, end: Int, count: Int) -> [Token] {
   var start = end
   while end - start < count and not starts_sentence(@tokens, start) { start -= 1 }
   @tokens[start..end]
-}
-
-const new_words: [Str] = ["new", "revised", "amended", "corrected", "correct", "updated"]
-
-// "should be", "is now", "has been changed to", "the new date is" or "instead"
-fn Place.is_change(self) -> Bool {
-  lead = @lead()
-  near = @before(lead + 1, 6)
-  is_renewed = near.find_last_where(word => word.text is "date" | "dt") is some(at)
-    and has_at(near, at - 1, new_words)
-  is_meant =
-    @has(lead, ["be", "been", "said"]) and near.last_items(4).any(word => word.text == "should")
-  is_renewed
-    or is_meant
-    or @has(lead, ["now", "read", "meant"])
-    or @follows_changing_verb(lead)
-    or @replaces_next()
-    or roles.is_only_it_is(@tokens[..@start], @tokens[@end..])
-}
-
-// "changed to" or "moved from March 5 to", but not "moved to Ohio on" or "last revised:"
-fn Place.follows_changing_verb(self, lead: Int) -> Bool {
-  if @has(lead, [":", "-"]) {
-    return @has(lead - 1, roles.changing_verbs) and not @has(lead - 2, ["last"])
-  }
-
-  is_after_old_date = @last_end == lead and @before(lead, 8).any(word => word.text == "from")
-  @has(lead, ["to", "for", "until"])
-    and @before(lead, if is_after_old_date { 12 } else { 3 })
-      .any(word => word.is_one_of(roles.changing_verbs))
-}
-
-// "March 8 instead" or "March 8, not March 5"
-fn Place.replaces_next(self) -> Bool {
-  next = if @has(@end, [","]) { @end + 1 } else { @end }
-  @has(next, ["instead"])
-    or (@has(next, ["not"]) and dates.find_all(@tokens[next + 1..].first_items(4), none).size > 0)
 }
 
 // Whether the date is in a paragraph that's marked as a correction.

@@ -5,6 +5,7 @@
 part timetables
 
 import ./between { Between }
+import ./corrections
 import ./dates { FoundDate, WrittenDate }
 import ./events { Role }
 import ./phrases { Found }
@@ -339,39 +340,6 @@ fn Linker.may_follow_its_date(self, label: Int) -> Bool {
   @before(label).is_only_marks() and below.is_only_marks() and below.has_line_break
 }
 
-pub const changing_verbs: [Str] = [
-  "changed", "moved", "revised", "amended", "corrected", "rescheduled", "deferred", "delayed",
-]
-
-// Whether a date between these words corrects an earlier one. A "date" that isn't a label is part
-// of a phrase such as "new date".
-fn is_correction(before: [Token], after: [Token]) -> Bool {
-  near = before.last_items(5)
-  clause = near[near.find_last_where(token => token.kind is :stop) else 0..]
-  last = clause.size - if has_at(clause, clause.size - 1, ["the", "on"]) { 2 } else { 1 }
-  near.last_items(4).any(token => token.is_one_of(changing_verbs))
-    or clause.any(token => token.is_one_of(["date", "dt"]))
-    or has_at(clause, last, ["now", "read"])
-    or (has_at(clause, last - 1, ["should"]) and has_at(clause, last, ["be"]))
-    or has_at(after, 0, ["instead"])
-    or is_only_it_is(before, after)
-}
-
-// Whether the date between these words is in a sentence that's only "It is" and the date.
-pub fn is_only_it_is(before: [Token], after: [Token]) -> Bool {
-  var end = before.size
-  while before.size - end < 3
-      and (has_at(before, end - 1, ["the", ","]) or has_at(before, end - 1, between.weekdays)) {
-    end -= 1
-  }
-
-  it_at = if has_at(before, end - 2, ["'"]) { end - 3 } else { end - 2 }
-  has_at(before, it_at, ["it"])
-    and has_at(before, end - 1, ["is", "s"])
-    and (before[it_at].starts_line() or has_at(before, it_at - 1, [".", "!", "?", "\""]))
-    and (after.is_empty() or after[0].starts_line() or after[0].is_one_of([".", "!"]))
-}
-
 // "It has been changed to March 8" may refer to the label in an earlier sentence.
 fn Linker.mention_changed_dates(edit self) {
   var latest = Roles {}
@@ -379,7 +347,7 @@ fn Linker.mention_changed_dates(edit self) {
     if not @is_date(at) {
       if not @roles(at).is_empty() { latest = @roles(at) }
     } else if @anchors[at].link is :unlinked {
-      is_change = is_correction(@before(at).tokens, @before(at + 1).tokens)
+      is_change = corrections.may_correct(@before(at).tokens, @before(at + 1).tokens)
       if is_change and @before(at).ends_sentence() { @mention_each(latest, at, is_certain: false) }
     }
 
@@ -398,7 +366,9 @@ fn Linker.shortened_date_after(self, anchor: Int) -> Text? {
   for at, token in text {
     if token.starts_line() or token.kind is :stop or token.text == "," { is_awaited = false }
     end = dates.shortened_date_end(text, at) else continue
-    if is_awaited or is_correction(text[..at], text[end..]) { return tokens.spell(text[at..end]) }
+    if is_awaited or corrections.may_correct(text[..at], text[end..]) {
+      return tokens.spell(text[at..end])
+    }
   }
 
   none

@@ -1,7 +1,9 @@
 // A corrected date is never lost, so the old one is never booked in its place.
 import ../events { Role }
 import ../phrases { Finder }
-import ./helpers { both_dates, check, html_notice, outcome, outcome_of }
+import ./helpers {
+  both_dates, check, dividend_row, html_notice, outcome, outcome_of, plain_dividend,
+}
 
 fn unplaced(date: Str) -> Text {
   "a correction gives the date '{date}', but doesn't say what it's for"
@@ -146,6 +148,21 @@ test "a correction's date needn't be readable, or have another to correct" {
     ("Correction: February 30, 2027", "february 30, 2027"),
   )
   expect outcome("Cash dividend", text) == unplaced(date)
+}
+
+test "loose words correct a date only after a label, and plain ones anywhere" {
+  second = "two record dates: 2027-03-05 and 2027-03-08"
+  no_role = unplaced("march 8, 2027")
+  (text, below, above) = each(
+    ("The later date is March 8, 2027.", copy second, "{dividend_row}"),
+    ("It was amended on March 8, 2027.", copy second, "{dividend_row}"),
+    ("The new date is March 8, 2027.", copy second, copy no_role),
+    ("It was amended to March 8, 2027.", copy second, copy no_role),
+    ("We meant March 8, 2027.", copy no_role, copy no_role),
+    ("Use March 8, 2027, not March 5.", copy no_role, copy no_role),
+  )
+  expect outcome("Notice", "{plain_dividend}.\n\n{text}") == below
+  expect outcome("Notice", "{text}\n\n{plain_dividend}.") == above
 }
 
 // What isn't a correction of the row
