@@ -121,31 +121,70 @@ fn Linker.is_next_entry(self, label: Int) -> Bool {
   has_own_date or (not has_words(text) and @has_own_label(label + 1))
 }
 
-// Whether the labels `first..end` may be the headings of other columns than the dates
-// `end..dates_end`. Under "Mailing | Record date", the first cell isn't the record date.
+// Labels that may be a table's headings, the anchors `first..end`, with the dates `end..dates_end`
+// below them. `word_at` is the position of the last token before them that isn't a mark.
+type Headings { first: Int, end: Int, dates_end: Int, word_at: Int }
+
+// Whether the labels `first..end` may not be the table's first headings, so that the dates
+// `end..dates_end` may be those of other columns.
 fn Linker.follows_other_heading(self, first: Int, end: Int, dates_end: Int) -> Bool {
   below = @before(end)
-  start = @anchors[first].start
-  word_at = @tokens[..start].find_last_where(token => token.kind is not :mark) else return false
   if not below.has_line_break { return false }
 
+  start = @anchors[first].start
+  word_at = @tokens[..start].find_last_where(token => token.kind is not :mark) else return false
   edge = Between.of(@tokens, word_at + 1, start)
-  if has_at(@tokens, start - 1, ["|"]) {
-    is_above_cells = below.has(["|"]) and below.has_row_break()
-    if not edge.has_line_break or (is_above_cells and not edge.has_row_break()) { return true }
-  }
+  if has_at(@tokens, start - 1, ["|"]) and has_cell_to_left(edge, below) { return true }
 
-  if has_words(below) or @is_caption(end - 1) or edge.has([":"]) { return false }
-  word = @tokens[word_at]
-  is_known = word.is_one_of(["announced", "declared"])
-    or (first > 0 and not @is_date(first - 1) and @anchors[first - 1].end == word_at + 1)
-  if edge.has_line_break {
-    has_line_per_cell = end - first > 1 and @before(first + 1).has_line_break
-    return has_line_per_cell and ((is_known and word.starts_line()) or @has_open_cell(dates_end))
-  }
+  is_sentence_or_caption = has_words(below) or @is_caption(end - 1) or edge.has([":"])
+  if is_sentence_or_caption { return false }
 
-  is_unknown = word.kind is :word and not word.is_one_of(plain_words)
-  (end - first > 1 and is_unknown) or (is_known and word.starts_line()) or @has_open_cell(dates_end)
+  headings = Headings { first, end, dates_end, word_at }
+  if edge.has_line_break { @has_heading_above(headings) } else { @has_heading_to_left(headings) }
+}
+
+// Cells with bars between them. `edge` leads from the last word to the labels, and `below` from
+// them to the dates. In HTML, a cell's own paragraph breaks the line without ending the row.
+//
+//   Mailing      | Record date
+//   Feb 15, 2027 | TBD
+fn has_cell_to_left(edge: Between, below: Between) -> Bool {
+  is_above_cells = below.has(["|"]) and below.has_row_break()
+  not edge.has_line_break or (is_above_cells and not edge.has_row_break())
+}
+
+// Each cell on a line of its own, with all the headings first.
+//
+//   Announced
+//   Record Date
+//   Payment Date
+//   Feb 15, 2027
+//   Mar 5, 2027
+//   Later
+fn Linker.has_heading_above(self, headings: Headings) -> Bool {
+  has_line_per_cell =
+    headings.end - headings.first > 1 and @before(headings.first + 1).has_line_break
+  has_line_per_cell and @has_extra_column(headings)
+}
+
+// Columns with only spaces between them. Before several labels, any word that isn't plainly part of
+// the first may be a heading.
+//
+//   Approved       Record Date    Payment Date
+//   Feb 15, 2027   Mar 5, 2027    Later
+fn Linker.has_heading_to_left(self, headings: Headings) -> Bool {
+  word = @tokens[headings.word_at]
+  may_be_heading = word.kind is :word and not word.is_one_of(plain_words)
+  (headings.end - headings.first > 1 and may_be_heading) or @has_extra_column(headings)
+}
+
+// Whether the word before the labels opens a line and is known as a heading, or else the dates
+// are followed by one more cell.
+fn Linker.has_extra_column(self, headings: Headings) -> Bool {
+  Headings { first, word_at, dates_end, .. } = headings
+  is_label = first > 0 and not @is_date(first - 1) and @anchors[first - 1].end == word_at + 1
+  is_heading = is_label or @tokens[word_at].is_one_of(["announced", "declared"])
+  (is_heading and @tokens[word_at].starts_line()) or @has_open_cell(dates_end)
 }
 
 // Whether the dates that end at the anchor `at` go on with "TBC" or the like.

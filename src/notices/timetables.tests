@@ -161,3 +161,12 @@ test "a table or a wrapped sentence that's plain keeps its dates" {
     "<td><p>Record date</p><p>5 March 2027</p></td><td><p>Payable</p><p>19 March 2027</p></td>"
   check(html_notice("Dividend", "<tr>{cards}<td>In cash</td></tr>"), live_dividend, finder)
 }
+
+test "in each layout, another column's date isn't taken for the record date" {
+  body = each(
+    "Mailing      | Record date\nFeb 15, 2027 | TBD",
+    "Announced\nRecord Date\nPayment Date\nFeb 15, 2027\nMar 5, 2027\nLater",
+    "Approved       Record Date    Payment Date\nFeb 15, 2027   Mar 5, 2027    Later",
+  )
+  expect outcome("Dividend", body) == "the record date 'feb 15, 2027' {other_role}"
+}
