@@ -1,5 +1,6 @@
 // Judges how the text between two things, such as a label and a date, connects them.
-import ./tokens { Token, has_at, is_joined_at }
+import ./time_of_day { is_clock_mark, is_clock_part }
+import ./tokens { Token, has_at }
 
 // The tokens between two things, and the breaks that come before any of them or the second thing.
 pub data Between { tokens: [Token], has_line_break: Bool, has_paragraph_break: Bool }
@@ -78,10 +79,8 @@ pub fn is_lead_word(tokens: [Token], at: Int) -> Bool {
   match tokens[at].text {
     "on" | "at" | "as" | "of" | "the" | "or" | "about" | "in" | "cash" | "from" | "close" => true
     "business" | "open" | "opens" | "opening" | "start" | "starting" | "beginning" => true
-    "commencing" | "when" | "market" | "markets" | "trading" | "a" | "p" | "m" | "am" | "pm" => true
-    "time" | "eastern" | "central" | "pacific" | "standard" | "daylight" | "local" | "new" => true
-    "york" | "city" | "london" | "et" | "est" | "edt" | "gmt" | "bst" | "cet" | "utc" => true
-    else => tokens[at].is_one_of(weekdays) or is_clock_part(tokens, at)
+    "commencing" | "when" | "market" | "markets" | "trading" => true
+    else => tokens[at].is_one_of(weekdays) or time_of_day.may_precede_date(tokens, at)
   }
 }
 
@@ -116,25 +115,4 @@ pub fn find_number(tokens: [Token]) -> Int? {
   }
 
   none
-}
-
-const meridiems: [Str] = ["a", "p", "am", "pm"]
-
-// Whether `tokens[at]` is the hour or the minutes of a time of day.
-pub fn is_clock_part(tokens: [Token], at: Int) -> Bool {
-  tokens[at].kind is :digits
-    and tokens[at].text.size <= 2
-    and (has_at(tokens, at + 1, meridiems)
-      or is_clock_mark(tokens, at + 1)
-      or is_clock_mark(tokens, at - 1))
-}
-
-// Whether `tokens[at]` is the mark in "17:00" or "8.00 a.m."
-fn is_clock_mark(tokens: [Token], at: Int) -> Bool {
-  (has_at(tokens, at, [":"]) or (has_at(tokens, at, ["."]) and has_at(tokens, at + 2, meridiems)))
-    and at > 0
-    and is_joined_at(tokens, at)
-    and is_joined_at(tokens, at + 1)
-    and tokens[at - 1].kind is :digits
-    and tokens[at + 1].kind is :digits
 }

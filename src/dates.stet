@@ -1,6 +1,6 @@
 // Finds the dates that are written in a text.
 import time { Date }
-import ./between
+import ./time_of_day
 import ./tokens { Token, has_at, is_joined_at }
 
 // How to read a date such as 03/04/2027.
@@ -72,7 +72,7 @@ fn runs_on(tokens: [Token], found: FoundDate) -> Bool {
   next.kind is :digits
     and not next.starts_line()
     and not is_amount
-    and not between.is_clock_part(tokens, at)
+    and not time_of_day.is_clock_part(tokens, at)
     and date_at(tokens, at, none) is none
 }
 

@@ -4,6 +4,7 @@ import time { Date }
 import ./between { Between }
 import ./dates { FoundDate }
 import ./doubts { first_year, last_year }
+import ./time_of_day
 import ./tokens { Token, has_at }
 
 pub fn find_all(tokens: [Token], dates: [FoundDate]) -> List<Date> {
@@ -41,21 +42,14 @@ fn follows_effective(tokens: [Token], from: Int, date: Int) -> Bool {
   Between { ..text, tokens: rest }.is_lead_in(follows_noun: is_noun)
 }
 
-// An effective time is worded in more ways than `is_lead_in` knows for a role's date.
-const time_words: [Str] = [
-  "noon", "midnight", "o", "clock", "hrs", "hours", "approximately", "upon", "with", "closes",
-  "closing", "mountain", "ct", "cst", "cdt", "mt", "mst", "mdt", "pt", "pst", "pdt", "cest", "aest",
-  "aedt", "hkt", "jst", "sgt", "u", "s", "us", "uk",
-]
-
+const moment_words: [Str] = ["approximately", "upon", "with", "closes", "closing"]
 const trading_times: [Str] = ["market", "markets", "open", "opening", "close", "trading"]
 
+// An effective time is worded in more ways than `is_lead_in` knows for a role's date.
 fn is_part_of_time(tokens: [Token], at: Int) -> Bool {
   token = tokens[at]
-  token.is_one_of(time_words)
-    or has_at(tokens, at + 1, ["time"]) and token.kind is :word  // Toronto time
-    or (token.kind is :digits
-      and has_at(tokens, at + 1, ["noon", "midnight", "o", "hrs", "hours", "gmt", "utc", "cet"]))
+  time_of_day.may_precede_effective_date(tokens, at)
+    or token.is_one_of(moment_words)
     or (token.is_one_of(["before", "after"])  // the close, but not the date itself
       and tokens[at + 1..].first_items(2).any(next => next.is_one_of(trading_times)))
 }

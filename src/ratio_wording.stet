@@ -1,12 +1,12 @@
 // Finds the ratios that a text states.
 part old_and_new, partial_ratios, cash_or_shares
 
-import ./between { is_clock_part }
 import ./catalog { Meaning }
 import ./numbers { Fraction, Number, is_numeral }
 import ./payout { currencies, money_units }
 import ./phrases { Found, covering }
 import ./ratio { Ratio }
+import ./time_of_day { is_clock_part }
 import ./tokens { Token, has_at, is_joined_at, spell, starts_sentence }
 
 pub type Form =
@@ -249,8 +249,6 @@ fn Wording.begins_caption(self, at: Int) -> Bool {
   @tokens[at].starts_line() and @tokens[at + 1..].first_items(3).any(token => token.text == ":")
 }
 
-const clock_words: [Str] = ["am", "pm", "et", "est", "edt", "gmt", "bst", "cet", "utc"]
-
 // Two numbers can also be a time, a range or "No. 4 for 2027", so most need a word that says
 // they're a ratio.
 fn Wording.is_ratio(self, first: Number, link_at: Int, second: Number) -> Bool {
@@ -278,18 +276,8 @@ fn Wording.is_time(self, hour: Number, minute: Number) -> Bool {
     and is_joined_at(@tokens, hour.start)
     and hour.start >= 2
     and @tokens[hour.start - 2].kind is :digits
-  names_zone =
-    @has(minute.end, clock_words) or @has(minute.end + 2, ["m"]) or @names_local_time(minute.end)
+  names_zone = time_of_day.has_ending_at(@tokens, minute.end)
   has_seconds or follows_hour or names_zone or @is_at_time(hour, minute)
-}
-
-// "London time" or "New York time", but not "at that time"
-fn Wording.names_local_time(self, start: Int) -> Bool {
-  words = @words_after(start).first_items(3)
-  place = words[..words.find_where(word => word.text == "time") else 0]
-  not place.is_empty()
-    and place.all(word => word.kind is :word and not word.starts_line())
-    and not place.any(word => word.is_one_of(["at", "the", "this", "that", "effective", "split"]))
 }
 
 // "at 17:30", but not "at 1:10"
