@@ -160,7 +160,7 @@ fn Clause.stops_event(self, form: Form) -> Bool {
     :past if @has(verbs_at, ["being"]) => @follows_event(verbs_at)
     :past if @has_any(verbs_at, @at, be_verbs) => @has_event_before(verbs_at)
     :past if @follows_event(@at) => @has_event_before(@at)  // "Rights offering withdrawn"
-    :noun => @has_any(max(@at - 3, @start), @at, announcing_verbs)
+    :noun => @has_any(max(@at - 3, @start), @at, confirming_verbs)
       and @has(@word_end(), ["of"])
       and @has_event_at(@word_end() + 1)
     :base if @is_decided() and not @has_word_after() => true  // "agreed to terminate."
@@ -220,7 +220,8 @@ fn Clause.has_word_after(self) -> Bool {
   @word_end() < @end and not @has(@word_end(), [".", ",", ";", "!", "effective"])
 }
 
-const announcing_verbs: [Str] = ["announce", "announces", "announced", "confirms", "approved"]
+// These make a fact of a noun, as in "confirms the cancellation of".
+const confirming_verbs: [Str] = ["announce", "announces", "announced", "confirms", "approved"]
 
 // "Status: CANCELLED", or a word that stands alone, as in "*** CANCELLED ***"
 fn Clause.is_status(self, form: Form) -> Bool {

@@ -44,7 +44,8 @@ fn Wording.is_money_at(self, at: Int) -> Bool {
   @number_at(@skip(at, currencies)) is some(number) and @is_money(number)
 }
 
-const changing_verbs: [Str] = [
+// What a company does to the size of its dividend
+const raising_or_cutting_verbs: [Str] = [
   "raise", "raises", "raised", "raising", "increase", "increases", "increased", "increasing",
   "boosts", "boosted", "hikes", "hiked", "lifts", "lifted", "cut", "cuts", "cutting", "reduces",
   "reduced", "lowers", "lowered",
@@ -73,14 +74,15 @@ fn Wording.follows_changed_dividend(self, at: Int) -> Bool {
   if @meaning_at(at - 1) != :share_dividend { return false }
 
   for verb_at in reverse max(at - 10, 0)..at {
-    if @has(verb_at, changing_verbs) { return true }
+    if @has(verb_at, raising_or_cutting_verbs) { return true }
     if @has(verb_at, ["and", ",", ";", "."]) or @tokens[verb_at].starts_line() { break }
   }
 
   false
 }
 
-const share_kinds: [Str] = ["common", "ordinary", "new", "free", "additional"]
+// These describe shares that are handed out, as in "issue of free shares".
+const issued_share_words: [Str] = ["common", "ordinary", "new", "free", "additional"]
 const issuing_nouns: [Str] = ["distribution", "issue", "issuance", "allotment", "bonus"]
 
 // Returns where "share distribution", "distribution of new shares" or "bonus" ends.
@@ -89,11 +91,12 @@ fn Wording.share_issue_end(self, start: Int) -> Int? {
   if @has(start, ["bonus"]) { return start + 1 }
 
   if @has(start, issuing_nouns) and @has(start + 1, ["of"]) {
-    noun_at = @skip(start + 2, share_kinds)
+    noun_at = @skip(start + 2, issued_share_words)
     return if @has(noun_at, ["shares", "stock"]) { noun_at + 1 } else { none }
   }
 
-  noun_at = @skip(if @has(start, ["class", "series"]) { start + 2 } else { start }, share_kinds)
+  noun_at =
+    @skip(if @has(start, ["class", "series"]) { start + 2 } else { start }, issued_share_words)
   if @has(noun_at, ["share", "stock"]) and @has(noun_at + 1, issuing_nouns) {
     noun_at + 2
   } else {

@@ -11,7 +11,8 @@
 // A new wording belongs in `plainly_corrects`, which is enough to keep the old date from its row.
 part of corrections
 
-const changing_verbs: [Str] = [
+// What a notice does to a date that it gave before
+const rescheduling_verbs: [Str] = [
   "changed", "moved", "revised", "amended", "corrected", "rescheduled", "deferred", "delayed",
 ]
 
@@ -21,7 +22,7 @@ pub fn may_correct(before: [Token], after: [Token]) -> Bool {
   near = before.last_items(5)
   clause = near[near.find_last_where(token => token.kind is :stop) else 0..]
   last = clause.size - if has_at(clause, clause.size - 1, ["the", "on"]) { 2 } else { 1 }
-  near.last_items(4).any(token => token.is_one_of(changing_verbs))
+  near.last_items(4).any(token => token.is_one_of(rescheduling_verbs))
     or clause.any(token => token.is_one_of(["date", "dt"]))
     or has_at(clause, last, ["now", "read"])
     or (has_at(clause, last - 1, ["should"]) and has_at(clause, last, ["be"]))
@@ -42,21 +43,21 @@ fn Place.plainly_corrects(self) -> Bool {
   is_renewed
     or is_meant
     or @has(lead, ["now", "read", "meant"])
-    or @follows_changing_verb(lead)
+    or @follows_rescheduling_verb(lead)
     or @replaces_next()
     or is_only_it_is(@tokens[..@start], @tokens[@end..])
 }
 
 // "changed to" or "moved from March 5 to", but not "moved to Ohio on" or "last revised:"
-fn Place.follows_changing_verb(self, lead: Int) -> Bool {
+fn Place.follows_rescheduling_verb(self, lead: Int) -> Bool {
   if @has(lead, [":", "-"]) {
-    return @has(lead - 1, changing_verbs) and not @has(lead - 2, ["last"])
+    return @has(lead - 1, rescheduling_verbs) and not @has(lead - 2, ["last"])
   }
 
   is_after_old_date = @last_end == lead and @before(lead, 8).any(word => word.text == "from")
   @has(lead, ["to", "for", "until"])
     and @before(lead, if is_after_old_date { 12 } else { 3 })
-      .any(word => word.is_one_of(changing_verbs))
+      .any(word => word.is_one_of(rescheduling_verbs))
 }
 
 // "March 8 instead" or "March 8, not March 5"

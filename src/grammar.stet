@@ -21,14 +21,17 @@ pub fn is_determiner(tokens: [Token], at: Int) -> Bool {
 
 // "Class A stock", "its A shares" or "Acme S.A."
 pub fn is_letter_a(tokens: [Token], at: Int) -> Bool {
-  noun_at = if has_at(tokens, at + 1, share_kinds) { at + 2 } else { at + 1 }
+  noun_at = if has_at(tokens, at + 1, share_class_words) { at + 2 } else { at + 1 }
   tokens[at].text == "a"
     and (has_at(tokens, at - 1, ["class", "series", "tranche", "the", "its"])
       or is_joined_at(tokens, at + 1)
       or has_at(tokens, noun_at, ["shares", "units"]))
 }
 
-pub const share_kinds: [Str] = ["class", "series", "common", "ordinary", "preferred", "preference"]
+// These begin the name of a class of shares.
+pub const share_class_words: [Str] = [
+  "class", "series", "common", "ordinary", "preferred", "preference",
+]
 
 // "per", or the "a" of "$0.24 a share"
 pub fn means_per(tokens: [Token], at: Int) -> Bool {

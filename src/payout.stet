@@ -64,14 +64,16 @@ fn is_real_offer(tokens: [Token], at: Int) -> Bool {
 fn begins_offer(tokens: [Token], at: Int) -> Bool {
   match tokens[at].text {
     "scrip" | "dvop" | "dvsc" | "fractions" => true
-    "cash" => has_at(tokens, at + 1, ["or", "and", "plus"]) and names_shares(tokens, at + 2)
+    "cash" =>
+      has_at(tokens, at + 1, ["or", "and", "plus"]) and begins_payment_in_shares(tokens, at + 2)
     "optional" | "elective" => has_at(tokens, at + 1, ["dividend"])
-    "in" | "new" | "additional" | "fractional" => names_shares(tokens, at + 1)
+    "in" | "new" | "additional" | "fractional" => begins_payment_in_shares(tokens, at + 1)
     else => false
   }
 }
 
-fn names_shares(tokens: [Token], at: Int) -> Bool {
+// "shares", "common stock" or the "kind" of "in kind"
+fn begins_payment_in_shares(tokens: [Token], at: Int) -> Bool {
   noun_at = if has_at(tokens, at, ["common", "ordinary"]) { at + 1 } else { at }
   has_at(tokens, noun_at, ["share", "shares", "stock", "units", "kind", "specie"])
 }

@@ -337,7 +337,7 @@ fn Wording.words_after(self, start: Int) -> [Token] {
 const share_nouns: [Str] = ["share", "shares", "unit", "units", "ads", "adss", "adr", "adrs"]
 
 // If one of these comes first, a number doesn't count the shares that are named later.
-const other_nouns: [Str] = [
+const count_ending_words: [Str] = [
   "right", "rights", "warrant", "warrants", "holder", "holders", "vote", "votes", "day", "days",
   "cash", "per", "for", "each", "every", "%",
 ]
@@ -375,7 +375,7 @@ fn Wording.shares(self, count: Fraction?, start: Int) -> Shares? {
     }
 
     is_rights_share = token.text == "rights" and @has(at + 1, share_nouns)
-    if (token.is_one_of(other_nouns) and not is_rights_share) or @number_at(at) is not none {
+    if (token.is_one_of(count_ending_words) and not is_rights_share) or @number_at(at) is not none {
       return none
     }
 
@@ -419,7 +419,7 @@ fn Wording.around_per(self, per_at: Int) -> RatioMention? {
   is_price = @tokens[new.end..per_at].any(
     token => token.kind is not :word or token.is_one_of(["at", "and", "with"])
   )
-  if is_price or @has(per_at - 1, other_nouns) { return none }
+  if is_price or @has(per_at - 1, count_ending_words) { return none }
   @exchange(new, held, start, start, held.end)
 }
 

@@ -2,7 +2,7 @@
 // something else, as in "each share will be cancelled".
 import ./grammar {
   auxiliaries, follows_whole_line, is_determiner, is_letter_a, is_link, means_per, prepositions,
-  share_kinds, starts_new_line,
+  share_class_words, starts_new_line,
 }
 import ./numbers
 import ./phrases { Found, covering }
@@ -24,7 +24,8 @@ const vague_nouns: [Str] = [
   "payment", "payments", "status", "notice", "announcement",
 ]
 
-const other_nouns: [Str] = [
+// Things that can be cancelled or suspended while the event goes ahead
+const non_event_nouns: [Str] = [
   "share", "shares", "stock", "unit", "units", "ads", "adss", "adr", "adrs", "securities", "right",
   "rights", "option", "options", "warrant", "warrants", "award", "awards", "fractions",
   "entitlement", "entitlements", "certificate", "certificates", "check", "checks", "cheque",
@@ -50,7 +51,7 @@ fn name_at(tokens: [Token], phrases: [Found], start: Int, limit: Int) -> Name? {
     if at > start and token.starts_line() and not is_inside_phrase { break }
 
     referent: Referent = match phrase?.meaning {
-      _ if token.is_one_of(other_nouns) => :something_else
+      _ if token.is_one_of(non_event_nouns) => :something_else
       some(:nothing) => :something_else  // "dividend policy"
       some(:event(:dividend) | :share_dividend) => :dividend
       some(:event(_)) => :other_event
@@ -196,7 +197,11 @@ fn is_in_list_of_shares(tokens: [Token], at: Int) -> Bool {
     or has_at(tokens, link - 2, ["class", "series"])
   follows_class
     and has_at(tokens, link, [",", "and", "or"])
-    and has_at(tokens, if is_determiner(tokens, at + 1) { at + 2 } else { at + 1 }, share_kinds)
+    and has_at(
+      tokens,
+      if is_determiner(tokens, at + 1) { at + 2 } else { at + 1 },
+      share_class_words,
+    )
 }
 
 // No stop need come before "Fractional shares", if it's below a headline or follows "Acme, Inc."

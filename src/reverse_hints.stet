@@ -38,7 +38,7 @@ fn has_wording(tokens: [Token]) -> Bool {
     is_hint = match token.text {
       "consolidate" | "consolidates" | "consolidating" | "combine" | "combines" | "combining"
         | "regroup" | "regroups" | "regrouping" | "merge" | "merges" | "merging" =>
-          names_shares(words_after(tokens, at))
+          has_share_noun(words_after(tokens, at))
       "consolidated" | "combined" | "regrouped" | "merged" => gathered_shares(tokens, at)
       "rev" | "rvs" | "revers" | "reversal" | "reversing" =>
         words_after(tokens, at).any(word => word.text == "split")
@@ -66,7 +66,7 @@ fn words_before(tokens: [Token], at: Int) -> [Token] {
   near[near.find_last_where(token => token.kind is :stop) else 0..]
 }
 
-fn names_shares(words: [Token]) -> Bool {
+fn has_share_noun(words: [Token]) -> Bool {
   words.any(word => word.is_one_of(["share", "shares", "stock", "units", "adss", "adrs"]))
 }
 
@@ -75,7 +75,7 @@ fn gathered_shares(tokens: [Token], at: Int) -> Bool {
   is_verb = has_at(tokens, at - 1, [
     "is", "are", "was", "were", "be", "been", "being", "has", "have",
   ]) or has_at(tokens, at + 1, ["its", "the", "their", "our", "all", "every", "into", "shares"])
-  is_verb and (names_shares(words_before(tokens, at)) or names_shares(words_after(tokens, at)))
+  is_verb and (has_share_noun(words_before(tokens, at)) or has_share_noun(words_after(tokens, at)))
 }
 
 // "R-S" or "R.S. split", but not the end of "I-R-S"

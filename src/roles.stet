@@ -300,19 +300,20 @@ fn Linker.mention_dates_after_labels(edit self) {
   }
 }
 
-const announcing_verbs: [Str] = ["announced", "announces", "declared", "declares"]
+// The date beside one of these is the announcement date.
+const declaring_verbs: [Str] = ["announced", "announces", "declared", "declares"]
 
 // These verbs are too common to be labels, so they only take a date that no label wants.
 fn Linker.is_announcement(self, date: Int, may_open_sentence: Bool) -> Bool {
   // declared on February 1, 2027
   start = @anchors[date].start
   verb_at = if has_at(@tokens, start - 1, ["on", ":"]) { start - 2 } else { start - 1 }
-  if has_at(@tokens, verb_at, announcing_verbs) { return true }
+  if has_at(@tokens, verb_at, declaring_verbs) { return true }
 
   // "On February 1, 2027, the Board declared", or "February 1, 2027 -- Acme today announced"
   rest = @before(date + 1).first_sentence()
   opens_sentence = has_at(@tokens, start - 1, ["on"]) and tokens.starts_sentence(@tokens, start - 1)
-  may_open_sentence and rest.has(announcing_verbs) and (opens_sentence or rest.has(["today"]))
+  may_open_sentence and rest.has(declaring_verbs) and (opens_sentence or rest.has(["today"]))
 }
 
 // An unlinked date may also belong to the next label in its sentence.

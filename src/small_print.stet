@@ -165,13 +165,13 @@ fn Clause.is_for_some_shares(self) -> Bool {
 
   start = @find_last(@at, [",", "and", "that"]) else @start
   for at in start..(@find_first(@at, [",", ";", "as"]) else @end) {
-    names_shares = has_at(@tokens, at + 1, ["share", "shares", "stock", "units", "entitlements"])
+    precedes_shares = has_at(@tokens, at + 1, ["share", "shares", "stock", "units", "entitlements"])
     is_recipient =
       @has_any(max(at - 5, @start), at, ["on", "respect"]) or @has(at - 1, ["to", "for"])
     is_limit = match @tokens[at].text {
       "treasury" if @has(at - 1, ["in"]) => true
-      "treasury" | "fractional" | "unvested" => names_shares and (at < @at or is_recipient)
-      "own" | "new" => names_shares and at > @at and is_recipient
+      "treasury" | "fractional" | "unvested" => precedes_shares and (at < @at or is_recipient)
+      "own" | "new" => precedes_shares and at > @at and is_recipient
       "fractions" | "abroad" => @has(at - 1, ["on", "holders", "shareholders"])
       "bought" | "sold" | "buy" | "sell" => at > @at and @has(at - 1, ["shares", "who"])
       "by" => @has(at - 1, ["held", "owned"]) and @has(at + 2, ["company", "issuer"])
