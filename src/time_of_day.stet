@@ -5,20 +5,22 @@ import ./tokens { Token, has_at, is_joined_at }
 type Scope =
   | everywhere              // before any date, and after "17:30", which then isn't a ratio
   | before_any_date         // between a role's label, or "effective", and its date
-  | before_effective_dates  // Before a role's date, such a word sends the notice to review.
+  | before_effective_dates  // only between "effective" and its date
 
 // A new zone goes here, on the first line unless it may also be an everyday word or a ticker.
-table scope_of(word: Str) -> Scope? {
-  "et" or "est" or "edt" or "gmt" or "bst" or "cet" or "utc" => :everywhere
-  "am" or "pm"                => :everywhere
-  "eastern" or "central" or "pacific" or "standard" or "daylight" => :before_any_date
-  "new" or "york" or "city" or "london" or "local" => :before_any_date
-  "a" or "p" or "m" or "time" => :before_any_date
-  "mountain" or "ct" or "cst" or "cdt" or "mt" or "mst" or "mdt" => :before_effective_dates
-  "pt" or "pst" or "pdt" or "cest" or "aest" or "aedt" => :before_effective_dates
-  "hkt" or "jst" or "sgt" or "u" or "s" or "us" or "uk" => :before_effective_dates
-  "noon" or "midnight" or "o" or "clock" or "hrs" or "hours" => :before_effective_dates
-  else                        => none
+fn scope_of(word: Str) -> Scope? {
+  match word {
+    "et" | "est" | "edt" | "gmt" | "bst" | "cet" | "utc" => :everywhere
+    "am" | "pm" => :everywhere
+    "eastern" | "central" | "pacific" | "standard" | "daylight" => :before_any_date
+    "new" | "york" | "city" | "london" | "local" => :before_any_date
+    "a" | "p" | "m" | "time" => :before_any_date
+    "mountain" | "ct" | "cst" | "cdt" | "mt" | "mst" | "mdt" => :before_effective_dates
+    "pt" | "pst" | "pdt" | "cest" | "aest" | "aedt" => :before_effective_dates
+    "hkt" | "jst" | "sgt" | "u" | "s" | "us" | "uk" => :before_effective_dates
+    "noon" | "midnight" | "o" | "clock" | "hrs" | "hours" => :before_effective_dates
+    else => none
+  }
 }
 
 // Whether `tokens[at]` is part of a time that may come between any label and its date.
