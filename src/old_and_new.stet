@@ -193,6 +193,6 @@ fn is_large(count: Fraction?) -> Bool {
 fn Wording.counted(self, new: Fraction?, held: Fraction?, start: Int, end: Int) -> RatioMention? {
   mention = @mention(new, held, :new_for_old, start, end)
   stays_large =
-    mention.ratio is some(ratio) and min(ratio.new_shares, ratio.old_shares) > largest_plain_count
+    mention.ratio is :exact(ratio) and min(ratio.new_shares, ratio.old_shares) > largest_plain_count
   if stays_large and is_large(new) and is_large(held) { none } else { mention }
 }

@@ -4,7 +4,7 @@ part of ratio_wording
 
 fn Wording.partial_mention(self, start: Int, end: Int, topic: Topic) -> RatioMention {
   spelling = spell(@tokens[start..end])
-  RatioMention { ratio: none, form: :new_for_old, spelling, topic, flaw: :partial }
+  RatioMention { ratio: :partial, form: :new_for_old, spelling, topic }
 }
 
 // Whether another count or a limit goes with `tokens[start..end]`.

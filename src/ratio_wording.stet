@@ -20,20 +20,14 @@ pub type Topic =
   | equivalence  // "five shares per ADS", which says what a holding stands for or turns into
   | unstated     // "ratio 1:20"
 
-// Why a mention has no ratio.
-pub type Flaw =
+// A ratio's numbers as they're written, or why they can't be used.
+pub type WrittenRatio =
+  | exact(Ratio)
   | unreadable   // A part is zero, or can't be read.
   | partial      // one end of a range, or a number in a name
   | may_be_year  // "2 for 2027"
 
-// A ratio as it's written. If it's none, `flaw` says why.
-pub data RatioMention {
-  ratio: Ratio?,
-  form: Form,
-  spelling: Text,
-  topic: Topic = :unstated,
-  flaw: Flaw = :unreadable,
-}
+pub data RatioMention { ratio: WrittenRatio, form: Form, spelling: Text, topic: Topic = :unstated }
 
 pub fn mentions(tokens: [Token], phrases: [Found], numbers: [Number]) -> List<RatioMention> {
   text = Wording { tokens, phrases, numbers }
@@ -101,7 +95,14 @@ fn Wording.mention(
 ) -> RatioMention {
   if @is_partial(start, end) { return @partial_mention(start, end, topic) }
 
-  ratio = if new is some(above) and held is some(below) { quotient(above, below) } else { none }
+  ratio: WrittenRatio = if new is some(above)
+      and held is some(below)
+      and quotient(above, below) is some(reduced) {
+    :exact(reduced)
+  } else {
+    :unreadable
+  }
+
   RatioMention { ratio, form, spelling: spell(@tokens[start..end]), topic }
 }
 
@@ -193,7 +194,7 @@ fn Wording.pair(self, first: Number) -> RatioMention? {
 
   if @may_be_year(first, second) {
     spelling = spell(@tokens[first.start..second.end])
-    return RatioMention { ratio: none, form: :new_for_old, spelling, flaw: :may_be_year }
+    return RatioMention { ratio: :may_be_year, form: :new_for_old, spelling }
   }
 
   topic = @topic_of_pair(first, link_at, second)

@@ -16,7 +16,8 @@ fn ratios_in(text: Str) -> Text {
         :bare => "~"
       }
 
-      mention.ratio.map(ratio => "{sign}{ratio.new_shares}:{ratio.old_shares}") else "?"
+      :exact(ratio) = mention.ratio else return "?"
+      "{sign}{ratio.new_shares}:{ratio.old_shares}"
     })
     .join(" ")
 }

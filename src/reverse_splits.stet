@@ -29,12 +29,12 @@ pub fn has_sign(found: Findings) -> Bool {
 }
 
 fn keeps_shares(mention: RatioMention) -> Bool {
-  mention.ratio is some(ratio)
+  mention.ratio is :exact(ratio)
     and (mention.form is :additional or ratio.new_shares >= ratio.old_shares)
 }
 
 fn adds_shares(mention: RatioMention) -> Bool {
-  mention.ratio is some(ratio)
+  mention.ratio is :exact(ratio)
     and (mention.form is :additional or ratio.new_shares > ratio.old_shares)
 }
 
@@ -57,7 +57,7 @@ pub spec fn is_shown_in(passage: Passage, finder: Finder, order: DateOrder?) -> 
     or folded.contains("consolidation")
     or any mention in ratios_in(passage, finder, order) {
       mention.form is not :additional
-        and mention.ratio is some(ratio)
+        and mention.ratio is :exact(ratio)
         and ratio.new_shares < ratio.old_shares
     }
 }

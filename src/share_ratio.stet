@@ -15,7 +15,7 @@ pub spec fn suits(event: Event, ratio: Ratio) -> Bool {
 
 // Whether `ratio` is what `mention` means in a notice of this event.
 pub spec fn stands_for(event: Event, mention: RatioMention, ratio: Ratio) -> Bool {
-  written = mention.ratio else return false
+  :exact(written) = mention.ratio else return false
   (first, second) = (written.new_shares, written.old_shares)
   match (mention.form, event) {
     (:additional, :split) => has_value(ratio, first + second, second)
@@ -40,9 +40,9 @@ spec fn is_true_of(doubt: Doubt, event: Event, mentions: [RatioMention]) -> Bool
     :unreadable_ratio(spelling) | :ratio_order_unclear(spelling) =>
       mentions.any(mention => mention.spelling == spelling)
     :partial_ratio(spelling) =>
-      mentions.any(mention => mention.flaw is :partial and mention.spelling == spelling)
+      mentions.any(mention => mention.ratio is :partial and mention.spelling == spelling)
     :ratio_may_be_year(spelling) =>
-      mentions.any(mention => mention.flaw is :may_be_year and mention.spelling == spelling)
+      mentions.any(mention => mention.ratio is :may_be_year and mention.spelling == spelling)
     else => false
   }
 }
@@ -58,7 +58,7 @@ pub fn settle(event: Event, mentions: [RatioMention]) -> Ratio? {
   // A ratio that says which part is which is reported as it's written.
   claim if succeeds {
     every mention in mentions {
-      if mention.form is :new_for_old { mention.ratio == result }
+      if mention.form is :new_for_old { mention.ratio is :exact(written) and result == written }
     }
   }
 
@@ -68,9 +68,9 @@ pub fn settle(event: Event, mentions: [RatioMention]) -> Ratio? {
   }
 
   // Ratios that are plainly stated, agree and suit the event never cause a review.
-  claim if mentions.first()?.ratio is some(ratio)
+  claim if mentions.first()?.ratio is some(:exact(ratio))
       and suits(event, ratio)
-      and mentions.all(mention => mention.form is :new_for_old and mention.ratio == ratio) {
+      and mentions.all(mention => mention.form is :new_for_old and mention.ratio == :exact(ratio)) {
     succeeds
   }
 
@@ -92,10 +92,11 @@ pub fn settle(event: Event, mentions: [RatioMention]) -> Ratio? {
 // For a split, the ratio is the shares after it to the shares before, so one additional share for
 // each is 2-for-1. For other events, it's the shares received to the shares held.
 fn interpret(event: Event, mention: RatioMention) -> Ratio {
-  written = mention.ratio else fail match mention.flaw {
-    :unreadable => Doubt.unreadable_ratio(mention.spelling)
-    :partial => Doubt.partial_ratio(mention.spelling)
-    :may_be_year => Doubt.ratio_may_be_year(mention.spelling)
+  written = match mention.ratio {
+    :exact(ratio) => ratio
+    :unreadable => fail Doubt.unreadable_ratio(mention.spelling)
+    :partial => fail Doubt.partial_ratio(mention.spelling)
+    :may_be_year => fail Doubt.ratio_may_be_year(mention.spelling)
   }
 
   match mention.form {

@@ -1,7 +1,13 @@
-import ./ratio_wording { Form }
+import ./ratio_wording { Form, WrittenRatio }
 
 fn written(form: Form, new_shares: Int, old_shares: Int) -> RatioMention {
-  RatioMention { ratio: Ratio.of(new_shares, old_shares), form, spelling: "it" }
+  ratio: WrittenRatio = if Ratio.of(new_shares, old_shares) is some(exact) {
+    :exact(exact)
+  } else {
+    :unreadable
+  }
+
+  RatioMention { ratio, form, spelling: "it" }
 }
 
 test "a notice needn't have a ratio" { expect settle(each(Event.all), []) is none }
