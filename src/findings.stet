@@ -5,10 +5,9 @@ import ./catalog { Meaning }
 import ./corrections { Correction }
 import ./dates { DateOrder }
 import ./effective
-import ./events { Event }
 import ./mail { Passage }
 import ./numbers
-import ./payout
+import ./payout_signs
 import ./phrases { Finder }
 import ./ratio_wording { RatioMention }
 import ./reverse_hints
@@ -85,12 +84,12 @@ spec fn has_factor_in(passage: Passage, finder: Finder, order: DateOrder?) -> Bo
 }
 
 spec fn mentions_cash_in(passage: Passage) -> Bool {
-  payout.mentions_cash(tokens.tokenize(tokens.fold(passage.text)))
+  payout_signs.mentions_cash(tokens.tokenize(tokens.fold(passage.text)))
 }
 
 spec fn offers_shares_in(passage: Passage, finder: Finder) -> Bool {
   all = tokens.tokenize(tokens.fold(passage.text))
-  payout.offers_shares(all, finder.find_all(all))
+  payout_signs.offers_shares(all, finder.find_all(all))
 }
 
 pub spec fn Findings.includes(self, passage: Passage, finder: Finder, order: DateOrder?) -> Bool {
@@ -139,8 +138,8 @@ pub fn Findings.of(texts: [Passage], finder: Finder, order: DateOrder?) -> Findi
 
     if phrases.names_event_in_full(all, found) { findings.names_event_in_full = true }
     if reverse_hints.has_denial(all, found) { findings.denies_reverse = true }
-    findings.mentions_cash = findings.mentions_cash or payout.mentions_cash(all)
-    findings.offers_shares = findings.offers_shares or payout.offers_shares(all, found)
+    findings.mentions_cash = findings.mentions_cash or payout_signs.mentions_cash(all)
+    findings.offers_shares = findings.offers_shares or payout_signs.offers_shares(all, found)
 
     written_dates = dates.find_all(all, order)
     findings.dates.append(roles.mentions(all, found, written_dates))
@@ -166,31 +165,4 @@ proof fn includes_every_passage(
   require findings.ratios == texts.flat_map(passage => ratios_in(passage, finder, order))
   require findings.meanings == texts.flat_map(passage => meanings_in(passage, finder))
   claim every passage in texts { findings.includes(passage, finder, order) }
-}
-
-pub fn Findings.is_only_cash(self) -> Bool {
-  @mentions_cash and not @offers_shares and not @ratios.any(ratio => ratio.topic is :shares_paid)
-}
-
-// Returns the ratios that may be the event's own.
-pub fn Findings.ratios_of(self, event: Event) -> List<RatioMention> {
-  claim if event is not :dividend { result == @ratios }
-
-  // Shares that a dividend pays are never left out.
-  claim every ratio in @ratios {
-    if ratio.topic is :shares_paid { result.has(ratio) }
-  }
-
-  // A dividend leaves out what a share stands for, and all else only if it's paid just in cash.
-  claim every ratio in result { @ratios.has(ratio) }
-  claim if event is :dividend { result.all(ratio => ratio.topic is not :equivalence) }
-  claim if @offers_shares or not @mentions_cash {
-    every ratio in @ratios {
-      if ratio.topic is :unstated { result.has(ratio) }
-    }
-  }
-
-  if event is not :dividend { return @ratios }
-  if @is_only_cash() { return [] }
-  @ratios.filter(ratio => ratio.topic is not :equivalence)
 }

@@ -1,5 +1,5 @@
 // The small words of English, and what they show about where a name or a line begins.
-import ./payout { currencies, money_units }
+import ./money { currencies, money_units }
 import ./tokens { Token, has_at, is_joined_at }
 
 pub const prepositions: [Str] = [

@@ -1,6 +1,6 @@
 // Finds the numbers in a text, in digits or in words, as exact fractions.
 import ./dates { FoundDate }
-import ./payout { currencies }
+import ./money { currencies }
 import ./tokens { Token, has_at, is_joined_at, spell }
 
 pub data Fraction { numerator: Int, denominator: Int }

@@ -1,9 +1,9 @@
 // Finds the ratios that a text states.
-part old_and_new, partial_ratios, cash_or_shares
+part old_and_new, partial_ratios, ratio_topics
 
 import ./catalog { Meaning }
+import ./money { currencies, money_units }
 import ./numbers { Fraction, Number, is_numeral }
-import ./payout { currencies, money_units }
 import ./phrases { Found, covering }
 import ./ratio { Ratio }
 import ./time_of_day { is_clock_part }
@@ -13,12 +13,6 @@ pub type Form =
   | new_for_old  // "3-for-2"
   | additional   // "one additional share for every two"
   | bare         // "3:2", which doesn't say which part is which
-
-// What the wording says that a ratio is of.
-pub type Topic =
-  | shares_paid  // "a dividend of one share for every 20"
-  | equivalence  // "five shares per ADS", which says what a holding stands for or turns into
-  | unstated     // "ratio 1:20"
 
 // A ratio's numbers as they're written, or why they can't be used.
 pub type WrittenRatio =
@@ -212,26 +206,6 @@ fn Wording.may_be_year(self, first: Number, second: Number) -> Bool {
     and second.start == first.end + 1
     and second.end == second.start + 1
     and @tokens[second.start].text.to_int() is some(2001..=2099)
-}
-
-const receipts: [Str] = [
-  "ads", "adss", "adr", "adrs", "gdr", "gdrs", "dr", "depositary", "depository", "unit", "units",
-]
-
-fn Wording.is_receipt_ratio(self, at: Int) -> Bool {
-  @has(at, receipts) and @has(at + 1, ["ratio"])
-}
-
-fn Wording.topic_of_pair(self, first: Number, link_at: Int, second: Number) -> Topic {
-  intro = @introduction(first.start)
-  is_receipt_ratio = (@is_receipt_ratio(intro - 1) and not @tokens[intro].starts_line())
-    or (@is_receipt_ratio(second.end) and not @tokens[second.end].starts_line())
-  if is_receipt_ratio { return :equivalence }
-
-  is_beside_dividend = @has(intro, ["dividend"])
-    or (@has(second.end, ["dividend", "distribution"]) and not @tokens[second.end].starts_line())
-  is_paid = (is_beside_dividend and @has(link_at, ["for"])) or @is_beside_share_issue(first, second)
-  if is_paid { :shares_paid } else { :unstated }
 }
 
 // Whether the word at `at` is the "new" of "new shares", and not that of a name such as New Gold.
@@ -464,42 +438,6 @@ fn Wording.is_in_addition(self, start: Int) -> Bool {
   @has(at + 1, ["addition"]) and @has(at + 3, ["those", "their", "your", "existing"])
 }
 
-const converting_words: [Str] = [
-  "represent", "represents", "representing", "convertible", "conversion", "into", "exchanged",
-  "surrender",
-]
-
-fn Wording.topic_of_exchange(
-  self,
-  new: Shares,
-  held: Shares,
-  start: Int,
-  new_at: Int,
-  end: Int,
-) -> Topic {
-  if @is_dividend_of(new_at) { return :shares_paid }
-
-  word_at = new_at - 1
-  intro = @introduction(new_at)
-  var from = start
-  while start - from < 8 and not starts_sentence(@tokens, from) { from -= 1 }
-  is_conversion = @tokens[from..end].any(word => word.is_one_of(converting_words))
-  if new.is_receipt != held.is_receipt {
-    is_given = new.is_additional
-      or new.is_new
-      or @has(word_at, ["receive", "receives", "get", "gets"])
-      or @tokens[start..end].any(word => word.is_one_of(["issued", "distributed"]))
-      or (new_at == start and @has(end, ["held"]))
-    return if is_given and not is_conversion { :shares_paid } else { :equivalence }
-  }
-
-  // "Holders of 100 shares are entitled to $1 for each share"
-  is_holding =
-    @has(word_at, ["on", "its", "the", "hold", "own"]) or @has(intro, ["holder", "holders"])
-  is_unpaid = is_conversion or is_holding or @earns_cash(new_at, new, held)
-  if is_unpaid { :unstated } else { :shares_paid }
-}
-
 // "each share", "every ten shares" or "every 5 held"
 fn Wording.held_shares(self, every_at: Int) -> Shares? {
   number = @number_at(every_at + 1) else return @shares(whole(1), every_at + 1)
@@ -512,6 +450,22 @@ fn Wording.held_shares(self, every_at: Int) -> Shares? {
   is_one_share = @has(shares.end - 1, ["share"]) and not @has(every_at, ["every"])
   is_in_name = is_one_share and number.value != whole(1) and shares.end > number.end + 1
   Shares { ..shares, is_name: shares.is_name or is_in_name }
+}
+
+// "Series 3", "Class A-1", "No. 145" or "Q3"
+fn Wording.is_label(self, number: Number) -> Bool {
+  at = number.start
+  if @tokens[at].gap is :paragraph { return false }
+  if @has(at - 1, ["series", "class", "tranche"]) { return true }
+  if @tokens[at].starts_line() { return false }
+
+  word_at = if @has(at - 1, ["."]) { at - 2 } else { at - 1 }
+  is_numbered = @has(word_at, ["no", "nr"]) and not @has(word_at - 1, [":"])  // not "Scrip: no"
+  letter_at = if @has(at - 1, ["-"]) and is_joined_at(@tokens, at - 1) { at - 2 } else { at - 1 }
+  follows_letter = is_joined_at(@tokens, at)
+    and @tokens[letter_at].kind is :word
+    and @tokens[letter_at].text.size == 1
+  is_numbered or follows_letter or @has(at - 1, ["number", "#"])
 }
 
 // "0.5 shares and $10 in cash for", and where that begins

@@ -3,6 +3,7 @@ import ./classify
 import ./doubts { Doubt }
 import ./events { Event }
 import ./findings { Findings }
+import ./payout
 import ./ratio { Ratio }
 import ./reverse_splits
 import ./schedule { Schedule, has_conflict }
@@ -43,7 +44,7 @@ pub fn Terms.of(findings: Findings) -> Terms {
   claim if has_conflict(findings.dates) { fails }
 
   // A dividend that's paid only in cash gets a row with no ratio, whatever ratios stand beside it.
-  claim if findings.is_only_cash()
+  claim if payout.is_only_cash(findings)
       and classify.classify(findings.meanings, findings.hints_at_reverse) returns :dividend
       and Schedule.of(findings.dates) returns _ {
     succeeds and result.ratio is none
@@ -53,7 +54,7 @@ pub fn Terms.of(findings: Findings) -> Terms {
   // and none is altered.
   claim if classify.classify(findings.meanings, findings.hints_at_reverse) returns event
       and Schedule.of(findings.dates) returns schedule
-      and share_ratio.settle(event, findings.ratios_of(event)) returns ratio
+      and share_ratio.settle(event, payout.ratios_of(findings, event)) returns ratio
       and doubt_about_split(findings, event) is none {
     succeeds and result.event == event and result.schedule == schedule and result.ratio == ratio
   } else {
@@ -69,7 +70,7 @@ pub fn Terms.of(findings: Findings) -> Terms {
   claim if classify.classify(findings.meanings, findings.hints_at_reverse) returns event {
     if Schedule.of(findings.dates) fails doubt {
       fails doubt
-    } else if share_ratio.settle(event, findings.ratios_of(event)) fails doubt {
+    } else if share_ratio.settle(event, payout.ratios_of(findings, event)) fails doubt {
       fails doubt
     } else if doubt_about_split(findings, event) is some(doubt) {
       fails doubt
@@ -78,7 +79,7 @@ pub fn Terms.of(findings: Findings) -> Terms {
 
   event = classify.classify(findings.meanings, findings.hints_at_reverse)
   schedule = Schedule.of(findings.dates)
-  ratio = share_ratio.settle(event, findings.ratios_of(event))
+  ratio = share_ratio.settle(event, payout.ratios_of(findings, event))
   if doubt_about_split(findings, event) is some(doubt) { fail doubt }
   Terms { event, ratio, schedule }
 }
