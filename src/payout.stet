@@ -3,7 +3,7 @@
 //
 // It's paid only in cash if the notice mentions cash, offers no shares, and has no ratio that's of
 // shares that are paid. payout_signs.stet reads the first two from the notice's words, and
-// ratio_topics.stet reads what each ratio is of. Neither of them decides anything.
+// ratio_wording/topics.stet reads what each ratio is of. Neither of them decides anything.
 import ./events { Event }
 import ./findings { Findings }
 import ./ratio_wording { RatioMention }

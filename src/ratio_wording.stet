@@ -1,5 +1,11 @@
 // Finds the ratios that a text states.
-part old_and_new, partial_ratios, ratio_topics
+part ratio_wording/clock_times
+part ratio_wording/factors
+part ratio_wording/lone_numbers
+part ratio_wording/old_and_new
+part ratio_wording/pairs
+part ratio_wording/partial
+part ratio_wording/topics
 
 import ./catalog { Meaning }
 import ./money { currencies, money_units }
@@ -49,16 +55,6 @@ pub fn mentions(tokens: [Token], phrases: [Found], numbers: [Number]) -> List<Ra
   }
 
   found + text.captioned()
-}
-
-// Whether a number follows "factor" or "ratio", whether or not it can be read as a ratio.
-pub fn has_factor(tokens: [Token], phrases: [Found], numbers: [Number]) -> Bool {
-  text = Wording { tokens, phrases, numbers }
-  for at, token in tokens {
-    if token.text is "factor" | "ratio" and text.leads_to_number(at + 1) { return true }
-  }
-
-  false
 }
 
 // Returns `new` for every `held` in whole shares, or none if that can't be done.
@@ -145,69 +141,6 @@ fn Wording.introduction(self, start: Int) -> Int {
   at
 }
 
-const value_leads: [Str] = [
-  "was", "to", "equals", "about", "approximately", "x", "factor", "ratio", ".", ")", "\"", "~",
-]
-
-// "of 2", "for the split will be 2", a table's next row or any fraction, but not "will be set in 2
-// weeks"
-fn Wording.leads_to_number(self, start: Int) -> Bool {
-  near = @tokens[start..].first_items(reach)
-  for offset, token in near {
-    at = start + offset
-    follows_lead = @has(at - 1, openers) or @has(at - 1, value_leads)
-    is_next_caption = token.starts_line() and token.kind is :word and not follows_lead
-    if @number_at(at) is some(number) and not @is_in_time_of_day(number, follows_lead) {
-      is_fraction = (number.value?.denominator != 1 or is_clock_part(@tokens, at))
-        and not @is_money(number)
-        and @percent_end(number) is none
-      if follows_lead or (is_fraction and not is_next_caption) { return true }
-    }
-
-    if token.kind is :stop or token.is_one_of([",", ";"]) or is_next_caption { break }
-  }
-
-  false
-}
-
-// "by 17:00" or "5 p.m.", but not "was 2:25" or "originally 1:10"
-fn Wording.is_in_time_of_day(self, number: Number, follows_lead: Bool) -> Bool {
-  may_be_ratio = (follows_lead or number.value == whole(1))
-    and @has(number.end, [":"])
-    and @number_at(number.end + 1) is some(second)
-    and not @is_time(number, second)
-  is_clock_part(@tokens, number.start) and not may_be_ratio
-}
-
-// "3-for-2", "3 for 2", "1 new for 10 old", "10 old for 1 new", "3:2" or "3-to-2"
-fn Wording.pair(self, first: Number) -> RatioMention? {
-  link_at = @skip(@skip(first.end, ["new", "old"]), ["-"])
-  if not @has(link_at, ["for", "to", ":"]) { return none }
-  second = try @number_at(@skip(link_at + 1, ["-"]))
-  if not @is_ratio(first, link_at, second) { return none }
-
-  if @may_be_year(first, second) {
-    spelling = spell(@tokens[first.start..second.end])
-    return RatioMention { ratio: :may_be_year, form: :new_for_old, spelling }
-  }
-
-  topic = @topic_of_pair(first, link_at, second)
-  if @has(first.end, ["old"]) or (@is_new(second.end) and not @is_new(first.end)) {
-    return @mention(second.value, first.value, :new_for_old, first.start, second.end, topic)
-  }
-
-  form: Form = if @has(link_at, ["for"]) { :new_for_old } else { :bare }
-  @mention(first.value, second.value, form, first.start, second.end, topic)
-}
-
-// "Dividend 2 for 2027" is the second one of that year.
-fn Wording.may_be_year(self, first: Number, second: Number) -> Bool {
-  @has(first.end, ["for"])
-    and second.start == first.end + 1
-    and second.end == second.start + 1
-    and @tokens[second.start].text.to_int() is some(2001..=2099)
-}
-
 // Whether the word at `at` is the "new" of "new shares", and not that of a name such as New Gold.
 fn Wording.is_new(self, at: Int) -> Bool {
   next = @words_after(min(at + 1, @tokens.size)).first()
@@ -224,80 +157,11 @@ fn Wording.begins_caption(self, at: Int) -> Bool {
   @tokens[at].starts_line() and @tokens[at + 1..].first_items(3).any(token => token.text == ":")
 }
 
-// Two numbers can also be a time, a range or "No. 4 for 2027", so most need a word that says
-// they're a ratio.
-fn Wording.is_ratio(self, first: Number, link_at: Int, second: Number) -> Bool {
-  intro = @introduction(first.start)
-  next = @skip(second.end, [")"])
-  is_called_ratio = @has(intro, ["ratio", "basis", "terms"]) or @has(next, ["ratio", "basis"])
-  is_beside_event =
-    @is_share_event(intro) or @is_share_event(next) or @is_beside_share_issue(first, second)
-  match @tokens[link_at].text {
-    "for" => is_called_ratio
-      or is_beside_event
-      or @has(link_at - 1, ["-", "new", "old"])
-      or @has(link_at + 1, ["-"])
-      or @is_share_event(next + 1)  // "2 for 7 fully underwritten rights issue"
-    "to" => is_called_ratio or (@is_share_event(next) and not @is_money(second))
-    else => (is_called_ratio or is_beside_event)
-      and is_joined_at(@tokens, link_at) == is_joined_at(@tokens, second.start)  // not a caption
-      and not @is_time(first, second)
-  }
-}
-
-fn Wording.is_time(self, hour: Number, minute: Number) -> Bool {
-  has_seconds = @has(minute.end, [":"]) and is_joined_at(@tokens, minute.end + 1)
-  follows_hour = @has(hour.start - 1, [":"])
-    and is_joined_at(@tokens, hour.start)
-    and hour.start >= 2
-    and @tokens[hour.start - 2].kind is :digits
-  names_zone = time_of_day.has_ending_at(@tokens, minute.end)
-  has_seconds or follows_hour or names_zone or @is_at_time(hour, minute)
-}
-
-// "at 17:30", but not "at 1:10"
-fn Wording.is_at_time(self, hour: Number, minute: Number) -> Bool {
-  @has(hour.start - 1, ["at"])
-    and @tokens[minute.start].text.size == 2
-    and hour.value is some(hours)
-    and 2 <= hours.numerator <= 24
-    and minute.value is some(minutes)
-    and minutes.numerator < 60
-}
-
-// "a 5% stock dividend" or "a stock dividend of 5 percent"
-fn Wording.percentage(self, number: Number) -> RatioMention? {
-  end = try @percent_end(number)
-  is_share_dividend = @meaning_at(end) == :share_dividend
-    or @meaning_at(@introduction(number.start)) == :share_dividend
-  is_other_rate = @words_after(end)
-    .first_items(3)
-    .any(word => word.is_one_of(["withholding", "increase"]) and not word.starts_line())
-  if not is_share_dividend or is_other_rate or @is_rate_of_cash(number, end) { return none }
-  @mention(number.value, whole(100), :additional, number.start, end, :shares_paid)
-}
-
 // Returns where the "%" or "per cent" after a number ends.
 fn Wording.percent_end(self, number: Number) -> Int? {
   if @has(number.end, ["%", "percent", "pct"]) { return number.end + 1 }
   cent_at = @skip(number.end + 1, ["-"])
   if @has(number.end, ["per"]) and @has(cent_at, ["cent"]) { cent_at + 1 } else { none }
-}
-
-// "an exchange ratio of 0.75"
-fn Wording.single(self, number: Number) -> RatioMention? {
-  intro = @introduction(number.start)
-  if not (@has(intro, ["ratio"]) and @has(intro - 1, ["exchange", "conversion", "distribution"])) {
-    return none
-  }
-
-  // In "one share for every four", the first number isn't the whole ratio.
-  has_more = @has(number.end, [":", "-", "to"])
-    or @percent_end(number) is not none
-    or @words_after(number.end).any(token => token.is_one_of(["for"]))
-  if has_more { return none }
-  if @has_second_count(number) { return @partial_mention(number.start, number.end, :unstated) }
-  @mention(number.value, whole(1), :new_for_old, number.start, number.end)
 }
 
 // The parts of a ratio are never further apart than this many tokens.
