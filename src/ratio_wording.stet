@@ -1,10 +1,13 @@
-// Finds the ratios that a text states.
+// Finds the ratios that a text states. Each part reads one way to write a ratio, or answers one
+// question about it, and this file has what they share.
 part ratio_wording/clock_times
 part ratio_wording/factors
 part ratio_wording/lone_numbers
 part ratio_wording/old_and_new
 part ratio_wording/pairs
 part ratio_wording/partial
+part ratio_wording/sentences
+part ratio_wording/shares
 part ratio_wording/topics
 
 import ./catalog { Meaning }
@@ -141,17 +144,6 @@ fn Wording.introduction(self, start: Int) -> Int {
   at
 }
 
-// Whether the word at `at` is the "new" of "new shares", and not that of a name such as New Gold.
-fn Wording.is_new(self, at: Int) -> Bool {
-  next = @words_after(min(at + 1, @tokens.size)).first()
-  is_name = next is some(word)
-    and word.kind is :word
-    and not word.starts_line()
-    and not word.is_one_of(share_nouns)
-    and not word.is_one_of(["common", "ordinary"])
-  @has(at, ["new"]) and not is_name and not @begins_caption(at)
-}
-
 // Whether a line such as "New shares: 10" begins at `at`.
 fn Wording.begins_caption(self, at: Int) -> Bool {
   @tokens[at].starts_line() and @tokens[at + 1..].first_items(3).any(token => token.text == ":")
@@ -171,215 +163,4 @@ const reach = 30
 fn Wording.words_after(self, start: Int) -> [Token] {
   near = @tokens[start..].first_items(reach)
   near[..near.find_where(token => token.kind is :stop or token.gap is :paragraph) else near.size]
-}
-
-const share_nouns: [Str] = ["share", "shares", "unit", "units", "ads", "adss", "adr", "adrs"]
-
-// If one of these comes first, a number doesn't count the shares that are named later.
-const count_ending_words: [Str] = [
-  "right", "rights", "warrant", "warrants", "holder", "holders", "vote", "votes", "day", "days",
-  "cash", "per", "for", "each", "every", "%",
-]
-
-const additional_words: [Str] = ["additional", "extra", "further", "bonus", "more"]
-
-// A count of shares, such as "three additional common shares", that ends at `end`.
-type Shares {
-  count: Fraction?,
-  end: Int,
-  is_additional: Bool = false,
-  is_new: Bool = false,
-  is_receipt: Bool = false,
-  is_name: Bool = false,  // The count has letters joined to it, as in "3M shares".
-}
-
-// Reads the name of the shares that a number before `start` counts.
-fn Wording.shares(self, count: Fraction?, start: Int) -> Shares? {
-  var is_additional = false
-  for offset, token in @words_after(start).first_items(10) {
-    at = start + offset
-    if token.is_one_of(share_nouns) {
-      is_receipt = @tokens[start..at + 1].any(word => word.is_one_of(receipts))
-      is_new = @is_new(start)
-      is_name = at > start and @is_suffix(start)
-      has_half = @has(at + 1, ["and"]) and @has(at + 2, ["a"]) and @has(at + 3, ["half"])
-      return Shares {
-        count: if has_half { none } else { count },
-        end: at + 1,
-        is_additional,
-        is_new,
-        is_receipt,
-        is_name,
-      }
-    }
-
-    is_rights_share = token.text == "rights" and @has(at + 1, share_nouns)
-    if (token.is_one_of(count_ending_words) and not is_rights_share) or @number_at(at) is not none {
-      return none
-    }
-
-    if token.is_one_of(additional_words) { is_additional = true }
-  }
-
-  none
-}
-
-// Whether `tokens[at]` is letters that are joined to digits.
-fn Wording.is_suffix(self, at: Int) -> Bool {
-  @tokens[at].kind is :word and is_joined_at(@tokens, at) and @tokens[at - 1].kind is :digits
-}
-
-// A ratio that's spelled out around the "every" or "each" at `every_at`.
-fn Wording.around_every(self, every_at: Int) -> RatioMention? {
-  held = try @held_shares(every_at)
-  if @has(every_at - 1, ["for"]) and @shares_before(every_at - 1) is some((start, new)) {
-    return @exchange(new, held, start, start, held.end)
-  }
-
-  (new_at, new) = try @shares_received(held.end)
-  @exchange(new, held, every_at, new_at, new.end)
-}
-
-// "3 new shares for 10 existing shares". Without the "new", either side could be the one that's
-// held.
-fn Wording.around_for(self, for_at: Int) -> RatioMention? {
-  number = try @number_at(for_at + 1)
-  second = try @shares(number.value, number.end)
-  (start, first) = try @shares_before(for_at)
-  if first.is_new == second.is_new { return none }
-  @exchange(first, second, start, start, second.end)
-}
-
-// "1.25 shares of Globex per Acme share" or "50 shares per thousand held", but not "1 share at 200
-// pence per share"
-fn Wording.around_per(self, per_at: Int) -> RatioMention? {
-  held = try @held_shares(per_at)
-  (start, new) = try @shares_before(per_at)
-  is_price = @tokens[new.end..per_at].any(
-    token => token.kind is not :word or token.is_one_of(["at", "and", "with"])
-  )
-  if is_price or @has(per_at - 1, count_ending_words) { return none }
-  @exchange(new, held, start, start, held.end)
-}
-
-// The ratio covers `tokens[start..end]`, and the count of `new` begins at `new_at`.
-fn Wording.exchange(
-  self,
-  new: Shares,
-  held: Shares,
-  start: Int,
-  new_at: Int,
-  end: Int,
-) -> RatioMention {
-  topic = @topic_of_exchange(new, held, start, new_at, end)
-  if new.is_name or held.is_name or @is_one_of_several(new_at, new) {
-    return @partial_mention(start, end, topic)
-  }
-
-  // "10 old shares for every 1 new share" names them the other way around.
-  if held.is_new and not new.is_new {
-    return @mention(held.count, new.count, :new_for_old, start, end, topic)
-  }
-
-  is_additional = new.is_additional
-    or @has(new_at - 1, ["additional", "extra", "further"])
-    or @is_dividend_of(new_at)
-    or @is_in_addition(end)
-  form: Form = if is_additional { :additional } else { :new_for_old }
-  @mention(new.count, held.count, form, start, end, topic)
-}
-
-// Whether the count at `at` follows "a dividend of".
-fn Wording.is_dividend_of(self, at: Int) -> Bool {
-  intro = @introduction(at)
-  (@has(intro, ["dividend", "distribution"]) and @has(at - 1, ["of"]))
-    or (@meaning_at(intro) == :share_dividend and @has(at - 1, ["of", ":"]))
-}
-
-// "in addition to those held", but not "in addition to cash"
-fn Wording.is_in_addition(self, start: Int) -> Bool {
-  at = @skip(@skip(start, ["held"]), [","])
-  @has(at + 1, ["addition"]) and @has(at + 3, ["those", "their", "your", "existing"])
-}
-
-// "each share", "every ten shares" or "every 5 held"
-fn Wording.held_shares(self, every_at: Int) -> Shares? {
-  number = @number_at(every_at + 1) else return @shares(whole(1), every_at + 1)
-  if @has(number.end, ["held", "owned"]) or @words_after(number.end).is_empty() {
-    return Shares { count: number.value, end: number.end }
-  }
-
-  // "Each Thousand Oaks share" is one share.
-  shares = try @shares(number.value, number.end)
-  is_one_share = @has(shares.end - 1, ["share"]) and not @has(every_at, ["every"])
-  is_in_name = is_one_share and number.value != whole(1) and shares.end > number.end + 1
-  Shares { ..shares, is_name: shares.is_name or is_in_name }
-}
-
-// "Series 3", "Class A-1", "No. 145" or "Q3"
-fn Wording.is_label(self, number: Number) -> Bool {
-  at = number.start
-  if @tokens[at].gap is :paragraph { return false }
-  if @has(at - 1, ["series", "class", "tranche"]) { return true }
-  if @tokens[at].starts_line() { return false }
-
-  word_at = if @has(at - 1, ["."]) { at - 2 } else { at - 1 }
-  is_numbered = @has(word_at, ["no", "nr"]) and not @has(word_at - 1, [":"])  // not "Scrip: no"
-  letter_at = if @has(at - 1, ["-"]) and is_joined_at(@tokens, at - 1) { at - 2 } else { at - 1 }
-  follows_letter = is_joined_at(@tokens, at)
-    and @tokens[letter_at].kind is :word
-    and @tokens[letter_at].text.size == 1
-  is_numbered or follows_letter or @has(at - 1, ["number", "#"])
-}
-
-// "0.5 shares and $10 in cash for", and where that begins
-fn Wording.shares_before(self, for_at: Int) -> (Int, Shares)? {
-  var has_price = false
-  for at in reverse max(for_at - reach, 0)..for_at {
-    // What comes before "will receive $10 for each share" isn't what's received.
-    starts_clause = @has(at, [
-      "receive", "receives", "get", "pay", "paid", "payable", "every", "each",
-    ]) and not @has(at - 1, ["fully", "p"])
-    if starts_clause or starts_sentence(@tokens, at + 1) { return none }
-
-    number = @number_at(at) else continue
-    if @is_money(number) {
-      has_price = true
-    } else if @shares(number.value, number.end) is some(shares) {
-      is_label = @is_label(number) and not @may_be_in_name(at)
-      return if is_label or (has_price and @is_total(number, shares)) { none } else { (at, shares) }
-    }
-  }
-
-  none
-}
-
-// Whether shares are a holding or a company's total, so that a price after them is all that's
-// given.
-fn Wording.is_total(self, number: Number, shares: Shares) -> Bool {
-  is_large(number.value)
-    or @has(number.end - 1, ["million", "billion"])
-    or @has(shares.end, ["outstanding"])
-    or @has(@introduction(number.start), ["holder", "holders", "hold", "own"])
-}
-
-// "will be combined into one share", or "holders will receive $10 and 0.5 shares", and where the
-// count begins
-fn Wording.shares_received(self, start: Int) -> (Int, Shares)? {
-  var has_verb = false
-  for offset, token in @words_after(start) {
-    at = start + offset
-    if token.is_one_of(["into", "receive", "receives", "become", "becomes", "exchanged"]) {
-      has_verb = true
-    } else if has_verb and @number_at(at) is some(number) and not @is_money(number) {
-      if @is_label(number) { return none }
-      if @has(at - 1, ["into"]) and @words_after(number.end).is_empty() {
-        return (at, Shares { count: number.value, end: number.end })
-      }
-
-      return (at, try @shares(number.value, number.end))
-    }
-  }
-
-  none
 }
