@@ -6,6 +6,7 @@ import extra/mbox
 import ./dates { DateOrder }
 import ./holdings { Holdings }
 import ./mail
+import ./overlaps { Overlap }
 import ./phrases { Finder }
 import ./report { Added, Report }
 import ./worklist
@@ -117,36 +118,6 @@ fn save_reviews(path: Path, text: Str) {
   io.save_or_print(path, add => add(text))
 }
 
-// Whether saving to `path` would replace the file that the rows are printed to. A link to that
-// file, such as /dev/stdout, is written in order and not replaced.
-fn would_replace_rows(path: Path) -> Bool {
-  io.stat_no_follow(path)?.kind == :file and io.is_same_file(path, "/dev/stdout")
-}
-
-// An input that's read from a terminal isn't changed by printing there.
-fn would_print_into(input: Path) -> Bool {
-  io.stat(input)?.kind == :file and io.is_same_file(input, "/dev/stdout")
-}
-
-fn would_log_into(input: Path) -> Bool {
-  io.stat(input)?.kind == :file and io.is_same_file(input, "/dev/stderr")
-}
-
-// Whether standard error goes to any of these. One that can't be looked at is left for its reader
-// to report, since that message mustn't be printed until the others have been checked.
-fn would_log_into_any(inputs: [Path]) -> Bool {
-  claim if not result {
-    would_log_into never returned true and every input in inputs { would_log_into(input) called }
-  }
-
-  for input in inputs {
-    would_log = would_log_into(input) catch _ { continue }
-    if would_log { return true }
-  }
-
-  false
-}
-
 fn Options.inputs(self) -> List<Path> {
   claim any path in result { path == @archive.path() }
   claim if @holdings is some(file) {
@@ -156,59 +127,15 @@ fn Options.inputs(self) -> List<Path> {
   if @holdings is some(file) { [@archive.path(), file.path()] } else { [@archive.path()] }
 }
 
-// A command line that wasn't read doesn't say which files are inputs, so any that it names may be.
-fn named_files() -> List<Path> {
-  var paths = List<Path>()
-  for argument in Env.args() {
-    paths.push("{argument}")
-    if argument.after_prefix("--holdings=") is some(value) { paths.push("{value}") }
-    if argument.split_settings("=") is [_, value] { paths.push("{value}") }
-  }
-
-  paths
-}
-
-// Whether the help, or the complaint about the command line, would go into a file that it names.
-fn would_report_into_input(stop: cli.Error) -> Bool {
-  if stop.reason is not :help { return would_log_into_any(named_files()) }
-  named_files().any(path => would_print_into(path) catch _ { false })
-}
-
-// Fails if the review list or the worklist would go to the holdings file.
-fn protect_holdings(path: Path, review: Path) {
-  claim if succeeds {
-    io.is_same_file(path, review) returned false and would_print_into(path) returned false
-  }
-
-  would_overwrite = io.is_same_file(path, review) catch e { fail Failure.bad_input("{e}") }
-  if would_overwrite {
-    fail Failure.bad_input("the review list would overwrite the holdings")
-  }
-
-  would_change = would_print_into(path) catch e { fail Failure.bad_input("{e}") }
-  if would_change {
-    fail Failure.bad_input("the worklist would be written into the holdings")
-  }
-}
-
 fn run(options: Options) {
-  // The only file that's written is one that was found not to be the archive.
+  // The only file that's written is the review list. That's only once it's known that neither it
+  // nor the rows would go into an input, and that the rows wouldn't be lost.
   claim before io.save_or_print(saved, _) {
-    io.is_same_file(options.archive.path(), options.review.path()) returned false
-      and saved == options.review.path()
-  }
-
-  // Nothing is written if the rows would be lost, or would end up in the archive.
-  claim before save_reviews(saved, _) {
-    would_replace_rows(saved) returned false
-      and would_print_into(options.archive.path()) returned false
-  }
-
-  // Nor is anything written if it could change the holdings file.
-  claim before io.save_or_print(_, _) {
-    if options.holdings is some(file) {
-      protect_holdings(file.path(), options.review.path()) returned _
-    }
+    review = options.review.path()
+    saved == review
+      and overlaps.was_found_safe(options.archive.path(), review)
+      and overlaps.would_replace_rows(review) returned false
+      and if options.holdings is some(file) { overlaps.was_found_safe(file.path(), review) }
   }
 
   claim never uses files except [files.read, io.save_or_print]
@@ -251,21 +178,11 @@ fn run(options: Options) {
 
   archive = options.archive.path()
   review = options.review.path()
-  if options.holdings is some(file) { protect_holdings(file.path(), review) }
-
-  would_overwrite = io.is_same_file(archive, review) catch e { fail Failure.bad_input("{e}") }
-  if would_overwrite {
-    fail Failure.bad_input("the review list would overwrite the archive")
-  }
-
-  would_lose_rows = would_replace_rows(review) catch e { fail Failure.bad_input("{e}") }
-  if would_lose_rows {
-    fail Failure.bad_input("the review list would overwrite the rows")
-  }
-
-  would_change = would_print_into(archive) catch e { fail Failure.bad_input("{e}") }
-  if would_change {
-    fail Failure.bad_input("the rows would be written into the archive")
+  overlaps.check_outputs(archive, options.holdings?.path(), review) catch e {
+    fail Failure.bad_input(match e {
+      Overlap(overlap) => overlap.complaint
+      io.Error(problem) => "{problem}"
+    })
   }
 
   held = if options.holdings is some(file) { read_holdings(file.path()) } else { none }
@@ -298,22 +215,24 @@ fn main() -> u8 {
 
   // Nothing is run or reported until it's known that the messages won't go into an input.
   claim before run(given) {
-    any would_log_into_any(inputs) returned false { inputs == given.inputs() }
+    any overlaps.goes_into_any(stream, inputs) returned false {
+      stream is :stderr and inputs == given.inputs()
+    }
   }
 
   claim before report_error(_, _) { run called }
-  claim before cli.report(_) { would_report_into_input returned false }
+  claim before cli.report(_) { overlaps.would_report_into_input returned false }
 
   claim run called
     or cli.read<Options> failed _
-    or (would_log_into_any returned true and result == 2)
+    or (overlaps.goes_into_any(:stderr) returned true and result == 2)
   claim if run failed _ { result == 2 or result == 3 }
 
   options = cli.read<Options>("notice-terms", prints_help: false) catch stop {
-    return if would_report_into_input(stop) { 2 } else { cli.report(stop) }
+    return if overlaps.would_report_into_input(stop) { 2 } else { cli.report(stop) }
   }
 
-  if would_log_into_any(options.inputs()) { return 2 }
+  if overlaps.goes_into_any(:stderr, options.inputs()) { return 2 }
   run(options) catch failure {
     return match failure {
       :bad_input(message) => report_error(2, message)
