@@ -1,7 +1,8 @@
 stet 55 sha384:26ddffcae810c9e652173bd82c143449b901fbec22662ef3d37be99e9c436ea6b13803723d2f2c6d0cbd96cded67af8a
 
 // All that this program may access. If its code needs more, stet check says what to add.
-// It looks at the files that a wrong command line names, which `args` wouldn't allow.
+// It looks at the files that a wrong command line names, which `args` wouldn't allow. The claims
+// on `main` and `run` ensure that it opens only the archive and the holdings for reading.
 limits src/main.stet
   may read anything
   may edit $--review

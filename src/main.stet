@@ -138,7 +138,20 @@ fn run(options: Options) {
       and if options.holdings is some(file) { overlaps.was_found_safe(file.path(), review) }
   }
 
-  claim never uses files except [files.read, io.save_or_print]
+  // The only files that are opened for reading are the archive and the holdings.
+  claim before io.reader(opened) { opened == options.archive.path() }
+  claim before io.read(opened, _) { options.holdings is some(file) and opened == file.path() }
+
+  // Any other use of files only looks at a path, to compare it.
+  claim never uses files except [
+    io.save_or_print,
+    io.reader,
+    io.Reader.next,
+    io.read,
+    io.stat,
+    io.stat_no_follow,
+    io.is_same_file,
+  ]
 
   // Both outputs come from one reading of the archive, with the order for dates that was asked for.
   claim read_archive.calls.size <= 1
@@ -206,7 +219,7 @@ fn report_error(exit_code: u8, message: Str) -> u8 {
 }
 
 fn main() -> u8 {
-  claim never uses files except [files.read, run]
+  claim never uses files except [io.stat, io.is_same_file, run]
   claim never uses Stdout except [cli.read, cli.report, run]
   claim run.calls.size <= 1
   claim before run(given) {
