@@ -1,5 +1,6 @@
 #!/bin/sh
 # Tests the output and exit codes of the built program, $PROGRAM. It runs in an empty folder.
+# inputs.sh and outputs.sh test the runs whose files overlap.
 set -eu
 
 # Runs a command, saves what it prints in the files out and err, and checks its exit code.
@@ -21,27 +22,6 @@ expect_text() {
 printf 'From a@example.com Mon Feb  1 09:00:00 2027\nSubject: Merger\n\n' > in.mbox
 expect_exit 0 "$PROGRAM" in.mbox --review review.csv
 expect_text out 1,,,Merger,merger
-
-ln -s in.mbox link.csv
-expect_exit 2 "$PROGRAM" in.mbox --review link.csv
-expect_text err 'would overwrite the archive'
-
-ln in.mbox second_name.csv
-expect_exit 2 "$PROGRAM" in.mbox --review second_name.csv
-expect_text err 'would overwrite the archive'
-
-expect_exit 2 sh -c '"$PROGRAM" in.mbox --review out.csv > out.csv'
-expect_text err 'the review list would overwrite the rows'
-[ ! -s out.csv ] || { echo "out.csv was written"; exit 1; }
-
-cp in.mbox before
-expect_exit 2 sh -c '"$PROGRAM" in.mbox --review review.csv 2>> in.mbox'
-cmp before in.mbox
-
-echo isin,ticker,shares > held.csv
-cp held.csv before
-expect_exit 2 sh -c '"$PROGRAM" in.mbox --holdings held.csv 2>> held.csv'
-cmp before held.csv
 
 if [ -w /dev/full ]; then
   expect_exit 3 sh -c '"$PROGRAM" in.mbox --review review.csv > /dev/full'
