@@ -11,7 +11,8 @@ pub table Overlap        | complaint: Str {
   worklist_into_holdings | "the worklist would be written into the holdings"
 }
 
-// Fails unless it's safe to save the review list, and to print the rows or the worklist.
+// Fails unless it's safe to save the review list, and to print the rows or the worklist. The
+// order decides which complaint a run with two faults gets.
 pub fn check_outputs(archive: Path, holdings: Path?, review: Path) {
   claim if succeeds {
     was_found_safe(archive, review) and would_replace_rows(review) returned false
@@ -20,23 +21,18 @@ pub fn check_outputs(archive: Path, holdings: Path?, review: Path) {
   claim if succeeds and holdings is some(path) { was_found_safe(path, review) }
 
   if holdings is some(path) {
-    protect(path, review, :review_over_holdings, :worklist_into_holdings)
+    if io.is_same_file(path, review) { fail Overlap.review_over_holdings }
+    if goes_into(:stdout, path) { fail Overlap.worklist_into_holdings }
   }
 
-  protect(archive, review, :review_over_archive, :rows_into_archive)
+  if io.is_same_file(archive, review) { fail Overlap.review_over_archive }
   if would_replace_rows(review) { fail Overlap.review_over_rows }
+  if goes_into(:stdout, archive) { fail Overlap.rows_into_archive }
 }
 
 // Whether it was checked that neither the review list nor standard output goes to `input`.
 pub spec fn was_found_safe(input: Path, review: Path) -> Bool {
   io.is_same_file(input, review) returned false and goes_into(:stdout, input) returned false
-}
-
-fn protect(input: Path, review: Path, if_saved_over: Overlap, if_printed_into: Overlap) {
-  claim if succeeds { was_found_safe(input, review) }
-
-  if io.is_same_file(input, review) { fail if_saved_over }
-  if goes_into(:stdout, input) { fail if_printed_into }
 }
 
 // Whether saving to `path` would replace the file that the rows are printed to. A link to that

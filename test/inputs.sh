@@ -47,6 +47,7 @@ try_each_name held.csv 'in.mbox --holdings link_held.csv' holdings
 expect_refusal 'in.mbox --review review.csv >> in.mbox' 'the rows would be written into the archive'
 expect_refusal 'in.mbox --review review.csv --holdings held.csv >> held.csv' \
   'the worklist would be written into the holdings'
+expect_refusal 'in.mbox --review held.csv/review.csv >> in.mbox' "isn't a folder"
 
 # Standard output, standard error or both go to the input $1, in a run with the arguments $2.
 try_each_stream() {
