@@ -76,11 +76,13 @@ pub fn Between.is_lead_in(self, follows_noun: Bool) -> Bool {
 // Whether `tokens[at]` may come between any label and its date, as in "payable in cash on or
 // about".
 pub fn is_lead_word(tokens: [Token], at: Int) -> Bool {
+  if tokens[at].kind is :digits { return is_clock_part(tokens, at) }
+
   match tokens[at].text {
     "on" | "at" | "as" | "of" | "the" | "or" | "about" | "in" | "cash" | "from" | "close" => true
     "business" | "open" | "opens" | "opening" | "start" | "starting" | "beginning" => true
     "commencing" | "when" | "market" | "markets" | "trading" => true
-    else => tokens[at].is_one_of(weekdays) or time_of_day.may_precede_date(tokens, at)
+    else => time_of_day.may_precede_date(tokens[at].text) or tokens[at].is_one_of(weekdays)
   }
 }
 

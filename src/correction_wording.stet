@@ -69,6 +69,9 @@ fn Place.replaces_next(self) -> Bool {
 
 // Whether the date between these words is in a sentence that's only "It is" and the date.
 fn is_only_it_is(before: [Token], after: [Token]) -> Bool {
+  ends_sentence = after.is_empty() or after[0].starts_line() or after[0].is_one_of([".", "!"])
+  if not ends_sentence { return false }
+
   var end = before.size
   while before.size - end < 3
       and (has_at(before, end - 1, ["the", ","]) or has_at(before, end - 1, weekdays)) {
@@ -79,5 +82,4 @@ fn is_only_it_is(before: [Token], after: [Token]) -> Bool {
   has_at(before, it_at, ["it"])
     and has_at(before, end - 1, ["is", "s"])
     and (before[it_at].starts_line() or has_at(before, it_at - 1, [".", "!", "?", "\""]))
-    and (after.is_empty() or after[0].starts_line() or after[0].is_one_of([".", "!"]))
 }

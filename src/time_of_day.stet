@@ -23,9 +23,9 @@ fn scope_of(word: Str) -> Scope? {
   }
 }
 
-// Whether `tokens[at]` is part of a time that may come between any label and its date.
-pub fn may_precede_date(tokens: [Token], at: Int) -> Bool {
-  scope_of(tokens[at].text) is some(:everywhere | :before_any_date) or is_clock_part(tokens, at)
+// Whether the word is part of a time that may come between any label and its date.
+pub fn may_precede_date(word: Str) -> Bool {
+  scope_of(word) is some(:everywhere | :before_any_date)
 }
 
 // Before an effective date, these make a time of digits with no colon, as in "1700 GMT".
