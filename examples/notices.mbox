@@ -11,7 +11,7 @@ ex-dividend on March 4, 2027.
 From ir@bolt.example Mon Feb  1 09:02:00 2027
 From: ir@bolt.example
 Message-ID: <2@example.com>
-Subject: Bolt announces four-for-one stock split
+Subject: Bolt (Nasdaq: BLT) announces four-for-one stock split
 
 The Board has approved a four-for-one stock split in the form of a stock dividend. Each shareholder
 of record at the close of business on April 12, 2027 will receive three additional shares for every
@@ -64,7 +64,7 @@ Acceptance deadline ................ 11.00 a.m. on 1 April 2027
 From agent@transfer.example Mon Feb  1 09:07:00 2027
 From: agent@transfer.example
 Message-ID: <7@example.com>
-Subject: Iris special dividend
+Subject: Iris (NYSE: IRS) special dividend
 
 Record date: March 5, 2027
 

@@ -38,6 +38,21 @@ test "the example archive" with scenarios {
   })
 }
 
+const example_holdings: [u8] = embed "../examples/holdings.csv"
+
+test "the example holdings give the worklist that README.md shows" with scenarios {
+  with_archive(example.utf8_lossy(), () => {
+    write_file("holdings.csv", example_holdings)
+    lines = csv.rows(run_command(with_holdings).stdout, ',')[1..].map(line => line[..11].join(","))
+    expect lines[..3].join("\n") == """
+      US28617P1003,,review,,,,,,,,7
+      US00462K1060,2027-03-04,ready,dividend,,,2027-03-05,2027-03-04,2027-03-19,,1
+      US09771M2089,2027-04-12,ready,split,4,1,2027-04-12,2027-04-19,2027-04-16,1000,2
+      """
+    expect lines[3..].map(line => line.contains("unmatched")) == [true, true, true, true]
+  })
+}
+
 test "each notice gets a row or goes to review" with scenarios {
   archive = message("Acme", "A 2-for-20 reverse stock split.")
     + message("Lunch", "Sandwiches.")
