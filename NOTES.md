@@ -39,14 +39,26 @@ Mail and output:
 - Text that's valid UTF-8 is read as that, whatever its label. Stray bytes are read as Windows-1252.
 - The first message is skipped if it's a mail program's record of the folder. It must have both an
   X-IMAP field and the subject "DON'T DELETE THIS MESSAGE -- FOLDER INTERNAL DATA".
-- The review list gives the first reason that was found, and replaces the last run's list. No rows
-  are printed unless it was saved.
+- The review list gives the first reason that was found, and replaces the last run's list.
 - If standard error goes to the archive or the holdings file, the run exits with 2 and prints no
   message. So does a wrong command line, or `--help`, whose text would go into any file that it
   names.
 - A cell that a spreadsheet would run as a formula begins with an added `'`.
 
 Boilerplate:
+- A paragraph is boilerplate if it begins with one of two headings. One is "About" and a name of one
+  to five words, as in "About Acme Corp." The name starts with a capital letter, but not with the
+  word "The", and has no event phrase. The other is eight words at most, ending in "Forward-Looking
+  Statements" or "Safe Harbor Statement". Letter case matters only for that capital.
+- A heading ends at its line's end or first colon, so "Note: Forward-Looking Statements" isn't one.
+  Spaces part its words, so "Forward-Looking" is one word and "&" is another.
+- If the heading is a paragraph by itself, the next paragraph is boilerplate too, unless other text
+  comes first in HTML. Later paragraphs aren't, and nor is a subject or alt text.
+- In plain text a blank line ends a paragraph. Indentation and a reply's `>` are ignored, and a
+  header that's quoted in a body is text like any other, even its subject. In HTML, only `<p>` and
+  `<h1>` to `<h6>` are paragraphs, and empty ones are skipped.
+- Boilerplate gives the worklist no `due`, but a holding that it names counts. A notice whose only
+  event phrase is in boilerplate goes to review as unclassified.
 - The rules for events, dates and ratios below are about the rest of a notice. If that would get a
   row, its boilerplate can send it to review in just these four ways:
   - It's a plain split, and the boilerplate has anything that would stop one elsewhere as a possible
@@ -56,14 +68,9 @@ Boilerplate:
   - The boilerplate gives a role a date that differs, or may differ, from another that the notice
     gives it. The role has to be named in that paragraph.
   - The boilerplate calls off the event. Calling off what's plainly another kind of event doesn't
-    count, as in a dividend's "Acme terminated its merger in 2020".
+    count, as in a dividend's "Acme terminated its merger in 2020". "There is no guarantee that
+    dividends will be paid" does count.
   - The boilerplate has a correction that names no role, as under "Dates".
-- A heading ends at its line's first colon, so "Note: Forward-Looking Statements" isn't one. Spaces
-  part its words, so "Forward-Looking" is one word and "&" is another.
-- Indentation and a reply's `>` are ignored, and a line with nothing else is blank. A header that's
-  quoted in a body is text like any other, even its subject.
-- In HTML, only `<p>` and `<h1>` to `<h6>` are paragraphs, and empty ones are skipped. A heading by
-  itself doesn't take the next paragraph if other text comes first. Alt text is never boilerplate.
 
 Events:
 - A notice that mentions two kinds of event goes to review, except that a reverse split outranks a
@@ -103,8 +110,9 @@ Dates:
   stands, even in a subject. That's a date in a paragraph marked "Correction", one after "should
   be", "is now", "changed to", "the new date is" or the like, or a sentence that's only "It is" and
   a date. A date that's plainly for something else, such as a meeting or the notice that's
-  corrected, doesn't count. But if an earlier sentence named a role, a date after such words is a
-  second date for the last role that was named, even where the row has it for another.
+  corrected, doesn't count. But if an earlier sentence named a role, a date after most such words,
+  or after looser ones such as "amended on", is a second date for the last role that was named, even
+  where the row has it for another.
 - "Dt" means "date" in any label, and "on the books on" gives a record date.
 - SWIFT's ANOU, RDTE, XDTE and PAYD give the four dates. Its other dates are passed over.
 - A label for two roles, such as "Ex/Record Date", gives its date to both.
@@ -150,22 +158,34 @@ Ratios:
 
 The holdings file:
 - A byte-order mark, quotes, any line ending, empty rows and spaces around a cell are accepted.
-  Shares are digits alone, so `1,000` and `1E+12` are refused.
+  Shares are a whole number from 1 to 999999999999 in digits alone, so `1,000` and `1E+12` are
+  refused. A ticker may be blank.
+- A bad heading, value or check digit, or a repeated ISIN or ticker, is refused with its line's
+  number.
 - An ISIN or a ticker may be in either case. A ticker's exchange may be several words, as in
   `NYSE American:ACM`, but its symbol is one. A dot at its end, as in `LSE:BP.`, is ignored.
 
 Naming a holding:
+- The subject or the text has to have the whole ISIN, CUSIP or ticker, in any letter case.
 - A symbol goes on through `.`, `-`, `/`, `&` or `_` if a letter or digit is next. So "NYSE: ACM-B"
   and "NYSE:ACM-listed" aren't `NYSE:ACM`, but "NYSE: ACM/TSX: ACM" has both tickers.
 - A line break or the edge of a table's cell beside the colon counts as a space.
 - An ISIN or a CUSIP with spaces in it isn't found, and nor is a symbol without its own exchange.
-- What can be read of a damaged message, or one with an attachment, includes struck-out text, a
-  broken header, attachments' names, and attachments that are text, such as CSV or XML. It doesn't
-  include a PDF, a picture, a uuencoded file, or a line that was taken for the archive's separator.
+- In a damaged message, or one with an attachment, whatever can be read counts. That includes
+  struck-out text, a broken header, attachments' names, and attachments that are text, such as CSV
+  or XML, but not a uuencoded file.
 
 The worklist:
+- Classified notices with the same holding and event are one action. Splits and reverse splits go
+  together, and a mix is a `reverse split`. Two dividends go together only if their record dates, ex
+  dates or payment dates are at most 20 days apart, if one's ex date is that close to the other's
+  record date, or if a chain of such pairs joins them.
+- A line has its first notice's subject, and its terms from whichever notices give them.
+- Lines are sorted by `due`, blanks first, then by ISIN and first notice. Unmatched lines come last,
+  in the archive's order, each with its own terms.
+- The review list is the same with or without holdings.
 - Every cell below the headings is in quotes, as in a row that has a mail address.
-- Notices don't differ where one gives a ratio or a date and the other gives none. Announcement and
-  effective dates aren't compared.
+- Notices don't differ where one gives a ratio or a date and the other gives none. Announcement
+  dates aren't compared.
 - An effective date may follow whatever can lead to a role's date, such as "is expected to be" after
   "effective date", or a time such as "after the market closes on". SWIFT's EFFD isn't read.
